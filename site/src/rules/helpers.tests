@@ -1,0 +1,75 @@
+// Short ways to write an outline in a test, and a maker of random ones.
+import random
+import ./outline { Branch, Fallback, Id, Input, Inputs, Score, Signal }
+
+pub fn mono(name: Str, hears: List<Id> = []) -> Input { Input { name, hears } }
+pub fn stereo(name: Str, in_mono: Score) -> Input { Input { name, signal: :stereo(in_mono) } }
+
+pub fn fallback(name: Str, sacrifice: Score, inputs: Inputs) -> Fallback {
+  Fallback { name, sacrifice, inputs }
+}
+
+pub fn instrument(id: Id, name: Str, inputs: Inputs, fallbacks: List<Fallback> = []) -> Branch {
+  Branch { id, name, content: :instrument(inputs), fallbacks }
+}
+
+pub fn group(id: Id, name: Str, children: List<Branch>, fallbacks: List<Fallback> = []) -> Branch {
+  Branch { id, name, content: :group(children), fallbacks }
+}
+
+// Eight channels in full. The guitarist's one amp can stand in for the guitar, but not the banjo.
+pub fn trio() -> Branch {
+  drums = instrument(1, "Drums", [mono("Kick"), mono("Snare"), mono("Overhead")], fallbacks: [
+    fallback("One mic", 10, [mono("Kit")]),
+  ])
+  keys = instrument(2, "Keys", [stereo("Piano", 6)])
+  strings = group(
+    3,
+    "Strings",
+    [instrument(4, "Guitar", [mono("Amp"), mono("Room")]), instrument(5, "Banjo", [mono("Banjo")])],
+    fallbacks: [fallback("Just the amp", 3, [mono("Amp", hears: [4])])],
+  )
+  group(0, "Trio", [drums, keys, strings])
+}
+
+// A random outline, and a random set of the ids in it. Each child's id adds a digit to its
+// parent's.
+pub fn random_night(seed: u32) -> (Branch, List<Id>) {
+  var rng = random.new(seed)
+  band = random_branch(edit rng, 1)
+  (band, some_ids(edit rng, band))
+}
+
+fn random_branch(edit rng: random.Rng, id: Id) -> Branch {
+  var branch = instrument(id, "Branch {id}", random_inputs(edit rng, none))
+  if id == 1 or (id < 100 and rng.below(3) == 0) {
+    var children = List<Branch>()
+    for digit in 0..rng.below(4) { children.push(random_branch(edit rng, id * 10 + digit)) }
+    branch.content = :group(children)
+  }
+
+  for _ in 0..rng.below(3) {
+    inputs = random_inputs(edit rng, if branch.content is :group(_) { branch } else { none })
+    branch.fallbacks.push(fallback("Fallback", 1 + rng.below(9), inputs))
+  }
+
+  branch
+}
+
+fn random_inputs(edit rng: random.Rng, heard: Branch?) -> Inputs {
+  var inputs = List<Input>()
+  for number in 0..=rng.below(3) {
+    signals: List<Signal> = [:mono, :mono, :stereo(1 + rng.below(5)), :stereo_only]
+    hears = if heard is some(branch) { some_ids(edit rng, branch) } else { [] }
+    inputs.push(Input { name: "Input {number}", signal: signals[rng.below(4)], hears })
+  }
+
+  inputs
+}
+
+fn some_ids(edit rng: random.Rng, branch: Branch) -> List<Id> {
+  :group(children) = branch.content else return if rng.below(4) > 0 { [branch.id] } else { [] }
+  var ids = List<Id>()
+  for child in children { ids += some_ids(edit rng, child) }
+  ids
+}

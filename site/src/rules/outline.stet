@@ -1,0 +1,46 @@
+// The band's outline: its players, their instruments, and the simpler setups that each can take.
+
+pub type Id = Int
+
+// How much it hurts to give something up. It's never 0, so nothing is given up without need.
+pub type Score = Int where 1 <= it <= 100, "Give a score from 1 to 100."
+
+// A `stereo` pair may be summed to one channel, at the sacrifice that it names.
+pub type Signal = mono | stereo(in_mono: Score) | stereo_only
+
+// A microphone or a line. One that's in a group's fallback lists the instruments that it `hears`.
+// An instrument's own inputs always hear that instrument, and list nothing.
+pub data Input { name: Text, mic: Text = "", signal: Signal = :mono, hears: List<Id> = [] }
+
+pub type Inputs = List<Input> where it.size >= 1, "needs at least one input"
+
+// A simpler setup, which takes the place of everything in its branch.
+pub data Fallback { name: Text, sacrifice: Score, inputs: Inputs }
+
+// A group is the band, a player, or any part of a player's rig.
+pub type Content = instrument(Inputs) | group(List<Branch>)
+
+pub data Branch { id: Id, name: Text, content: Content, fallbacks: List<Fallback> = [] }
+
+pub spec fn is_within(branch: Branch, instrument: Id) -> Bool {
+  match branch.content {
+    :instrument(_) => branch.id == instrument
+    :group(children) => any child in children { is_within(child, instrument) }
+  }
+}
+
+pub fn Branch.has_instrument(self, id: Id) -> Bool {
+  claim result == is_within(self, id)
+
+  :group(children) = @content else return @id == id
+  for child in children {
+    if child.has_instrument(id) { return true }
+  }
+
+  false
+}
+
+// Whether this input, which belongs to the branch `owner`, carries the instrument's sound.
+pub fn Input.picks_up(self, owner: Id, instrument: Id) -> Bool {
+  owner == instrument or @hears.has(instrument)
+}
