@@ -71,3 +71,20 @@ pub spec fn misses_nothing(branch: Branch, needed: [Id], inputs: [Input]) -> Boo
 pub spec fn is_of_use(branch: Branch, needed: [Id], input: Input) -> Bool {
   any id in needed { is_within(branch, id) and input.picks_up(branch.id, id) }
 }
+
+pub spec fn lines_of(fold: Fold) -> [Line] {
+  match fold.shape {
+    :open(parts) => parts.flat_map(part => lines_of(part))
+    :full(lines) | :fallback(_, lines) => lines
+  }
+}
+
+// Returns all that's plugged in, in the outline's order.
+pub fn Fold.lines(self) -> List<Line> {
+  claim result == lines_of(self)
+
+  match @shape {
+    :open(parts) => parts.flat_map(part => part.lines())
+    :full(lines) | :fallback(_, lines) => lines
+  }
+}

@@ -1,0 +1,100 @@
+// Puts the rules together: from an outline, a set list's instruments and a desk to a patched show.
+import ./fold { Fold, Line, is_fold_of, lines_of }
+import ./knapsack { total_channels }
+import ./outline { Branch, Id, is_within }
+import ./patch { Channel, Desk, is_sound, patch, times_patched }
+import ./search { best_fold }
+
+pub type Outcome = fits(List<Channel>) | short(by: Int)
+
+// If the show is short of channels, `fold` is the smallest that there is.
+pub data Plan { fold: Fold, outcome: Outcome }
+
+spec fn is_heard(channels: [Channel], instrument: Id) -> Bool {
+  any channel in channels {
+    channel is :single(line) | :left(line) and line.input.picks_up(line.owner, instrument)
+  }
+}
+
+pub fn plan(band: Branch, needed: [Id], desk: Desk) -> Plan {
+  claim is_fold_of(band, needed, result.fold)
+
+  // The desk is never exceeded, no pair is split, and no needed instrument goes unheard.
+  claim if result.outcome is :fits(channels) {
+    channels.size <= desk.size
+      and (every at in 0..channels.size { is_sound(channels, at, desk) })
+      and every id in needed {
+        if is_within(band, id) { is_heard(channels, id) }
+      }
+  }
+
+  // The channels carry the fold's lines and nothing else.
+  claim if result.outcome is :fits(channels) {
+    every line: Line {
+      times_patched(channels, line) == lines_of(result.fold).count_of(line)
+    }
+  }
+
+  // If any fold fits then the show does, and with no more sacrifice.
+  claim every rival: Fold {
+    if is_fold_of(band, needed, rival) and rival.total.channels <= desk.size {
+      result.outcome is :fits(_) and result.fold.total.sacrifice <= rival.total.sacrifice
+    }
+  }
+
+  // A shortfall is exact: that many more channels would do, and no fewer.
+  claim if result.outcome is :short(by) {
+    by > 0 and result.fold.total.channels == desk.size + by and every rival: Fold {
+      if is_fold_of(band, needed, rival) { rival.total.channels >= desk.size + by }
+    }
+  }
+
+  fold = best_fold(band, needed, desk.size)
+  missing = fold.total.channels - desk.size
+  if missing > 0 { return Plan { fold, outcome: :short(missing) } }
+
+  proof lines_add_up(band, needed, fold)
+  proof lines_cover(band, needed, fold)
+  Plan { fold, outcome: :fits(patch(fold.lines(), desk)) }
+}
+
+proof fn lines_add_up(branch: Branch, needed: [Id], fold: Fold) {
+  require is_fold_of(branch, needed, fold)
+  claim total_channels(lines_of(fold)) == fold.total.channels
+
+  if fold.shape is :open(parts) and branch.content is :group(children) {
+    prove every i in 0..parts.size {
+      total_channels(lines_of(parts[i])) == parts[i].total.channels
+    } by {
+      lines_add_up(children[i], needed, parts[i])
+    }
+
+    parts_add_up(parts)
+  }
+}
+
+proof fn parts_add_up(parts: [Fold]) {
+  require every part in parts { total_channels(lines_of(part)) == part.total.channels }
+  claim total_channels(parts.flat_map(part => lines_of(part))) == total_channels(parts)
+
+  if parts.size > 0 { parts_add_up(parts[..parts.size - 1]) }
+}
+
+spec fn covers(lines: [Line], branch: Branch, needed: [Id]) -> Bool {
+  every id in needed {
+    if is_within(branch, id) {
+      any line in lines { line.input.picks_up(line.owner, id) }
+    }
+  }
+}
+
+proof fn lines_cover(branch: Branch, needed: [Id], fold: Fold) {
+  require is_fold_of(branch, needed, fold)
+  claim covers(lines_of(fold), branch, needed)
+
+  if fold.shape is :open(parts) and branch.content is :group(children) {
+    prove every i in 0..parts.size { covers(lines_of(parts[i]), children[i], needed) } by {
+      lines_cover(children[i], needed, parts[i])
+    }
+  }
+}
