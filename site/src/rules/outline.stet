@@ -44,3 +44,39 @@ pub fn Branch.has_instrument(self, id: Id) -> Bool {
 pub fn Input.picks_up(self, owner: Id, instrument: Id) -> Bool {
   owner == instrument or @hears.has(instrument)
 }
+
+pub fn Branch.is_group(self) -> Bool { @content is :group(_) }
+
+pub fn Branch.children(self) -> [Branch] {
+  :group(children) = @content else return []
+  children
+}
+
+// Returns the branch with this id, which may be this one.
+pub fn Branch.find(self, id: Id) -> read Branch? {
+  if @id == id { return self }
+  for child in @children() {
+    if child.find(id) is some(found) { return found }
+  }
+
+  none
+}
+
+// A name can be blank while it's being typed, and may be left that way.
+pub fn or_unnamed(name: Str) -> Text {
+  if name.is_blank() { "Unnamed" } else { name.trim() }
+}
+
+// The band's children are its players. Their `number` counts from 1, and picks their color.
+pub data Player { number: Int, name: Text }
+
+// Returns the player whose rig has this branch. The band itself is player 0.
+pub fn Branch.player_of(self, id: Id) -> Player {
+  for index, child in @children() {
+    if child.find(id) is not none {
+      return Player { number: index + 1, name: or_unnamed(child.name) }
+    }
+  }
+
+  Player { number: 0, name: or_unnamed(@name) }
+}
