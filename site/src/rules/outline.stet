@@ -45,6 +45,10 @@ pub fn Input.picks_up(self, owner: Id, instrument: Id) -> Bool {
   owner == instrument or @hears.has(instrument)
 }
 
+pub fn Branch.with_fallback(self, name: Str, sacrifice: Score, inputs: Inputs) -> Branch {
+  Branch { ..self, fallbacks: @fallbacks + [Fallback { name, sacrifice, inputs }] }
+}
+
 pub fn Branch.is_group(self) -> Bool { @content is :group(_) }
 
 pub fn Branch.children(self) -> [Branch] {

@@ -1,0 +1,50 @@
+// Everything that the engineer writes down: the outline, the songs and the shows.
+import time
+import ./outline { Branch, Id }
+import ./patch { Desk }
+import ./plan { Plan, plan }
+import ./sheet { Sheet }
+
+pub data Song { key id: Id, title: Text, instruments: List<Id> }
+
+// Once a show is `played` it keeps its sheet, so that later changes to the outline can't alter what
+// the next show is compared with.
+pub data Show {
+  key id: Id,
+  venue: Text,
+  date: time.Date,
+  desk: Desk,
+  set_list: List<Id>,
+  played: Sheet? = none,
+}
+
+// The shows are in order of date. Branches, songs and shows all take their ids from `next_id`.
+pub data Tour { band: Branch, songs: List<Song>, shows: List<Show>, next_id: Id }
+
+// A show's input list, or how many more channels it would need to have one.
+pub type Verdict = fits(Sheet) | short(by: Int)
+
+pub fn Tour.set_of(self, show: Show) -> List<Song> {
+  show.set_list.filter_map(id => @songs.first_where(song => song.id == id))
+}
+
+// Returns the instruments that any song of the set list uses.
+pub fn Tour.needed(self, set_list: [Id]) -> List<Id> {
+  claim every id: Id {
+    result.has(id) == any song in @songs { set_list.has(song.id) and song.instruments.has(id) }
+  }
+
+  Set.of(@songs.filter(song => set_list.has(song.id)).flat_map(song => song.instruments)).keys()
+}
+
+pub fn Tour.plan_for(self, show: Show) -> Plan { plan(@band, @needed(show.set_list), show.desk) }
+
+pub fn Tour.verdict_on(self, show: Show) -> Verdict {
+  if show.played is some(sheet) { return :fits(sheet) }
+
+  planned = @plan_for(show)
+  match planned.outcome {
+    :fits(channels) => :fits(Sheet(@band, planned.fold, channels))
+    :short(by) => :short(by)
+  }
+}

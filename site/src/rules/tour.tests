@@ -1,0 +1,29 @@
+import ../sample/band { banjo, kit, pad }
+import ../sample/sample { sample_tour }
+
+fn summary(tour: Tour, show: Show) -> Text {
+  match tour.verdict_on(show) {
+    :fits(sheet) => "{sheet.channels_used()} for {sheet.sacrifice()}"
+    :short(by) => "short by {by}"
+  }
+}
+
+test "the sample tour goes from a full desk to one that's too small" {
+  tour = sample_tour()
+  expect tour.shows.map(show => summary(tour, show))
+    == ["32 for 0", "16 for 50", "10 for 82", "24 for 13", "short by 1"]
+}
+
+test "only the songs in the set list decide what's needed" {
+  tour = sample_tour()
+  needed = tour.needed(tour.shows[2].set_list)
+  expect needed.has(kit) and not needed.has(banjo) and not needed.has(pad)
+  expect needed.count(id => id == kit) == 1
+}
+
+test "a show that's been played keeps its sheet, whatever happens to the outline" {
+  var tour = sample_tour()
+  tour.band.content = :group([])
+  expect summary(tour, tour.shows[0]) == "32 for 0"
+  expect summary(tour, tour.shows[1]) == "0 for 0"
+}
