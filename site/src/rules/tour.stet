@@ -18,8 +18,10 @@ pub data Show {
   played: Sheet? = none,
 }
 
+pub type Shows = List<Show> where it.size >= 1, "needs at least one show"
+
 // The shows are in order of date. Branches, songs and shows all take their ids from `next_id`.
-pub data Tour { band: Branch, songs: List<Song>, shows: List<Show>, next_id: Id }
+pub data Tour { band: Branch, songs: List<Song>, shows: Shows, next_id: Id }
 
 // A show's input list, or how many more channels it would need to have one.
 pub type Verdict = fits(Sheet) | short(by: Int)
@@ -46,5 +48,16 @@ pub fn Tour.verdict_on(self, show: Show) -> Verdict {
   match planned.outcome {
     :fits(channels) => :fits(Sheet(@band, planned.fold, channels))
     :short(by) => :short(by)
+  }
+}
+
+// Returns the first show that's still to be played, or the last if they all have been.
+pub fn Tour.next_show(self) -> Show {
+  @shows.first_where(show => show.played is none) else @shows[@shows.size - 1]
+}
+
+pub fn Tour.change_show(edit self, id: Id, make_change: fn(edit Show)) {
+  for edit show in @shows {
+    if show.id == id { make_change(edit show) }
   }
 }

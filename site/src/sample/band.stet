@@ -68,7 +68,7 @@ fn theo() -> Branch {
   (glock, vocal) = (mono("Glock", "SM81"), mono("Theo vocal", "SM58"))
   bells = instrument(glockenspiel, "Glockenspiel", [glock])
   horn = instrument(trumpet, "Trumpet", [mono("Trumpet", "MD 421")])
-  two_mics = [hearing(glock, [glockenspiel]), hearing(vocal, [trumpet, low_harmony])]
+  two_mics: Inputs = [hearing(glock, [glockenspiel]), hearing(vocal, [trumpet, low_harmony])]
   stands = group(8, "Mic stands", [bells, horn, instrument(low_harmony, "Low harmony", [vocal])])
     .with_fallback("Trumpet on the vocal mic", 7, two_mics)
     .with_fallback("One mic for all", 17, [hearing(vocal, [glockenspiel, trumpet, low_harmony])])

@@ -1,0 +1,14 @@
+// Steps and questions that the page tests share.
+import test_tabs { BrowserTab, css }
+
+pub fn go_to_show(tab: BrowserTab, venue: Str) { tab.click(css(".show .venue", text: venue)) }
+
+pub fn set_channels(tab: BrowserTab, size: Str) {
+  tab.type("Channels", size)
+  tab.press("enter")
+}
+
+pub fn readout(tab: BrowserTab) -> List<Text> { tab.texts(css(".readout dd")) }
+
+// What's written on the desk's tape, from channel 1 on.
+pub fn tapes(tab: BrowserTab) -> Text { tab.texts(css(".strip .tape")).join(", ") }

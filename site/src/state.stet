@@ -1,0 +1,19 @@
+// The tour, and which of its shows is on the page. Other files change them only by the functions
+// here.
+import ./rules/outline { Id }
+import ./rules/tour { Show, Tour }
+import ./sample/sample { sample_tour }
+
+pub var tour = sample_tour()
+
+var chosen_show: Id? = none
+
+pub live show = @tour.shows.first_where(it => it.id == @chosen_show) else @tour.next_show()
+pub live verdict = @tour.verdict_on(@show)
+
+pub fn choose_show(id: Id) { @chosen_show = id }
+
+pub fn change_show(make_change: pure fn(edit Show)) {
+  id = @show.id
+  @tour.change_show(id, make_change)
+}
