@@ -1,5 +1,6 @@
 // Fold-down fits a band's inputs to the desk at each venue on a tour.
 import icons { Icon }
+import widgets/tooltips
 import ./views/mixing_desk { MixingDesk }
 import ./views/tour_list { TourList }
 
@@ -15,5 +16,6 @@ view Page() {
     <main>
       <MixingDesk/>
     </main>
+    <tooltips.Tooltips/>
   </div>
 }

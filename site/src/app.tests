@@ -47,3 +47,48 @@ test "a pair moves to an odd channel only on a desk that asks for it" {
   tab.click("Pairs start on odd channels")
   expect tapes(tab).starts_with("Kick, Snare, Floor tom, Overheads L, Overheads R, ")
 }
+
+test "the slider and the bars resize the desk, and the hint follows" {
+  tab = open_tab("/")
+  tab.type("Desk size", "29")
+  expect readout(tab) == ["29 of 29", "4"]
+  expect tab.texts(css(".hint")) == ["1 more channel would save 2."]
+  tab.click(css(".bar[data-tip='31 channels: sacrifice 0']"))
+  expect readout(tab) == ["31 of 31", "0"] and tab.value("Channels") == "31"
+  expect tab.texts(css(".hint")) == ["Drag the slider to try another desk."]
+}
+
+test "the bars are as high as each desk's sacrifice" {
+  tab = open_tab("/")
+  go_to_show(tab, "Spindle Records")
+  expect tab.count(css(".bar")) == 32 and tab.count(css(".bar.too-small")) == 6
+
+  // On 7 channels the sacrifice is 78. An eighth brings back the kick, which makes it 59.
+  expect tab.attribute(css(".bar:nth-child(7) span"), "style") == "height: 100%;"
+  expect tab.attribute(css(".bar:nth-child(8) span"), "style") == "height: 75%;"
+}
+
+test "a shortfall is stated, with the song whose loss would end it" {
+  tab = open_tab("/")
+  go_to_show(tab, "Spindle Records")
+  expect tab.has_text(
+    css(".shortfall"),
+    "1 channel short. Folded as far as it goes, this set needs 7 channels, and the desk has 6.",
+  )
+  tab.click("Cut Paper Boats, and it fits")
+  expect tab.count(css(".shortfall")) == 0
+
+  // The set folds to 4 channels for 31. The best use of the other two is the front mics, which
+  // saves 12.
+  expect readout(tab) == ["6 of 6", "19"]
+  expect tapes(tab) == "Lead amp, Piano (mono), Acoustic DI, June vocal, Vocal FX (mono), Harmonica"
+}
+
+test "if no one song would help, the page says so" {
+  tab = open_tab("/")
+  go_to_show(tab, "Spindle Records")
+  tab.click("Cut Paper Boats, and it fits")
+  set_channels(tab, "1")
+  expect tab.has_text(css(".shortfall"), "3 channels short.")
+  expect tab.has_text(css(".shortfall"), "Cutting any one song won’t help")
+}

@@ -9,6 +9,8 @@ pub var tour = sample_tour()
 var chosen_show: Id? = none
 
 pub live show = @tour.shows.first_where(it => it.id == @chosen_show) else @tour.next_show()
+pub live band = @tour.band
+pub live needed = @tour.needed(@show.set_list)
 pub live verdict = @tour.verdict_on(@show)
 
 pub fn choose_show(id: Id) { @chosen_show = id }

@@ -2,7 +2,9 @@
 import ./fold { Line }
 import ./knapsack { total_channels }
 
-pub type DeskSize = Int where 1 <= it <= 128, "Give a number from 1 to 128."
+pub const largest_desk = 128
+
+pub type DeskSize = Int where 1 <= it <= largest_desk, "Give a number from 1 to 128."
 
 // Many desks can only link channels 1 and 2, 3 and 4, and so on.
 pub data Desk { size: DeskSize, pairs_start_odd: Bool = true }

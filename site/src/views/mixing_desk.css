@@ -23,9 +23,6 @@ dd small { font-size: 0.8125rem; font-weight: 400 }
 dd.hurts { color: #ffb347 }
 dd.short { color: #ff8577 }
 
-.controls { display: flex; flex-flow: row wrap; align-items: end; gap: 0.5rem 1.25rem; min-width: 0; margin: 0; padding: 0; border: 0 }
-.size input { width: 5rem; font-weight: 700 }
-
 @media (max-width: 40rem) {
   .desk { padding: 0.75rem; border-inline-width: 0.3rem }
   .readout { width: 100% }

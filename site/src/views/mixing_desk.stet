@@ -1,9 +1,10 @@
 // Tonight's desk: how big it is, whether the show fits, and what's on each channel.
 import locale
 import ../rules/outline { or_unnamed }
-import ../rules/patch { DeskSize }
 import ../rules/tour { Verdict }
 import ../state
+import ./desk_size { SizeControls }
+import ./shortfall { Shortfall }
 import ./strips { Strips }
 
 pub view MixingDesk() {
@@ -18,27 +19,10 @@ pub view MixingDesk() {
       <Readout verdict={state.verdict} size={@show.desk.size}/>
     </header>
     <Strips verdict={state.verdict} size={@show.desk.size}/>
-    <fieldset class="controls" key={@show.id} disabled={@show.played is not none}>
-      <label class="size">
-        "Channels"
-        <input type="number" min="1" max="128" value={@show.desk.size} on.change={resize(value)}/>
-      </label>
-      <label class="pairs">
-        <input
-          type="checkbox"
-          role="switch"
-          checked={@show.desk.pairs_start_odd}
-          on.change={set_pairs_start_odd(checked)}
-        />
-        "Pairs start on odd channels"
-      </label>
-    </fieldset>
+    if @show.played is none { <SizeControls key={@show.id}/> }
   </section>
+  if state.verdict is :short(by) { <Shortfall by={by}/> }
 }
-
-fn resize(size: DeskSize) { state.change_show(show => show.desk.size = size) }
-
-fn set_pairs_start_odd(is_on: Bool) { state.change_show(show => show.desk.pairs_start_odd = is_on) }
 
 view Readout(verdict: Verdict, size: Int) {
   <dl class="readout" aria-live="polite" aria-atomic="true">

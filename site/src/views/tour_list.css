@@ -1,6 +1,6 @@
 .tour { display: grid; grid-template-columns: minmax(0, 1fr); align-content: start; gap: 0.5rem }
 h2 { margin: 0.5rem 0.5rem 0; font-size: 0.75rem; letter-spacing: 0.08em; text-transform: uppercase; color: var(--muted-foreground); overflow-wrap: anywhere }
-ol { display: grid; grid-template-columns: minmax(0, 1fr); gap: 0.25rem; margin: 0; padding: 0; list-style: none }
+ul { display: grid; grid-template-columns: minmax(0, 1fr); gap: 0.25rem; margin: 0; padding: 0; list-style: none }
 li { margin: 0 }
 
 .show {
@@ -36,6 +36,6 @@ li { margin: 0 }
 
 @media (max-width: 60rem) {
   .tour { margin-bottom: 0.5rem }
-  ol { display: flex; overflow-x: auto; padding-bottom: 0.25rem }
+  ul { display: flex; overflow-x: auto; padding-bottom: 0.25rem }
   li { flex: none; max-width: 14rem }
 }

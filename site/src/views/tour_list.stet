@@ -7,9 +7,9 @@ import ../state
 pub view TourList() {
   <nav class="tour" aria-label="Shows">
     <h2>{or_unnamed(state.tour.band.name)}</h2>
-    <ol>
+    <ul>
       for show in state.tour.shows { <li><ShowButton show={show}/></li> }
-    </ol>
+    </ul>
   </nav>
 }
 

@@ -1,0 +1,34 @@
+import ../sample/sample { sample_tour }
+import ./helpers { random_night, trio }
+import ./search { best_fold }
+
+test "the curve has no sacrifice for a desk that's too small" {
+  sacrifices: List<Int?> = [none, none, none, none, 16, 10, 6, 0, 0]
+  expect curve(trio(), [1, 2, 4, 5], 9).map(point => point.sacrifice) == sacrifices
+  expect full_size(trio(), [1, 2, 4, 5]) == 8
+}
+
+test "the curve agrees with planning for each desk in turn" (seed: u32) {
+  (band, needed) = random_night(seed)
+  for point in curve(band, needed, 10) {
+    total = best_fold(band, needed, point.size).total
+    expect point.sacrifice == if total.channels <= point.size { total.sacrifice } else { none }
+  }
+}
+
+test "the next gain may be more than one channel away" {
+  points = curve(trio(), [1], 4)
+  expect next_gain(points, 1) == Gain { more_channels: 2, saving: 10 }
+  expect next_gain(points, 3) is none
+  expect next_gain(curve(trio(), [1, 2], 5), 1) is none
+}
+
+test "only the songs that have a channel to themselves are worth cutting" {
+  tour = sample_tour()
+  var show = copy tour.shows[4]
+  expect helpful_cuts(tour, show).map(cut => "{cut.song.title} {cut.still_short}")
+    == ["Paper Boats 0"]
+  show.desk.size = 2
+  expect helpful_cuts(tour, show).map(cut => "{cut.song.title} {cut.still_short}")
+    == ["Paper Boats 2"]
+}

@@ -1,0 +1,84 @@
+// The controls for the desk's size, over a chart of what each size would cost tonight.
+import ../rules/advice { Point, curve, full_size, next_gain }
+import ../rules/patch { DeskSize, largest_desk }
+import ../state
+
+const usual_desk = 32
+
+pub view SizeControls() {
+  live desk = state.show.desk
+
+  // The scale doesn't depend on the desk's own size, or it would shift under the slider's thumb.
+  live widest = full_size(state.band, state.needed).round_up(8).clamp(usual_desk, largest_desk)
+  live points = curve(state.band, state.needed, @widest)
+
+  <div class="controls">
+    <label class="size">
+      "Channels"
+      <input type="number" min="1" max={largest_desk} value={@desk.size} on.change={resize(value)}/>
+    </label>
+    <div class="scale" style.--steps={@widest}>
+      <Bars points={@points} size={@desk.size}/>
+      <input
+        type="range"
+        aria-label="Desk size"
+        min="1"
+        max={@widest}
+        value={@desk.size}
+        on.input={resize(value)}
+      />
+    </div>
+    <div class="aside">
+      <p class="hint">{hint(@points, @desk.size)}</p>
+      <label>
+        <input
+          type="checkbox"
+          role="switch"
+          checked={@desk.pairs_start_odd}
+          on.change={set_pairs_start_odd(checked)}
+        />
+        "Pairs start on odd channels"
+      </label>
+    </div>
+  </div>
+}
+
+// The slider does all that a click on a bar does, so the bars are hidden from screen readers.
+view Bars(points: List<Point>, size: Int) {
+  live worst = max(1, points.filter_map(point => point.sacrifice).max() else 0)
+
+  <div class="bars" aria-hidden="true">
+    for point in points {
+      <div
+        class="bar"
+        class.chosen={point.size == size}
+        class.too-small={point.sacrifice is none}
+        data-tip={describe(point)}
+        on.click={resize(point.size)}
+      >
+        <span style.height="{(point.sacrifice else @worst) * 100 / @worst}%"></span>
+      </div>
+    }
+  </div>
+}
+
+fn describe(point: Point) -> Text {
+  desk = point.size.with_noun("channel", "channels")
+  if point.sacrifice is some(sacrifice) {
+    "{desk}: sacrifice {sacrifice}"
+  } else {
+    "{desk}: too few"
+  }
+}
+
+fn hint(points: [Point], size: Int) -> Text {
+  if next_gain(points, size) is some(gain) {
+    "{gain.more_channels.with_noun("more channel", "more channels")} would save {gain.saving}."
+  } else {
+    "Drag the slider to try another desk."
+  }
+}
+
+fn resize(size: DeskSize) { state.change_show(show => show.desk.size = size) }
+
+fn set_pairs_start_odd(is_on: Bool) { state.change_show(show => show.desk.pairs_start_odd = is_on) }

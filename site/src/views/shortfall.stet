@@ -1,0 +1,41 @@
+// Says that a show doesn't fit, and what could be done about it.
+import icons { Icon }
+import ../rules/advice { Cut, helpful_cuts }
+import ../rules/outline { Id, or_unnamed }
+import ../state
+
+pub view Shortfall(by: Int) {
+  live size = state.show.desk.size
+  live cuts = helpful_cuts(state.tour, state.show)
+
+  <div class="alert danger shortfall">
+    <Icon name={icons.triangle_alert}/>
+    <div class="stack">
+      <p>
+        <strong>"{by.with_noun("channel", "channels")} short."</strong>
+        " Folded as far as it goes, this set needs {@size + by} channels, and the desk has {@size}. "
+        if @cuts.is_empty() {
+          "Cutting any one song won’t help, so it needs a simpler fallback or a bigger desk."
+        } else {
+          "Add a simpler fallback, or cut a song."
+        }
+      </p>
+      if not @cuts.is_empty() {
+        <div class="row">
+          for cut in @cuts key cut.song.id {
+            <button class="small" on.click={cut_song(cut.song.id)}>{describe(cut)}</button>
+          }
+        </div>
+      }
+    </div>
+  </div>
+}
+
+fn describe(cut: Cut) -> Text {
+  outcome = if cut.still_short == 0 { "it fits" } else { "it’s {cut.still_short} short" }
+  "Cut {or_unnamed(cut.song.title)}, and {outcome}"
+}
+
+fn cut_song(id: Id) {
+  state.change_show(show => show.set_list.retain(other => other != id))
+}
