@@ -72,15 +72,15 @@ pub fn or_unnamed(name: Str) -> Text {
 }
 
 // The band's children are its players. Their `number` counts from 1, and picks their color.
-pub data Player { number: Int, name: Text }
+pub data Player { id: Id, number: Int, name: Text }
 
 // Returns the player whose rig has this branch. The band itself is player 0.
 pub fn Branch.player_of(self, id: Id) -> Player {
   for index, child in @children() {
     if child.find(id) is not none {
-      return Player { number: index + 1, name: or_unnamed(child.name) }
+      return Player { id: child.id, number: index + 1, name: or_unnamed(child.name) }
     }
   }
 
-  Player { number: 0, name: or_unnamed(@name) }
+  Player { id: @id, number: 0, name: or_unnamed(@name) }
 }

@@ -61,3 +61,13 @@ pub fn Tour.change_show(edit self, id: Id, make_change: fn(edit Show)) {
     if show.id == id { make_change(edit show) }
   }
 }
+
+// Returns the latest show before this one that has a sheet. One that's short of channels has none.
+pub fn Tour.previous_sheet(self, id: Id) -> (Show, Sheet)? {
+  position = try @shows.find_where(show => show.id == id)
+  for show in reverse @shows[..position] {
+    if @verdict_on(show) is :fits(sheet) { return (show, sheet) }
+  }
+
+  none
+}

@@ -27,3 +27,11 @@ test "a show that's been played keeps its sheet, whatever happens to the outline
   expect summary(tour, tour.shows[0]) == "32 for 0"
   expect summary(tour, tour.shows[1]) == "0 for 0"
 }
+
+test "a show is compared with the latest one before it that fits" {
+  var tour = sample_tour()
+  expect tour.previous_sheet(tour.shows[0].id) is none
+  expect tour.previous_sheet(tour.shows[3].id)?.0.venue == "The Ferry Inn"
+  tour.shows[2].desk.size = 1
+  expect tour.previous_sheet(tour.shows[3].id)?.0.venue == "The Old Granary"
+}

@@ -1,0 +1,58 @@
+// What has to be repatched between one show's sheet and the next.
+import ./sheet { Feed, Sheet }
+
+// An input and its channel, which for a pair is the first of its two.
+pub data Spot { channel: Int, feed: Feed }
+
+pub type Change =
+  | removed(Spot)
+  | added(Spot)
+  | moved(from: Spot, to: Spot)
+  // It has gone from stereo to mono or back, and may have moved too.
+  | rewired(from: Spot, to: Spot)
+
+pub fn Spot.channels(self) -> Text {
+  if @feed.form is :left { "{@channel}–{@channel + 1}" } else { "{@channel}" }
+}
+
+// Returns the removals in their old order, and then the rest in their new order.
+pub fn changes(before: Sheet, after: Sheet) -> List<Change> {
+  (olds, news) = (spots(before), spots(after))
+
+  // What stays put is set aside first, so that of two inputs with one name, the right one moves.
+  var unclaimed = olds.filter(old_spot => not news.any(spot => is_unchanged(old_spot, spot)))
+  var found = List<Change>()
+  for to in news {
+    if olds.any(from => is_unchanged(from, to)) { continue }
+    if unclaimed.find_where(from => is_same_input(from.feed, to.feed)) is some(index) {
+      from = unclaimed.remove(index)
+      found.push(if from.feed.form == to.feed.form { :moved(from, to) } else { :rewired(from, to) })
+    } else {
+      found.push(:added(to))
+    }
+  }
+
+  unclaimed.map(spot => Change.removed(spot)) + found
+}
+
+fn spots(sheet: Sheet) -> List<Spot> {
+  var found = List<Spot>()
+  for index, channel in sheet.feeds {
+    if channel is some(feed) and feed.form != :right {
+      found.push(Spot { channel: index + 1, feed })
+    }
+  }
+
+  found
+}
+
+// The kick's mic in one setup is the kick's mic in another, since nobody has to touch it.
+fn is_same_input(a: Feed, b: Feed) -> Bool {
+  a.player.id == b.player.id and a.name == b.name and a.mic == b.mic
+}
+
+fn is_unchanged(from: Spot, to: Spot) -> Bool {
+  from.channel == to.channel
+    and from.feed.form == to.feed.form
+    and is_same_input(from.feed, to.feed)
+}

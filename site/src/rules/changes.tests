@@ -1,0 +1,88 @@
+import ./outline { Player }
+import ./sheet { Form }
+
+fn feed(name: Str, form: Form = :mono, mic: Str = "", player: Int = 1) -> Feed? {
+  Feed { player: Player { id: player, number: player, name: "Player" }, name, mic, form }
+}
+
+fn between(before: List<Feed?>, after: List<Feed?>) -> List<Text> {
+  changes(Sheet { feeds: before, compromises: [] }, Sheet { feeds: after, compromises: [] })
+    .map(change => match change {
+      :removed(spot) => "-{spot.feed.name} {spot.channels()}"
+      :added(spot) => "+{spot.feed.name} {spot.channels()}"
+      :moved(from, to) => "{to.feed.name} {from.channels()} to {to.channels()}"
+      :rewired(from, to) => "{to.feed.name} {from.channels()} rewired {to.channels()}"
+    })
+}
+
+test "inputs are removed, added and moved, and those that stay aren't listed" {
+  before = [feed("Kick"), feed("Snare"), feed("Bass")]
+  expect between(before, before).is_empty()
+  expect between(before, [feed("Kick"), feed("Bass"), none, feed("Horn")])
+    == ["-Snare 2", "Bass 3 to 2", "+Horn 4"]
+}
+
+test "a pair changes as one input" {
+  pair = [feed("Piano", form: :left), feed("Piano", form: :right)]
+  expect between(pair, [feed("Piano", form: :summed)]) == ["Piano 1–2 rewired 1"]
+  expect between(pair, [none, none, pair[0], pair[1]]) == ["Piano 1–2 to 3–4"]
+  expect between(pair, []) == ["-Piano 1–2"]
+}
+
+test "another mic, or another player's, is another input" {
+  expect between([feed("Kick", mic: "D6")], [feed("Kick", mic: "D112")]) == ["-Kick 1", "+Kick 1"]
+  expect between([feed("Vocal")], [feed("Vocal", player: 2)]) == ["-Vocal 1", "+Vocal 1"]
+}
+
+test "of two toms, the one that keeps its channel isn't said to move" {
+  expect between([feed("Tom"), feed("Tom")], [feed("Kick"), feed("Tom")]) == ["-Tom 1", "+Kick 1"]
+}
+
+// With so few names, two random sheets have many inputs in common.
+type Name = kick | tom | piano
+type Entry = gap | single(Name) | summed(Name) | pair(Name)
+
+fn sheet_of(entries: [Entry]) -> Sheet {
+  var feeds = List<Feed?>()
+  for entry in entries {
+    match entry {
+      :gap => feeds.push(none)
+      :single(it) => feeds.push(feed(it.name))
+      :summed(it) => feeds.push(feed(it.name, form: :summed))
+      :pair(it) => feeds += [feed(it.name, form: :left), feed(it.name, form: :right)]
+    }
+  }
+
+  Sheet { feeds, compromises: [] }
+}
+
+fn plugged(sheet: Sheet) -> Map<Int, Feed> {
+  var desk = Map<Int, Feed>()
+  for index, channel in sheet.feeds {
+    if channel is some(it) and it.form != :right { desk[index + 1] = it }
+  }
+
+  desk
+}
+
+test "following the changes turns one patch into the other" (
+  first: List<Entry>,
+  second: List<Entry>,
+) {
+  (before, after) = (sheet_of(first), sheet_of(second))
+  var desk = plugged(before)
+  for change in changes(before, after) {
+    if change is :removed(from) | :moved(from, _) | :rewired(from, _) {
+      expect desk.swap_remove(from.channel) == from.feed
+    }
+  }
+
+  for change in changes(before, after) {
+    if change is :added(to) | :moved(_, to) | :rewired(_, to) {
+      expect not desk.has(to.channel)
+      desk[to.channel] = to.feed
+    }
+  }
+
+  expect desk == plugged(after)
+}
