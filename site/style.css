@@ -38,3 +38,9 @@
 @media (max-width: 60rem) {
   .app { grid-template-columns: minmax(0, 1fr); padding-inline: 0.75rem }
 }
+
+/* Only the paperwork is printed. */
+@media print {
+  .app, .app > main { display: block; padding: 0 }
+  .masthead, .tour, .desk, .shortfall, .screen-only { display: none !important }
+}

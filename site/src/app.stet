@@ -1,7 +1,9 @@
 // Fold-down fits a band's inputs to the desk at each venue on a tour.
 import icons { Icon }
+import widgets/toasts
 import widgets/tooltips
 import ./views/mixing_desk { MixingDesk }
+import ./views/paperwork { Paperwork }
 import ./views/tour_list { TourList }
 
 view Page() {
@@ -15,7 +17,9 @@ view Page() {
     <TourList/>
     <main>
       <MixingDesk/>
+      <Paperwork/>
     </main>
+    <toasts.ToastList/>
     <tooltips.Tooltips/>
   </div>
 }

@@ -51,6 +51,7 @@ view Bars(points: List<Point>, size: Int) {
     for point in points {
       <div
         class="bar"
+        role="presentation"
         class.chosen={point.size == size}
         class.too-small={point.sacrifice is none}
         data-tip={describe(point)}

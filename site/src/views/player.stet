@@ -7,3 +7,7 @@ const hue_count = 8
 pub fn hue_of(player: Player) -> Int {
   if player.number <= 0 { 0 } else { (player.number - 1) % hue_count + 1 }
 }
+
+pub view Dot(player: Player) {
+  <span class="dot" data-hue={hue_of(player)} title={player.name}></span>
+}

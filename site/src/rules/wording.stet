@@ -1,0 +1,92 @@
+// The words for a sheet's changes, which the page, the printout and the copied text all share.
+import ./changes { Change, Spot }
+import ./sheet { Sheet }
+
+pub table Kind | heading: Str {
+  unplug       | "Unplug"
+  plug_in      | "Plug in"
+  rewire       | "Mono and stereo"
+  move         | "Move"
+}
+
+pub fn kind_of(change: Change) -> Kind {
+  match change {
+    :removed(_) => :unplug
+    :added(_) => :plug_in
+    :rewired(_, _) => :rewire
+    :moved(_, _) => :move
+  }
+}
+
+// Where the input is tonight, or where it was if it has gone.
+pub fn spot_of(change: Change) -> Spot {
+  match change {
+    :removed(spot) | :added(spot) | :moved(_, spot) | :rewired(_, spot) => spot
+  }
+}
+
+// What happens to the input, as in "7–8 → 3, now mono".
+pub fn instruction(change: Change) -> Text {
+  match change {
+    :removed(spot) => "from {spot.channels()}"
+    :added(spot) => "on {spot.channels()}"
+    :moved(from, to) => "{from.channels()} → {to.channels()}"
+    :rewired(from, to) => "{from.channels()} → {to.channels()}, now {width(to)}"
+  }
+}
+
+// The note beside a channel of the input list. Both channels of a pair get the same one.
+pub fn note_on(channel: Int, changes: [Change]) -> Text {
+  for change in changes {
+    match change {
+      :added(to) if takes(to, channel) => return "new"
+      :moved(from, to) if takes(to, channel) => return "was {from.channels()}"
+      :rewired(from, to) if takes(to, channel) => return "was {from.channels()}, {width(from)}"
+      else => {}
+    }
+  }
+
+  ""
+}
+
+fn takes(spot: Spot, channel: Int) -> Bool {
+  channel == spot.channel or (spot.feed.form is :left and channel == spot.channel + 1)
+}
+
+fn width(spot: Spot) -> Str {
+  if spot.feed.form is :left { "stereo" } else { "mono" }
+}
+
+// The input list as plain text, for a message to the venue.
+pub fn list_text(sheet: Sheet) -> Text {
+  var text = ""
+  for index, channel in sheet.feeds {
+    if channel is some(feed) {
+      details = if feed.mic.is_empty() {
+        feed.player.name
+      } else {
+        "{feed.mic}, {feed.player.name}"
+      }
+
+      text += "{index + 1}. {feed.label()} ({details})\n"
+    } else {
+      text += "{index + 1}. Empty\n"
+    }
+  }
+
+  text
+}
+
+pub fn changes_text(changes: [Change]) -> Text {
+  if changes.is_empty() { return "Nothing changes.\n" }
+
+  var text = ""
+  for kind in Kind.all {
+    items = changes
+      .filter(it => kind_of(it) == kind)
+      .map(it => "- {spot_of(it).feed.name} {instruction(it)}\n")
+    if not items.is_empty() { text += "{kind.heading}:\n{items.join("")}" }
+  }
+
+  text
+}

@@ -1,0 +1,17 @@
+.input-list :global(:is(td, th)) { height: auto; padding: 0.25rem 0.5rem }
+
+.input-list :global(:is(td, th):first-child) { width: 3rem }
+
+.channel {
+  display: inline-block;
+  min-width: 2rem;
+  border-radius: 4px;
+  font-variant-numeric: tabular-nums;
+  text-align: center;
+}
+
+.channel[data-hue] { background: var(--tape); color: #1b1917; font-weight: 700; print-color-adjust: exact }
+
+@media print {
+  .input-list :global(:is(td, th)) { padding: 0.1rem 0.35rem; font-size: 9.5pt }
+}

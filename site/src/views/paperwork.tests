@@ -1,0 +1,93 @@
+import test_tabs { BrowserTab, css, open_tab }
+import ../helpers { go_to_show, set_channels }
+
+with test_tabs
+
+fn open_paperwork(venue: Str) -> BrowserTab {
+  tab = open_tab("/")
+  go_to_show(tab, venue)
+  tab
+}
+
+fn rows(tab: BrowserTab) -> List<Text> {
+  tab.texts(css(".input-list tbody td")).chunks(5).map(cells => cells.join(" | "))
+}
+
+test "the input list is numbered, and notes what's different from the night before" {
+  tab = open_paperwork("The Ferry Inn")
+  expect tab.is_visible("March 13, 2027 · 10 of 10 channels")
+  expect rows(tab) == [
+    "1 | Kick | Beta 52 | Marta | ",
+    "2 | Overhead | KM 184 | Marta | was 3",
+    "3 | Bass DI | DI | Dev | was 5",
+    "4 | Lead amp | SM57 | Ines | was 7",
+    "5 | Ines vocal | SM58 | Ines | was 8",
+    "6 | Keys mix (mono) | DI | Theo | was 9–10, stereo",
+    "7 | Theo vocal | SM58 | Theo | was 13",
+    "8 | Acoustic DI | DI | June | was 14",
+    "9 | Rhythm amp | e906 | June | was 15",
+    "10 | June vocal | Beta 58 | June | was 16",
+  ]
+}
+
+test "the changes say what to unplug, plug in, rewire and move" {
+  tab = open_paperwork("The Ferry Inn")
+  expect tab.is_visible("Changes from The Old Granary")
+  expect tab.texts(css("[data-kind=unplug] li"))
+    == ["Snare from 2", "Pad from 4", "Bass synth from 6", "Glock from 11", "Trumpet from 12"]
+  expect tab.texts(css("[data-kind=rewire] li")) == ["Keys mix 9–10 → 6, now mono"]
+  expect tab.texts(css("[data-kind=move] li"))[..2] == ["Overhead 3 → 2", "Bass DI 5 → 3"]
+  expect tab.count(css("[data-kind=plug_in]")) == 0
+
+  go_to_show(tab, "The Old Granary")
+  expect tab.texts(css("[data-kind=plug_in] li")) == ["Overhead on 3", "Keys mix on 9–10"]
+  expect rows(tab)[8..10]
+    == ["9 | Keys mix L | DI | Theo | new", "10 | Keys mix R | DI | Theo | new"]
+}
+
+test "what's sacrificed is listed and added up" {
+  tab = open_paperwork("Saltmarsh Festival")
+  expect tab.texts(css(".compromises li")) == [
+    "Drum kit: Five mics 6",
+    "Vocal FX: Summed to mono 3",
+    "Pad: Summed to mono 2",
+    "Bass: DI only 2",
+    "Total 13",
+  ]
+}
+
+test "every row of a big desk is drawn, with the channels that pairs have skipped" {
+  tab = open_paperwork("The Old Granary")
+  set_channels(tab, "48")
+
+  // With no banjo, the piano would start on 18, and the vocal effects on 30.
+  expect rows(tab).size == 32 + 1
+  expect rows(tab).filter(row => row.contains("Empty"))
+    == ["18 | Empty |  |  | ", "30 | Empty |  |  | "]
+  expect tab.is_visible("March 12, 2027 · 31 of 48 channels")
+}
+
+test "the first show has nothing to compare with, and one that's short has no list" {
+  tab = open_paperwork("Albion Hall")
+  expect tab.is_visible("No earlier show has an input list to compare with.")
+  expect tab.is_visible("Nothing. Everything in the set has its full setup.")
+  go_to_show(tab, "Spindle Records")
+  expect tab.is_visible("There’s no input list yet, since the desk is 1 channel short.")
+  expect rows(tab).is_empty()
+}
+
+test "the list and its changes are copied as text" {
+  tab = open_paperwork("The Ferry Inn")
+  tab.click("Copy as text")
+  lines = (tab.copied() else "").lines()
+  expect lines[..3]
+    == ["Low Tide Radio at The Ferry Inn, March 13, 2027", "", "1. Kick (Beta 52, Marta)"]
+  expect lines[11..16] == [
+    "10. June vocal (Beta 58, June)",
+    "",
+    "Changes from The Old Granary",
+    "Unplug:",
+    "- Snare from 2",
+  ]
+  expect lines.last() == "- June vocal 16 → 10"
+}
