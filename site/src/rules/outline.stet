@@ -66,6 +66,15 @@ pub fn Branch.find(self, id: Id) -> read Branch? {
   none
 }
 
+// Returns this branch and all that are under it, in the outline's order.
+pub fn Branch.branches(self) -> List<read Branch> {
+  var found: List<read Branch> = [self]
+  for child in @children() { found += child.branches() }
+  found
+}
+
+pub fn Branch.instruments(self) -> List<read Branch> { @branches().filter(it => not it.is_group()) }
+
 // A name can be blank while it's being typed, and may be left that way.
 pub fn or_unnamed(name: Str) -> Text {
   if name.is_blank() { "Unnamed" } else { name.trim() }

@@ -1,13 +1,13 @@
 // A show's input list as it's printed. It holds names in place of ids, so that it can be kept after
 // the outline has changed.
 import ./fold { Fold, Line }
-import ./outline { Branch, Player, or_unnamed }
+import ./outline { Branch, Id, Player, or_unnamed }
 import ./patch { Channel }
 
 pub type Form = mono | summed | left | right
 
-// What's plugged into one channel.
-pub data Feed { player: Player, name: Text, mic: Text, form: Form }
+// What's plugged into one channel. If it stands in for a group, `carries` names its instruments.
+pub data Feed { player: Player, name: Text, mic: Text, form: Form, carries: List<Text> = [] }
 
 // Something that was given up, such as "Drum kit" for "Three mics".
 pub data Compromise { player: Player, subject: Text, remedy: Text, sacrifice: Int }
@@ -28,25 +28,35 @@ pub fn Sheet.channels_used(self) -> Int { @feeds.count(feed => feed is not none)
 pub fn Sheet.sacrifice(self) -> Int { @compromises.sum(it => it.sacrifice) }
 
 // The compromises are listed with the most painful first.
-pub fn Sheet.new(band: Branch, fold: Fold, channels: [Channel]) -> Sheet {
+pub fn Sheet.new(band: Branch, needed: [Id], fold: Fold, channels: [Channel]) -> Sheet {
   Sheet {
-    feeds: channels.map(channel => feed_for(band, channel)),
+    feeds: channels.map(channel => feed_for(band, needed, channel)),
     compromises: compromises_in(band, fold).sorted_by(it => -it.sacrifice),
   }
 }
 
-fn feed_for(band: Branch, channel: Channel) -> Feed? {
+fn feed_for(band: Branch, needed: [Id], channel: Channel) -> Feed? {
   match channel {
     :empty => none
-    :single(line) => feed(band, line, if line.is_summed { :summed } else { :mono })
-    :left(line) => feed(band, line, :left)
-    :right(line) => feed(band, line, :right)
+    :single(line) => feed(band, needed, line, if line.is_summed { :summed } else { :mono })
+    :left(line) => feed(band, needed, line, :left)
+    :right(line) => feed(band, needed, line, :right)
   }
 }
 
-fn feed(band: Branch, line: Line, form: Form) -> Feed {
-  name = or_unnamed(line.input.name)
-  Feed { player: band.player_of(line.owner), name, mic: line.input.mic.trim(), form }
+fn feed(band: Branch, needed: [Id], line: Line, form: Form) -> Feed {
+  heard = branch_of(band, line.owner).instruments().filter(it => line.input.hears.has(it.id))
+  Feed {
+    player: band.player_of(line.owner),
+    name: or_unnamed(line.input.name),
+    mic: line.input.mic.trim(),
+    form,
+    carries: heard.filter(it => needed.has(it.id)).map(it => or_unnamed(it.name)),
+  }
+}
+
+fn branch_of(band: Branch, id: Id) -> read Branch {
+  band.find(id) else panic("a fold is of the band's own branches")
 }
 
 fn compromises_in(band: Branch, fold: Fold) -> List<Compromise> {
@@ -54,7 +64,7 @@ fn compromises_in(band: Branch, fold: Fold) -> List<Compromise> {
     :open(parts) => parts.flat_map(part => compromises_in(band, part))
     :full(lines) => summed_pairs(band, lines)
     :fallback(index, lines) => {
-      branch = band.find(fold.branch) else panic("a fold is of the band's own branches")
+      branch = branch_of(band, fold.branch)
       taken = Compromise {
         player: band.player_of(branch.id),
         subject: or_unnamed(branch.name),

@@ -1,12 +1,11 @@
 import ./helpers { random_night, trio }
-import ./outline { Id }
 import ./patch { Desk }
 import ./plan { plan }
 
 fn sheet_on(band: Branch, needed: [Id], desk: Desk) -> Sheet? {
   planned = plan(band, needed, desk)
   :fits(channels) = planned.outcome else return none
-  Sheet(band, planned.fold, channels)
+  Sheet(band, needed, planned.fold, channels)
 }
 
 fn labels(sheet: Sheet) -> List<Text> {

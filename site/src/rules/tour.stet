@@ -46,7 +46,7 @@ pub fn Tour.verdict_on(self, show: Show) -> Verdict {
 
   planned = @plan_for(show)
   match planned.outcome {
-    :fits(channels) => :fits(Sheet(@band, planned.fold, channels))
+    :fits(channels) => :fits(Sheet(@band, @needed(show.set_list), planned.fold, channels))
     :short(by) => :short(by)
   }
 }

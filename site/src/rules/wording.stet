@@ -68,7 +68,8 @@ pub fn list_text(sheet: Sheet) -> Text {
         "{feed.mic}, {feed.player.name}"
       }
 
-      text += "{index + 1}. {feed.label()} ({details})\n"
+      shared = if feed.carries.is_empty() { "" } else { " for {feed.carries.join(", ")}" }
+      text += "{index + 1}. {feed.label()} ({details}){shared}\n"
     } else {
       text += "{index + 1}. Empty\n"
     }

@@ -2,6 +2,8 @@
 
 .input-list :global(:is(td, th):first-child) { width: 3rem }
 
+small { color: var(--muted-foreground) }
+
 .channel {
   display: inline-block;
   min-width: 2rem;

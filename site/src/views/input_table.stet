@@ -10,6 +10,7 @@ import ./player { hue_of }
 pub data Row {
   channel: Int,
   input: Text = "",
+  carries: Text = "",
   mic: Text = "",
   player: Text = "",
   note: Text = "",
@@ -25,6 +26,7 @@ fn rows_of(sheet: Sheet, changes: [Change]) -> List<Row> {
     Row {
       channel,
       input: feed.label(),
+      carries: feed.carries.join(", "),
       mic: feed.mic,
       player: feed.player.name,
       note: note_on(channel, changes),
@@ -56,7 +58,10 @@ pub view InputTable(sheet: Sheet, changes: List<Change>) {
       match field {
         "channel" => <span class="channel" data-hue={row.hue}>{row.channel}</span>
         "input" if row.hue is none => <span class="muted">"Empty"</span>
-        "input" => <b>{row.input}</b>
+        "input" => {
+          <b>{row.input}</b>
+          if not row.carries.is_empty() { <small>" ({row.carries})"</small> }
+        }
         "note" => <span class="muted">{row.note}</span>
         else => "{@table.cell_text(row, field)}"
       }

@@ -20,13 +20,13 @@ test "the input list is numbered, and notes what's different from the night befo
     "1 | Kick | Beta 52 | Marta | ",
     "2 | Overhead | KM 184 | Marta | was 3",
     "3 | Bass DI | DI | Dev | was 5",
-    "4 | Lead amp | SM57 | Ines | was 7",
+    "4 | Lead amp (Lead guitar, Lap steel) | SM57 | Ines | was 7",
     "5 | Ines vocal | SM58 | Ines | was 8",
-    "6 | Keys mix (mono) | DI | Theo | was 9–10, stereo",
-    "7 | Theo vocal | SM58 | Theo | was 13",
+    "6 | Keys mix (mono) (Piano, Synth) | DI | Theo | was 9–10, stereo",
+    "7 | Theo vocal (Glockenspiel, Trumpet, Low harmony) | SM58 | Theo | was 13",
     "8 | Acoustic DI | DI | June | was 14",
     "9 | Rhythm amp | e906 | June | was 15",
-    "10 | June vocal | Beta 58 | June | was 16",
+    "10 | June vocal (Lead vocal, Harmonica) | Beta 58 | June | was 16",
   ]
 }
 
@@ -41,8 +41,10 @@ test "the changes say what to unplug, plug in, rewire and move" {
 
   go_to_show(tab, "The Old Granary")
   expect tab.texts(css("[data-kind=plug_in] li")) == ["Overhead on 3", "Keys mix on 9–10"]
-  expect rows(tab)[8..10]
-    == ["9 | Keys mix L | DI | Theo | new", "10 | Keys mix R | DI | Theo | new"]
+  expect rows(tab)[8..10] == [
+    "9 | Keys mix L (Piano, Synth) | DI | Theo | new",
+    "10 | Keys mix R (Piano, Synth) | DI | Theo | new",
+  ]
 }
 
 test "what's sacrificed is listed and added up" {
@@ -83,11 +85,20 @@ test "the list and its changes are copied as text" {
   expect lines[..3]
     == ["Low Tide Radio at The Ferry Inn, March 13, 2027", "", "1. Kick (Beta 52, Marta)"]
   expect lines[11..16] == [
-    "10. June vocal (Beta 58, June)",
+    "10. June vocal (Beta 58, June) for Lead vocal, Harmonica",
     "",
     "Changes from The Old Granary",
     "Unplug:",
     "- Snare from 2",
   ]
   expect lines.last() == "- June vocal 16 → 10"
+}
+
+test "a shared input names only the instruments that are played tonight" {
+  tab = open_paperwork("Spindle Records")
+  set_channels(tab, "7")
+  expect rows(tab)[2].starts_with("3 | Lead amp (Lead guitar, Lap steel) |")
+  go_to_show(tab, "Saltmarsh Festival")
+  set_channels(tab, "10")
+  expect rows(tab).any(row => row.contains("Theo vocal (Trumpet, Low harmony) |"))
 }
