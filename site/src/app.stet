@@ -3,8 +3,8 @@ import icons { Icon }
 import widgets/toasts
 import widgets/tooltips
 import ./views/mixing_desk { MixingDesk }
-import ./views/paperwork { Paperwork }
 import ./views/tour_list { TourList }
+import ./views/workbench { Workbench }
 
 view Page() {
   <div class="app">
@@ -17,7 +17,7 @@ view Page() {
     <TourList/>
     <main>
       <MixingDesk/>
-      <Paperwork/>
+      <Workbench/>
     </main>
     <toasts.ToastList/>
     <tooltips.Tooltips/>

@@ -12,3 +12,19 @@ pub fn readout(tab: BrowserTab) -> List<Text> { tab.texts(css(".readout dd")) }
 
 // What's written on the desk's tape, from channel 1 on.
 pub fn tapes(tab: BrowserTab) -> Text { tab.texts(css(".strip .tape")).join(", ") }
+
+// Each row of the outline that shows, as its name, its setup, its channels and its sacrifice.
+pub fn outline_rows(tab: BrowserTab) -> List<Text> {
+  parts = tab.texts(css(".branch :is(.name, .tag, small, .channels, .sacrifice)"))
+  names = tab.texts(css(".branch .name"))
+  var rows = List<Text>()
+  for part in parts {
+    if names.get(rows.size) == part {
+      rows.push(part)
+    } else if not part.is_empty() {
+      rows[rows.size - 1] += " | {part.replace(" channels", "").replace("sacrifice ", "")}"
+    }
+  }
+
+  rows
+}

@@ -6,6 +6,7 @@ with test_tabs
 fn open_paperwork(venue: Str) -> BrowserTab {
   tab = open_tab("/")
   go_to_show(tab, venue)
+  tab.click("Input list")
   tab
 }
 

@@ -1,0 +1,33 @@
+// The tabs under the desk.
+import widgets/tabs
+import ./outline_tree { OutlineTree }
+import ./paperwork { Paperwork }
+
+table Tab | label: Str {
+  outline | "Outline"
+  inputs  | "Input list"
+}
+
+pub view Workbench() {
+  var tab = Tab.outline
+
+  <tabs.Tabs
+    id="work"
+    class="screen-only"
+    aria-label="Views"
+    items={Tab.all}
+    selected={@tab}
+    on.select={@tab = value}
+  >
+    view label(it) { "{it.label}" }
+  </tabs.Tabs>
+  <tabs.Panel id="work" class="panel">
+    match @tab {
+      :outline => <div class="halves screen-only"><OutlineTree/></div>
+      :inputs => <Paperwork/>
+    }
+  </tabs.Panel>
+
+  // The browser's own Print command gives the paperwork too, whichever tab is open.
+  if @tab != :inputs { <div class="paper-only"><Paperwork/></div> }
+}
