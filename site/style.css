@@ -34,6 +34,7 @@
 .masthead h1 { display: flex; align-items: center; gap: 0.5rem; margin: 0; font-size: 1.25rem; white-space: nowrap }
 .masthead h1 svg { color: var(--primary-text) }
 .masthead p { margin: 0 }
+.masthead .tools { display: flex; gap: 0.25rem; margin-inline-start: auto }
 
 @media (max-width: 60rem) {
   .app { grid-template-columns: minmax(0, 1fr); padding-inline: 0.75rem }

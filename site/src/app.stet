@@ -1,25 +1,46 @@
 // Fold-down fits a band's inputs to the desk at each venue on a tour.
-import icons { Icon }
+import widgets/shortcuts { Command }
 import widgets/toasts
 import widgets/tooltips
+import ./state
+import ./views/masthead { Masthead }
 import ./views/mixing_desk { MixingDesk }
 import ./views/tour_list { TourList }
 import ./views/workbench { Workbench }
 
+type Shortcut = undo | redo
+
+const commands: List<Command<Shortcut>> = [
+  Command { id: :undo, label: "Undo", keys: "mod+z" },
+  Command { id: :redo, label: "Redo", keys: "mod+shift+z" },
+]
+
 view Page() {
-  <div class="app">
-    <header class="masthead">
-      <h1><Icon name={icons.fold_horizontal}/>"Fold-down"</h1>
-      <p class="muted wide-only">
-        "Fit the band to tonight’s desk, and give up as little as you can."
-      </p>
-    </header>
+  var listener = shortcuts.Listener()
+
+  <div
+    class="app"
+    on.keydown={if @listener.press(event, commands) is some(shortcut) { run(shortcut) }}
+  >
+    <Masthead/>
     <TourList/>
     <main>
+      if state.is_unreadable {
+        <p class="alert warning screen-only" role="alert">
+          "The tour that this browser had saved couldn’t be read, so this is the sample."
+        </p>
+      }
       <MixingDesk/>
       <Workbench/>
     </main>
     <toasts.ToastList/>
     <tooltips.Tooltips/>
   </div>
+}
+
+fn run(shortcut: Shortcut) {
+  match shortcut {
+    :undo => state.undo()
+    :redo => state.redo()
+  }
 }

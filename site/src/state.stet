@@ -1,17 +1,42 @@
-// The tour, and which of its shows is on the page. Other files change them only by the functions
-// here.
+// The tour, which is saved in the browser, and the parts of it that are on the page. Other files
+// change it only by the functions here, so every change can be undone.
+import storage
+import extra/undo { History }
 import ./rules/outline { Branch, Id }
+import ./rules/saving { read_tour, write_tour }
 import ./rules/standing
 import ./rules/tour { Show, Tour }
 import ./sample/sample { sample_tour }
 
-pub var tour = sample_tour()
+// A tour and the place that was on the page, so that Undo goes back to where the change was made.
+data Version { tour: Tour, show: Id, branch: Id }
 
+const first_tour = sample_tour()
+const most_undo_steps = 200
+
+var history = History<Version>(max_steps: most_undo_steps)
 var chosen_show: Id? = none
 var chosen_branch: Id? = none
 
-pub live show = @tour.shows.first_where(it => it.id == @chosen_show) else @tour.next_show()
+// Names the field or slider that's in use, whose changes are undone together.
+var burst: Text? = none
+
+// Undoing our own steps after another tab has saved would erase that tab's work.
+live store = storage.slot(
+  "tour",
+  first_tour,
+  from_text: read_tour,
+  to_text: write_tour,
+  on.outside_change: forget_history(),
+)
+
+pub live tour = @store.value
+pub live is_unreadable = @store.is_unreadable
+pub live can_undo = @history.can_undo()
+pub live can_redo = @history.can_redo()
+
 pub live band = @tour.band
+pub live show = @tour.shows.first_where(it => it.id == @chosen_show) else @tour.next_show()
 pub live needed = @tour.needed(@show.set_list)
 pub live verdict = @tour.verdict_on(@show)
 pub live standings = standing.standings(@band, @needed, @tour.plan_for(@show).fold)
@@ -20,10 +45,59 @@ pub live standings = standing.standings(@band, @needed, @tour.plan_for(@show).fo
 pub live branch: Branch =
   @band.find(@chosen_branch else @band.instruments().first()?.id else @band.id) else @band
 
-pub fn choose_branch(id: Id) { @chosen_branch = id }
 pub fn choose_show(id: Id) { @chosen_show = id }
+pub fn choose_branch(id: Id) { @chosen_branch = id }
 
-pub fn change_show(make_change: pure fn(edit Show)) {
+// Makes one step that can be undone. Changes that come close together `in_burst` of the same name,
+// as the keys of a word do, share a step.
+pub fn change<R: Owned>(make_change: pure fn(edit Tour) -> R, in_burst: Str? = none) -> R {
+  before = this_version()
+  stay_at(before)
+  outcome = @store.change(make_change)
+  if @tour == before.tour { return outcome }
+
+  name = in_burst.map(it => "{it} {before.show} {before.branch}")
+  if name is none or name != @burst { @history.record(before) }
+  @burst = name
+  end_burst_soon()
+  outcome
+}
+
+pub fn change_show(make_change: pure fn(edit Show), in_burst: Str? = none) {
   id = @show.id
-  @tour.change_show(id, make_change)
+  change(it => it.change_show(id, make_change), in_burst: in_burst)
+}
+
+pub fn undo() {
+  var version = this_version()
+  if @history.undo(edit version) { restore(version) }
+}
+
+pub fn redo() {
+  var version = this_version()
+  if @history.redo(edit version) { restore(version) }
+}
+
+fn this_version() -> Version { Version { tour: @tour, show: @show.id, branch: @branch.id } }
+
+fn stay_at(version: Version) {
+  (@chosen_show, @chosen_branch) = (version.show, version.branch)
+}
+
+fn restore(version: Version) {
+  @store.set(version.tour)
+  stay_at(version)
+  @burst = none
+}
+
+fn forget_history() {
+  @history.clear()
+  @burst = none
+}
+
+action end_burst_soon() {
+  restart if running
+
+  await sleep(1500ms)
+  @burst = none
 }

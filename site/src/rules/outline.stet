@@ -1,5 +1,8 @@
 // The band's outline: its players, their instruments, and the simpler setups that each can take.
 
+// How deep the outline may go, counting the band itself. Deeper rows would have no room for a name.
+pub const max_levels = 6
+
 pub type Id = Int
 
 // How much it hurts to give something up. It's never 0, so nothing is given up without need.
@@ -74,6 +77,8 @@ pub fn Branch.branches(self) -> List<read Branch> {
 }
 
 pub fn Branch.instruments(self) -> List<read Branch> { @branches().filter(it => not it.is_group()) }
+
+pub fn Branch.levels(self) -> Int { 1 + (@children().map(child => child.levels()).max() else 0) }
 
 // A name can be blank while it's being typed, and may be left that way.
 pub fn or_unnamed(name: Str) -> Text {

@@ -1,7 +1,7 @@
 // A show's input list as it's printed. It holds names in place of ids, so that it can be kept after
 // the outline has changed.
 import ./fold { Fold, Line }
-import ./outline { Branch, Id, Player, or_unnamed }
+import ./outline { Branch, Id, Player, Score, or_unnamed }
 import ./patch { Channel }
 
 pub type Form = mono | summed | left | right
@@ -10,7 +10,7 @@ pub type Form = mono | summed | left | right
 pub data Feed { player: Player, name: Text, mic: Text, form: Form, carries: List<Text> = [] }
 
 // Something that was given up, such as "Drum kit" for "Three mics".
-pub data Compromise { player: Player, subject: Text, remedy: Text, sacrifice: Int }
+pub data Compromise { player: Player, subject: Text, remedy: Text, sacrifice: Score }
 
 // Channel 1 comes first in `feeds`, where none is a channel that's left empty.
 pub data Sheet { feeds: List<Feed?>, compromises: List<Compromise> }

@@ -1,4 +1,5 @@
 // Everything that the engineer writes down: the outline, the songs and the shows.
+import json { Json }
 import time
 import ./outline { Branch, Id }
 import ./patch { Desk }
@@ -22,6 +23,7 @@ pub type Shows = List<Show> where it.size >= 1, "needs at least one show"
 
 // The shows are in order of date. Branches, songs and shows all take their ids from `next_id`.
 pub data Tour { band: Branch, songs: List<Song>, shows: Shows, next_id: Id }
+pub Tour is Json { is_saved = true }
 
 // A show's input list, or how many more channels it would need to have one.
 pub type Verdict = fits(Sheet) | short(by: Int)

@@ -1,0 +1,32 @@
+// The page's name, and the buttons that act on the whole tour.
+import icons { Icon }
+import ../state
+
+pub view Masthead() {
+  <header class="masthead">
+    <h1><Icon name={icons.fold_horizontal}/>"Fold-down"</h1>
+    <p class="muted wide-only">
+      "Fit the band to tonight’s desk, and give up as little as you can."
+    </p>
+    <div class="tools">
+      <button
+        class="ghost icon"
+        aria-label="Undo"
+        data-tip="Undo"
+        disabled={not state.can_undo}
+        on.click={state.undo()}
+      >
+        <Icon name={icons.undo_2}/>
+      </button>
+      <button
+        class="ghost icon"
+        aria-label="Redo"
+        data-tip="Redo"
+        disabled={not state.can_redo}
+        on.click={state.redo()}
+      >
+        <Icon name={icons.redo_2}/>
+      </button>
+    </div>
+  </header>
+}
