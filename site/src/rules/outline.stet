@@ -69,6 +69,19 @@ pub fn Branch.find(self, id: Id) -> read Branch? {
   none
 }
 
+pub fn Branch.change_at(edit self, id: Id, make_change: fn(edit Branch)) {
+  if @id == id { return make_change(edit self) }
+  :group(children) = edit @content else return
+  for edit child in children { child.change_at(id, make_change) }
+}
+
+// Returns the inputs of a fallback, or the instrument's own if that's none.
+pub fn Branch.inputs_of(self, fallback: Size?) -> [Input]? {
+  if fallback is some(index) { return (try @fallbacks.get(index)).inputs }
+  :instrument(inputs) = @content else return none
+  inputs
+}
+
 // Returns this branch and all that are under it, in the outline's order.
 pub fn Branch.branches(self) -> List<read Branch> {
   var found: List<read Branch> = [self]

@@ -28,6 +28,11 @@ pub Tour is Json { is_saved = true }
 // A show's input list, or how many more channels it would need to have one.
 pub type Verdict = fits(Sheet) | short(by: Int)
 
+pub fn Tour.new_id(edit self) -> Id {
+  @next_id += 1
+  @next_id - 1
+}
+
 pub fn Tour.set_of(self, show: Show) -> List<Song> {
   show.set_list.filter_map(id => @songs.first_where(song => song.id == id))
 }
