@@ -28,3 +28,5 @@ pub fn outline_rows(tab: BrowserTab) -> List<Text> {
 
   rows
 }
+
+pub fn choose_branch(tab: BrowserTab, name: Str) { tab.click(css(".branch .name", text: name)) }

@@ -68,6 +68,11 @@ pub fn change_show(make_change: pure fn(edit Show), in_burst: Str? = none) {
   change(it => it.change_show(id, make_change), in_burst: in_burst)
 }
 
+pub fn change_branch(make_change: pure fn(edit Branch), in_burst: Str? = none) {
+  id = @branch.id
+  change(it => it.band.change_at(id, make_change), in_burst: in_burst)
+}
+
 pub fn undo() {
   var version = this_version()
   if @history.undo(edit version) { restore(version) }

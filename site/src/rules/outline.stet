@@ -91,6 +91,10 @@ pub fn Branch.branches(self) -> List<read Branch> {
 
 pub fn Branch.instruments(self) -> List<read Branch> { @branches().filter(it => not it.is_group()) }
 
+pub fn Branch.parent_of(self, id: Id) -> Id? {
+  @branches().first_where(it => it.children().any(child => child.id == id))?.id
+}
+
 pub fn Branch.levels(self) -> Int { 1 + (@children().map(child => child.levels()).max() else 0) }
 
 // A name can be blank while it's being typed, and may be left that way.

@@ -23,6 +23,15 @@ fn add_branch(edit tour: Tour, parent: Id, content: Content) -> Id {
   id
 }
 
+// Puts an instrument in just these songs.
+pub fn set_songs(edit tour: Tour, instrument: Id, songs: [Id]) {
+  if not tour.band.has_instrument(instrument) { return }
+  for edit song in tour.songs {
+    song.instruments.retain(id => id != instrument)
+    if songs.has(song.id) { song.instruments.push(instrument) }
+  }
+}
+
 // Whether `parent` is a group that can take this many more levels.
 pub fn has_room(branch: Branch, parent: Id, levels: Int) -> Bool {
   if branch.id == parent { return branch.is_group() and levels < max_levels }

@@ -5,3 +5,5 @@
 .band { display: flex; width: 100%; min-height: 2rem; align-items: center; padding: 0 0.5rem; border-radius: 6px; text-align: start }
 .band:hover { background: var(--muted) }
 .band[aria-current="true"] { background: var(--accent) }
+
+footer { display: flex; align-items: center; justify-content: space-between; gap: 0.5rem; margin-top: 0.5rem }

@@ -1,8 +1,13 @@
 // The outline, whose groups fold shut as they fall back and open again when there's room.
+import icons { Icon }
 import extra/tree_view
+import extra/tree_view/movable { Movable, Move }
 import extra/viewers/trees
+import widgets/toasts
 import ../rules/outline { Branch, Id, or_unnamed }
+import ../rules/outline_edits { move_branch }
 import ../state
+import ./branch_editor { add_player }
 import ./outline_row { OutlineRow }
 
 pub view OutlineTree() {
@@ -17,7 +22,7 @@ pub view OutlineTree() {
     selected: "{state.branch.id}",
     open: @open,
     selects_branches: true,
-    on.select: select(value),
+    on.select: choose(id_from(value)),
     on.open: keep_open(value),
   )
 
@@ -37,17 +42,21 @@ pub view OutlineTree() {
     <button
       class="plain band"
       aria-current={state.branch.id == state.band.id}
-      on.click={state.choose_branch(state.band.id)}
+      on.click={choose(state.band.id)}
     >
       <OutlineRow id={state.band.id}/>
     </button>
-    <tree_view.Rows tree={@tree} label="Outline" class="branches">
-      view row(it) {
-        <tree_view.TreeRow tree={@tree} row={it}>
-          <OutlineRow id={id_from(it.id)}/>
-        </tree_view.TreeRow>
-      }
-    </tree_view.Rows>
+    <Movable tree={@tree} label="Outline" on.move={move(value)}>
+      view text(row) { <OutlineRow id={id_from(row.id)}/> }
+    </Movable>
+    <footer>
+      <button class="ghost small" on.click={add_player()}>
+        <Icon name={icons.plus}/>"Add a player"
+      </button>
+      <small class="muted wide-only">
+        "Drag a row to move it, or press Alt, Shift and an arrow."
+      </small>
+    </footer>
   </div>
 }
 
@@ -64,4 +73,17 @@ fn item_for(branch: Branch) -> trees.Item {
 
 fn id_from(text: Str) -> Id { text.to_int() else panic("an item's id is its branch's") }
 
-fn select(id: Str) { state.choose_branch(id_from(id)) }
+// On a narrow screen the editor is below the outline, and would change out of sight.
+fn choose(id: Id) {
+  state.choose_branch(id)
+  if Window.matches_media("(max-width: 50rem)") { Window.scroll_into_view("editor") }
+}
+
+fn move(request: Move) {
+  id = id_from(request.id)
+  parent = request.parent.map(it => id_from(it)) else state.band.id
+  before = request.before.map(it => id_from(it))
+  if not state.change(tour => move_branch(edit tour, id, parent, before)) {
+    toasts.show("That would nest the outline too deeply.", kind: :warning)
+  }
+}

@@ -1,5 +1,5 @@
-import test_tabs { BrowserTab, css, open_tab }
-import ../helpers { go_to_show, outline_rows, set_channels }
+import test_tabs { css, open_tab }
+import ../helpers { choose_branch, go_to_show, outline_rows, set_channels, tapes }
 
 with test_tabs
 
@@ -45,9 +45,26 @@ test "groups open as the desk grows, and fold shut as it shrinks" {
 
 test "a folded group can be opened by hand, until the desk changes" {
   tab = open_tab("/")
-  tab.click(css(".branch .name", text: "Strings"))
+  choose_branch(tab, "Strings")
   expect outline_rows(tab).has("Lap steel | folded in")
     and outline_rows(tab).has("Banjo | not in the set")
   set_channels(tab, "15")
   expect not outline_rows(tab).has("Lap steel | folded in")
+}
+
+test "a branch is moved with the keys, and the desk follows" {
+  tab = open_tab("/")
+  choose_branch(tab, "Sample pad")
+  tab.press("alt+shift+up")
+  expect tapes(tab).starts_with("Pad (mono), Kick, Snare, Overhead, ")
+  tab.click("Undo")
+  expect tapes(tab).starts_with("Kick, Snare, Overhead, Pad (mono), ")
+}
+
+test "an instrument that's moved into a group isn't covered by its fallback, which is then passed over" {
+  tab = open_tab("/")
+  expect outline_rows(tab).has("Strings | Share one amp | 1 | 8")
+  choose_branch(tab, "High harmony")
+  tab.press("alt+shift+right")
+  expect outline_rows(tab).has("Lap steel | 1") and tapes(tab).contains("Ines vocal")
 }

@@ -1,5 +1,7 @@
 // The tabs under the desk.
 import widgets/tabs
+import ../state
+import ./branch_editor { BranchEditor }
 import ./outline_tree { OutlineTree }
 import ./paperwork { Paperwork }
 
@@ -23,7 +25,10 @@ pub view Workbench() {
   </tabs.Tabs>
   <tabs.Panel id="work" class="panel">
     match @tab {
-      :outline => <div class="halves screen-only"><OutlineTree/></div>
+      :outline => <div class="halves screen-only">
+        <OutlineTree/>
+        <BranchEditor key={state.branch.id} branch={state.branch}/>
+      </div>
       :inputs => <Paperwork/>
     }
   </tabs.Panel>

@@ -1,0 +1,47 @@
+import test_tabs { css, open_tab, role }
+import ../helpers { choose_branch, go_to_show, outline_rows, readout, set_channels, tapes }
+
+with test_tabs
+
+test "a new player's instrument is named once, and gets a channel" {
+  tab = open_tab("/")
+  set_channels(tab, "40")
+  tab.click("Add a player")
+  expect tab.is_focused("Player name")
+  tab.type("Player name", "Ravi")
+  tab.click("Add an instrument")
+  tab.type("Instrument name", "Cello")
+  expect readout(tab) == ["32 of 40", "0"]
+  expect tapes(tab).contains("Harmonica, Cello")
+  expect outline_rows(tab).has("Ravi | 1") and outline_rows(tab).has("Cello | 1")
+}
+
+test "a branch that's left without a name is still listed" {
+  tab = open_tab("/")
+  choose_branch(tab, "June")
+  tab.click("Add an instrument")
+  choose_branch(tab, "Marta")
+  expect tapes(tab).ends_with("Unnamed") and outline_rows(tab).has("Unnamed | 1")
+}
+
+test "deleting a player frees their channels, and Undo brings them back" {
+  tab = open_tab("/")
+  set_channels(tab, "32")
+  choose_branch(tab, "Marta")
+  tab.click("Delete Marta")
+  expect readout(tab) == ["21 of 32", "0"] and tab.value("Band name") == "Low Tide Radio"
+  tab.click("Undo")
+  expect readout(tab) == ["31 of 32", "0"] and tab.value("Player name") == "Marta"
+}
+
+test "an instrument gets a channel only while a song in the set has it" {
+  tab = open_tab("/")
+  go_to_show(tab, "The Ferry Inn")
+  choose_branch(tab, "Sample pad")
+  expect not tapes(tab).contains("Pad")
+  tab.type("Played in", "thaw")
+  tab.click(role(:option, "Slow Thaw"))
+  expect tapes(tab).contains("Pad (mono)")
+  tab.click("Remove: Slow Thaw")
+  expect not tapes(tab).contains("Pad")
+}

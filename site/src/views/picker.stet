@@ -1,0 +1,23 @@
+// A field for choosing several songs or instruments by name.
+import text_search
+import widgets/combobox { MultiSelect, Option }
+import ../rules/outline { Id, or_unnamed }
+
+// Only the `choices` are shown, so any other id in `chosen` is dropped at the next change.
+pub view Picker(label: Str, choices: List<(Id, Text)>, chosen: List<Id>, on.change: List<Id>) {
+  var typed = ""
+
+  <MultiSelect
+    aria-label={label}
+    placeholder="Add…"
+    chosen={options_for(choices.filter(((id, _)) => chosen.has(id)))}
+    options={options_for(choices).filter(option => text_search.contains(option.label, @typed))}
+    no_options="There’s nothing to add."
+    on.search={@typed = value}
+    on.change={on.change(value.filter_map(option => option.value.to_int()))}
+  />
+}
+
+fn options_for(choices: [(Id, Text)]) -> List<Option> {
+  choices.map(((id, name)) => Option { value: "{id}", label: or_unnamed(name) })
+}
