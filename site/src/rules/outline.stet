@@ -43,6 +43,10 @@ pub fn Branch.has_instrument(self, id: Id) -> Bool {
   false
 }
 
+pub fn Input.width(self) -> Int {
+  if @signal is :mono { 1 } else { 2 }
+}
+
 // Whether this input, which belongs to the branch `owner`, carries the instrument's sound.
 pub fn Input.picks_up(self, owner: Id, instrument: Id) -> Bool {
   owner == instrument or @hears.has(instrument)

@@ -6,6 +6,7 @@ import ../rules/outline_edits { add_group, add_instrument, has_room, remove_bran
 import ../state
 import ./picker { Picker }
 import ./player { hue_of }
+import ./setups { Setups }
 
 table Role   | label: Str        | example: Str {
   band       | "Band name"       | "Your band"
@@ -56,6 +57,7 @@ pub view BranchEditor(branch: Branch) {
       :player | :group => <AddButtons parent={branch.id}/>
       :instrument => <Songs instrument={branch.id}/>
     }
+    <Setups branch={branch}/>
   </section>
 }
 
