@@ -36,6 +36,13 @@
 .masthead p { margin: 0 }
 .masthead .tools { display: flex; gap: 0.25rem; margin-inline-start: auto }
 
+/* A caption above a widget, where a <label> would take the widget's chips for its name. */
+.field { display: grid; gap: 0.375rem }
+.field > span { font-weight: 500 }
+
+/* A dialog's Delete button keeps away from its Save. */
+footer > .apart { margin-inline-end: auto }
+
 @media (max-width: 60rem) {
   .app { grid-template-columns: minmax(0, 1fr); padding-inline: 0.75rem }
 }

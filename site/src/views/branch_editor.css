@@ -17,5 +17,3 @@
 header { display: flex; align-items: end; gap: 0.5rem }
 header label { flex: 1 }
 header input { font-weight: 700 }
-.songs { display: grid; gap: 0.375rem }
-.songs > span { font-weight: 500 }

@@ -81,7 +81,7 @@ view AddButtons(parent: Id) {
 view Songs(instrument: Id) {
   live songs = state.tour.songs
 
-  <div class="songs">
+  <div class="field">
     <span>"Played in"</span>
     <Picker
       label="Played in"

@@ -3,7 +3,7 @@ import icons { Icon }
 import ../rules/outline { Branch, Input, Signal }
 import ../rules/outline_edits { change_inputs }
 import ../state
-import ./picker { Picker }
+import ./picker { Picker, instruments_of }
 
 const first_mono_score = 3
 
@@ -83,7 +83,7 @@ view InputRow(branch: Branch, place: Place, input: Input, is_alone: Bool) {
         <span>"Picks up"</span>
         <Picker
           label="What input {number} picks up"
-          choices={branch.instruments().map(it => (it.id, it.name))}
+          choices={instruments_of(branch)}
           chosen={input.hears}
           on.change={change(place, "hears", it => it.hears = copy value)}
         />

@@ -1,7 +1,8 @@
 // A field for choosing several songs or instruments by name.
 import text_search
 import widgets/combobox { MultiSelect, Option }
-import ../rules/outline { Id, or_unnamed }
+import ../rules/outline { Branch, Id, or_unnamed }
+import ../state
 
 // Only the `choices` are shown, so any other id in `chosen` is dropped at the next change.
 pub view Picker(label: Str, choices: List<(Id, Text)>, chosen: List<Id>, on.change: List<Id>) {
@@ -20,4 +21,13 @@ pub view Picker(label: Str, choices: List<(Id, Text)>, chosen: List<Id>, on.chan
 
 fn options_for(choices: [(Id, Text)]) -> List<Option> {
   choices.map(((id, name)) => Option { value: "{id}", label: or_unnamed(name) })
+}
+
+// Two instruments of the same name, such as two vocals, are told apart by their players.
+pub fn instruments_of(branch: Branch) -> List<(Id, Text)> {
+  instruments = branch.instruments()
+  instruments.map(it => {
+    if instruments.count(other => other.name == it.name) == 1 { return (it.id, it.name) }
+    (it.id, "{or_unnamed(it.name)} ({state.band.player_of(it.id).name})")
+  })
 }

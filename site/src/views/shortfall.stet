@@ -1,8 +1,9 @@
 // Says that a show doesn't fit, and what could be done about it.
 import icons { Icon }
 import ../rules/advice { Cut, helpful_cuts }
-import ../rules/outline { Id, or_unnamed }
+import ../rules/outline { or_unnamed }
 import ../state
+import ./set_list { cut_song }
 
 pub view Shortfall(by: Int) {
   live size = state.show.desk.size
@@ -34,8 +35,4 @@ pub view Shortfall(by: Int) {
 fn describe(cut: Cut) -> Text {
   outcome = if cut.still_short == 0 { "it fits" } else { "it’s {cut.still_short} short" }
   "Cut {or_unnamed(cut.song.title)}, and {outcome}"
-}
-
-fn cut_song(id: Id) {
-  state.change_show(show => show.set_list.retain(other => other != id))
 }

@@ -4,10 +4,12 @@ import ../state
 import ./branch_editor { BranchEditor }
 import ./outline_tree { OutlineTree }
 import ./paperwork { Paperwork }
+import ./set_list { SetList }
 
-table Tab | label: Str {
-  outline | "Outline"
-  inputs  | "Input list"
+table Tab  | label: Str {
+  outline  | "Outline"
+  set_list | "Set list"
+  inputs   | "Input list"
 }
 
 pub view Workbench() {
@@ -29,6 +31,7 @@ pub view Workbench() {
         <OutlineTree/>
         <BranchEditor key={state.branch.id} branch={state.branch}/>
       </div>
+      :set_list => <div class="halves screen-only"><SetList/></div>
       :inputs => <Paperwork/>
     }
   </tabs.Panel>

@@ -1,0 +1,59 @@
+// Writes a new song, or changes one. Nothing is saved until the form is sent.
+import widgets/dialog { Dialog }
+import widgets/toasts
+import ../rules/outline { Id, or_unnamed }
+import ../rules/tour { Song }
+import ../rules/tour_edits { add_song, remove_song, rewrite_song }
+import ../state
+import ./picker { Picker, instruments_of }
+
+pub view SongDialog(song: Song?, on.close) {
+  var title: Text = song?.title else ""
+
+  // A new song starts with what's on stage already, so it costs nothing until it's changed.
+  var instruments: List<Id> = song?.instruments else state.needed
+
+  fn save() {
+    (name, chosen, show) = (copy @title.trim(), copy @instruments, state.show.id)
+    if song?.id is some(id) {
+      state.change(tour => rewrite_song(edit tour, id, name, chosen))
+    } else {
+      state.change(tour => add_song(edit tour, show, name, chosen))
+    }
+
+    on.close()
+  }
+
+  fn delete(id: Id) {
+    state.change(tour => remove_song(edit tour, id))
+    toasts.show("Deleted {or_unnamed(song?.title else "")} from every set. Undo brings it back.")
+    on.close()
+  }
+
+  <Dialog aria-label="Song" on.close={on.close()}>
+    <form on.submit={save()}>
+      <h2>
+        if song is none { "New song" } else { "Edit song" }
+      </h2>
+      <label>"Title" <input autofocus autocomplete="off" value={edit @title}/></label>
+      <div class="field">
+        <span>"Instruments"</span>
+        <Picker
+          label="Instruments"
+          choices={instruments_of(state.band)}
+          chosen={@instruments}
+          on.change={@instruments = value}
+        />
+      </div>
+      <footer>
+        if song is some(it) {
+          <button type="button" class="ghost danger apart" on.click={delete(it.id)}>
+            "Delete song"
+          </button>
+        }
+        <button type="button" on.click={on.close()}>"Cancel"</button>
+        <button class="primary" disabled={@title.is_blank()}>"Save"</button>
+      </footer>
+    </form>
+  </Dialog>
+}
