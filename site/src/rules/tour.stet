@@ -49,8 +49,11 @@ pub fn Tour.needed(self, set_list: [Id]) -> List<Id> {
 pub fn Tour.plan_for(self, show: Show) -> Plan { plan(@band, @needed(show.set_list), show.desk) }
 
 pub fn Tour.verdict_on(self, show: Show) -> Verdict {
-  if show.played is some(sheet) { return :fits(sheet) }
+  if show.played is some(sheet) { :fits(sheet) } else { @fresh_verdict_on(show) }
+}
 
+// What the outline and the songs give as they are now, even for a show that's been played.
+pub fn Tour.fresh_verdict_on(self, show: Show) -> Verdict {
   planned = @plan_for(show)
   match planned.outcome {
     :fits(channels) => :fits(Sheet(@band, @needed(show.set_list), planned.fold, channels))
@@ -63,9 +66,10 @@ pub fn Tour.next_show(self) -> Show {
   @shows.first_where(show => show.played is none) else @shows[@shows.size - 1]
 }
 
+// A show that's been played is left alone, so that its desk and its set still match its sheet.
 pub fn Tour.change_show(edit self, id: Id, make_change: fn(edit Show)) {
   for edit show in @shows {
-    if show.id == id { make_change(edit show) }
+    if show.id == id and show.played is none { make_change(edit show) }
   }
 }
 

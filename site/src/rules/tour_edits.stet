@@ -1,7 +1,9 @@
-// Changes to the songs and the set lists. One that names something which has gone, as it may have
+// Changes to the songs and the shows. One that names something which has gone, as it may have
 // in another tab, does nothing.
+import time
 import ./outline { Id }
-import ./tour { Song, Tour }
+import ./patch { Desk }
+import ./tour { Show, Song, Tour }
 
 // Adds a song to the band's songs, and to the end of one show's set.
 pub fn add_song(edit tour: Tour, show: Id, title: Str, instruments: [Id]) {
@@ -26,4 +28,37 @@ pub fn remove_song(edit tour: Tour, id: Id) {
 pub fn add_to_set(edit tour: Tour, show: Id, song: Id) {
   if not tour.songs.any(it => it.id == song) { return }
   tour.change_show(show, it => if not it.set_list.has(song) { it.set_list.push(song) })
+}
+
+// A new show takes its set list from the one before it, or from the first if it's the earliest.
+pub fn add_show(edit tour: Tour, venue: Str, date: time.Date, desk: Desk) -> Id {
+  id = tour.new_id()
+  set_list = copy (tour.shows.last_where(show => show.date <= date) else tour.shows[0]).set_list
+  tour.shows.push(Show { id, venue, date, desk, set_list })
+  tour.shows.sort_by(show => show.date)
+  id
+}
+
+pub fn rebook_show(edit tour: Tour, id: Id, venue: Str, date: time.Date) {
+  if edit tour.shows.first_where(it => it.id == id) is some(show) {
+    (show.venue, show.date) = (venue, date)
+  }
+
+  tour.shows.sort_by(show => show.date)
+}
+
+// The last show that's left can't be removed.
+pub fn remove_show(edit tour: Tour, id: Id) {
+  others = tour.shows.filter(show => show.id != id)
+  if not others.is_empty() { tour.shows = others }
+}
+
+// Keeps the show's sheet as it is now. A show that's short of channels has none to keep.
+pub fn mark_played(edit tour: Tour, id: Id) {
+  :fits(sheet) = tour.verdict_on(tour.shows.first_where(it => it.id == id) else return) else return
+  tour.change_show(id, show => show.played = sheet)
+}
+
+pub fn reopen_show(edit tour: Tour, id: Id) {
+  if edit tour.shows.first_where(it => it.id == id) is some(show) { show.played = none }
 }

@@ -1,6 +1,6 @@
 import ../sample/band { banjo }
 import ../sample/sample { sample_tour }
-import ./saving { is_well_formed }
+import ./saving { is_well_formed, read_tour, write_tour }
 
 const granary = 72
 const porch_song = 63
@@ -20,4 +20,59 @@ test "a song is in a set at most once, and a deleted one is in none" {
   remove_song(edit tour, porch_song)
   add_to_set(edit tour, granary, porch_song)
   expect is_well_formed(tour) and not tour.shows.any(show => show.set_list.has(porch_song))
+}
+
+fn march(day: Int) -> time.Date { time.Date.of(2027, 3, day) else panic("it's a day in March") }
+
+test "shows are kept in order of date, and a new one goes last on its day" {
+  var tour = sample_tour()
+  _ = add_show(edit tour, "Late show", march(12), Desk { size: 8 })
+  rebook_show(edit tour, granary, "Matinee", march(12))
+  rebook_show(edit tour, 75, "Warm-up", march(1))
+  expect tour.shows.map(show => show.venue)[..4]
+    == ["Warm-up", "Albion Hall", "Matinee", "Late show"]
+  expect tour.shows[3].set_list == tour.shows[2].set_list
+}
+
+test "a played show can't be changed until it's reopened" {
+  var tour = sample_tour()
+  mark_played(edit tour, granary)
+  tour.change_show(granary, show => show.desk.size = 4)
+  expect tour.shows[1].desk.size == 16
+  reopen_show(edit tour, granary)
+  tour.change_show(granary, show => show.desk.size = 4)
+  mark_played(edit tour, granary)
+  expect tour.shows[1].desk.size == 4 and tour.shows[1].played is none
+}
+
+type Edit =
+  | add_show(time.Date)
+  | rebook(time.Date)
+  | remove_show
+  | play
+  | reopen
+  | resize(Desk)
+  | add_song
+  | remove_song
+  | add_to_set
+
+// The numbers pick a show and a song by their ids, which may have gone.
+test "no edits spoil a tour" (steps: List<(Edit, u8, u8)>) {
+  var tour = sample_tour()
+  for (step, a, b) in steps {
+    (show, song) = (71 + Int(a) % 5, 61 + Int(b) % 8)
+    match step {
+      :add_show(date) => _ = add_show(edit tour, "Venue", date, Desk { size: 12 })
+      :rebook(date) => rebook_show(edit tour, show, "Venue", date)
+      :remove_show => remove_show(edit tour, show)
+      :play => mark_played(edit tour, show)
+      :reopen => reopen_show(edit tour, show)
+      :resize(desk) => tour.change_show(show, it => it.desk = desk)
+      :add_song => add_song(edit tour, show, "Song", [Int(b)])
+      :remove_song => remove_song(edit tour, song)
+      :add_to_set => add_to_set(edit tour, show, song)
+    }
+  }
+
+  expect read_tour(write_tour(tour)) == tour
 }

@@ -3,6 +3,7 @@ import time
 import ../rules/outline { Id }
 import ../rules/patch { Desk, DeskSize }
 import ../rules/tour { Show, Song, Tour }
+import ../rules/tour_edits { mark_played }
 import ./band {
   acoustic, banjo, bass, bass_synth, glockenspiel, harmonica, harmony, kit, lap_steel, lead_guitar,
   low_harmony, pad, piano, rhythm_guitar, sample_band, synth, trumpet, voice,
@@ -18,7 +19,7 @@ pub fn sample_tour() -> Tour {
   ]
 
   var tour = Tour { band: sample_band(), songs: songs(), shows, next_id: 100 }
-  if tour.verdict_on(tour.shows[0]) is :fits(sheet) { tour.shows[0].played = sheet }
+  mark_played(edit tour, 71)
   tour
 }
 

@@ -1,13 +1,18 @@
 // Tonight's desk: how big it is, whether the show fits, and what's on each channel.
+import icons { Icon }
 import locale
 import ../rules/outline { or_unnamed }
 import ../rules/tour { Verdict }
+import ../rules/tour_edits
 import ../state
 import ./desk_size { SizeControls }
 import ./shortfall { Shortfall }
+import ./show_dialog { ShowDialog }
 import ./strips { Strips }
 
 pub view MixingDesk() {
+  var is_editing = false
+
   live show = state.show
 
   <section class="desk dark" aria-label="Desk">
@@ -16,12 +21,58 @@ pub view MixingDesk() {
         <h2>{or_unnamed(@show.venue)}</h2>
         <p>{locale.date(@show.date, style: :full)}</p>
       </hgroup>
+      <div class="row">
+        <button
+          class="ghost icon"
+          aria-label="Edit this show"
+          data-tip="Edit this show"
+          on.click={@is_editing = true}
+        >
+          <Icon name={icons.pencil}/>
+        </button>
+        if @show.played is none {
+          <button
+            class="small"
+            data-tip="Keeps this input list, for the next show to be compared with"
+            disabled={state.verdict is :short(_)}
+            on.click={mark_played()}
+          >
+            <Icon name={icons.check}/>"Mark as played"
+          </button>
+        }
+      </div>
       <Readout verdict={state.verdict} size={@show.desk.size}/>
     </header>
     <Strips verdict={state.verdict} size={@show.desk.size}/>
-    if @show.played is none { <SizeControls key={@show.id}/> }
+    if @show.played is none { <SizeControls key={@show.id}/> } else { <Played/> }
   </section>
   if state.verdict is :short(by) { <Shortfall by={by}/> }
+  if @is_editing {
+    <ShowDialog key={@show.id} show={@show} on.close={@is_editing = false}/>
+  }
+}
+
+view Played() {
+  <div class="played">
+    <Icon name={icons.lock}/>
+    <p>
+      "This show has been played, so its input list is kept as it was."
+      if state.tour.fresh_verdict_on(state.show) != state.verdict {
+        " The outline or the songs have changed since, and the outline shows how it would fold now."
+      }
+    </p>
+    <button class="small" on.click={reopen()}>"Reopen"</button>
+  </div>
+}
+
+fn mark_played() {
+  id = state.show.id
+  state.change(tour => tour_edits.mark_played(edit tour, id))
+}
+
+fn reopen() {
+  id = state.show.id
+  state.change(tour => tour_edits.reopen_show(edit tour, id))
 }
 
 view Readout(verdict: Verdict, size: Int) {

@@ -5,63 +5,45 @@ import ../rules/outline { Id, or_unnamed }
 import ../rules/tour { Song }
 import ../rules/tour_edits { add_to_set }
 import ../state
+import ./picker { instruments_of }
 import ./player { hue_of }
 import ./song_dialog { SongDialog }
 
 type Editing = nothing | new_song | song(Song)
 
-pub view SetList() {
-  var editing = Editing.nothing
+var editing = Editing.nothing
 
+live is_locked = state.show.played is not none
+
+pub view SetList() {
   live tonight = state.tour.set_of(state.show)
   live others = state.tour.songs.filter(song => not state.show.set_list.has(song.id))
-  live is_locked = state.show.played is not none
 
   <section class="tonight">
     <h3>"Tonight’s set"</h3>
     if @tonight.is_empty() {
       <p class="empty">"With no songs in the set, nothing needs a channel."</p>
+    } else if @is_locked {
+      <FixedList songs={@tonight}/>
+    } else {
+      <Sortable
+        items={@tonight}
+        id={song => song.id}
+        name={song => or_unnamed(song.title)}
+        label="Tonight’s set"
+        on.move={reorder(value)}
+      >
+        view row(song) { <SongRow song={song}/> }
+      </Sortable>
     }
-    <Sortable
-      items={@tonight}
-      id={song => song.id}
-      name={song => or_unnamed(song.title)}
-      label="Tonight’s set"
-      on.move={reorder(value)}
-    >
-      view row(song) {
-        <SongRow song={song} on.edit={@editing = :song(song)}>
-          <button
-            class="small"
-            aria-label="Cut {or_unnamed(song.title)}"
-            disabled={@is_locked}
-            on.click={cut_song(song.id)}
-          >
-            "Cut"
-          </button>
-        </SongRow>
-      }
-    </Sortable>
   </section>
   <section class="others">
     <h3>"Other songs"</h3>
-    if @others.is_empty() { <p class="muted">"There are none."</p> }
-    <ul>
-      for song in @others {
-        <li>
-          <SongRow song={song} on.edit={@editing = :song(song)}>
-            <button
-              class="small"
-              aria-label="Play {or_unnamed(song.title)}"
-              disabled={@is_locked}
-              on.click={play(song.id)}
-            >
-              "Play"
-            </button>
-          </SongRow>
-        </li>
-      }
-    </ul>
+    if @others.is_empty() {
+      <p class="muted">"There are none."</p>
+    } else {
+      <FixedList songs={@others}/>
+    }
     <button class="add" on.click={@editing = :new_song}>
       <Icon name={icons.plus}/>"Add a song"
     </button>
@@ -73,39 +55,52 @@ pub view SetList() {
   }
 }
 
-view SongRow(song: Song, on.edit, children: view()) {
-  live instruments = state.band.instruments()
-    .filter(it => song.instruments.has(it.id))
-    .map(it => (it.id, or_unnamed(it.name)))
-  live needed_anyway = state.tour.needed(state.show.set_list.filter(id => id != song.id))
-  live extra = @instruments.filter(((id, _)) => not @needed_anyway.has(id)).map(((_, name)) => name)
+view FixedList(songs: List<Song>) {
+  <ul>
+    for song in songs { <li><SongRow song={song}/></li> }
+  </ul>
+}
+
+view SongRow(song: Song) {
+  live title = or_unnamed(song.title)
+  live is_in_set = state.show.set_list.has(song.id)
+  live verb = if @is_in_set { "Cut" } else { "Play" }
 
   <div class="song">
-    <div class="words">
-      <b>{or_unnamed(song.title)}</b>
-      <span class="instruments">
-        for (id, name) in @instruments key id {
-          <span data-hue={hue_of(state.band.player_of(id))}>{name}</span>
-        }
-      </span>
-      if @instruments.is_empty() {
-        <small>"It has no instruments yet."</small>
-      } else if not @extra.is_empty() {
-        <small>
-          if state.show.set_list.has(song.id) {
-            "The only song tonight with "
-          } else {
-            "It would add "
-          }
-          "{@extra.join(", ")}."
-        </small>
-      }
-    </div>
-    <button class="ghost icon" aria-label="Edit {or_unnamed(song.title)}" on.click={on.edit()}>
+    <div class="words"><b>{@title}</b><Instruments song={song} is_in_set={@is_in_set}/></div>
+    <button class="ghost icon" aria-label="Edit {@title}" on.click={@editing = :song(song)}>
       <Icon name={icons.pencil}/>
     </button>
-    children()
+    <button
+      class="small"
+      aria-label="{@verb} {@title}"
+      disabled={@is_locked}
+      on.click={if @is_in_set { cut_song(song.id) } else { play(song.id) }}
+    >
+      {@verb}
+    </button>
   </div>
+}
+
+// A song's instruments, and which of them no other song of the set needs.
+view Instruments(song: Song, is_in_set: Bool) {
+  live played = instruments_of(state.band).filter(((id, _)) => song.instruments.has(id))
+  live needed_anyway = state.tour.needed(state.show.set_list.filter(id => id != song.id))
+  live extra = @played.filter(((id, _)) => not @needed_anyway.has(id))
+
+  <span class="instruments">
+    for (id, name) in @played key id {
+      <span data-hue={hue_of(state.band.player_of(id))}>{or_unnamed(name)}</span>
+    }
+  </span>
+  if @played.is_empty() {
+    <small>"It has no instruments yet."</small>
+  } else if not @extra.is_empty() {
+    <small>
+      if is_in_set { "The only song tonight with " } else { "It would add " }
+      "{@extra.map(((_, name)) => or_unnamed(name)).join(", ")}."
+    </small>
+  }
 }
 
 pub fn cut_song(song: Id) {

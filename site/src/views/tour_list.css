@@ -1,7 +1,7 @@
 .tour { display: grid; grid-template-columns: minmax(0, 1fr); align-content: start; gap: 0.5rem }
 h2 { margin: 0.5rem 0.5rem 0; font-size: 0.75rem; letter-spacing: 0.08em; text-transform: uppercase; color: var(--muted-foreground); overflow-wrap: anywhere }
 ul { display: grid; grid-template-columns: minmax(0, 1fr); gap: 0.25rem; margin: 0; padding: 0; list-style: none }
-li { margin: 0 }
+li { align-self: center; margin: 0 }
 
 .show {
   display: grid;

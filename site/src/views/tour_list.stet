@@ -1,16 +1,28 @@
 // The shows of the tour, each with how it fares on its desk.
+import icons { Icon }
 import locale
 import ../rules/outline { or_unnamed }
 import ../rules/tour { Show }
 import ../state
+import ./show_dialog { ShowDialog }
 
 pub view TourList() {
+  var is_adding = false
+
   <nav class="tour" aria-label="Shows">
     <h2>{or_unnamed(state.tour.band.name)}</h2>
     <ul>
       for show in state.tour.shows { <li><ShowButton show={show}/></li> }
+      <li>
+        <button class="ghost add" on.click={@is_adding = true}>
+          <Icon name={icons.plus}/>"Add a show"
+        </button>
+      </li>
     </ul>
   </nav>
+  if @is_adding {
+    <ShowDialog key="new" show={none} on.close={@is_adding = false}/>
+  }
 }
 
 view ShowButton(show: Show) {

@@ -1,0 +1,72 @@
+import test_tabs { BrowserTab, css, open_tab }
+import ../helpers { choose_branch, go_to_show, readout, tapes }
+
+with test_tabs
+
+fn venues(tab: BrowserTab) -> List<Text> { tab.texts(css(".show .venue")) }
+
+test "a new show goes in by its date, and is compared with the one before it" {
+  tab = open_tab("/")
+  tab.click("Add a show")
+  expect tab.value("Date") == "2027-03-21" and tab.is_disabled("Save")
+  tab.type("Venue", "The Lifeboat")
+  tab.type("Date", "2027-03-14")
+  tab.type("Channels on its desk", "10")
+  tab.click("Save")
+  expect venues(tab)[2..5] == ["The Ferry Inn", "The Lifeboat", "Saltmarsh Festival"]
+  expect readout(tab) == ["10 of 10", "82"]
+  tab.click("Input list")
+  expect tab.is_visible("Changes from The Ferry Inn") and tab.is_visible("Nothing changes.")
+}
+
+test "a show with no date or no channels isn't added" {
+  tab = open_tab("/")
+  tab.click("Add a show")
+  tab.type("Venue", "The Lifeboat")
+  tab.type("Channels on its desk", "0")
+  tab.click("Save")
+  tab.type("Channels on its desk", "8")
+  tab.type("Date", "")
+  tab.click("Save")
+  tab.click("Cancel")
+  expect venues(tab).size == 5 and tab.is_disabled("Undo")
+}
+
+test "a show is moved to another date, or deleted" {
+  tab = open_tab("/")
+  tab.click("Edit this show")
+  tab.type("Date", "2027-04-01")
+  tab.click("Save")
+  expect venues(tab).last() == "The Old Granary" and tab.is_visible("Thursday, April 1, 2027")
+  tab.click("Edit this show")
+  tab.click("Delete show")
+  expect venues(tab) == ["Albion Hall", "The Ferry Inn", "Saltmarsh Festival", "Spindle Records"]
+  expect tab.count(css("dialog")) == 0
+}
+
+test "the next show is compared with what was played, even after the outline has changed" {
+  tab = open_tab("/")
+  tab.click("Mark as played")
+  choose_branch(tab, "High harmony")
+  tab.click("Delete High harmony")
+  expect tapes(tab).contains("Ines vocal")
+  expect tab.has_text(css(".played"), "The outline or the songs have changed since")
+
+  go_to_show(tab, "The Ferry Inn")
+  tab.click("Input list")
+  expect tab.texts(css("[data-kind=unplug] li")).has("Ines vocal from 8")
+
+  go_to_show(tab, "The Old Granary")
+  tab.click("Reopen")
+  expect not tapes(tab).contains("Ines vocal")
+}
+
+test "a played show's set is locked, and a show that's short can't be played" {
+  tab = open_tab("/")
+  go_to_show(tab, "Albion Hall")
+  expect not tab.has_text(css(".played"), "changed since")
+  tab.click("Set list")
+  expect tab.is_disabled("Cut Night Bus")
+  go_to_show(tab, "Spindle Records")
+  expect tab.is_disabled("Mark as played")
+}
