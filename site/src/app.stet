@@ -1,4 +1,5 @@
 // Fold-down fits a band's inputs to the desk at each venue on a tour.
+import widgets/dialog
 import widgets/shortcuts { Command }
 import widgets/toasts
 import widgets/tooltips
@@ -7,6 +8,9 @@ import ./views/masthead { Masthead }
 import ./views/mixing_desk { MixingDesk }
 import ./views/tour_list { TourList }
 import ./views/workbench { Workbench }
+
+// No tour is thrown away unless the person has said yes.
+claim before state.replace_tour(_) { dialog.confirm returned true }
 
 type Shortcut = undo | redo
 
@@ -33,6 +37,7 @@ view Page() {
       <MixingDesk/>
       <Workbench/>
     </main>
+    <dialog.ConfirmDialog/>
     <toasts.ToastList/>
     <tooltips.Tooltips/>
   </div>

@@ -11,7 +11,7 @@ import ./sample/sample { sample_tour }
 // A tour and the place that was on the page, so that Undo goes back to where the change was made.
 data Version { tour: Tour, show: Id, branch: Id }
 
-const first_tour = sample_tour()
+pub const first_tour = sample_tour()
 const most_undo_steps = 200
 
 var history = History<Version>(max_steps: most_undo_steps)
@@ -71,6 +71,11 @@ pub fn change_show(make_change: pure fn(edit Show), in_burst: Str? = none) {
 pub fn change_branch(make_change: pure fn(edit Branch), in_burst: Str? = none) {
   id = @branch.id
   change(it => it.band.change_at(id, make_change), in_burst: in_burst)
+}
+
+pub fn replace_tour(replacement: Tour) {
+  change(it => it = copy replacement)
+  (@chosen_show, @chosen_branch) = (none, none)
 }
 
 pub fn undo() {

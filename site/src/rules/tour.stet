@@ -28,6 +28,19 @@ pub Tour is Json { is_saved = true }
 // A show's input list, or how many more channels it would need to have one.
 pub type Verdict = fits(Sheet) | short(by: Int)
 
+// A band with no players yet. It has one song, so that an instrument is needed as soon as it's
+// added.
+pub fn Tour.blank(today: time.Date) -> Tour {
+  Tour {
+    band: Branch { id: 0, name: "", content: :group([]) },
+    songs: [Song { id: 1, title: "The whole set", instruments: [] }],
+    shows: [
+      Show { id: 2, venue: "First show", date: today, desk: Desk { size: 16 }, set_list: [1] },
+    ],
+    next_id: 3,
+  }
+}
+
 pub fn Tour.new_id(edit self) -> Id {
   @next_id += 1
   @next_id - 1

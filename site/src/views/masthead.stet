@@ -1,6 +1,7 @@
 // The page's name, and the buttons that act on the whole tour.
 import icons { Icon }
 import ../state
+import ./tour_files { TourFiles }
 
 pub view Masthead() {
   <header class="masthead">
@@ -27,6 +28,7 @@ pub view Masthead() {
       >
         <Icon name={icons.redo_2}/>
       </button>
+      <TourFiles/>
     </div>
   </header>
 }

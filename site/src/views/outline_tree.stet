@@ -49,6 +49,9 @@ pub view OutlineTree() {
     <Movable tree={@tree} label="Outline" on.move={move(value)}>
       view text(row) { <OutlineRow id={id_from(row.id)}/> }
     </Movable>
+    if state.band.children().is_empty() {
+      <p class="empty">"Add each player, and then their instruments and the mics on each."</p>
+    }
     <footer>
       <button class="ghost small" on.click={add_player()}>
         <Icon name={icons.plus}/>"Add a player"

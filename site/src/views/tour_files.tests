@@ -1,0 +1,64 @@
+import test_tabs { BrowserTab, css, open_tab, role }
+import ../helpers { readout, set_channels, tapes }
+
+with test_tabs
+
+fn start_a_band(tab: BrowserTab) {
+  tab.click("New tour")
+  tab.click("Start with your own band")
+}
+
+fn open_file(tab: BrowserTab, text: Str) {
+  tab.add_file("tour.json", "application/json", text.bytes)
+  tab.type(css("input[type=file]"), "tour.json")
+}
+
+test "a band is built from nothing, and folded" {
+  tab = open_tab("/")
+  start_a_band(tab)
+  tab.click("Replace")
+  expect readout(tab) == ["0 of 16", "0"]
+  tab.type("Band name", "The Duo")
+  tab.click("Add a player")
+  tab.click("Add an instrument")
+  tab.type("Instrument name", "Organ")
+  tab.type("Signal of input 1", "Stereo or mono")
+  expect tapes(tab).starts_with("Organ L, Organ R, , ")
+  set_channels(tab, "1")
+  tab.reload()
+  expect tapes(tab) == "Organ (mono)" and readout(tab) == ["1 of 1", "3"]
+}
+
+test "the tour stays unless the answer is yes, and Undo brings it back even then" {
+  tab = open_tab("/")
+  start_a_band(tab)
+  tab.click("Cancel")
+  expect readout(tab) == ["16 of 16", "50"]
+  start_a_band(tab)
+  tab.click("Replace")
+  tab.click("Undo")
+  expect readout(tab) == ["16 of 16", "50"]
+}
+
+test "a downloaded tour opens again" {
+  tab = open_tab("/")
+  set_channels(tab, "29")
+  tab.click("Download this tour")
+  [saved] = tab.downloads() else panic("there's one file")
+  expect saved.name == "Low Tide Radio.json"
+
+  tab.click("New tour")
+  tab.click("Load the sample")
+  tab.click("Replace")
+  expect readout(tab) == ["16 of 16", "50"]
+  open_file(tab, saved.text())
+  tab.click("Replace")
+  expect readout(tab) == ["29 of 29", "4"]
+}
+
+test "a file that isn't a tour changes nothing" {
+  tab = open_tab("/")
+  open_file(tab, `{"band": 3}`)
+  expect tab.has_text(css(".toast"), "That file isn’t a Fold-down tour")
+  expect readout(tab) == ["16 of 16", "50"] and tab.count(role(:dialog)) == 0
+}
