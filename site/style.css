@@ -49,6 +49,7 @@ footer > .apart { margin-inline-end: auto }
 
 /* Only the paperwork is printed. */
 @media print {
+  :root, body { background: none }
   .app, .app > main { display: block; padding: 0 }
   .masthead, .tour, .desk, .shortfall, .screen-only { display: none !important }
 }

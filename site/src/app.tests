@@ -92,3 +92,26 @@ test "if no one song would help, the page says so" {
   expect tab.has_text(css(".shortfall"), "3 channels short.")
   expect tab.has_text(css(".shortfall"), "Cutting any one song won’t help")
 }
+
+test "every tab fits a phone" {
+  tab = open_tab("/")
+  tab.resize(360, 740)
+  tab.click(css(".setups .title b", text: "Full setup"))
+  for name in ["Outline", "Set list", "Input list"] {
+    tab.click(name)
+    expect not tab.overflows_horizontally(css("html"))
+  }
+
+  expect not tab.overflows_horizontally(css(".input-list"))
+}
+
+test "random use never breaks the page or spoils what's saved" {
+  set_time_limit(3m)
+  tab = open_tab("/")
+  for name in ["Outline", "Set list", "Input list"] {
+    tab.click(name)
+    tab.run_random_steps(40)
+    tab.reload()
+    expect tab.count(css(".alert.warning")) == 0
+  }
+}

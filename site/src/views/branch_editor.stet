@@ -57,7 +57,7 @@ pub view BranchEditor(branch: Branch) {
       :player | :group => <AddButtons parent={branch.id}/>
       :instrument => <Songs instrument={branch.id}/>
     }
-    <Setups branch={branch}/>
+    if not branch.instruments().is_empty() { <Setups branch={branch}/> }
   </section>
 }
 

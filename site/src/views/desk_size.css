@@ -1,6 +1,7 @@
 .controls { display: flex; flex-wrap: wrap; align-items: end; gap: 0.5rem 1.25rem }
 .size input { width: 5rem; font-weight: 700 }
-.scale { flex: 1 1 13rem; display: grid; min-width: 0 }
+.scale { position: relative; flex: 1 1 13rem; display: grid; min-width: 0 }
+.scale small { position: absolute; top: 0; inset-inline-end: 0; color: var(--muted-foreground); font-size: 0.6875rem; pointer-events: none }
 .bars { display: flex; height: 2.5rem }
 .bar { flex: 1; display: flex; align-items: end; padding-inline: 1px; cursor: pointer }
 .bar span { width: 100%; min-height: 2px; border-radius: 2px 2px 0 0; background: #86602f }
@@ -14,3 +15,7 @@
 
 .aside { display: grid; gap: 0.375rem; min-width: 15rem }
 .hint { margin: 0; color: #ffb347 }
+
+@media (max-width: 40rem) {
+  .scale small { display: none }
+}

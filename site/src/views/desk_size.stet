@@ -18,6 +18,7 @@ pub view SizeControls() {
       <input type="number" min="1" max={largest_desk} value={@desk.size} on.change={resize(value)}/>
     </label>
     <div class="scale" style.--steps={@widest}>
+      <small aria-hidden="true">"Sacrifice on each size of desk"</small>
       <Bars points={@points} size={@desk.size}/>
       <input
         type="range"

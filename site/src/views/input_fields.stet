@@ -9,7 +9,7 @@ const first_mono_score = 3
 
 table Kind    | label: Str {
   mono        | "Mono"
-  stereo      | "Stereo or mono"
+  stereo      | "Stereo"
   stereo_only | "Stereo only"
 }
 

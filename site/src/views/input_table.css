@@ -1,7 +1,8 @@
-.input-list :global(:is(td, th)) { height: auto; padding: 0.25rem 0.5rem }
+.input-list :global(:is(td, th)) { height: auto; padding: 0.25rem 0.5rem; white-space: normal }
 
 .input-list :global(:is(td, th):first-child) { width: 3rem }
 
+.input-list :global(:is(th, th *)) { white-space: nowrap }
 small { color: var(--muted-foreground) }
 
 .channel {
@@ -13,6 +14,11 @@ small { color: var(--muted-foreground) }
 }
 
 .channel[data-hue] { background: var(--tape); color: #1b1917; font-weight: 700; print-color-adjust: exact }
+
+@media (max-width: 40rem) {
+  .input-list :global(:is(td, th)) { padding-inline: 0.25rem; font-size: 0.8125rem }
+  .input-list :global(:is(td, th):first-child) { width: auto }
+}
 
 @media print {
   .input-list :global(:is(td, th)) { padding: 0.1rem 0.35rem; font-size: 9.5pt }

@@ -15,6 +15,9 @@ hgroup { min-width: 0 }
 h2 { margin: 0; font-size: 1.375rem; overflow-wrap: anywhere }
 hgroup p { margin: 0; color: var(--muted-foreground) }
 
+button.small { background: #ffffff1a }
+button.small:hover:enabled { background: #ffffff2e }
+
 .readout { display: flex; gap: 0.5rem; margin: 0; margin-inline-start: auto }
 .readout div { min-width: 6.5rem; padding: 0.3rem 0.75rem; border-radius: 6px; background: #0e0d0c; box-shadow: inset 0 1px 4px #000 }
 dt { color: var(--muted-foreground); font-size: 0.6875rem; letter-spacing: 0.06em; text-transform: uppercase }

@@ -32,6 +32,7 @@ pub view OutlineRow(id: Id) {
 
 view Setup(branch: Branch, standing: Standing) {
   match standing.state {
+    :resting if branch.instruments().is_empty() => <small>"no instruments yet"</small>
     :resting => <small>"not in the set"</small>
     :absorbed(_) => <small>"folded in"</small>
     :folded(index) => <span class="tag">

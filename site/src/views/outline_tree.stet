@@ -49,16 +49,19 @@ pub view OutlineTree() {
     <Movable tree={@tree} label="Outline" on.move={move(value)}>
       view text(row) { <OutlineRow id={id_from(row.id)}/> }
     </Movable>
-    if state.band.children().is_empty() {
-      <p class="empty">"Add each player, and then their instruments and the mics on each."</p>
-    }
     <footer>
-      <button class="ghost small" on.click={add_player()}>
+      <button class="small" on.click={add_player()}>
         <Icon name={icons.plus}/>"Add a player"
       </button>
-      <small class="muted wide-only">
-        "Drag a row to move it, or press Alt, Shift and an arrow."
-      </small>
+      if state.band.children().is_empty() {
+        <small class="muted">
+          "Each player then gets instruments, and each of those its mics."
+        </small>
+      } else {
+        <small class="muted wide-only">
+          "Drag a row to move it, or press Alt, Shift and an arrow."
+        </small>
+      }
     </footer>
   </div>
 }

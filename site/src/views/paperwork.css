@@ -18,7 +18,7 @@ li b { margin-inline-start: auto; font-weight: 500; font-variant-numeric: tabula
 }
 
 @media print {
-  .sheets { gap: 1.25rem }
+  .sheets { grid-template-columns: minmax(0, 2fr) minmax(0, 1fr); gap: 1.25rem }
   .column { gap: 1rem }
   section { font-size: 9pt; line-height: 1.3 }
   h2 { font-size: 16pt }

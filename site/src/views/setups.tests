@@ -92,7 +92,7 @@ test "a pair stays stereo if it must, or if mono would hurt too much" {
   choose_branch(tab, "Sample pad")
   tab.type("Signal of input 1", "Stereo only")
   expect tapes(tab).contains("Pad L, Pad R")
-  tab.type("Signal of input 1", "Stereo or mono")
+  tab.type("Signal of input 1", "Stereo")
   expect tapes(tab).contains("Pad (mono)")
   enter(tab, "Sacrifice in mono of input 1", "90")
   expect tapes(tab).contains("Pad L, Pad R")

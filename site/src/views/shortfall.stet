@@ -11,7 +11,7 @@ pub view Shortfall(by: Int) {
 
   <div class="alert danger shortfall">
     <Icon name={icons.triangle_alert}/>
-    <div class="stack">
+    <div class="stack" style.--gap="0.5rem">
       <p>
         <strong>"{by.with_noun("channel", "channels")} short."</strong>
         " Folded as far as it goes, this set needs {@size + by} channels, and the desk has {@size}. "

@@ -82,14 +82,17 @@
 .missing :is(.knob, .track) { visibility: hidden }
 .missing :is(.number, .tape) { color: #ff8577 }
 
-/* A narrow desk goes on in banks of an even size, so that a pair which starts odd stays on one. */
+/* A narrow desk goes on in banks of an even size, so that a pair which starts odd stays on one.
+   The banks go below the slider, which would otherwise move each time that it added one. */
 @media (max-width: 75rem) {
-  .strips { grid-template-columns: repeat(min(var(--columns), 16), minmax(0, 4.5rem)) }
+  .strips { order: 1; grid-template-columns: repeat(min(var(--columns), 16), minmax(0, 4.5rem)) }
 }
 
 @media (max-width: 40rem) {
-  .strips { grid-template-columns: repeat(min(var(--columns), 12), minmax(0, 4.5rem)) }
+  .number { font-size: 0.6875rem }
+  .knob { width: 0.8rem; height: 0.8rem }
   .track { height: 1.25rem }
+  .fader { left: -0.35rem; width: calc(0.7rem + 3px) }
 }
 
 @media (prefers-reduced-motion: reduce) {

@@ -22,7 +22,7 @@ test "a band is built from nothing, and folded" {
   tab.click("Add a player")
   tab.click("Add an instrument")
   tab.type("Instrument name", "Organ")
-  tab.type("Signal of input 1", "Stereo or mono")
+  tab.type("Signal of input 1", "Stereo")
   expect tapes(tab).starts_with("Organ L, Organ R, , ")
   set_channels(tab, "1")
   tab.reload()
