@@ -34,6 +34,11 @@ li { align-self: center; margin: 0 }
 .size.is-short { border-color: var(--destructive); color: var(--destructive) }
 [aria-current="true"] .size { border-color: transparent; background: var(--foreground); color: var(--background) }
 
+/* A long tour scrolls by itself, so that the desk stays beside whichever show is chosen. */
+@media (min-width: 60.01rem) {
+  .tour { position: sticky; top: 0; align-self: start; max-height: calc(100dvh - 3.5rem); overflow-y: auto; padding: 2px }
+}
+
 @media (max-width: 60rem) {
   .tour { margin-bottom: 0.5rem }
   ul { display: flex; overflow-x: auto; padding-bottom: 0.25rem }

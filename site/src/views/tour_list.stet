@@ -2,6 +2,7 @@
 import icons { Icon }
 import locale
 import ../rules/outline { or_unnamed }
+import ../rules/search { best_fold }
 import ../rules/tour { Show }
 import ../state
 import ./show_dialog { ShowDialog }
@@ -26,24 +27,30 @@ pub view TourList() {
 }
 
 view ShowButton(show: Show) {
-  live verdict = state.tour.verdict_on(show)
+  // These are kept apart so that a change to one show doesn't fold all the others again.
+  live needed = state.tour.needed(show.set_list)
+  live size = show.desk.size
+  live cost = best_fold(state.band, @needed, @size).total
+  live shortfall = if show.played is none { max(0, @cost.channels - @size) } else { 0 }
 
   <button
     class="plain show"
     aria-current={show.id == state.show.id}
     on.click={state.choose_show(show.id)}
   >
-    <span class="size" class.is-short={@verdict is :short(_)}>
+    <span class="size" class.is-short={@shortfall > 0}>
       <b>{show.desk.size}</b>
       <small>"ch"</small>
     </span>
     <span class="venue">{or_unnamed(show.venue)}</span>
     <small class="detail">
       "{locale.date(show.date, style: :month_and_day)} · "
-      match @verdict {
-        :short(by) => <span class="danger">"{by} short"</span>
-        :fits(_) if show.played is not none => "played"
-        :fits(sheet) => "sacrifice {sheet.sacrifice()}"
+      if show.played is not none {
+        "played"
+      } else if @shortfall > 0 {
+        <span class="danger">"{@shortfall} short"</span>
+      } else {
+        "sacrifice {@cost.sacrifice}"
       }
     </small>
   </button>
