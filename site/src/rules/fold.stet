@@ -11,6 +11,9 @@ pub fn Line.is_pair(self) -> Bool { @input.signal is not :mono and not @is_summe
 
 pub Line is Priced {
   fn cost(self) -> Cost {
+    claim result.channels == if @is_pair() { 2 } else { 1 }
+    claim (result.sacrifice > 0) == @is_summed
+
     match @input.signal {
       :mono => Cost { channels: 1, sacrifice: 0 }
       :stereo(in_mono) if @is_summed => Cost { channels: 1, sacrifice: in_mono }

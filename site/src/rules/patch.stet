@@ -34,6 +34,7 @@ pub spec fn times_patched(channels: [Channel], line: Line) -> Int {
 pub fn patch(lines: [Line], desk: Desk) -> List<Channel> {
   proved require total_channels(lines) <= desk.size
   claim result.size <= desk.size
+  claim result.size - result.count_of(:empty) == total_channels(lines)
   claim every at in 0..result.size { is_sound(result, at, desk) }
   claim every line: Line { times_patched(result, line) == lines.count_of(line) }
 
@@ -41,6 +42,7 @@ pub fn patch(lines: [Line], desk: Desk) -> List<Channel> {
   var spare = desk.size - lines.sum(line => line.cost().channels)
   for done, line in lines {
     invariant spare >= 0 and channels.size + spare + total_channels(lines[done..]) == desk.size
+    invariant channels.size - channels.count_of(:empty) == total_channels(lines[..done])
     invariant every at in 0..channels.size { is_sound(channels, at, desk) }
     invariant every it: Line { times_patched(channels, it) == lines[..done].count_of(it) }
 

@@ -10,7 +10,7 @@ pub type Outcome = fits(List<Channel>) | short(by: Int)
 // If the show is short of channels, `fold` is the smallest that there is.
 pub data Plan { fold: Fold, outcome: Outcome }
 
-spec fn is_heard(channels: [Channel], instrument: Id) -> Bool {
+pub spec fn is_heard(channels: [Channel], instrument: Id) -> Bool {
   any channel in channels {
     channel is :single(line) | :left(line) and line.input.picks_up(line.owner, instrument)
   }
@@ -33,6 +33,11 @@ pub fn plan(band: Branch, needed: [Id], desk: Desk) -> Plan {
     every line: Line {
       times_patched(channels, line) == lines_of(result.fold).count_of(line)
     }
+  }
+
+  // The channels that the search counted are the ones that are taken.
+  claim if result.outcome is :fits(channels) {
+    channels.size - channels.count_of(:empty) == result.fold.total.channels
   }
 
   // If any fold fits then the show does, and with no more sacrifice.
@@ -58,6 +63,7 @@ pub fn plan(band: Branch, needed: [Id], desk: Desk) -> Plan {
   Plan { fold, outcome: :fits(patch(fold.lines(), desk)) }
 }
 
+// What holds of a fold's tree holds of its lines too. Each lemma is an induction on the outline.
 proof fn lines_add_up(branch: Branch, needed: [Id], fold: Fold) {
   require is_fold_of(branch, needed, fold)
   claim total_channels(lines_of(fold)) == fold.total.channels

@@ -1,5 +1,5 @@
 // Finds the least painful way to fold an outline.
-import ./fold { Fold, Line, is_fold_of, is_patch_of, adds_up, is_of_use, misses_nothing }
+import ./fold { Fold, Line, adds_up, is_fold_of, is_of_use, is_patch_of, misses_nothing }
 import ./knapsack { Bundle, Cost, best_bundles, can_match, can_match_total, can_match_each }
 import ./outline { Branch, Id, Input }
 
@@ -20,9 +20,12 @@ pub fn best_fold(band: Branch, needed: [Id], desk: Int) -> Fold {
     }
   }
 
-  folds(band, needed)
-      .min_by(it => (max(it.total.channels, desk), it.total.sacrifice, it.total.channels))
-    else panic("the full setup is always a fold")
+  folds(band, needed).min_by(it => rank(it.total, desk)) else panic("there's always a fold")
+}
+
+// All the folds that fit tie on the first part, and so go by their sacrifice.
+fn rank(cost: Cost, desk: Int) -> (Int, Int, Int) {
+  (max(cost.channels, desk), cost.sacrifice, cost.channels)
 }
 
 // Returns enough folds of the branch to match any other.

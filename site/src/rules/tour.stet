@@ -1,9 +1,9 @@
 // Everything that the engineer writes down: the outline, the songs and the shows.
 import json { Json }
 import time
-import ./outline { Branch, Id }
+import ./outline { Branch, Id, is_within }
 import ./patch { Desk }
-import ./plan { Plan, plan }
+import ./plan { Plan, is_heard, plan }
 import ./sheet { Sheet }
 
 pub data Song { key id: Id, title: Text, instruments: List<Id> }
@@ -59,7 +59,18 @@ pub fn Tour.needed(self, set_list: [Id]) -> List<Id> {
   Set.of(@songs.filter(song => set_list.has(song.id)).flat_map(song => song.instruments)).keys()
 }
 
-pub fn Tour.plan_for(self, show: Show) -> Plan { plan(@band, @needed(show.set_list), show.desk) }
+pub fn Tour.plan_for(self, show: Show) -> Plan {
+  // Nobody walks on to play a song and finds that their instrument isn't plugged in.
+  claim if result.outcome is :fits(channels) {
+    every song in @songs {
+      every id in song.instruments {
+        if show.set_list.has(song.id) and is_within(@band, id) { is_heard(channels, id) }
+      }
+    }
+  }
+
+  plan(@band, @needed(show.set_list), show.desk)
+}
 
 pub fn Tour.verdict_on(self, show: Show) -> Verdict {
   if show.played is some(sheet) { :fits(sheet) } else { @fresh_verdict_on(show) }
