@@ -49,6 +49,7 @@ pub fn best_bundles<T: Priced + Equal + Copy + Owned>(menus: [List<T>]) -> List<
 
   var best: List<Bundle<T>> = [Bundle { items: [], cost: Cost { channels: 0, sacrifice: 0 } }]
   for done, menu in menus {
+    // `best` is the answer for the menus that are done.
     invariant every bundle in best { is_bundle_of(menus[..done], bundle) }
     invariant if every earlier in menus[..done] { earlier.size > 0 } { best.size > 0 }
     invariant every rivals: List<T> {
@@ -63,10 +64,8 @@ pub fn best_bundles<T: Priced + Equal + Copy + Owned>(menus: [List<T>]) -> List<
       if can_match_each(menus[..done + 1], rivals) { can_match_total(best, rivals) }
     } by {
       spec (earlier, last) = (rivals[..done], rivals[done])
-      prove can_match_each(menus[..done], earlier)
       prove can_match_total(before, earlier) and can_match(menu, last)
       prove total_channels(rivals) == total_channels(earlier) + last.cost().channels
-      prove total_sacrifice(rivals) == total_sacrifice(earlier) + last.cost().sacrifice
     }
   }
 
@@ -128,14 +127,6 @@ fn best_pairs(lefts: [Cost], rights: [Cost]) -> List<Pair> {
 
   var best = Map<Int, Pair>()
   for left, a in lefts {
-    invariant every width, it in best {
-      it.cost.channels == width and is_pair_of(lefts, rights, it)
-    }
-
-    invariant every x in lefts[..left] {
-      every y in rights { holds_match(best, x, y) }
-    }
-
     for right, b in rights {
       invariant every width, it in best {
         it.cost.channels == width and is_pair_of(lefts, rights, it)

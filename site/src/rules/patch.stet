@@ -43,8 +43,10 @@ pub fn patch(lines: [Line], desk: Desk) -> List<Channel> {
   for done, line in lines {
     invariant spare >= 0 and channels.size + spare + total_channels(lines[done..]) == desk.size
     invariant channels.size - channels.count_of(:empty) == total_channels(lines[..done])
-    invariant every at in 0..channels.size { is_sound(channels, at, desk) }
     invariant every it: Line { times_patched(channels, it) == lines[..done].count_of(it) }
+
+    // This is why it's safe to displace a line: an odd-numbered last channel can't be half a pair.
+    invariant every at in 0..channels.size { is_sound(channels, at, desk) }
 
     if not line.is_pair() {
       channels.push(:single(line))

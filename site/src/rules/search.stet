@@ -79,7 +79,6 @@ fn fallback_folds(branch: Branch, needed: [Id]) -> List<Fold> {
 
   var found = List<Fold>()
   for index, fallback in branch.fallbacks {
-    invariant every it in found { is_fold_of(branch, needed, it) }
     invariant every rival: Fold {
       if rival.shape is :fallback(at, _) and at < index and is_fold_of(branch, needed, rival) {
         can_match(found, rival)
