@@ -115,3 +115,12 @@ test "random use never breaks the page or spoils what's saved" {
     expect tab.count(css(".alert.warning")) == 0
   }
 }
+
+test "the strips are numbered, colored by player, and linked in pairs" {
+  tab = open_tab("/")
+  expect tab.texts(css(".strip[data-hue='2'] .number")) == ["5", "6"]
+  expect tab.texts(css(".strip[data-hue='5'] .number")) == ["14", "15", "16"]
+  expect tab.texts(css(".strip[data-form=left] .number")) == ["9"]
+  expect tab.texts(css(".strip[data-form=right] .number")) == ["10"]
+  expect tab.attribute(css(".bar.chosen"), "data-tip") == "16 channels: sacrifice 50"
+}

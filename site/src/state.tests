@@ -59,3 +59,11 @@ test "a saved tour that can't be read is reported, and its text is kept" {
   set_channels(tab, "20")
   expect tab.stored(:local, "tour.unread") == "\{ damaged"
 }
+
+test "a change that can't be saved is reported, and can still be used" {
+  tab = open_tab("/")
+  tab.set_storage_full(true)
+  set_channels(tab, "29")
+  expect tab.screen().contains("be saved")
+  expect readout(tab) == ["29 of 29", "4"]
+}

@@ -103,3 +103,11 @@ test "a shared input names only the instruments that are played tonight" {
   set_channels(tab, "10")
   expect rows(tab).any(row => row.contains("Theo vocal (Trumpet, Low harmony) |"))
 }
+
+test "the paperwork is there for the printer on any tab, but only once" {
+  tab = open_tab("/")
+  expect tab.attribute(css(".paper-only .paperwork"), "class") is not none
+  expect not tab.is_visible("Changes from Albion Hall")
+  tab.click("Input list")
+  expect tab.is_visible("Changes from Albion Hall") and tab.count(css(".paperwork")) == 1
+}

@@ -76,3 +76,10 @@ test "a song's changes wait for Save, and deleting it takes it from every set" {
   go_to_show(tab, "Spindle Records")
   expect titles(tab, "tonight") == ["Slow Thaw", "Last Ferry Home"]
 }
+
+test "two instruments with one name are told apart by their players" {
+  tab = open_tab("/")
+  tab.type("Instrument name", "Banjo")
+  tab.click("Set list")
+  expect tab.texts(css(".others small")) == ["It would add Banjo (Ines)."]
+}

@@ -70,3 +70,17 @@ test "a played show's set is locked, and a show that's short can't be played" {
   go_to_show(tab, "Spindle Records")
   expect tab.is_disabled("Mark as played")
 }
+
+test "a played show isn't called short when the band grows" {
+  tab = open_tab("/")
+  go_to_show(tab, "The Ferry Inn")
+  tab.click("Mark as played")
+  for _ in 0..3 {
+    choose_branch(tab, "Marta")
+    tab.click("Add an instrument")
+  }
+
+  expect tab.texts(css(".show .is-short b")) == ["6"]
+  tab.click("Reopen")
+  expect tab.texts(css(".show .is-short b")) == ["10", "6"]
+}
