@@ -26,7 +26,8 @@ It opens on a sample tour. Drag the slider under the desk, and watch the outline
   really patched, however the outline changes.
 
 The tour is saved in the browser, and can be downloaded and opened again. **New tour** starts a band
-of your own. Every change can be undone until the page is reloaded.
+of your own. The last 200 changes can be undone, until the page is reloaded or another tab
+saves.
 
 ## The rules that it keeps
 
