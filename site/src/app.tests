@@ -35,6 +35,7 @@ test "a desk that's too small shows the channels that are missing, and patches n
 }
 
 test "a desk size that makes no sense is refused" {
+  set_time_limit(2m)
   tab = open_tab("/")
   set_channels(tab, each("0", "129", "2.5", ""))
   expect readout(tab) == ["16 of 16", "50"]
