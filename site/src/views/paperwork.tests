@@ -111,3 +111,30 @@ test "the paperwork is there for the printer on any tab, but only once" {
   tab.click("Input list")
   expect tab.is_visible("Changes from Albion Hall") and tab.count(css(".paperwork")) == 1
 }
+
+test "instruments that join an input are a change, though no channel moves" {
+  tab = open_tab("/")
+  set_channels(tab, "10")
+  tab.click("Set list")
+  for song in ["Paper Boats", "Slow Thaw", "Last Ferry Home"] { tab.click("Cut {song}") }
+  go_to_show(tab, "The Ferry Inn")
+  for song in ["Slow Thaw", "Last Ferry Home"] { tab.click("Cut {song}") }
+  tab.click("Play Static Bloom")
+  tab.click("Input list")
+
+  lines: List<Text> = [
+    "Lead amp on 5, now for Lead guitar, Lap steel",
+    "Theo vocal on 8, now for Glockenspiel, Trumpet, Low harmony",
+    "Rhythm amp on 9, now for Acoustic guitar, Rhythm guitar",
+  ]
+  expect not tab.is_visible("Nothing changes.")
+  expect tab.texts(css(".changes li")) == lines
+
+  changed = "instruments changed"
+  expect tab.texts(css(".input-list tbody td:last-child"))
+    == ["", "", "", "", changed, "", "", changed, changed, ""]
+
+  tab.click("Copy as text")
+  items = lines.map(line => "- {line}\n").join("")
+  expect (tab.copied() else "").ends_with("\nChanges from The Old Granary\nInstruments:\n{items}")
+}
