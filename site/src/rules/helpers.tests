@@ -40,6 +40,13 @@ pub fn random_night(seed: u32) -> (Branch, List<Id>) {
   (band, some_ids(edit rng, band))
 }
 
+// A random outline, and the sets of two nights.
+pub fn random_nights(seed: u32) -> (Branch, List<Id>, List<Id>) {
+  var rng = random.new(seed)
+  band = random_branch(edit rng, 1)
+  (band, some_ids(edit rng, band), some_ids(edit rng, band))
+}
+
 fn random_branch(edit rng: random.Rng, id: Id) -> Branch {
   var branch = instrument(id, "Branch {id}", random_inputs(edit rng, none))
   if id == 1 or (id < 100 and rng.below(3) == 0) {

@@ -1,0 +1,125 @@
+// A crew follows the written changes between two random shows. What they should end up with is
+// taken from the plan, so it owes nothing to the sheet or to the comparison.
+import time
+import ./changes { changes }
+import ./helpers { random_nights }
+import ./outline { Branch, Id }
+import ./patch { Desk, DeskSize }
+import ./tour { Show, Song, Tour }
+import ./tour_edits { mark_played }
+
+data Plug { player: Id, name: Text, is_pair: Bool, instruments: List<Id> }
+
+// What's plugged in, by its first channel. It's none if the show is short.
+fn patch_of(tour: Tour, show: Show) -> Map<Int, Plug>? {
+  :fits(channels) = tour.plan_for(show).outcome else return none
+  var patch = Map<Int, Plug>()
+  for index, channel in channels {
+    if channel is :single(line) | :left(line) {
+      heard = tour.needed(show.set_list).filter(id => id == line.owner or line.input.hears.has(id))
+      patch[index + 1] = Plug {
+        player: tour.band.player_of(line.owner).id,
+        name: line.input.name,
+        is_pair: line.is_pair(),
+        instruments: heard.sorted(),
+      }
+    }
+  }
+
+  patch
+}
+
+// Reads "3" or "3–4" as its first channel, and whether it's a pair.
+fn read_channels(text: Str) -> (Int, Bool) {
+  (first, second) = text.cut_text("–")
+  (first.to_int() else panic("it's a channel"), second is not none)
+}
+
+// The crew looks at tonight's `list` only for an input that they're told to plug in.
+fn follow(text: Str, before: Map<Int, Plug>, list: Map<Int, Plug>, band: Branch) -> Map<Int, Plug> {
+  var desk = copy before, plugged = Map<Int, Plug>()
+  var told = List<(Int, List<Id>)>()
+  for line in text.lines().filter(it => it.starts_with("- ")) {
+    (step, names) = line.cut_text(", now for ")
+    match step.replace(",", "").words().list()[3..] {
+      ["from", at] => expect desk.swap_remove(read_channels(at).0) is not none
+      ["on", at] => {
+        channel = read_channels(at).0
+        if names is some(listed) {
+          heard = band.instruments().filter(it => listed.split_text(", ").list().has(it.name))
+          expect heard.map(it => it.name).join(", ") == listed
+          told.push((channel, heard.map(it => it.id).sorted()))
+        } else {
+          plugged[channel] = list.get(channel) else panic("it's on tonight's list")
+        }
+      }
+      [from, "→", to, ..] => {
+        plug = desk.swap_remove(read_channels(from).0) else panic("it was plugged in")
+        (channel, is_pair) = read_channels(to)
+        plugged[channel] = Plug { ..plug, is_pair }
+      }
+      else => panic("the crew can't read this line")
+    }
+  }
+
+  for channel, plug in plugged {
+    expect not desk.has(channel)
+    desk[channel] = plug
+  }
+
+  // The instruments go by channel, and no line says what's already so.
+  expect told == told.sorted()
+  for (channel, instruments) in told {
+    edit plug = desk.get(channel) else panic("it's plugged in")
+    expect plug.instruments != instruments
+    plug.instruments = instruments
+  }
+
+  desk
+}
+
+fn two_shows(seed: u32, first: DeskSize, second: DeskSize) -> Tour {
+  (band, early, late) = random_nights(seed)
+  date = time.Date.of(2027, 3, 1) else panic("it's a day")
+  Tour {
+    band,
+    songs: [
+      Song { id: 1001, title: "Early", instruments: early },
+      Song { id: 1002, title: "Late", instruments: late },
+    ],
+    shows: [
+      Show { id: 1003, venue: "First", date, desk: Desk { size: first }, set_list: [1001] },
+      Show { id: 1004, venue: "Second", date, desk: Desk { size: second }, set_list: [1002] },
+    ],
+    next_id: 1005,
+  }
+}
+
+// What happens to the outline once the first show has been played.
+type Edit = nothing | rename | reorder
+
+fn apply(edit branch: Branch, change: Edit) {
+  if change is :rename { branch.name = "New {branch.name}" }
+  :group(children) = edit branch.content else return
+  if change is :reorder { children.reverse() }
+  for edit child in children { apply(edit child, change) }
+}
+
+test "a crew that follows the changes has every instrument on tonight's input" (
+  seed: u32,
+  change: Edit,
+) {
+  for (first, second) in [(2, 2), (3, 3), (5, 5), (3, 8), (8, 3), (40, 40)] {
+    var tour = two_shows(seed, first, second)
+    before = patch_of(tour, tour.shows[0]) else continue
+    mark_played(edit tour, tour.shows[0].id)
+    apply(edit tour.band, change)
+    tonight = patch_of(tour, tour.shows[1]) else continue
+
+    (_, previous) = tour.previous_sheet(tour.shows[1].id) else panic("the first show fits")
+    :fits(sheet) = tour.verdict_on(tour.shows[1]) else panic("the second show fits")
+    text = changes_text(changes(previous, sheet))
+    if text == "Nothing changes.\n" { expect before == tonight }
+    expect follow(text, before, tonight, tour.band) == tonight
+  }
+}
