@@ -10,6 +10,8 @@ pub type Change =
   | moved(from: Spot, to: Spot)
   // It has gone from stereo to mono or back, and may have moved too.
   | rewired(from: Spot, to: Spot)
+  // It picks up different instruments. If it's moved or rewired too, that's a change of its own.
+  | reassigned(Spot)
 
 pub fn Spot.channels(self) -> Text {
   if @feed.form is :left { "{@channel}–{@channel + 1}" } else { "{@channel}" }
@@ -20,13 +22,15 @@ pub fn changes(before: Sheet, after: Sheet) -> List<Change> {
   (olds, news) = (spots(before), spots(after))
 
   // What stays put is set aside first, so that of two inputs with one name, the right one moves.
-  var unclaimed = olds.filter(old_spot => not news.any(spot => is_unchanged(old_spot, spot)))
+  var unclaimed = olds.filter(old_spot => not news.any(spot => stays_put(old_spot, spot)))
   var found = List<Change>()
   for to in news {
-    if olds.any(from => is_unchanged(from, to)) { continue }
-    if unclaimed.find_where(from => is_same_input(from.feed, to.feed)) is some(index) {
+    if olds.first_where(it => stays_put(it, to)) is some(from) {
+      if not has_same_instruments(from.feed, to.feed) { found.push(:reassigned(to)) }
+    } else if unclaimed.find_where(from => is_same_input(from.feed, to.feed)) is some(index) {
       from = unclaimed.remove(index)
       found.push(if from.feed.form == to.feed.form { :moved(from, to) } else { :rewired(from, to) })
+      if not has_same_instruments(from.feed, to.feed) { found.push(:reassigned(to)) }
     } else {
       found.push(:added(to))
     }
@@ -51,7 +55,13 @@ fn is_same_input(a: Feed, b: Feed) -> Bool {
   a.player.id == b.player.id and a.name == b.name and a.mic == b.mic
 }
 
-fn is_unchanged(from: Spot, to: Spot) -> Bool {
+// Instruments go by their ids, so that renaming or reordering them changes nothing.
+fn has_same_instruments(a: Feed, b: Feed) -> Bool {
+  a.instruments.all(it => b.instruments.any(other => other.id == it.id))
+    and b.instruments.all(it => a.instruments.any(other => other.id == it.id))
+}
+
+fn stays_put(from: Spot, to: Spot) -> Bool {
   from.channel == to.channel
     and from.feed.form == to.feed.form
     and is_same_input(from.feed, to.feed)

@@ -12,6 +12,7 @@ fn between(before: List<Feed?>, after: List<Feed?>) -> List<Text> {
       :added(spot) => "+{spot.feed.name} {spot.channels()}"
       :moved(from, to) => "{to.feed.name} {from.channels()} to {to.channels()}"
       :rewired(from, to) => "{to.feed.name} {from.channels()} rewired {to.channels()}"
+      :reassigned(spot) => "{spot.feed.name} {spot.channels()} reassigned"
     })
 }
 

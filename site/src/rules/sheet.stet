@@ -1,13 +1,24 @@
-// A show's input list as it's printed. It holds names in place of ids, so that it can be kept after
-// the outline has changed.
+// A show's input list as it's printed. It holds every name that it needs, so that it can be kept
+// after the outline has changed.
 import ./fold { Fold, Line }
 import ./outline { Branch, Id, Player, Score, or_unnamed }
 import ./patch { Channel }
 
 pub type Form = mono | summed | left | right
 
-// What's plugged into one channel. If it stands in for a group, `carries` names its instruments.
-pub data Feed { player: Player, name: Text, mic: Text, form: Form, carries: List<Text> = [] }
+// An instrument under the name that it had that night.
+pub data Instrument { id: Id, name: Text }
+
+// What's plugged into one channel, and the `instruments` that it picks up, in the outline's order.
+// If it stands in for a group, the list prints them as `carries`.
+pub data Feed {
+  player: Player,
+  name: Text,
+  mic: Text,
+  form: Form,
+  carries: List<Text> = [],
+  instruments: List<Instrument> = [],
+}
 
 // Something that was given up, such as "Drum kit" for "Three mics".
 pub data Compromise { player: Player, subject: Text, remedy: Text, sacrifice: Score }
@@ -27,6 +38,11 @@ pub fn Feed.label(self) -> Text {
 pub fn Sheet.channels_used(self) -> Int { @feeds.count(feed => feed is not none) }
 pub fn Sheet.sacrifice(self) -> Int { @compromises.sum(it => it.sacrifice) }
 
+// Leaves out what the input list doesn't show.
+pub fn Sheet.as_printed(self) -> Sheet {
+  Sheet { ..self, feeds: @feeds.map(channel => channel.map(it => Feed { ..it, instruments: [] })) }
+}
+
 // The compromises are listed with the most painful first.
 pub fn Sheet.new(band: Branch, needed: [Id], fold: Fold, channels: [Channel]) -> Sheet {
   Sheet {
@@ -45,13 +61,16 @@ fn feed_for(band: Branch, needed: [Id], channel: Channel) -> Feed? {
 }
 
 fn feed(band: Branch, needed: [Id], line: Line, form: Form) -> Feed {
-  heard = branch_of(band, line.owner).instruments().filter(it => line.input.hears.has(it.id))
+  heard = branch_of(band, line.owner)
+    .instruments()
+    .filter(it => needed.has(it.id) and line.input.picks_up(line.owner, it.id))
   Feed {
     player: band.player_of(line.owner),
     name: or_unnamed(line.input.name),
     mic: line.input.mic.trim(),
     form,
-    carries: heard.filter(it => needed.has(it.id)).map(it => or_unnamed(it.name)),
+    carries: heard.filter(it => line.input.hears.has(it.id)).map(it => or_unnamed(it.name)),
+    instruments: heard.map(it => Instrument { id: it.id, name: or_unnamed(it.name) }),
   }
 }
 

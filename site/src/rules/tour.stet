@@ -77,12 +77,19 @@ pub fn Tour.verdict_on(self, show: Show) -> Verdict {
 }
 
 // What the outline and the songs give as they are now, even for a show that's been played.
-pub fn Tour.fresh_verdict_on(self, show: Show) -> Verdict {
+fn Tour.fresh_verdict_on(self, show: Show) -> Verdict {
   planned = @plan_for(show)
   match planned.outcome {
     :fits(channels) => :fits(Sheet(@band, @needed(show.set_list), planned.fold, channels))
     :short(by) => :short(by)
   }
+}
+
+// Whether a played show's list would read differently if it were made again now.
+pub fn Tour.has_changed_since(self, show: Show) -> Bool {
+  played = show.played else return false
+  :fits(fresh) = @fresh_verdict_on(show) else return true
+  fresh.as_printed() != played.as_printed()
 }
 
 // Returns the first show that's still to be played, or the last if they all have been.

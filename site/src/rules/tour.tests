@@ -1,5 +1,6 @@
 import ../sample/band { banjo, kit, pad }
 import ../sample/sample { sample_tour }
+import ./outline { Input }
 
 fn summary(tour: Tour, show: Show) -> Text {
   match tour.verdict_on(show) {
@@ -34,4 +35,12 @@ test "a show is compared with the latest one before it that fits" {
   expect tour.previous_sheet(tour.shows[3].id)?.0.venue == "The Ferry Inn"
   tour.shows[2].desk.size = 1
   expect tour.previous_sheet(tour.shows[3].id)?.0.venue == "The Old Granary"
+}
+
+test "a played show is said to have changed only if its list would read differently" {
+  var tour = sample_tour()
+  tour.band.change_at(kit, it => it.name = "Drums")
+  expect not tour.has_changed_since(tour.shows[0])
+  tour.band.change_at(banjo, it => it.content = :instrument([Input { name: "Banjo DI" }]))
+  expect tour.has_changed_since(tour.shows[0])
 }

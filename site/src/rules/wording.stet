@@ -7,6 +7,7 @@ pub table Kind | heading: Str {
   plug_in      | "Plug in"
   rewire       | "Mono and stereo"
   move         | "Move"
+  instruments  | "Instruments"
 }
 
 pub fn kind_of(change: Change) -> Kind {
@@ -15,13 +16,14 @@ pub fn kind_of(change: Change) -> Kind {
     :added(_) => :plug_in
     :rewired(_, _) => :rewire
     :moved(_, _) => :move
+    :reassigned(_) => :instruments
   }
 }
 
 // Where the input is tonight, or where it was if it has gone.
 pub fn spot_of(change: Change) -> Spot {
   match change {
-    :removed(spot) | :added(spot) | :moved(_, spot) | :rewired(_, spot) => spot
+    :removed(spot) | :added(spot) | :moved(_, spot) | :rewired(_, spot) | :reassigned(spot) => spot
   }
 }
 
@@ -32,21 +34,26 @@ pub fn instruction(change: Change) -> Text {
     :added(spot) => "on {spot.channels()}"
     :moved(from, to) => "{from.channels()} → {to.channels()}"
     :rewired(from, to) => "{from.channels()} → {to.channels()}, now {width(to)}"
+    :reassigned(spot) => {
+      "on {spot.channels()}, now for {spot.feed.instruments.map(it => it.name).join(", ")}"
+    }
   }
 }
 
 // The note beside a channel of the input list. Both channels of a pair get the same one.
 pub fn note_on(channel: Int, changes: [Change]) -> Text {
+  var notes = List<Text>()
   for change in changes {
     match change {
-      :added(to) if takes(to, channel) => return "new"
-      :moved(from, to) if takes(to, channel) => return "was {from.channels()}"
-      :rewired(from, to) if takes(to, channel) => return "was {from.channels()}, {width(from)}"
+      :added(to) if takes(to, channel) => notes.push("new")
+      :moved(from, to) if takes(to, channel) => notes.push("was {from.channels()}")
+      :rewired(from, to) if takes(to, channel) => notes.push("was {from.channels()}, {width(from)}")
+      :reassigned(to) if takes(to, channel) => notes.push("instruments changed")
       else => {}
     }
   }
 
-  ""
+  notes.join("; ")
 }
 
 fn takes(spot: Spot, channel: Int) -> Bool {

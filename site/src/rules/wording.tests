@@ -1,13 +1,16 @@
-// A crew follows the written changes between two random shows. What they should end up with is
-// taken from the plan, so it owes nothing to the sheet or to the comparison.
 import time
+import ../sample/band { lap_steel, synth }
+import ../sample/sample { sample_tour }
 import ./changes { changes }
-import ./helpers { random_nights }
+import ./helpers { random_nights, stereo }
 import ./outline { Branch, Id }
+import ./outline_edits { add_instrument, remove_branch, rename }
 import ./patch { Desk, DeskSize }
 import ./tour { Show, Song, Tour }
-import ./tour_edits { mark_played }
+import ./tour_edits { add_to_set, mark_played }
 
+// A crew follows the written changes between two random shows. What they should end up with is
+// taken from the plan, so it owes nothing to the sheet or to the comparison.
 data Plug { player: Id, name: Text, is_pair: Bool, instruments: List<Id> }
 
 // What's plugged in, by its first channel. It's none if the show is short.
@@ -122,4 +125,108 @@ test "a crew that follows the changes has every instrument on tonight's input" (
     if text == "Nothing changes.\n" { expect before == tonight }
     expect follow(text, before, tonight, tour.band) == tonight
   }
+}
+
+// The rest are changes on the sample tour, worked out by hand.
+const granary = 72
+const ferry = 73
+const saltmarsh = 74
+const harbour_lights = 61
+const static_bloom = 62
+const paper_boats = 64
+const brass_weather = 66
+const keyboards = 7
+
+fn changes_at(tour: Tour, id: Id) -> List<Change> {
+  (_, previous) = tour.previous_sheet(id) else panic("an earlier show fits")
+  show = tour.shows.first_where(it => it.id == id) else panic("it's booked")
+  :fits(sheet) = tour.verdict_on(show) else panic("it fits")
+  changes(previous, sheet)
+}
+
+fn instrument_lines(tour: Tour, id: Id) -> List<Text> {
+  text = changes_text(changes_at(tour, id))
+  (text.cut_text("Instruments:\n").1 else "").lines().map(line => "{line}")
+}
+
+fn with_static_bloom_at_the_ferry(size: DeskSize) -> Tour {
+  var tour = sample_tour()
+  tour.change_show(ferry, show => show.desk.size = size)
+  add_to_set(edit tour, ferry, static_bloom)
+  tour
+}
+
+test "instruments that leave an input are a change too" {
+  var tour = sample_tour()
+  for id in [granary, ferry] {
+    tour.change_show(id, show => {
+      show.desk.size = 10
+      show.set_list = [harbour_lights, static_bloom, brass_weather]
+    })
+  }
+
+  add_to_set(edit tour, granary, paper_boats)
+  expect changes_text(changes_at(tour, ferry)).lines() == [
+    "Instruments:",
+    "- Lead amp on 5, now for Lead guitar",
+    "- Theo vocal on 8, now for Trumpet, Low harmony",
+    "- Rhythm amp on 9, now for Rhythm guitar",
+  ]
+}
+
+test "an input that moves keeps that line, and a new one is only plugged in" {
+  tour = sample_tour()
+  expect changes_text(changes_at(tour, ferry)).lines().has("- Theo vocal 13 → 7")
+  expect instrument_lines(tour, ferry)
+    == ["- Theo vocal on 7, now for Glockenspiel, Trumpet, Low harmony"]
+  expect instrument_lines(tour, granary) == [
+    "- Lead amp on 7, now for Lead guitar, Lap steel",
+    "- June vocal on 16, now for Lead vocal, Harmonica",
+  ]
+  expect changes_text(changes_at(tour, granary)).lines().filter(it => it.contains("Keys mix"))
+    == ["- Keys mix on 9–10"]
+}
+
+test "an input that joins a group's fallback for the same instrument only moves" {
+  tour = with_static_bloom_at_the_ferry(13)
+  expect instrument_lines(tour, ferry) == [
+    "- Bass DI on 5, now for Bass, Bass synth",
+    "- Theo vocal on 10, now for Trumpet, Low harmony",
+  ]
+  expect changes_text(changes_at(tour, ferry)).lines().filter(it => it.contains("Glock"))
+    == ["- Glock 11 → 9"]
+}
+
+test "an input that's an instrument's own again names that instrument" {
+  expect instrument_lines(sample_tour(), saltmarsh).has("- Theo vocal on 18, now for Low harmony")
+}
+
+test "renaming an instrument changes nothing, but adding one to a pair does" {
+  var tour = with_static_bloom_at_the_ferry(16)
+  mark_played(edit tour, granary)
+  expect changes_text(changes_at(tour, ferry)) == "Nothing changes.\n"
+  tour.band.change_at(lap_steel, it => rename(edit it, "Pedal steel"))
+  expect changes_text(changes_at(tour, ferry)) == "Nothing changes.\n"
+
+  organ = add_instrument(edit tour, keyboards) else panic("there's room")
+  tour.band.change_at(organ, it => rename(edit it, "Organ"))
+  tour.band.change_at(keyboards, it => it.fallbacks[0].inputs[0].hears.push(organ))
+  changed = changes_at(tour, ferry)
+  expect changes_text(changed) == "Instruments:\n- Keys mix on 9–10, now for Piano, Synth, Organ\n"
+  expect [8, 9, 10, 11].map(channel => note_on(channel, changed))
+    == ["", "instruments changed", "instruments changed", ""]
+
+  tour.change_show(ferry, show => show.desk.size = 10)
+  expect note_on(7, changes_at(tour, ferry)) == "was 9–10, stereo; instruments changed"
+}
+
+test "another instrument of the same name is a change" {
+  var tour = with_static_bloom_at_the_ferry(16)
+  mark_played(edit tour, granary)
+  remove_branch(edit tour, synth)
+  other = add_instrument(edit tour, keyboards) else panic("there's room")
+  tour.band.change_at(other, it => rename(edit it, "Synth"))
+  tour.band.change_at(keyboards, it => it.fallbacks[0].inputs[0].hears.push(other))
+  tour.band.change_at(other, it => it.content = :instrument([stereo("Synth", 7)]))
+  expect instrument_lines(tour, ferry) == ["- Keys mix on 9–10, now for Piano, Synth"]
 }

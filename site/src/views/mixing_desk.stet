@@ -57,7 +57,7 @@ view Played() {
     <Icon name={icons.lock}/>
     <p>
       "This show has been played, so its input list is kept as it was."
-      if state.tour.fresh_verdict_on(state.show) != state.verdict {
+      if state.tour.has_changed_since(state.show) {
         " The outline or the songs have changed since, and the outline shows how it would fold now."
       }
     </p>

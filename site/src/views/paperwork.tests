@@ -24,7 +24,7 @@ test "the input list is numbered, and notes what's different from the night befo
     "4 | Lead amp (Lead guitar, Lap steel) | SM57 | Ines | was 7",
     "5 | Ines vocal | SM58 | Ines | was 8",
     "6 | Keys mix (mono) (Piano, Synth) | DI | Theo | was 9–10, stereo",
-    "7 | Theo vocal (Glockenspiel, Trumpet, Low harmony) | SM58 | Theo | was 13",
+    "7 | Theo vocal (Glockenspiel, Trumpet, Low harmony) | SM58 | Theo | was 13; instruments changed",
     "8 | Acoustic DI | DI | June | was 14",
     "9 | Rhythm amp | e906 | June | was 15",
     "10 | June vocal (Lead vocal, Harmonica) | Beta 58 | June | was 16",
@@ -92,7 +92,11 @@ test "the list and its changes are copied as text" {
     "Unplug:",
     "- Snare from 2",
   ]
-  expect lines.last() == "- June vocal 16 → 10"
+  expect lines[lines.size - 3..] == [
+    "- June vocal 16 → 10",
+    "Instruments:",
+    "- Theo vocal on 7, now for Glockenspiel, Trumpet, Low harmony",
+  ]
 }
 
 test "a shared input names only the instruments that are played tonight" {
