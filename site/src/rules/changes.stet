@@ -1,5 +1,5 @@
 // What has to be repatched between one show's sheet and the next.
-import ./sheet { Feed, Sheet }
+import ./sheet { Feed, Instrument, Sheet }
 
 // An input and its channel, which for a pair is the first of its two.
 pub data Spot { channel: Int, feed: Feed }
@@ -55,10 +55,15 @@ fn is_same_input(a: Feed, b: Feed) -> Bool {
   a.player.id == b.player.id and a.name == b.name and a.mic == b.mic
 }
 
-// Instruments go by their ids, so that renaming or reordering them changes nothing.
+// Instruments go by their ids, so that renaming one changes nothing. Only those with none go by name.
+fn is_same_instrument(a: Instrument, b: Instrument) -> Bool {
+  a.id == b.id and (a.id is not none or a.name == b.name)
+}
+
 fn has_same_instruments(a: Feed, b: Feed) -> Bool {
-  a.instruments.all(it => b.instruments.any(other => other.id == it.id))
-    and b.instruments.all(it => a.instruments.any(other => other.id == it.id))
+  a.instruments.size == b.instruments.size
+    and a.instruments.all(it => b.instruments.any(other => is_same_instrument(it, other)))
+    and b.instruments.all(it => a.instruments.any(other => is_same_instrument(it, other)))
 }
 
 fn stays_put(from: Spot, to: Spot) -> Bool {

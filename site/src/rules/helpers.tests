@@ -2,6 +2,9 @@
 import random
 import ./outline { Branch, Fallback, Id, Input, Inputs, Score, Signal }
 
+// The sample as it was downloaded before sheets kept their instruments.
+pub const old_sample: Str = embed "golden/sample_without_instruments.json"
+
 pub fn mono(name: Str, hears: List<Id> = []) -> Input { Input { name, hears } }
 pub fn stereo(name: Str, in_mono: Score) -> Input { Input { name, signal: :stereo(in_mono) } }
 

@@ -1,5 +1,11 @@
+import ../sample/band { bass, lap_steel, trumpet }
 import ../sample/sample { sample_tour }
-import ./helpers { group, instrument, mono }
+import ./changes { changes }
+import ./helpers { group, instrument, mono, old_sample }
+import ./outline { Input }
+import ./outline_edits { remove_branch }
+import ./tour_edits { mark_played }
+import ./wording { changes_text }
 
 test "the sample tour reads back as it was saved" {
   expect read_tour(write_tour(sample_tour())) == sample_tour()
@@ -41,4 +47,65 @@ test "a tour whose parts don't agree isn't read" (damage: Damage) {
   }
 
   expect read_tour(write_tour(tour)) is none
+}
+
+// Saves the tour with the played lists as they used to be kept, and opens it.
+fn reopened_as_old(take tour: Tour) -> Tour {
+  for edit show in tour.shows { show.played = show.played.map(sheet => sheet.as_printed()) }
+  read_tour(write_tour(tour)) else panic("it's well formed")
+}
+
+// The Old Granary has been played, and The Ferry Inn has the same desk and set.
+fn same_show_twice() -> Tour {
+  var tour = sample_tour()
+  tour.shows[2].desk = tour.shows[1].desk
+  tour.shows[2].set_list = tour.shows[1].set_list
+  mark_played(edit tour, tour.shows[1].id)
+  tour
+}
+
+fn changes_at_the_ferry(tour: Tour) -> Text {
+  (_, previous) = tour.previous_sheet(tour.shows[2].id) else panic("an earlier show fits")
+  :fits(sheet) = tour.verdict_on(tour.shows[2]) else panic("it fits")
+  changes_text(changes(previous, sheet))
+}
+
+test "old played lists get back their instruments, however far they were folded" {
+  expect read_tour(old_sample) == sample_tour()
+  for size in 10..=32 {
+    var tour = sample_tour()
+    tour.shows[1].desk.size = size
+    mark_played(edit tour, tour.shows[1].id)
+    expect tour.shows[1].played is not none and reopened_as_old(tour) == tour
+  }
+}
+
+test "an instrument can be renamed once an old list has been opened" {
+  var tour = reopened_as_old(same_show_twice())
+  tour.band.change_at(lap_steel, it => it.name = "Pedal steel")
+  saved = read_tour(write_tour(tour)) else panic("it's well formed")
+  expect changes_at_the_ferry(saved) == "Nothing changes.\n"
+}
+
+test "an input is listed if an old list names an instrument that the outline doesn't" {
+  var tour = same_show_twice()
+  tour.band.change_at(lap_steel, it => it.name = "Pedal steel")
+  expect changes_at_the_ferry(reopened_as_old(tour))
+    == "Instruments:\n- Lead amp on 7, now for Lead guitar, Pedal steel\n"
+}
+
+test "an input is listed if an old list could mean either of two instruments" {
+  var tour = same_show_twice()
+  tour.band.change_at(bass, it => it.fallbacks[0].inputs = [
+    Input { name: "Bass synth", mic: "DI" },
+  ])
+  text = changes_at_the_ferry(reopened_as_old(tour))
+  expect text.ends_with("Instruments:\n- Bass synth on 6, now for Bass synth\n")
+}
+
+test "two old lists agree on instruments that have left the outline" {
+  var tour = same_show_twice()
+  mark_played(edit tour, tour.shows[2].id)
+  for id in [lap_steel, trumpet] { remove_branch(edit tour, id) }
+  expect changes_at_the_ferry(reopened_as_old(tour)) == "Nothing changes.\n"
 }

@@ -1,5 +1,6 @@
 import test_tabs { BrowserTab, css, open_tab, role }
-import ../helpers { readout, set_channels, tapes }
+import ../helpers { go_to_show, readout, set_channels, tapes }
+import ../rules/helpers as samples { old_sample }
 
 with test_tabs
 
@@ -54,6 +55,22 @@ test "a downloaded tour opens again" {
   open_file(tab, saved.text())
   tab.click("Replace")
   expect readout(tab) == ["29 of 29", "4"]
+}
+
+test "a tour from before sheets kept their instruments opens, and gives the same changes" {
+  tab = open_tab("/")
+  set_channels(tab, "29")
+  open_file(tab, old_sample)
+  tab.click("Replace")
+  tab.click("Input list")
+  expect tab.texts(css("[data-kind=instruments] li")) == [
+    "Lead amp on 7, now for Lead guitar, Lap steel",
+    "June vocal on 16, now for Lead vocal, Harmonica",
+  ]
+
+  go_to_show(tab, "Albion Hall")
+  expect tab.texts(css(".played p"))
+    == ["This show has been played, so its input list is kept as it was."]
 }
 
 test "a file that isn't a tour changes nothing" {
