@@ -10,7 +10,7 @@ h4 { margin: 0.75rem 0 0.125rem; color: var(--muted-foreground); font-size: 0.68
 ul { margin: 0; padding: 0; list-style: none }
 li { display: flex; align-items: baseline; gap: 0.5rem; margin: 0; padding-block: 1px }
 li b { margin-inline-start: auto; font-weight: 500; font-variant-numeric: tabular-nums; white-space: nowrap }
-[data-kind=instruments] li b { flex: 1; text-align: end; white-space: normal; overflow-wrap: anywhere }
+[data-kind=instruments] li b { flex: 1 0 50%; text-align: end; white-space: normal; overflow-wrap: anywhere }
 .total { margin-top: 0.25rem; padding-top: 0.25rem; border-top: 1px solid var(--border) }
 .total, .total b { font-weight: 700 }
 

@@ -1,5 +1,5 @@
-import test_tabs { BrowserTab, css, open_tab }
-import ../helpers { go_to_show, set_channels }
+import test_tabs { BrowserTab, css, open_tab, role }
+import ../helpers { choose_branch, go_to_show, set_channels }
 
 with test_tabs
 
@@ -141,4 +141,35 @@ test "instruments that join an input are a change, though no channel moves" {
   tab.click("Copy as text")
   items = lines.map(line => "- {line}\n").join("")
   expect (tab.copied() else "").ends_with("\nChanges from The Old Granary\nInstruments:\n{items}")
+}
+
+test "the printout ignores a new name, and has a new instrument on both sides of a pair" {
+  set_time_limit(2m)
+  tab = open_tab("/")
+  tab.click("Mark as played")
+  go_to_show(tab, "The Ferry Inn")
+  set_channels(tab, "16")
+  tab.click("Set list")
+  tab.click("Play Static Bloom")
+  tab.click("Outline")
+  choose_branch(tab, "Strings")
+  choose_branch(tab, "Lap steel")
+  tab.type("Instrument name", "Pedal steel")
+  tab.set_printing(true)
+  expect tab.is_visible("Nothing changes.")
+  tab.set_printing(false)
+
+  choose_branch(tab, "Keyboards")
+  tab.click("Add an instrument")
+  tab.type("Instrument name", "Organ")
+  choose_branch(tab, "Keyboards")
+  tab.click(css(".setups .title b", text: "Own submixer"))
+  tab.type("What input 1 picks up", "org")
+  tab.click(role(:option, "Organ"))
+  tab.set_printing(true)
+  expect tab.texts(css(".changes li")) == ["Keys mix on 9–10, now for Piano, Synth, Organ"]
+  expect rows(tab).filter(row => row.ends_with("instruments changed")) == [
+    "9 | Keys mix L (Piano, Synth, Organ) | DI | Theo | instruments changed",
+    "10 | Keys mix R (Piano, Synth, Organ) | DI | Theo | instruments changed",
+  ]
 }
