@@ -6,8 +6,8 @@ import ./patch { Channel }
 
 pub type Form = mono | summed | left | right
 
-// An instrument under the name that it had that night. It has no id if it's from an old played list,
-// and couldn't be found in the outline.
+// An instrument under the name that it had that night. It has no id if it's from an old played
+// list, and couldn't be found in the outline.
 pub data Instrument { id: Id?, name: Text }
 
 // What's plugged into one channel, and the `instruments` that it picks up, in the outline's order.
