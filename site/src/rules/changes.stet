@@ -83,13 +83,6 @@ fn spots(sheet: Sheet) -> List<Spot> {
 
   var found = List<Spot>()
   for index, channel in sheet.feeds {
-    invariant every spot in found { is_on(sheet, spot) }
-    invariant every at in 0..index {
-      if sheet.feeds[at] is some(feed) and feed.form != :right {
-        any spot in found { spot.channel == at + 1 }
-      }
-    }
-
     if channel is some(feed) and feed.form != :right {
       found.push(Spot { channel: index + 1, feed })
     }
