@@ -21,7 +21,9 @@ It opens on a sample tour. Drag the slider under the desk, and watch the outline
   its inputs and a *sacrifice* from 1 to 100. A group's fallback says which instruments each of its
   inputs picks up. A stereo input says what it would cost in mono, or that it's stereo only.
 - **Set list.** Each song names its instruments. Only those in tonight's songs get channels.
-- **Input list.** Print it, or copy it as text for the venue.
+- **Input list.** Print it, or copy it as text for the venue. Its changes say what to unplug, plug in,
+  make mono or stereo, and move. Last, under *Instruments*, come the inputs that are in both shows
+  but pick up different instruments, each with all of tonight's.
 - **Mark as played** keeps a show's list as it is, so that the next show is compared with what was
   really patched, however the outline changes.
 
@@ -43,13 +45,20 @@ site/src/rules, mainly in plan.stet, and fold.stet defines what a fold is and wh
   the set and fits the desk has a lower total, and if any choice fits, the show does.
 - **Otherwise the shortfall is exact.** That many more channels would do, and no fewer.
 
+This is proved of any two input lists, in changes.stet:
+
+- **There are no changes only if every channel has the same input, in the same form, for the same
+  instruments.** A pair is judged by its left channel. Recording each input's instruments on the list
+  is only tested, and an old played list has the limit that's given below.
+
 It's also proved, on Stet's experimental model of a page, that Open and New tour replace the tour only
 after a yes. The proofs are about calls that return, and don't say that the code never panics.
 
 The rest is only tested:
 
 - Turning a plan into the names, numbers and totals that are drawn, printed and copied.
-- The changes between shows. On random pairs of lists, following them turns one into the other.
+- What the changes say. On random pairs of shows, following their text turns one patch into the other,
+  including which instruments each input picks up.
 - The chart, the advice on a shortfall, and every edit, with saving, Undo and two open tabs.
 - That the definition of a fold says what's meant. A test compares the search with a separate model
   that tries every combination.
@@ -66,12 +75,28 @@ The printout's layout was checked only by eye.
   any to spare, and otherwise goes ahead of the input before it. It never costs a sacrifice.
 - A show that's short has no input list, so the next is compared with the latest one that has.
 - From one show to the next, an input is the same one if its player, name and mic are.
+- An instrument's own input picks up that instrument, and a shared one those that it's marked with
+  and the set needs. Renaming or reordering instruments doesn't change which they are. But an
+  instrument with no fallbacks and just one input, of the same name, renames that input too, which
+  is then unplugged and plugged in.
 - A played show's list is a record. The rules held when it was made, and aren't applied to it again.
 - A new instrument starts out in every song.
 - A desk has up to 128 channels, and the outline up to six levels, counting the band.
 
 Every edit to the outline plans the whole tour again. With 64 inputs and 40 shows that took about
 60 ms, and with 128 inputs and 60 shows about 400 ms, which makes typing lag.
+
+## Old played lists
+
+A list that was marked as played before the changes had an Instruments heading doesn't say exactly
+which instruments its inputs had. So **they're looked up by name when the tour is opened,** among that
+player's instruments: for a shared input by the names on the list, and for any other by the input's
+name and mic.
+
+If that finds none or several, as after a rename, the list keeps just the name that it has, which
+matches only the same name on another old list. The next show may then list that input under
+Instruments though nothing changed. A change can be missed if the name has since passed to another
+instrument, or if two old lists use it for different ones.
 
 ## The code
 
