@@ -28,6 +28,39 @@ pub spec fn times_patched(channels: [Channel], line: Line) -> Int {
   channels.count_of(:single(line)) + channels.count_of(:left(line))
 }
 
+// The lines as they come along the desk, with each pair once.
+pub spec fn lines_on(channels: [Channel]) -> [Line] {
+  channels.flat_map(channel => if channel is :single(line) | :left(line) { [line] } else { [] })
+}
+
+// The channels have the lines in their own order, except that on a full desk whose pairs start on
+// odd channels, a pair may be one place early.
+pub spec fn is_in_order(channels: [Channel], lines: [Line], desk: Desk) -> Bool {
+  order = lines_on(channels)
+  (order == lines or (desk.pairs_start_odd and channels.size == desk.size))
+    and only_pairs_are_early(order, lines)
+}
+
+pub spec fn only_pairs_are_early(order: [Line], lines: [Line]) -> Bool {
+  opaque
+
+  order.size == lines.size
+    and order.filter(line => line.is_pair()) == lines.filter(line => line.is_pair())
+    and order.filter(line => not line.is_pair()) == lines.filter(line => not line.is_pair())
+    and every at, line in lines {
+      if line.is_pair() { order[at] == line or (at > 0 and order[at - 1] == line) }
+    }
+}
+
+// A channel is left empty only so that a pair can start on the next.
+pub spec fn wastes_none(channels: [Channel], desk: Desk) -> Bool {
+  every at, channel in channels {
+    if channel is :empty {
+      desk.pairs_start_odd and channels.get(at + 1) is some(:left(_))
+    }
+  }
+}
+
 // Returns the channels from number 1 on, with the lines in their own order as far as that can be. A
 // pair that would start on an even channel skips one if the desk has any to spare. Otherwise it
 // goes ahead of the line before it.
@@ -37,6 +70,8 @@ pub fn patch(lines: [Line], desk: Desk) -> List<Channel> {
   claim result.size - result.count_of(:empty) == total_channels(lines)
   claim every at in 0..result.size { is_sound(result, at, desk) }
   claim every line: Line { times_patched(result, line) == lines.count_of(line) }
+  claim is_in_order(result, lines, desk)
+  claim wastes_none(result, desk)
 
   var channels = List<Channel>()
   var spare = desk.size - lines.sum(line => line.cost().channels)
@@ -44,10 +79,14 @@ pub fn patch(lines: [Line], desk: Desk) -> List<Channel> {
     invariant spare >= 0 and channels.size + spare + total_channels(lines[done..]) == desk.size
     invariant channels.size - channels.count_of(:empty) == total_channels(lines[..done])
     invariant every it: Line { times_patched(channels, it) == lines[..done].count_of(it) }
+    invariant lines_on(channels) == lines[..done] or (desk.pairs_start_odd and spare == 0)
+    invariant only_pairs_are_early(lines_on(channels), lines[..done])
+    invariant wastes_none(channels, desk)
 
     // This is why it's safe to displace a line: an odd-numbered last channel can't be half a pair.
     invariant every at in 0..channels.size { is_sound(channels, at, desk) }
 
+    spec before = lines_on(channels)
     if not line.is_pair() {
       channels.push(:single(line))
     } else if channels.size % 2 == 0 or not desk.pairs_start_odd {
@@ -58,8 +97,31 @@ pub fn patch(lines: [Line], desk: Desk) -> List<Channel> {
     } else {
       displaced = channels.remove(channels.size - 1)
       channels += [:left(line), :right(line), displaced]
+      prove before.size > 0 and not before[before.size - 1].is_pair()
+      prove lines_on(channels) == before[..before.size - 1] + [line, before[before.size - 1]]
     }
+
+    prove goes_last_or_early(before, line, lines_on(channels))
+    proof stays_in_order(before, lines[..done], line, lines_on(channels))
+    prove lines[..done + 1] == lines[..done] + [line]
   }
 
   channels
+}
+
+spec fn goes_last_or_early(before: [Line], line: Line, after: [Line]) -> Bool {
+  after == before + [line]
+    or (line.is_pair()
+      and before.last() is some(last)
+      and not last.is_pair()
+      and after == before[..before.size - 1] + [line, last])
+}
+
+proof fn stays_in_order(before: [Line], lines: [Line], line: Line, after: [Line]) {
+  require only_pairs_are_early(before, lines) and goes_last_or_early(before, line, after)
+  claim only_pairs_are_early(after, lines + [line])
+
+  if after != before + [line] {
+    prove before == before[..before.size - 1] + [before[before.size - 1]]
+  }
 }

@@ -2,7 +2,7 @@
 import ./fold { Fold, Line, is_fold_of, lines_of }
 import ./knapsack { total_channels }
 import ./outline { Branch, Id, is_within }
-import ./patch { Channel, Desk, is_sound, patch, times_patched }
+import ./patch { Channel, Desk, is_in_order, is_sound, patch, times_patched, wastes_none }
 import ./search { best_fold }
 
 pub type Outcome = fits(List<Channel>) | short(by: Int)
@@ -33,6 +33,11 @@ pub fn plan(band: Branch, needed: [Id], desk: Desk) -> Plan {
     every line: Line {
       times_patched(channels, line) == lines_of(result.fold).count_of(line)
     }
+  }
+
+  // They follow the outline's order, and one is skipped only for a pair.
+  claim if result.outcome is :fits(channels) {
+    is_in_order(channels, lines_of(result.fold), desk) and wastes_none(channels, desk)
   }
 
   // The channels that the search counted are the ones that are taken.
