@@ -13,6 +13,9 @@ pub Line is Priced {
   fn cost(self) -> Cost {
     claim result.channels == if @is_pair() { 2 } else { 1 }
     claim (result.sacrifice > 0) == @is_summed
+    claim if @is_summed {
+      @input.signal is :stereo(in_mono) and result.sacrifice == in_mono
+    }
 
     match @input.signal {
       :mono => Cost { channels: 1, sacrifice: 0 }
@@ -73,6 +76,31 @@ pub spec fn misses_nothing(branch: Branch, needed: [Id], inputs: [Input]) -> Boo
 
 pub spec fn is_of_use(branch: Branch, needed: [Id], input: Input) -> Bool {
   any id in needed { is_within(branch, id) and input.picks_up(branch.id, id) }
+}
+
+// Some fold fits this many channels with this sacrifice, and none fits with less.
+pub spec fn is_least_sacrifice(band: Branch, needed: [Id], size: Int, sacrifice: Int) -> Bool {
+  (any fold: Fold {
+    is_fold_of(band, needed, fold)
+      and fold.total.channels <= size
+      and fold.total.sacrifice == sacrifice
+  })
+    and every rival: Fold {
+      if is_fold_of(band, needed, rival) and rival.total.channels <= size {
+        sacrifice <= rival.total.sacrifice
+      }
+    }
+}
+
+// No fold fits this many channels. That many more would do, and no fewer.
+pub spec fn is_shortfall(band: Branch, needed: [Id], size: Int, by: Int) -> Bool {
+  by > 0
+    and (any fold: Fold {
+      is_fold_of(band, needed, fold) and fold.total.channels == size + by
+    })
+    and every rival: Fold {
+      if is_fold_of(band, needed, rival) { rival.total.channels >= size + by }
+    }
 }
 
 pub spec fn lines_of(fold: Fold) -> [Line] {

@@ -1,8 +1,9 @@
 // Everything that the engineer writes down: the outline, the songs and the shows.
 import json { Json }
 import time
+import ./fold { is_fold_of, is_least_sacrifice, is_shortfall, lines_of }
 import ./outline { Branch, Id, is_within }
-import ./patch { Desk }
+import ./patch { Desk, is_in_order, is_sound, wastes_none }
 import ./plan { Plan, is_heard, plan }
 import ./sheet { Sheet }
 
@@ -60,6 +61,20 @@ pub fn Tour.needed(self, set_list: [Id]) -> List<Id> {
 }
 
 pub fn Tour.plan_for(self, show: Show) -> Plan {
+  spec needed = @needed(show.set_list)
+  claim is_fold_of(@band, needed, result.fold)
+
+  // The plan is for this show's own desk and set list.
+  claim match result.outcome {
+    :fits(channels) => channels.size <= show.desk.size
+      and (every at in 0..channels.size { is_sound(channels, at, show.desk) })
+      and is_in_order(channels, lines_of(result.fold), show.desk)
+      and wastes_none(channels, show.desk)
+      and channels.size - channels.count_of(:empty) == result.fold.total.channels
+      and is_least_sacrifice(@band, needed, show.desk.size, result.fold.total.sacrifice)
+    :short(by) => is_shortfall(@band, needed, show.desk.size, by)
+  }
+
   // Nobody walks on to play a song and finds that their instrument isn't plugged in.
   claim if result.outcome is :fits(channels) {
     every song in @songs {
