@@ -69,6 +69,29 @@ test "the bars are as high as each desk's sacrifice" {
   expect tab.attribute(css(".bar:nth-child(8) span"), "style") == "height: 75%;"
 }
 
+test "the tour list and the chart follow the desk's own figures as the set changes" {
+  set_time_limit(2m)
+  tab = open_tab("/")
+  go_to_show(tab, "The Ferry Inn")
+  tab.click("Set list")
+  for step in ["Play Night Bus", "Cut Paper Boats"] {
+    tab.click(step)
+    for size in [5, 12, 21] {
+      set_channels(tab, "{size}")
+      figure = readout(tab)[1]
+      (listed, charted) = if size == 5 {
+        ("{figure} short", "too few")
+      } else {
+        ("sacrifice {figure}", "sacrifice {figure}")
+      }
+
+      expect tab.texts(css(".show .detail"))[1..3] == ["Mar 12 · sacrifice 50", "Mar 13 · {listed}"]
+      expect tab.attribute(css(".bar.chosen"), "data-tip") == "{size} channels: {charted}"
+      expect tab.texts(css(".size.is-short b")) == if size == 5 { ["5", "6"] } else { ["6"] }
+    }
+  }
+}
+
 test "a shortfall is stated, with the song whose loss would end it" {
   tab = open_tab("/")
   go_to_show(tab, "Spindle Records")

@@ -1,13 +1,40 @@
-// What a different desk or a shorter set would do for a show.
+// How a show fares, without patching it, and what a different desk or a shorter set would do.
+import ./fold { Fold, is_fold_of, is_least_sacrifice, is_shortfall }
 import ./outline { Branch, Id }
-import ./search { folds }
+import ./search { best_fold, folds }
 import ./tour { Show, Song, Tour }
+
+// What the tour list says of a show that's still to be played.
+pub type Outlook = fits(sacrifice: Int) | short(by: Int)
+
+pub fn outlook(band: Branch, needed: [Id], size: Int) -> Outlook {
+  claim match result {
+    :fits(sacrifice) => is_least_sacrifice(band, needed, size, sacrifice)
+    :short(by) => is_shortfall(band, needed, size, by)
+  }
+
+  total = best_fold(band, needed, size).total
+  if total.channels <= size { :fits(total.sacrifice) } else { :short(total.channels - size) }
+}
 
 // The least sacrifice on a desk of this size, which is none if the show doesn't fit it.
 pub data Point { key size: Int, sacrifice: Int? }
 
+spec fn is_true_of(band: Branch, needed: [Id], point: Point) -> Bool {
+  if point.sacrifice is some(sacrifice) {
+    is_least_sacrifice(band, needed, point.size, sacrifice)
+  } else {
+    every fold: Fold {
+      if is_fold_of(band, needed, fold) { fold.total.channels > point.size }
+    }
+  }
+}
+
 // Returns a point for each desk from 1 channel to `largest`.
 pub fn curve(band: Branch, needed: [Id], largest: Size) -> List<Point> {
+  claim result.size == largest
+  claim every index, point in result { point.size == index + 1 and is_true_of(band, needed, point) }
+
   totals = folds(band, needed).map(fold => fold.total)
   List.filled_by(largest, index => {
     size = index + 1
@@ -16,6 +43,21 @@ pub fn curve(band: Branch, needed: [Id], largest: Size) -> List<Point> {
       sacrifice: totals.filter(it => it.channels <= size).map(it => it.sacrifice).min(),
     }
   })
+}
+
+// The tour list and the chart don't look at a show's plan, but they give the same figures.
+pub proof fn figures_agree(tour: Tour, show: Show, largest: Size) {
+  spec planned = tour.plan_for(show)
+  spec needed = tour.needed(show.set_list)
+  claim outlook(tour.band, needed, show.desk.size) == match planned.outcome {
+    :fits(_) => Outlook.fits(planned.fold.total.sacrifice)
+    :short(by) => Outlook.short(by)
+  }
+
+  claim if show.desk.size <= largest {
+    curve(tour.band, needed, largest)[show.desk.size - 1].sacrifice
+      == if planned.outcome is :fits(_) { some(planned.fold.total.sacrifice) } else { none }
+  }
 }
 
 pub data Gain { more_channels: Int, saving: Int }

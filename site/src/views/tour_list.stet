@@ -1,8 +1,8 @@
 // The shows of the tour, each with how it fares on its desk.
 import icons { Icon }
 import locale
+import ../rules/advice { outlook }
 import ../rules/outline { or_unnamed }
-import ../rules/search { best_fold }
 import ../rules/tour { Show }
 import ../state
 import ./show_dialog { ShowDialog }
@@ -30,15 +30,14 @@ view ShowButton(show: Show) {
   // These are kept apart so that a change to one show doesn't fold all the others again.
   live needed = state.tour.needed(show.set_list)
   live size = show.desk.size
-  live cost = best_fold(state.band, @needed, @size).total
-  live shortfall = if show.played is none { max(0, @cost.channels - @size) } else { 0 }
+  live fare = outlook(state.band, @needed, @size)
 
   <button
     class="plain show"
     aria-current={show.id == state.show.id}
     on.click={state.choose_show(show.id)}
   >
-    <span class="size" class.is-short={@shortfall > 0}>
+    <span class="size" class.is-short={show.played is none and @fare is :short(_)}>
       <b>{show.desk.size}</b>
       <small>"ch"</small>
     </span>
@@ -47,10 +46,11 @@ view ShowButton(show: Show) {
       "{locale.date(show.date, style: :month_and_day)} · "
       if show.played is not none {
         "played"
-      } else if @shortfall > 0 {
-        <span class="danger">"{@shortfall} short"</span>
       } else {
-        "sacrifice {@cost.sacrifice}"
+        match @fare {
+          :short(by) => <span class="danger">"{by} short"</span>
+          :fits(sacrifice) => "sacrifice {sacrifice}"
+        }
       }
     </small>
   </button>
