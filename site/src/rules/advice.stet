@@ -30,10 +30,13 @@ spec fn is_true_of(band: Branch, needed: [Id], point: Point) -> Bool {
   }
 }
 
+spec fn is_curve_of(band: Branch, needed: [Id], points: [Point]) -> Bool {
+  every index, point in points { point.size == index + 1 and is_true_of(band, needed, point) }
+}
+
 // Returns a point for each desk from 1 channel to `largest`.
 pub fn curve(band: Branch, needed: [Id], largest: Size) -> List<Point> {
-  claim result.size == largest
-  claim every index, point in result { point.size == index + 1 and is_true_of(band, needed, point) }
+  claim result.size == largest and is_curve_of(band, needed, result)
 
   totals = folds(band, needed).map(fold => fold.total)
   List.filled_by(largest, index => {
@@ -69,6 +72,32 @@ pub fn next_gain(points: [Point], size: Int) -> Gain? {
   Gain { more_channels: better.size - size, saving: now - try better.sacrifice }
 }
 
+// The hint beside the chart: those channels would save just that much, and fewer would save
+// nothing.
+pub proof fn gain_is_real(band: Branch, needed: [Id], points: [Point], size: Int, now: Int) {
+  require is_curve_of(band, needed, points)
+  require 1 <= size <= points.size and is_least_sacrifice(band, needed, size, now)
+
+  spec found = next_gain(points, size)
+  claim if found is some(gain) {
+    gain.more_channels > 0
+      and gain.saving > 0
+      and is_least_sacrifice(band, needed, size + gain.more_channels, now - gain.saving)
+  }
+
+  spec in_vain = if found is some(gain) { size + gain.more_channels - 1 } else { points.size }
+  claim every fold: Fold {
+    if is_fold_of(band, needed, fold) and fold.total.channels <= in_vain {
+      fold.total.sacrifice >= now
+    }
+  }
+
+  prove points[size - 1].sacrifice == now
+  prove points.first_where(it => it.size == size) == points[size - 1]
+  prove not (points[in_vain - 1].sacrifice is some(less) and less < now)
+  prove is_true_of(band, needed, points[in_vain - 1])
+}
+
 // Returns how many channels it takes to give up nothing.
 pub fn full_size(band: Branch, needed: [Id]) -> Int {
   folds(band, needed).min_by(it => it.total.sacrifice)?.total.channels
@@ -80,15 +109,45 @@ pub data Cut { song: Song, still_short: Int }
 
 // Returns the songs that each would lessen a show's shortfall, with those that help most first.
 pub fn helpful_cuts(tour: Tour, show: Show) -> List<Cut> {
+  claim every cut in result {
+    show.set_list.has(cut.song.id)
+      and cut.still_short == shortfall(tour, without(show, cut.song))
+      and cut.still_short < shortfall(tour, show)
+  }
+
+  // The page says that no one song would help only if that's so.
+  claim every song in tour.set_of(show) {
+    if shortfall(tour, without(show, song)) < shortfall(tour, show) {
+      any cut in result { cut.song == song }
+    }
+  }
+
   now = shortfall(tour, show)
-  cuts = tour.set_of(show).map(song => {
-    shorter = Show { ..show, set_list: show.set_list.filter(id => id != song.id) }
-    Cut { song, still_short: shortfall(tour, shorter) }
-  })
+  cuts =
+    tour.set_of(show).map(song => Cut { song, still_short: shortfall(tour, without(show, song)) })
 
   cuts.filter(cut => cut.still_short < now).sorted_by(cut => cut.still_short)
 }
 
+fn without(show: Show, song: Song) -> Show {
+  claim result.desk == show.desk
+  claim every id: Id {
+    result.set_list.has(id) == (show.set_list.has(id) and id != song.id)
+  }
+
+  Show { ..show, set_list: show.set_list.filter(id => id != song.id) }
+}
+
+// It's 0 if the show fits.
 fn shortfall(tour: Tour, show: Show) -> Int {
+  spec needed = tour.needed(show.set_list)
+  claim if result == 0 {
+    any fold: Fold {
+      is_fold_of(tour.band, needed, fold) and fold.total.channels <= show.desk.size
+    }
+  } else {
+    is_shortfall(tour.band, needed, show.desk.size, result)
+  }
+
   if tour.plan_for(show).outcome is :short(by) { by } else { 0 }
 }
