@@ -1,4 +1,5 @@
 // The band's outline: its players, their instruments, and the simpler setups that each can take.
+part proofs/outline
 
 // How deep the outline may go, counting the band itself. Deeper rows would have no room for a name.
 pub const max_levels = 6
@@ -29,6 +30,35 @@ pub spec fn is_within(branch: Branch, instrument: Id) -> Bool {
   match branch.content {
     :instrument(_) => branch.id == instrument
     :group(children) => any child in children { is_within(child, instrument) }
+  }
+}
+
+// This branch and all that are under it, in the outline's order.
+pub spec fn branches_of(branch: Branch) -> [Branch] {
+  match branch.content {
+    :instrument(_) => [branch]
+    :group(children) => [branch] + children.flat_map(child => branches_of(child))
+  }
+}
+
+// How many branches have this id, from this one down.
+pub spec fn times_used(branch: Branch, id: Id) -> Int {
+  claim result >= 0
+
+  Int(branch.id == id) + match branch.content {
+    :instrument(_) => 0
+    :group(children) => children.sum(child => times_used(child, id))
+  }
+}
+
+pub spec fn has_distinct_ids(branch: Branch) -> Bool {
+  every id: Id { times_used(branch, id) <= 1 }
+}
+
+pub spec fn fits_in(branch: Branch, levels: Int) -> Bool {
+  levels >= 1 and match branch.content {
+    :instrument(_) => true
+    :group(children) => every child in children { fits_in(child, levels - 1) }
   }
 }
 
@@ -65,6 +95,9 @@ pub fn Branch.children(self) -> [Branch] {
 
 // Returns the branch with this id, which may be this one.
 pub fn Branch.find(self, id: Id) -> read Branch? {
+  claim (result is none) == (times_used(self, id) == 0)
+  claim if result is some(found) { found.id == id and branches_of(self).has(found) }
+
   if @id == id { return self }
   for child in @children() {
     if child.find(id) is some(found) { return found }
@@ -88,8 +121,15 @@ pub fn Branch.inputs_of(self, fallback: Size?) -> [Input]? {
 
 // Returns this branch and all that are under it, in the outline's order.
 pub fn Branch.branches(self) -> List<read Branch> {
+  claim result == branches_of(self)
+
   var found: List<read Branch> = [self]
-  for child in @children() { found += child.branches() }
+  for done, child in @children() {
+    invariant found == [self] + @children()[..done].flat_map(it => branches_of(it))
+
+    found += child.branches()
+  }
+
   found
 }
 
@@ -99,7 +139,17 @@ pub fn Branch.parent_of(self, id: Id) -> Id? {
   @branches().first_where(it => it.children().any(child => child.id == id))?.id
 }
 
-pub fn Branch.levels(self) -> Int { 1 + (@children().map(child => child.levels()).max() else 0) }
+pub fn Branch.levels(self) -> Int {
+  claim every levels: Int { fits_in(self, levels) == (result <= levels) }
+
+  below = @children().map(child => child.levels())
+  prove every at, child in @children() {
+    fits_in(child, below[at])
+      and every levels: Int { fits_in(child, levels) == (below[at] <= levels) }
+  }
+
+  1 + (below.max() else 0)
+}
 
 // A name can be blank while it's being typed, and may be left that way.
 pub fn or_unnamed(name: Str) -> Text {

@@ -1,10 +1,14 @@
 // Reads a tour from the browser's storage or from a file, either of which may hold anything.
 import json
-import ./outline { Branch, Id, max_levels, or_unnamed }
+import ./outline {
+  Branch, Id, fits_in, is_within, max_levels, or_unnamed, times_used, uses_are_counted,
+}
 import ./sheet { Feed, Instrument }
-import ./tour { Show, Tour }
+import ./tour { Show, Song, Tour }
 
 pub fn read_tour(text: Str) -> Tour? {
+  claim if result is some(tour) { holds_together(tour) }
+
   var tour = try json.try_decode<Tour>(text)
   if not is_well_formed(tour) { return none }
   fill_in_old_lists(edit tour)
@@ -15,11 +19,51 @@ pub fn write_tour(tour: Tour) -> Text {
   json.encode_deep(tour) catch _ { panic("an outline has only a few levels") }
 }
 
-// What the page relies on, beyond what the types say. Every edit keeps it true.
+// What the page relies on, beyond what the types say.
+pub spec fn holds_together(tour: Tour) -> Bool {
+  tour.band.is_group()
+    and fits_in(tour.band, max_levels)
+    and (every id: Id {
+      uses_of(tour, id) <= if id < tour.next_id { 1 } else { 0 }
+    })
+    and (every song in tour.songs {
+      every id in song.instruments { is_within(tour.band, id) }
+    })
+    and (every show in tour.shows { is_sound_show(tour.songs, show) })
+    and is_by_date(tour.shows)
+}
+
+pub spec fn uses_of(tour: Tour, id: Id) -> Int {
+  times_used(tour.band, id)
+    + tour.songs.count(it => it.id == id)
+    + tour.shows.count(it => it.id == id)
+}
+
+pub spec fn is_sound_show(songs: [Song], show: Show) -> Bool {
+  (every id: Id { show.set_list.count_of(id) <= 1 })
+    and (every id in show.set_list {
+      any song in songs { song.id == id }
+    })
+    and if show.played is some(sheet) { sheet.feeds.size <= show.desk.size }
+}
+
+pub spec fn is_by_date(shows: [Show]) -> Bool {
+  every later in 0..shows.size {
+    every earlier in 0..later { shows[earlier].date <= shows[later].date }
+  }
+}
+
+// A tour that fails this isn't read.
 pub fn is_well_formed(tour: Tour) -> Bool {
+  claim result == holds_together(tour)
+
   ids = tour.band.branches().map(it => it.id)
     + tour.songs.map(it => it.id)
     + tour.shows.map(it => it.id)
+  prove every id: Id { ids.count_of(id) == uses_of(tour, id) } by {
+    uses_are_counted(tour.band, id)
+  }
+
   tour.band.is_group()
     and tour.band.levels() <= max_levels
     and are_distinct(ids)
@@ -30,12 +74,18 @@ pub fn is_well_formed(tour: Tour) -> Bool {
 }
 
 fn is_well_formed_show(tour: Tour, show: Show) -> Bool {
+  claim result == is_sound_show(tour.songs, show)
+
   are_distinct(show.set_list)
     and tour.set_of(show).size == show.set_list.size
     and (show.played?.feeds.size else 0) <= show.desk.size
 }
 
-fn are_distinct(ids: [Id]) -> Bool { Set.of(ids).size == ids.size }
+fn are_distinct(ids: [Id]) -> Bool {
+  claim result == every id: Id { ids.count_of(id) <= 1 }
+
+  Set.of(ids).size == ids.size
+}
 
 // Every input picks something up, so one with no instruments was saved before sheets kept them.
 // They're looked up as the tour is read, so that later edits to the outline can't alter them.
