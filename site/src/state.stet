@@ -3,9 +3,11 @@
 import storage
 import extra/undo { History }
 import ./rules/outline { Branch, Id }
+import ./rules/patch { Desk }
 import ./rules/saving { read_tour, write_tour }
 import ./rules/standing
-import ./rules/tour { Show, Tour }
+import ./rules/tour { Tour }
+import ./rules/tour_edits
 import ./sample/sample { sample_tour }
 
 // A tour and the place that was on the page, so that Undo goes back to where the change was made.
@@ -63,9 +65,9 @@ pub fn change<R: Owned>(make_change: pure fn(edit Tour) -> R, in_burst: Str? = n
   outcome
 }
 
-pub fn change_show(make_change: pure fn(edit Show), in_burst: Str? = none) {
+pub fn change_desk(make_change: pure fn(edit Desk), in_burst: Str? = none) {
   id = @show.id
-  change(it => it.change_show(id, make_change), in_burst: in_burst)
+  change(it => tour_edits.change_desk(edit it, id, make_change), in_burst: in_burst)
 }
 
 pub fn change_branch(make_change: pure fn(edit Branch), in_burst: Str? = none) {

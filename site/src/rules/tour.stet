@@ -5,6 +5,7 @@ import ./fold { is_fold_of, is_least_sacrifice, is_shortfall, lines_of }
 import ./outline { Branch, Id, is_within }
 import ./patch { Desk, is_in_order, is_sound, wastes_none }
 import ./plan { Plan, is_heard, plan }
+import ./saving { holds_together }
 import ./sheet { Sheet }
 
 pub data Song { key id: Id, title: Text, instruments: List<Id> }
@@ -32,6 +33,8 @@ pub type Verdict = fits(Sheet) | short(by: Int)
 // A band with no players yet. It has one song, so that an instrument is needed as soon as it's
 // added.
 pub fn Tour.blank(today: time.Date) -> Tour {
+  claim holds_together(result)
+
   Tour {
     band: Branch { id: 0, name: "", content: :group([]) },
     songs: [Song { id: 1, title: "The whole set", instruments: [] }],
@@ -114,6 +117,11 @@ pub fn Tour.next_show(self) -> Show {
 
 // A show that's been played is left alone, so that its desk and its set still match its sheet.
 pub fn Tour.change_show(edit self, id: Id, make_change: fn(edit Show)) {
+  claim @shows.size == old @shows.size
+  claim every at, show in old @shows {
+    if show.id != id or show.played is not none { @shows[at] == show }
+  }
+
   for edit show in @shows {
     if show.id == id and show.played is none { make_change(edit show) }
   }

@@ -1,3 +1,4 @@
+import extra/sortable/moves { Place }
 import ../sample/band { banjo }
 import ../sample/sample { sample_tour }
 import ./saving { is_well_formed, read_tour, write_tour }
@@ -20,6 +21,23 @@ test "a song is in a set at most once, and a deleted one is in none" {
   remove_song(edit tour, porch_song)
   add_to_set(edit tour, granary, porch_song)
   expect is_well_formed(tour) and not tour.shows.any(show => show.set_list.has(porch_song))
+}
+
+fn ahead_of(other: Id, song: Id) -> Move<Id> {
+  place = Place { list: 0, index: 0 }
+  Move { id: song, from: place, to: place, before: other }
+}
+
+test "a song is cut from one set, or moved in it, and a played set stays as it was" {
+  var tour = sample_tour()
+  for show in [tour.shows[0].id, granary] {
+    cut_from_set(edit tour, show, 64)
+    reorder_set(edit tour, show, ahead_of(62, 66))
+  }
+
+  var expected = sample_tour()
+  expected.shows[1].set_list = [61, 66, 62, 65, 68]
+  expect tour == expected
 }
 
 fn march(day: Int) -> time.Date { time.Date.of(2027, 3, day) else panic("it's a day in March") }
@@ -55,6 +73,8 @@ type Edit =
   | add_song
   | remove_song
   | add_to_set
+  | cut_from_set
+  | reorder_set(u8)
 
 // The numbers pick a show and a song by their ids, which may have gone.
 test "no edits spoil a tour" (steps: List<(Edit, u8, u8)>) {
@@ -67,10 +87,12 @@ test "no edits spoil a tour" (steps: List<(Edit, u8, u8)>) {
       :remove_show => remove_show(edit tour, show)
       :play => mark_played(edit tour, show)
       :reopen => reopen_show(edit tour, show)
-      :resize(desk) => tour.change_show(show, it => it.desk = desk)
+      :resize(desk) => change_desk(edit tour, show, it => it = desk)
       :add_song => add_song(edit tour, show, "Song", [Int(b)])
       :remove_song => remove_song(edit tour, song)
       :add_to_set => add_to_set(edit tour, show, song)
+      :cut_from_set => cut_from_set(edit tour, show, song)
+      :reorder_set(other) => reorder_set(edit tour, show, ahead_of(61 + Int(other) % 8, song))
     }
   }
 

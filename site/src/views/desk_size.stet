@@ -82,7 +82,7 @@ fn hint(points: [Point], size: Int) -> Text {
 }
 
 fn resize(size: DeskSize) {
-  state.change_show(show => show.desk.size = size, in_burst: "desk size")
+  state.change_desk(desk => desk.size = size, in_burst: "desk size")
 }
 
-fn set_pairs_start_odd(is_on: Bool) { state.change_show(show => show.desk.pairs_start_odd = is_on) }
+fn set_pairs_start_odd(is_on: Bool) { state.change_desk(desk => desk.pairs_start_odd = is_on) }

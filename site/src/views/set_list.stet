@@ -3,7 +3,7 @@ import icons { Icon }
 import extra/sortable { Move, Sortable }
 import ../rules/outline { Id, or_unnamed }
 import ../rules/tour { Song }
-import ../rules/tour_edits { add_to_set }
+import ../rules/tour_edits { add_to_set, cut_from_set, reorder_set }
 import ../state
 import ./picker { instruments_of }
 import ./player { hue_of }
@@ -104,7 +104,8 @@ view Instruments(song: Song, is_in_set: Bool) {
 }
 
 pub fn cut_song(song: Id) {
-  state.change_show(show => show.set_list.retain(id => id != song))
+  show = state.show.id
+  state.change(tour => cut_from_set(edit tour, show, song))
 }
 
 fn play(song: Id) {
@@ -113,5 +114,6 @@ fn play(song: Id) {
 }
 
 fn reorder(move: Move<Id>) {
-  state.change_show(show => move.apply(edit show.set_list, id => id))
+  show = state.show.id
+  state.change(tour => reorder_set(edit tour, show, move))
 }
