@@ -3,6 +3,7 @@
 import storage
 import extra/undo { History }
 import ./rules/outline { Branch, Id }
+import ./rules/outline_edits
 import ./rules/patch { Desk }
 import ./rules/saving { read_tour, write_tour }
 import ./rules/standing
@@ -72,7 +73,7 @@ pub fn change_desk(make_change: pure fn(edit Desk), in_burst: Str? = none) {
 
 pub fn change_branch(make_change: pure fn(edit Branch), in_burst: Str? = none) {
   id = @branch.id
-  change(it => it.band.change_at(id, make_change), in_burst: in_burst)
+  change(it => outline_edits.change_branch(edit it, id, make_change), in_burst: in_burst)
 }
 
 pub fn replace_tour(replacement: Tour) {

@@ -43,7 +43,7 @@ pub spec fn branches_of(branch: Branch) -> [Branch] {
 
 // How many branches have this id, from this one down.
 pub spec fn times_used(branch: Branch, id: Id) -> Int {
-  claim result >= 0
+  claim result >= Int(is_within(branch, id))
 
   Int(branch.id == id) + match branch.content {
     :instrument(_) => 0
@@ -106,10 +106,32 @@ pub fn Branch.find(self, id: Id) -> read Branch? {
   none
 }
 
+// The two have the same ids, the same instruments and as many levels.
+pub spec fn has_same_frame(a: Branch, b: Branch) -> Bool {
+  a.id == b.id
+    and a.is_group() == b.is_group()
+    and (every id: Id {
+      times_used(a, id) == times_used(b, id) and is_within(a, id) == is_within(b, id)
+    })
+    and every levels: Int { fits_in(a, levels) == fits_in(b, levels) }
+}
+
+// Changes a branch's name, fallbacks or inputs. Its id and its children stay as they are, whatever
+// the closure does, since songs refer to them.
 pub fn Branch.change_at(edit self, id: Id, make_change: fn(edit Branch)) {
-  if @id == id { return make_change(edit self) }
+  claim has_same_frame(self, old self)
+
+  if @id == id {
+    var changed = copy self
+    make_change(edit changed)
+    if not @is_group() and not changed.is_group() { @content = changed.content }
+    (@name, @fallbacks) = (changed.name, changed.fallbacks)
+    return
+  }
+
   :group(children) = edit @content else return
-  for edit child in children { child.change_at(id, make_change) }
+  at = children.find_where(child => child.find(id) is not none) else return
+  children[at].change_at(id, make_change)
 }
 
 // Returns the inputs of a fallback, or the instrument's own if that's none.

@@ -1,30 +1,38 @@
 // Changes to the outline. One that names a branch which has gone, as it may have in another tab,
 // does nothing.
-import ./outline { Branch, Content, Fallback, Id, Input, Inputs, Score, max_levels }
+import ./outline {
+  Branch, Content, Fallback, Id, Input, Inputs, Score, fits_in, is_within, max_levels, times_used,
+}
+import ./saving { holds_together }
 import ./tour { Tour }
 
 // Returns the new group's id, or none if it would be too deep to hold an instrument.
 pub fn add_group(edit tour: Tour, parent: Id) -> Id? {
-  if not has_room(tour.band, parent, 2) { return none }
-  add_branch(edit tour, parent, :group([]))
+  claim if holds_together(old tour) { holds_together(tour) }
+
+  add_branch(edit tour, parent, :group([]), 2)
 }
 
 // A new instrument starts out in every song, since a spare channel is safer than a missing one.
 pub fn add_instrument(edit tour: Tour, parent: Id) -> Id? {
-  if not has_room(tour.band, parent, 1) { return none }
-  id = add_branch(edit tour, parent, :instrument([Input { name: "" }]))
+  claim if holds_together(old tour) { holds_together(tour) }
+
+  id = try add_branch(edit tour, parent, :instrument([Input { name: "" }]), 1)
   for edit song in tour.songs { song.instruments.push(id) }
   id
 }
 
-fn add_branch(edit tour: Tour, parent: Id, content: Content) -> Id {
+fn add_branch(edit tour: Tour, parent: Id, content: Content, levels: Int) -> Id? {
+  if not has_room(tour.band, parent, levels) { return none }
   id = tour.new_id()
-  insert(edit tour.band, parent, Branch { id, name: "", content }, none)
+  insert(edit tour.band, parent, Branch { id, name: "", content }, none, levels)
   id
 }
 
 // Puts an instrument in just these songs.
 pub fn set_songs(edit tour: Tour, instrument: Id, songs: [Id]) {
+  claim if holds_together(old tour) { holds_together(tour) }
+
   if not tour.band.has_instrument(instrument) { return }
   for edit song in tour.songs {
     song.instruments.retain(id => id != instrument)
@@ -32,43 +40,109 @@ pub fn set_songs(edit tour: Tour, instrument: Id, songs: [Id]) {
   }
 }
 
+spec fn can_take(branch: Branch, parent: Id, levels: Int) -> Bool {
+  branch.content is :group(children)
+    and if branch.id == parent {
+      levels < max_levels
+    } else {
+      any child in children { can_take(child, parent, levels + 1) }
+    }
+}
+
 // Whether `parent` is a group that can take this many more levels.
 pub fn has_room(branch: Branch, parent: Id, levels: Int) -> Bool {
+  claim result == can_take(branch, parent, levels)
+
   if branch.id == parent { return branch.is_group() and levels < max_levels }
   branch.children().any(child => has_room(child, parent, levels + 1))
 }
 
 // The band itself can't be removed.
 pub fn remove_branch(edit tour: Tour, id: Id) {
-  detach(edit tour.band, id)
-  remaining = tour.band.instruments().map(it => it.id)
-  for edit song in tour.songs { song.instruments.retain(it => remaining.has(it)) }
+  claim if holds_together(old tour) { holds_together(tour) }
+
+  // No song loses an instrument that's still in the outline, which would then get no channel.
+  claim if holds_together(old tour) {
+    every at, song in (old tour).songs {
+      every it in song.instruments {
+        tour.songs[at].instruments.has(it) == is_within(tour.band, it)
+      }
+    }
+  }
+
+  removed = detach(edit tour.band, id) else return
+  for edit song in tour.songs {
+    song.instruments.retain(it => not removed.has_instrument(it))
+  }
 }
 
 // Puts a branch into `parent`, ahead of the child `before` or else last. Returns false, and changes
 // nothing, if that's inside the branch itself or too deep.
 pub fn move_branch(edit tour: Tour, id: Id, parent: Id, before: Id?) -> Bool {
-  moved = copy (tour.band.find(id) else return false)
-  if moved.find(parent) is not none or not has_room(tour.band, parent, moved.levels()) {
-    return false
-  }
+  claim if holds_together(old tour) { holds_together(tour) }
+  claim every it: Id { times_used(tour.band, it) == times_used((old tour).band, it) }
+  claim if not result { tour == old tour }
 
-  detach(edit tour.band, id)
-  insert(edit tour.band, parent, moved, before)
+  var band = copy tour.band
+  moved = detach(edit band, id) else return false
+  levels = moved.levels()
+  if not has_room(band, parent, levels) { return false }
+  insert(edit band, parent, moved, before, levels)
+  tour.band = band
   true
 }
 
-fn insert(edit band: Branch, parent: Id, child: Branch, before: Id?) {
-  band.change_at(parent, branch => {
-    :group(children) = edit branch.content else return
-    children.insert(children.find_where(it => it.id == before) else children.size, child)
-  })
+// `whole` has the ids and the instruments of `rest` and `part` together.
+spec fn is_made_of(whole: Branch, rest: Branch, part: Branch) -> Bool {
+  whole.id == rest.id and whole.is_group() and rest.is_group() and every id: Id {
+    times_used(whole, id) == times_used(rest, id) + times_used(part, id)
+      and is_within(whole, id) == (is_within(rest, id) or is_within(part, id))
+  }
 }
 
-fn detach(edit branch: Branch, id: Id) {
-  :group(children) = edit branch.content else return
-  children.retain(child => child.id != id)
-  for edit child in children { detach(edit child, id) }
+// It goes where `has_room` found room for that many levels.
+fn insert(edit branch: Branch, parent: Id, take child: Branch, before: Id?, levels: Int) {
+  proved require can_take(branch, parent, levels)
+  claim is_made_of(branch, old branch, old child)
+
+  // `levels` is the child's own, and one more for each step that's been taken down from the band.
+  claim every own in 1..=levels {
+    if fits_in(old child, own) and fits_in(old branch, max_levels - levels + own) {
+      fits_in(branch, max_levels - levels + own)
+    }
+  }
+
+  :group(children) = edit branch.content else panic("only a group has room")
+  if branch.id == parent {
+    children.insert(children.find_where(it => it.id == before) else children.size, child)
+  } else {
+    at = children.find_where(it => has_room(it, parent, levels + 1)) else panic("one has room")
+    insert(edit children[at], parent, child, before, levels + 1)
+  }
+}
+
+// Takes a branch out from under this one, and returns it.
+fn detach(edit branch: Branch, id: Id) -> Branch? {
+  claim if result is some(part) {
+    part.id == id and is_made_of(old branch, branch, part)
+  } else {
+    branch == old branch
+  }
+
+  claim every levels: Int {
+    if fits_in(old branch, levels) { fits_in(branch, levels) }
+  }
+
+  :group(children) = edit branch.content else return none
+  at = try children.find_where(child => child.find(id) is not none)
+  if children[at].id == id { children.remove(at) } else { detach(edit children[at], id) }
+}
+
+// Changes a branch's name, fallbacks or inputs.
+pub fn change_branch(edit tour: Tour, id: Id, make_change: fn(edit Branch)) {
+  claim if holds_together(old tour) { holds_together(tour) }
+
+  tour.band.change_at(id, make_change)
 }
 
 // An instrument that's just one input of the same name keeps the two alike.

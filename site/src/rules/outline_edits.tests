@@ -31,7 +31,17 @@ test "a branch can't move into itself or into an instrument" {
   var tour = sample_tour()
   expect not move_branch(edit tour, ines, strings, none)
   expect not move_branch(edit tour, banjo, kit, none)
+  expect not move_branch(edit tour, strings, strings, none)
+  expect not move_branch(edit tour, tour.band.id, strings, none)
   expect tour == sample_tour()
+}
+
+test "a change to a branch can't take its id or its children" {
+  var tour = sample_tour()
+  change_branch(edit tour, strings, it => it = instrument(kit, "Fiddle", [mono("Fiddle")]))
+  change_branch(edit tour, banjo, it => it.content = :group([]))
+  expect names_in(tour, ines).has("Fiddle") and names_in(tour, strings).has("Banjo")
+  expect tour.band.has_instrument(banjo) and is_well_formed(tour)
 }
 
 test "groups nest until only an instrument would fit" {
