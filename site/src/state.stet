@@ -5,7 +5,7 @@ import extra/undo { History }
 import ./rules/outline { Branch, Id }
 import ./rules/outline_edits
 import ./rules/patch { Desk }
-import ./rules/saving { read_tour, write_tour }
+import ./rules/saving { change_checked, read_tour, write_tour }
 import ./rules/standing
 import ./rules/tour { Tour }
 import ./rules/tour_edits
@@ -56,7 +56,10 @@ pub fn choose_branch(id: Id) { @chosen_branch = id }
 pub fn change<R: Owned>(make_change: pure fn(edit Tour) -> R, in_burst: Str? = none) -> R {
   before = this_version()
   stay_at(before)
-  outcome = @store.change(make_change)
+  outcome = @store.change(it => change_checked(edit it, make_change)) catch _ {
+    panic("an edit keeps the tour well formed")
+  }
+
   if @tour == before.tour { return outcome }
 
   name = in_burst.map(it => "{it} {before.show} {before.branch}")

@@ -19,6 +19,18 @@ pub fn write_tour(tour: Tour) -> Text {
   json.encode_deep(tour) catch _ { panic("an outline has only a few levels") }
 }
 
+pub data Spoiled {}
+
+// Today's edits are each proved to keep a tour well formed. This stops a later one that doesn't
+// from being saved, since the whole tour would be unreadable at the next visit.
+pub fn change_checked<R>(edit tour: Tour, make_change: fn(edit Tour) -> R) -> R {
+  claim succeeds == holds_together(tour)
+
+  outcome = make_change(edit tour)
+  if not is_well_formed(tour) { fail Spoiled {} }
+  outcome
+}
+
 // What the page relies on, beyond what the types say.
 pub spec fn holds_together(tour: Tour) -> Bool {
   tour.band.is_group()
@@ -70,7 +82,14 @@ pub fn is_well_formed(tour: Tour) -> Bool {
     and ids.all(id => id < tour.next_id)
     and tour.songs.all(song => song.instruments.all(id => tour.band.has_instrument(id)))
     and tour.shows.all(show => is_well_formed_show(tour, show))
-    and tour.shows == tour.shows.sorted_by(show => show.date)
+    and is_in_date_order(tour.shows)
+}
+
+fn is_in_date_order(shows: [Show]) -> Bool {
+  claim result == is_by_date(shows)
+
+  dates = shows.map(show => show.date)
+  dates == dates.sorted()
 }
 
 fn is_well_formed_show(tour: Tour, show: Show) -> Bool {

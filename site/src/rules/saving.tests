@@ -29,8 +29,7 @@ type Damage =
   | unsorted
   | overfull
 
-test "a tour whose parts don't agree isn't read" (damage: Damage) {
-  var tour = sample_tour()
+fn spoil(edit tour: Tour, damage: Damage) {
   match damage {
     :shared_id => tour.shows[1].id = tour.shows[0].id
     :reused_id => tour.next_id = tour.shows[4].id
@@ -45,8 +44,18 @@ test "a tour whose parts don't agree isn't read" (damage: Damage) {
     :unsorted => tour.shows.reverse()
     :overfull => tour.shows[0].desk.size = 31
   }
+}
 
+test "a tour whose parts don't agree isn't read" (damage: Damage) {
+  var tour = sample_tour()
+  spoil(edit tour, damage)
   expect read_tour(write_tour(tour)) is none
+}
+
+test "an edit that would leave a tour unreadable fails" (damage: Damage) {
+  var tour = sample_tour()
+  expect change_checked(edit tour, it => it.new_id()) == 100
+  expect change_checked(edit tour, it => spoil(edit it, damage)) fails Spoiled {}
 }
 
 // Saves the tour with the played lists as they used to be kept, and opens it.
