@@ -1,7 +1,7 @@
 // What it means to fold an outline. The spec functions here say which folds are allowed and what
 // each one costs, and ./search is proved against them.
 import ./knapsack { Cost, Priced, total_channels, total_sacrifice }
-import ./outline { Branch, Id, Input, is_within }
+import ./outline { Branch, Id, Input, branches_of, is_within }
 
 // An input that's plugged in tonight. A stereo pair is a single line, so it's summed as a whole.
 pub data Line { owner: Id, input: Input, is_summed: Bool = false }
@@ -76,6 +76,13 @@ pub spec fn misses_nothing(branch: Branch, needed: [Id], inputs: [Input]) -> Boo
 
 pub spec fn is_of_use(branch: Branch, needed: [Id], input: Input) -> Bool {
   any id in needed { is_within(branch, id) and input.picks_up(branch.id, id) }
+}
+
+// The line has the instrument's sound. A shared input may still be marked with an instrument that
+// has been moved out of its group, and that doesn't count.
+pub spec fn carries(band: Branch, line: Line, instrument: Id) -> Bool {
+  line.input.picks_up(line.owner, instrument)
+    and any owner in branches_of(band) { owner.id == line.owner and is_within(owner, instrument) }
 }
 
 // Some fold fits this many channels with this sacrifice, and none fits with less.

@@ -181,8 +181,24 @@ pub fn or_unnamed(name: Str) -> Text {
 // The band's children are its players. Their `number` counts from 1, and picks their color.
 pub data Player { id: Id, number: Int, name: Text }
 
+pub spec fn is_player_of(band: Branch, id: Id, player: Player) -> Bool {
+  children = band.children()
+  if player.number == 0 {
+    player.id == band.id
+      and player.name == or_unnamed(band.name)
+      and every child in children { times_used(child, id) == 0 }
+  } else {
+    children.get(player.number - 1) is some(child)
+      and player.id == child.id
+      and player.name == or_unnamed(child.name)
+      and times_used(child, id) > 0
+  }
+}
+
 // Returns the player whose rig has this branch. The band itself is player 0.
 pub fn Branch.player_of(self, id: Id) -> Player {
+  claim is_player_of(self, id, result)
+
   for index, child in @children() {
     if child.find(id) is not none {
       return Player { id: child.id, number: index + 1, name: or_unnamed(child.name) }

@@ -1,7 +1,7 @@
 // Puts the rules together: from an outline, a set list's instruments and a desk to a patched show.
-import ./fold { Fold, Line, is_fold_of, lines_of }
+import ./fold { Fold, Line, carries, is_fold_of, lines_of }
 import ./knapsack { total_channels }
-import ./outline { Branch, Id, is_within }
+import ./outline { Branch, Id, branches_of, is_within }
 import ./patch { Channel, Desk, is_in_order, is_sound, patch, times_patched, wastes_none }
 import ./search { best_fold }
 
@@ -10,9 +10,9 @@ pub type Outcome = fits(List<Channel>) | short(by: Int)
 // If the show is short of channels, `fold` is the smallest that there is.
 pub data Plan { fold: Fold, outcome: Outcome }
 
-pub spec fn is_heard(channels: [Channel], instrument: Id) -> Bool {
+pub spec fn is_heard(band: Branch, channels: [Channel], instrument: Id) -> Bool {
   any channel in channels {
-    channel is :single(line) | :left(line) and line.input.picks_up(line.owner, instrument)
+    channel is :single(line) | :left(line) and carries(band, line, instrument)
   }
 }
 
@@ -24,7 +24,7 @@ pub fn plan(band: Branch, needed: [Id], desk: Desk) -> Plan {
     channels.size <= desk.size
       and (every at in 0..channels.size { is_sound(channels, at, desk) })
       and every id in needed {
-        if is_within(band, id) { is_heard(channels, id) }
+        if is_within(band, id) { is_heard(band, channels, id) }
       }
   }
 
@@ -35,7 +35,12 @@ pub fn plan(band: Branch, needed: [Id], desk: Desk) -> Plan {
     }
   }
 
-  // They follow the outline's order, and one is skipped only for a pair.
+  // No channel goes to an input that picks up nothing in the set.
+  claim every line in lines_of(result.fold) {
+    any id in needed { carries(band, line, id) }
+  }
+
+  // The channels follow the outline's order, and one is skipped only for a pair.
   claim if result.outcome is :fits(channels) {
     is_in_order(channels, lines_of(result.fold), desk) and wastes_none(channels, desk)
   }
@@ -60,6 +65,7 @@ pub fn plan(band: Branch, needed: [Id], desk: Desk) -> Plan {
   }
 
   fold = best_fold(band, needed, desk.size)
+  proof lines_are_of_use(band, needed, fold)
   missing = fold.total.channels - desk.size
   if missing > 0 { return Plan { fold, outcome: :short(missing) } }
 
@@ -94,7 +100,7 @@ proof fn parts_add_up(parts: [Fold]) {
 spec fn covers(lines: [Line], branch: Branch, needed: [Id]) -> Bool {
   every id in needed {
     if is_within(branch, id) {
-      any line in lines { line.input.picks_up(line.owner, id) }
+      any line in lines { carries(branch, line, id) }
     }
   }
 }
@@ -106,6 +112,40 @@ proof fn lines_cover(branch: Branch, needed: [Id], fold: Fold) {
   if fold.shape is :open(parts) and branch.content is :group(children) {
     prove every i in 0..parts.size { covers(lines_of(parts[i]), children[i], needed) } by {
       lines_cover(children[i], needed, parts[i])
+    }
+
+    prove every i in 0..parts.size {
+      covers(lines_of(parts[i]), children[i], needed)
+        and covers(lines_of(fold), children[i], needed)
+    }
+
+    prove every child in children {
+      every it in branches_of(child) { branches_of(branch).has(it) }
+    }
+
+    prove every child in children {
+      every line: Line {
+        every id: Id {
+          if carries(child, line, id) { carries(branch, line, id) }
+        }
+      }
+    }
+  }
+}
+
+spec fn are_of_use(lines: [Line], branch: Branch, needed: [Id]) -> Bool {
+  every line in lines {
+    any id in needed { carries(branch, line, id) }
+  }
+}
+
+proof fn lines_are_of_use(branch: Branch, needed: [Id], fold: Fold) {
+  require is_fold_of(branch, needed, fold)
+  claim are_of_use(lines_of(fold), branch, needed)
+
+  if fold.shape is :open(parts) and branch.content is :group(children) {
+    prove every i in 0..parts.size { are_of_use(lines_of(parts[i]), children[i], needed) } by {
+      lines_are_of_use(children[i], needed, parts[i])
     }
   }
 }

@@ -82,7 +82,7 @@ pub fn Tour.plan_for(self, show: Show) -> Plan {
   claim if result.outcome is :fits(channels) {
     every song in @songs {
       every id in song.instruments {
-        if show.set_list.has(song.id) and is_within(@band, id) { is_heard(channels, id) }
+        if show.set_list.has(song.id) and is_within(@band, id) { is_heard(@band, channels, id) }
       }
     }
   }

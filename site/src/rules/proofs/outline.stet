@@ -37,3 +37,12 @@ proof fn counts_add_up(children: [Branch], id: Id) {
 
   if children.size > 0 { counts_add_up(children[..children.size - 1], id) }
 }
+
+// With distinct ids, looking a branch up by its id finds that very branch.
+pub proof fn id_names_one(band: Branch, a: Branch, b: Branch) {
+  require has_distinct_ids(band)
+  require branches_of(band).has(a) and branches_of(band).has(b) and a.id == b.id
+  claim a == b
+
+  uses_are_counted(band, a.id)
+}
