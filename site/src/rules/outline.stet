@@ -155,7 +155,16 @@ pub fn Branch.branches(self) -> List<read Branch> {
   found
 }
 
-pub fn Branch.instruments(self) -> List<read Branch> { @branches().filter(it => not it.is_group()) }
+pub fn Branch.instruments(self) -> List<read Branch> {
+  claim every it in result { branches_of(self).has(it) and not it.is_group() }
+  claim every id: Id {
+    is_within(self, id) == any it in result { it.id == id }
+  } by {
+    instruments_are_listed(self, id)
+  }
+
+  @branches().filter(it => not it.is_group())
+}
 
 pub fn Branch.parent_of(self, id: Id) -> Id? {
   @branches().first_where(it => it.children().any(child => child.id == id))?.id

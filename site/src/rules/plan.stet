@@ -40,6 +40,14 @@ pub fn plan(band: Branch, needed: [Id], desk: Desk) -> Plan {
     any id in needed { carries(band, line, id) }
   }
 
+  claim if result.outcome is :fits(channels) {
+    every channel in channels {
+      if channel is :single(line) | :left(line) | :right(line) {
+        any id in needed { carries(band, line, id) }
+      }
+    }
+  }
+
   // The channels follow the outline's order, and one is skipped only for a pair.
   claim if result.outcome is :fits(channels) {
     is_in_order(channels, lines_of(result.fold), desk) and wastes_none(channels, desk)

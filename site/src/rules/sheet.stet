@@ -1,8 +1,11 @@
 // A show's input list as it's printed. It holds every name that it needs, so that it can be kept
 // after the outline has changed.
-import ./fold { Fold, Line }
-import ./outline { Branch, Id, Player, Score, or_unnamed }
-import ./patch { Channel }
+import ./fold { Fold, Line, carries, is_fold_of }
+import ./outline {
+  Branch, Id, Player, Score, branches_of, has_distinct_ids, id_names_one, is_player_of, is_within,
+  or_unnamed, parts_are_listed,
+}
+import ./patch { Channel, Desk, is_sound }
 
 pub type Form = mono | summed | left | right
 
@@ -44,8 +47,64 @@ pub fn Sheet.as_printed(self) -> Sheet {
   Sheet { ..self, feeds: @feeds.map(channel => channel.map(it => Feed { ..it, instruments: [] })) }
 }
 
+pub spec fn lists(feed: Feed, instrument: Id) -> Bool {
+  any it in feed.instruments { it.id == instrument }
+}
+
+// The feed has the line's name, mic and player, and just the needed instruments that it carries.
+pub spec fn describes(band: Branch, needed: [Id], line: Line, feed: Feed) -> Bool {
+  feed.name == or_unnamed(line.input.name)
+    and feed.mic == line.input.mic.trim()
+    and is_player_of(band, line.owner, feed.player)
+    and (every id: Id {
+      lists(feed, id) == (needed.has(id) and carries(band, line, id))
+    })
+    and every it in feed.instruments {
+      any branch in branches_of(band) { it.id == branch.id and it.name == or_unnamed(branch.name) }
+    }
+}
+
+pub spec fn is_feed_for(band: Branch, needed: [Id], channel: Channel, entry: Feed?) -> Bool {
+  feed = entry else return channel is :empty
+  match channel {
+    :empty => false
+    :single(line) => describes(band, needed, line, feed)
+      and feed.form == if line.is_summed { Form.summed } else { Form.mono }
+    :left(line) => describes(band, needed, line, feed) and feed.form == :left
+    :right(line) => describes(band, needed, line, feed) and feed.form == :right
+  }
+}
+
+// Each row of the sheet says what's on the channel of the same number.
+pub spec fn is_sheet_of(band: Branch, needed: [Id], channels: [Channel], sheet: Sheet) -> Bool {
+  sheet.feeds.size == channels.size
+    and every at, channel in channels { is_feed_for(band, needed, channel, sheet.feeds[at]) }
+}
+
+// Each left side is followed by its right, and is on an odd channel if the desk asks for that.
+pub spec fn keeps_pairs(sheet: Sheet, desk: Desk) -> Bool {
+  every at, entry in sheet.feeds {
+    if entry is some(feed) {
+      match feed.form {
+        :left => at + 1 < sheet.feeds.size
+          and sheet.feeds[at + 1] == Feed { ..feed, form: :right }
+          and (at % 2 == 0 or not desk.pairs_start_odd)
+        :right => at > 0 and sheet.feeds[at - 1] == Feed { ..feed, form: :left }
+        else => true
+      }
+    }
+  }
+}
+
 // The compromises are listed with the most painful first.
 pub fn Sheet.new(band: Branch, needed: [Id], fold: Fold, channels: [Channel]) -> Sheet {
+  claim result.feeds.size == channels.size
+  claim result.channels_used() == channels.size - channels.count_of(:empty)
+  claim if has_distinct_ids(band) { is_sheet_of(band, needed, channels, result) }
+  claim every desk: Desk {
+    if every at in 0..channels.size { is_sound(channels, at, desk) } { keeps_pairs(result, desk) }
+  }
+
   Sheet {
     feeds: channels.map(channel => feed_for(band, needed, channel)),
     compromises: compromises_in(band, fold).sorted_by(it => -it.sacrifice),
@@ -53,6 +112,9 @@ pub fn Sheet.new(band: Branch, needed: [Id], fold: Fold, channels: [Channel]) ->
 }
 
 fn feed_for(band: Branch, needed: [Id], channel: Channel) -> Feed? {
+  claim (result is none) == (channel is :empty)
+  claim if has_distinct_ids(band) { is_feed_for(band, needed, channel, result) }
+
   match channel {
     :empty => none
     :single(line) => feed(band, needed, line, if line.is_summed { :summed } else { :mono })
@@ -62,20 +124,56 @@ fn feed_for(band: Branch, needed: [Id], channel: Channel) -> Feed? {
 }
 
 fn feed(band: Branch, needed: [Id], line: Line, form: Form) -> Feed {
-  heard = branch_of(band, line.owner)
-    .instruments()
-    .filter(it => needed.has(it.id) and line.input.picks_up(line.owner, it.id))
+  claim result.form == form
+  claim if has_distinct_ids(band) { describes(band, needed, line, result) }
+
+  owner = branch_of(band, line.owner)
+  heard =
+    owner.instruments().filter(it => needed.has(it.id) and line.input.picks_up(line.owner, it.id))
+  prove if has_distinct_ids(band) {
+    every id: Id {
+      carries(band, line, id) == (line.input.picks_up(line.owner, id) and is_within(owner, id))
+    }
+  }
+
+  prove every id: Id {
+    (any it in heard { it.id == id })
+      == (needed.has(id) and line.input.picks_up(line.owner, id) and is_within(owner, id))
+  }
+
+  proof parts_are_listed(band, owner)
+  prove every it in heard { branches_of(band).has(it) }
+  instruments = heard.map(it => Instrument { id: it.id, name: or_unnamed(it.name) })
+  prove every at, it in instruments {
+    it.id == heard[at].id
+      and it.name == or_unnamed(heard[at].name)
+      and branches_of(band).has(heard[at])
+  }
+
   Feed {
     player: band.player_of(line.owner),
     name: or_unnamed(line.input.name),
     mic: line.input.mic.trim(),
     form,
     carries: heard.filter(it => line.input.hears.has(it.id)).map(it => or_unnamed(it.name)),
-    instruments: heard.map(it => Instrument { id: it.id, name: or_unnamed(it.name) }),
+    instruments,
   }
 }
 
 fn branch_of(band: Branch, id: Id) -> read Branch {
+  claim result.id == id and branches_of(band).has(result)
+  claim if has_distinct_ids(band) {
+    every it in branches_of(band) {
+      if it.id == id { it == result }
+    }
+  } by {
+    prove every it in branches_of(band) {
+      if it.id == id { it == result }
+    } by {
+      id_names_one(band, it, result)
+    }
+  }
+
   band.find(id) else panic("a fold is of the band's own branches")
 }
 

@@ -2,11 +2,11 @@
 import json { Json }
 import time
 import ./fold { is_fold_of, is_least_sacrifice, is_shortfall, lines_of }
-import ./outline { Branch, Id, is_within }
+import ./outline { Branch, Id, has_distinct_ids, is_within }
 import ./patch { Desk, is_in_order, is_sound, wastes_none }
 import ./plan { Plan, is_heard, plan }
 import ./saving { holds_together }
-import ./sheet { Sheet }
+import ./sheet { Sheet, is_sheet_of, keeps_pairs, lists }
 
 pub data Song { key id: Id, title: Text, instruments: List<Id> }
 
@@ -90,7 +90,34 @@ pub fn Tour.plan_for(self, show: Show) -> Plan {
   plan(@band, @needed(show.set_list), show.desk)
 }
 
+// The input list itself keeps the rules, on this show's desk and for its set list.
+spec fn is_right_for(tour: Tour, show: Show, sheet: Sheet) -> Bool {
+  sheet.feeds.size <= show.desk.size
+    and keeps_pairs(sheet, show.desk)
+    and (every song in tour.songs {
+      every id in song.instruments {
+        if show.set_list.has(song.id) {
+          any entry in sheet.feeds { entry is some(feed) and lists(feed, id) }
+        }
+      }
+    })
+    and (every entry in sheet.feeds {
+      if entry is some(feed) { feed.instruments.size > 0 }
+    })
+}
+
 pub fn Tour.verdict_on(self, show: Show) -> Verdict {
+  spec needed = @needed(show.set_list)
+  claim if show.played is some(sheet) { result == :fits(sheet) }
+  claim if show.played is none and holds_together(self) {
+    match result {
+      :fits(sheet) => is_right_for(self, show, sheet)
+        and @plan_for(show).outcome is :fits(channels)
+        and is_sheet_of(@band, needed, channels, sheet)
+      :short(by) => is_shortfall(@band, needed, show.desk.size, by)
+    }
+  }
+
   if show.played is some(sheet) { :fits(sheet) } else { @fresh_verdict_on(show) }
 }
 

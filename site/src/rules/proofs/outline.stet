@@ -15,7 +15,7 @@ pub proof fn uses_are_counted(branch: Branch, id: Id) {
   }
 }
 
-pub proof fn instruments_are_listed(branch: Branch, id: Id) {
+proof fn instruments_are_listed(branch: Branch, id: Id) {
   claim is_within(branch, id) == any it in branches_of(branch) { it.id == id and not it.is_group() }
 
   if branch.content is :group(children) {
@@ -45,4 +45,19 @@ pub proof fn id_names_one(band: Branch, a: Branch, b: Branch) {
   claim a == b
 
   uses_are_counted(band, a.id)
+}
+
+pub proof fn parts_are_listed(band: Branch, part: Branch) {
+  require branches_of(band).has(part)
+  claim every it in branches_of(part) { branches_of(band).has(it) }
+
+  if band != part and band.content is :group(children) {
+    prove every child in children {
+      if branches_of(child).has(part) {
+        every it in branches_of(part) { branches_of(child).has(it) }
+      }
+    } by {
+      parts_are_listed(child, part)
+    }
+  }
 }
