@@ -1,6 +1,7 @@
 // A show's input list as it's printed. It holds every name that it needs, so that it can be kept
 // after the outline has changed.
 import ./fold { Fold, Line, carries, is_fold_of }
+import ./knapsack { total_sacrifice }
 import ./outline {
   Branch, Id, Player, Score, branches_of, has_distinct_ids, id_names_one, is_player_of, is_within,
   or_unnamed, parts_are_listed,
@@ -51,11 +52,22 @@ pub spec fn lists(feed: Feed, instrument: Id) -> Bool {
   any it in feed.instruments { it.id == instrument }
 }
 
+// The names that are printed beside a shared input are those of its recorded instruments.
+pub spec fn prints_those_marked(line: Line, feed: Feed) -> Bool {
+  (every name in feed.carries {
+    any it in feed.instruments { it.name == name }
+  })
+    and every it in feed.instruments {
+      if it.id is some(id) and line.input.hears.has(id) { feed.carries.has(it.name) }
+    }
+}
+
 // The feed has the line's name, mic and player, and just the needed instruments that it carries.
 pub spec fn describes(band: Branch, needed: [Id], line: Line, feed: Feed) -> Bool {
   feed.name == or_unnamed(line.input.name)
     and feed.mic == line.input.mic.trim()
     and is_player_of(band, line.owner, feed.player)
+    and prints_those_marked(line, feed)
     and (every id: Id {
       lists(feed, id) == (needed.has(id) and carries(band, line, id))
     })
@@ -101,13 +113,18 @@ pub fn Sheet.new(band: Branch, needed: [Id], fold: Fold, channels: [Channel]) ->
   claim result.feeds.size == channels.size
   claim result.channels_used() == channels.size - channels.count_of(:empty)
   claim if has_distinct_ids(band) { is_sheet_of(band, needed, channels, result) }
+  claim if is_fold_of(band, needed, fold) { result.sacrifice() == fold.total.sacrifice }
+  claim every at in 1..result.compromises.size {
+    result.compromises[at - 1].sacrifice >= result.compromises[at].sacrifice
+  }
+
   claim every desk: Desk {
     if every at in 0..channels.size { is_sound(channels, at, desk) } { keeps_pairs(result, desk) }
   }
 
   Sheet {
     feeds: channels.map(channel => feed_for(band, needed, channel)),
-    compromises: compromises_in(band, fold).sorted_by(it => -it.sacrifice),
+    compromises: compromises_in(band, band, fold).sorted_by(it => -it.sacrifice),
   }
 }
 
@@ -177,12 +194,29 @@ fn branch_of(band: Branch, id: Id) -> read Branch {
   band.find(id) else panic("a fold is of the band's own branches")
 }
 
-fn compromises_in(band: Branch, fold: Fold) -> List<Compromise> {
+spec fn total_of(compromises: [Compromise]) -> Int { compromises.sum(it => it.sacrifice) }
+
+// `fold` is that of `branch`.
+fn compromises_in(band: Branch, branch: Branch, fold: Fold) -> List<Compromise> {
+  claim every needed: List<Id> {
+    if is_fold_of(branch, needed, fold) { total_of(result) == fold.total.sacrifice }
+  }
+
   match fold.shape {
-    :open(parts) => parts.flat_map(part => compromises_in(band, part))
+    :open(parts) => {
+      var found = List<Compromise>()
+      for at, part in parts {
+        invariant every needed: List<Id> {
+          if is_fold_of(branch, needed, fold) { total_of(found) == total_sacrifice(parts[..at]) }
+        }
+
+        found += compromises_in(band, branch.children()[at], part)
+      }
+
+      found
+    }
     :full(lines) => summed_pairs(band, lines)
     :fallback(index, lines) => {
-      branch = branch_of(band, fold.branch)
       taken = Compromise {
         player: band.player_of(branch.id),
         subject: or_unnamed(branch.name),
@@ -196,6 +230,8 @@ fn compromises_in(band: Branch, fold: Fold) -> List<Compromise> {
 }
 
 fn summed_pairs(band: Branch, lines: [Line]) -> List<Compromise> {
+  claim total_of(result) == total_sacrifice(lines)
+
   lines.filter(line => line.is_summed).map(line => Compromise {
     player: band.player_of(line.owner),
     subject: or_unnamed(line.input.name),

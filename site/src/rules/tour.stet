@@ -112,6 +112,8 @@ pub fn Tour.verdict_on(self, show: Show) -> Verdict {
   claim if show.played is none and holds_together(self) {
     match result {
       :fits(sheet) => is_right_for(self, show, sheet)
+        and is_least_sacrifice(@band, needed, show.desk.size, sheet.sacrifice())
+        and sheet.channels_used() == @plan_for(show).fold.total.channels
         and @plan_for(show).outcome is :fits(channels)
         and is_sheet_of(@band, needed, channels, sheet)
       :short(by) => is_shortfall(@band, needed, show.desk.size, by)
@@ -156,6 +158,17 @@ pub fn Tour.change_show(edit self, id: Id, make_change: fn(edit Show)) {
 
 // Returns the latest show before this one that has a sheet. One that's short of channels has none.
 pub fn Tour.previous_sheet(self, id: Id) -> (Show, Sheet)? {
+  claim if @shows.find_where(show => show.id == id) is some(position) {
+    if result is some((show, sheet)) {
+      @verdict_on(show) == :fits(sheet) and any at in 0..position {
+        @shows[at] == show
+          and every skipped in @shows[at + 1..position] { @verdict_on(skipped) is :short(_) }
+      }
+    } else {
+      every earlier in @shows[..position] { @verdict_on(earlier) is :short(_) }
+    }
+  }
+
   position = try @shows.find_where(show => show.id == id)
   for show in reverse @shows[..position] {
     if @verdict_on(show) is :fits(sheet) { return (show, sheet) }
