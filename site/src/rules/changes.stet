@@ -35,10 +35,83 @@ spec fn is_kept_in(sheet: Sheet, other: Sheet) -> Bool {
   }
 }
 
+// The input that starts on this channel, if any does.
+spec fn input_on(sheet: Sheet, channel: Int) -> Feed? {
+  if channel < 1 or channel > sheet.feeds.size { return none }
+  feed = sheet.feeds[channel - 1] else return none
+  if feed.form == :right { none } else { feed }
+}
+
+spec fn is_on(sheet: Sheet, spot: Spot) -> Bool { input_on(sheet, spot.channel) == spot.feed }
+
+spec fn are_one_input(a: Feed, b: Feed) -> Bool {
+  (a.player.id, a.name, a.mic) == (b.player.id, b.name, b.mic)
+}
+
+// Both sheets have the same input on this channel, in the same form.
+spec fn is_untouched(before: Sheet, after: Sheet, channel: Int) -> Bool {
+  input_on(before, channel) is some(was)
+    and input_on(after, channel) is some(now)
+    and are_one_input(was, now)
+    and was.form == now.form
+}
+
+// The change names inputs that are really on those channels, and is of the right kind.
+spec fn is_true_of(before: Sheet, after: Sheet, change: Change) -> Bool {
+  match change {
+    :removed(from) => is_on(before, from)
+    :added(to) | :reassigned(to) => is_on(after, to)
+    :moved(from, to) => is_on(before, from)
+      and is_on(after, to)
+      and are_one_input(from.feed, to.feed)
+      and from.feed.form == to.feed.form
+    :rewired(from, to) => is_on(before, from)
+      and is_on(after, to)
+      and are_one_input(from.feed, to.feed)
+      and from.feed.form != to.feed.form
+  }
+}
+
+spec fn times_emptied(changes: [Change], channel: Int) -> Int {
+  changes.count(
+    it => it is :removed(from) | :moved(from, _) | :rewired(from, _) and from.channel == channel
+  )
+}
+
+spec fn times_filled(changes: [Change], channel: Int) -> Int {
+  changes.count(it => it is :added(to) | :moved(_, to) | :rewired(_, to) and to.channel == channel)
+}
+
+// `sheet` has an input on this channel that `other` doesn't have there.
+spec fn differs_on(sheet: Sheet, other: Sheet, channel: Int) -> Bool {
+  input_on(sheet, channel) is not none and not is_untouched(sheet, other, channel)
+}
+
+spec fn times_among(spots: [Spot], channel: Int) -> Int { spots.count(it => it.channel == channel) }
+
 // Returns the removals in their old order, and then the rest in their new order.
 pub fn changes(before: Sheet, after: Sheet) -> List<Change> {
   // A crew is never told that nothing changes when something does.
   claim if result.is_empty() { is_kept_in(before, after) and is_kept_in(after, before) }
+
+  claim every change in result { is_true_of(before, after, change) }
+
+  // A channel is emptied once if its input doesn't stay, and filled once if its input is new to it.
+  // No other is touched.
+  claim every channel: Int {
+    times_emptied(result, channel) == Int(differs_on(before, after, channel))
+  }
+
+  claim every channel: Int {
+    times_filled(result, channel) == Int(differs_on(after, before, channel))
+  }
+
+  // Nobody is told to put an input away and then to set up the same one.
+  claim every first in result {
+    every second in result {
+      if first is :removed(from) and second is :added(to) { not are_one_input(from.feed, to.feed) }
+    }
+  }
 
   (olds, news) = (spots(before), spots(after))
 
@@ -46,7 +119,40 @@ pub fn changes(before: Sheet, after: Sheet) -> List<Change> {
   var unclaimed = olds.filter(old_spot => not news.any(spot => stays_put(old_spot, spot)))
   var found = List<Change>()
   spec leaving = unclaimed
+  prove every spot in olds {
+    news.any(it => stays_put(spot, it)) == is_untouched(before, after, spot.channel)
+  }
+
+  prove every spot in news {
+    olds.any(it => stays_put(it, spot)) == is_untouched(after, before, spot.channel)
+  }
+
+  prove every channel: Int {
+    times_among(unclaimed, channel) == Int(differs_on(before, after, channel))
+  }
+
   for done, to in news {
+    invariant every spot in unclaimed { is_on(before, spot) }
+    invariant every change in found {
+      is_true_of(before, after, change) and change is not :removed(_)
+    }
+
+    invariant every channel: Int {
+      times_among(unclaimed, channel) + times_emptied(found, channel)
+        == Int(differs_on(before, after, channel))
+    }
+
+    invariant every channel: Int {
+      times_filled(found, channel)
+        == if is_untouched(after, before, channel) { 0 } else { times_among(news[..done], channel) }
+    }
+
+    invariant every change in found {
+      if change is :added(added) {
+        every spot in unclaimed { not are_one_input(spot.feed, added.feed) }
+      }
+    }
+
     invariant if found.is_empty() {
       unclaimed == leaving and every spot in news[..done] {
         any it in olds {
@@ -69,12 +175,12 @@ pub fn changes(before: Sheet, after: Sheet) -> List<Change> {
   unclaimed.map(spot => Change.removed(spot)) + found
 }
 
-spec fn is_on(sheet: Sheet, spot: Spot) -> Bool {
-  1 <= spot.channel <= sheet.feeds.size and sheet.feeds[spot.channel - 1] == spot.feed
-}
-
 fn spots(sheet: Sheet) -> List<Spot> {
   claim every spot in result { is_on(sheet, spot) }
+  claim every channel: Int {
+    times_among(result, channel) == Int(input_on(sheet, channel) is not none)
+  }
+
   claim every at in 0..sheet.feeds.size {
     if sheet.feeds[at] is some(feed) and feed.form != :right {
       any spot in result { spot.channel == at + 1 }
@@ -83,6 +189,10 @@ fn spots(sheet: Sheet) -> List<Spot> {
 
   var found = List<Spot>()
   for index, channel in sheet.feeds {
+    invariant every it: Int {
+      times_among(found, it) == Int(it <= index and input_on(sheet, it) is not none)
+    }
+
     if channel is some(feed) and feed.form != :right {
       found.push(Spot { channel: index + 1, feed })
     }
