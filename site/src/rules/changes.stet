@@ -89,6 +89,40 @@ spec fn differs_on(sheet: Sheet, other: Sheet, channel: Int) -> Bool {
 
 spec fn times_among(spots: [Spot], channel: Int) -> Int { spots.count(it => it.channel == channel) }
 
+// One has an instrument that the other lacks. Those with no id go by name, and may be namesakes.
+spec fn hear_differently(a: Feed, b: Feed) -> Bool {
+  a.instruments.size != b.instruments.size or has_more(a, b) or has_more(b, a)
+}
+
+spec fn has_more(feed: Feed, other: Feed) -> Bool {
+  any extra in feed.instruments {
+    every it in other.instruments {
+      it.id != extra.id or (it.id is none and it.name != extra.name)
+    }
+  }
+}
+
+// The input stays on this channel, with other instruments.
+spec fn is_reassigned_in_place(before: Sheet, after: Sheet, channel: Int) -> Bool {
+  is_untouched(after, before, channel)
+    and input_on(before, channel) is some(was)
+    and input_on(after, channel) is some(now)
+    and hear_differently(was, now)
+}
+
+// How many inputs move to this channel, or are rewired on it, with other instruments.
+spec fn times_brought_reassigned(changes: [Change], channel: Int) -> Int {
+  changes.count(
+    it => it is :moved(from, to) | :rewired(from, to)
+      and to.channel == channel
+      and hear_differently(from.feed, to.feed)
+  )
+}
+
+spec fn times_reassigned(changes: [Change], channel: Int) -> Int {
+  changes.count(it => it is :reassigned(to) and to.channel == channel)
+}
+
 // Returns the removals in their old order, and then the rest in their new order.
 pub fn changes(before: Sheet, after: Sheet) -> List<Change> {
   // A crew is never told that nothing changes when something does.
@@ -104,6 +138,13 @@ pub fn changes(before: Sheet, after: Sheet) -> List<Change> {
 
   claim every channel: Int {
     times_filled(result, channel) == Int(differs_on(after, before, channel))
+  }
+
+  // An input of both shows is listed for its instruments if they differ, and only then.
+  claim every channel: Int {
+    times_reassigned(result, channel)
+      == Int(is_reassigned_in_place(before, after, channel))
+        + times_brought_reassigned(result, channel)
   }
 
   // Nobody is told to put an input away and then to set up the same one.
@@ -132,6 +173,16 @@ pub fn changes(before: Sheet, after: Sheet) -> List<Change> {
   }
 
   for done, to in news {
+    invariant every channel: Int {
+      times_reassigned(found, channel)
+        == times_brought_reassigned(found, channel)
+          + if is_reassigned_in_place(before, after, channel) {
+            times_among(news[..done], channel)
+          } else {
+            0
+          }
+    }
+
     invariant every spot in unclaimed { is_on(before, spot) }
     invariant every change in found {
       is_true_of(before, after, change) and change is not :removed(_)
@@ -213,6 +264,8 @@ fn is_same_instrument(a: Instrument, b: Instrument) -> Bool {
 }
 
 fn has_same_instruments(a: Feed, b: Feed) -> Bool {
+  claim result == not hear_differently(a, b)
+
   a.instruments.size == b.instruments.size
     and a.instruments.all(it => b.instruments.any(other => is_same_instrument(it, other)))
     and b.instruments.all(it => a.instruments.any(other => is_same_instrument(it, other)))
