@@ -99,6 +99,14 @@ pub spec fn is_least_sacrifice(band: Branch, needed: [Id], size: Int, sacrifice:
     }
 }
 
+pub spec fn takes_fewest_channels(band: Branch, needed: [Id], total: Cost) -> Bool {
+  every rival: Fold {
+    if is_fold_of(band, needed, rival) and rival.total.sacrifice == total.sacrifice {
+      total.channels <= rival.total.channels
+    }
+  }
+}
+
 // No fold fits this many channels. That many more would do, and no fewer.
 pub spec fn is_shortfall(band: Branch, needed: [Id], size: Int, by: Int) -> Bool {
   by > 0

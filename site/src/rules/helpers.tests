@@ -1,6 +1,9 @@
 // Short ways to write an outline in a test, and a maker of random ones.
 import random
+import time
 import ./outline { Branch, Fallback, Id, Input, Inputs, Score, Signal }
+import ./patch { Desk, DeskSize }
+import ./tour { Show, Song, Tour }
 
 // The sample as it was downloaded before sheets kept their instruments.
 pub const old_sample: Str = embed "golden/sample_without_instruments.json"
@@ -44,10 +47,28 @@ pub fn random_night(seed: u32) -> (Branch, List<Id>) {
 }
 
 // A random outline, and the sets of two nights.
-pub fn random_nights(seed: u32) -> (Branch, List<Id>, List<Id>) {
+fn random_nights(seed: u32) -> (Branch, List<Id>, List<Id>) {
   var rng = random.new(seed)
   band = random_branch(edit rng, 1)
   (band, some_ids(edit rng, band), some_ids(edit rng, band))
+}
+
+// A random band's tour, on desks of these sizes.
+pub fn two_shows(seed: u32, first: DeskSize, second: DeskSize) -> Tour {
+  (band, early, late) = random_nights(seed)
+  date = time.Date.of(2027, 3, 1) else panic("it's a day")
+  Tour {
+    band,
+    songs: [
+      Song { id: 1001, title: "Early", instruments: early },
+      Song { id: 1002, title: "Late", instruments: late },
+    ],
+    shows: [
+      Show { id: 1003, venue: "First", date, desk: Desk { size: first }, set_list: [1001] },
+      Show { id: 1004, venue: "Second", date, desk: Desk { size: second }, set_list: [1002] },
+    ],
+    next_id: 1005,
+  }
 }
 
 fn random_branch(edit rng: random.Rng, id: Id) -> Branch {

@@ -1,5 +1,5 @@
 // Puts the rules together: from an outline, a set list's instruments and a desk to a patched show.
-import ./fold { Fold, Line, carries, is_fold_of, lines_of }
+import ./fold { Fold, Line, carries, is_fold_of, lines_of, takes_fewest_channels }
 import ./knapsack { total_channels }
 import ./outline { Branch, Id, branches_of, is_within }
 import ./patch { Channel, Desk, is_in_order, is_sound, patch, times_patched, wastes_none }
@@ -64,6 +64,9 @@ pub fn plan(band: Branch, needed: [Id], desk: Desk) -> Plan {
       result.outcome is :fits(_) and result.fold.total.sacrifice <= rival.total.sacrifice
     }
   }
+
+  // Of two folds with the same sacrifice, it takes the one with fewer channels.
+  claim takes_fewest_channels(band, needed, result.fold.total)
 
   // A shortfall is exact: that many more channels would do, and no fewer.
   claim if result.outcome is :short(by) {

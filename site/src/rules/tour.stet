@@ -1,7 +1,7 @@
 // Everything that the engineer writes down: the outline, the songs and the shows.
 import json { Json }
 import time
-import ./fold { is_fold_of, is_least_sacrifice, is_shortfall, lines_of }
+import ./fold { is_fold_of, is_least_sacrifice, is_shortfall, lines_of, takes_fewest_channels }
 import ./outline { Branch, Id, has_distinct_ids, is_within }
 import ./patch { Desk, is_in_order, is_sound, wastes_none }
 import ./plan { Plan, is_heard, plan }
@@ -66,6 +66,7 @@ pub fn Tour.needed(self, set_list: [Id]) -> List<Id> {
 pub fn Tour.plan_for(self, show: Show) -> Plan {
   spec needed = @needed(show.set_list)
   claim is_fold_of(@band, needed, result.fold)
+  claim takes_fewest_channels(@band, needed, result.fold.total)
 
   // The plan is for this show's own desk and set list.
   claim match result.outcome {

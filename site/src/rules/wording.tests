@@ -1,12 +1,11 @@
-import time
 import ../sample/band { lap_steel, synth }
 import ../sample/sample { sample_tour }
 import ./changes { changes }
-import ./helpers { random_nights, stereo }
+import ./helpers { stereo, two_shows }
 import ./outline { Branch, Id }
 import ./outline_edits { add_instrument, remove_branch, rename }
-import ./patch { Desk, DeskSize }
-import ./tour { Show, Song, Tour }
+import ./patch { DeskSize }
+import ./tour { Show, Tour }
 import ./tour_edits { add_to_set, mark_played }
 
 // A crew follows the written changes between two random shows. What they should end up with is
@@ -79,23 +78,6 @@ fn follow(text: Str, before: Map<Int, Plug>, list: Map<Int, Plug>, band: Branch)
   }
 
   desk
-}
-
-fn two_shows(seed: u32, first: DeskSize, second: DeskSize) -> Tour {
-  (band, early, late) = random_nights(seed)
-  date = time.Date.of(2027, 3, 1) else panic("it's a day")
-  Tour {
-    band,
-    songs: [
-      Song { id: 1001, title: "Early", instruments: early },
-      Song { id: 1002, title: "Late", instruments: late },
-    ],
-    shows: [
-      Show { id: 1003, venue: "First", date, desk: Desk { size: first }, set_list: [1001] },
-      Show { id: 1004, venue: "Second", date, desk: Desk { size: second }, set_list: [1002] },
-    ],
-    next_id: 1005,
-  }
 }
 
 // What happens to the outline once the first show has been played.

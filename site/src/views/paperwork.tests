@@ -1,5 +1,9 @@
-import test_tabs { BrowserTab, css, open_tab, role }
-import ../helpers { choose_branch, go_to_show, set_channels }
+import test_tabs { BrowserTab, css, open_blank_tab, open_tab, role }
+import ../helpers { choose_branch, go_to_show, readout, set_channels, tapes }
+import ../rules/helpers as outlines
+import ../rules/patch { Channel }
+import ../rules/saving { write_tour }
+import ../rules/tour { Tour }
 
 with test_tabs
 
@@ -172,4 +176,65 @@ test "the printout ignores a new name, and has a new instrument on both sides of
     "9 | Keys mix L (Piano, Synth, Organ) | DI | Theo | instruments changed",
     "10 | Keys mix R (Piano, Synth, Organ) | DI | Theo | instruments changed",
   ]
+}
+
+// What should be drawn is taken from the plan, so it owes nothing to the sheet.
+fn label_on(channel: Channel) -> Text {
+  match channel {
+    :empty => ""
+    :single(line) => if line.is_summed { "{line.input.name} (mono)" } else { line.input.name }
+    :left(line) => "{line.input.name} L"
+    :right(line) => "{line.input.name} R"
+  }
+}
+
+// The first random tour from this seed on that skips a channel, or else that sums a pair.
+fn busy_tour(seed: u32, has_gap: Bool) -> Tour {
+  for offset in 0..5000 {
+    tour = outlines.two_shows(seed +% u32(offset), if has_gap { 24 } else { 5 }, 24)
+    planned = tour.plan_for(tour.shows[0])
+    :fits(channels) = planned.outcome else continue
+    is_busy = if has_gap {
+      channels.has(:empty)
+    } else {
+      channels.any(it => it is :single(line) and line.is_summed)
+    }
+
+    if is_busy and channels.size >= 5 { return tour }
+  }
+
+  panic("such tours are common")
+}
+
+test "the desk, the printout and the copied text all show a random band's plan" {
+  set_time_limit(2m)
+  tour = busy_tour(each(0, 5000, 10000), each(true, false))
+  (size, planned) = (tour.shows[0].desk.size, tour.plan_for(tour.shows[0]))
+  :fits(channels) = planned.outcome else panic("it fits")
+  total = planned.fold.total
+  labels = channels.map(channel => label_on(channel))
+  numbers = List.filled_by(labels.size, at => "{at + 1}")
+  listed = labels.map(label => "{if label.is_empty() { "Empty" } else { label }}")
+
+  tab = open_blank_tab()
+  tab.store(:local, "tour", write_tour(tour))
+  tab.visit("/")
+  expect tapes(tab) == (labels + List.filled(size - labels.size, "")).join(", ")
+  expect readout(tab) == ["{total.channels} of {size}", "{total.sacrifice}"]
+  expect tab.texts(css(".show .detail"))[0] == "Mar 1 · sacrifice {total.sacrifice}"
+  expect tab.attribute(css(".bar.chosen"), "data-tip")
+    == "{size} channels: sacrifice {total.sacrifice}"
+  expect tab.texts(css(".band .channels")) == ["{total.channels} channels"]
+
+  tab.set_printing(true)
+  expect tab.texts(css(".input-list td .channel")) == numbers
+  expect tab.texts(css(".input-list td:nth-child(2) :is(b, .muted)")) == listed
+  expect tab.texts(css(".compromises .total b"))
+    == if total.sacrifice > 0 { ["{total.sacrifice}"] } else { [] }
+  tab.set_printing(false)
+
+  tab.click("Input list")
+  tab.click("Copy as text")
+  copied = (tab.copied() else "").lines()[2..].map(line => "{line.cut_text(" (Branch").0}")
+  expect copied == List.filled_by(labels.size, at => "{numbers[at]}. {listed[at]}")
 }
