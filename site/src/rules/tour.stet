@@ -3,7 +3,7 @@ import json { Json }
 import time
 import ./fold { is_fold_of, is_least_sacrifice, is_shortfall, lines_of, takes_fewest_channels }
 import ./outline { Branch, Id, has_distinct_ids, is_within }
-import ./patch { Desk, is_in_order, is_sound, wastes_none }
+import ./patch { Channel, Desk, is_in_order, is_sound, wastes_none }
 import ./plan { Plan, is_heard, plan }
 import ./saving { holds_together }
 import ./sheet { Sheet, is_sheet_of, keeps_pairs, lists }
@@ -126,10 +126,33 @@ pub fn Tour.verdict_on(self, show: Show) -> Verdict {
 
 // What the outline and the songs give as they are now, even for a show that's been played.
 fn Tour.fresh_verdict_on(self, show: Show) -> Verdict {
+  claim if holds_together(self) and result is :fits(sheet) { is_right_for(self, show, sheet) }
+
   planned = @plan_for(show)
   match planned.outcome {
-    :fits(channels) => :fits(Sheet(@band, @needed(show.set_list), planned.fold, channels))
+    :fits(channels) => {
+      needed = @needed(show.set_list)
+      sheet = Sheet(@band, needed, planned.fold, channels)
+
+      // What the channels carry is on the sheet, since each row describes its channel.
+      prove if holds_together(self) { is_right_for(self, show, sheet) } by {
+        prove has_distinct_ids(@band)
+        prove every id in needed { is_heard(@band, channels, id) }
+        lists_what_is_heard(@band, needed, channels, sheet)
+      }
+
+      :fits(sheet)
+    }
     :short(by) => :short(by)
+  }
+}
+
+proof fn lists_what_is_heard(band: Branch, needed: [Id], channels: [Channel], sheet: Sheet) {
+  require is_sheet_of(band, needed, channels, sheet)
+  claim every id in needed {
+    if is_heard(band, channels, id) {
+      any entry in sheet.feeds { entry is some(feed) and lists(feed, id) }
+    }
   }
 }
 
