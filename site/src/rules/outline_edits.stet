@@ -9,6 +9,7 @@ import ./tour { Tour }
 // Returns the new group's id, or none if it would be too deep to hold an instrument.
 pub fn add_group(edit tour: Tour, parent: Id) -> Id? {
   claim if holds_together(old tour) { holds_together(tour) }
+  claim tour.shows == (old tour).shows
 
   add_branch(edit tour, parent, :group([]), 2)
 }
@@ -16,6 +17,7 @@ pub fn add_group(edit tour: Tour, parent: Id) -> Id? {
 // A new instrument starts out in every song, since a spare channel is safer than a missing one.
 pub fn add_instrument(edit tour: Tour, parent: Id) -> Id? {
   claim if holds_together(old tour) { holds_together(tour) }
+  claim tour.shows == (old tour).shows
 
   id = try add_branch(edit tour, parent, :instrument([Input { name: "" }]), 1)
   for edit song in tour.songs { song.instruments.push(id) }
@@ -32,6 +34,7 @@ fn add_branch(edit tour: Tour, parent: Id, content: Content, levels: Int) -> Id?
 // Puts an instrument in just these songs.
 pub fn set_songs(edit tour: Tour, instrument: Id, songs: [Id]) {
   claim if holds_together(old tour) { holds_together(tour) }
+  claim tour.shows == (old tour).shows
 
   if not tour.band.has_instrument(instrument) { return }
   for edit song in tour.songs {
@@ -60,6 +63,7 @@ pub fn has_room(branch: Branch, parent: Id, levels: Int) -> Bool {
 // The band itself can't be removed.
 pub fn remove_branch(edit tour: Tour, id: Id) {
   claim if holds_together(old tour) { holds_together(tour) }
+  claim tour.shows == (old tour).shows
 
   // No song loses an instrument that's still in the outline, which would then get no channel.
   claim if holds_together(old tour) {
@@ -80,7 +84,9 @@ pub fn remove_branch(edit tour: Tour, id: Id) {
 // nothing, if that's inside the branch itself or too deep.
 pub fn move_branch(edit tour: Tour, id: Id, parent: Id, before: Id?) -> Bool {
   claim if holds_together(old tour) { holds_together(tour) }
+  claim tour.shows == (old tour).shows
   claim every it: Id { times_used(tour.band, it) == times_used((old tour).band, it) }
+  claim tour.songs == (old tour).songs
   claim if not result { tour == old tour }
 
   var band = copy tour.band
@@ -141,6 +147,7 @@ fn detach(edit branch: Branch, id: Id) -> Branch? {
 // Changes a branch's name, fallbacks or inputs.
 pub fn change_branch(edit tour: Tour, id: Id, make_change: fn(edit Branch)) {
   claim if holds_together(old tour) { holds_together(tour) }
+  claim tour.shows == (old tour).shows
 
   tour.band.change_at(id, make_change)
 }

@@ -7,9 +7,21 @@ import ./patch { Desk }
 import ./saving { holds_together }
 import ./tour { Show, Song, Tour }
 
+// Every show that had been played, apart from `excepted`, still has the same list and desk.
+spec fn keeps_records(was: Tour, now: Tour, excepted: Id?) -> Bool {
+  every show in was.shows {
+    if show.played is not none and show.id != excepted {
+      any it in now.shows {
+        it.id == show.id and it.played == show.played and it.desk == show.desk
+      }
+    }
+  }
+}
+
 // Adds a song to the band's songs, and to the end of one show's set.
 pub fn add_song(edit tour: Tour, show: Id, title: Str, instruments: [Id]) {
   claim if holds_together(old tour) { holds_together(tour) }
+  claim keeps_records(old tour, tour, none)
 
   id = tour.new_id()
   tour.songs.push(Song { id, title, instruments: [] })
@@ -19,6 +31,7 @@ pub fn add_song(edit tour: Tour, show: Id, title: Str, instruments: [Id]) {
 
 pub fn rewrite_song(edit tour: Tour, id: Id, title: Str, instruments: [Id]) {
   claim if holds_together(old tour) { holds_together(tour) }
+  claim keeps_records(old tour, tour, none)
 
   present = instruments.filter(it => tour.band.has_instrument(it))
   if edit tour.songs.first_where(it => it.id == id) is some(song) {
@@ -28,6 +41,7 @@ pub fn rewrite_song(edit tour: Tour, id: Id, title: Str, instruments: [Id]) {
 
 pub fn remove_song(edit tour: Tour, id: Id) {
   claim if holds_together(old tour) { holds_together(tour) }
+  claim keeps_records(old tour, tour, none)
 
   tour.songs.retain(song => song.id != id)
   for edit show in tour.shows { show.set_list.retain(it => it != id) }
@@ -35,6 +49,7 @@ pub fn remove_song(edit tour: Tour, id: Id) {
 
 pub fn add_to_set(edit tour: Tour, show: Id, song: Id) {
   claim if holds_together(old tour) { holds_together(tour) }
+  claim keeps_records(old tour, tour, none)
 
   if not tour.songs.any(it => it.id == song) { return }
   tour.change_show(show, it => if not it.set_list.has(song) { it.set_list.push(song) })
@@ -42,18 +57,21 @@ pub fn add_to_set(edit tour: Tour, show: Id, song: Id) {
 
 pub fn cut_from_set(edit tour: Tour, show: Id, song: Id) {
   claim if holds_together(old tour) { holds_together(tour) }
+  claim keeps_records(old tour, tour, none)
 
   tour.change_show(show, it => it.set_list.retain(id => id != song))
 }
 
 pub fn reorder_set(edit tour: Tour, show: Id, move: Move<Id>) {
   claim if holds_together(old tour) { holds_together(tour) }
+  claim keeps_records(old tour, tour, none)
 
   tour.change_show(show, it => move.apply(edit it.set_list, id => id))
 }
 
 pub fn change_desk(edit tour: Tour, show: Id, make_change: fn(edit Desk)) {
   claim if holds_together(old tour) { holds_together(tour) }
+  claim keeps_records(old tour, tour, none)
 
   tour.change_show(show, it => make_change(edit it.desk))
 }
@@ -61,6 +79,7 @@ pub fn change_desk(edit tour: Tour, show: Id, make_change: fn(edit Desk)) {
 // A new show takes its set list from the one before it, or from the first if it's the earliest.
 pub fn add_show(edit tour: Tour, venue: Str, date: time.Date, desk: Desk) -> Id {
   claim if holds_together(old tour) { holds_together(tour) }
+  claim keeps_records(old tour, tour, none)
 
   id = tour.new_id()
   set_list = copy (tour.shows.last_where(show => show.date <= date) else tour.shows[0]).set_list
@@ -71,6 +90,7 @@ pub fn add_show(edit tour: Tour, venue: Str, date: time.Date, desk: Desk) -> Id 
 
 pub fn rebook_show(edit tour: Tour, id: Id, venue: Str, date: time.Date) {
   claim if holds_together(old tour) { holds_together(tour) }
+  claim keeps_records(old tour, tour, none)
 
   if edit tour.shows.first_where(it => it.id == id) is some(show) {
     (show.venue, show.date) = (venue, date)
@@ -82,6 +102,7 @@ pub fn rebook_show(edit tour: Tour, id: Id, venue: Str, date: time.Date) {
 // The last show that's left can't be removed.
 pub fn remove_show(edit tour: Tour, id: Id) {
   claim if holds_together(old tour) { holds_together(tour) }
+  claim keeps_records(old tour, tour, id)
 
   others = tour.shows.filter(show => show.id != id)
   if not others.is_empty() { tour.shows = others }
@@ -90,6 +111,7 @@ pub fn remove_show(edit tour: Tour, id: Id) {
 // Keeps the show's sheet as it is now. A show that's short of channels has none to keep.
 pub fn mark_played(edit tour: Tour, id: Id) {
   claim if holds_together(old tour) { holds_together(tour) }
+  claim keeps_records(old tour, tour, none)
   claim every at, show in (old tour).shows {
     tour.shows[at] == show
       or (show.id == id
@@ -105,6 +127,7 @@ pub fn mark_played(edit tour: Tour, id: Id) {
 
 pub fn reopen_show(edit tour: Tour, id: Id) {
   claim if holds_together(old tour) { holds_together(tour) }
+  claim keeps_records(old tour, tour, id)
 
   if edit tour.shows.first_where(it => it.id == id) is some(show) { show.played = none }
 }
