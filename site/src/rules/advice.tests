@@ -1,5 +1,6 @@
 import ../sample/sample { sample_tour }
 import ./helpers { random_night, trio }
+import ./patch { Desk }
 import ./search { best_fold }
 
 test "the curve has no sacrifice for a desk that's too small" {
@@ -31,4 +32,15 @@ test "only the songs that have a channel to themselves are worth cutting" {
   show.desk.size = 2
   expect helpful_cuts(tour, show).map(cut => "{cut.song.title} {cut.still_short}")
     == ["Paper Boats 2"]
+}
+
+test "the cut that helps most comes first" {
+  var tour = Tour { ..sample_tour(), band: trio() }
+  tour.songs = [
+    Song { id: 61, title: "Ballad", instruments: [2] },
+    Song { id: 62, title: "Reel", instruments: [4, 5] },
+  ]
+  show = Show { ..tour.shows[1], desk: Desk { size: 1 }, set_list: [61, 62] }
+  expect helpful_cuts(tour, show).map(cut => "{cut.song.title} {cut.still_short}")
+    == ["Reel 0", "Ballad 2"]
 }

@@ -118,3 +118,13 @@ test "two old lists agree on instruments that have left the outline" {
   for id in [lap_steel, trumpet] { remove_branch(edit tour, id) }
   expect changes_at_the_ferry(reopened_as_old(tour)) == "Nothing changes.\n"
 }
+
+test "an old list's input is told from its namesakes by its mic and its player" {
+  var tour = same_show_twice()
+  tour.band.change_at(bass, it => it.fallbacks[0].inputs = [
+    Input { name: "Bass synth", mic: "D112" },
+  ])
+  tour.band.change_at(trumpet, it => it.content =
+    :instrument([Input { name: "Bass synth", mic: "DI" }]))
+  expect reopened_as_old(tour).shows[1].played?.feeds[5] == tour.shows[1].played?.feeds[5]
+}

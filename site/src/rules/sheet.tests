@@ -26,6 +26,7 @@ test "a sheet lists what was given up, with the worst first" {
   expect labels(sheet) == ["Drums: Kit", "Keys: Piano (mono)", "Strings: Amp"]
   expect sheet.compromises.map(it => "{it.subject}, {it.remedy}, {it.sacrifice}")
     == ["Drums, One mic, 10", "Piano, Summed to mono, 6", "Strings, Just the amp, 3"]
+  expect sheet.compromises.map(it => it.player.name) == ["Drums", "Keys", "Strings"]
 }
 
 test "a sheet adds up to what the search found" (seed: u32) {

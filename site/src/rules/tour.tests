@@ -44,3 +44,17 @@ test "a played show is said to have changed only if its list would read differen
   tour.band.change_at(banjo, it => it.content = :instrument([Input { name: "Banjo DI" }]))
   expect tour.has_changed_since(tour.shows[0])
 }
+
+test "a played show has changed if it would no longer fit" {
+  var tour = sample_tour()
+  tour.band.change_at(banjo, it => it.content = :instrument(List.filled(40, Input { name: "Mic" })))
+  tour.band.change_at(banjo, it => it.fallbacks.clear())
+  expect tour.plan_for(tour.shows[0]).outcome is :short(_)
+  expect tour.has_changed_since(tour.shows[0])
+}
+
+test "once every show has been played, the tour opens at the last" {
+  var tour = sample_tour()
+  for edit show in tour.shows { show.played = Sheet { feeds: [], compromises: [] } }
+  expect tour.next_show().venue == "Spindle Records"
+}

@@ -44,12 +44,13 @@ fn march(day: Int) -> time.Date { time.Date.of(2027, 3, day) else panic("it's a 
 
 test "shows are kept in order of date, and a new one goes last on its day" {
   var tour = sample_tour()
-  _ = add_show(edit tour, "Late show", march(12), Desk { size: 8 })
+  _ = add_show(edit tour, "Late show", march(12), Desk { size: 8, pairs_start_odd: false })
   rebook_show(edit tour, granary, "Matinee", march(12))
   rebook_show(edit tour, 75, "Warm-up", march(1))
   expect tour.shows.map(show => show.venue)[..4]
     == ["Warm-up", "Albion Hall", "Matinee", "Late show"]
   expect tour.shows[3].set_list == tour.shows[2].set_list
+  expect tour.shows[3].desk == Desk { size: 8, pairs_start_odd: false }
 }
 
 test "a played show can't be changed until it's reopened" {

@@ -238,3 +238,19 @@ test "the desk, the printout and the copied text all show a random band's plan" 
   copied = (tab.copied() else "").lines()[2..].map(line => "{line.cut_text(" (Branch").0}")
   expect copied == List.filled_by(labels.size, at => "{numbers[at]}. {listed[at]}")
 }
+
+test "the largest desk is printed and charted to its last channel" {
+  set_time_limit(2m)
+  var tour = outlines.two_shows(0, 128, 127)
+  mics = List.filled_by(128, at => outlines.mono("Mic {at + 1}"))
+  tour.band = outlines.group(0, "Orchestra", [outlines.instrument(1, "Strings", mics)])
+  for edit song in tour.songs { song.instruments = [1] }
+
+  tab = open_blank_tab()
+  tab.store(:local, "tour", write_tour(tour))
+  tab.visit("/")
+  expect tab.texts(css(".show .detail")) == ["Mar 1 · sacrifice 0", "Mar 1 · 1 short"]
+  expect tab.count(css(".bar")) == 128 and tab.count(css(".bar.too-small")) == 127
+  tab.set_printing(true)
+  expect rows(tab) == List.filled_by(128, at => "{at + 1} | Mic {at + 1} |  | Strings | ")
+}
