@@ -93,9 +93,7 @@ pub proof fn gain_is_real(band: Branch, needed: [Id], points: [Point], size: Int
   }
 
   prove points[size - 1].sacrifice == now
-  prove points.first_where(it => it.size == size) == points[size - 1]
   prove not (points[in_vain - 1].sacrifice is some(less) and less < now)
-  prove is_true_of(band, needed, points[in_vain - 1])
 }
 
 // Returns how many channels it takes to give up nothing.

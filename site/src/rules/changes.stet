@@ -1,4 +1,6 @@
 // What has to be repatched between one show's sheet and the next.
+part proofs/changes
+
 import ./sheet { Feed, Instrument, Sheet }
 
 // An input and its channel, which for a pair is the first of its two.
@@ -128,6 +130,7 @@ pub fn changes(before: Sheet, after: Sheet) -> List<Change> {
   // A crew is never told that nothing changes when something does.
   claim if result.is_empty() { is_kept_in(before, after) and is_kept_in(after, before) }
 
+  // No change names the wrong input or channel.
   claim every change in result { is_true_of(before, after, change) }
 
   // A channel is emptied once if its input doesn't stay, and filled once if its input is new to it.
@@ -173,37 +176,11 @@ pub fn changes(before: Sheet, after: Sheet) -> List<Change> {
   }
 
   for done, to in news {
-    invariant every channel: Int {
-      times_reassigned(found, channel)
-        == times_brought_reassigned(found, channel)
-          + if is_reassigned_in_place(before, after, channel) {
-            times_among(news[..done], channel)
-          } else {
-            0
-          }
-    }
-
-    invariant every spot in unclaimed { is_on(before, spot) }
-    invariant every change in found {
-      is_true_of(before, after, change) and change is not :removed(_)
-    }
-
-    invariant every channel: Int {
-      times_among(unclaimed, channel) + times_emptied(found, channel)
-        == Int(differs_on(before, after, channel))
-    }
-
-    invariant every channel: Int {
-      times_filled(found, channel)
-        == if is_untouched(after, before, channel) { 0 } else { times_among(news[..done], channel) }
-    }
-
-    invariant every change in found {
-      if change is :added(added) {
-        every spot in unclaimed { not are_one_input(spot.feed, added.feed) }
-      }
-    }
-
+    invariant are_real(before, after, unclaimed, found)
+    invariant accounts_for_old(before, after, unclaimed, found)
+    invariant accounts_for_new(before, after, news[..done], found)
+    invariant accounts_for_instruments(before, after, news[..done], found)
+    invariant adds_only_the_new(unclaimed, found)
     invariant if found.is_empty() {
       unclaimed == leaving and every spot in news[..done] {
         any it in olds {

@@ -65,7 +65,6 @@ pub fn best_bundles<T: Priced + Equal + Copy + Owned>(menus: [List<T>]) -> List<
     } by {
       spec (earlier, last) = (rivals[..done], rivals[done])
       prove can_match_total(before, earlier) and can_match(menu, last)
-      prove total_channels(rivals) == total_channels(earlier) + last.cost().channels
     }
   }
 

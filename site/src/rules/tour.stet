@@ -88,7 +88,16 @@ pub fn Tour.plan_for(self, show: Show) -> Plan {
     }
   }
 
-  plan(@band, @needed(show.set_list), show.desk)
+  wanted = @needed(show.set_list)
+
+  // Each instrument of tonight's songs is among those that the plan is asked to cover.
+  prove every song in @songs {
+    every id in song.instruments {
+      if show.set_list.has(song.id) { wanted.has(id) }
+    }
+  }
+
+  plan(@band, wanted, show.desk)
 }
 
 // The input list itself keeps the rules, on this show's desk and for its set list.
