@@ -114,9 +114,9 @@ pub fn helpful_cuts(tour: Tour, show: Show) -> List<Cut> {
   }
 
   // The page says that no one song would help only if that's so.
-  claim every song in tour.set_of(show) {
-    if shortfall(tour, without(show, song)) < shortfall(tour, show) {
-      any cut in result { cut.song == song }
+  claim every song in tour.songs {
+    if show.set_list.has(song.id) and shortfall(tour, without(show, song)) < shortfall(tour, show) {
+      any cut in result { cut.song.id == song.id }
     }
   }
 

@@ -51,6 +51,13 @@ pub fn Tour.new_id(edit self) -> Id {
 }
 
 pub fn Tour.set_of(self, show: Show) -> List<Song> {
+  claim every song in result { @songs.has(song) and show.set_list.has(song.id) }
+  claim every song in @songs {
+    if show.set_list.has(song.id) {
+      any it in result { it.id == song.id }
+    }
+  }
+
   show.set_list.filter_map(id => @songs.first_where(song => song.id == id))
 }
 
