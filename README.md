@@ -33,33 +33,78 @@ saves.
 
 ## The rules that it keeps
 
-These are proved of the plan, for every outline, set list and desk. The claims are in
-site/src/rules, mainly in plan.stet, and fold.stet defines what a fold is and what it costs.
+The claims are in site/src/rules, where fold.stet defines what a fold is and what it costs. The proofs
+are about calls that return, and don't say that the code never panics.
+
+### Proved of the input list
+
+These hold for every show that's still to be played, on its own desk and for its own set list, in any
+well-formed tour. They're proved of the plan, and carried through to the list that the views are
+given (`plan_for` and `verdict_on` in tour.stet).
 
 - **Every instrument in the set is covered.** Some channel has one of the instrument's own inputs, or
-  a shared one that's marked as picking it up.
+  a shared one from a group that it's in, which is marked as picking it up.
 - **The desk's channels are never exceeded,** counting any that are left empty.
 - **A stereo pair is on two adjacent channels, left and then right, or is summed to one as a whole.**
   If the desk asks for it, every pair starts on an odd channel.
 - **The sacrifice is the lowest that fits.** No other choice of fallbacks and mono pairs that covers
-  the set and fits the desk has a lower total, and if any choice fits, the show does.
+  the set and fits the desk has a lower total, and if any choice fits, the show does. The list's
+  sacrifices add up to that total, and a tie goes to the fewer channels.
 - **Otherwise the shortfall is exact.** That many more channels would do, and no fewer.
+- **Channels follow the outline's order.** The one exception is on a full desk whose pairs start on
+  odd channels, where a pair may go ahead of one single input. A channel is left empty only on a desk
+  that asks for odd channels, just before a pair.
+- **Each row has its input's name, mic and player, and just the instruments of the set that it picks
+  up,** of which there's at least one.
 
-This is proved of any two input lists, in changes.stet:
+### Proved of the changes
 
-- **There are no changes only if every channel has the same input, in the same form, for the same
-  instruments.** A pair is judged by its left channel. Recording each input's instruments on the list
-  is only tested, and an old played list has the limit that's given below.
+A show is compared with the latest one before it that has a list. The rest holds of any two lists
+(changes.stet). A pair is judged by its left channel, and an old played list has the limit that's
+given below.
 
-It's also proved, on Stet's experimental model of a page, that Open and New tour replace the tour only
-after a yes. The proofs are about calls that return, and don't say that the code never panics.
+- **None is left out, and none is needless.** Each input that doesn't keep its channel and form is
+  taken off its old channel once, and put on its new one once. No other channel is touched, and no
+  input is both unplugged and plugged in.
+- **Each names the input that's really on that channel,** and a move is of one and the same input.
+- **An input of both shows is listed under Instruments just when its instruments differ.**
+- So **there are no changes only if every channel has the same input, in the same form, for the same
+  instruments.**
 
-The rest is only tested:
+### Proved of the other figures
 
-- Turning a plan into the names, numbers and totals that are drawn, printed and copied.
-- What the changes say. On random pairs of shows, following their text turns one patch into the other,
-  including which instruments each input picks up.
-- The chart, the advice on a shortfall, and every edit, with saving, Undo and two open tabs.
+- **The tour list and the chart give the plan's own figures** (advice.stet). The list has its
+  sacrifice or shortfall, and the chart its sacrifice on each desk that it fits.
+- The channels that the hint names would save just that much, and fewer would save nothing.
+- A song is offered for cutting just when that would lessen the shortfall, and what's left is exact.
+
+### Proved of the tour
+
+A tour is *well formed* if no two things share an id, the next id is free, the band is a group of at
+most six levels, its songs and sets name only things that are there, no set has a song twice, a
+played list fits its desk, and the shows are in order of date (`holds_together` in saving.stet).
+
+- **Only a well-formed tour is read, a new band is one, and every edit that the page makes keeps it
+  so.** That the edit also does what was asked is only tested.
+- **No edit changes a played show's list or desk,** except reopening or deleting that show.
+- Moving a branch loses none, and deleting one takes no other instrument out of a song.
+- On Stet's experimental model of a page, Open and New tour replace the tour only after a yes.
+
+### Checked as it runs
+
+An edit that's added later has no proof until it's given a claim. So the tour is also checked after
+every edit, and one that spoils it is stopped before it's saved.
+
+### Only tested
+
+- The views: that they pass the right show to the rules, and draw, print and copy what they're given.
+  Page tests read back the sample, some random bands and the largest desk.
+- The wording of the changes. On random pairs of shows, following their text turns one patch into the
+  other, including which instruments each input picks up.
+- The names in the list of sacrifices, the order of an input's instruments, which pairs get the spare
+  channels when there are too few, the chart's scale, and the figures beside the outline's rows.
+- That a well-formed tour reads back as it was saved, that the sample is one, and Undo, two open tabs
+  and old played lists.
 - That the definition of a fold says what's meant. A test compares the search with a separate model
   that tries every combination.
 
@@ -100,7 +145,8 @@ instrument, or if two old lists use it for different ones.
 
 ## The code
 
-- site/src/rules has no page in it. knapsack, search, patch and plan are the proved path, in order.
+- site/src/rules has no page in it. knapsack, search, patch, plan, sheet and tour are the proved
+  path, in order, and its proofs/ folder has the longer lemmas and invariants.
 - site/src/state.stet has the saved tour and Undo, site/src/views draws it, and site/src/sample is the
   sample.
 
