@@ -155,6 +155,18 @@ fn Tour.fresh_verdict_on(self, show: Show) -> Verdict {
         prove has_distinct_ids(@band)
         prove every id in needed { is_heard(@band, channels, id) }
         lists_what_is_heard(@band, needed, channels, sheet)
+        prove keeps_pairs(sheet, show.desk)
+        prove every song in @songs {
+          every id in song.instruments {
+            if show.set_list.has(song.id) { needed.has(id) }
+          }
+        }
+
+        prove every entry in sheet.feeds {
+          if entry is some(feed) {
+            any id in needed { lists(feed, id) }
+          }
+        }
       }
 
       :fits(sheet)
