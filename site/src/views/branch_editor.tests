@@ -1,4 +1,4 @@
-import test_tabs { css, open_tab, role }
+import test_tabs { BrowserTab, css, open_tab, role }
 import ../helpers { choose_branch, go_to_show, outline_rows, readout, set_channels, tapes }
 
 with test_tabs
@@ -44,4 +44,19 @@ test "an instrument gets a channel only while a song in the set has it" {
   expect tapes(tab).contains("Pad (mono)")
   tab.click("Remove: Slow Thaw")
   expect not tapes(tab).contains("Pad")
+}
+
+// Deletes the instrument's name a key at a time, and types another.
+fn retype_name(tab: BrowserTab, name: Str) {
+  was = tab.value("Instrument name")
+  for size in reverse 0..was.size { tab.type("Instrument name", was.first_bytes(size)) }
+  for size in 1..=name.size { tab.type("Instrument name", name.first_bytes(size)) }
+}
+
+test "retyping Glockenspiel leaves its input, Glock, alone" {
+  set_time_limit(2m)
+  tab = open_tab("/")
+  choose_branch(tab, "Glockenspiel")
+  retype_name(tab, "Bells")
+  expect tab.value("Name of input 1") == "Glock"
 }
