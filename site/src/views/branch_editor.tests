@@ -60,3 +60,20 @@ test "retyping Glockenspiel leaves its input, Glock, alone" {
   retype_name(tab, "Bells")
   expect tab.value("Name of input 1") == "Glock"
 }
+
+test "a name that's typed key by key does just what it does if it's pasted" {
+  set_time_limit(3m)
+  (was, input, now) = ("Sax", each("", "Sa", "Sax", "Tu"), "Tuba")
+  var results = List<Text>()
+  for way in ["pasted", "typed"] {
+    tab = open_tab("/", browser: way)
+    choose_branch(tab, "Trumpet")
+    tab.type("Instrument name", was)
+    tab.type("Name of input 1", input)
+    if way == "typed" { retype_name(tab, now) } else { tab.type("Instrument name", now) }
+    expect tab.value("Name of input 1") == if input == was { now } else { input }
+    results.push(tab.stored(:local, "tour") else panic("it's saved"))
+  }
+
+  expect results[0] == results[1]
+}
