@@ -152,10 +152,15 @@ pub fn change_branch(edit tour: Tour, id: Id, make_change: fn(edit Branch)) {
   tour.band.change_at(id, make_change)
 }
 
-// An instrument that's just one input of the same name keeps the two alike.
+// Whether it's an instrument that's just one input, of the same name.
+pub fn shares_its_name(branch: Branch) -> Bool {
+  branch.content is :instrument([only]) and only.name == branch.name and branch.fallbacks.is_empty()
+}
+
+// An input that shares the instrument's name is renamed too.
 pub fn rename(edit branch: Branch, name: Str) {
-  if edit branch.content is :instrument(inputs) and branch.fallbacks.is_empty() {
-    if inputs.size == 1 and inputs[0].name == branch.name { inputs[0].name = name }
+  if shares_its_name(branch) and edit branch.content is :instrument(inputs) {
+    inputs[0].name = name
   }
 
   branch.name = name

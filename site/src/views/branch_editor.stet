@@ -2,7 +2,9 @@
 import icons { Icon }
 import widgets/toasts
 import ../rules/outline { Branch, Id, or_unnamed }
-import ../rules/outline_edits { add_group, add_instrument, has_room, remove_branch, rename }
+import ../rules/outline_edits {
+  add_group, add_instrument, has_room, remove_branch, rename, shares_its_name,
+}
 import ../state
 import ./picker { Picker }
 import ./player { hue_of }
@@ -22,6 +24,9 @@ fn role_of(branch: Branch) -> Role {
 }
 
 pub view BranchEditor(branch: Branch) {
+  // It's settled as the typing starts, since "Glockenspiel" passes through its input's "Glock".
+  var renames_input = false
+
   live role = role_of(branch)
 
   <section
@@ -38,7 +43,8 @@ pub view BranchEditor(branch: Branch) {
           placeholder={@role.example}
           autocomplete="off"
           value={branch.name}
-          on.input={set_name(value)}
+          on.focus={@renames_input = shares_its_name(branch)}
+          on.input={set_name(value, @renames_input)}
         />
       </label>
       if @role != :band {
@@ -101,8 +107,11 @@ fn start_naming(added: Id?) {
   Window.focus("branch-name")
 }
 
-fn set_name(name: Str) {
-  state.change_branch(branch => rename(edit branch, name), in_burst: "name")
+fn set_name(name: Str, renames_input: Bool) {
+  state.change_branch(
+    branch => if renames_input { rename(edit branch, name) } else { branch.name = name },
+    in_burst: "name",
+  )
 }
 
 fn set_songs(instrument: Id, songs: [Id]) {
