@@ -83,3 +83,15 @@ test "two instruments with one name are told apart by their players" {
   tab.click("Set list")
   expect tab.texts(css(".others small")) == ["It would add Banjo (Ines)."]
 }
+
+test "saving a song's title keeps an instrument that another tab has just given it" {
+  (first, second) = (open_set_list(), open_set_list())
+  first.click("Edit Slow Thaw")
+  second.click("Edit Slow Thaw")
+  second.type("Instruments", "banj")
+  second.click(role(:option, "Banjo"))
+  second.click("Save")
+  first.type("Title", "Fast Thaw")
+  first.click("Save")
+  expect titles(first, "tonight").has("Fast Thaw") and tapes(first).contains("Banjo")
+}

@@ -1,4 +1,4 @@
-import test_tabs { BrowserTab, css, open_tab }
+import test_tabs { BrowserTab, css, open_tab, wait }
 import ../helpers { choose_branch, go_to_show, readout, tapes }
 
 with test_tabs
@@ -83,4 +83,15 @@ test "a played show isn't called short when the band grows" {
   expect tab.texts(css(".show .is-short b")) == ["6"]
   tab.click("Reopen")
   expect tab.texts(css(".show .is-short b")) == ["10", "6"]
+}
+
+test "the dialog stays with its show when another tab marks that as played" {
+  (first, second) = (open_tab("/"), open_tab("/"))
+  first.click("Edit this show")
+  first.type("Venue", "The New Granary")
+  second.click("Mark as played")
+  wait(1s)
+  expect first.value("Venue") == "The New Granary"
+  first.click("Delete show")
+  expect venues(first) == ["Albion Hall", "The Ferry Inn", "Saltmarsh Festival", "Spindle Records"]
 }
