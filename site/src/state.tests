@@ -1,5 +1,6 @@
-import test_tabs { css, open_blank_tab, open_tab, role, wait }
+import test_tabs { BrowserTab, css, open_blank_tab, open_tab, role, wait }
 import ./helpers { go_to_show, readout, set_channels }
+import ./sample/band as sample_band { banjo, piano }
 
 with test_tabs
 
@@ -66,4 +67,46 @@ test "a change that can't be saved is reported, and can still be used" {
   set_channels(tab, "29")
   expect tab.screen().contains("be saved")
   expect readout(tab) == ["29 of 29", "4"]
+}
+
+type Field = title | added_instrument | removed_instrument | venue | date
+
+// Opens the field's dialog and changes it, but doesn't save.
+fn fill_in(tab: BrowserTab, field: Field) {
+  tab.click("Set list")
+  tab.click(if field is :venue | :date { "Edit this show" } else { "Edit Slow Thaw" })
+  match field {
+    :title => tab.type("Title", "Fast Thaw")
+    :added_instrument => {
+      tab.type("Instruments", "banj")
+      tab.click(role(:option, "Banjo"))
+    }
+    :removed_instrument => tab.click("Remove: Piano")
+    :venue => tab.type("Venue", "The New Granary")
+    :date => tab.type("Date", "2027-03-11")
+  }
+}
+
+fn apply(edit expected: Tour, field: Field) {
+  match field {
+    :title => expected.songs[4].title = "Fast Thaw"
+    :added_instrument => expected.songs[4].instruments.push(banjo)
+    :removed_instrument => expected.songs[4].instruments.retain(id => id != piano)
+    :venue => expected.shows[1].venue = "The New Granary"
+    :date => expected.shows[1].date = expected.shows[0].date
+  }
+}
+
+test "a dialog saves what was changed in it, and keeps all that another tab has changed" {
+  set_time_limit(2m)
+  ours = Field.all[each(0..Field.all.size)]
+  tab = open_tab("/")
+  fill_in(tab, ours)
+
+  var expected = sample_tour()
+  for theirs in Field.all.filter(it => it != ours) { apply(edit expected, theirs) }
+  tab.store(:local, "tour", write_tour(expected))
+  tab.click("Save")
+  apply(edit expected, ours)
+  expect read_tour(tab.stored(:local, "tour") else "") == expected
 }
