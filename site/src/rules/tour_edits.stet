@@ -2,7 +2,7 @@
 // in another tab, does nothing.
 import time
 import extra/sortable/moves { Move }
-import ./outline { Id }
+import ./outline { Id, is_within }
 import ./patch { Desk }
 import ./saving { holds_together }
 import ./tour { Show, Song, Tour }
@@ -24,18 +24,34 @@ pub fn add_song(edit tour: Tour, show: Id, title: Str, instruments: [Id]) {
   claim keeps_records(old tour, tour, none)
 
   id = tour.new_id()
-  tour.songs.push(Song { id, title, instruments: [] })
-  rewrite_song(edit tour, id, title, instruments)
+  present = instruments.filter(it => tour.band.has_instrument(it))
+  tour.songs.push(Song { id, title, instruments: present })
   add_to_set(edit tour, show, id)
 }
 
-pub fn rewrite_song(edit tour: Tour, id: Id, title: Str, instruments: [Id]) {
+// `seen` is the song as its form first showed it. Only what differs from that is changed, since
+// another tab may have changed the rest.
+pub fn rewrite_song(edit tour: Tour, seen: Song, title: Str, instruments: [Id]) {
   claim if holds_together(old tour) { holds_together(tour) }
   claim keeps_records(old tour, tour, none)
 
-  present = instruments.filter(it => tour.band.has_instrument(it))
-  if edit tour.songs.first_where(it => it.id == id) is some(song) {
-    song = Song { id, title, instruments: present }
+  // An instrument joins or leaves a song just when the form put it in or took it out.
+  claim every at, song in (old tour).songs {
+    every id: Id {
+      if is_within(tour.band, id) {
+        is_changed = song.id == seen.id and instruments.has(id) != seen.instruments.has(id)
+        tour.songs[at].instruments.has(id)
+          == if is_changed { instruments.has(id) } else { song.instruments.has(id) }
+      }
+    }
+  }
+
+  added = instruments.filter(id => not seen.instruments.has(id) and tour.band.has_instrument(id))
+  for edit song in tour.songs {
+    if song.id != seen.id { continue }
+    if title != seen.title { song.title = title }
+    song.instruments.retain(id => instruments.has(id) == seen.instruments.has(id))
+    song.instruments += added
   }
 }
 
@@ -88,12 +104,14 @@ pub fn add_show(edit tour: Tour, venue: Str, date: time.Date, desk: Desk) -> Id 
   id
 }
 
-pub fn rebook_show(edit tour: Tour, id: Id, venue: Str, date: time.Date) {
+// As with a song, only what differs from `seen` is changed.
+pub fn rebook_show(edit tour: Tour, seen: Show, venue: Str, date: time.Date) {
   claim if holds_together(old tour) { holds_together(tour) }
   claim keeps_records(old tour, tour, none)
 
-  if edit tour.shows.first_where(it => it.id == id) is some(show) {
-    (show.venue, show.date) = (venue, date)
+  if edit tour.shows.first_where(it => it.id == seen.id) is some(show) {
+    if venue != seen.venue { show.venue = venue }
+    if date != seen.date { show.date = date }
   }
 
   tour.shows.sort_by(show => show.date)

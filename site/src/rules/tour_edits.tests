@@ -45,8 +45,8 @@ fn march(day: Int) -> time.Date { time.Date.of(2027, 3, day) else panic("it's a 
 test "shows are kept in order of date, and a new one goes last on its day" {
   var tour = sample_tour()
   _ = add_show(edit tour, "Late show", march(12), Desk { size: 8, pairs_start_odd: false })
-  rebook_show(edit tour, granary, "Matinee", march(12))
-  rebook_show(edit tour, 75, "Warm-up", march(1))
+  rebook_show(edit tour, sample_tour().shows[1], "Matinee", march(12))
+  rebook_show(edit tour, sample_tour().shows[4], "Warm-up", march(1))
   expect tour.shows.map(show => show.venue)[..4]
     == ["Warm-up", "Albion Hall", "Matinee", "Late show"]
   expect tour.shows[3].set_list == tour.shows[2].set_list
@@ -80,11 +80,12 @@ type Edit =
 // The numbers pick a show and a song by their ids, which may have gone.
 test "no edits spoil a tour" (steps: List<(Edit, u8, u8)>) {
   var tour = sample_tour()
+  booked = copy tour.shows
   for (step, a, b) in steps {
     (show, song) = (71 + Int(a) % 5, 61 + Int(b) % 8)
     match step {
       :add_show(date) => _ = add_show(edit tour, "Venue", date, Desk { size: 12 })
-      :rebook(date) => rebook_show(edit tour, show, "Venue", date)
+      :rebook(date) => rebook_show(edit tour, booked[a % 5], "Venue", date)
       :remove_show => remove_show(edit tour, show)
       :play => mark_played(edit tour, show)
       :reopen => reopen_show(edit tour, show)

@@ -2,7 +2,7 @@
 import icons { Icon }
 import locale
 import ../rules/outline { or_unnamed }
-import ../rules/tour { Verdict }
+import ../rules/tour { Show, Verdict }
 import ../rules/tour_edits
 import ../state
 import ./desk_size { SizeControls }
@@ -11,7 +11,7 @@ import ./show_dialog { ShowDialog }
 import ./strips { Strips }
 
 pub view MixingDesk() {
-  var is_editing = false
+  var editing: Show? = none
 
   live show = state.show
 
@@ -26,7 +26,7 @@ pub view MixingDesk() {
           class="ghost icon"
           aria-label="Edit this show"
           data-tip="Edit this show"
-          on.click={@is_editing = true}
+          on.click={@editing = @show}
         >
           <Icon name={icons.pencil}/>
         </button>
@@ -47,8 +47,8 @@ pub view MixingDesk() {
     if @show.played is none { <SizeControls key={@show.id}/> } else { <Played/> }
   </section>
   if state.verdict is :short(by) { <Shortfall by={by}/> }
-  if @is_editing {
-    <ShowDialog key={@show.id} show={@show} on.close={@is_editing = false}/>
+  if @editing is some(seen) {
+    <ShowDialog key={seen.id} show={seen} on.close={@editing = none}/>
   }
 }
 

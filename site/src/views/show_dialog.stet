@@ -8,6 +8,7 @@ import ../rules/tour { Show }
 import ../rules/tour_edits { add_show, rebook_show, remove_show }
 import ../state
 
+// `show` is as it was when the dialog opened, whatever another tab has done since.
 pub view ShowDialog(show: Show?, on.close) {
   var venue: Text = show?.venue else ""
   var date: time.Date? = if show is some(it) { it.date } else { day_after_the_tour() }
@@ -15,8 +16,8 @@ pub view ShowDialog(show: Show?, on.close) {
 
   fn save() {
     (name, day, channels) = (copy @venue.trim(), @date else return, @size else return)
-    if show?.id is some(id) {
-      state.change(tour => rebook_show(edit tour, id, name, day))
+    if show is some(seen) {
+      state.change(tour => rebook_show(edit tour, seen, name, day))
     } else {
       state.choose_show(state.change(tour => add_show(edit tour, name, day, Desk {
         size: channels,

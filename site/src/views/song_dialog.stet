@@ -7,6 +7,7 @@ import ../rules/tour_edits { add_song, remove_song, rewrite_song }
 import ../state
 import ./picker { Picker, instruments_of }
 
+// `song` is as it was when the dialog opened, whatever another tab has done since.
 pub view SongDialog(song: Song?, on.close) {
   var title: Text = song?.title else ""
 
@@ -15,8 +16,8 @@ pub view SongDialog(song: Song?, on.close) {
 
   fn save() {
     (name, chosen, show) = (copy @title.trim(), copy @instruments, state.show.id)
-    if song?.id is some(id) {
-      state.change(tour => rewrite_song(edit tour, id, name, chosen))
+    if song is some(seen) {
+      state.change(tour => rewrite_song(edit tour, seen, name, chosen))
     } else {
       state.change(tour => add_song(edit tour, show, name, chosen))
     }
