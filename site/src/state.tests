@@ -110,3 +110,13 @@ test "a dialog saves what was changed in it, and keeps all that another tab has 
   apply(edit expected, ours)
   expect read_tour(tab.stored(:local, "tour") else "") == expected
 }
+
+test "Undo keeps another tab's change that this one hadn't yet heard of" {
+  tab = open_tab("/")
+  var theirs = sample_tour()
+  theirs.shows[2].desk.size = 12
+  tab.store(:local, "tour", write_tour(theirs), is_heard: false)
+  set_channels(tab, "20")
+  tab.click("Undo")
+  expect tab.texts(css(".show .size b")) == ["32", "16", "12", "24", "6"]
+}
