@@ -69,6 +69,11 @@ test "a change that can't be saved is reported, and can still be used" {
   expect readout(tab) == ["29 of 29", "4"]
 }
 
+fn saved_tour(tab: BrowserTab) -> Tour {
+  text = tab.stored(:local, "tour") else return sample_tour()
+  read_tour(text) else panic("what's saved can be read")
+}
+
 type Field = title | added_instrument | removed_instrument | venue | date
 
 // Opens the field's dialog and changes it, but doesn't save.
@@ -108,7 +113,7 @@ test "a dialog saves what was changed in it, and keeps all that another tab has 
   tab.store(:local, "tour", write_tour(expected))
   tab.click("Save")
   apply(edit expected, ours)
-  expect read_tour(tab.stored(:local, "tour") else "") == expected
+  expect saved_tour(tab) == expected
 }
 
 test "Undo keeps another tab's change that this one hadn't yet heard of" {
@@ -119,4 +124,21 @@ test "Undo keeps another tab's change that this one hadn't yet heard of" {
   set_channels(tab, "20")
   tab.click("Undo")
   expect tab.texts(css(".show .size b")) == ["32", "16", "12", "24", "6"]
+}
+
+test "no step loses another tab's change, whenever that's saved and whether or not it's heard" {
+  set_time_limit(3m)
+  steps: List<Text> = ["Pairs start on odd channels", "Undo", "Redo", "Undo"]
+  (saved_before, is_heard) = (each(0..3), each(true, false))
+  tab = open_tab("/")
+  for at, step in steps {
+    if at == saved_before {
+      var theirs = saved_tour(tab)
+      theirs.band.name = "High Tide"
+      tab.store(:local, "tour", write_tour(theirs), is_heard: is_heard)
+    }
+
+    if tab.is_enabled(step) { tab.click(step) }
+    if at >= saved_before { expect saved_tour(tab).band.name == "High Tide" }
+  }
 }
