@@ -94,7 +94,12 @@ pub fn redo() {
   if @history.redo(edit version) { restore(version) }
 }
 
-fn this_version() -> Version { Version { tour: @tour, show: @show.id, branch: @branch.id } }
+// Another tab may have saved without our having heard yet, so the tour is read afresh.
+fn this_version() -> Version {
+  (show_id, branch_id) = (@show.id, @branch.id)
+  @store.read_again()
+  Version { tour: @tour, show: show_id, branch: branch_id }
+}
 
 fn stay_at(version: Version) {
   (@chosen_show, @chosen_branch) = (version.show, version.branch)

@@ -69,6 +69,18 @@ test "a change that can't be saved is reported, and can still be used" {
   expect readout(tab) == ["29 of 29", "4"]
 }
 
+test "changes that can't be saved build on each other, and can be undone" {
+  tab = open_tab("/")
+  tab.click("Pairs start on odd channels")
+  tab.set_storage_full(true)
+  set_channels(tab, "29")
+  go_to_show(tab, "The Ferry Inn")
+  set_channels(tab, "12")
+  expect tab.texts(css(".show .size b")) == ["32", "29", "12", "24", "6"]
+  tab.click("Undo")
+  expect tab.texts(css(".show .size b")) == ["32", "29", "10", "24", "6"]
+}
+
 fn saved_tour(tab: BrowserTab) -> Tour {
   text = tab.stored(:local, "tour") else return sample_tour()
   read_tour(text) else panic("what's saved can be read")
