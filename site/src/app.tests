@@ -148,3 +148,18 @@ test "the strips are numbered, colored by player, and linked in pairs" {
   expect tab.texts(css(".strip[data-form=right] .number")) == ["10"]
   expect tab.attribute(css(".bar.chosen"), "data-tip") == "16 channels: sacrifice 50"
 }
+
+test "a stray click beside a dialog keeps what was typed, and Escape still cancels" {
+  set_time_limit(2m)
+  (button, field) = each(("Add a song", "Title"), ("Add a show", "Venue"))
+  tab = open_tab("/")
+  tab.click("Set list")
+  tab.click(button)
+  tab.type(field, "Lifeboat")
+  tab.point_at(css("dialog"), -40.0, 20.0)
+  tab.pointer_down()
+  tab.pointer_up()
+  expect tab.count(css("dialog")) == 1 and tab.value(field) == "Lifeboat"
+  tab.press("escape")
+  expect tab.count(css("dialog")) == 0 and tab.is_disabled("Undo")
+}
