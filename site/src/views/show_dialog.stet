@@ -1,6 +1,6 @@
 // Books a new show, or changes one. Nothing is saved until the form is sent.
 import time
-import widgets/dialog { Dialog }
+import widgets/dialog { AlertDialog }
 import widgets/toasts
 import ../rules/outline { Id, or_unnamed }
 import ../rules/patch { Desk, DeskSize, largest_desk }
@@ -33,7 +33,7 @@ pub view ShowDialog(show: Show?, on.close) {
     state.change(tour => remove_show(edit tour, id))
   }
 
-  <Dialog aria-label="Show" on.close={on.close()}>
+  <AlertDialog aria-label="Show" on.close={on.close()}>
     <form on.submit={save()}>
       <h2>
         if show is none { "New show" } else { "Edit show" }
@@ -57,7 +57,7 @@ pub view ShowDialog(show: Show?, on.close) {
         <button class="primary" disabled={@venue.is_blank()}>"Save"</button>
       </footer>
     </form>
-  </Dialog>
+  </AlertDialog>
 }
 
 fn day_after_the_tour() -> time.Date? { (try state.tour.shows.last()).date.plus_days(1) }

@@ -1,5 +1,5 @@
 // Writes a new song, or changes one. Nothing is saved until the form is sent.
-import widgets/dialog { Dialog }
+import widgets/dialog { AlertDialog }
 import widgets/toasts
 import ../rules/outline { Id, or_unnamed }
 import ../rules/tour { Song }
@@ -31,7 +31,7 @@ pub view SongDialog(song: Song?, on.close) {
     on.close()
   }
 
-  <Dialog aria-label="Song" on.close={on.close()}>
+  <AlertDialog aria-label="Song" on.close={on.close()}>
     <form on.submit={save()}>
       <h2>
         if song is none { "New song" } else { "Edit song" }
@@ -56,5 +56,5 @@ pub view SongDialog(song: Song?, on.close) {
         <button class="primary" disabled={@title.is_blank()}>"Save"</button>
       </footer>
     </form>
-  </Dialog>
+  </AlertDialog>
 }
