@@ -1,9 +1,9 @@
-import ../sample/band { lap_steel, synth }
+import ../sample/band { bass_synth, lap_steel, synth }
 import ../sample/sample { sample_tour }
 import ./changes { changes }
 import ./helpers { stereo, two_shows }
 import ./outline { Branch, Id }
-import ./outline_edits { add_instrument, remove_branch, rename }
+import ./outline_edits { add_instrument, change_inputs, remove_branch, rename }
 import ./patch { DeskSize }
 import ./tour { Show, Tour }
 import ./tour_edits { add_to_set, mark_played }
@@ -211,4 +211,16 @@ test "another instrument of the same name is a change" {
   tour.band.change_at(keyboards, it => it.fallbacks[0].inputs[0].hears.push(other))
   tour.band.change_at(other, it => it.content = :instrument([stereo("Synth", 7)]))
   expect instrument_lines(tour, ferry) == ["- Keys mix on 9–10, now for Piano, Synth"]
+}
+
+test "a mono input that becomes a summed pair is said to be summed" {
+  var tour = with_static_bloom_at_the_ferry(16)
+  mark_played(edit tour, granary)
+  tour.band.change_at(
+    bass_synth,
+    it => change_inputs(edit it, none, inputs => inputs[0].signal = :stereo(1)),
+  )
+  changed = changes_at(tour, ferry)
+  expect changes_text(changed) == "Mono and stereo:\n- Bass synth 6 → 6, now summed to mono\n"
+  expect note_on(6, changed) == "was 6, plain mono"
 }
