@@ -10,7 +10,7 @@ import ./tour_edits { add_to_set, mark_played }
 
 // A crew follows the written changes between two random shows. What they should end up with is
 // taken from the plan, so it owes nothing to the sheet or to the comparison.
-data Plug { player: Id, name: Text, is_pair: Bool, instruments: List<Id> }
+data Plug { player: Id, name: Text, is_pair: Bool, is_summed: Bool, instruments: List<Id> }
 
 // What's plugged in, by its first channel. It's none if the show is short.
 fn patch_of(tour: Tour, show: Show) -> Map<Int, Plug>? {
@@ -23,6 +23,7 @@ fn patch_of(tour: Tour, show: Show) -> Map<Int, Plug>? {
         player: tour.band.player_of(line.owner).id,
         name: line.input.name,
         is_pair: line.is_pair(),
+        is_summed: line.is_summed,
         instruments: heard.sorted(),
       }
     }
@@ -35,6 +36,17 @@ fn patch_of(tour: Tour, show: Show) -> Map<Int, Plug>? {
 fn read_channels(text: Str) -> (Int, Bool) {
   (first, second) = text.cut_text("–")
   (first.to_int() else panic("it's a channel"), second is not none)
+}
+
+// Told to make a pair mono, the crew sums it. Anything else that's on one channel is mono already.
+fn is_summed_after(plug: Plug, form: Str) -> Bool {
+  match form {
+    "" => plug.is_summed
+    "mono" => plug.is_pair or plug.is_summed
+    "summed to mono" => true
+    "plain mono" | "stereo" => false
+    else => panic("the crew doesn't know this form")
+  }
 }
 
 // The crew looks at tonight's `list` only for an input that they're told to plug in.
@@ -58,7 +70,8 @@ fn follow(text: Str, before: Map<Int, Plug>, list: Map<Int, Plug>, band: Branch)
       [from, "→", to, ..] => {
         plug = desk.swap_remove(read_channels(from).0) else panic("it was plugged in")
         (channel, is_pair) = read_channels(to)
-        plugged[channel] = Plug { ..plug, is_pair }
+        is_summed = is_summed_after(plug, step.cut_text(", now ").1 else "")
+        plugged[channel] = Plug { ..plug, is_pair, is_summed }
       }
       else => panic("the crew can't read this line")
     }
