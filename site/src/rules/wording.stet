@@ -1,6 +1,6 @@
 // The words for a sheet's changes, which the page, the printout and the copied text all share.
 import ./changes { Change, Spot }
-import ./sheet { Sheet }
+import ./sheet { Form, Sheet }
 
 pub table Kind | heading: Str {
   unplug       | "Unplug"
@@ -33,7 +33,9 @@ pub fn instruction(change: Change) -> Text {
     :removed(spot) => "from {spot.channels()}"
     :added(spot) => "on {spot.channels()}"
     :moved(from, to) => "{from.channels()} → {to.channels()}"
-    :rewired(from, to) => "{from.channels()} → {to.channels()}, now {width(to)}"
+    :rewired(from, to) => {
+      "{from.channels()} → {to.channels()}, now {form_name(to.feed.form, from.feed.form)}"
+    }
     :reassigned(spot) => {
       "on {spot.channels()}, now for {spot.feed.instruments.map(it => it.name).join(", ")}"
     }
@@ -47,7 +49,9 @@ pub fn note_on(channel: Int, changes: [Change]) -> Text {
     match change {
       :added(to) if takes(to, channel) => notes.push("new")
       :moved(from, to) if takes(to, channel) => notes.push("was {from.channels()}")
-      :rewired(from, to) if takes(to, channel) => notes.push("was {from.channels()}, {width(from)}")
+      :rewired(from, to) if takes(to, channel) => {
+        notes.push("was {from.channels()}, {form_name(from.feed.form, to.feed.form)}")
+      }
       :reassigned(to) if takes(to, channel) => notes.push("instruments changed")
       else => {}
     }
@@ -60,8 +64,12 @@ fn takes(spot: Spot, channel: Int) -> Bool {
   channel == spot.channel or (spot.feed.form is :left and channel == spot.channel + 1)
 }
 
-fn width(spot: Spot) -> Str {
-  if spot.feed.form is :left { "stereo" } else { "mono" }
+// `other` is the input's form in the other show. "Mono" alone means the sum of that stereo pair.
+table form_name(form: Form, other: Form) -> Str {
+  :left or :right | _     => "stereo"
+  :mono           | _     => "plain mono"
+  :summed         | :mono => "summed to mono"
+  :summed         | _     => "mono"
 }
 
 // The input list as plain text, for a message to the venue.
