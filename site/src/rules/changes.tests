@@ -39,6 +39,16 @@ test "of two toms, the one that keeps its channel isn't said to move" {
   expect between([feed("Tom"), feed("Tom")], [feed("Kick"), feed("Tom")]) == ["-Tom 1", "+Kick 1"]
 }
 
+fn direct_box_for(id: Int) -> Feed? {
+  feed("DI").map(it => Feed { ..it, instruments: [Instrument { id, name: "Instrument" }] })
+}
+
+test "of a player's two DIs, the one whose instrument isn't played is unplugged" {
+  (guitar, banjo) = (direct_box_for(1), direct_box_for(2))
+  expect between([feed("Kick"), guitar, banjo], [banjo]) == ["-Kick 1", "-DI 2", "DI 3 to 1"]
+  expect between([banjo], [feed("Kick"), guitar, banjo]) == ["+Kick 1", "+DI 2", "DI 1 to 3"]
+}
+
 // With so few names, two random sheets have many inputs in common.
 type Name = kick | tom | piano
 type Entry = gap | single(Name) | summed(Name) | pair(Name)
