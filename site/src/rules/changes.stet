@@ -125,6 +125,28 @@ spec fn times_reassigned(changes: [Change], channel: Int) -> Int {
   changes.count(it => it is :reassigned(to) and to.channel == channel)
 }
 
+// The change takes this input away from the instruments that it had.
+spec fn given_up_by(change: Change) -> Feed? {
+  match change {
+    :removed(from) => from.feed
+    :moved(from, to) | :rewired(from, to) if hear_differently(from.feed, to.feed) => from.feed
+    else => none
+  }
+}
+
+// The change brings this input to instruments that it didn't have.
+spec fn set_up_by(change: Change) -> Feed? {
+  match change {
+    :added(to) => to.feed
+    :moved(from, to) | :rewired(from, to) if hear_differently(from.feed, to.feed) => to.feed
+    else => none
+  }
+}
+
+spec fn would_serve(was: Feed, now: Feed) -> Bool {
+  are_one_input(was, now) and not hear_differently(was, now)
+}
+
 // Returns the removals in their old order, and then the rest in their new order.
 pub fn changes(before: Sheet, after: Sheet) -> List<Change> {
   // A crew is never told that nothing changes when something does.
@@ -154,6 +176,15 @@ pub fn changes(before: Sheet, after: Sheet) -> List<Change> {
   claim every first in result {
     every second in result {
       if first is :removed(from) and second is :added(to) { not are_one_input(from.feed, to.feed) }
+    }
+  }
+
+  // Nor to take an input from its instruments, and then to bring them another of the same name.
+  claim every first in result {
+    every second in result {
+      if given_up_by(first) is some(was) and set_up_by(second) is some(now) {
+        not would_serve(was, now)
+      }
     }
   }
 
