@@ -15,6 +15,13 @@ pub type Change =
   // It picks up different instruments. If it's moved or rewired too, that's a change of its own.
   | reassigned(Spot)
 
+// Where the input is tonight, or where it was if it has gone.
+pub fn spot_of(change: Change) -> Spot {
+  match change {
+    :removed(spot) | :added(spot) | :moved(_, spot) | :rewired(_, spot) | :reassigned(spot) => spot
+  }
+}
+
 pub fn Spot.channels(self) -> Text {
   if @feed.form is :left { "{@channel}–{@channel + 1}" } else { "{@channel}" }
 }
@@ -125,6 +132,14 @@ spec fn times_reassigned(changes: [Change], channel: Int) -> Int {
   changes.count(it => it is :reassigned(to) and to.channel == channel)
 }
 
+spec fn never_swaps_like_for_like(changes: [Change]) -> Bool {
+  every first in changes {
+    every second in changes {
+      if first is :removed(from) and second is :added(to) { not are_one_input(from.feed, to.feed) }
+    }
+  }
+}
+
 // The change takes this input away from the instruments that it had.
 spec fn given_up_by(change: Change) -> Feed? {
   match change {
@@ -173,11 +188,7 @@ pub fn changes(before: Sheet, after: Sheet) -> List<Change> {
   }
 
   // Nobody is told to put an input away and then to set up the same one.
-  claim every first in result {
-    every second in result {
-      if first is :removed(from) and second is :added(to) { not are_one_input(from.feed, to.feed) }
-    }
-  }
+  claim never_swaps_like_for_like(result)
 
   // Nor to take an input from its instruments, and then to bring them another of the same name.
   claim every first in result {
@@ -190,9 +201,10 @@ pub fn changes(before: Sheet, after: Sheet) -> List<Change> {
 
   (olds, news) = (spots(before), spots(after))
 
-  // What stays put is set aside first, so that of two inputs with one name, the right one moves.
+  // Several inputs may have one name. Those that stay put are paired first, then those that keep
+  // their instruments, and then the rest.
   var unclaimed = olds.filter(old_spot => not news.any(spot => stays_put(old_spot, spot)))
-  var found = List<Change>()
+  var found = List<Change>(), waiting = List<Spot>()
   spec leaving = unclaimed
   prove every spot in olds {
     news.any(it => stays_put(spot, it)) == is_untouched(before, after, spot.channel)
@@ -207,12 +219,12 @@ pub fn changes(before: Sheet, after: Sheet) -> List<Change> {
   }
 
   for done, to in news {
-    invariant are_real(before, after, unclaimed, found)
+    invariant are_real(before, after, unclaimed, waiting, found)
     invariant accounts_for_old(before, after, unclaimed, found)
-    invariant accounts_for_new(before, after, news[..done], found)
+    invariant accounts_for_new(before, after, news[..done], waiting, found)
     invariant accounts_for_instruments(before, after, news[..done], found)
-    invariant adds_only_the_new(unclaimed, found)
-    invariant if found.is_empty() {
+    invariant none_would_serve(unclaimed, waiting)
+    invariant if found.is_empty() and waiting.is_empty() {
       unclaimed == leaving and every spot in news[..done] {
         any it in olds {
           stays_put(it, spot) and has_same_instruments(it.feed, spot.feed)
@@ -222,9 +234,41 @@ pub fn changes(before: Sheet, after: Sheet) -> List<Change> {
 
     if olds.first_where(it => stays_put(it, to)) is some(from) {
       if not has_same_instruments(from.feed, to.feed) { found.push(:reassigned(to)) }
-    } else if unclaimed.find_where(from => is_same_input(from.feed, to.feed)) is some(index) {
+    } else if unclaimed.find_where(from => does_same_job(from.feed, to.feed)) is some(index) {
+      found.push(repatch(unclaimed.remove(index), to))
+    } else {
+      waiting.push(to)
+    }
+  }
+
+  found += pair_by_name(unclaimed, waiting)
+  found.sorted_by(change => (change is not :removed(_), spot_of(change).channel))
+}
+
+// Gives each of the `news` one of the `olds` that's the same input, whatever that picked up.
+fn pair_by_name(olds: [Spot], news: [Spot]) -> List<Change> {
+  claim result.is_empty() == (olds.is_empty() and news.is_empty())
+  claim every change in result { is_between(olds, news, change) }
+  claim every channel: Int { times_emptied(result, channel) == times_among(olds, channel) }
+  claim fills_each(news, result)
+  claim never_swaps_like_for_like(result)
+
+  var unclaimed: List<Spot> = copy olds
+  var found = List<Change>()
+  for done, to in news {
+    invariant found.size >= done and (done > 0 or unclaimed == olds)
+    invariant every spot in unclaimed { olds.has(spot) }
+    invariant every change in found { is_between(olds, news, change) and change is not :removed(_) }
+    invariant every channel: Int {
+      times_among(unclaimed, channel) + times_emptied(found, channel) == times_among(olds, channel)
+    }
+
+    invariant fills_each(news[..done], found)
+    invariant adds_only_the_new(unclaimed, found)
+
+    if unclaimed.find_where(from => is_same_input(from.feed, to.feed)) is some(index) {
       from = unclaimed.remove(index)
-      found.push(if from.feed.form == to.feed.form { :moved(from, to) } else { :rewired(from, to) })
+      found.push(repatch(from, to))
       if not has_same_instruments(from.feed, to.feed) { found.push(:reassigned(to)) }
     } else {
       found.push(:added(to))
@@ -232,6 +276,10 @@ pub fn changes(before: Sheet, after: Sheet) -> List<Change> {
   }
 
   unclaimed.map(spot => Change.removed(spot)) + found
+}
+
+fn repatch(from: Spot, to: Spot) -> Change {
+  if from.feed.form == to.feed.form { :moved(from, to) } else { :rewired(from, to) }
 }
 
 fn spots(sheet: Sheet) -> List<Spot> {
@@ -278,6 +326,8 @@ fn has_same_instruments(a: Feed, b: Feed) -> Bool {
     and a.instruments.all(it => b.instruments.any(other => is_same_instrument(it, other)))
     and b.instruments.all(it => a.instruments.any(other => is_same_instrument(it, other)))
 }
+
+fn does_same_job(a: Feed, b: Feed) -> Bool { is_same_input(a, b) and has_same_instruments(a, b) }
 
 fn stays_put(from: Spot, to: Spot) -> Bool {
   from.channel == to.channel

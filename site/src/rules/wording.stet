@@ -1,5 +1,5 @@
 // The words for a sheet's changes, which the page, the printout and the copied text all share.
-import ./changes { Change, Spot }
+import ./changes { Change, Spot, spot_of }
 import ./sheet { Form, Sheet }
 
 pub table Kind | heading: Str {
@@ -17,13 +17,6 @@ pub fn kind_of(change: Change) -> Kind {
     :rewired(_, _) => :rewire
     :moved(_, _) => :move
     :reassigned(_) => :instruments
-  }
-}
-
-// Where the input is tonight, or where it was if it has gone.
-pub fn spot_of(change: Change) -> Spot {
-  match change {
-    :removed(spot) | :added(spot) | :moved(_, spot) | :rewired(_, spot) | :reassigned(spot) => spot
   }
 }
 

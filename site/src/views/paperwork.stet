@@ -3,10 +3,10 @@
 import icons { Icon }
 import locale
 import widgets/toasts
-import ../rules/changes { Change, changes }
+import ../rules/changes { Change, changes, spot_of }
 import ../rules/outline { or_unnamed }
 import ../rules/sheet { Sheet }
-import ../rules/wording { Kind, changes_text, instruction, kind_of, list_text, spot_of }
+import ../rules/wording { Kind, changes_text, instruction, kind_of, list_text }
 import ../state
 import ./input_table { InputTable }
 import ./player { Dot }

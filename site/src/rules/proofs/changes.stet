@@ -1,12 +1,22 @@
 // What holds partway through `changes`. It has been through tonight's inputs in `done`, and has
 // `found` those changes. The old inputs in `unclaimed` have left their channels, and have no change
-// yet.
+// yet. Nor have tonight's inputs that are `waiting`.
 part of changes
 
-spec fn are_real(before: Sheet, after: Sheet, unclaimed: [Spot], found: [Change]) -> Bool {
-  (every spot in unclaimed { is_on(before, spot) }) and every change in found {
-    is_true_of(before, after, change) and change is not :removed(_)
-  }
+spec fn are_real(
+  before: Sheet,
+  after: Sheet,
+  unclaimed: [Spot],
+  waiting: [Spot],
+  found: [Change],
+) -> Bool {
+  (every spot in unclaimed { is_on(before, spot) })
+    and (every spot in waiting { is_on(after, spot) })
+    and every change in found {
+      is_true_of(before, after, change)
+        and given_up_by(change) is none
+        and set_up_by(change) is none
+    }
 }
 
 spec fn accounts_for_old(before: Sheet, after: Sheet, unclaimed: [Spot], found: [Change]) -> Bool {
@@ -16,9 +26,15 @@ spec fn accounts_for_old(before: Sheet, after: Sheet, unclaimed: [Spot], found: 
   }
 }
 
-spec fn accounts_for_new(before: Sheet, after: Sheet, done: [Spot], found: [Change]) -> Bool {
+spec fn accounts_for_new(
+  before: Sheet,
+  after: Sheet,
+  done: [Spot],
+  waiting: [Spot],
+  found: [Change],
+) -> Bool {
   every channel: Int {
-    times_filled(found, channel)
+    times_among(waiting, channel) + times_filled(found, channel)
       == if is_untouched(after, before, channel) { 0 } else { times_among(done, channel) }
   }
 }
@@ -32,6 +48,31 @@ spec fn accounts_for_instruments(
   every channel: Int {
     times_reassigned(found, channel) - times_brought_reassigned(found, channel)
       == if is_reassigned_in_place(before, after, channel) { times_among(done, channel) } else { 0 }
+  }
+}
+
+spec fn none_would_serve(unclaimed: [Spot], waiting: [Spot]) -> Bool {
+  every from in unclaimed {
+    every to in waiting { not would_serve(from.feed, to.feed) }
+  }
+}
+
+// The rest are about `pair_by_name`.
+spec fn is_between(olds: [Spot], news: [Spot], change: Change) -> Bool {
+  match change {
+    :removed(from) => olds.has(from)
+    :added(to) | :reassigned(to) => news.has(to)
+    :moved(from, to) | :rewired(from, to) => olds.has(from)
+      and news.has(to)
+      and are_one_input(from.feed, to.feed)
+      and (change is :moved(_, _)) == (from.feed.form == to.feed.form)
+  }
+}
+
+spec fn fills_each(spots: [Spot], found: [Change]) -> Bool {
+  every channel: Int {
+    times_filled(found, channel) == times_among(spots, channel)
+      and times_reassigned(found, channel) == times_brought_reassigned(found, channel)
   }
 }
 
