@@ -1,9 +1,12 @@
 import test_tabs { BrowserTab, css, open_blank_tab, open_tab, role }
 import ../helpers { choose_branch, go_to_show, readout, set_channels, tapes }
 import ../rules/helpers as outlines
+import ../rules/outline { Input }
 import ../rules/patch { Channel }
 import ../rules/saving { write_tour }
 import ../rules/tour { Tour }
+import ../sample/band { trumpet }
+import ../sample/sample { sample_tour }
 
 with test_tabs
 
@@ -253,4 +256,29 @@ test "the largest desk is printed and charted to its last channel" {
   expect tab.count(css(".bar")) == 128 and tab.count(css(".bar.too-small")) == 127
   tab.set_printing(true)
   expect rows(tab) == List.filled_by(128, at => "{at + 1} | Mic {at + 1} |  | Strings | ")
+}
+
+// A sheet of A4 has about this many pixels between its margins.
+const paper_width = 720
+
+fn print_preview(tour: Tour) -> BrowserTab {
+  tab = open_blank_tab()
+  tab.store(:local, "tour", write_tour(tour))
+  tab.visit("/")
+  tab.resize(paper_width, 1000)
+  tab.set_printing(true)
+  tab
+}
+
+fn expect_all_on_paper(tab: BrowserTab) {
+  list = tab.bounding_box(css(".input-list table"))
+  expect not list.overlaps(tab.bounding_box(css(".changes")))
+  expect not tab.overflows_horizontally(css("html"))
+}
+
+test "long names don't push the printed list over its changes" {
+  var tour = sample_tour()
+  tour.band.change_at(trumpet, it => it.content =
+    :instrument([Input { name: "Trumpet/Flugelhorn/Cornet", mic: "Sennheiser/Beyerdynamic" }]))
+  expect_all_on_paper(print_preview(tour))
 }
