@@ -1,10 +1,11 @@
 import test_tabs { BrowserTab, css, open_blank_tab, open_tab, role }
 import ../helpers { choose_branch, go_to_show, readout, set_channels, tapes }
 import ../rules/helpers as outlines
-import ../rules/outline { Input }
+import ../rules/outline { Branch, Input, Inputs }
 import ../rules/patch { Channel }
 import ../rules/saving { write_tour }
 import ../rules/tour { Tour }
+import ../rules/tour_edits { mark_played }
 import ../sample/band { trumpet }
 import ../sample/sample { sample_tour }
 
@@ -280,5 +281,32 @@ test "long names don't push the printed list over its changes" {
   var tour = sample_tour()
   tour.band.change_at(trumpet, it => it.content =
     :instrument([Input { name: "Trumpet/Flugelhorn/Cornet", mic: "Sennheiser/Beyerdynamic" }]))
+  expect_all_on_paper(print_preview(tour))
+}
+
+fn lengthen_names(edit branch: Branch, tail: Str) {
+  branch.name += tail
+  for edit fallback in branch.fallbacks {
+    fallback.name += tail
+    fallback.inputs = lengthened(fallback.inputs, tail)
+  }
+
+  match edit branch.content {
+    :instrument(inputs) => inputs = lengthened(inputs, tail)
+    :group(children) => for edit child in children { lengthen_names(edit child, tail) }
+  }
+}
+
+fn lengthened(inputs: Inputs, tail: Str) -> Inputs {
+  inputs.map(it => Input { ..it, name: it.name + tail, mic: it.mic + tail })
+}
+
+test "the printout fits the paper, however long all its names are" {
+  set_time_limit(2m)
+  tail = "w".repeat(each(0, 10, 100))
+  var tour = sample_tour()
+  lengthen_names(edit tour.band, tail)
+  for edit show in tour.shows { (show.venue, show.played) = (show.venue + tail, none) }
+  mark_played(edit tour, tour.shows[0].id)
   expect_all_on_paper(print_preview(tour))
 }
