@@ -11,6 +11,7 @@ small { color: var(--muted-foreground) }
   border-radius: 4px;
   font-variant-numeric: tabular-nums;
   text-align: center;
+  white-space: nowrap;
 }
 
 .channel[data-hue] { background: var(--tape); color: #1b1917; font-weight: 700; print-color-adjust: exact }
@@ -22,4 +23,7 @@ small { color: var(--muted-foreground) }
 
 @media print {
   .input-list :global(:is(td, th)) { padding: 0.1rem 0.35rem; font-size: 9.5pt }
+
+  /* A word may break anywhere, so each column keeps room for one of the usual length. */
+  .input-list :global(td:not(:first-child)) { min-width: 6.5em }
 }

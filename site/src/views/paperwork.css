@@ -1,6 +1,6 @@
-.paperwork { display: grid; grid-template-columns: minmax(0, 1fr); gap: 1rem }
+.paperwork { display: grid; grid-template-columns: minmax(0, 1fr); gap: 1rem; overflow-wrap: anywhere }
 header { display: flex; flex-wrap: wrap; align-items: center; justify-content: space-between; gap: 0.5rem 1rem }
-h2 { margin: 0; font-size: 1.125rem; overflow-wrap: anywhere }
+h2 { margin: 0; font-size: 1.125rem }
 hgroup p { margin: 0; color: var(--muted-foreground) }
 
 .sheets { display: grid; grid-template-columns: minmax(0, 8fr) minmax(0, 5fr); align-items: start; gap: 1.5rem 2rem }
@@ -10,7 +10,7 @@ h4 { margin: 0.75rem 0 0.125rem; color: var(--muted-foreground); font-size: 0.68
 ul { margin: 0; padding: 0; list-style: none }
 li { display: flex; align-items: baseline; gap: 0.5rem; margin: 0; padding-block: 1px }
 li b { margin-inline-start: auto; font-weight: 500; font-variant-numeric: tabular-nums; white-space: nowrap }
-[data-kind=instruments] li b { flex: 1 0 50%; text-align: end; white-space: normal; overflow-wrap: anywhere }
+:is([data-kind=rewire], [data-kind=instruments]) li b { flex: 1 0 50%; text-align: end; white-space: normal }
 .total { margin-top: 0.25rem; padding-top: 0.25rem; border-top: 1px solid var(--border) }
 .total, .total b { font-weight: 700 }
 
