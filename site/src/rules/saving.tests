@@ -1,7 +1,8 @@
+import time
 import ../sample/band { bass, lap_steel, trumpet }
 import ../sample/sample { sample_tour }
 import ./changes { changes }
-import ./helpers { group, instrument, mono, old_sample }
+import ./helpers { group, instrument, mono, old_sample, two_shows }
 import ./outline { Input }
 import ./outline_edits { remove_branch }
 import ./tour_edits { mark_played }
@@ -9,6 +10,22 @@ import ./wording { changes_text }
 
 test "the sample tour reads back as it was saved" {
   expect read_tour(write_tour(sample_tour())) == sample_tour()
+}
+
+test "any band reads back, with any name and date, at the outline's full depth" (
+  seed: u32,
+  name: Text,
+  date: time.Date,
+) {
+  var tour = two_shows(seed, 4, 40)
+  while tour.band.levels() < max_levels {
+    id = tour.new_id()
+    tour.band = group(id, name, [tour.band])
+  }
+
+  for edit show in tour.shows { (show.venue, show.date) = (name, date) }
+  for id in tour.shows.map(show => show.id) { mark_played(edit tour, id) }
+  expect read_tour(write_tour(tour)) == tour
 }
 
 test "text that isn't a tour isn't read" {
