@@ -29,7 +29,7 @@ It opens on a sample tour. Drag the slider under the desk, and watch the outline
 
 The tour is saved in the browser, and can be downloaded and opened again. **New tour** starts a band
 of your own. The last 200 changes can be undone, until the page is reloaded or another tab
-saves.
+saves. A browser that crashes can lose up to a minute of changes.
 
 ## The rules that it keeps
 
@@ -65,7 +65,8 @@ given below.
 
 - **None is left out, and none is needless.** Each input that doesn't keep its channel and form is
   taken off its old channel once, and put on its new one once. No other channel is touched, and no
-  input is both unplugged and plugged in.
+  input is both unplugged and plugged in. Among inputs of one name that leave their channels, none is
+  taken from its instruments only for another to be brought to them.
 - **Each names the input that's really on that channel,** and a move is of one and the same input.
 - **An input of both shows is listed under Instruments just when its instruments differ.**
 - So **there are no changes only if every channel has the same input, in the same form, for the same
@@ -86,8 +87,12 @@ played list fits its desk, and the shows are in order of date (`holds_together` 
 
 - **Only a well-formed tour is read, a new band is one, and every edit that the page makes keeps it
   so.** That the edit also does what was asked is only tested.
-- **No edit changes a played show's list or desk,** except reopening or deleting that show.
-- Moving a branch loses none, and deleting one takes no other instrument out of a song.
+- **No edit changes a played show's input list or desk,** except reopening or deleting that show.
+  Its set list isn't covered, and loses a song that's deleted.
+- Moving a branch loses none. Deleting one takes no instrument out of a song while it's still in the
+  outline. That just the branch that was asked for leaves the outline is only tested.
+- Editing a song adds and removes just the instruments that were changed in its dialog, whatever
+  another tab has done to the song meanwhile.
 - On Stet's experimental model of a page, Open and New tour replace the tour only after a yes.
 
 ### Checked as it runs
@@ -100,7 +105,7 @@ every edit, and one that spoils it is stopped before it's saved.
 - The views: that they pass the right show to the rules, and draw, print and copy what they're given.
   Page tests read back the sample, some random bands and the largest desk.
 - The wording of the changes. On random pairs of shows, following their text turns one patch into the
-  other, including which instruments each input picks up.
+  other, including which pairs are summed and which instruments each input picks up.
 - The names in the list of sacrifices, the order of an input's instruments, which pairs get the spare
   channels when there are too few, the chart's scale, and the figures beside the outline's rows.
 - That a well-formed tour reads back as it was saved, that the sample is one, and Undo, two open tabs
@@ -108,7 +113,8 @@ every edit, and one that spoils it is stopped before it's saved.
 - That the definition of a fold says what's meant. A test compares the search with a separate model
   that tries every combination.
 
-The printout's layout was checked only by eye.
+A test checks that the printout fits the paper's width, with long names too. Its page breaks have no
+test.
 
 ## Where the brief was silent
 
@@ -119,11 +125,15 @@ The printout's layout was checked only by eye.
 - Channels follow the outline's order. To start on an odd channel, a pair skips one if the desk has
   any to spare, and otherwise goes ahead of the input before it. It never costs a sacrifice.
 - A show that's short has no input list, so the next is compared with the latest one that has.
-- From one show to the next, an input is the same one if its player, name and mic are.
+- From one show to the next, an input is the same one if its player, name and mic are. Where
+  several are alike, those that keep their channel are paired first, and then those that keep their
+  instruments.
+- In the changes, "mono" alone is the sum of what's a stereo pair in the other show. An input that
+  isn't a pair at all is "plain mono", and beside that a summed pair is "summed to mono".
 - An instrument's own input picks up that instrument, and a shared one those that it's marked with
   and the set needs. Renaming or reordering instruments doesn't change which they are. But an
-  instrument with no fallbacks and just one input, of the same name, renames that input too, which
-  is then unplugged and plugged in.
+  instrument with no fallbacks and just one input, of the same name when the typing starts, renames
+  that input too, which is then unplugged and plugged in.
 - A played show's list is a record. The rules held when it was made, and aren't applied to it again.
 - A new instrument starts out in every song.
 - A desk has up to 128 channels, and the outline up to six levels, counting the band.
