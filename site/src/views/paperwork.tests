@@ -22,6 +22,13 @@ fn rows(tab: BrowserTab) -> List<Text> {
   tab.texts(css(".input-list tbody td")).chunks(5).map(cells => cells.join(" | "))
 }
 
+// The last part of the copied text, from its heading on.
+fn copied_changes(tab: BrowserTab) -> List<Text> {
+  tab.click("Copy as text")
+  parts = (tab.copied() else "").split_text("\n\n").map(part => "{part}")
+  parts[parts.size - 1].lines().map(line => "{line}")
+}
+
 test "the input list is numbered, and notes what's different from the night before" {
   tab = open_paperwork("The Ferry Inn")
   expect tab.is_visible("March 13, 2027 · 10 of 10 channels")
@@ -104,6 +111,32 @@ test "the list and its changes are copied as text" {
     "- June vocal 16 → 10",
     "Instruments:",
     "- Theo vocal on 7, now for Glockenspiel, Trumpet, Low harmony",
+  ]
+}
+
+test "each change says whose input it is, and which mic" {
+  tab = open_paperwork("The Ferry Inn")
+  expect copied_changes(tab) == [
+    "Changes from The Old Granary",
+    "Unplug:",
+    "- Snare (SM57, Marta) from 2",
+    "- Pad (DI, Marta) from 4",
+    "- Bass synth (DI, Dev) from 6",
+    "- Glock (SM81, Theo) from 11",
+    "- Trumpet (MD 421, Theo) from 12",
+    "Mono and stereo:",
+    "- Keys mix (DI, Theo) 9–10 → 6, now mono",
+    "Move:",
+    "- Overhead (KM 184, Marta) 3 → 2",
+    "- Bass DI (DI, Dev) 5 → 3",
+    "- Lead amp (SM57, Ines) 7 → 4",
+    "- Ines vocal (SM58, Ines) 8 → 5",
+    "- Theo vocal (SM58, Theo) 13 → 7",
+    "- Acoustic DI (DI, June) 14 → 8",
+    "- Rhythm amp (e906, June) 15 → 9",
+    "- June vocal (Beta 58, June) 16 → 10",
+    "Instruments:",
+    "- Theo vocal (SM58, Theo) on 7, now for Glockenspiel, Trumpet, Low harmony",
   ]
 }
 
