@@ -122,6 +122,59 @@ test "a crew that follows the changes has every instrument on tonight's input" (
   }
 }
 
+// Gives each input a mic, except that every other one has none.
+fn fit_mics(edit branch: Branch, make: Str) {
+  mic = "{make} {branch.id}"
+  for fallback in [none] + List.filled_by(branch.fallbacks.size, at => Size.of(at)) {
+    change_inputs(edit branch, fallback, inputs => {
+      for at in 0..inputs.size by 2 { inputs[at].mic = mic }
+    })
+  }
+
+  :group(children) = edit branch.content else return
+  for edit child in children { fit_mics(edit child, make) }
+}
+
+// What each input should be called, by its first channel. This too is taken from the plan.
+fn names_at(tour: Tour, show: Show) -> Map<Int, Text>? {
+  :fits(channels) = tour.plan_for(show).outcome else return none
+  var names = Map<Int, Text>()
+  for index, channel in channels {
+    if channel is :single(line) | :left(line) {
+      details = [line.input.mic, tour.band.player_of(line.owner).name]
+      names[index + 1] = "{line.input.name} ({details.filter(it => it != "").join(", ")})"
+    }
+  }
+
+  names
+}
+
+test "each line has the name, mic and player of the input that it's about, as of that night" (
+  seed: u32,
+  change: Edit,
+  has_new_mics: Bool,
+) {
+  for (first, second) in [(3, 8), (8, 3), (40, 40)] {
+    var tour = two_shows(seed, first, second)
+    fit_mics(edit tour.band, "Old")
+    before = names_at(tour, tour.shows[0]) else continue
+    mark_played(edit tour, tour.shows[0].id)
+    apply(edit tour.band, change)
+    if has_new_mics { fit_mics(edit tour.band, "New") }
+    tonight = names_at(tour, tour.shows[1]) else continue
+
+    text = changes_text(changes_at(tour, tour.shows[1].id))
+    for line in text.lines().filter(it => it.starts_with("- ")) {
+      (name, step) = line[2..].cut_text(") ")
+      expect "{name})" == match (step else "").replace(",", "").words().list() {
+        ["from", at] => before.get(read_channels(at).0)
+        ["on", at, ..] | [_, "→", at, ..] => tonight.get(read_channels(at).0)
+        else => none
+      }
+    }
+  }
+}
+
 // The rest are changes on the sample tour, worked out by hand.
 const granary = 72
 const ferry = 73

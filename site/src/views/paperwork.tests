@@ -140,6 +140,16 @@ test "each change says whose input it is, and which mic" {
   ]
 }
 
+test "the screen, the printout and the copied text have the same changes" {
+  set_time_limit(2m)
+  tab = open_paperwork(each("The Old Granary", "The Ferry Inn", "Saltmarsh Festival"))
+  copied = copied_changes(tab).filter_map(line => line.strip_prefix("- ").map(it => "{it}"))
+  expect copied.size > 10 and tab.texts(css(".changes li")) == copied
+  tab.click("Outline")
+  tab.set_printing(true)
+  expect tab.texts(css(".changes li")) == copied
+}
+
 test "a shared input names only the instruments that are played tonight" {
   tab = open_paperwork("Spindle Records")
   set_channels(tab, "7")
