@@ -23,7 +23,9 @@ It opens on a sample tour. Drag the slider under the desk, and watch the outline
 - **Set list.** Each song names its instruments. Only those in tonight's songs get channels.
 - **Input list.** Print it, or copy it as text for the venue. Its changes say what to unplug, plug in,
   make mono or stereo, and move. Last, under *Instruments*, come the inputs that are in both shows
-  but pick up different instruments, each with all of tonight's.
+  but pick up different instruments, each with all of tonight's. Each line has the input's mic, if it
+  has one, and its player, as in "Trumpet (MD 421, Theo) from 12". *Unplug* uses the previous show's
+  names, and the rest use tonight's.
 - **Mark as played** keeps a show's list as it is, so that the next show is compared with what was
   really patched, however the outline changes.
 
@@ -105,7 +107,8 @@ every edit, and one that spoils it is stopped before it's saved.
 - The views: that they pass the right show to the rules, and draw, print and copy what they're given.
   Page tests read back the sample, some random bands and the largest desk.
 - The wording of the changes. On random pairs of shows, following their text turns one patch into the
-  other, including which pairs are summed and which instruments each input picks up.
+  other, including which pairs are summed and which instruments each input picks up, and each line has
+  the right name, mic and player.
 - The names in the list of sacrifices, the order of an input's instruments, which pairs get the spare
   channels when there are too few, the chart's scale, and the figures beside the outline's rows.
 - That a well-formed tour reads back as it was saved, that the sample is one, and Undo, two open tabs

@@ -117,7 +117,7 @@ test "an input is listed if an old list names an instrument that the outline doe
   var tour = same_show_twice()
   tour.band.change_at(lap_steel, it => it.name = "Pedal steel")
   expect changes_at_the_ferry(reopened_as_old(tour))
-    == "Instruments:\n- Lead amp on 7, now for Lead guitar, Pedal steel\n"
+    == "Instruments:\n- Lead amp (SM57, Ines) on 7, now for Lead guitar, Pedal steel\n"
 }
 
 test "an input is listed if an old list could mean either of two instruments" {
@@ -126,7 +126,7 @@ test "an input is listed if an old list could mean either of two instruments" {
     Input { name: "Bass synth", mic: "DI" },
   ])
   text = changes_at_the_ferry(reopened_as_old(tour))
-  expect text.ends_with("Instruments:\n- Bass synth on 6, now for Bass synth\n")
+  expect text.ends_with("Instruments:\n- Bass synth (DI, Dev) on 6, now for Bass synth\n")
 }
 
 test "two old lists agree on instruments that have left the outline" {

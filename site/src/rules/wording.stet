@@ -1,6 +1,6 @@
 // The words for a sheet's changes, which the page, the printout and the copied text all share.
 import ./changes { Change, Spot, spot_of }
-import ./sheet { Form, Sheet }
+import ./sheet { Feed, Form, Sheet }
 
 pub table Kind | heading: Str {
   unplug       | "Unplug"
@@ -18,6 +18,11 @@ pub fn kind_of(change: Change) -> Kind {
     :moved(_, _) => :move
     :reassigned(_) => :instruments
   }
+}
+
+// What follows an input's name, as in "(SM58, Theo)".
+pub fn details(feed: Feed) -> Text {
+  if feed.mic.is_empty() { "({feed.player.name})" } else { "({feed.mic}, {feed.player.name})" }
 }
 
 // What happens to the input, as in "7–8 → 3, now mono".
@@ -70,14 +75,8 @@ pub fn list_text(sheet: Sheet) -> Text {
   var text = ""
   for index, channel in sheet.feeds {
     if channel is some(feed) {
-      details = if feed.mic.is_empty() {
-        feed.player.name
-      } else {
-        "{feed.mic}, {feed.player.name}"
-      }
-
       shared = if feed.carries.is_empty() { "" } else { " for {feed.carries.join(", ")}" }
-      text += "{index + 1}. {feed.label()} ({details}){shared}\n"
+      text += "{index + 1}. {feed.label()} {details(feed)}{shared}\n"
     } else {
       text += "{index + 1}. Empty\n"
     }
@@ -93,7 +92,7 @@ pub fn changes_text(changes: [Change]) -> Text {
   for kind in Kind.all {
     items = changes
       .filter(it => kind_of(it) == kind)
-      .map(it => "- {spot_of(it).feed.name} {instruction(it)}\n")
+      .map(it => "- {spot_of(it).feed.name} {details(spot_of(it).feed)} {instruction(it)}\n")
     if not items.is_empty() { text += "{kind.heading}:\n{items.join("")}" }
   }
 

@@ -54,8 +54,8 @@ fn follow(text: Str, before: Map<Int, Plug>, list: Map<Int, Plug>, band: Branch)
   var desk = copy before, plugged = Map<Int, Plug>()
   var told = List<(Int, List<Id>)>()
   for line in text.lines().filter(it => it.starts_with("- ")) {
-    (step, names) = line.cut_text(", now for ")
-    match step.replace(",", "").words().list()[3..] {
+    (step, names) = (line.cut_text(") ").1 else "").cut_text(", now for ")
+    match step.replace(",", "").words().list() {
       ["from", at] => expect desk.swap_remove(read_channels(at).0) is not none
       ["on", at] => {
         channel = read_channels(at).0
@@ -216,37 +216,38 @@ test "instruments that leave an input are a change too" {
   add_to_set(edit tour, granary, paper_boats)
   expect changes_text(changes_at(tour, ferry)).lines() == [
     "Instruments:",
-    "- Lead amp on 5, now for Lead guitar",
-    "- Theo vocal on 8, now for Trumpet, Low harmony",
-    "- Rhythm amp on 9, now for Rhythm guitar",
+    "- Lead amp (SM57, Ines) on 5, now for Lead guitar",
+    "- Theo vocal (SM58, Theo) on 8, now for Trumpet, Low harmony",
+    "- Rhythm amp (e906, June) on 9, now for Rhythm guitar",
   ]
 }
 
 test "an input that moves keeps that line, and a new one is only plugged in" {
   tour = sample_tour()
-  expect changes_text(changes_at(tour, ferry)).lines().has("- Theo vocal 13 → 7")
+  expect changes_text(changes_at(tour, ferry)).lines().has("- Theo vocal (SM58, Theo) 13 → 7")
   expect instrument_lines(tour, ferry)
-    == ["- Theo vocal on 7, now for Glockenspiel, Trumpet, Low harmony"]
+    == ["- Theo vocal (SM58, Theo) on 7, now for Glockenspiel, Trumpet, Low harmony"]
   expect instrument_lines(tour, granary) == [
-    "- Lead amp on 7, now for Lead guitar, Lap steel",
-    "- June vocal on 16, now for Lead vocal, Harmonica",
+    "- Lead amp (SM57, Ines) on 7, now for Lead guitar, Lap steel",
+    "- June vocal (Beta 58, June) on 16, now for Lead vocal, Harmonica",
   ]
   expect changes_text(changes_at(tour, granary)).lines().filter(it => it.contains("Keys mix"))
-    == ["- Keys mix on 9–10"]
+    == ["- Keys mix (DI, Theo) on 9–10"]
 }
 
 test "an input that joins a group's fallback for the same instrument only moves" {
   tour = with_static_bloom_at_the_ferry(13)
   expect instrument_lines(tour, ferry) == [
-    "- Bass DI on 5, now for Bass, Bass synth",
-    "- Theo vocal on 10, now for Trumpet, Low harmony",
+    "- Bass DI (DI, Dev) on 5, now for Bass, Bass synth",
+    "- Theo vocal (SM58, Theo) on 10, now for Trumpet, Low harmony",
   ]
   expect changes_text(changes_at(tour, ferry)).lines().filter(it => it.contains("Glock"))
-    == ["- Glock 11 → 9"]
+    == ["- Glock (SM81, Theo) 11 → 9"]
 }
 
 test "an input that's an instrument's own again names that instrument" {
-  expect instrument_lines(sample_tour(), saltmarsh).has("- Theo vocal on 18, now for Low harmony")
+  expect instrument_lines(sample_tour(), saltmarsh)
+    .has("- Theo vocal (SM58, Theo) on 18, now for Low harmony")
 }
 
 test "renaming an instrument changes nothing, but adding one to a pair does" {
@@ -260,7 +261,8 @@ test "renaming an instrument changes nothing, but adding one to a pair does" {
   tour.band.change_at(organ, it => rename(edit it, "Organ"))
   tour.band.change_at(keyboards, it => it.fallbacks[0].inputs[0].hears.push(organ))
   changed = changes_at(tour, ferry)
-  expect changes_text(changed) == "Instruments:\n- Keys mix on 9–10, now for Piano, Synth, Organ\n"
+  expect changes_text(changed)
+    == "Instruments:\n- Keys mix (DI, Theo) on 9–10, now for Piano, Synth, Organ\n"
   expect [8, 9, 10, 11].map(channel => note_on(channel, changed))
     == ["", "instruments changed", "instruments changed", ""]
 
@@ -276,7 +278,7 @@ test "another instrument of the same name is a change" {
   tour.band.change_at(other, it => rename(edit it, "Synth"))
   tour.band.change_at(keyboards, it => it.fallbacks[0].inputs[0].hears.push(other))
   tour.band.change_at(other, it => it.content = :instrument([stereo("Synth", 7)]))
-  expect instrument_lines(tour, ferry) == ["- Keys mix on 9–10, now for Piano, Synth"]
+  expect instrument_lines(tour, ferry) == ["- Keys mix (DI, Theo) on 9–10, now for Piano, Synth"]
 }
 
 test "a mono input that becomes a summed pair is said to be summed" {
@@ -287,6 +289,7 @@ test "a mono input that becomes a summed pair is said to be summed" {
     it => change_inputs(edit it, none, inputs => inputs[0].signal = :stereo(1)),
   )
   changed = changes_at(tour, ferry)
-  expect changes_text(changed) == "Mono and stereo:\n- Bass synth 6 → 6, now summed to mono\n"
+  expect changes_text(changed)
+    == "Mono and stereo:\n- Bass synth (DI, Dev) 6 → 6, now summed to mono\n"
   expect note_on(6, changed) == "was 6, plain mono"
 }

@@ -9,6 +9,8 @@ h3 { margin: 0 0 0.375rem; padding-bottom: 0.375rem; border-bottom: 1px solid va
 h4 { margin: 0.75rem 0 0.125rem; color: var(--muted-foreground); font-size: 0.6875rem; letter-spacing: 0.08em; text-transform: uppercase; break-after: avoid }
 ul { margin: 0; padding: 0; list-style: none }
 li { display: flex; align-items: baseline; gap: 0.5rem; margin: 0; padding-block: 1px }
+/* The mic and player go to the next line together, and break only if they don't fit there either. */
+li small { display: inline-block; color: var(--muted-foreground); font-size: 0.9em }
 li b { margin-inline-start: auto; font-weight: 500; font-variant-numeric: tabular-nums; white-space: nowrap }
 :is([data-kind=rewire], [data-kind=instruments]) li b { flex: 1 0 50%; text-align: end; white-space: normal }
 .total { margin-top: 0.25rem; padding-top: 0.25rem; border-top: 1px solid var(--border) }

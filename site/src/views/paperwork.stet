@@ -6,7 +6,7 @@ import widgets/toasts
 import ../rules/changes { Change, changes, spot_of }
 import ../rules/outline { or_unnamed }
 import ../rules/sheet { Sheet }
-import ../rules/wording { Kind, changes_text, instruction, kind_of, list_text }
+import ../rules/wording { Kind, changes_text, details, instruction, kind_of, list_text }
 import ../state
 import ./input_table { InputTable }
 import ./player { Dot }
@@ -88,7 +88,11 @@ view ChangeList(kind: Kind, changes: List<Change>) {
   <ul data-kind={kind}>
     for index, change in changes key index {
       feed = spot_of(change).feed
-      <li><Dot player={feed.player}/><span>"{feed.name} "</span><b>{instruction(change)}</b></li>
+      <li>
+        <Dot player={feed.player}/>
+        <span>"{feed.name} " <small>{details(feed)}</small>" "</span>
+        <b>{instruction(change)}</b>
+      </li>
     }
   </ul>
 }

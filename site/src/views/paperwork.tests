@@ -49,14 +49,21 @@ test "the input list is numbered, and notes what's different from the night befo
 test "the changes say what to unplug, plug in, rewire and move" {
   tab = open_paperwork("The Ferry Inn")
   expect tab.is_visible("Changes from The Old Granary")
-  expect tab.texts(css("[data-kind=unplug] li"))
-    == ["Snare from 2", "Pad from 4", "Bass synth from 6", "Glock from 11", "Trumpet from 12"]
-  expect tab.texts(css("[data-kind=rewire] li")) == ["Keys mix 9–10 → 6, now mono"]
-  expect tab.texts(css("[data-kind=move] li"))[..2] == ["Overhead 3 → 2", "Bass DI 5 → 3"]
+  expect tab.texts(css("[data-kind=unplug] li")) == [
+    "Snare (SM57, Marta) from 2",
+    "Pad (DI, Marta) from 4",
+    "Bass synth (DI, Dev) from 6",
+    "Glock (SM81, Theo) from 11",
+    "Trumpet (MD 421, Theo) from 12",
+  ]
+  expect tab.texts(css("[data-kind=rewire] li")) == ["Keys mix (DI, Theo) 9–10 → 6, now mono"]
+  expect tab.texts(css("[data-kind=move] li"))[..2]
+    == ["Overhead (KM 184, Marta) 3 → 2", "Bass DI (DI, Dev) 5 → 3"]
   expect tab.count(css("[data-kind=plug_in]")) == 0
 
   go_to_show(tab, "The Old Granary")
-  expect tab.texts(css("[data-kind=plug_in] li")) == ["Overhead on 3", "Keys mix on 9–10"]
+  expect tab.texts(css("[data-kind=plug_in] li"))
+    == ["Overhead (KM 184, Marta) on 3", "Keys mix (DI, Theo) on 9–10"]
   expect rows(tab)[8..10] == [
     "9 | Keys mix L (Piano, Synth) | DI | Theo | new",
     "10 | Keys mix R (Piano, Synth) | DI | Theo | new",
@@ -105,12 +112,12 @@ test "the list and its changes are copied as text" {
     "",
     "Changes from The Old Granary",
     "Unplug:",
-    "- Snare from 2",
+    "- Snare (SM57, Marta) from 2",
   ]
   expect lines[lines.size - 3..] == [
-    "- June vocal 16 → 10",
+    "- June vocal (Beta 58, June) 16 → 10",
     "Instruments:",
-    "- Theo vocal on 7, now for Glockenspiel, Trumpet, Low harmony",
+    "- Theo vocal (SM58, Theo) on 7, now for Glockenspiel, Trumpet, Low harmony",
   ]
 }
 
@@ -178,9 +185,9 @@ test "instruments that join an input are a change, though no channel moves" {
   tab.click("Input list")
 
   lines: List<Text> = [
-    "Lead amp on 5, now for Lead guitar, Lap steel",
-    "Theo vocal on 8, now for Glockenspiel, Trumpet, Low harmony",
-    "Rhythm amp on 9, now for Acoustic guitar, Rhythm guitar",
+    "Lead amp (SM57, Ines) on 5, now for Lead guitar, Lap steel",
+    "Theo vocal (SM58, Theo) on 8, now for Glockenspiel, Trumpet, Low harmony",
+    "Rhythm amp (e906, June) on 9, now for Acoustic guitar, Rhythm guitar",
   ]
   expect not tab.is_visible("Nothing changes.")
   expect tab.texts(css(".changes li")) == lines
@@ -218,7 +225,8 @@ test "the printout ignores a new name, and has a new instrument on both sides of
   tab.type("What input 1 picks up", "org")
   tab.click(role(:option, "Organ"))
   tab.set_printing(true)
-  expect tab.texts(css(".changes li")) == ["Keys mix on 9–10, now for Piano, Synth, Organ"]
+  expect tab.texts(css(".changes li"))
+    == ["Keys mix (DI, Theo) on 9–10, now for Piano, Synth, Organ"]
   expect rows(tab).filter(row => row.ends_with("instruments changed")) == [
     "9 | Keys mix L (Piano, Synth, Organ) | DI | Theo | instruments changed",
     "10 | Keys mix R (Piano, Synth, Organ) | DI | Theo | instruments changed",
@@ -344,12 +352,33 @@ fn lengthened(inputs: Inputs, tail: Str) -> Inputs {
   inputs.map(it => Input { ..it, name: it.name + tail, mic: it.mic + tail })
 }
 
-test "the printout fits the paper, however long all its names are" {
-  set_time_limit(2m)
-  tail = "w".repeat(each(0, 10, 100))
+fn long_named_tour(tail: Str) -> Tour {
   var tour = sample_tour()
   lengthen_names(edit tour.band, tail)
   for edit show in tour.shows { (show.venue, show.played) = (show.venue + tail, none) }
   mark_played(edit tour, tour.shows[0].id)
-  expect_all_on_paper(print_preview(tour))
+  tour
+}
+
+test "the printout fits the paper, however long all its names are" {
+  set_time_limit(2m)
+  expect_all_on_paper(print_preview(long_named_tour("w".repeat(each(0, 10, 100)))))
+}
+
+test "on paper and on a phone, a change's channels stay on one line at its end" {
+  set_time_limit(2m)
+  tab = print_preview(long_named_tour("w".repeat(each(0, 100))))
+  if each(true, false) {
+    tab.set_printing(false)
+    tab.resize(360, 740)
+    tab.click("Input list")
+  }
+
+  expect not tab.overflows_horizontally(css("html"))
+  for kind in ["unplug", "plug_in", "move"] {
+    row = "[data-kind={kind}] li:first-child"
+    (line, channels) = (tab.bounding_box(css(row)), tab.bounding_box(css("{row} b")))
+    expect (channels.x + channels.width - line.x - line.width).abs() < 1.0
+    expect channels.height < 25.0 and not channels.overlaps(tab.bounding_box(css("{row} small")))
+  }
 }

@@ -54,7 +54,7 @@ test "the next show is compared with what was played, even after the outline has
 
   go_to_show(tab, "The Ferry Inn")
   tab.click("Input list")
-  expect tab.texts(css("[data-kind=unplug] li")).has("Ines vocal from 8")
+  expect tab.texts(css("[data-kind=unplug] li")).has("Ines vocal (SM58, Ines) from 8")
 
   go_to_show(tab, "The Old Granary")
   tab.click("Reopen")

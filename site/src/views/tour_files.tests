@@ -64,8 +64,8 @@ test "a tour from before sheets kept their instruments opens, and gives the same
   tab.click("Replace")
   tab.click("Input list")
   expect tab.texts(css("[data-kind=instruments] li")) == [
-    "Lead amp on 7, now for Lead guitar, Lap steel",
-    "June vocal on 16, now for Lead vocal, Harmonica",
+    "Lead amp (SM57, Ines) on 7, now for Lead guitar, Lap steel",
+    "June vocal (Beta 58, June) on 16, now for Lead vocal, Harmonica",
   ]
 
   go_to_show(tab, "Albion Hall")
