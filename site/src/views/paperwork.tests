@@ -233,6 +233,49 @@ test "the printout ignores a new name, and has a new instrument on both sides of
   ]
 }
 
+fn edit_instrument(tab: BrowserTab, name: Str, field: Str, text: Str) {
+  go_to_show(tab, "The Old Granary")
+  tab.click("Outline")
+  choose_branch(tab, name)
+  tab.type(field, text)
+  tab.click("Input list")
+}
+
+test "an input that's renamed with its instrument isn't repatched, until its mic changes" {
+  set_time_limit(2m)
+  tab = open_tab("/")
+  tab.click("Mark as played")
+  go_to_show(tab, "The Ferry Inn")
+  set_channels(tab, "16")
+  tab.click("Set list")
+  tab.click("Play Static Bloom")
+
+  edit_instrument(tab, "Trumpet", "Instrument name", "Cornet")
+  expect rows(tab)[11] == "12 | Trumpet | MD 421 | Theo | was 24"
+  go_to_show(tab, "The Ferry Inn")
+  expect tab.is_visible("Nothing changes.")
+  expect rows(tab)[11] == "12 | Cornet | MD 421 | Theo | "
+
+  edit_instrument(tab, "Cornet", "Mic or DI of input 1", "SM57")
+  go_to_show(tab, "The Ferry Inn")
+  expect copied_changes(tab)[1..]
+    == ["Unplug:", "- Trumpet (MD 421, Theo) from 12", "Plug in:", "- Cornet (SM57, Theo) on 12"]
+}
+
+test "an input that's renamed with its instrument moves like any other" {
+  set_time_limit(2m)
+  tab = open_tab("/")
+  edit_instrument(tab, "Trumpet", "Instrument name", "Cornet")
+  expect tab.texts(css("[data-kind=move] li")).has("Cornet (MD 421, Theo) 24 → 12")
+  expect tab.texts(css(".changes li")).count(it => it.contains("Cornet") or it.contains("Trumpet"))
+    == 1
+  expect rows(tab)[11] == "12 | Cornet | MD 421 | Theo | was 24"
+
+  edit_instrument(tab, "Cornet", "Mic or DI of input 1", "")
+  go_to_show(tab, "The Ferry Inn")
+  expect tab.texts(css("[data-kind=unplug] li")).has("Cornet (Theo) from 12")
+}
+
 // What should be drawn is taken from the plan, so it owes nothing to the sheet.
 fn label_on(channel: Channel) -> Text {
   match channel {
