@@ -1,7 +1,8 @@
 // What has to be repatched between one show's sheet and the next.
 part proofs/changes
 
-import ./sheet { Feed, Instrument, Sheet }
+import ./outline { Id }
+import ./sheet { Feed, Instrument, Sheet, lists }
 
 // An input and its channel, which for a pair is the first of its two.
 pub data Spot { channel: Int, feed: Feed }
@@ -24,6 +25,31 @@ pub fn spot_of(change: Change) -> Spot {
 
 pub fn Spot.channels(self) -> Text {
   if @feed.form is :left { "{@channel}–{@channel + 1}" } else { "{@channel}" }
+}
+
+// The instrument that this input is named after: it picks up no other, and is the only input that
+// the instrument has on this sheet.
+spec fn namesake_of(sheet: Sheet, feed: Feed) -> Id? {
+  [only] = feed.instruments else return none
+  id = only.id else return none
+  inputs = sheet.feeds.count(it => it is some(other) and other.form != :right and lists(other, id))
+  if only.name == feed.name and inputs == 1 { id } else { none }
+}
+
+// Each channel has the same player, mic, form and instruments on both nights. An input has another
+// name only where it has followed its instrument's.
+spec fn is_only_renamed(before: Sheet, after: Sheet) -> Bool {
+  every channel: Int {
+    match (input_on(before, channel), input_on(after, channel)) {
+      (some(was), some(now)) => (was.player.id, was.mic, was.form)
+        == (now.player.id, now.mic, now.form)
+        and not hear_differently(was, now)
+        and (was.name == now.name
+          or (namesake_of(before, was) is not none and namesake_of(after, now) is not none))
+      (none, none) => true
+      else => false
+    }
+  }
 }
 
 // Each input of `sheet` is on the same channel of `other`, in the same form, and picks up there all
@@ -166,6 +192,9 @@ spec fn would_serve(was: Feed, now: Feed) -> Bool {
 pub fn changes(before: Sheet, after: Sheet) -> List<Change> {
   // A crew is never told that nothing changes when something does.
   claim if result.is_empty() { is_kept_in(before, after) and is_kept_in(after, before) }
+
+  // Renaming instruments never makes an unchanged patch look changed.
+  claim if is_only_renamed(before, after) { result.is_empty() }
 
   // No change names the wrong input or channel.
   claim every change in result { is_true_of(before, after, change) }

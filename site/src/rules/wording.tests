@@ -1,8 +1,9 @@
+import random
 import ../sample/band { bass_synth, lap_steel, synth }
 import ../sample/sample { sample_tour }
 import ./changes { changes }
 import ./helpers { stereo, two_shows }
-import ./outline { Branch, Id }
+import ./outline { Branch, Id, Input }
 import ./outline_edits { add_instrument, change_inputs, remove_branch, rename }
 import ./patch { DeskSize }
 import ./tour { Show, Tour }
@@ -172,6 +173,56 @@ test "each line has the name, mic and player of the input that it's about, as of
         else => none
       }
     }
+  }
+}
+
+// Leaves each instrument that has no fallbacks with just its first input, under the same name.
+fn name_inputs_after_instruments(edit band: Branch) {
+  for id in band.instruments().filter(it => it.fallbacks.is_empty()).map(it => it.id) {
+    band.change_at(id, it => {
+      name = copy it.name
+      change_inputs(edit it, none, inputs => inputs = [Input { ..inputs[0], name }])
+    })
+  }
+}
+
+test "whatever instruments are renamed to, an unchanged patch has no changes" (seed: u32) {
+  var rng = random.new(seed)
+  for size in [3, 8, 40] {
+    var tour = two_shows(seed, size, size)
+    tour.shows[1].set_list = tour.shows[0].set_list
+    name_inputs_after_instruments(edit tour.band)
+    mark_played(edit tour, tour.shows[0].id)
+    if tour.shows[0].played is none { continue }
+
+    // They may end up with each other's names, or with another input's.
+    names = tour.band.instruments().map(it => copy it.name) + ["", " Cornet ", "Input 0"]
+    for id in tour.band.instruments().map(it => it.id) {
+      name = names[rng.below(names.size)]
+      tour.band.change_at(id, it => rename(edit it, name))
+      expect changes_text(changes_at(tour, tour.shows[1].id)) == "Nothing changes.\n"
+    }
+  }
+}
+
+// Each change as its kind and its channels.
+fn steps_at(tour: Tour, id: Id) -> List<(Kind, Text)> {
+  changes_at(tour, id).map(it => (kind_of(it), "{instruction(it).cut_text(", now for ").0}"))
+}
+
+test "new names for the instruments leave the crew with the same steps" (seed: u32) {
+  for (first, second) in [(3, 8), (8, 3), (40, 40)] {
+    var tour = two_shows(seed, first, second)
+    name_inputs_after_instruments(edit tour.band)
+    mark_played(edit tour, tour.shows[0].id)
+    if tour.shows.any(show => tour.verdict_on(show) is :short(_)) { continue }
+
+    steps = steps_at(tour, tour.shows[1].id)
+    for id in tour.band.instruments().map(it => it.id) {
+      tour.band.change_at(id, it => rename(edit it, "New {id}"))
+    }
+
+    expect steps_at(tour, tour.shows[1].id) == steps
   }
 }
 
