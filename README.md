@@ -73,6 +73,9 @@ given below.
 - **An input of both shows is listed under Instruments just when its instruments differ.**
 - So **there are no changes only if every channel has the same input, in the same form, for the same
   instruments.**
+- **Renaming instruments never makes an unchanged patch look changed,** if each input has kept its
+  name, or is named on both lists after the one instrument that it alone picks up. That the page's
+  renaming gives such lists is only tested.
 
 ### Proved of the other figures
 
@@ -131,12 +134,17 @@ test.
 - From one show to the next, an input is the same one if its player, name and mic are. Where
   several are alike, those that keep their channel are paired first, and then those that keep their
   instruments.
+- It's also the same one, with the same player and mic, if on both nights' lists it's the only input
+  of one and the same instrument, picks up no other, and bears that instrument's name as it was that
+  night. A played list keeps the name that it had. **Any other renamed input counts as a different
+  one,** and is unplugged and plugged in. That includes one that's renamed along with its instrument,
+  if their names didn't yet match when the previous show was played.
 - In the changes, "mono" alone is the sum of what's a stereo pair in the other show. An input that
   isn't a pair at all is "plain mono", and beside that a summed pair is "summed to mono".
 - An instrument's own input picks up that instrument, and a shared one those that it's marked with
   and the set needs. Renaming or reordering instruments doesn't change which they are. But an
   instrument with no fallbacks and just one input, of the same name when the typing starts, renames
-  that input too, which is then unplugged and plugged in.
+  that input too.
 - A played show's list is a record. The rules held when it was made, and aren't applied to it again.
 - A new instrument starts out in every song.
 - A desk has up to 128 channels, and the outline up to six levels, counting the band.

@@ -4,8 +4,9 @@ part proofs/changes
 import ./outline { Id }
 import ./sheet { Feed, Instrument, Sheet, lists }
 
-// An input and its channel, which for a pair is the first of its two.
-pub data Spot { channel: Int, feed: Feed }
+// An input and its channel, which for a pair is the first of its two. An input that's named after
+// an instrument has that as its `namesake`, by which it's still known if the two are renamed.
+pub data Spot { channel: Int, feed: Feed, namesake: Id? }
 
 pub type Change =
   | removed(Spot)
@@ -30,6 +31,8 @@ pub fn Spot.channels(self) -> Text {
 // The instrument that this input is named after: it picks up no other, and is the only input that
 // the instrument has on this sheet.
 spec fn namesake_of(sheet: Sheet, feed: Feed) -> Id? {
+  opaque
+
   [only] = feed.instruments else return none
   id = only.id else return none
   inputs = sheet.feeds.count(it => it is some(other) and other.form != :right and lists(other, id))
@@ -42,7 +45,7 @@ spec fn is_only_renamed(before: Sheet, after: Sheet) -> Bool {
   every channel: Int {
     match (input_on(before, channel), input_on(after, channel)) {
       (some(was), some(now)) => (was.player.id, was.mic, was.form)
-        == (now.player.id, now.mic, now.form)
+          == (now.player.id, now.mic, now.form)
         and not hear_differently(was, now)
         and (was.name == now.name
           or (namesake_of(before, was) is not none and namesake_of(after, now) is not none))
@@ -60,7 +63,8 @@ spec fn is_kept_in(sheet: Sheet, other: Sheet) -> Bool {
       at < other.feeds.size
         and other.feeds[at] is some(kept)
         and kept.player.id == feed.player.id
-        and kept.name == feed.name
+        and (kept.name == feed.name
+          or (namesake_of(sheet, feed) is some(id) and namesake_of(other, kept) == id))
         and kept.mic == feed.mic
         and kept.form == feed.form
         and every wanted in feed.instruments {
@@ -77,18 +81,24 @@ spec fn input_on(sheet: Sheet, channel: Int) -> Feed? {
   if feed.form == :right { none } else { feed }
 }
 
-spec fn is_on(sheet: Sheet, spot: Spot) -> Bool { input_on(sheet, spot.channel) == spot.feed }
+spec fn spot_on(sheet: Sheet, channel: Int) -> Spot? {
+  feed = input_on(sheet, channel) else return none
+  Spot { channel, feed, namesake: namesake_of(sheet, feed) }
+}
 
-spec fn are_one_input(a: Feed, b: Feed) -> Bool {
-  (a.player.id, a.name, a.mic) == (b.player.id, b.name, b.mic)
+spec fn is_on(sheet: Sheet, spot: Spot) -> Bool { spot_on(sheet, spot.channel) == spot }
+
+spec fn are_one_input(a: Spot, b: Spot) -> Bool {
+  (a.feed.player.id, a.feed.mic) == (b.feed.player.id, b.feed.mic)
+    and (a.feed.name == b.feed.name or (a.namesake is some(id) and b.namesake == id))
 }
 
 // Both sheets have the same input on this channel, in the same form.
 spec fn is_untouched(before: Sheet, after: Sheet, channel: Int) -> Bool {
-  input_on(before, channel) is some(was)
-    and input_on(after, channel) is some(now)
+  spot_on(before, channel) is some(was)
+    and spot_on(after, channel) is some(now)
     and are_one_input(was, now)
-    and was.form == now.form
+    and was.feed.form == now.feed.form
 }
 
 // The change names inputs that are really on those channels, and is of the right kind.
@@ -98,11 +108,11 @@ spec fn is_true_of(before: Sheet, after: Sheet, change: Change) -> Bool {
     :added(to) | :reassigned(to) => is_on(after, to)
     :moved(from, to) => is_on(before, from)
       and is_on(after, to)
-      and are_one_input(from.feed, to.feed)
+      and are_one_input(from, to)
       and from.feed.form == to.feed.form
     :rewired(from, to) => is_on(before, from)
       and is_on(after, to)
-      and are_one_input(from.feed, to.feed)
+      and are_one_input(from, to)
       and from.feed.form != to.feed.form
   }
 }
@@ -161,40 +171,37 @@ spec fn times_reassigned(changes: [Change], channel: Int) -> Int {
 spec fn never_swaps_like_for_like(changes: [Change]) -> Bool {
   every first in changes {
     every second in changes {
-      if first is :removed(from) and second is :added(to) { not are_one_input(from.feed, to.feed) }
+      if first is :removed(from) and second is :added(to) { not are_one_input(from, to) }
     }
   }
 }
 
 // The change takes this input away from the instruments that it had.
-spec fn given_up_by(change: Change) -> Feed? {
+spec fn given_up_by(change: Change) -> Spot? {
   match change {
-    :removed(from) => from.feed
-    :moved(from, to) | :rewired(from, to) if hear_differently(from.feed, to.feed) => from.feed
+    :removed(from) => from
+    :moved(from, to) | :rewired(from, to) if hear_differently(from.feed, to.feed) => from
     else => none
   }
 }
 
 // The change brings this input to instruments that it didn't have.
-spec fn set_up_by(change: Change) -> Feed? {
+spec fn set_up_by(change: Change) -> Spot? {
   match change {
-    :added(to) => to.feed
-    :moved(from, to) | :rewired(from, to) if hear_differently(from.feed, to.feed) => to.feed
+    :added(to) => to
+    :moved(from, to) | :rewired(from, to) if hear_differently(from.feed, to.feed) => to
     else => none
   }
 }
 
-spec fn would_serve(was: Feed, now: Feed) -> Bool {
-  are_one_input(was, now) and not hear_differently(was, now)
+spec fn would_serve(was: Spot, now: Spot) -> Bool {
+  are_one_input(was, now) and not hear_differently(was.feed, now.feed)
 }
 
 // Returns the removals in their old order, and then the rest in their new order.
 pub fn changes(before: Sheet, after: Sheet) -> List<Change> {
   // A crew is never told that nothing changes when something does.
   claim if result.is_empty() { is_kept_in(before, after) and is_kept_in(after, before) }
-
-  // Renaming instruments never makes an unchanged patch look changed.
-  claim if is_only_renamed(before, after) { result.is_empty() }
 
   // No change names the wrong input or channel.
   claim every change in result { is_true_of(before, after, change) }
@@ -263,7 +270,7 @@ pub fn changes(before: Sheet, after: Sheet) -> List<Change> {
 
     if olds.first_where(it => stays_put(it, to)) is some(from) {
       if not has_same_instruments(from.feed, to.feed) { found.push(:reassigned(to)) }
-    } else if unclaimed.find_where(from => does_same_job(from.feed, to.feed)) is some(index) {
+    } else if unclaimed.find_where(from => does_same_job(from, to)) is some(index) {
       found.push(repatch(unclaimed.remove(index), to))
     } else {
       waiting.push(to)
@@ -272,6 +279,26 @@ pub fn changes(before: Sheet, after: Sheet) -> List<Change> {
 
   found += pair_by_name(unclaimed, waiting)
   found.sorted_by(change => (change is not :removed(_), spot_of(change).channel))
+}
+
+// Renaming instruments never makes an unchanged patch look changed.
+pub proof fn renaming_changes_nothing(before: Sheet, after: Sheet) {
+  require is_only_renamed(before, after)
+  claim changes(before, after).is_empty()
+
+  prove every channel: Int {
+    not differs_on(before, after, channel)
+      and not differs_on(after, before, channel)
+      and not is_reassigned_in_place(before, after, channel)
+  }
+
+  if changes(before, after).first() is some(change) {
+    channel = spot_of(change).channel
+    prove times_emptied(changes(before, after), channel) == 0
+    prove times_filled(changes(before, after), channel) == 0
+    prove times_brought_reassigned(changes(before, after), channel) == 0
+    prove times_reassigned(changes(before, after), channel) == 0
+  }
 }
 
 // Gives each of the `news` one of the `olds` that's the same input, whatever that picked up.
@@ -295,7 +322,7 @@ fn pair_by_name(olds: [Spot], news: [Spot]) -> List<Change> {
     invariant fills_each(news[..done], found)
     invariant adds_only_the_new(unclaimed, found)
 
-    if unclaimed.find_where(from => is_same_input(from.feed, to.feed)) is some(index) {
+    if unclaimed.find_where(from => is_same_input(from, to)) is some(index) {
       from = unclaimed.remove(index)
       found.push(repatch(from, to))
       if not has_same_instruments(from.feed, to.feed) { found.push(:reassigned(to)) }
@@ -330,16 +357,32 @@ fn spots(sheet: Sheet) -> List<Spot> {
     }
 
     if channel is some(feed) and feed.form != :right {
-      found.push(Spot { channel: index + 1, feed })
+      found.push(Spot { channel: index + 1, feed, namesake: find_namesake(sheet, feed) })
     }
   }
 
   found
 }
 
+// It goes by the sheet and not the outline, which may have changed since that night.
+fn find_namesake(sheet: Sheet, feed: Feed) -> Id? {
+  claim result == namesake_of(sheet, feed)
+
+  [instrument] = feed.instruments else return none
+  if instrument.id is none or instrument.name != feed.name { return none }
+  inputs = sheet.feeds.count(
+    channel => channel is some(other)
+      and other.form != :right
+      and other.instruments.any(it => it.id == instrument.id)
+  )
+  if inputs == 1 { instrument.id } else { none }
+}
+
 // The kick's mic in one setup is the kick's mic in another, since nobody has to touch it.
-fn is_same_input(a: Feed, b: Feed) -> Bool {
-  a.player.id == b.player.id and a.name == b.name and a.mic == b.mic
+fn is_same_input(a: Spot, b: Spot) -> Bool {
+  a.feed.player.id == b.feed.player.id
+    and a.feed.mic == b.feed.mic
+    and (a.feed.name == b.feed.name or (a.namesake is not none and a.namesake == b.namesake))
 }
 
 // Instruments go by their ids, so that renaming one changes nothing. Only those with none go by
@@ -356,10 +399,10 @@ fn has_same_instruments(a: Feed, b: Feed) -> Bool {
     and b.instruments.all(it => a.instruments.any(other => is_same_instrument(it, other)))
 }
 
-fn does_same_job(a: Feed, b: Feed) -> Bool { is_same_input(a, b) and has_same_instruments(a, b) }
+fn does_same_job(a: Spot, b: Spot) -> Bool {
+  is_same_input(a, b) and has_same_instruments(a.feed, b.feed)
+}
 
 fn stays_put(from: Spot, to: Spot) -> Bool {
-  from.channel == to.channel
-    and from.feed.form == to.feed.form
-    and is_same_input(from.feed, to.feed)
+  from.channel == to.channel and from.feed.form == to.feed.form and is_same_input(from, to)
 }

@@ -49,6 +49,50 @@ test "of a player's two DIs, the one whose instrument isn't played is unplugged"
   expect between([banjo], [feed("Kick"), guitar, banjo]) == ["+Kick 1", "+DI 2", "DI 1 to 3"]
 }
 
+// An input that picks up these instruments, each given by its id and its name.
+fn heard_on(
+  name: Str,
+  heard: List<(Int?, Text)>,
+  form: Form = :mono,
+  mic: Str = "",
+  player: Int = 1,
+) -> Feed? {
+  instruments = heard.map(((id, called)) => Instrument { id, name: called })
+  feed(name, form: form, mic: mic, player: player).map(it => Feed { ..it, instruments })
+}
+
+fn horn(name: Str, id: Int? = 1, form: Form = :mono, mic: Str = "", player: Int = 1) -> Feed? {
+  heard_on(name, [(id, "{name}")], form: form, mic: mic, player: player)
+}
+
+test "an input that's named after its instrument is followed through a rename, even as a pair" {
+  pair = [horn("Trumpet", form: :left), horn("Trumpet", form: :right)]
+  expect between(pair, [horn("Cornet", form: :left), horn("Cornet", form: :right)]).is_empty()
+  expect between(pair, [horn("Cornet", form: :summed)]) == ["Cornet 1–2 rewired 1"]
+  expect between([horn("Trumpet")], [none, horn("Cornet")]) == ["Cornet 1 to 2"]
+  expect between([horn("Sax"), horn("Tuba", id: 2)], [horn("Tuba"), horn("Sax", id: 2)]).is_empty()
+}
+
+test "any other renamed input is another input" {
+  others: List<Feed?> = [
+    horn("Cornet", id: 2),
+    horn("Cornet", id: none),
+    horn("Cornet", mic: "SM57"),
+    horn("Cornet", player: 2),
+    heard_on("Cornet", [(1, "Trumpet")]),
+    heard_on("Cornet", [(1, "Cornet"), (2, "Voice")]),
+  ]
+  for other in others {
+    expect between([horn("Trumpet")], [other]) == ["-Trumpet 1", "+Cornet 1"]
+    expect between([other], [horn("Trumpet")]) == ["-Cornet 1", "+Trumpet 1"]
+  }
+
+  expect between([horn("Sax", id: none)], [horn("Tuba", id: none)]) == ["-Sax 1", "+Tuba 1"]
+  with_room = [horn("Cornet"), heard_on("Room", [(2, "Voice"), (1, "Cornet")])]
+  expect between([horn("Trumpet")], with_room) == ["-Trumpet 1", "+Cornet 1", "+Room 2"]
+  expect between(with_room, [horn("Trumpet")]) == ["-Cornet 1", "-Room 2", "+Trumpet 1"]
+}
+
 // With so few names, two random sheets have many inputs in common.
 type Name = kick | tom | piano
 type Entry = gap | single(Name) | summed(Name) | pair(Name)

@@ -4,7 +4,7 @@ import ../sample/sample { sample_tour }
 import ./changes { changes }
 import ./helpers { group, instrument, mono, old_sample, two_shows }
 import ./outline { Input }
-import ./outline_edits { remove_branch }
+import ./outline_edits { remove_branch, rename }
 import ./tour_edits { mark_played }
 import ./wording { changes_text }
 
@@ -109,6 +109,7 @@ test "old played lists get back their instruments, however far they were folded"
 test "an instrument can be renamed once an old list has been opened" {
   var tour = reopened_as_old(same_show_twice())
   tour.band.change_at(lap_steel, it => it.name = "Pedal steel")
+  tour.band.change_at(trumpet, it => rename(edit it, "Cornet"))
   saved = read_tour(write_tour(tour)) else panic("it's well formed")
   expect changes_at_the_ferry(saved) == "Nothing changes.\n"
 }

@@ -13,7 +13,8 @@ import ./tour_edits { add_to_set, mark_played }
 // taken from the plan, so it owes nothing to the sheet or to the comparison.
 data Plug { player: Id, name: Text, is_pair: Bool, is_summed: Bool, instruments: List<Id> }
 
-// What's plugged in, by its first channel. It's none if the show is short.
+// What's plugged in, by its first channel, under the names that the inputs had before any rename.
+// It's none if the show is short.
 fn patch_of(tour: Tour, show: Show) -> Map<Int, Plug>? {
   :fits(channels) = tour.plan_for(show).outcome else return none
   var patch = Map<Int, Plug>()
@@ -22,7 +23,7 @@ fn patch_of(tour: Tour, show: Show) -> Map<Int, Plug>? {
       heard = tour.needed(show.set_list).filter(id => id == line.owner or line.input.hears.has(id))
       patch[index + 1] = Plug {
         player: tour.band.player_of(line.owner).id,
-        name: line.input.name,
+        name: line.input.name.strip_prefix("New ") else line.input.name,
         is_pair: line.is_pair(),
         is_summed: line.is_summed,
         instruments: heard.sorted(),
@@ -98,7 +99,7 @@ fn follow(text: Str, before: Map<Int, Plug>, list: Map<Int, Plug>, band: Branch)
 type Edit = nothing | rename | reorder
 
 fn apply(edit branch: Branch, change: Edit) {
-  if change is :rename { branch.name = "New {branch.name}" }
+  if change is :rename { rename(edit branch, "New {branch.name}") }
   :group(children) = edit branch.content else return
   if change is :reorder { children.reverse() }
   for edit child in children { apply(edit child, change) }
@@ -107,9 +108,11 @@ fn apply(edit branch: Branch, change: Edit) {
 test "a crew that follows the changes has every instrument on tonight's input" (
   seed: u32,
   change: Edit,
+  has_namesakes: Bool,
 ) {
   for (first, second) in [(2, 2), (3, 3), (5, 5), (3, 8), (8, 3), (40, 40)] {
     var tour = two_shows(seed, first, second)
+    if has_namesakes { name_inputs_after_instruments(edit tour.band) }
     before = patch_of(tour, tour.shows[0]) else continue
     mark_played(edit tour, tour.shows[0].id)
     apply(edit tour.band, change)

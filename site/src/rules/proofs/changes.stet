@@ -53,7 +53,7 @@ spec fn accounts_for_instruments(
 
 spec fn none_would_serve(unclaimed: [Spot], waiting: [Spot]) -> Bool {
   every from in unclaimed {
-    every to in waiting { not would_serve(from.feed, to.feed) }
+    every to in waiting { not would_serve(from, to) }
   }
 }
 
@@ -64,7 +64,7 @@ spec fn is_between(olds: [Spot], news: [Spot], change: Change) -> Bool {
     :added(to) | :reassigned(to) => news.has(to)
     :moved(from, to) | :rewired(from, to) => olds.has(from)
       and news.has(to)
-      and are_one_input(from.feed, to.feed)
+      and are_one_input(from, to)
       and (change is :moved(_, _)) == (from.feed.form == to.feed.form)
   }
 }
@@ -79,7 +79,7 @@ spec fn fills_each(spots: [Spot], found: [Change]) -> Bool {
 spec fn adds_only_the_new(unclaimed: [Spot], found: [Change]) -> Bool {
   every change in found {
     if change is :added(to) {
-      every spot in unclaimed { not are_one_input(spot.feed, to.feed) }
+      every spot in unclaimed { not are_one_input(spot, to) }
     }
   }
 }
