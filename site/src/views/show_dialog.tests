@@ -95,3 +95,42 @@ test "the dialog stays with its show when another tab marks that as played" {
   first.click("Delete show")
   expect venues(first) == ["Albion Hall", "The Ferry Inn", "Saltmarsh Festival", "Spindle Records"]
 }
+
+// The question may be over the show's dialog, which has buttons of its own.
+const question = "dialog:not([aria-label=Show])"
+
+fn answer(tab: BrowserTab, label: Str) { tab.click(css("{question} button", text: label)) }
+
+fn mic_on_24(tab: BrowserTab) -> List<Text> {
+  go_to_show(tab, "Albion Hall")
+  tab.click("Input list")
+  tab.texts(css(".input-list tbody tr:nth-child(24) td:nth-child(3)"))
+}
+
+test "a played list outlasts Reopen and Delete show, unless the answer is yes" {
+  set_time_limit(2m)
+  tab = open_tab("/")
+  choose_branch(tab, "Trumpet")
+  tab.type("Mic or DI of input 1", "SM57")
+  go_to_show(tab, "Albion Hall")
+  tab.click("Reopen")
+  expect tab.has_text(css(question), "Reopen Albion Hall?")
+  expect tab.has_text(css(question), "Its kept input list will be lost")
+  answer(tab, "Cancel")
+
+  tab.click("Edit this show")
+  tab.click("Delete show")
+  expect tab.has_text(css(question), "Delete Albion Hall?")
+  expect tab.has_text(css(question), "Its kept input list will be lost")
+  answer(tab, "Cancel")
+  tab.click("Cancel")
+  expect mic_on_24(tab) == ["MD 421"]
+  tab.reload()
+  expect mic_on_24(tab) == ["MD 421"] and tab.is_visible("Mar 11 · played")
+
+  tab.click("Reopen")
+  answer(tab, "Reopen")
+  expect mic_on_24(tab) == ["SM57"]
+  tab.click("Undo")
+  expect mic_on_24(tab) == ["MD 421"] and tab.is_visible("Mar 11 · played")
+}
