@@ -3,14 +3,16 @@ import widgets/dialog
 import widgets/shortcuts { Command }
 import widgets/toasts
 import widgets/tooltips
+import ./rules/tour_edits
 import ./state
 import ./views/masthead { Masthead }
 import ./views/mixing_desk { MixingDesk }
 import ./views/tour_list { TourList }
 import ./views/workbench { Workbench }
 
-// No tour is thrown away unless the person has said yes.
+// No tour or played list is thrown away unless the person has said yes.
 claim before state.replace_tour(_) { dialog.confirm returned true }
+claim before tour_edits.reopen_show(_, _) { dialog.confirm returned true }
 
 type Shortcut = undo | redo
 

@@ -120,7 +120,7 @@ pub fn rebook_show(edit tour: Tour, seen: Show, venue: Str, date: time.Date) {
 // The last show that's left can't be removed.
 pub fn remove_show(edit tour: Tour, id: Id) {
   claim if holds_together(old tour) { holds_together(tour) }
-  claim keeps_records(old tour, tour, id)
+  claim keeps_records(old tour, tour, none)
 
   others = tour.shows.filter(show => show.id != id)
   if not others.is_empty() { tour.shows = others }

@@ -1,5 +1,8 @@
 import test_tabs { BrowserTab, css, open_tab, wait }
 import ../helpers { choose_branch, go_to_show, readout, tapes }
+import ../rules/saving { write_tour }
+import ../rules/tour_edits { mark_played }
+import ../sample/sample { sample_tour }
 
 with test_tabs
 
@@ -133,4 +136,52 @@ test "a played list outlasts Reopen and Delete show, unless the answer is yes" {
   expect mic_on_24(tab) == ["SM57"]
   tab.click("Undo")
   expect mic_on_24(tab) == ["MD 421"] and tab.is_visible("Mar 11 · played")
+}
+
+test "a no changes nothing, and leaves nothing to undo" {
+  set_time_limit(2m)
+  tab = open_tab("/")
+  go_to_show(tab, "Albion Hall")
+  is_deleting = each(true, false)
+  if is_deleting { tab.click("Edit this show") }
+  tab.click(if is_deleting { "Delete show" } else { "Reopen" })
+  if each(true, false) { tab.press("escape") } else { answer(tab, "Cancel") }
+  expect tab.count(css(question)) == 0 and tab.count(css("dialog")) == Int(is_deleting)
+  if is_deleting { tab.click("Cancel") }
+  expect tab.stored(:local, "tour") is none and tab.is_disabled("Undo")
+  expect tab.count(css(".toast")) == 0
+}
+
+test "Delete show asks if another tab has just marked it as played, heard or not" {
+  set_time_limit(2m)
+  tab = open_tab("/")
+  tab.click("Edit this show")
+  var theirs = sample_tour()
+  mark_played(edit theirs, theirs.shows[1].id)
+  theirs.shows[1].venue = "The New Granary"
+  tab.store(:local, "tour", write_tour(theirs), is_heard: each(true, false))
+  tab.click("Delete show")
+  expect tab.has_text(css(question), "Delete The New Granary?")
+  answer(tab, "Cancel")
+  expect tab.stored(:local, "tour") == write_tour(theirs)
+}
+
+test "a yes applies to the show that was named, though the page has moved on to another" {
+  set_time_limit(2m)
+  var tour = sample_tour()
+  for show in sample_tour().shows[1..4] { mark_played(edit tour, show.id) }
+  tour.shows.truncate(4)
+  tab = open_tab("/")
+  tab.store(:local, "tour", write_tour(tour))
+  is_deleting = each(true, false)
+  if is_deleting { tab.click("Edit this show") }
+  tab.click(if is_deleting { "Delete show" } else { "Reopen" })
+  expect tab.has_text(css(question), "Saltmarsh Festival?")
+
+  // The page follows the first show that's still to be played, or else the last.
+  tour.shows[0].played = none
+  tab.store(:local, "tour", write_tour(tour))
+  answer(tab, if is_deleting { "Delete" } else { "Reopen" })
+  if is_deleting { tour.shows.truncate(3) } else { tour.shows[3].played = none }
+  expect tab.stored(:local, "tour") == write_tour(tour) and tab.count(css("dialog")) == 0
 }
