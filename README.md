@@ -27,7 +27,8 @@ It opens on a sample tour. Drag the slider under the desk, and watch the outline
   has one, and its player, as in "Trumpet (MD 421, Theo) from 12". *Unplug* uses the previous show's
   names, and the rest use tonight's.
 - **Mark as played** keeps a show's list as it is, so that the next show is compared with what was
-  really patched, however the outline changes.
+  really patched, however the outline changes. Reopening or deleting a played show loses that list,
+  so the page asks first.
 
 The tour is saved in the browser, and can be downloaded and opened again. **New tour** starts a band
 of your own. The last 200 changes can be undone, until the page is reloaded or another tab
@@ -98,7 +99,8 @@ played list fits its desk, and the shows are in order of date (`holds_together` 
   outline. That just the branch that was asked for leaves the outline is only tested.
 - Editing a song adds and removes just the instruments that were changed in its dialog, whatever
   another tab has done to the song meanwhile.
-- On Stet's experimental model of a page, Open and New tour replace the tour only after a yes.
+- On Stet's experimental model of a page, Open and New tour replace the tour only after a yes, and a
+  played show is reopened or deleted only after one. That it's the show that was named is only tested.
 
 ### Checked as it runs
 

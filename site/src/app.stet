@@ -13,6 +13,7 @@ import ./views/workbench { Workbench }
 // No tour or played list is thrown away unless the person has said yes.
 claim before state.replace_tour(_) { dialog.confirm returned true }
 claim before tour_edits.reopen_show(_, _) { dialog.confirm returned true }
+claim before tour_edits.remove_played_show(_, _) { dialog.confirm returned true }
 
 type Shortcut = undo | redo
 

@@ -95,10 +95,14 @@ pub fn redo() {
 }
 
 // Another tab may have saved without our having heard yet, so the tour is read afresh.
+pub fn latest_tour() -> Tour {
+  @store.read_again()
+  @tour
+}
+
 fn this_version() -> Version {
   (show_id, branch_id) = (@show.id, @branch.id)
-  @store.read_again()
-  Version { tour: @tour, show: show_id, branch: branch_id }
+  Version { tour: latest_tour(), show: show_id, branch: branch_id }
 }
 
 fn stay_at(version: Version) {

@@ -117,10 +117,19 @@ pub fn rebook_show(edit tour: Tour, seen: Show, venue: Str, date: time.Date) {
   tour.shows.sort_by(show => show.date)
 }
 
-// The last show that's left can't be removed.
+// A show that's been played is left alone, and so is the last one that's left.
 pub fn remove_show(edit tour: Tour, id: Id) {
   claim if holds_together(old tour) { holds_together(tour) }
   claim keeps_records(old tour, tour, none)
+
+  others = tour.shows.filter(show => show.id != id or show.played is not none)
+  if not others.is_empty() { tour.shows = others }
+}
+
+// Removes a show along with its kept list, unless it's the last one that's left.
+pub fn remove_played_show(edit tour: Tour, id: Id) {
+  claim if holds_together(old tour) { holds_together(tour) }
+  claim keeps_records(old tour, tour, id)
 
   others = tour.shows.filter(show => show.id != id)
   if not others.is_empty() { tour.shows = others }

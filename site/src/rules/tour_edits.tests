@@ -68,6 +68,7 @@ type Edit =
   | add_show(time.Date)
   | rebook(time.Date)
   | remove_show
+  | remove_played_show
   | play
   | reopen
   | resize(Desk)
@@ -87,6 +88,7 @@ test "no edits spoil a tour" (steps: List<(Edit, u8, u8)>) {
       :add_show(date) => _ = add_show(edit tour, "Venue", date, Desk { size: 12 })
       :rebook(date) => rebook_show(edit tour, booked[a % 5], "Venue", date)
       :remove_show => remove_show(edit tour, show)
+      :remove_played_show => remove_played_show(edit tour, show)
       :play => mark_played(edit tour, show)
       :reopen => reopen_show(edit tour, show)
       :resize(desk) => change_desk(edit tour, show, it => it = desk)

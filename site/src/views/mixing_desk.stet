@@ -7,7 +7,7 @@ import ../rules/tour_edits
 import ../state
 import ./desk_size { SizeControls }
 import ./shortfall { Shortfall }
-import ./show_dialog { ShowDialog }
+import ./show_dialog { ShowDialog, may_lose_list }
 import ./strips { Strips }
 
 pub view MixingDesk() {
@@ -61,7 +61,7 @@ view Played() {
         " The outline or the songs have changed since, and the outline shows how it would fold now."
       }
     </p>
-    <button class="small" on.click={reopen()}>"Reopen"</button>
+    <button class="small" on.click={reopen(state.show)}>"Reopen"</button>
   </div>
 }
 
@@ -70,9 +70,12 @@ fn mark_played() {
   state.change(tour => tour_edits.mark_played(edit tour, id))
 }
 
-fn reopen() {
-  id = state.show.id
-  state.change(tour => tour_edits.reopen_show(edit tour, id))
+action reopen(show: Show) {
+  skip if running
+
+  if await may_lose_list("Reopen", show) {
+    state.change(tour => tour_edits.reopen_show(edit tour, show.id))
+  }
 }
 
 view Readout(verdict: Verdict, size: Int) {

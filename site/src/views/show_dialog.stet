@@ -1,11 +1,12 @@
 // Books a new show, or changes one. Nothing is saved until the form is sent.
+import locale
 import time
 import widgets/dialog { AlertDialog }
 import widgets/toasts
 import ../rules/outline { Id, or_unnamed }
 import ../rules/patch { Desk, DeskSize, largest_desk }
 import ../rules/tour { Show }
-import ../rules/tour_edits { add_show, rebook_show, remove_show }
+import ../rules/tour_edits { add_show, rebook_show, remove_played_show, remove_show }
 import ../state
 
 // `show` is as it was when the dialog opened, whatever another tab has done since.
@@ -27,10 +28,20 @@ pub view ShowDialog(show: Show?, on.close) {
     on.close()
   }
 
-  fn delete(id: Id) {
+  action delete(id: Id) {
+    skip if running
+
+    // Another tab may have marked it as played since the dialog opened.
+    latest = state.latest_tour()
+    if latest.shows.first_where(it => it.id == id and it.played is not none) is some(played) {
+      if not await may_lose_list("Delete", played) { return }
+      state.change(tour => remove_played_show(edit tour, id))
+    } else {
+      state.change(tour => remove_show(edit tour, id))
+    }
+
     toasts.show("Deleted {or_unnamed(show?.venue else "")}. Undo brings it back.")
-    on.close()
-    state.change(tour => remove_show(edit tour, id))
+    await on.close()
   }
 
   <AlertDialog aria-label="Show" on.close={on.close()}>
@@ -58,6 +69,17 @@ pub view ShowDialog(show: Show?, on.close) {
       </footer>
     </form>
   </AlertDialog>
+}
+
+// The question has the date too, since a tour may come back to a venue.
+pub fn may_lose_list(verb: Str, show: Show) -> Bool {
+  date = locale.date(show.date, style: :long)
+  await dialog.confirm(
+    "{verb} {or_unnamed(show.venue)}?",
+    detail: "Its kept input list will be lost. That’s the record of what was patched on {date}.",
+    accept: verb,
+    is_destructive: true,
+  )
 }
 
 fn day_after_the_tour() -> time.Date? { (try state.tour.shows.last()).date.plus_days(1) }

@@ -61,6 +61,7 @@ test "the next show is compared with what was played, even after the outline has
 
   go_to_show(tab, "The Old Granary")
   tab.click("Reopen")
+  answer(tab, "Reopen")
   expect not tapes(tab).contains("Ines vocal")
 }
 
@@ -85,6 +86,7 @@ test "a played show isn't called short when the band grows" {
 
   expect tab.texts(css(".show .is-short b")) == ["6"]
   tab.click("Reopen")
+  answer(tab, "Reopen")
   expect tab.texts(css(".show .is-short b")) == ["10", "6"]
 }
 
@@ -96,6 +98,7 @@ test "the dialog stays with its show when another tab marks that as played" {
   wait(1s)
   expect first.value("Venue") == "The New Granary"
   first.click("Delete show")
+  answer(first, "Delete")
   expect venues(first) == ["Albion Hall", "The Ferry Inn", "Saltmarsh Festival", "Spindle Records"]
 }
 
