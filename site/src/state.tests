@@ -61,6 +61,34 @@ test "a saved tour that can't be read is reported, and its text is kept" {
   expect tab.stored(:local, "tour.unread") == "\{ damaged"
 }
 
+fn open_damaged(text: Str) -> BrowserTab {
+  tab = open_blank_tab()
+  tab.store(:local, "tour", text)
+  tab.visit("/")
+  tab
+}
+
+fn warnings(tab: BrowserTab) -> Int { tab.count(role(:alert), showing: "couldn’t be read") }
+
+fn discard(tab: BrowserTab) {
+  tab.click("Discard it")
+  tab.click("Discard")
+}
+
+test "a tour that can't be read can be downloaded, until it's discarded" {
+  tab = open_damaged("\{ damaged")
+  set_channels(tab, "20")
+  tab.reload()
+  expect warnings(tab) == 1
+  tab.click("Download it")
+  expect tab.downloads().map(file => file.text()) == ["\{ damaged"]
+
+  discard(tab)
+  expect warnings(tab) == 0
+  tab.reload()
+  expect warnings(tab) == 0 and tab.value("Channels") == "20"
+}
+
 test "a change that can't be saved is reported, and can still be used" {
   tab = open_tab("/")
   tab.set_storage_full(true)
