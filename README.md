@@ -34,6 +34,11 @@ The tour is saved in the browser, and can be downloaded and opened again. **New 
 of your own. The last 200 changes can be undone, until the page is reloaded or another tab
 saves. A browser that crashes can lose up to a minute of changes.
 
+If the saved tour can't be read, the page starts again from the sample, with a warning that stays
+through edits and reloads, and isn't printed. **Download it** gives the text exactly as it was saved.
+**Discard it** asks first, and is the only thing that ends the warning. If it happens again meanwhile,
+each text has its own warning.
+
 ## The rules that it keeps
 
 The claims are in site/src/rules, where fold.stet defines what a fold is and what it costs. The proofs
@@ -100,7 +105,8 @@ played list fits its desk, and the shows are in order of date (`holds_together` 
 - Editing a song adds and removes just the instruments that were changed in its dialog, whatever
   another tab has done to the song meanwhile.
 - On Stet's experimental model of a page, Open and New tour replace the tour only after a yes, and a
-  played show is reopened or deleted only after one. That it's the show that was named is only tested.
+  played show is reopened or deleted, or an unread tour discarded, only after one. That the yes is
+  applied to what it named is only tested.
 
 ### Checked as it runs
 
@@ -116,8 +122,8 @@ every edit, and one that spoils it is stopped before it's saved.
   the right name, mic and player.
 - The names in the list of sacrifices, the order of an input's instruments, which pairs get the spare
   channels when there are too few, the chart's scale, and the figures beside the outline's rows.
-- That a well-formed tour reads back as it was saved, that the sample is one, and Undo, two open tabs
-  and old played lists.
+- That a well-formed tour reads back as it was saved, that the sample is one, and Undo, two open tabs,
+  old played lists and keeping a tour that can't be read.
 - That the definition of a fold says what's meant. A test compares the search with a separate model
   that tries every combination.
 
@@ -170,8 +176,8 @@ instrument, or if two old lists use it for different ones.
 
 - site/src/rules has no page in it. knapsack, search, patch, plan, sheet and tour are the proved
   path, in order, and its proofs/ folder has the longer lemmas and invariants.
-- site/src/state.stet has the saved tour and Undo, site/src/views draws it, and site/src/sample is the
-  sample.
+- site/src/state.stet has the saved tour and Undo, and unread.stet keeps tours that can't be read.
+  site/src/views draws them, and site/src/sample is the sample.
 
 The page uses Stet's look, tree_view and its movable, data_table, sortable, undo, uploads, icons,
 dialog, toasts, tabs, menus, tooltips, shortcuts and MultiSelect. It leaves out panes, since the

@@ -5,13 +5,16 @@ import widgets/toasts
 import widgets/tooltips
 import ./rules/tour_edits
 import ./state
+import ./unread
 import ./views/masthead { Masthead }
 import ./views/mixing_desk { MixingDesk }
 import ./views/tour_list { TourList }
+import ./views/unread_warnings { UnreadWarnings }
 import ./views/workbench { Workbench }
 
 // No tour or played list is thrown away unless the person has said yes.
 claim before state.replace_tour(_) { dialog.confirm returned true }
+claim before unread.erase(_) { dialog.confirm returned true }
 claim before tour_edits.reopen_show(_, _) { dialog.confirm returned true }
 claim before tour_edits.remove_played_show(_, _) { dialog.confirm returned true }
 
@@ -32,11 +35,7 @@ view Page() {
     <Masthead/>
     <TourList/>
     <main>
-      if state.is_unreadable {
-        <p class="alert warning screen-only" role="alert">
-          "The tour that this browser had saved couldn’t be read, so this is the sample."
-        </p>
-      }
+      <UnreadWarnings/>
       <MixingDesk/>
       <Workbench/>
     </main>

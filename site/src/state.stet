@@ -10,6 +10,7 @@ import ./rules/standing
 import ./rules/tour { Tour }
 import ./rules/tour_edits
 import ./sample/sample { sample_tour }
+import ./unread
 
 // A tour and the place that was on the page, so that Undo goes back to where the change was made.
 data Version { tour: Tour, show: Id, branch: Id }
@@ -26,15 +27,18 @@ var burst: Text? = none
 
 // Undoing our own steps after another tab has saved would erase that tab's work.
 live store = storage.slot(
-  "tour",
+  unread.tour_key,
   first_tour,
   from_text: read_tour,
   to_text: write_tour,
   on.outside_change: forget_history(),
 )
 
+// What was saved for each tour that couldn't be read, until that's discarded.
+pub var unread_texts = unread.find_texts(@store.is_unreadable)
+live other_tabs = storage.watch(unread.tour_key, on.outside_change: read_again())
+
 pub live tour = @store.value
-pub live is_unreadable = @store.is_unreadable
 pub live can_undo = @history.can_undo()
 pub live can_redo = @history.can_redo()
 
@@ -94,10 +98,26 @@ pub fn redo() {
   if @history.redo(edit version) { restore(version) }
 }
 
+pub fn discard_unread(text: Str) {
+  shown = latest_tour()
+  unread.erase(text)
+
+  // The text may have been in the way of saving the tour that's on the page.
+  if @store.has_failed { @store.set(shown) }
+  read_again()
+}
+
 // Another tab may have saved without our having heard yet, so the tour is read afresh.
 pub fn latest_tour() -> Tour {
-  @store.read_again()
+  read_again()
   @tour
+}
+
+// Every save follows a call of this.
+fn read_again() {
+  @store.read_again()
+  if @store.is_unreadable { unread.make_room() }
+  @unread_texts = unread.find_texts(@store.is_unreadable)
 }
 
 fn this_version() -> Version {

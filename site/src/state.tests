@@ -90,7 +90,9 @@ test "a tour that can't be read can be downloaded, until it's discarded" {
 }
 
 // What each warning's button downloads.
-fn unread_texts(tab: BrowserTab) -> List<Text> {
+fn download_unread(tab: BrowserTab) -> List<Text> {
+  // Chromium drops any downloads after the tenth in one second.
+  wait(2s)
   earlier = tab.downloads().size
   for at in 1..=warnings(tab) {
     tab.click(css(".unread:nth-child({at}) button", text: "Download it"))
@@ -130,17 +132,18 @@ test "every text that couldn't be read comes back exactly, whatever is done next
   tab = open_damaged(damaged[0])
   for step in Step.all[first..] + Step.all[..first] {
     take_step(tab, step, edit damaged)
-    expect unread_texts(tab).sorted() == damaged.sorted()
+    expect download_unread(tab).sorted() == damaged.sorted()
   }
 
   tab.reload()
   for _ in 0..damaged.size {
-    texts = unread_texts(tab)
+    texts = download_unread(tab)
     tab.click(css(".unread:first-child button", text: "Discard it"))
     tab.click("Discard")
-    expect unread_texts(tab) == texts[1..]
+    expect download_unread(tab) == texts[1..]
   }
 
+  tab.click("Pairs start on odd channels")
   expect tab.stored_keys(:local) == ["tour"]
 }
 
@@ -172,7 +175,7 @@ test "an unread tour outlasts a full storage, and discarding it saves what could
   tab = open_damaged("\{ damaged")
   tab.set_storage_full(true)
   set_channels(tab, "20")
-  expect unread_texts(tab) == ["\{ damaged"]
+  expect download_unread(tab) == ["\{ damaged"]
   tab.set_storage_full(false)
   discard(tab)
   tab.reload()
