@@ -79,3 +79,15 @@ test "a file that isn't a tour changes nothing" {
   expect tab.has_text(css(".toast"), "That file isn’t a Fold-down tour")
   expect readout(tab) == ["16 of 16", "50"] and tab.count(role(:dialog)) == 0
 }
+
+fn sample_with_next_id(next_id: Int) -> Text { write_tour(Tour { ..state.first_tour, next_id }) }
+
+test "a file whose ids have run out is refused like any other" {
+  tab = open_tab("/")
+  set_channels(tab, "29")
+  saved = tab.stored(:local, "tour")
+  open_file(tab, sample_with_next_id(9223372036854775807))
+  expect tab.count(css("dialog")) == 0
+  expect tab.has_text(css(".toast"), "That file isn’t a Fold-down tour")
+  expect readout(tab) == ["29 of 29", "4"] and tab.stored(:local, "tour") == saved
+}
