@@ -4,8 +4,8 @@ import ../sample/sample { sample_tour }
 import ./changes { changes }
 import ./helpers { group, instrument, mono, old_sample, two_shows }
 import ./outline { Input }
-import ./outline_edits { remove_branch, rename }
-import ./tour_edits { mark_played }
+import ./outline_edits { add_group, add_instrument, remove_branch, rename }
+import ./tour_edits { add_show, add_song, mark_played }
 import ./wording { changes_text }
 
 test "the sample tour reads back as it was saved" {
@@ -73,6 +73,46 @@ test "an edit that would leave a tour unreadable fails" (damage: Damage) {
   var tour = sample_tour()
   expect change_checked(edit tour, it => it.new_id()) == 100
   expect change_checked(edit tour, it => spoil(edit it, damage)) fails Spoiled {}
+}
+
+fn read_with(next_id: Int) -> Tour? {
+  read_tour(write_tour(Tour { ..two_shows(0, 4, 4), next_id }))
+}
+
+// It's found by trying, so that it owes nothing to the limit in the code.
+fn largest_next_id() -> Int {
+  var low = 2000, high = Int.max_value()
+  while low < high {
+    middle = high - (high - low) / 2
+    if read_with(middle) is none { high = middle - 1 } else { low = middle }
+  }
+
+  low
+}
+
+const last_readable = largest_next_id()
+
+type Addition = player | instrument | song | show
+
+test "any tour that's read can be added to, and still reads back" (
+  next_id: Int,
+  spare: u8,
+  additions: List<Addition>,
+) {
+  for start in [next_id, last_readable - spare % 4] {
+    var tour = read_with(start) else continue
+    (band, show) = (tour.band.id, copy tour.shows[0])
+    for addition in additions {
+      match addition {
+        :player => _ = add_group(edit tour, band)
+        :instrument => _ = add_instrument(edit tour, band)
+        :song => add_song(edit tour, show.id, "Song", [])
+        :show => _ = add_show(edit tour, "Venue", show.date, show.desk)
+      }
+    }
+
+    expect read_tour(write_tour(tour)) == tour
+  }
 }
 
 // Saves the tour with the played lists as they used to be kept, and opens it.
