@@ -92,7 +92,7 @@ given below.
 
 ### Proved of the tour
 
-A tour is *well formed* if no two things share an id, the next id is free, the band is a group of at
+A tour is *well formed* if no two things share an id, the next id is free and within its limit, the band is a group of at
 most six levels, its songs and sets name only things that are there, no set has a song twice, a
 played list fits its desk, and the shows are in order of date (`holds_together` in saving.stet).
 
@@ -156,6 +156,9 @@ test.
 - A played show's list is a record. The rules held when it was made, and aren't applied to it again.
 - A new instrument starts out in every song.
 - A desk has up to 128 channels, and the outline up to six levels, counting the band.
+- A tour's `next_id` may be at most 9,000,000,000,000,000,000, and a file with a larger one is refused.
+  Each new branch, song or show takes an id, so a tour at that limit opens, but says that nothing more
+  can be added to it.
 
 Every edit to the outline plans the whole tour again. With 64 inputs and 40 shows that took about
 60 ms, and with 128 inputs and 60 shows about 400 ms, which makes typing lag.

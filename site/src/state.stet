@@ -2,12 +2,13 @@
 // change it only by the functions here, so every change can be undone.
 import storage
 import extra/undo { History }
+import widgets/toasts
 import ./rules/outline { Branch, Id }
 import ./rules/outline_edits
 import ./rules/patch { Desk }
 import ./rules/saving { change_checked, read_tour, write_tour }
 import ./rules/standing
-import ./rules/tour { Tour }
+import ./rules/tour { Tour, max_next_id }
 import ./rules/tour_edits
 import ./sample/sample { sample_tour }
 import ./unread
@@ -71,6 +72,16 @@ pub fn change<R: Owned>(make_change: pure fn(edit Tour) -> R, in_burst: Str? = n
   @burst = name
   end_burst_soon()
   outcome
+}
+
+// Makes a change that adds a branch, a song or a show, and returns its id if it was added.
+pub fn add(make_change: pure fn(edit Tour) -> Id?) -> Id? {
+  added = change(make_change)
+  if added is none and @tour.next_id == max_next_id {
+    toasts.show("This tour has run out of ids, so nothing more can be added to it.", kind: :error)
+  }
+
+  added
 }
 
 pub fn change_desk(make_change: pure fn(edit Desk), in_burst: Str? = none) {

@@ -6,7 +6,8 @@ import ./outline {
 import ./saving { holds_together }
 import ./tour { Tour }
 
-// Returns the new group's id, or none if it would be too deep to hold an instrument.
+// Returns the new group's id, or none if it would be too deep to hold an instrument, or there's no
+// id left for it.
 pub fn add_group(edit tour: Tour, parent: Id) -> Id? {
   claim if holds_together(old tour) { holds_together(tour) }
   claim tour.shows == (old tour).shows
@@ -26,7 +27,7 @@ pub fn add_instrument(edit tour: Tour, parent: Id) -> Id? {
 
 fn add_branch(edit tour: Tour, parent: Id, content: Content, levels: Int) -> Id? {
   if not has_room(tour.band, parent, levels) { return none }
-  id = tour.new_id()
+  id = try tour.new_id()
   insert(edit tour.band, parent, Branch { id, name: "", content }, none, levels)
   id
 }

@@ -4,7 +4,7 @@ import ./outline {
   Branch, Id, fits_in, is_within, max_levels, or_unnamed, times_used, uses_are_counted,
 }
 import ./sheet { Feed, Instrument }
-import ./tour { Show, Song, Tour }
+import ./tour { Show, Song, Tour, max_next_id }
 
 pub fn read_tour(text: Str) -> Tour? {
   claim if result is some(tour) { holds_together(tour) }
@@ -35,6 +35,7 @@ pub fn change_checked<R>(edit tour: Tour, make_change: fn(edit Tour) -> R) -> R 
 pub spec fn holds_together(tour: Tour) -> Bool {
   tour.band.is_group()
     and fits_in(tour.band, max_levels)
+    and tour.next_id <= max_next_id
     and (every id: Id {
       uses_of(tour, id) <= if id < tour.next_id { 1 } else { 0 }
     })
@@ -78,6 +79,7 @@ pub fn is_well_formed(tour: Tour) -> Bool {
 
   tour.band.is_group()
     and tour.band.levels() <= max_levels
+    and tour.next_id <= max_next_id
     and are_distinct(ids)
     and ids.all(id => id < tour.next_id)
     and tour.songs.all(song => song.instruments.all(id => tour.band.has_instrument(id)))

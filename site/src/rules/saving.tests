@@ -19,7 +19,7 @@ test "any band reads back, with any name and date, at the outline's full depth" 
 ) {
   var tour = two_shows(seed, 4, 40)
   while tour.band.levels() < max_levels {
-    id = tour.new_id()
+    id = tour.new_id() else panic("there are plenty")
     tour.band = group(id, name, [tour.band])
   }
 
@@ -106,7 +106,7 @@ test "any tour that's read can be added to, and still reads back" (
       match addition {
         :player => _ = add_group(edit tour, band)
         :instrument => _ = add_instrument(edit tour, band)
-        :song => add_song(edit tour, show.id, "Song", [])
+        :song => _ = add_song(edit tour, show.id, "Song", [])
         :show => _ = add_show(edit tour, "Venue", show.date, show.desk)
       }
     }

@@ -23,6 +23,9 @@ pub data Show {
 
 pub type Shows = List<Show> where it.size >= 1, "needs at least one show"
 
+// Only a file that's been edited by hand comes near this, which is a little short of overflowing.
+pub const max_next_id = 9_000_000_000_000_000_000
+
 // The shows are in order of date. Branches, songs and shows all take their ids from `next_id`.
 pub data Tour { band: Branch, songs: List<Song>, shows: Shows, next_id: Id }
 pub Tour is Json { is_saved = true }
@@ -45,7 +48,9 @@ pub fn Tour.blank(today: time.Date) -> Tour {
   }
 }
 
-pub fn Tour.new_id(edit self) -> Id {
+// Returns none once the ids have run out.
+pub fn Tour.new_id(edit self) -> Id? {
+  if @next_id >= max_next_id { return none }
   @next_id += 1
   @next_id - 1
 }

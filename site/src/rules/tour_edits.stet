@@ -19,14 +19,15 @@ spec fn keeps_records(was: Tour, now: Tour, excepted: Id?) -> Bool {
 }
 
 // Adds a song to the band's songs, and to the end of one show's set.
-pub fn add_song(edit tour: Tour, show: Id, title: Str, instruments: [Id]) {
+pub fn add_song(edit tour: Tour, show: Id, title: Str, instruments: [Id]) -> Id? {
   claim if holds_together(old tour) { holds_together(tour) }
   claim keeps_records(old tour, tour, none)
 
-  id = tour.new_id()
+  id = try tour.new_id()
   present = instruments.filter(it => tour.band.has_instrument(it))
   tour.songs.push(Song { id, title, instruments: present })
   add_to_set(edit tour, show, id)
+  id
 }
 
 // `seen` is the song as its form first showed it. Only what differs from that is changed, since
@@ -93,11 +94,11 @@ pub fn change_desk(edit tour: Tour, show: Id, make_change: fn(edit Desk)) {
 }
 
 // A new show takes its set list from the one before it, or from the first if it's the earliest.
-pub fn add_show(edit tour: Tour, venue: Str, date: time.Date, desk: Desk) -> Id {
+pub fn add_show(edit tour: Tour, venue: Str, date: time.Date, desk: Desk) -> Id? {
   claim if holds_together(old tour) { holds_together(tour) }
   claim keeps_records(old tour, tour, none)
 
-  id = tour.new_id()
+  id = try tour.new_id()
   set_list = copy (tour.shows.last_where(show => show.date <= date) else tour.shows[0]).set_list
   tour.shows.push(Show { id, venue, date, desk, set_list })
   tour.shows.sort_by(show => show.date)

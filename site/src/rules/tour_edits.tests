@@ -8,7 +8,7 @@ const porch_song = 63
 
 test "a new song joins only the set that it was written for" {
   var tour = sample_tour()
-  add_song(edit tour, granary, "Encore", [banjo, 999])
+  _ = add_song(edit tour, granary, "Encore", [banjo, 999])
   expect tour.set_of(tour.shows[1]).last()
     == Song { id: 100, title: "Encore", instruments: [banjo] }
   expect tour.shows.count(show => show.set_list.has(100)) == 1
@@ -92,7 +92,7 @@ test "no edits spoil a tour" (steps: List<(Edit, u8, u8)>) {
       :play => mark_played(edit tour, show)
       :reopen => reopen_show(edit tour, show)
       :resize(desk) => change_desk(edit tour, show, it => it = desk)
-      :add_song => add_song(edit tour, show, "Song", [Int(b)])
+      :add_song => _ = add_song(edit tour, show, "Song", [Int(b)])
       :remove_song => remove_song(edit tour, song)
       :add_to_set => add_to_set(edit tour, show, song)
       :cut_from_set => cut_from_set(edit tour, show, song)

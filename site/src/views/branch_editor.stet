@@ -71,13 +71,13 @@ view AddButtons(parent: Id) {
   <div class="row">
     <button
       disabled={not has_room(state.band, parent, 1)}
-      on.click={start_naming(state.change(tour => add_instrument(edit tour, parent)))}
+      on.click={start_naming(state.add(tour => add_instrument(edit tour, parent)))}
     >
       <Icon name={icons.mic}/>"Add an instrument"
     </button>
     <button
       disabled={not has_room(state.band, parent, 2)}
-      on.click={start_naming(state.change(tour => add_group(edit tour, parent)))}
+      on.click={start_naming(state.add(tour => add_group(edit tour, parent)))}
     >
       <Icon name={icons.folder_plus}/>"Add a group"
     </button>
@@ -99,7 +99,7 @@ view Songs(instrument: Id) {
 }
 
 pub fn add_player() {
-  start_naming(state.change(tour => add_group(edit tour, tour.band.id)))
+  start_naming(state.add(tour => add_group(edit tour, tour.band.id)))
 }
 
 fn start_naming(added: Id?) {

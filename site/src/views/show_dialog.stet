@@ -20,9 +20,8 @@ pub view ShowDialog(show: Show?, on.close) {
     if show is some(seen) {
       state.change(tour => rebook_show(edit tour, seen, name, day))
     } else {
-      state.choose_show(state.change(tour => add_show(edit tour, name, day, Desk {
-        size: channels,
-      })))
+      added = state.add(tour => add_show(edit tour, name, day, Desk { size: channels }))
+      if added is some(id) { state.choose_show(id) }
     }
 
     on.close()

@@ -19,7 +19,7 @@ pub view SongDialog(song: Song?, on.close) {
     if song is some(seen) {
       state.change(tour => rewrite_song(edit tour, seen, name, chosen))
     } else {
-      state.change(tour => add_song(edit tour, show, name, chosen))
+      _ = state.add(tour => add_song(edit tour, show, name, chosen))
     }
 
     on.close()

@@ -91,3 +91,27 @@ test "a file whose ids have run out is refused like any other" {
   expect tab.has_text(css(".toast"), "That file isn’t a Fold-down tour")
   expect readout(tab) == ["29 of 29", "4"] and tab.stored(:local, "tour") == saved
 }
+
+test "a file at the limit on ids opens, and says why nothing more can be added" {
+  set_time_limit(2m)
+  tab = open_tab("/")
+  open_file(tab, sample_with_next_id(9000000000000000001))
+  expect tab.count(css("dialog")) == 0
+  open_file(tab, sample_with_next_id(8999999999999999999))
+  tab.click("Replace")
+  tab.click("Add a player")
+  expect tab.is_focused("Player name")
+  saved = tab.stored(:local, "tour")
+
+  tab.reload()
+  (button, field) = each(("Add a player", ""), ("Add a show", "Venue"), ("Add a song", "Title"))
+  if field == "Title" { tab.click("Set list") }
+  tab.click(button)
+  if not field.is_empty() {
+    tab.type(field, "Lifeboat")
+    tab.click("Save")
+  }
+
+  expect tab.has_text(css(".toast"), "This tour has run out of ids")
+  expect tab.stored(:local, "tour") == saved and tab.count(css(".unread")) == 0
+}
