@@ -95,3 +95,11 @@ test "saving a song's title keeps an instrument that another tab has just given 
   first.click("Save")
   expect titles(first, "tonight").has("Fast Thaw") and tapes(first).contains("Banjo")
 }
+
+test "the focus follows a song that's cut, and then played again" {
+  tab = open_set_list()
+  tab.press_in("Cut Paper Boats", "enter")
+  expect tab.is_focused("Play Paper Boats")
+  tab.press("enter")
+  expect titles(tab, "tonight").last() == "Paper Boats" and tab.is_focused("Cut Paper Boats")
+}
