@@ -103,3 +103,24 @@ test "the focus follows a song that's cut, and then played again" {
   tab.press("enter")
   expect titles(tab, "tonight").last() == "Paper Boats" and tab.is_focused("Cut Paper Boats")
 }
+
+test "the focus follows every song, even into an empty list or out of the last row" {
+  set_time_limit(2m)
+  key = each("enter", "space")
+  tab = open_set_list()
+  for (list, verb, next) in [("tonight", "Cut", "Play"), ("others", "Play", "Cut")] {
+    for title in titles(tab, list) {
+      tab.press_in("{verb} {title}", key)
+      expect tab.is_focused("{next} {title}")
+    }
+
+    expect titles(tab, list).is_empty()
+  }
+}
+
+test "the focus follows a song that's cut to end a shortfall" {
+  tab = open_set_list()
+  go_to_show(tab, "Spindle Records")
+  tab.press_in("Cut Paper Boats, and it fits", "enter")
+  expect tab.is_focused("Play Paper Boats")
+}
