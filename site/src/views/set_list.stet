@@ -72,6 +72,7 @@ view SongRow(song: Song) {
       <Icon name={icons.pencil}/>
     </button>
     <button
+      id="song-{song.id}"
       class="small"
       aria-label="{@verb} {@title}"
       disabled={@is_locked}
@@ -103,14 +104,22 @@ view Instruments(song: Song, is_in_set: Bool) {
   }
 }
 
+// A song's button is drawn anew when it changes lists, so the focus is sent after it. A shortfall
+// can also cut a song while the lists aren't on the page.
+fn follow_song(song: Id) {
+  if not Window.find(".song button[id]", "id").is_empty() { Window.focus("song-{song}") }
+}
+
 pub fn cut_song(song: Id) {
   show = state.show.id
   state.change(tour => cut_from_set(edit tour, show, song))
+  follow_song(song)
 }
 
 fn play(song: Id) {
   show = state.show.id
   state.change(tour => add_to_set(edit tour, show, song))
+  follow_song(song)
 }
 
 fn reorder(move: Move<Id>) {
