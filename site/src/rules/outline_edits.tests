@@ -1,7 +1,8 @@
 import ../sample/band { banjo, harmony, kit, lap_steel }
 import ../sample/sample { sample_tour }
-import ./helpers { group, instrument, mono }
+import ./helpers { group, instrument, mono, two_shows }
 import ./saving { is_well_formed }
+import ./tour { Song }
 
 const ines = 3
 const strings = 6
@@ -69,6 +70,53 @@ test "each new fallback has one input fewer, and a group's first hears everythin
   var player = group(3, "Player", [drums, instrument(2, "Voice", [mono("Vocal")])])
   add_fallback(edit player)
   expect player.fallbacks[0].inputs == [mono("Shared mic", hears: [1, 2])]
+}
+
+// The outline as a flat list: each branch without its children, beside the ids of all above it.
+fn rows_of(branch: Branch, above: List<Id> = []) -> List<(List<Id>, Branch)> {
+  content: Content = if branch.is_group() { :group([]) } else { branch.content }
+  below = branch.children().flat_map(child => rows_of(child, above: above + [branch.id]))
+  [(copy above, Branch { ..branch, content })] + below
+}
+
+fn rows_outside(band: Branch, id: Id) -> List<(List<Id>, Branch)> {
+  rows_of(band).filter(((above, branch)) => branch.id != id and not above.has(id))
+}
+
+test "deleting a branch removes just that and what's in it" (seed: u32) {
+  tour = two_shows(seed, 8, 8)
+  for id in tour.band.branches()[1..].map(it => it.id) + [-1] {
+    var changed = copy tour
+    remove_branch(edit changed, id)
+    expect rows_of(changed.band) == rows_outside(tour.band, id)
+    expect changed.songs == tour.songs.map(song => Song {
+      ..song,
+      instruments: song.instruments.filter(it => changed.band.has_instrument(it)),
+    })
+  }
+}
+
+test "adding or moving a branch leaves the rest of the outline as it was" (seed: u32, pick: u8) {
+  tour = two_shows(seed, 8, 8)
+  ids = tour.band.branches().map(it => it.id)
+  moved = ids[pick % ids.size]
+  for parent in ids {
+    var changed = copy tour
+    if move_branch(edit changed, moved, parent, none) {
+      expect rows_outside(changed.band, moved) == rows_outside(tour.band, moved)
+      expect changed.band.find(moved) == tour.band.find(moved)
+      expect changed.band.parent_of(moved) == parent
+    }
+
+    changed = copy tour
+    added = if pick % 2 == 0 {
+      add_group(edit changed, parent)
+    } else {
+      add_instrument(edit changed, parent)
+    }
+
+    expect rows_outside(changed.band, added else -1) == rows_of(tour.band)
+  }
 }
 
 // Each number picks one of the branches that are there at the time.

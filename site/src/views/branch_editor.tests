@@ -1,5 +1,6 @@
 import test_tabs { BrowserTab, css, open_tab, role }
 import ../helpers { choose_branch, go_to_show, outline_rows, readout, set_channels, tapes }
+import ../rules/saving { read_tour }
 
 with test_tabs
 
@@ -32,6 +33,24 @@ test "deleting a player frees their channels, and Undo brings them back" {
   expect readout(tab) == ["21 of 32", "0"] and tab.value("Band name") == "Low Tide Radio"
   tab.click("Undo")
   expect readout(tab) == ["31 of 32", "0"] and tab.value("Player name") == "Marta"
+}
+
+test "deleting a group's last instrument leaves the group and its fallback" {
+  tab = open_tab("/")
+  choose_branch(tab, "Keyboards")
+  for name in ["Piano", "Synth"] {
+    choose_branch(tab, name)
+    tab.click("Delete {name}")
+  }
+
+  expect tab.value("Group name") == "Keyboards" and tab.texts(css(".branch .name")).has("Keyboards")
+  saved = read_tour(tab.stored(:local, "tour") else "") else panic("it's saved")
+  var expected = copy state.first_tour.band
+  if edit expected.content is :group(players) and edit players[3].content is :group(rig) {
+    rig[0].content = :group([])
+  }
+
+  expect saved.band == expected and saved.band.find(7)?.fallbacks[0].name == "Own submixer"
 }
 
 test "an instrument gets a channel only while a song in the set has it" {
