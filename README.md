@@ -98,11 +98,15 @@ most six levels, its songs and sets name only things that are there, no set has 
 played list fits its desk, and the shows are in order of date (`holds_together` in saving.stet).
 
 - **Only a well-formed tour is read, a new band is one, and every edit that the page makes keeps it
-  so.** That the edit also does what was asked is only tested.
+  so.** Except as below, that the edit also does what was asked is only tested.
 - **No edit changes a played show's input list or desk,** except reopening or deleting that show.
   Its set list isn't covered, and loses a song that's deleted.
-- Moving a branch loses none. Deleting one takes no instrument out of a song while it's still in the
-  outline. That just the branch that was asked for leaves the outline is only tested.
+- **Deleting a branch removes just that branch and what's in it.** Every other keeps its place, name,
+  inputs and fallbacks, even a group that's left empty. No song loses an instrument that's still in
+  the outline.
+- Adding, moving or changing a branch leaves the rest of the outline as it was, and a branch that's
+  moved is itself unchanged. No edit to a song or a show alters the outline. Where a branch lands, and
+  what's changed inside one, are only tested.
 - Editing a song adds and removes just the instruments that were changed in its dialog, whatever
   another tab has done to the song meanwhile.
 - On Stet's experimental model of a page, Open and New tour replace the tour only after a yes, and a

@@ -116,10 +116,22 @@ pub spec fn has_same_frame(a: Branch, b: Branch) -> Bool {
     and every levels: Int { fits_in(a, levels) == fits_in(b, levels) }
 }
 
+// The two are the same, apart from the name, fallbacks and inputs of the branch with this id.
+pub spec fn differs_only_at(a: Branch, b: Branch, id: Id) -> Bool {
+  if a.id == id { return b.id == id and a.children() == b.children() }
+  (a.id, a.name, a.fallbacks) == (b.id, b.name, b.fallbacks) and match (a.content, b.content) {
+    (:group(ours), :group(theirs)) => ours.size == theirs.size and every at in 0..ours.size {
+      ours[at] == theirs[at] or differs_only_at(ours[at], theirs[at], id)
+    }
+    else => a.content == b.content
+  }
+}
+
 // Changes a branch's name, fallbacks or inputs. Its id and its children stay as they are, whatever
 // the closure does, since songs refer to them.
 pub fn Branch.change_at(edit self, id: Id, make_change: fn(edit Branch)) {
   claim has_same_frame(self, old self)
+  claim differs_only_at(self, old self, id)
 
   if @id == id {
     var changed = copy self

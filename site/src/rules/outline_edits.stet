@@ -1,16 +1,37 @@
 // Changes to the outline. One that names a branch which has gone, as it may have in another tab,
 // does nothing.
 import ./outline {
-  Branch, Content, Fallback, Id, Input, Inputs, Score, fits_in, is_within, max_levels, times_used,
+  Branch, Content, Fallback, Id, Input, Inputs, Score, differs_only_at, fits_in, is_within,
+  max_levels, times_used,
 }
 import ./saving { holds_together }
 import ./tour { Tour }
+
+// `rest` is `whole` with `part` taken out from somewhere under it, and is otherwise just the same.
+spec fn is_cut_from(whole: Branch, part: Branch, rest: Branch) -> Bool {
+  (whole.id, whole.name, whole.fallbacks) == (rest.id, rest.name, rest.fallbacks)
+    and whole.content is :group(had)
+    and rest.content is :group(left)
+    and any at in 0..had.size {
+      (had[at] == part and left == had[..at] + had[at + 1..])
+        or (left.size == had.size
+          and is_cut_from(had[at], part, left[at])
+          and every other in 0..had.size { other == at or left[other] == had[other] })
+    }
+}
+
+// The outline has gained this one blank branch, or is as it was if none was added.
+spec fn has_gained(was: Branch, now: Branch, added: Id?, content: Content) -> Bool {
+  id = added else return now == was
+  is_cut_from(now, Branch { id, name: "", content }, was)
+}
 
 // Returns the new group's id, or none if it would be too deep to hold an instrument, or there's no
 // id left for it.
 pub fn add_group(edit tour: Tour, parent: Id) -> Id? {
   claim if holds_together(old tour) { holds_together(tour) }
   claim tour.shows == (old tour).shows
+  claim has_gained((old tour).band, tour.band, result, :group([]))
 
   add_branch(edit tour, parent, :group([]), 2)
 }
@@ -19,6 +40,7 @@ pub fn add_group(edit tour: Tour, parent: Id) -> Id? {
 pub fn add_instrument(edit tour: Tour, parent: Id) -> Id? {
   claim if holds_together(old tour) { holds_together(tour) }
   claim tour.shows == (old tour).shows
+  claim has_gained((old tour).band, tour.band, result, :instrument([Input { name: "" }]))
 
   id = try add_branch(edit tour, parent, :instrument([Input { name: "" }]), 1)
   for edit song in tour.songs { song.instruments.push(id) }
@@ -36,6 +58,7 @@ fn add_branch(edit tour: Tour, parent: Id, content: Content, levels: Int) -> Id?
 pub fn set_songs(edit tour: Tour, instrument: Id, songs: [Id]) {
   claim if holds_together(old tour) { holds_together(tour) }
   claim tour.shows == (old tour).shows
+  claim tour.band == (old tour).band
 
   if not tour.band.has_instrument(instrument) { return }
   for edit song in tour.songs {
@@ -66,6 +89,15 @@ pub fn remove_branch(edit tour: Tour, id: Id) {
   claim if holds_together(old tour) { holds_together(tour) }
   claim tour.shows == (old tour).shows
 
+  // Just that branch goes, with what's in it.
+  claim if times_used((old tour).band, id) > Int((old tour).band.id == id) {
+    any part: Branch {
+      part.id == id and is_cut_from((old tour).band, part, tour.band)
+    }
+  } else {
+    tour == old tour
+  }
+
   // No song loses an instrument that's still in the outline, which would then get no channel.
   claim if holds_together(old tour) {
     every at, song in (old tour).songs {
@@ -90,6 +122,15 @@ pub fn move_branch(edit tour: Tour, id: Id, parent: Id, before: Id?) -> Bool {
   claim tour.songs == (old tour).songs
   claim if not result { tour == old tour }
 
+  // The branch is as it was, and so is the outline without it.
+  claim if result {
+    any part: Branch, rest: Branch {
+      part.id == id
+        and is_cut_from((old tour).band, part, rest)
+        and is_cut_from(tour.band, part, rest)
+    }
+  }
+
   var band = copy tour.band
   moved = detach(edit band, id) else return false
   levels = moved.levels()
@@ -111,6 +152,7 @@ spec fn is_made_of(whole: Branch, rest: Branch, part: Branch) -> Bool {
 fn insert(edit branch: Branch, parent: Id, take child: Branch, before: Id?, levels: Int) {
   proved require can_take(branch, parent, levels)
   claim is_made_of(branch, old branch, old child)
+  claim is_cut_from(branch, old child, old branch)
 
   // `levels` is the child's own, and one more for each step that's been taken down from the band.
   claim every own in 1..=levels {
@@ -131,9 +173,9 @@ fn insert(edit branch: Branch, parent: Id, take child: Branch, before: Id?, leve
 // Takes a branch out from under this one, and returns it.
 fn detach(edit branch: Branch, id: Id) -> Branch? {
   claim if result is some(part) {
-    part.id == id and is_made_of(old branch, branch, part)
+    part.id == id and is_made_of(old branch, branch, part) and is_cut_from(old branch, part, branch)
   } else {
-    branch == old branch
+    branch == old branch and times_used(branch, id) == Int(branch.id == id)
   }
 
   claim every levels: Int {
@@ -149,6 +191,7 @@ fn detach(edit branch: Branch, id: Id) -> Branch? {
 pub fn change_branch(edit tour: Tour, id: Id, make_change: fn(edit Branch)) {
   claim if holds_together(old tour) { holds_together(tour) }
   claim tour.shows == (old tour).shows
+  claim differs_only_at(tour.band, (old tour).band, id)
 
   tour.band.change_at(id, make_change)
 }

@@ -22,6 +22,7 @@ spec fn keeps_records(was: Tour, now: Tour, excepted: Id?) -> Bool {
 pub fn add_song(edit tour: Tour, show: Id, title: Str, instruments: [Id]) -> Id? {
   claim if holds_together(old tour) { holds_together(tour) }
   claim keeps_records(old tour, tour, none)
+  claim tour.band == (old tour).band
 
   id = try tour.new_id()
   present = instruments.filter(it => tour.band.has_instrument(it))
@@ -35,6 +36,7 @@ pub fn add_song(edit tour: Tour, show: Id, title: Str, instruments: [Id]) -> Id?
 pub fn rewrite_song(edit tour: Tour, seen: Song, title: Str, instruments: [Id]) {
   claim if holds_together(old tour) { holds_together(tour) }
   claim keeps_records(old tour, tour, none)
+  claim tour.band == (old tour).band
 
   // An instrument joins or leaves a song just when the form put it in or took it out.
   claim every at, song in (old tour).songs {
@@ -59,6 +61,7 @@ pub fn rewrite_song(edit tour: Tour, seen: Song, title: Str, instruments: [Id]) 
 pub fn remove_song(edit tour: Tour, id: Id) {
   claim if holds_together(old tour) { holds_together(tour) }
   claim keeps_records(old tour, tour, none)
+  claim tour.band == (old tour).band
 
   tour.songs.retain(song => song.id != id)
   for edit show in tour.shows { show.set_list.retain(it => it != id) }
@@ -67,6 +70,7 @@ pub fn remove_song(edit tour: Tour, id: Id) {
 pub fn add_to_set(edit tour: Tour, show: Id, song: Id) {
   claim if holds_together(old tour) { holds_together(tour) }
   claim keeps_records(old tour, tour, none)
+  claim tour.band == (old tour).band
 
   if not tour.songs.any(it => it.id == song) { return }
   tour.change_show(show, it => if not it.set_list.has(song) { it.set_list.push(song) })
@@ -75,6 +79,7 @@ pub fn add_to_set(edit tour: Tour, show: Id, song: Id) {
 pub fn cut_from_set(edit tour: Tour, show: Id, song: Id) {
   claim if holds_together(old tour) { holds_together(tour) }
   claim keeps_records(old tour, tour, none)
+  claim tour.band == (old tour).band
 
   tour.change_show(show, it => it.set_list.retain(id => id != song))
 }
@@ -82,6 +87,7 @@ pub fn cut_from_set(edit tour: Tour, show: Id, song: Id) {
 pub fn reorder_set(edit tour: Tour, show: Id, move: Move<Id>) {
   claim if holds_together(old tour) { holds_together(tour) }
   claim keeps_records(old tour, tour, none)
+  claim tour.band == (old tour).band
 
   tour.change_show(show, it => move.apply(edit it.set_list, id => id))
 }
@@ -89,6 +95,7 @@ pub fn reorder_set(edit tour: Tour, show: Id, move: Move<Id>) {
 pub fn change_desk(edit tour: Tour, show: Id, make_change: fn(edit Desk)) {
   claim if holds_together(old tour) { holds_together(tour) }
   claim keeps_records(old tour, tour, none)
+  claim tour.band == (old tour).band
 
   tour.change_show(show, it => make_change(edit it.desk))
 }
@@ -97,6 +104,7 @@ pub fn change_desk(edit tour: Tour, show: Id, make_change: fn(edit Desk)) {
 pub fn add_show(edit tour: Tour, venue: Str, date: time.Date, desk: Desk) -> Id? {
   claim if holds_together(old tour) { holds_together(tour) }
   claim keeps_records(old tour, tour, none)
+  claim tour.band == (old tour).band
 
   id = try tour.new_id()
   set_list = copy (tour.shows.last_where(show => show.date <= date) else tour.shows[0]).set_list
@@ -109,6 +117,7 @@ pub fn add_show(edit tour: Tour, venue: Str, date: time.Date, desk: Desk) -> Id?
 pub fn rebook_show(edit tour: Tour, seen: Show, venue: Str, date: time.Date) {
   claim if holds_together(old tour) { holds_together(tour) }
   claim keeps_records(old tour, tour, none)
+  claim tour.band == (old tour).band
 
   if edit tour.shows.first_where(it => it.id == seen.id) is some(show) {
     if venue != seen.venue { show.venue = venue }
@@ -122,6 +131,7 @@ pub fn rebook_show(edit tour: Tour, seen: Show, venue: Str, date: time.Date) {
 pub fn remove_show(edit tour: Tour, id: Id) {
   claim if holds_together(old tour) { holds_together(tour) }
   claim keeps_records(old tour, tour, none)
+  claim tour.band == (old tour).band
 
   others = tour.shows.filter(show => show.id != id or show.played is not none)
   if not others.is_empty() { tour.shows = others }
@@ -131,6 +141,7 @@ pub fn remove_show(edit tour: Tour, id: Id) {
 pub fn remove_played_show(edit tour: Tour, id: Id) {
   claim if holds_together(old tour) { holds_together(tour) }
   claim keeps_records(old tour, tour, id)
+  claim tour.band == (old tour).band
 
   others = tour.shows.filter(show => show.id != id)
   if not others.is_empty() { tour.shows = others }
@@ -140,6 +151,7 @@ pub fn remove_played_show(edit tour: Tour, id: Id) {
 pub fn mark_played(edit tour: Tour, id: Id) {
   claim if holds_together(old tour) { holds_together(tour) }
   claim keeps_records(old tour, tour, none)
+  claim tour.band == (old tour).band
   claim every at, show in (old tour).shows {
     tour.shows[at] == show
       or (show.id == id
@@ -156,6 +168,7 @@ pub fn mark_played(edit tour: Tour, id: Id) {
 pub fn reopen_show(edit tour: Tour, id: Id) {
   claim if holds_together(old tour) { holds_together(tour) }
   claim keeps_records(old tour, tour, id)
+  claim tour.band == (old tour).band
 
   if edit tour.shows.first_where(it => it.id == id) is some(show) { show.played = none }
 }
