@@ -93,9 +93,10 @@ given below.
 
 ### Proved of the tour
 
-A tour is *well formed* if no two things share an id, the next id is free and within its limit, the band is a group of at
-most six levels, its songs and sets name only things that are there, no set has a song twice, a
-played list fits its desk, and the shows are in order of date (`holds_together` in saving.stet).
+A tour is *well formed* if no two things share an id, the next id is free and within its limit, the
+band is a group of at most six levels, its songs and sets name only things that are there, no set has
+a song twice, a played list fits its desk, and the shows are in order of date (`holds_together` in
+saving.stet).
 
 - **Only a well-formed tour is read, a new band is one, and every edit that the page makes keeps it
   so.** Except as below, that the edit also does what was asked is only tested.
@@ -132,8 +133,8 @@ every edit, and one that spoils it is stopped before it's saved.
 - That the definition of a fold says what's meant. A test compares the search with a separate model
   that tries every combination.
 
-A test checks that the printout fits the paper's width, with long names too. Its page breaks have no
-test.
+Tests check that the printout fits the paper's width, and the changes a phone's, with long names too.
+The printout's page breaks have no test.
 
 ## Where the brief was silent
 
@@ -178,7 +179,8 @@ name and mic.
 If that finds none or several, as after a rename, the list keeps just the name that it has, which
 matches only the same name on another old list. The next show may then list that input under
 Instruments though nothing changed. A change can be missed if the name has since passed to another
-instrument, or if two old lists use it for different ones.
+instrument, or if two old lists use it for different ones. An input whose instrument wasn't found
+isn't followed through a rename.
 
 ## The code
 

@@ -286,6 +286,7 @@ pub proof fn renaming_changes_nothing(before: Sheet, after: Sheet) {
   require is_only_renamed(before, after)
   claim changes(before, after).is_empty()
 
+  // No channel differs, and any change would be counted against one.
   prove every channel: Int {
     not differs_on(before, after, channel)
       and not differs_on(after, before, channel)
@@ -295,9 +296,6 @@ pub proof fn renaming_changes_nothing(before: Sheet, after: Sheet) {
   if changes(before, after).first() is some(change) {
     channel = spot_of(change).channel
     prove times_emptied(changes(before, after), channel) == 0
-    prove times_filled(changes(before, after), channel) == 0
-    prove times_brought_reassigned(changes(before, after), channel) == 0
-    prove times_reassigned(changes(before, after), channel) == 0
   }
 }
 
