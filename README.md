@@ -29,7 +29,7 @@ It opens on a sample tour. Drag the slider under the desk, and watch the outline
   names, and the rest use tonight's.
 - **Mark as played** keeps a show's list as it is, so that the next show is compared with what was
   really patched, however the outline changes. Reopening or deleting a played show loses that list,
-  so the page asks first.
+  so the page asks first. The focus goes from Mark as played to Reopen, and back.
 
 The tour is saved in the browser, and can be downloaded and opened again. **New tour** starts a band
 of your own. The last 200 changes can be undone, until the page is reloaded or another tab
@@ -39,6 +39,39 @@ If the saved tour can't be read, the page starts again from the sample, with a w
 through edits and reloads, and isn't printed. **Download it** gives the text exactly as it was saved.
 **Discard it** asks first, and is the only thing that ends the warning. If it happens again meanwhile,
 each text has its own warning.
+
+## Keeping channels, and pins
+
+Each show has a switch, **Keep the last show's channels**, which a new show takes from the one that
+gives it its set list. With it on, an input's *home* is its channel on the list that the changes
+compare with, and a new input has none. With it off, or with no earlier list, its home is its *usual*
+channel, which follows the outline's order. A pair's channel is its left one.
+
+The button beside a channel of the input list **pins** its input, for that show alone. Fallbacks and
+mono pairs are chosen first, whatever the switch and the pins. Then, always leaving every pair a legal
+place:
+
+1. As many pins as possible are met.
+2. As many other inputs as possible get their homes.
+3. The rest, in the outline's order, each take the lowest free channel.
+
+In a tie at step 1 or 2, the lowest channel on which the choices differ gets its input.
+
+- A new pin is refused if its number isn't a channel of the desk, if another input's pin has that
+  number, met or not, or if it can't be met along with the pins that are. So a pin that's accepted is
+  met, and costs no other pin its channel.
+- A pin that later can't be met, or whose input leaves the list, is kept but has no effect. It's listed
+  under the desk with the reason, as are all the pins of a show that's short. Pins aren't printed or
+  copied.
+- Homes and pins know an input as the changes do. **Inputs that are alike are paired in the outline's
+  order,** first those that keep their instruments and their form (mono, stereo or summed), then just
+  their instruments, then just their form, and then the rest.
+- A pin follows its input from the list as it was when the pin was made, as if that had been played.
+  So it doesn't pass to a like input that was on that list too. If two pins come to mean one input, the
+  one that's more like it counts, or else the lower.
+- Mark as played keeps the numbers, and locks the switch and the pins until Reopen.
+- A file with a pin outside 1 to 128, or two of a show's pins on one number, is refused.
+- Two or more empty channels in a row share one line of the list, which ends at its last input.
 
 ## The rules that it keeps
 
