@@ -56,7 +56,7 @@ test "the slider and the bars resize the desk, and the hint follows" {
   expect tab.texts(css(".hint")) == ["1 more channel would save 2."]
   tab.click(css(".bar[data-tip='31 channels: sacrifice 0']"))
   expect readout(tab) == ["31 of 31", "0"] and tab.value("Channels") == "31"
-  expect tab.texts(css(".hint")) == ["Drag the slider to try another desk."]
+  expect tab.texts(css(".hint")) == ["Dragging the slider changes this show’s booked desk."]
 }
 
 test "the bars are as high as each desk's sacrifice" {

@@ -15,7 +15,7 @@ pub view SizeControls() {
   <div class="controls">
     <label class="size">
       "Channels"
-      <input type="number" min="1" max={largest_desk} value={@desk.size} on.change={resize(value)}/>
+      <input id="channels" type="number" min="1" max={largest_desk} value={@desk.size} on.change={resize(value)}/>
     </label>
     <div class="scale" style.--steps={@widest}>
       <small aria-hidden="true">"Sacrifice on each size of desk"</small>
@@ -77,7 +77,7 @@ fn hint(points: [Point], size: Int) -> Text {
   if next_gain(points, size) is some(gain) {
     "{gain.more_channels.with_noun("more channel", "more channels")} would save {gain.saving}."
   } else {
-    "Drag the slider to try another desk."
+    "Dragging the slider changes this show’s booked desk."
   }
 }
 

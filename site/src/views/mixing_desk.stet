@@ -32,6 +32,7 @@ pub view MixingDesk() {
         </button>
         if @show.played is none {
           <button
+            id="mark-played"
             class="small"
             data-tip="Keeps this input list, for the next show to be compared with"
             disabled={state.verdict is :short(_)}
@@ -61,13 +62,14 @@ view Played() {
         " The outline or the songs have changed since, and the outline shows how it would fold now."
       }
     </p>
-    <button class="small" on.click={reopen(state.show)}>"Reopen"</button>
+    <button id="reopen" class="small" on.click={reopen(state.show)}>"Reopen"</button>
   </div>
 }
 
 fn mark_played() {
   id = state.show.id
   state.change(tour => tour_edits.mark_played(edit tour, id))
+  Window.focus("reopen")
 }
 
 action reopen(show: Show) {
@@ -75,6 +77,9 @@ action reopen(show: Show) {
 
   if await may_lose_list("Reopen", show) {
     state.change(tour => tour_edits.reopen_show(edit tour, show.id))
+
+    // A show that no longer fits can't be marked as played, so that button can't take the focus.
+    Window.focus(if state.verdict is :fits(_) { "mark-played" } else { "channels" })
   }
 }
 

@@ -88,6 +88,19 @@ test "a played show isn't called short when the band grows" {
   tab.click("Reopen")
   answer(tab, "Reopen")
   expect tab.texts(css(".show .is-short b")) == ["10", "6"]
+  expect tab.is_disabled("Mark as played") and tab.is_focused("Channels")
+}
+
+test "the focus goes from Mark as played to Reopen, and back after a yes" {
+  tab = open_tab("/")
+  tab.press_in("Mark as played", "enter")
+  expect tab.is_focused("Reopen")
+  tab.press("enter")
+  answer(tab, "Cancel")
+  expect tab.is_focused("Reopen")
+  tab.press("enter")
+  answer(tab, "Reopen")
+  expect tab.is_focused("Mark as played")
 }
 
 test "the dialog stays with its show when another tab marks that as played" {
