@@ -25,8 +25,9 @@ pub Line is Priced {
   }
 }
 
+// A group's parts are frozen, since the search copies each fold many times.
 pub type Shape =
-  | open(List<Fold>)  // A group whose children are each folded in their own way.
+  | open(Frozen<List<Fold>>)  // A group whose children are each folded in their own way.
   | full(List<Line>)  // An instrument with its own inputs.
   | fallback(index: Size, lines: List<Line>)
 

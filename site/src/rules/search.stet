@@ -54,7 +54,8 @@ fn open_folds(branch: Branch, children: [Branch], needed: [Id]) -> List<Fold> {
 
   var menus = List<List<Fold>>()
   for child in children { menus.push(folds(child, needed)) }
-  best_bundles(menus).map(it => Fold { branch: branch.id, shape: :open(it.items), total: it.cost })
+  best_bundles(menus)
+    .map(it => Fold { branch: branch.id, shape: :open(Frozen.of(it.items)), total: it.cost })
 }
 
 fn full_folds(branch: Branch, inputs: [Input], needed: [Id]) -> List<Fold> {
