@@ -8,6 +8,8 @@ pub fn set_channels(tab: BrowserTab, size: Str) {
   tab.press("enter")
 }
 
+pub const keep_switch = "Keep the last show’s channels"
+
 pub fn readout(tab: BrowserTab) -> List<Text> { tab.texts(css(".readout dd")) }
 
 // What's written on the desk's tape, from channel 1 on.

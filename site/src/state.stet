@@ -46,7 +46,12 @@ pub live can_redo = @history.can_redo()
 pub live band = @tour.band
 pub live show = @tour.shows.first_where(it => it.id == @chosen_show) else @tour.next_show()
 pub live needed = @tour.needed(@show.set_list)
-pub live verdict = @tour.verdict_on(@show)
+
+// The earlier shows are kept apart, so that a change to this one doesn't plan them all again.
+live tour_so_far = @tour.before(@show.id)
+pub live previous = @tour_so_far.map(it => it.latest_sheet(it.shows)) else none
+
+pub live verdict = @tour.verdict_after(@show, @previous?.1)
 pub live standings = standing.standings(@band, @needed, @tour.plan_for(@show).fold)
 
 // The branch that's being edited. Until one is chosen, it's the first instrument.

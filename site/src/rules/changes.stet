@@ -336,7 +336,7 @@ fn repatch(from: Spot, to: Spot) -> Change {
   if from.feed.form == to.feed.form { :moved(from, to) } else { :rewired(from, to) }
 }
 
-fn spots(sheet: Sheet) -> List<Spot> {
+pub fn spots(sheet: Sheet) -> List<Spot> {
   claim every spot in result { is_on(sheet, spot) }
   claim every channel: Int {
     times_among(result, channel) == Int(input_on(sheet, channel) is not none)
@@ -377,7 +377,7 @@ fn find_namesake(sheet: Sheet, feed: Feed) -> Id? {
 }
 
 // The kick's mic in one setup is the kick's mic in another, since nobody has to touch it.
-fn is_same_input(a: Spot, b: Spot) -> Bool {
+pub fn is_same_input(a: Spot, b: Spot) -> Bool {
   a.feed.player.id == b.feed.player.id
     and a.feed.mic == b.feed.mic
     and (a.feed.name == b.feed.name or (a.namesake is not none and a.namesake == b.namesake))
@@ -389,7 +389,7 @@ fn is_same_instrument(a: Instrument, b: Instrument) -> Bool {
   a.id == b.id and (a.id is not none or a.name == b.name)
 }
 
-fn has_same_instruments(a: Feed, b: Feed) -> Bool {
+pub fn has_same_instruments(a: Feed, b: Feed) -> Bool {
   claim result == not hear_differently(a, b)
 
   a.instruments.size == b.instruments.size

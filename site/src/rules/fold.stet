@@ -28,7 +28,7 @@ pub Line is Priced {
 // A group's parts are frozen, since the search copies each fold many times.
 pub type Shape =
   | open(Frozen<List<Fold>>)  // A group whose children are each folded in their own way.
-  | full(List<Line>)  // An instrument with its own inputs.
+  | full(List<Line>)          // An instrument with its own inputs.
   | fallback(index: Size, lines: List<Line>)
 
 // How one branch is set up tonight, and what that costs in all.

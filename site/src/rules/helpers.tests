@@ -1,8 +1,10 @@
 // Short ways to write an outline in a test, and a maker of random ones.
 import random
 import time
+import ./changes { Change, changes }
 import ./outline { Branch, Fallback, Id, Input, Inputs, Score, Signal }
 import ./patch { Desk, DeskSize }
+import ./sheet { Sheet }
 import ./tour { Show, Song, Tour }
 
 // The sample as it was downloaded before sheets kept their instruments.
@@ -36,6 +38,22 @@ pub fn trio() -> Branch {
     fallbacks: [fallback("Just the amp", 3, [mono("Amp", hears: [4])])],
   )
   group(0, "Trio", [drums, keys, strings])
+}
+
+pub fn sheet_at(tour: Tour, id: Id) -> Sheet {
+  show = tour.shows.first_where(it => it.id == id) else panic("it's booked")
+  :fits(sheet) = tour.verdict_on(show) else panic("it fits")
+  sheet
+}
+
+// What's on each of a show's channels, from number 1 on.
+pub fn labels_at(tour: Tour, id: Id) -> Text {
+  sheet_at(tour, id).feeds.map(it => it?.label() else "-").join(", ")
+}
+
+pub fn changes_at(tour: Tour, id: Id) -> List<Change> {
+  (_, previous) = tour.previous_sheet(id) else panic("an earlier show fits")
+  changes(previous, sheet_at(tour, id))
 }
 
 // A random outline, and a random set of the ids in it. Each child's id adds a digit to its

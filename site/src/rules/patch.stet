@@ -109,6 +109,25 @@ pub fn patch(lines: [Line], desk: Desk) -> List<Channel> {
   channels
 }
 
+// Returns the channel that `patch` gave each line. The pairs keep their order among themselves, and
+// so do the rest.
+pub fn channels_of(lines: [Line], channels: [Channel]) -> List<Int> {
+  var pairs = List<Int>(), singles = List<Int>()
+  for at, channel in reverse channels {
+    if channel is :left(_) { pairs.push(at + 1) }
+    if channel is :single(_) { singles.push(at + 1) }
+  }
+
+  var found = List<Int>()
+  for line in lines {
+    found.push(
+      (if line.is_pair() { pairs.pop() } else { singles.pop() }) else panic("it was patched")
+    )
+  }
+
+  found
+}
+
 spec fn goes_last_or_early(before: [Line], line: Line, after: [Line]) -> Bool {
   after == before + [line]
     or (line.is_pair()

@@ -28,8 +28,9 @@ pub data Feed {
 // Something that was given up, such as "Drum kit" for "Three mics".
 pub data Compromise { player: Player, subject: Text, remedy: Text, sacrifice: Score }
 
-// Channel 1 comes first in `feeds`, where none is a channel that's left empty.
-pub data Sheet { feeds: List<Feed?>, compromises: List<Compromise> }
+// Channel 1 comes first in `feeds`, where none is a channel that's left empty. A sheet that's been
+// renumbered has its inputs' channels in the outline's `order`, which tells like inputs apart.
+pub data Sheet { feeds: List<Feed?>, compromises: List<Compromise>, order: List<Int> = [] }
 
 pub fn Feed.label(self) -> Text {
   match @form {
@@ -45,7 +46,8 @@ pub fn Sheet.sacrifice(self) -> Int { @compromises.sum(it => it.sacrifice) }
 
 // Leaves out what the input list doesn't show.
 pub fn Sheet.as_printed(self) -> Sheet {
-  Sheet { ..self, feeds: @feeds.map(channel => channel.map(it => Feed { ..it, instruments: [] })) }
+  feeds = @feeds.map(channel => channel.map(it => Feed { ..it, instruments: [] }))
+  Sheet { ..self, feeds, order: [] }
 }
 
 pub spec fn lists(feed: Feed, instrument: Id) -> Bool {

@@ -3,15 +3,17 @@ import json { Json }
 import time
 import ./fold { is_fold_of, is_least_sacrifice, is_shortfall, lines_of, takes_fewest_channels }
 import ./outline { Branch, Id, has_distinct_ids, is_within }
-import ./patch { Channel, Desk, is_in_order, is_sound, wastes_none }
+import ./patch { Channel, Desk, channels_of, is_in_order, is_sound, wastes_none }
 import ./plan { Plan, is_heard, plan }
+import ./renumbering { renumber }
 import ./saving { holds_together }
 import ./sheet { Sheet, is_sheet_of, keeps_pairs, lists }
 
 pub data Song { key id: Id, title: Text, instruments: List<Id> }
 
 // Once a show is `played` it keeps its sheet, so that later changes to the outline can't alter what
-// the next show is compared with.
+// the next show is compared with. One that `keeps_channels` leaves its inputs where the show before
+// had them.
 pub data Show {
   key id: Id,
   venue: Text,
@@ -19,6 +21,7 @@ pub data Show {
   desk: Desk,
   set_list: List<Id>,
   played: Sheet? = none,
+  keeps_channels: Bool = false,
 }
 
 pub type Shows = List<Show> where it.size >= 1, "needs at least one show"
@@ -129,31 +132,39 @@ spec fn is_right_for(tour: Tour, show: Show, sheet: Sheet) -> Bool {
 }
 
 pub fn Tour.verdict_on(self, show: Show) -> Verdict {
-  spec needed = @needed(show.set_list)
-  claim if show.played is some(sheet) { result == :fits(sheet) }
-  claim if show.played is none and holds_together(self) {
-    match result {
-      :fits(sheet) => is_right_for(self, show, sheet)
-        and is_least_sacrifice(@band, needed, show.desk.size, sheet.sacrifice())
-        and sheet.channels_used() == @plan_for(show).fold.total.channels
-        and @plan_for(show).outcome is :fits(channels)
-        and is_sheet_of(@band, needed, channels, sheet)
-      :short(by) => is_shortfall(@band, needed, show.desk.size, by)
-    }
-  }
+  if show.played is some(sheet) { return :fits(sheet) }
 
-  if show.played is some(sheet) { :fits(sheet) } else { @fresh_verdict_on(show) }
+  // A show that's short doesn't look back, or a run of them would each plan all the others.
+  usual = @usual_verdict_on(show)
+  previous = if show.keeps_channels and usual is :fits(_) { @previous_sheet(show.id) } else { none }
+  show.numbered(usual, previous?.1)
 }
 
-// What the outline and the songs give as they are now, even for a show that's been played.
-fn Tour.fresh_verdict_on(self, show: Show) -> Verdict {
+// The same, for a caller that has the previous sheet already.
+pub fn Tour.verdict_after(self, show: Show, previous: read Sheet?) -> Verdict {
+  if show.played is some(sheet) { return :fits(sheet) }
+  show.numbered(@usual_verdict_on(show), previous)
+}
+
+fn Show.is_renumbered(self) -> Bool { @keeps_channels }
+
+fn Show.numbered(self, take usual: Verdict, previous: read Sheet?) -> Verdict {
+  if not @is_renumbered() { return usual }
+  :fits(sheet) = usual else return usual
+  :fits(renumber(sheet, @desk, if @keeps_channels { previous } else { none }))
+}
+
+// What the outline and the songs give as they are now, even for a show that's been played. Each
+// input is on its usual channel.
+fn Tour.usual_verdict_on(self, show: Show) -> Verdict {
   claim if holds_together(self) and result is :fits(sheet) { is_right_for(self, show, sheet) }
 
   planned = @plan_for(show)
   match planned.outcome {
     :fits(channels) => {
       needed = @needed(show.set_list)
-      sheet = Sheet(@band, needed, planned.fold, channels)
+      var sheet = Sheet(@band, needed, planned.fold, channels)
+      if show.is_renumbered() { sheet.order = channels_of(planned.fold.lines(), channels) }
 
       // What the channels carry is on the sheet, since each row describes its channel.
       prove if holds_together(self) { is_right_for(self, show, sheet) } by {
@@ -189,10 +200,11 @@ proof fn lists_what_is_heard(band: Branch, needed: [Id], channels: [Channel], sh
   }
 }
 
-// Whether a played show's list would read differently if it were made again now.
+// Whether a played show's list would read differently if it were made again now. If it keeps
+// channels, it keeps its own, since a change to an earlier show is no change to this one.
 pub fn Tour.has_changed_since(self, show: Show) -> Bool {
   played = show.played else return false
-  :fits(fresh) = @fresh_verdict_on(show) else return true
+  :fits(fresh) = show.numbered(@usual_verdict_on(show), played) else return true
   fresh.as_printed() != played.as_printed()
 }
 
@@ -227,9 +239,20 @@ pub fn Tour.previous_sheet(self, id: Id) -> (Show, Sheet)? {
   }
 
   position = try @shows.find_where(show => show.id == id)
-  for show in reverse @shows[..position] {
+  @latest_sheet(@shows[..position])
+}
+
+pub fn Tour.latest_sheet(self, shows: [Show]) -> (Show, Sheet)? {
+  for show in reverse shows {
     if @verdict_on(show) is :fits(sheet) { return (show, sheet) }
   }
 
   none
+}
+
+// Returns the tour as far as the show before this one, or none if this is the first.
+pub fn Tour.before(self, id: Id) -> Tour? {
+  position = try @shows.find_where(show => show.id == id)
+  if position == 0 { return none }
+  Tour { band: @band, songs: @songs, shows: @shows[..position], next_id: @next_id }
 }

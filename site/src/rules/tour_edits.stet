@@ -7,12 +7,15 @@ import ./patch { Desk }
 import ./saving { holds_together }
 import ./tour { Show, Song, Tour }
 
-// Every show that had been played, apart from `excepted`, still has the same list and desk.
+// Every show that had been played, apart from `excepted`, still has the same list, desk and switch.
 spec fn keeps_records(was: Tour, now: Tour, excepted: Id?) -> Bool {
   every show in was.shows {
     if show.played is not none and show.id != excepted {
       any it in now.shows {
-        it.id == show.id and it.played == show.played and it.desk == show.desk
+        it.id == show.id
+          and it.played == show.played
+          and it.desk == show.desk
+          and it.keeps_channels == show.keeps_channels
       }
     }
   }
@@ -100,15 +103,25 @@ pub fn change_desk(edit tour: Tour, show: Id, make_change: fn(edit Desk)) {
   tour.change_show(show, it => make_change(edit it.desk))
 }
 
-// A new show takes its set list from the one before it, or from the first if it's the earliest.
+pub fn keep_channels(edit tour: Tour, show: Id, is_on: Bool) {
+  claim if holds_together(old tour) { holds_together(tour) }
+  claim keeps_records(old tour, tour, none)
+  claim tour.band == (old tour).band
+
+  tour.change_show(show, it => it.keeps_channels = is_on)
+}
+
+// A new show takes its set list, and whether it keeps channels, from the one before it, or from the
+// first if it's the earliest.
 pub fn add_show(edit tour: Tour, venue: Str, date: time.Date, desk: Desk) -> Id? {
   claim if holds_together(old tour) { holds_together(tour) }
   claim keeps_records(old tour, tour, none)
   claim tour.band == (old tour).band
 
   id = try tour.new_id()
-  set_list = copy (tour.shows.last_where(show => show.date <= date) else tour.shows[0]).set_list
-  tour.shows.push(Show { id, venue, date, desk, set_list })
+  model = tour.shows.last_where(show => show.date <= date) else tour.shows[0]
+  (set_list, keeps_channels) = (copy model.set_list, model.keeps_channels)
+  tour.shows.push(Show { id, venue, date, desk, set_list, keeps_channels })
   tour.shows.sort_by(show => show.date)
   id
 }

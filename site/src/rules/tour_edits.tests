@@ -72,6 +72,7 @@ type Edit =
   | play
   | reopen
   | resize(Desk)
+  | keep_channels(Bool)
   | add_song
   | remove_song
   | add_to_set
@@ -92,6 +93,7 @@ test "no edits spoil a tour" (steps: List<(Edit, u8, u8)>) {
       :play => mark_played(edit tour, show)
       :reopen => reopen_show(edit tour, show)
       :resize(desk) => change_desk(edit tour, show, it => it = desk)
+      :keep_channels(is_on) => keep_channels(edit tour, show, is_on)
       :add_song => _ = add_song(edit tour, show, "Song", [Int(b)])
       :remove_song => remove_song(edit tour, song)
       :add_to_set => add_to_set(edit tour, show, song)

@@ -2,7 +2,7 @@ import random
 import ../sample/band { bass_synth, lap_steel, synth }
 import ../sample/sample { sample_tour }
 import ./changes { changes }
-import ./helpers { stereo, two_shows }
+import ./helpers { changes_at, stereo, two_shows }
 import ./outline { Branch, Id, Input }
 import ./outline_edits { add_instrument, change_inputs, remove_branch, rename }
 import ./patch { DeskSize }
@@ -238,13 +238,6 @@ const static_bloom = 62
 const paper_boats = 64
 const brass_weather = 66
 const keyboards = 7
-
-fn changes_at(tour: Tour, id: Id) -> List<Change> {
-  (_, previous) = tour.previous_sheet(id) else panic("an earlier show fits")
-  show = tour.shows.first_where(it => it.id == id) else panic("it's booked")
-  :fits(sheet) = tour.verdict_on(show) else panic("it fits")
-  changes(previous, sheet)
-}
 
 fn instrument_lines(tour: Tour, id: Id) -> List<Text> {
   text = changes_text(changes_at(tour, id))

@@ -1,6 +1,7 @@
 // The controls for the desk's size, over a chart of what each size would cost tonight.
 import ../rules/advice { Point, curve, full_size, next_gain }
 import ../rules/patch { DeskSize, largest_desk }
+import ../rules/tour_edits { keep_channels }
 import ../state
 
 const usual_desk = 32
@@ -15,7 +16,14 @@ pub view SizeControls() {
   <div class="controls">
     <label class="size">
       "Channels"
-      <input id="channels" type="number" min="1" max={largest_desk} value={@desk.size} on.change={resize(value)}/>
+      <input
+        id="channels"
+        type="number"
+        min="1"
+        max={largest_desk}
+        value={@desk.size}
+        on.change={resize(value)}
+      />
     </label>
     <div class="scale" style.--steps={@widest}>
       <small aria-hidden="true">"Sacrifice on each size of desk"</small>
@@ -40,8 +48,22 @@ pub view SizeControls() {
         />
         "Pairs start on odd channels"
       </label>
+      <KeepSwitch/>
     </div>
   </div>
+}
+
+pub view KeepSwitch() {
+  <label>
+    <input
+      type="checkbox"
+      role="switch"
+      checked={state.show.keeps_channels}
+      disabled={state.show.played is not none}
+      on.change={set_keeps_channels(checked)}
+    />
+    "Keep the last show’s channels"
+  </label>
 }
 
 // The slider does all that a click on a bar does, so the bars are hidden from screen readers.
@@ -86,3 +108,8 @@ fn resize(size: DeskSize) {
 }
 
 fn set_pairs_start_odd(is_on: Bool) { state.change_desk(desk => desk.pairs_start_odd = is_on) }
+
+fn set_keeps_channels(is_on: Bool) {
+  show = state.show.id
+  state.change(tour => keep_channels(edit tour, show, is_on))
+}

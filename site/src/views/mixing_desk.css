@@ -26,8 +26,8 @@ dd small { font-size: 0.8125rem; font-weight: 400 }
 dd.hurts { color: #ffb347 }
 dd.short { color: #ff8577 }
 
-.played { display: flex; align-items: center; gap: 0.625rem; min-height: 3.7rem; color: var(--muted-foreground) }
-.played p { flex: 1; margin: 0 }
+.played { display: flex; flex-wrap: wrap; align-items: center; gap: 0.625rem; min-height: 3.7rem; color: var(--muted-foreground) }
+.played p { flex: 1 1 14rem; margin: 0 }
 
 @media (max-width: 40rem) {
   .desk { padding: 0.75rem; border-inline-width: 0.3rem }

@@ -5,7 +5,7 @@ import ../rules/outline { or_unnamed }
 import ../rules/tour { Show, Verdict }
 import ../rules/tour_edits
 import ../state
-import ./desk_size { SizeControls }
+import ./desk_size { KeepSwitch, SizeControls }
 import ./shortfall { Shortfall }
 import ./show_dialog { ShowDialog, may_lose_list }
 import ./strips { Strips }
@@ -62,6 +62,7 @@ view Played() {
         " The outline or the songs have changed since, and the outline shows how it would fold now."
       }
     </p>
+    <KeepSwitch/>
     <button id="reopen" class="small" on.click={reopen(state.show)}>"Reopen"</button>
   </div>
 }

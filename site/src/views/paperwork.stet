@@ -29,14 +29,13 @@ pub view Paperwork() {
 }
 
 view Papers(sheet: Sheet) {
-  live previous = state.tour.previous_sheet(state.show.id)
-  live changed: List<Change> = if @previous is some((_, before)) {
+  live changed: List<Change> = if state.previous is some((_, before)) {
     changes(before, sheet)
   } else {
     []
   }
 
-  live since = @previous.map(((show, _)) => "Changes from {or_unnamed(show.venue)}")
+  live since = state.previous.map(((show, _)) => "Changes from {or_unnamed(show.venue)}")
 
   action copy_text() {
     skip if running

@@ -1,5 +1,5 @@
 import test_tabs { BrowserTab, css, open_blank_tab, open_tab, role }
-import ../helpers { choose_branch, go_to_show, readout, set_channels, tapes }
+import ../helpers { choose_branch, go_to_show, keep_switch, readout, set_channels, tapes }
 import ../rules/helpers as outlines
 import ../rules/outline { Branch, Input, Inputs }
 import ../rules/patch { Channel }
@@ -145,6 +145,51 @@ test "each change says whose input it is, and which mic" {
     "Instruments:",
     "- Theo vocal (SM58, Theo) on 7, now for Glockenspiel, Trumpet, Low harmony",
   ]
+}
+
+test "a show that keeps the last one's channels has nothing to move" {
+  set_time_limit(2m)
+  tab = open_paperwork("The Ferry Inn")
+  set_channels(tab, "16")
+  expect not tab.is_checked(keep_switch)
+  tab.click(keep_switch)
+  expect readout(tab) == ["16 of 16", "36"]
+  expect copied_changes(tab) == [
+    "Changes from The Old Granary",
+    "Unplug:",
+    "- Pad (DI, Marta) from 4",
+    "- Bass synth (DI, Dev) from 6",
+    "Plug in:",
+    "- Vocal FX (DI, June) on 4",
+    "- Harmonica (520DX, June) on 6",
+    "Instruments:",
+    "- June vocal (Beta 58, June) on 16, now for Lead vocal",
+  ]
+  expect tapes(tab).starts_with("Kick, Snare, Overhead, Vocal FX (mono), Bass DI, Harmonica, ")
+
+  tab.click(keep_switch)
+  expect tab.count(css("[data-kind=move] li")) == 10
+  expect rows(tab)[13].starts_with("14 | June vocal |")
+  tab.click("Undo")
+  tab.reload()
+  go_to_show(tab, "The Ferry Inn")
+  expect tab.is_checked(keep_switch) and tapes(tab).ends_with(", June vocal")
+}
+
+test "a show's channels follow an earlier show's, past one that's short" {
+  set_time_limit(2m)
+  tab = open_paperwork("The Ferry Inn")
+  set_channels(tab, "6")
+  go_to_show(tab, "Saltmarsh Festival")
+  set_channels(tab, "16")
+  tab.click(keep_switch)
+  go_to_show(tab, "The Old Granary")
+  tab.click(keep_switch)
+  granary = tapes(tab)
+  expect granary.starts_with("Kick, Snare, Overhead, Ines vocal, Keys mix L, Keys mix R, Glock, ")
+  go_to_show(tab, "Saltmarsh Festival")
+  expect tapes(tab) == granary.replace("Glock", "Banjo")
+  expect tab.count(css("[data-kind=move]")) == 0
 }
 
 test "the screen, the printout and the copied text have the same changes" {

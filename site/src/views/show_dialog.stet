@@ -55,7 +55,9 @@ pub view ShowDialog(show: Show?, on.close) {
           "Channels on its desk"
           <input type="number" required min="1" max={largest_desk} value={edit @size}/>
         </label>
-        <p class="muted">"It starts with the set list of the show before it."</p>
+        <p class="muted">
+          "It starts with the set list of the show before it, and keeps channels if that one does."
+        </p>
       }
       <footer>
         if show is some(it) and state.tour.shows.size > 1 {

@@ -1,5 +1,5 @@
 import test_tabs { BrowserTab, css, open_tab, wait }
-import ../helpers { choose_branch, go_to_show, readout, tapes }
+import ../helpers { choose_branch, go_to_show, keep_switch, readout, tapes }
 import ../rules/saving { write_tour }
 import ../rules/tour_edits { mark_played }
 import ../sample/sample { sample_tour }
@@ -70,7 +70,7 @@ test "a played show's set is locked, and a show that's short can't be played" {
   go_to_show(tab, "Albion Hall")
   expect not tab.has_text(css(".played"), "changed since")
   tab.click("Set list")
-  expect tab.is_disabled("Cut Night Bus")
+  expect tab.is_disabled("Cut Night Bus") and tab.is_disabled(keep_switch)
   go_to_show(tab, "Spindle Records")
   expect tab.is_disabled("Mark as played")
 }
