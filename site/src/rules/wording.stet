@@ -70,15 +70,34 @@ table form_name(form: Form, other: Form) -> Str {
   :summed         | _     => "mono"
 }
 
+// A line of the input list, with its channel, or its range of them as in "33–39".
+pub data Entry { first: Int, channels: Text, feed: Feed? }
+
+// Each channel has a line, except that empty ones in a row share theirs.
+pub fn entries(sheet: Sheet) -> List<Entry> {
+  var found = List<Entry>()
+  for index, feed in sheet.feeds {
+    channel = index + 1
+    if feed is none and index > 0 and sheet.feeds[index - 1] is none {
+      edit gap = found[found.size - 1]
+      gap.channels = "{gap.first}–{channel}"
+    } else {
+      found.push(Entry { first: channel, channels: "{channel}", feed })
+    }
+  }
+
+  found
+}
+
 // The input list as plain text, for a message to the venue.
 pub fn list_text(sheet: Sheet) -> Text {
   var text = ""
-  for index, channel in sheet.feeds {
-    if channel is some(feed) {
+  for entry in entries(sheet) {
+    if entry.feed is some(feed) {
       shared = if feed.carries.is_empty() { "" } else { " for {feed.carries.join(", ")}" }
-      text += "{index + 1}. {feed.label()} {details(feed)}{shared}\n"
+      text += "{entry.channels}. {feed.label()} {details(feed)}{shared}\n"
     } else {
-      text += "{index + 1}. Empty\n"
+      text += "{entry.channels}. Empty\n"
     }
   }
 

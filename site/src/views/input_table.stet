@@ -4,11 +4,11 @@ import extra/data_table
 import ../rules/changes { Change }
 import ../rules/patch { largest_desk }
 import ../rules/sheet { Sheet }
-import ../rules/wording { note_on }
+import ../rules/wording { entries, note_on }
 import ./player { hue_of }
 
 pub data Row {
-  channel: Int,
+  channel: Text,
   input: Text = "",
   carries: Text = "",
   mic: Text = "",
@@ -20,16 +20,15 @@ pub data Row {
 pub Row is fields.Fields
 
 fn rows_of(sheet: Sheet, changes: [Change]) -> List<Row> {
-  List.filled_by(sheet.feeds.size, index => {
-    channel = index + 1
-    feed = sheet.feeds[index] else return Row { channel }
+  entries(sheet).map(entry => {
+    feed = entry.feed else return Row { channel: entry.channels }
     Row {
-      channel,
+      channel: entry.channels,
       input: feed.label(),
       carries: feed.carries.join(", "),
       mic: feed.mic,
       player: feed.player.name,
-      note: note_on(channel, changes),
+      note: note_on(entry.first, changes),
       hue: hue_of(feed.player),
     }
   })

@@ -92,6 +92,25 @@ test "every row of a big desk is drawn, with the channels that pairs have skippe
   expect tab.is_visible("March 12, 2027 · 31 of 48 channels")
 }
 
+test "empty channels in a row share a line, on the screen, on paper and in the copied text" {
+  set_time_limit(2m)
+  tab = open_paperwork("Spindle Records")
+  set_channels(tab, "32")
+  tab.click(keep_switch)
+  tab.click("Edit this show")
+  tab.type("Date", "2027-03-11")
+  tab.click("Save")
+
+  // Of Albion Hall's inputs, these three songs have no use for the ones that were here.
+  gaps: List<Text> = ["9–10", "13", "17–18", "21–22", "24–25", "28"]
+  expect rows(tab).filter(row => row.contains("Empty")) == gaps.map(it => "{it} | Empty |  |  | ")
+  tab.click("Copy as text")
+  expect (tab.copied() else "").lines().filter_map(it => it.strip_suffix(". Empty").map(n => "{n}"))
+    == gaps
+  tab.set_printing(true)
+  expect rows(tab).size == 32 - 4 and rows(tab)[27].starts_with("32 | Harmonica |")
+}
+
 test "the first show has nothing to compare with, and one that's short has no list" {
   tab = open_paperwork("Albion Hall")
   expect tab.is_visible("No earlier show has an input list to compare with.")
