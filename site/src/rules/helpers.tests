@@ -3,6 +3,10 @@ import random
 import time
 import ./changes { Change, changes }
 import ./outline { Branch, Fallback, Id, Input, Inputs, Score, Signal }
+import ./pairing { inputs_of }
+import ./pinning { Obstacle }
+import ./pins { Pick }
+import ./tour_edits { pin_input }
 import ./patch { Desk, DeskSize }
 import ./sheet { Sheet }
 import ./tour { Show, Song, Tour }
@@ -54,6 +58,13 @@ pub fn labels_at(tour: Tour, id: Id) -> Text {
 pub fn changes_at(tour: Tour, id: Id) -> List<Change> {
   (_, previous) = tour.previous_sheet(id) else panic("an earlier show fits")
   changes(previous, sheet_at(tour, id))
+}
+
+// Pins the input that's now on channel `from`.
+pub fn pin_from(edit tour: Tour, show: Id, from: Int, to: Int) -> Obstacle? {
+  inputs = inputs_of(sheet_at(tour, show))
+  at = inputs.find_where(it => it.channel == from) else panic("an input starts there")
+  pin_input(edit tour, show, Pick(inputs, at), to)
 }
 
 // A random outline, and a random set of the ids in it. Each child's id adds a digit to its

@@ -3,16 +3,18 @@ import ./changes { Spot }
 import ./numbering { Request, number }
 import ./pairing { inputs_of, old_channels }
 import ./patch { Desk }
+import ./pins { Pin, pinned_channels }
 import ./sheet { Feed, Sheet }
 
 // The inputs' homes are on the `kept` sheet, or are their usual channels if there's none.
-pub fn renumber(usual: Sheet, desk: Desk, kept: read Sheet?) -> Sheet {
+pub fn renumber(usual: Sheet, desk: Desk, pins: [Pin], kept: read Sheet?) -> Sheet {
   inputs = inputs_of(usual)
-  channels = number(requests_for(inputs, kept), desk)
+  channels = number(requests_for(inputs, pins, kept), desk)
   Sheet { feeds: lay_out(inputs, channels), compromises: usual.compromises, order: channels }
 }
 
-fn requests_for(inputs: [Spot], kept: read Sheet?) -> List<Request> {
+fn requests_for(inputs: [Spot], pins: [Pin], kept: read Sheet?) -> List<Request> {
+  pinned = pinned_channels(pins, inputs)
   homes = if kept is some(sheet) {
     old_channels(inputs_of(sheet), inputs)
   } else {
@@ -21,6 +23,7 @@ fn requests_for(inputs: [Spot], kept: read Sheet?) -> List<Request> {
 
   List.filled_by(inputs.size, at => Request {
     is_pair: inputs[at].feed.form is :left,
+    pin: pinned[at],
     home: homes[at],
   })
 }

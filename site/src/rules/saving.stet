@@ -57,6 +57,7 @@ pub spec fn is_sound_show(songs: [Song], show: Show) -> Bool {
     and (every id in show.set_list {
       any song in songs { song.id == id }
     })
+    and (every channel: Int { show.pins.count(it => it.channel == channel) <= 1 })
     and if show.played is some(sheet) { sheet.feeds.size <= show.desk.size }
 }
 
@@ -99,6 +100,7 @@ fn is_well_formed_show(tour: Tour, show: Show) -> Bool {
 
   are_distinct(show.set_list)
     and tour.set_of(show).size == show.set_list.size
+    and are_distinct(show.pins.map(it => Int(it.channel)))
     and (show.played?.feeds.size else 0) <= show.desk.size
 }
 

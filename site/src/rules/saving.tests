@@ -2,7 +2,7 @@ import time
 import ../sample/band { bass, lap_steel, trumpet }
 import ../sample/sample { sample_tour }
 import ./changes { changes }
-import ./helpers { group, instrument, mono, old_sample, two_shows }
+import ./helpers { group, instrument, mono, old_sample, pin_from, two_shows }
 import ./outline { Input }
 import ./outline_edits { add_group, add_instrument, remove_branch, rename }
 import ./tour_edits { add_show, add_song, mark_played }
@@ -35,6 +35,15 @@ test "text that isn't a tour isn't read" {
   expect read_tour(saved.replace(`"sacrifice":45`, `"sacrifice":-45`)) is none
 }
 
+test "a pin reads back if it's from 1 to 128, whatever the desk" {
+  var tour = sample_tour()
+  expect pin_from(edit tour, tour.shows[1].id, 1, 16) is none
+  channel = each(-1, 0, 1, 128, 129)
+  text = write_tour(tour).replace(`"channel":16`, "\"channel\":{channel}")
+  expect read_tour(text)?.shows[1].pins[0].channel
+    == if channel is 1 | 128 { some(channel) } else { none }
+}
+
 type Damage =
   | shared_id
   | reused_id
@@ -45,6 +54,7 @@ type Damage =
   | lost_instrument
   | unsorted
   | overfull
+  | two_pins_on_one_channel
 
 fn spoil(edit tour: Tour, damage: Damage) {
   match damage {
@@ -60,6 +70,10 @@ fn spoil(edit tour: Tour, damage: Damage) {
     :lost_instrument => tour.songs[0].instruments.push(99)
     :unsorted => tour.shows.reverse()
     :overfull => tour.shows[0].desk.size = 31
+    :two_pins_on_one_channel => {
+      for channel in [1, 2] { _ = pin_from(edit tour, tour.shows[1].id, channel, channel) }
+      tour.shows[1].pins[1].channel = 1
+    }
   }
 }
 

@@ -4,6 +4,7 @@ import time
 import ./fold { is_fold_of, is_least_sacrifice, is_shortfall, lines_of, takes_fewest_channels }
 import ./outline { Branch, Id, has_distinct_ids, is_within }
 import ./patch { Channel, Desk, channels_of, is_in_order, is_sound, wastes_none }
+import ./pins { Pin }
 import ./plan { Plan, is_heard, plan }
 import ./renumbering { renumber }
 import ./saving { holds_together }
@@ -22,6 +23,7 @@ pub data Show {
   set_list: List<Id>,
   played: Sheet? = none,
   keeps_channels: Bool = false,
+  pins: List<Pin> = [],
 }
 
 pub type Shows = List<Show> where it.size >= 1, "needs at least one show"
@@ -146,12 +148,12 @@ pub fn Tour.verdict_after(self, show: Show, previous: read Sheet?) -> Verdict {
   show.numbered(@usual_verdict_on(show), previous)
 }
 
-fn Show.is_renumbered(self) -> Bool { @keeps_channels }
+fn Show.is_renumbered(self) -> Bool { @keeps_channels or not @pins.is_empty() }
 
 fn Show.numbered(self, take usual: Verdict, previous: read Sheet?) -> Verdict {
   if not @is_renumbered() { return usual }
   :fits(sheet) = usual else return usual
-  :fits(renumber(sheet, @desk, if @keeps_channels { previous } else { none }))
+  :fits(renumber(sheet, @desk, @pins, if @keeps_channels { previous } else { none }))
 }
 
 // What the outline and the songs give as they are now, even for a show that's been played. Each

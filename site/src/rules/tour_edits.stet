@@ -4,10 +4,13 @@ import time
 import extra/sortable/moves { Move }
 import ./outline { Id, is_within }
 import ./patch { Desk }
+import ./pinning { Obstacle, with_pin }
+import ./pins { Pick }
 import ./saving { holds_together }
 import ./tour { Show, Song, Tour }
 
-// Every show that had been played, apart from `excepted`, still has the same list, desk and switch.
+// Every show that had been played, apart from `excepted`, still has the same list, desk, switch and
+// pins.
 spec fn keeps_records(was: Tour, now: Tour, excepted: Id?) -> Bool {
   every show in was.shows {
     if show.played is not none and show.id != excepted {
@@ -16,6 +19,7 @@ spec fn keeps_records(was: Tour, now: Tour, excepted: Id?) -> Bool {
           and it.played == show.played
           and it.desk == show.desk
           and it.keeps_channels == show.keeps_channels
+          and it.pins == show.pins
       }
     }
   }
@@ -109,6 +113,34 @@ pub fn keep_channels(edit tour: Tour, show: Id, is_on: Bool) {
   claim tour.band == (old tour).band
 
   tour.change_show(show, it => it.keeps_channels = is_on)
+}
+
+// Pins an input, or changes its pin. If that's refused, it returns why.
+pub fn pin_input(edit tour: Tour, id: Id, input: Pick, channel: Int) -> Obstacle? {
+  claim if holds_together(old tour) { holds_together(tour) }
+  claim keeps_records(old tour, tour, none)
+  claim tour.band == (old tour).band
+  claim if result is not none { tour == old tour }
+
+  at = tour.shows.find_where(it => it.id == id and it.played is none) else return :locked
+  show = tour.shows[at]
+
+  // Homes have no say in which pins are met, so the earlier shows needn't be planned.
+  :fits(sheet) = tour.verdict_after(show, none) else return :no_list
+  pins = with_pin(tour.band, show.pins, show.desk, sheet, input, channel) catch obstacle {
+    return obstacle
+  }
+
+  tour.shows[at].pins = pins
+  none
+}
+
+pub fn unpin(edit tour: Tour, show: Id, channel: Int) {
+  claim if holds_together(old tour) { holds_together(tour) }
+  claim keeps_records(old tour, tour, none)
+  claim tour.band == (old tour).band
+
+  tour.change_show(show, it => it.pins.retain(pin => pin.channel != channel))
 }
 
 // A new show takes its set list, and whether it keeps channels, from the one before it, or from the

@@ -1,6 +1,8 @@
 import extra/sortable/moves { Place }
 import ../sample/band { banjo }
 import ../sample/sample { sample_tour }
+import ./helpers { sheet_at }
+import ./pairing { inputs_of }
 import ./saving { is_well_formed, read_tour, write_tour }
 
 const granary = 72
@@ -73,6 +75,8 @@ type Edit =
   | reopen
   | resize(Desk)
   | keep_channels(Bool)
+  | pin(u8)
+  | unpin(u8)
   | add_song
   | remove_song
   | add_to_set
@@ -83,6 +87,7 @@ type Edit =
 test "no edits spoil a tour" (steps: List<(Edit, u8, u8)>) {
   var tour = sample_tour()
   booked = copy tour.shows
+  inputs = inputs_of(sheet_at(tour, granary))
   for (step, a, b) in steps {
     (show, song) = (71 + Int(a) % 5, 61 + Int(b) % 8)
     match step {
@@ -94,6 +99,10 @@ test "no edits spoil a tour" (steps: List<(Edit, u8, u8)>) {
       :reopen => reopen_show(edit tour, show)
       :resize(desk) => change_desk(edit tour, show, it => it = desk)
       :keep_channels(is_on) => keep_channels(edit tour, show, is_on)
+      :pin(channel) => {
+        _ = pin_input(edit tour, show, Pick(inputs, b % inputs.size), channel % 20)
+      }
+      :unpin(channel) => unpin(edit tour, show, channel % 20)
       :add_song => _ = add_song(edit tour, show, "Song", [Int(b)])
       :remove_song => remove_song(edit tour, song)
       :add_to_set => add_to_set(edit tour, show, song)

@@ -1,5 +1,6 @@
 // The words for a sheet's changes, which the page, the printout and the copied text all share.
 import ./changes { Change, Spot, spot_of }
+import ./pinning { Obstacle }
 import ./sheet { Feed, Form, Sheet }
 
 pub table Kind | heading: Str {
@@ -116,4 +117,20 @@ pub fn changes_text(changes: [Change]) -> Text {
   }
 
   text
+}
+
+// Why a pin isn't met, or is refused.
+pub fn reason(obstacle: Obstacle) -> Text {
+  match obstacle {
+    :locked => "This show has just been marked as played, or deleted."
+    :no_list => "The show is short of channels, so it has no input list."
+    :off_list => "It isn’t on the input list."
+    :has_other_pin => "It has another pin."
+    :off_desk(size) => "The desk’s channels are numbered from 1 to {size}."
+    :number_taken(feed) => "{feed.name} {details(feed)} already has a pin with that number."
+    :last_channel => "It’s a stereo pair, and can’t start on the desk’s last channel."
+    :even_channel => "It’s a stereo pair, and pairs start on odd channels."
+    :overlap(spot) => "{spot.feed.name} {details(spot.feed)} is pinned to {spot.channels()}."
+    :crowds_a_pair => "It would leave no place for a stereo pair."
+  }
 }

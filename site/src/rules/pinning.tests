@@ -1,0 +1,190 @@
+import random
+import ../sample/band { trumpet }
+import ../sample/sample { sample_tour }
+import ./helpers {
+  changes_at, group, instrument, labels_at, mono, pin_from, sheet_at, stereo, two_shows,
+}
+import ./outline { Id, Inputs }
+import ./outline_edits { rename }
+import ./tour { Show, Tour }
+import ./tour_edits {
+  add_show, add_to_set, change_desk, cut_from_set, keep_channels, mark_played, pin_input, unpin,
+}
+import ./wording { details, reason }
+
+const granary = 72
+const brass_weather = 66
+
+fn statuses_at(tour: Tour, id: Id) -> List<PinStatus> {
+  show = tour.shows.first_where(it => it.id == id) else panic("it's booked")
+  sheet = if tour.verdict_on(show) is :fits(it) { some(it) } else { none }
+  statuses(tour.band, show.pins, show.desk, sheet)
+}
+
+fn unmet_at(tour: Tour, id: Id) -> List<Text> {
+  statuses_at(tour, id).filter_map(
+    it => it.obstacle.map(why => "{it.feed.name} {details(it.feed)} on {it.channel}: {reason(why)}")
+  )
+}
+
+fn refusal(edit tour: Tour, show: Id, from: Int, to: Int) -> Text {
+  pin_from(edit tour, show, from, to).map(it => reason(it)) else "It's accepted."
+}
+
+// A band of one player, who plays all these instruments at both shows.
+fn solo(rigs: List<Inputs>, desk: Desk) -> Tour {
+  var tour = two_shows(0, 1, 1)
+  instruments = List.filled_by(rigs.size, at => instrument(at + 2, "Rig {at}", rigs[at]))
+  tour.band = group(0, "Solo", [group(1, "Ada", instruments)])
+  for edit song in tour.songs { song.instruments = instruments.map(it => it.id) }
+  for edit show in tour.shows { show.desk = desk }
+  tour
+}
+
+const first = 1003
+const second = 1004
+
+test "a new pin is refused with its reason, and changes nothing" {
+  var tour = solo([[mono("A"), mono("B"), stereo("C", 1)]], Desk { size: 4 })
+  expect pin_from(edit tour, first, 1, 2) is none
+  before = copy tour
+  expect labels_at(tour, first) == "B, A, C L, C R"
+  for channel in [Int.min_value(), 0, 5, Int.max_value()] {
+    expect refusal(edit tour, first, 1, channel) == "The desk’s channels are numbered from 1 to 4."
+  }
+
+  expect refusal(edit tour, first, 1, 2) == "A (Ada) already has a pin with that number."
+  expect refusal(edit tour, first, 1, 3) == "It would leave no place for a stereo pair."
+  expect refusal(edit tour, first, 3, 4) == "It’s a stereo pair, and pairs start on odd channels."
+
+  // The pair would win the tie, but it mayn't push a pin that's met off its channel.
+  expect refusal(edit tour, first, 3, 1) == "A (Ada) is pinned to 2."
+  expect tour == before
+
+  change_desk(edit tour, first, desk => desk.pairs_start_odd = false)
+  expect refusal(edit tour, first, 3, 4)
+    == "It’s a stereo pair, and can’t start on the desk’s last channel."
+}
+
+test "an input's own pin isn't in the way of its new one" {
+  var tour = solo([[mono("A"), mono("B"), stereo("C", 1)]], Desk { size: 4 })
+  for (from, to) in [(1, 2), (2, 2), (2, 4)] { expect pin_from(edit tour, first, from, to) is none }
+  expect labels_at(tour, first) == "C L, C R, B, A" and tour.shows[0].pins.size == 1
+  unpin(edit tour, first, 4)
+  expect labels_at(tour, first) == "A, B, C L, C R"
+}
+
+test "a pin follows its input between mono and stereo, and the lower of two that clash is met" {
+  var tour = solo([[stereo("A", 1), mono("B")]], Desk { size: 2 })
+  for channel in [1, 2] { expect pin_from(edit tour, first, channel, channel) is none }
+  change_desk(edit tour, first, desk => desk.size = 3)
+  expect labels_at(tour, first) == "A L, A R, B"
+  expect unmet_at(tour, first) == ["B (Ada) on 2: A (Ada) is pinned to 1–2."]
+  change_desk(edit tour, first, desk => desk.size = 1)
+  expect statuses_at(tour, first).map(it => it.obstacle) == [:no_list, :no_list]
+}
+
+test "a pin that isn't met still has its number, and is listed under its input's new names" {
+  var tour = sample_tour()
+  expect pin_from(edit tour, granary, 12, 1) is none
+  cut_from_set(edit tour, granary, brass_weather)
+  tour.band.change_at(trumpet, it => rename(edit it, "Cornet"))
+  tour.band.change_at(4, it => rename(edit it, "Teo"))
+  expect unmet_at(tour, granary) == ["Cornet (MD 421, Teo) on 1: It isn’t on the input list."]
+  expect refusal(edit tour, granary, 2, 1)
+    == "Cornet (MD 421, Teo) already has a pin with that number."
+  add_to_set(edit tour, granary, brass_weather)
+  expect labels_at(tour, granary).starts_with("Cornet, Snare, ")
+}
+
+test "a pin doesn't pass to a like input that was on the list beside its own" {
+  var tour = solo([[mono("DI")], [mono("DI")]], Desk { size: 4 })
+  expect pin_from(edit tour, first, 1, 4) is none
+  expect labels_at(tour, first) == "-, DI, -, DI"
+  tour.songs[0].instruments = [3]
+  expect labels_at(tour, first) == "DI"
+  expect unmet_at(tour, first) == ["DI (Ada) on 4: It isn’t on the input list."]
+}
+
+test "of two pins that come to mean one input, the one that was made for it counts" {
+  var tour = solo([[mono("DI")], [mono("DI")]], Desk { size: 4 })
+  tour.songs[0].instruments = [2]
+  expect pin_from(edit tour, first, 1, 3) is none
+  tour.songs[0].instruments = [2, 3]
+  expect pin_from(edit tour, first, 2, 4) is none
+  tour.songs[0].instruments = [3]
+  expect labels_at(tour, first) == "-, -, -, DI"
+  expect unmet_at(tour, first) == ["DI (Ada) on 3: It has another pin."]
+}
+
+test "two inputs that are just the same keep their own channels, with or without the same pin" {
+  var tour = solo([[mono("Kick"), mono("Tom"), mono("Tom")]], Desk { size: 6 })
+  expect pin_from(edit tour, first, 2, 6) is none
+  expect labels_at(tour, first) == "Kick, -, Tom, -, -, Tom"
+  if each(true, false) { mark_played(edit tour, first) }
+  if each(true, false) { expect pin_from(edit tour, second, 2, 6) is none }
+  keep_channels(edit tour, second, true)
+  expect changes_at(tour, second).is_empty()
+}
+
+test "a played show's pins are locked, and stay met whatever happens to the outline" {
+  var tour = sample_tour()
+  expect pin_from(edit tour, granary, 12, 1) is none
+  mark_played(edit tour, granary)
+  expect not tour.has_changed_since(tour.shows[1])
+  tour.band.content = :group([])
+  unpin(edit tour, granary, 1)
+  expect pin_from(edit tour, granary, 1, 2) == :locked
+  expect statuses_at(tour, granary).map(it => (it.channel, it.obstacle)) == [(1, none)]
+}
+
+// The inputs that are on their pins, as the channels that they take.
+fn pinned_ranges(tour: Tour, id: Id) -> List<(Int, Int)> {
+  statuses_at(tour, id)
+    .filter(it => it.obstacle is none)
+    .map(it => (it.channel, it.channel + Int(it.feed.form is :left)))
+}
+
+// Tries every place for this many more pairs.
+fn can_fit(taken: [(Int, Int)], pairs: Int, from: Int, desk: Desk) -> Bool {
+  if pairs == 0 { return true }
+  for left in from..desk.size {
+    is_free = taken.all(((low, high)) => high < left or left + 1 < low)
+    is_legal = left % 2 == 1 or not desk.pairs_start_odd
+    if is_free and is_legal and can_fit(taken, pairs - 1, left + 2, desk) { return true }
+  }
+
+  false
+}
+
+test "on a random band, a pin is accepted just when it can be met beside the others" (
+  seed: u32,
+  pairs_start_odd: Bool,
+  keeps_channels: Bool,
+) {
+  var rng = random.new(seed)
+  desk = Desk { size: 4 + rng.below(9), pairs_start_odd }
+  var tour = two_shows(seed, 12, 12)
+  (tour.shows[1].desk, tour.shows[1].keeps_channels) = (desk, keeps_channels)
+  if tour.verdict_on(tour.shows[1]) is :short(_) { return }
+
+  for _ in 0..8 {
+    inputs = inputs_of(sheet_at(tour, second))
+    input = inputs.get(rng.below(max(1, inputs.size))) else return
+    channel = 1 + rng.below(desk.size)
+    last = channel + Int(input.feed.form is :left)
+    others = pinned_ranges(tour, second).filter(it => it.0 != input.channel)
+    taken = others + [(channel, last)]
+    pairs = inputs.count(it => it.feed.form is :left) - taken.count(it => it.0 != it.1)
+    is_possible = last <= desk.size
+      and (last == channel or channel % 2 == 1 or not pairs_start_odd)
+      and others.all(((low, high)) => high < channel or last < low)
+      and can_fit(taken, pairs, 1, desk)
+
+    expect (pin_from(edit tour, second, input.channel, channel) is none) == is_possible
+    if is_possible {
+      expect sheet_at(tour, second).feeds[channel - 1] == input.feed
+      expect pinned_ranges(tour, second) == taken.sorted() and unmet_at(tour, second).is_empty()
+    }
+  }
+}

@@ -1,0 +1,37 @@
+// A pin asks for an input to be on a certain channel. This says which input that is tonight.
+import ./changes { Spot, is_same_input }
+import ./pairing { old_channels, unlikeness }
+import ./patch { DeskSize }
+
+// One input of a list, among all that were `alike` there. With those it can be followed to another
+// list, and isn't taken for one of the others.
+pub data Pick { alike: List<Spot>, which: Size } where which < alike.size
+
+pub data Pin { channel: DeskSize, input: Pick }
+
+pub fn Pick.new(inputs: [Spot], at: Size) -> Pick {
+  Pick {
+    alike: inputs.filter(it => is_same_input(it, inputs[at])),
+    which: inputs[..at].count(it => is_same_input(it, inputs[at])),
+  }
+}
+
+pub fn Pick.spot(self) -> read Spot { @alike[@which] }
+
+// Returns the input's position among these, or none if it has gone.
+pub fn Pick.find_in(self, inputs: [Spot]) -> Size? {
+  old_channels(@alike, inputs).find_where(it => it == @spot().channel)
+}
+
+// Returns the channel that each input is pinned to. If two pins have come to mean one input, the
+// one that's more like it counts, or else the lower.
+pub fn pinned_channels(pins: [Pin], inputs: [Spot]) -> List<Int?> {
+  var best: List<(Int, Int)?> = List.filled(inputs.size, none)
+  for pin in pins {
+    at = pin.input.find_in(inputs) else continue
+    rank = (unlikeness(pin.input.spot(), inputs[at]), Int(pin.channel))
+    if not (best[at] is some(held) and held < rank) { best[at] = rank }
+  }
+
+  best.map(it => it?.1)
+}
