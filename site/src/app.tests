@@ -56,7 +56,15 @@ test "the slider and the bars resize the desk, and the hint follows" {
   expect tab.texts(css(".hint")) == ["1 more channel would save 2."]
   tab.click(css(".bar[data-tip='31 channels: sacrifice 0']"))
   expect readout(tab) == ["31 of 31", "0"] and tab.value("Channels") == "31"
-  expect tab.texts(css(".hint")) == ["Dragging the slider changes this show’s booked desk."]
+  expect tab.texts(css(".hint")) == ["The slider changes the booked desk."]
+}
+
+test "the slider keeps its width when the hint changes, or it would shift under the thumb" {
+  tab = open_tab("/")
+  tab.resize(1280, 900)
+  width = tab.bounding_box("Desk size").width
+  tab.type("Desk size", "32")
+  expect tab.bounding_box("Desk size").width == width
 }
 
 test "the bars are as high as each desk's sacrifice" {

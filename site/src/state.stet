@@ -6,6 +6,7 @@ import widgets/toasts
 import ./rules/outline { Branch, Id }
 import ./rules/outline_edits
 import ./rules/patch { Desk }
+import ./rules/pinning { statuses }
 import ./rules/saving { change_checked, read_tour, write_tour }
 import ./rules/standing
 import ./rules/tour { Tour, max_next_id }
@@ -52,6 +53,7 @@ live tour_so_far = @tour.before(@show.id)
 pub live previous = @tour_so_far.map(it => it.latest_sheet(it.shows)) else none
 
 pub live verdict = @tour.verdict_after(@show, @previous?.1)
+pub live pins = statuses(@band, @show.pins, @show.desk, @verdict.sheet())
 pub live standings = standing.standings(@band, @needed, @tour.plan_for(@show).fold)
 
 // The branch that's being edited. Until one is chosen, it's the first instrument.

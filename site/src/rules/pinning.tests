@@ -17,8 +17,8 @@ const brass_weather = 66
 
 fn statuses_at(tour: Tour, id: Id) -> List<PinStatus> {
   show = tour.shows.first_where(it => it.id == id) else panic("it's booked")
-  sheet = if tour.verdict_on(show) is :fits(it) { some(it) } else { none }
-  statuses(tour.band, show.pins, show.desk, sheet)
+  verdict = tour.verdict_on(show)
+  statuses(tour.band, show.pins, show.desk, verdict.sheet())
 }
 
 fn unmet_at(tour: Tour, id: Id) -> List<Text> {

@@ -38,6 +38,11 @@ pub Tour is Json { is_saved = true }
 // A show's input list, or how many more channels it would need to have one.
 pub type Verdict = fits(Sheet) | short(by: Int)
 
+pub fn Verdict.sheet(self) -> read Sheet? {
+  :fits(sheet) = self else return none
+  sheet
+}
+
 // A band with no players yet. It has one song, so that an instrument is needed as soon as it's
 // added.
 pub fn Tour.blank(today: time.Date) -> Tour {

@@ -99,7 +99,7 @@ fn hint(points: [Point], size: Int) -> Text {
   if next_gain(points, size) is some(gain) {
     "{gain.more_channels.with_noun("more channel", "more channels")} would save {gain.saving}."
   } else {
-    "Dragging the slider changes this show’s booked desk."
+    "The slider changes the booked desk."
   }
 }
 

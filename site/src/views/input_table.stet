@@ -1,10 +1,15 @@
 // The numbered input list.
 import fields
+import icons { Icon }
 import extra/data_table
 import ../rules/changes { Change }
 import ../rules/patch { largest_desk }
 import ../rules/sheet { Sheet }
 import ../rules/wording { entries, note_on }
+import ../rules/pairing { inputs_of }
+import ../rules/pins { Pick }
+import ../state
+import ./pin_dialog { PinDialog, Pinning }
 import ./player { hue_of }
 
 pub data Row {
@@ -15,6 +20,7 @@ pub data Row {
   player: Text = "",
   note: Text = "",
   hue: Int? = none,
+  pinnable: Int? = none,  // The channel, if an input starts on it.
 }
 
 pub Row is fields.Fields
@@ -30,11 +36,20 @@ fn rows_of(sheet: Sheet, changes: [Change]) -> List<Row> {
       player: feed.player.name,
       note: note_on(entry.first, changes),
       hue: hue_of(feed.player),
+      pinnable: if feed.form is :right { none } else { entry.first },
     }
   })
 }
 
 pub view InputTable(sheet: Sheet, changes: List<Change>) {
+  var pinning: Pinning? = none
+
+  fn start_pinning(channel: Int) {
+    inputs = inputs_of(sheet)
+    at = inputs.find_where(it => it.channel == channel) else panic("an input starts there")
+    @pinning = Pinning { show: state.show.id, input: Pick(inputs, at), pin: pin_of(channel) }
+  }
+
   // One page holds the largest desk, so that every row is drawn for the printer.
   live query = data_table.Query { page_size: largest_desk }
   live columns = [
@@ -55,7 +70,12 @@ pub view InputTable(sheet: Sheet, changes: List<Change>) {
   >
     view cell(row, field) {
       match field {
-        "channel" => <span class="channel" data-hue={row.hue}>{row.channel}</span>
+        "channel" => <span class="place">
+          <span class="channel" data-hue={row.hue}>{row.channel}</span>
+          if row.pinnable is some(channel) {
+            <PinButton name={row.input} channel={channel} on.press={start_pinning(channel)}/>
+          }
+        </span>
         "input" if row.hue is none => <span class="muted">"Empty"</span>
         "input" => {
           <b>{row.input}</b>
@@ -66,4 +86,32 @@ pub view InputTable(sheet: Sheet, changes: List<Change>) {
       }
     }
   </data_table.Table>
+  if @pinning is some(seen) { <PinDialog seen={seen} on.close={@pinning = none}/> }
+}
+
+// Returns the channel that the input on this one is pinned to, whether or not that's met.
+fn pin_of(channel: Int) -> Int? {
+  state.pins.first_where(pin => pin.input?.channel == channel)?.channel
+}
+
+view PinButton(name: Str, channel: Int, on.press) {
+  live pin = pin_of(channel)
+  live label = match @pin {
+    none => "Pin {name}, now on {channel}"
+    some(wanted) if wanted == channel => "{name} is pinned to {channel}"
+    some(wanted) => "{name} is pinned to {wanted}, which isn’t met"
+  }
+
+  <button
+    id="pin-{channel}"
+    class="ghost icon pin screen-only"
+    class.met={@pin == channel}
+    class.missed={@pin is not none and @pin != channel}
+    aria-label={@label}
+    data-tip={if @pin is some(wanted) { "Pinned to {wanted}" } else { "Pin to a channel" }}
+    disabled={state.show.played is not none}
+    on.click={on.press()}
+  >
+    <Icon name={if @pin is none or @pin == channel { icons.pin } else { icons.pin_off }}/>
+  </button>
 }

@@ -9,6 +9,7 @@ import ./desk_size { KeepSwitch, SizeControls }
 import ./shortfall { Shortfall }
 import ./show_dialog { ShowDialog, may_lose_list }
 import ./strips { Strips }
+import ./unmet_pins { UnmetPins }
 
 pub view MixingDesk() {
   var editing: Show? = none
@@ -48,6 +49,7 @@ pub view MixingDesk() {
     if @show.played is none { <SizeControls key={@show.id}/> } else { <Played/> }
   </section>
   if state.verdict is :short(by) { <Shortfall by={by}/> }
+  <UnmetPins/>
   if @editing is some(seen) {
     <ShowDialog key={seen.id} show={seen} on.close={@editing = none}/>
   }
