@@ -1,32 +1,112 @@
 // Gives inputs their channels: as many as can be get their pins, then their homes, and the rest
 // take what's left. Channels count from 1 here, and a pair's channel is its left one.
+part proofs/numbering
+
 import ./patch { Desk, largest_desk }
 
 pub data Request { is_pair: Bool, pin: Int? = none, home: Int? = none }
 
+pub spec fn is_on_desk(is_pair: Bool, channel: Int, desk: Desk) -> Bool {
+  1 <= channel
+    and channel + Int(is_pair) <= desk.size
+    and if is_pair and desk.pairs_start_odd { channel % 2 == 1 }
+}
+
+// Every input is on the desk, and no two share a channel.
+pub spec fn is_legal(requests: [Request], channels: [Int], desk: Desk) -> Bool {
+  channels.size == requests.size
+    and (every i, request in requests { is_on_desk(request.is_pair, channels[i], desk) })
+    and every i, a in requests {
+      every j, b in requests {
+        i == j
+          or channels[i] + Int(a.is_pair) < channels[j]
+          or channels[j] + Int(b.is_pair) < channels[i]
+      }
+    }
+}
+
+// How many inputs are on the channels that they wish for.
+pub spec fn granted(wishes: [Int?], channels: [Int]) -> Int {
+  range_list(0, wishes.size).count(i => wishes[i] == channels[i])
+}
+
+// No legal numbering meets more pins, or meets the same pins and leaves more inputs at home.
+pub spec fn is_best(requests: [Request], channels: [Int], desk: Desk) -> Bool {
+  (pins, homes) = (requests.map(it => it.pin), requests.map(it => it.home))
+  every rival: List<Int> {
+    if is_legal(requests, rival, desk) {
+      granted(pins, rival) <= granted(pins, channels)
+        and if every i, pin in pins { (pin == rival[i]) == (pin == channels[i]) } {
+          granted(homes, rival) <= granted(homes, channels)
+        }
+    }
+  }
+}
+
 // Returns each input's channel. Together they must take no more channels than the desk has.
 pub fn number(requests: [Request], desk: Desk) -> List<Int> {
+  claim is_legal(requests, result, desk)
+  claim is_best(requests, result, desk)
+
   var draft = Draft {
     desk,
-    are_pairs: requests.map(it => it.is_pair),
+    requests,
     channels: List.filled(requests.size, none),
-    is_taken: List.filled(desk.size, false),
+    holders: List.filled(desk.size, none),
   }
 
-  draft.grant(requests.map(it => it.pin))
-  draft.grant(requests.map(it => it.home))
+  (pins, homes) = (requests.map(it => it.pin), requests.map(it => it.home))
+  spec blank = draft
+  draft.grant(pins)
+  spec pinned = draft
+  draft.grant(homes)
+  spec homed = draft
   for input in 0..requests.size {
+    invariant builds_on(draft, homed)
+
     if draft.channels[input] is none { draft.put(input, draft.lowest_free(input)) }
   }
 
-  draft.channels.map(it => it else panic("every input has been put"))
+  channels = draft.channels.map(it => it else panic("every input has been put"))
+  prove completes(channels, draft)
+  prove completes(channels, homed) and completes(channels, pinned)
+  proof keeps_grants(pins, channels, pinned)
+  proof keeps_grants(homes, channels, homed)
+  prove every rival: List<Int> {
+    if is_legal(requests, rival, desk) { completes(rival, blank) }
+  }
+
+  prove every rival: List<Int> {
+    if is_legal(requests, rival, desk)
+        and every i, pin in pins { (pin == rival[i]) == (pin == channels[i]) } {
+      completes(rival, pinned)
+    }
+  }
+
+  channels
 }
 
-// A numbering that's partly made. An input that has no channel yet is *waiting*.
-type Draft { desk: Desk, are_pairs: List<Bool>, channels: List<Int?>, is_taken: List<Bool> }
+// A numbering that's partly made. It has each input's channel, and each channel's input from number
+// 1 on. An input that has no channel yet is *waiting*.
+type Draft { desk: Desk, requests: List<Request>, channels: List<Int?>, holders: List<Size?> }
+  claim @channels.size == @requests.size and @holders.size == @desk.size
+  claim every input, request in @requests {
+    if @channels[input] is some(channel) {
+      is_on_desk(request.is_pair, channel, @desk)
+        and @holders[channel - 1] == input
+        and if request.is_pair { @holders[channel] == input }
+    }
+  }
+  claim every at, holder in @holders {
+    if holder is some(input) {
+      input < @requests.size
+        and @channels[input] is some(channel)
+        and channel <= at + 1 <= channel + Int(@requests[input].is_pair)
+    }
+  }
 
 fn Draft.is_free(self, channel: Int) -> Bool {
-  1 <= channel <= @desk.size and not @is_taken[channel - 1]
+  1 <= channel <= @desk.size and @holders[channel - 1] is none
 }
 
 fn Draft.has_room(self, channel: Int, is_pair: Bool) -> Bool {
@@ -35,15 +115,23 @@ fn Draft.has_room(self, channel: Int, is_pair: Bool) -> Bool {
 }
 
 fn Draft.put(edit self, input: Size, channel: Int) {
+  proved require input < @requests.size and @channels[input] is none
+  proved require @has_room(channel, @requests[input].is_pair)
+
   @channels[input] = channel
-  @is_taken[channel - 1] = true
-  if @are_pairs[input] { @is_taken[channel] = true }
+  @holders[channel - 1] = input
+  if @requests[input].is_pair { @holders[channel] = input }
 }
 
-fn Draft.waiting_pairs(self) -> Int {
+fn Draft.waiting_pairs(self) -> Size {
+  claim result == waiting_pairs_in(self).size
+
   var count = 0
-  for input, channel in @channels {
-    if channel is none and @are_pairs[input] { count += 1 }
+  for input, request in @requests {
+    invariant count
+      == range_list(0, input).count(i => @channels[i] is none and @requests[i].is_pair)
+
+    if @channels[input] is none and request.is_pair { count += 1 }
   }
 
   count
@@ -51,7 +139,9 @@ fn Draft.waiting_pairs(self) -> Int {
 
 // Returns the lowest channel for this input that leaves a place for every other waiting pair.
 fn Draft.lowest_free(self, input: Size) -> Int {
-  is_pair = @are_pairs[input]
+  claim @has_room(result, @requests[input].is_pair)
+
+  is_pair = @requests[input].is_pair
   others = @waiting_pairs() - Int(is_pair)
   for channel in 1..=@desk.size {
     if @has_room(channel, is_pair) and @places_beside(channel, channel + Int(is_pair)) >= others {
@@ -82,34 +172,73 @@ data Offer { single: Size? = none, pair: Size? = none, can_start_pair: Bool }
 // every pair that still waits. It goes up the desk, and grants each wish that the best outcome
 // allows, so a tie goes to the lowest channel.
 fn Draft.grant(edit self, wishes: [Int?]) {
+  proved require wishes.size == @requests.size
+  claim builds_on(self, old self)
+  claim every input, channel in @channels {
+    channel == (old @channels)[input] or channel == wishes[input]
+  }
+
+  claim every rival: List<Int> {
+    if completes(rival, old self) { granted(wishes, rival) <= granted_so_far(wishes, @channels) }
+  }
+
   if wishes.all(it => it is none) { return }
 
   offers = @offers(wishes)
   var owed = 2 * @waiting_pairs()
   most = most_grants(offers, owed)
+  spec (start, most_owed) = (self, owed)
   var at = 0
   while at < offers.size {
+    invariant 0 <= at <= offers.size and 0 <= owed <= most_owed
+    invariant builds_on(self, start)
+    invariant every input, channel in @channels {
+      channel == start.channels[input]
+        or (channel == wishes[input] and channel is some(it) and it <= at)
+    }
+
+    invariant every later in at..offers.size { @holders[later] == start.holders[later] }
+    invariant granted_so_far(wishes, @channels) + most_from(offers, at, owed)
+      == granted_so_far(wishes, start.channels) + most_from(offers, 0, most_owed)
+
     (offer, best) = (offers[at], most[at][owed])
     if offer.single is some(input) and 1 + most[at + 1][after_single(owed)] == best {
+      proof grants_one_more(wishes, @channels, input, at + 1)
       @put(input, at + 1)
       (at, owed) = (at + 1, after_single(owed))
     } else if offer.pair is some(input) and 1 + most[at + 2][after_pair(owed)] == best {
+      proof grants_one_more(wishes, @channels, input, at + 1)
       @put(input, at + 1)
       (at, owed) = (at + 2, after_pair(owed))
     } else {
       (at, owed) = (at + 1, after_gap(owed, offer))
     }
   }
+
+  prove every rival: List<Int> {
+    if completes(rival, start) {
+      granted(wishes, rival)
+        <= granted_so_far(wishes, start.channels) + most_from(offers, 0, most_owed)
+    }
+  } by {
+    no_rival_grants_more(start, wishes, offers, rival)
+  }
 }
 
 // Returns an offer for each channel, from number 1 on.
 fn Draft.offers(self, wishes: [Int?]) -> List<Offer> {
+  proved require wishes.size == @requests.size
+  claim are_offers(self, wishes, wishes.size, result)
+
   var offers = List.filled_by(@desk.size, at => Offer { can_start_pair: @has_room(at + 1, true) })
   for input, wish in wishes {
+    invariant are_offers(self, wishes, input, offers)
+
     channel = wish else continue
-    if @channels[input] is not none or not @has_room(channel, @are_pairs[input]) { continue }
+    is_pair = @requests[input].is_pair
+    if @channels[input] is not none or not @has_room(channel, is_pair) { continue }
     edit offer = offers[channel - 1]
-    if @are_pairs[input] { offer.pair = input } else { offer.single = input }
+    if is_pair { offer.pair = input } else { offer.single = input }
   }
 
   offers
@@ -130,9 +259,14 @@ const no_room = -largest_desk - 1
 // `result[at][owed]` is the most wishes that can be granted from `offers[at]` on, while finding
 // that many channels for pairs. It's below 0 if they can't be found.
 fn most_grants(offers: [Offer], most_owed: Int) -> List<List<Int>> {
+  proved require most_owed >= 0 and most_owed % 2 == 0
+  claim is_filled_from(result, offers, most_owed, 0)
+
   var most = List.filled(offers.size + 1, List<Int>())
   most[offers.size] = List.filled_by(most_owed + 1, owed => if owed == 0 { 0 } else { no_room })
   for at, offer in reverse offers {
+    invariant is_filled_from(most, offers, most_owed, at + 1)
+
     most[at] = List.filled_by(most_owed + 1, owed => {
       var best = most[at + 1][after_gap(owed, offer)]
       if offer.single is not none { best = max(best, 1 + most[at + 1][after_single(owed)]) }
