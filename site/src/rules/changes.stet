@@ -2,7 +2,7 @@
 part proofs/changes
 
 import ./outline { Id }
-import ./sheet { Feed, Instrument, Sheet, lists }
+import ./sheet { Feed, Instrument, Sheet, lists, plugged_into }
 
 // An input and its channel, which for a pair is the first of its two. An input that's named after
 // an instrument has that as its `namesake`, by which it's still known if the two are renamed.
@@ -86,9 +86,9 @@ spec fn spot_on(sheet: Sheet, channel: Int) -> Spot? {
   Spot { channel, feed, namesake: namesake_of(sheet, feed) }
 }
 
-spec fn is_on(sheet: Sheet, spot: Spot) -> Bool { spot_on(sheet, spot.channel) == spot }
+pub spec fn is_on(sheet: Sheet, spot: Spot) -> Bool { spot_on(sheet, spot.channel) == spot }
 
-spec fn are_one_input(a: Spot, b: Spot) -> Bool {
+pub spec fn are_one_input(a: Spot, b: Spot) -> Bool {
   (a.feed.player.id, a.feed.mic) == (b.feed.player.id, b.feed.mic)
     and (a.feed.name == b.feed.name or (a.namesake is some(id) and b.namesake == id))
 }
@@ -337,6 +337,7 @@ fn repatch(from: Spot, to: Spot) -> Change {
 }
 
 pub fn spots(sheet: Sheet) -> List<Spot> {
+  claim result.map(spot => spot.feed) == plugged_into(sheet.feeds)
   claim every spot in result { is_on(sheet, spot) }
   claim every channel: Int {
     times_among(result, channel) == Int(input_on(sheet, channel) is not none)
@@ -350,6 +351,7 @@ pub fn spots(sheet: Sheet) -> List<Spot> {
 
   var found = List<Spot>()
   for index, channel in sheet.feeds {
+    invariant found.map(spot => spot.feed) == plugged_into(sheet.feeds[..index])
     invariant every it: Int {
       times_among(found, it) == Int(it <= index and input_on(sheet, it) is not none)
     }

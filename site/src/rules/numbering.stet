@@ -265,7 +265,7 @@ fn most_grants(offers: [Offer], most_owed: Int) -> List<List<Int>> {
   var most = List.filled(offers.size + 1, List<Int>())
   most[offers.size] = List.filled_by(most_owed + 1, owed => if owed == 0 { 0 } else { no_room })
   for at, offer in reverse offers {
-    invariant is_filled_from(most, offers, most_owed, at + 1)
+    invariant is_filled_from(most, offers, most_owed, at)
 
     most[at] = List.filled_by(most_owed + 1, owed => {
       var best = most[at + 1][after_gap(owed, offer)]

@@ -25,6 +25,8 @@ pub data PinStatus { key channel: Int, feed: Feed, input: Spot?, obstacle: Obsta
 
 // It goes by the sheet, so it's true of a played list too. A show that's short has none.
 pub fn statuses(band: Branch, pins: [Pin], desk: Desk, sheet: read Sheet?) -> List<PinStatus> {
+  claim result.size == pins.size and every at, pin in pins { result[at].channel == pin.channel }
+
   if pins.is_empty() { return [] }
 
   inputs = if sheet is some(it) { inputs_of(it) } else { [] }
@@ -94,6 +96,12 @@ pub fn with_pin(
   picked: Pick,
   number: Int,
 ) -> List<Pin> fails Obstacle {
+  claim if succeeds {
+    every channel: Int {
+      result.count(it => it.channel == channel) <= max(1, pins.count(it => it.channel == channel))
+    }
+  }
+
   if not 1 <= number <= desk.size { fail Obstacle.off_desk(desk.size) }
   inputs = inputs_of(sheet)
   at = picked.find_in(inputs) else fail Obstacle.off_list
@@ -106,8 +114,19 @@ pub fn with_pin(
     fail Obstacle.number_taken(other.feed)
   }
 
-  added = Pin { channel: number, input: Pick(inputs, at) }
-  changed = (pins.filter(it => it.channel != own?.channel) + [added]).sorted_by(it => it.channel)
+  var changed = pins.filter(it => it.channel != own?.channel)
+  prove every it in changed { it.channel != number }
+  prove every channel: Int {
+    changed.count(it => it.channel == channel) <= pins.count(it => it.channel == channel)
+  }
+
+  prove changed.count(it => it.channel == number) == 0
+  changed.push(Pin { channel: number, input: Pick(inputs, at) })
+  changed.sort_by(it => it.channel)
+  prove every channel: Int {
+    changed.count(it => it.channel == channel) <= max(1, pins.count(it => it.channel == channel))
+  }
+
   met = others.filter(it => it.obstacle is none).filter_map(it => it.input)
   for status in statuses(band, changed, desk, renumber(sheet, desk, changed, none)) {
     obstacle = status.obstacle else continue

@@ -1,8 +1,11 @@
 import ../sample/band { trumpet }
 import ../sample/sample { sample_tour }
-import ./helpers { changes_at, group, instrument, labels_at, mono, sheet_at, stereo, two_shows }
-import ./outline { Id, Inputs }
-import ./outline_edits { rename }
+import ./fold { Line }
+import ./helpers {
+  pin_from, changes_at, group, instrument, labels_at, mono, sheet_at, stereo, two_shows,
+}
+import ./outline { Branch, Id, Inputs }
+import ./outline_edits { change_inputs, rename }
 import ./patch { DeskSize }
 import ./tour { Show, Tour }
 import ./tour_edits { add_show, change_desk, keep_channels, mark_played, rebook_show, remove_show }
@@ -102,6 +105,58 @@ test "with no earlier list, the switch leaves every input on its usual channel" 
     :fits(usual) = tour.verdict_on(tour.shows[0]) else continue
     tour.shows[0].keeps_channels = true
     expect sheet_at(tour, tour.shows[0].id).feeds == usual.feeds
+  }
+}
+
+// Gives each branch's inputs a mic of their own, so that no two inputs of a list are alike.
+fn tell_apart(edit branch: Branch) {
+  mic = "Mic {branch.id}"
+  for fallback in [none] + List.filled_by(branch.fallbacks.size, at => Size.of(at)) {
+    change_inputs(edit branch, fallback, inputs => for edit input in inputs { input.mic = mic })
+  }
+
+  :group(children) = edit branch.content else return
+  for edit child in children { tell_apart(edit child) }
+}
+
+fn channel_of(line: Line, sheet: Sheet) -> Int? {
+  sheet.feeds
+    .find_where(it => it?.name == line.input.name and it?.mic == line.input.mic)
+    .map(at => at + 1)
+}
+
+// The requests are taken from the plan and from the names on the lists, and not from the pairing.
+test "a random show is numbered in the outline's order, by its pins and its homes" (
+  seed: u32,
+  keeps_channels: Bool,
+  pairs_start_odd: Bool,
+  wishes: List<(u8, u8)>,
+) {
+  for (first, second) in [(3, 8), (8, 5), (40, 12), (9, 9)] {
+    var tour = two_shows(seed, first, second)
+    tell_apart(edit tour.band)
+    tour.shows[1].desk.pairs_start_odd = pairs_start_odd
+    :fits(usual) = tour.verdict_on(tour.shows[1]) else continue
+    id = tour.shows[1].id
+    lines = tour.plan_for(tour.shows[1]).fold.lines()
+    if lines.is_empty() { continue }
+
+    keep_channels(edit tour, id, keeps_channels)
+    homes = if keeps_channels and tour.verdict_on(tour.shows[0]) is :fits(last) {
+      last
+    } else {
+      usual
+    }
+
+    var requests = lines.map(it => Request { is_pair: it.is_pair(), home: channel_of(it, homes) })
+    for (input, channel) in wishes[..min(3, wishes.size)] {
+      (at, to) = (input % lines.size, 1 + channel % second)
+      from = channel_of(lines[at], sheet_at(tour, id)) else panic("it's on the list")
+      if pin_from(edit tour, id, from, to) is none { requests[at].pin = to }
+    }
+
+    sheet = sheet_at(tour, id)
+    expect lines.filter_map(it => channel_of(it, sheet)) == number(requests, tour.shows[1].desk)
   }
 }
 

@@ -110,6 +110,16 @@ pub spec fn keeps_pairs(sheet: Sheet, desk: Desk) -> Bool {
   }
 }
 
+// The inputs as they come along the desk, with each pair once.
+pub spec fn plugged_into(feeds: [Feed?]) -> [Feed] {
+  feeds.flat_map(entry => if entry is some(feed) and feed.form != :right { [feed] } else { [] })
+}
+
+// The two have the same inputs in the same forms, and give up the same things.
+pub spec fn has_same_inputs(a: Sheet, b: Sheet) -> Bool {
+  is_permutation(plugged_into(a.feeds), plugged_into(b.feeds)) and a.compromises == b.compromises
+}
+
 // The compromises are listed with the most painful first.
 pub fn Sheet.new(band: Branch, needed: [Id], fold: Fold, channels: [Channel]) -> Sheet {
   claim result.feeds.size == channels.size

@@ -6,9 +6,9 @@ import ./outline { Branch, Id, has_distinct_ids, is_within }
 import ./patch { Channel, Desk, channels_of, is_in_order, is_sound, wastes_none }
 import ./pins { Pin }
 import ./plan { Plan, is_heard, plan }
-import ./renumbering { renumber }
+import ./renumbering { counts_plugged, ends_at_an_input, is_best_sheet, renumber }
 import ./saving { holds_together }
-import ./sheet { Sheet, is_sheet_of, keeps_pairs, lists }
+import ./sheet { Feed, Sheet, has_same_inputs, plugged_into, is_sheet_of, keeps_pairs, lists }
 
 pub data Song { key id: Id, title: Text, instruments: List<Id> }
 
@@ -138,27 +138,104 @@ spec fn is_right_for(tour: Tour, show: Show, sheet: Sheet) -> Bool {
     })
 }
 
-pub fn Tour.verdict_on(self, show: Show) -> Verdict {
-  if show.played is some(sheet) { return :fits(sheet) }
-
-  // A show that's short doesn't look back, or a run of them would each plan all the others.
-  usual = @usual_verdict_on(show)
-  previous = if show.keeps_channels and usual is :fits(_) { @previous_sheet(show.id) } else { none }
-  show.numbered(usual, previous?.1)
+// With the switch off and no pins, every input is on its usual channel. Otherwise the same inputs
+// have the best numbering that there is.
+spec fn is_numbered_for(show: Show, usual: Sheet, sheet: Sheet, previous: read Sheet?) -> Bool {
+  if not show.keeps_channels and show.pins.is_empty() { return sheet == usual }
+  has_same_inputs(sheet, usual)
+    and ends_at_an_input(sheet.feeds)
+    and is_best_sheet(
+      usual,
+      sheet,
+      show.desk,
+      show.pins,
+      if show.keeps_channels { previous } else { none },
+    )
 }
 
-// The same, for a caller that has the previous sheet already.
+pub fn Tour.verdict_on(self, show: Show) -> Verdict {
+  previous = if show.keeps_channels { @previous_sheet(show.id) } else { none }
+  @verdict_after(show, previous?.1)
+}
+
+// `previous` is the sheet that the show's changes compare with.
 pub fn Tour.verdict_after(self, show: Show, previous: read Sheet?) -> Verdict {
+  spec needed = @needed(show.set_list)
+  claim if show.played is some(sheet) { result == :fits(sheet) }
+  claim if show.played is none and holds_together(self) {
+    match result {
+      :fits(sheet) => is_right_for(self, show, sheet)
+        and is_least_sacrifice(@band, needed, show.desk.size, sheet.sacrifice())
+        and sheet.channels_used() == @plan_for(show).fold.total.channels
+        and @plan_for(show).outcome is :fits(channels)
+        and @usual_verdict_on(show) is :fits(usual)
+        and is_sheet_of(@band, needed, channels, usual)
+        and is_numbered_for(show, usual, sheet, previous)
+      :short(by) => is_shortfall(@band, needed, show.desk.size, by)
+    }
+  }
+
   if show.played is some(sheet) { return :fits(sheet) }
-  show.numbered(@usual_verdict_on(show), previous)
+  match @usual_verdict_on(show) {
+    :fits(usual) => {
+      sheet = show.numbered(usual, previous)
+      prove if holds_together(self) { is_right_for(self, show, sheet) } by {
+        stays_right(self, show, usual, sheet)
+      }
+
+      :fits(sheet)
+    }
+    :short(by) => :short(by)
+  }
+}
+
+proof fn stays_right(tour: Tour, show: Show, usual: Sheet, sheet: Sheet) {
+  require is_right_for(tour, show, usual) and has_same_inputs(sheet, usual)
+  require sheet.feeds.size <= show.desk.size and keeps_pairs(sheet, show.desk)
+  claim is_right_for(tour, show, sheet)
+
+  has_what_other_has(usual, sheet, show.desk)
+  has_what_other_has(sheet, usual, show.desk)
+}
+
+proof fn has_what_other_has(sheet: Sheet, other: Sheet, desk: Desk) {
+  require has_same_inputs(sheet, other) and keeps_pairs(other, desk)
+  claim every entry in other.feeds {
+    if entry is some(feed) {
+      any it in sheet.feeds { it is some(same) and same.instruments == feed.instruments }
+    }
+  }
+
+  prove every feed: Feed {
+    if feed.form != :right and other.feeds.has(some(feed)) { sheet.feeds.has(some(feed)) }
+  } by {
+    counts_plugged(sheet.feeds, feed)
+    counts_plugged(other.feeds, feed)
+    permutation_count_of(plugged_into(sheet.feeds), plugged_into(other.feeds), feed)
+  }
+}
+
+// The switch and the pins never change which inputs a show has, its sacrifice or its shortfall.
+pub proof fn only_numbers_change(tour: Tour, show: Show, previous: Sheet?) {
+  require show.played is none
+
+  spec plain = Show { ..show, keeps_channels: false, pins: [] }
+  claim if tour.verdict_after(show, previous) returns numbered {
+    if tour.verdict_after(plain, none) returns usual {
+      match (numbered, usual) {
+        (:fits(ours), :fits(theirs)) => has_same_inputs(ours, theirs)
+        (:short(ours), :short(theirs)) => ours == theirs
+        else => false
+      }
+    }
+  }
 }
 
 fn Show.is_renumbered(self) -> Bool { @keeps_channels or not @pins.is_empty() }
 
-fn Show.numbered(self, take usual: Verdict, previous: read Sheet?) -> Verdict {
+fn Show.numbered(self, usual: Sheet, previous: read Sheet?) -> Sheet {
   if not @is_renumbered() { return usual }
-  :fits(sheet) = usual else return usual
-  :fits(renumber(sheet, @desk, @pins, if @keeps_channels { previous } else { none }))
+  renumber(usual, @desk, @pins, if @keeps_channels { previous } else { none })
 }
 
 // What the outline and the songs give as they are now, even for a show that's been played. Each
@@ -171,7 +248,6 @@ fn Tour.usual_verdict_on(self, show: Show) -> Verdict {
     :fits(channels) => {
       needed = @needed(show.set_list)
       var sheet = Sheet(@band, needed, planned.fold, channels)
-      if show.is_renumbered() { sheet.order = channels_of(planned.fold.lines(), channels) }
 
       // What the channels carry is on the sheet, since each row describes its channel.
       prove if holds_together(self) { is_right_for(self, show, sheet) } by {
@@ -192,6 +268,7 @@ fn Tour.usual_verdict_on(self, show: Show) -> Verdict {
         }
       }
 
+      if show.is_renumbered() { sheet.order = channels_of(planned.fold.lines(), channels) }
       :fits(sheet)
     }
     :short(by) => :short(by)
@@ -211,8 +288,8 @@ proof fn lists_what_is_heard(band: Branch, needed: [Id], channels: [Channel], sh
 // channels, it keeps its own, since a change to an earlier show is no change to this one.
 pub fn Tour.has_changed_since(self, show: Show) -> Bool {
   played = show.played else return false
-  :fits(fresh) = show.numbered(@usual_verdict_on(show), played) else return true
-  fresh.as_printed() != played.as_printed()
+  :fits(usual) = @usual_verdict_on(show) else return true
+  show.numbered(usual, played).as_printed() != played.as_printed()
 }
 
 // Returns the first show that's still to be played, or the last if they all have been.
@@ -234,27 +311,63 @@ pub fn Tour.change_show(edit self, id: Id, make_change: fn(edit Show)) {
 
 // Returns the latest show before this one that has a sheet. One that's short of channels has none.
 pub fn Tour.previous_sheet(self, id: Id) -> (Show, Sheet)? {
-  claim if @shows.find_where(show => show.id == id) is some(position) {
-    if result is some((show, sheet)) {
-      @verdict_on(show) == :fits(sheet) and any at in 0..position {
-        @shows[at] == show
-          and every skipped in @shows[at + 1..position] { @verdict_on(skipped) is :short(_) }
-      }
-    } else {
-      every earlier in @shows[..position] { @verdict_on(earlier) is :short(_) }
-    }
-  }
-
   position = try @shows.find_where(show => show.id == id)
   @latest_sheet(@shows[..position])
 }
 
+spec fn is_short(tour: Tour, show: Show) -> Bool {
+  show.played is none and tour.usual_verdict_on(show) is :short(_)
+}
+
+// The same, for the show that comes after these.
 pub fn Tour.latest_sheet(self, shows: [Show]) -> (Show, Sheet)? {
-  for show in reverse shows {
-    if @verdict_on(show) is :fits(sheet) { return (show, sheet) }
+  decreases 2 * shows.size
+  claim if result is none {
+    every show in shows { is_short(self, show) }
+  }
+
+  claim if result is some((show, sheet)) {
+    any at in 0..shows.size {
+      shows[at] == show
+        and (every skipped in shows[at + 1..] { is_short(self, skipped) })
+        and @sheet_after(show, shows[..at]) == sheet
+    }
+  }
+
+  for at, show in reverse shows {
+    invariant every skipped in shows[at..] { is_short(self, skipped) }
+
+    if @sheet_after(show, shows[..at]) is some(sheet) { return (show, sheet) }
   }
 
   none
+}
+
+// A show that's short doesn't look back, or a run of them would each plan all the others.
+fn Tour.sheet_after(self, show: Show, earlier: [Show]) -> Sheet? {
+  decreases 2 * earlier.size + 1
+  claim (result is none) == is_short(self, show)
+
+  if show.played is some(sheet) { return sheet }
+  :fits(usual) = @usual_verdict_on(show) else return none
+  previous = if show.keeps_channels { @latest_sheet(earlier) } else { none }
+  show.numbered(usual, previous?.1)
+}
+
+// The sheet that a show is compared with is the one that's shown for that earlier night.
+pub proof fn compares_with_what_is_shown(tour: Tour, id: Id) {
+  require holds_together(tour)
+  claim if tour.previous_sheet(id) returns some((show, sheet)) {
+    if tour.verdict_on(show) returns verdict { verdict == :fits(sheet) }
+  }
+
+  prove every at, show in tour.shows { tour.shows.find_where(it => it.id == show.id) == at } by {
+    prove tour.shows.count(it => it.id == show.id) <= 1
+  }
+
+  prove every position in 0..=tour.shows.size {
+    every at in 0..position { tour.shows[..position][..at] == tour.shows[..at] }
+  }
 }
 
 // Returns the tour as far as the show before this one, or none if this is the first.
