@@ -68,8 +68,8 @@ pub fn number(requests: [Request], desk: Desk) -> List<Int> {
   }
 
   channels = draft.channels.map(it => it else panic("every input has been put"))
-  prove completes(channels, draft)
-  prove completes(channels, homed) and completes(channels, pinned)
+
+  // What a step has granted stays granted, and each rival was open to that step.
   proof keeps_grants(pins, channels, pinned)
   proof keeps_grants(homes, channels, homed)
   prove every rival: List<Int> {
@@ -128,9 +128,6 @@ fn Draft.waiting_pairs(self) -> Size {
 
   var count = 0
   for input, request in @requests {
-    invariant count
-      == range_list(0, input).count(i => @channels[i] is none and @requests[i].is_pair)
-
     if @channels[input] is none and request.is_pair { count += 1 }
   }
 
@@ -198,6 +195,8 @@ fn Draft.grant(edit self, wishes: [Int?]) {
     }
 
     invariant every later in at..offers.size { @holders[later] == start.holders[later] }
+
+    // The best outcome is still within reach.
     invariant granted_so_far(wishes, @channels) + most_from(offers, at, owed)
       == granted_so_far(wishes, start.channels) + most_from(offers, 0, most_owed)
 

@@ -44,7 +44,6 @@ pub fn old_channels(olds: [Spot], news: [Spot]) -> List<Int?> {
   var channels: List<Int?> = List.filled(news.size, none)
   for allowed in 0..=most_unlikeness {
     invariant is_paired_with(olds, news, channels) and accounts_for(olds, unclaimed, channels)
-    invariant if allowed > most_unlikeness { none_is_left(unclaimed, news, channels, news.size) }
 
     for at, now in news {
       invariant is_paired_with(olds, news, channels) and accounts_for(olds, unclaimed, channels)

@@ -120,7 +120,6 @@ pub fn with_pin(
     changed.count(it => it.channel == channel) <= pins.count(it => it.channel == channel)
   }
 
-  prove changed.count(it => it.channel == number) == 0
   changed.push(Pin { channel: number, input: Pick(inputs, at) })
   changed.sort_by(it => it.channel)
   prove every channel: Int {

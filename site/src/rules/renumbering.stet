@@ -1,4 +1,6 @@
 // Moves a sheet's inputs from their usual channels to those that the show asks for.
+part proofs/renumbering
+
 import ./changes { Spot }
 import ./numbering { Request, is_best, is_legal, number }
 import ./pairing { inputs_of, old_channels }
@@ -31,16 +33,6 @@ spec fn has_laid_out(feeds: [Feed?], inputs: [Spot], channels: [Int], done: Int)
   }
 }
 
-spec fn has_no_more(feeds: [Feed?], inputs: [Spot], channels: [Int], done: Int) -> Bool {
-  every index, entry in feeds {
-    if entry is not none {
-      any at in 0..done {
-        channels[at] == index + 1 or (channels[at] == index and inputs[at].feed.form is :left)
-      }
-    }
-  }
-}
-
 pub spec fn ends_at_an_input(feeds: [Feed?]) -> Bool {
   feeds.is_empty() or feeds[feeds.size - 1] is not none
 }
@@ -57,19 +49,12 @@ pub fn renumber(usual: Sheet, desk: Desk, pins: [Pin], kept: read Sheet?) -> She
   inputs = inputs_of(usual)
   requests = requests_for(inputs, pins, kept)
   channels = number(requests, desk)
-  prove every spot in inputs { spot.feed.form != :right }
   feeds = lay_out(inputs, requests, channels, desk)
   sheet = Sheet { feeds, compromises: usual.compromises, order: channels }
-  prove keeps_pairs(sheet, desk)
   prove has_same_inputs(sheet, usual)
   prove if keeps_pairs(usual, desk) { sheet.channels_used() == usual.channels_used() } by {
     counts_channels(usual, desk, usual.feeds.size)
     counts_channels(sheet, desk, sheet.feeds.size)
-    permutation_sum(
-      plugged_into(sheet.feeds),
-      plugged_into(usual.feeds),
-      feed => 1 + Int(feed.form is :left),
-    )
   }
 
   sheet
@@ -111,7 +96,6 @@ fn lay_out(inputs: [Spot], requests: [Request], channels: [Int], desk: Desk) -> 
 
   var feeds: List<Feed?> = List.filled(desk.size, none)
   for at, input in inputs {
-    invariant feeds.size == desk.size
     invariant has_laid_out(feeds, inputs, channels, at) and has_no_more(feeds, inputs, channels, at)
     invariant every feed: Feed {
       if feed.form != :right {
@@ -132,21 +116,4 @@ fn lay_out(inputs: [Spot], requests: [Request], channels: [Int], desk: Desk) -> 
   }
 
   feeds
-}
-
-pub proof fn counts_plugged(feeds: [Feed?], feed: Feed) {
-  claim plugged_into(feeds).count_of(feed)
-    == if feed.form == :right { 0 } else { feeds.count_of(some(feed)) }
-
-  if feeds.size > 0 { counts_plugged(feeds[..feeds.size - 1], feed) }
-}
-
-// A pair takes two channels, of which the second may be past those that are `done`.
-proof fn counts_channels(sheet: Sheet, desk: Desk, done: Int) {
-  require keeps_pairs(sheet, desk) and 0 <= done <= sheet.feeds.size
-  claim plugged_into(sheet.feeds[..done]).sum(feed => 1 + Int(feed.form is :left))
-    == sheet.feeds[..done].count(entry => entry is not none)
-      + Int(done > 0 and sheet.feeds[done - 1] is some(last) and last.form is :left)
-
-  if done > 0 { counts_channels(sheet, desk, done - 1) }
 }

@@ -1,4 +1,6 @@
 // Everything that the engineer writes down: the outline, the songs and the shows.
+part proofs/tour
+
 import json { Json }
 import time
 import ./fold { is_fold_of, is_least_sacrifice, is_shortfall, lines_of, takes_fewest_channels }
@@ -6,9 +8,9 @@ import ./outline { Branch, Id, has_distinct_ids, is_within }
 import ./patch { Channel, Desk, channels_of, is_in_order, is_sound, wastes_none }
 import ./pins { Pin }
 import ./plan { Plan, is_heard, plan }
-import ./renumbering { counts_plugged, ends_at_an_input, is_best_sheet, renumber }
+import ./renumbering { ends_at_an_input, is_best_sheet, renumber }
 import ./saving { holds_together }
-import ./sheet { Feed, Sheet, has_same_inputs, plugged_into, is_sheet_of, keeps_pairs, lists }
+import ./sheet { Feed, Sheet, has_same_inputs, is_sheet_of, keeps_pairs, lists }
 
 pub data Song { key id: Id, title: Text, instruments: List<Id> }
 
@@ -189,32 +191,6 @@ pub fn Tour.verdict_after(self, show: Show, previous: read Sheet?) -> Verdict {
   }
 }
 
-proof fn stays_right(tour: Tour, show: Show, usual: Sheet, sheet: Sheet) {
-  require is_right_for(tour, show, usual) and has_same_inputs(sheet, usual)
-  require sheet.feeds.size <= show.desk.size and keeps_pairs(sheet, show.desk)
-  claim is_right_for(tour, show, sheet)
-
-  has_what_other_has(usual, sheet, show.desk)
-  has_what_other_has(sheet, usual, show.desk)
-}
-
-proof fn has_what_other_has(sheet: Sheet, other: Sheet, desk: Desk) {
-  require has_same_inputs(sheet, other) and keeps_pairs(other, desk)
-  claim every entry in other.feeds {
-    if entry is some(feed) {
-      any it in sheet.feeds { it is some(same) and same.instruments == feed.instruments }
-    }
-  }
-
-  prove every feed: Feed {
-    if feed.form != :right and other.feeds.has(some(feed)) { sheet.feeds.has(some(feed)) }
-  } by {
-    counts_plugged(sheet.feeds, feed)
-    counts_plugged(other.feeds, feed)
-    permutation_count_of(plugged_into(sheet.feeds), plugged_into(other.feeds), feed)
-  }
-}
-
 // The switch and the pins never change which inputs a show has, its sacrifice or its shortfall.
 pub proof fn only_numbers_change(tour: Tour, show: Show, previous: Sheet?) {
   require show.played is none
@@ -255,11 +231,6 @@ fn Tour.usual_verdict_on(self, show: Show) -> Verdict {
         prove every id in needed { is_heard(@band, channels, id) }
         lists_what_is_heard(@band, needed, channels, sheet)
         prove keeps_pairs(sheet, show.desk)
-        prove every song in @songs {
-          every id in song.instruments {
-            if show.set_list.has(song.id) { needed.has(id) }
-          }
-        }
 
         prove every entry in sheet.feeds {
           if entry is some(feed) {
@@ -335,8 +306,6 @@ pub fn Tour.latest_sheet(self, shows: [Show]) -> (Show, Sheet)? {
   }
 
   for at, show in reverse shows {
-    invariant every skipped in shows[at..] { is_short(self, skipped) }
-
     if @sheet_after(show, shows[..at]) is some(sheet) { return (show, sheet) }
   }
 

@@ -149,23 +149,14 @@ proof fn no_way_grants_more(offers: [Offer], pairs: [Int], wins: [Int], at: Int,
   decreases offers.size - at
   claim count_above(wins, at) <= most_from(offers, at, owed)
 
-  if at == offers.size {
-    prove count_above(pairs, at) == 0
-      and count_above(pairs, at - 1) == 0
-      and count_above(wins, at) == 0
-    return
-  }
+  if at == offers.size { return }
 
-  count_steps_down(pairs, at)
-  count_steps_down(pairs, at + 1)
   count_steps_down(wins, at + 1)
   spec whole = owed + owed % 2
   if not wins.has(at + 1) {
     spec skips = owed % 2 == 1 or (owed > 0 and offers[at].can_start_pair)
     no_way_grants_more(offers, pairs, wins, at + 1, owed - Int(skips))
   } else if pairs.has(at + 1) {
-    count_steps_down(pairs, at + 2)
-    count_steps_down(wins, at + 2)
     no_way_grants_more(offers, pairs, wins, at + 2, max(0, whole - 2))
   } else {
     no_way_grants_more(offers, pairs, wins, at + 1, whole)
@@ -188,8 +179,8 @@ proof fn no_rival_grants_more(draft: Draft, wishes: [Int?], offers: [Offer], riv
   prove every channel: Int { pairs.count_of(channel) <= 1 }
   prove every channel: Int { wins.count_of(channel) <= 1 }
   prove is_way_up(offers, pairs, wins)
-  prove count_above(pairs, 0) == pairs.size and count_above(pairs, -1) == pairs.size
-  prove count_above(wins, 0) == wins.size
   no_way_grants_more(offers, pairs, wins, 0, 2 * pairs.size)
+
+  // The rival's other grants are those that the draft had already.
   keeps_grants(wishes, rival, draft)
 }
