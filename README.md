@@ -15,7 +15,8 @@ been tried in Chromium.
 
 ## Using it
 
-It opens on a sample tour. Drag the slider under the desk, and watch the outline fold.
+It opens on a sample tour. Drag the slider under the desk, which changes the desk that's booked for
+that show, and watch the outline fold.
 
 - **Outline.** Nest instruments under players, and in groups. Give any branch *fallbacks*, each with
   its inputs and a *sacrifice* from 1 to 100. A group's fallback says which instruments each of its
@@ -29,7 +30,8 @@ It opens on a sample tour. Drag the slider under the desk, and watch the outline
   names, and the rest use tonight's.
 - **Mark as played** keeps a show's list as it is, so that the next show is compared with what was
   really patched, however the outline changes. Reopening or deleting a played show loses that list,
-  so the page asks first. The focus goes from Mark as played to Reopen, and back.
+  so the page asks first. The focus goes from Mark as played to Reopen, and back, or to Channels if
+  the reopened show is short.
 
 The tour is saved in the browser, and can be downloaded and opened again. **New tour** starts a band
 of your own. The last 200 changes can be undone, until the page is reloaded or another tab
@@ -67,9 +69,11 @@ In a tie at step 1 or 2, the lowest channel on which the choices differ gets its
   order,** first those that keep their instruments and their form (mono, stereo or summed), then just
   their instruments, then just their form, and then the rest.
 - A pin follows its input from the list as it was when the pin was made, as if that had been played.
-  So it doesn't pass to a like input that was on that list too. If two pins come to mean one input, the
-  one that's more like it counts, or else the lower.
-- Mark as played keeps the numbers, and locks the switch and the pins until Reopen.
+  So it doesn't pass to a like input that was on that list too, and it survives just the renames that
+  are given below. If two pins come to mean one input, the one that's more like it counts, or else the
+  lower, and the other is listed as not met.
+- Mark as played keeps the numbers, and locks the switch and the pins until Reopen. A played show
+  isn't said to have changed just because an earlier show's channels have.
 - A file with a pin outside 1 to 128, or two of a show's pins on one number, is refused.
 - Two or more empty channels in a row share one line of the list, which ends at its last input.
 
@@ -82,7 +86,7 @@ are about calls that return, and don't say that the code never panics.
 
 These hold for every show that's still to be played, on its own desk and for its own set list, in any
 well-formed tour. They're proved of the plan, and carried through to the list that the views are
-given (`plan_for` and `verdict_on` in tour.stet).
+given (`plan_for` and `verdict_after` in tour.stet).
 
 - **Every instrument in the set is covered.** Some channel has one of the instrument's own inputs, or
   a shared one from a group that it's in, which is marked as picking it up.
@@ -93,9 +97,15 @@ given (`plan_for` and `verdict_on` in tour.stet).
   the set and fits the desk has a lower total, and if any choice fits, the show does. The list's
   sacrifices add up to that total, and a tie goes to the fewer channels.
 - **Otherwise the shortfall is exact.** That many more channels would do, and no fewer.
-- **Channels follow the outline's order.** The one exception is on a full desk whose pairs start on
-  odd channels, where a pair may go ahead of one single input. A channel is left empty only on a desk
-  that asks for odd channels, just before a pair.
+- **Every input is on the desk once, alone on its channel.**
+- **With the switch off and no pins, channels follow the outline's order.** The one exception is on a
+  full desk whose pairs start on odd channels, where a pair may go ahead of one single input. A channel
+  is then left empty only on a desk that asks for odd channels, just before a pair.
+- **Otherwise no legal numbering meets more pins, or meets the same pins and leaves more inputs at
+  home** (numbering.stet), and the list ends at an input. That takes each input's pin and home as
+  given. Working those out is only tested, as are the ties, step 3, and that a numbering is always
+  found.
+- **The switch and the pins never change which inputs a show has, its sacrifice or its shortfall.**
 - **Each row has its input's name, mic and player, and just the instruments of the set that it picks
   up,** of which there's at least one.
 
@@ -128,13 +138,14 @@ given below.
 
 A tour is *well formed* if no two things share an id, the next id is free and within its limit, the
 band is a group of at most six levels, its songs and sets name only things that are there, no set has
-a song twice, a played list fits its desk, and the shows are in order of date (`holds_together` in
-saving.stet).
+a song twice, no show has two pins on one number, a played list fits its desk, and the shows are in
+order of date (`holds_together` in saving.stet).
 
 - **Only a well-formed tour is read, a new band is one, and every edit that the page makes keeps it
   so.** Except as below, that the edit also does what was asked is only tested.
-- **No edit changes a played show's input list or desk,** except reopening or deleting that show.
-  Its set list isn't covered, and loses a song that's deleted.
+- **No edit changes a played show's input list, desk, switch or pins,** except reopening or deleting
+  that show. Its set list isn't covered, and loses a song that's deleted.
+- A pin that's refused changes nothing.
 - **Deleting a branch removes just that branch and what's in it.** Every other keeps its place, name,
   inputs and fallbacks, even a group that's left empty. No song loses an instrument that's still in
   the outline.
@@ -152,6 +163,9 @@ saving.stet).
 An edit that's added later has no proof until it's given a claim. So the tour is also checked after
 every edit, and one that spoils it is stopped before it's saved.
 
+A new pin is tried before it's kept, and is refused unless it's met and every other that was met
+still is.
+
 ### Only tested
 
 - The views: that they pass the right show to the rules, and draw, print and copy what they're given.
@@ -159,6 +173,9 @@ every edit, and one that spoils it is stopped before it's saved.
 - The wording of the changes. On random pairs of shows, following their text turns one patch into the
   other, including which pairs are summed and which instruments each input picks up, and each line has
   the right name, mic and player.
+- The numbering's ties and its third step, against a model that tries every legal numbering on desks
+  of up to 8 channels. Which input a pin or a home belongs to, and that an unchanged patch stays
+  unchanged. Which pins are refused or listed as not met, and why.
 - The names in the list of sacrifices, the order of an input's instruments, which pairs get the spare
   channels when there are too few, the chart's scale, and the figures beside the outline's rows.
 - That a well-formed tour reads back as it was saved, that the sample is one, and Undo, two open tabs,
@@ -175,8 +192,8 @@ The printout's page breaks have no test.
   instrument out, and is then used only on nights that don't need that one.
 - An input that picks up nothing in the set gets no channel, and that isn't a sacrifice.
 - Of two plans with the same sacrifice, the one with fewer channels wins.
-- Channels follow the outline's order. To start on an odd channel, a pair skips one if the desk has
-  any to spare, and otherwise goes ahead of the input before it. It never costs a sacrifice.
+- The usual channels follow the outline's order. To start on an odd channel, a pair skips one if the
+  desk has any to spare, and otherwise goes ahead of the input before it. It never costs a sacrifice.
 - A show that's short has no input list, so the next is compared with the latest one that has.
 - From one show to the next, an input is the same one if its player, name and mic are. Where
   several are alike, those that keep their channel are paired first, and then those that keep their
@@ -199,8 +216,9 @@ The printout's page breaks have no test.
   Each new branch, song or show takes an id, so a tour at that limit opens, but says that nothing more
   can be added to it.
 
-Every edit to the outline plans the whole tour again. With 64 inputs and 40 shows that took about
-60 ms, and with 128 inputs and 60 shows about 400 ms, which makes typing lag.
+Every edit to the outline plans the whole tour again, and numbers the earlier shows whose channels
+tonight's come from. With 128 inputs and 60 shows, a key took about 50 ms. With every switch on it took
+110 ms at the last show, and 170 ms with every input pinned too, which makes typing lag.
 
 ## Old played lists
 
@@ -217,8 +235,9 @@ isn't followed through a rename.
 
 ## The code
 
-- site/src/rules has no page in it. knapsack, search, patch, plan, sheet and tour are the proved
-  path, in order, and its proofs/ folder has the longer lemmas and invariants.
+- site/src/rules has no page in it. knapsack, search, patch, plan, sheet, numbering, renumbering and
+  tour are the proved path, in order, and its proofs/ folder has the longer lemmas and invariants.
+  pairing and pins find each input's home and pin, and pinning says why a pin isn't met.
 - site/src/state.stet has the saved tour and Undo, and unread.stet keeps tours that can't be read.
   site/src/views draws them, and site/src/sample is the sample.
 
