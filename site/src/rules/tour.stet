@@ -156,6 +156,9 @@ spec fn is_numbered_for(show: Show, usual: Sheet, sheet: Sheet, previous: read S
 }
 
 pub fn Tour.verdict_on(self, show: Show) -> Verdict {
+  claim result
+    == @verdict_after(show, if show.keeps_channels { @previous_sheet(show.id)?.1 } else { none })
+
   previous = if show.keeps_channels { @previous_sheet(show.id) } else { none }
   @verdict_after(show, previous?.1)
 }
@@ -282,6 +285,16 @@ pub fn Tour.change_show(edit self, id: Id, make_change: fn(edit Show)) {
 
 // Returns the latest show before this one that has a sheet. One that's short of channels has none.
 pub fn Tour.previous_sheet(self, id: Id) -> (Show, Sheet)? {
+  claim if @shows.find_where(show => show.id == id) is some(position) {
+    if result is some((show, _)) {
+      any at in 0..position {
+        @shows[at] == show and every skipped in @shows[at + 1..position] { is_short(self, skipped) }
+      }
+    } else {
+      every earlier in @shows[..position] { is_short(self, earlier) }
+    }
+  }
+
   position = try @shows.find_where(show => show.id == id)
   @latest_sheet(@shows[..position])
 }
@@ -341,6 +354,14 @@ pub proof fn compares_with_what_is_shown(tour: Tour, id: Id) {
 
 // Returns the tour as far as the show before this one, or none if this is the first.
 pub fn Tour.before(self, id: Id) -> Tour? {
+  claim if @shows.find_where(show => show.id == id) is some(position) {
+    if result is some(tour) {
+      tour == Tour { ..self, shows: tour.shows } and tour.shows == @shows[..position]
+    } else {
+      position == 0
+    }
+  }
+
   position = try @shows.find_where(show => show.id == id)
   if position == 0 { return none }
   Tour { band: @band, songs: @songs, shows: @shows[..position], next_id: @next_id }
