@@ -77,6 +77,27 @@ In a tie at step 1 or 2, the lowest channel on which the choices differ gets its
 - A file with a pin outside 1 to 128, or two of a show's pins on one number, is refused.
 - Two or more empty channels in a row share one line of the list, which ends at its last input.
 
+## A dead channel
+
+**Dead channel**, beside Channels, takes the number of one channel that doesn't work, for that show
+alone. Blank means none, as in a new show. Anything else that isn't a channel of the desk is refused,
+with the reason. No input goes on it, and the other channels keep their numbers.
+
+- The show folds to fit the channels that work, which are all that *In use* and the list's heading
+  count. A pair needs two of them side by side. So a fold with nothing but pairs may not fit though
+  the count is right, and then another is chosen, or the show is short.
+- Numbering goes by the three steps above. An input's usual channel is where tonight's inputs would
+  put it if every channel worked.
+- A new pin on it is refused, and one that was there is kept and listed as not met. Both say that the
+  channel is dead, whatever else is in the way. A pair can't have its right side there either.
+- The desk shows it as dead. The list gives it a line of its own, unless it's past the last input.
+- *Needs at least* and the tour list give a desk's whole size, counting the dead channel.
+- If the desk becomes too small to have it, the number is kept, and has no effect on the show's list,
+  sacrifice or shortfall. A bigger desk has it again, so the chart and its hint allow for it. If making
+  up a shortfall would bring it back, the page also says what size of desk that would take.
+- Mark as played locks it until Reopen.
+- A file is refused if a dead channel is outside 1 to 128, or a played list has an input on its own.
+
 ## The rules that it keeps
 
 The claims are in site/src/rules, where fold.stet defines what a fold is and what it costs. The proofs
