@@ -96,7 +96,7 @@ test "a pin that's off the desk is kept and listed, until it can be met or is ta
   tab.reload()
   expect on_channels(tab, [1]) == ["Kick"] and readout(tab) == ["10 of 10", "104"]
   expect unmet(tab)
-    == ["Kick (Beta 52, Marta) on 16. The desk’s channels are numbered from 1 to 10."]
+    == ["Kick (Beta 52, Marta) pinned to 16. The desk’s channels are numbered from 1 to 10."]
   set_channels(tab, "32")
   expect on_channels(tab, [1, 3, 16]) == ["Lap steel", "Snare under", "Kick"]
     and unmet(tab).is_empty()
@@ -105,8 +105,9 @@ test "a pin that's off the desk is kept and listed, until it can be met or is ta
   tab.click("Input list")
   expect tab.is_visible("Kick is pinned to 16, which isn’t met")
   set_channels(tab, "2")
-  expect unmet(tab)
-    == ["Kick (Beta 52, Marta) on 16. The show is short of channels, so it has no input list."]
+  expect unmet(tab) == [
+    "Kick (Beta 52, Marta) pinned to 16. The show is short of channels, so it has no input list.",
+  ]
   tab.click("Unpin Kick from 16")
   expect unmet(tab).is_empty() and tab.is_focused("Channels")
   set_channels(tab, "32")
@@ -125,7 +126,7 @@ test "a pin follows its input through a rename, and waits while it's off the lis
   tab.click("Set list")
   tab.click("Cut Brass Weather")
   expect on_channels(tab, [1]) == ["Kick"]
-  expect unmet(tab) == ["Cornet (MD 421, Theo) on 1. It isn’t on the input list."]
+  expect unmet(tab) == ["Cornet (MD 421, Theo) pinned to 1. It isn’t on the input list."]
   tab.click("Play Brass Weather")
   expect on_channels(tab, [1]) == ["Cornet"] and unmet(tab).is_empty()
 }
