@@ -1,6 +1,10 @@
+import codec
+import sha256 { Sha256 }
 import ../sample/band { banjo, kit, pad }
 import ../sample/sample { sample_tour }
+import ./helpers { two_shows }
 import ./outline { Input }
+import ./wording { list_text }
 
 fn summary(tour: Tour, show: Show) -> Text {
   match tour.verdict_on(show) {
@@ -57,4 +61,28 @@ test "once every show has been played, the tour opens at the last" {
   var tour = sample_tour()
   for edit show in tour.shows { show.played = Sheet { feeds: [], compromises: [] } }
   expect tour.next_show().venue == "Spindle Records"
+}
+
+// A digest of the lists, sacrifices and shortfalls of this many random tours.
+fn digest_of_lists(tours: u32) -> Text {
+  var digest = Sha256()
+  for seed in 0..tours {
+    var tour = two_shows(seed, 1 + Int(seed) % 11, 1 + Int(seed) % 7)
+    tour.shows[0].desk.pairs_start_odd = seed % 2 == 0
+    tour.shows[1].keeps_channels = seed % 3 == 0
+    for show in tour.shows {
+      digest.add(summary(tour, show))
+      :fits(sheet) = tour.verdict_on(show) else continue
+      digest.add(list_text(sheet))
+      for it in sheet.compromises { digest.add("{it.subject} {it.sacrifice}") }
+    }
+  }
+
+  codec.hex(digest.digest()[..8])
+}
+
+// No rule says which of two equal folds is taken, but a tour's lists mustn't change with the build.
+test "random tours have the lists that they had before there were dead channels" {
+  set_time_limit(2m)
+  expect digest_of_lists(5000) == "26d56aa8131857cf"
 }
