@@ -1,6 +1,6 @@
 // What it means to fold an outline. The spec functions here say which folds are allowed and what
 // each one costs, and ./search is proved against them.
-import ./knapsack { Cost, Priced, total_channels, total_sacrifice }
+import ./knapsack { Cost, Priced, any_single, total_channels, total_sacrifice }
 import ./outline { Branch, Id, Input, branches_of, is_within }
 
 // An input that's plugged in tonight. A stereo pair is a single line, so it's summed as a whole.
@@ -12,14 +12,15 @@ pub fn Line.is_pair(self) -> Bool { @input.signal is not :mono and not @is_summe
 pub Line is Priced {
   fn cost(self) -> Cost {
     claim result.channels == if @is_pair() { 2 } else { 1 }
+    claim result.has_single == not @is_pair()
     claim (result.sacrifice > 0) == @is_summed
     claim if @is_summed {
       @input.signal is :stereo(in_mono) and result.sacrifice == in_mono
     }
 
     match @input.signal {
-      :mono => Cost { channels: 1, sacrifice: 0 }
-      :stereo(in_mono) if @is_summed => Cost { channels: 1, sacrifice: in_mono }
+      :mono => Cost { channels: 1, sacrifice: 0, has_single: true }
+      :stereo(in_mono) if @is_summed => Cost { channels: 1, sacrifice: in_mono, has_single: true }
       else => Cost { channels: 2, sacrifice: 0 }
     }
   }
@@ -55,7 +56,9 @@ pub spec fn is_fold_of(branch: Branch, needed: [Id], fold: Fold) -> Bool {
 }
 
 pub spec fn adds_up<T: Priced>(total: Cost, items: [T], sacrifice: Int) -> Bool {
-  total.channels == total_channels(items) and total.sacrifice == sacrifice + total_sacrifice(items)
+  total.channels == total_channels(items)
+    and total.sacrifice == sacrifice + total_sacrifice(items)
+    and total.has_single == any_single(items)
 }
 
 // The setup misses nothing that's needed, and the lines are just those of its inputs that are of

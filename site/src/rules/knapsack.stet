@@ -1,7 +1,8 @@
 // Takes one item from each of several menus, so that the total sacrifice is as low as it can be.
 // This is the multiple-choice knapsack problem, solved for every number of channels at once.
 
-pub data Cost { channels: Int, sacrifice: Int }
+// It `has_single` if some input takes just one channel, and so can go where a pair can't.
+pub data Cost { channels: Int, sacrifice: Int, has_single: Bool = false }
 
 pub trait Priced { cost(self) -> Cost }
 
@@ -11,14 +12,19 @@ pub data Bundle<T> { items: List<T>, cost: Cost }
 pub spec fn total_channels<T: Priced>(items: [T]) -> Int { items.sum(it => it.cost().channels) }
 pub spec fn total_sacrifice<T: Priced>(items: [T]) -> Int { items.sum(it => it.cost().sacrifice) }
 
-pub spec fn is_as_good(cost: Cost, channels: Int, sacrifice: Int) -> Bool {
-  cost.channels == channels and cost.sacrifice <= sacrifice
+pub spec fn any_single<T: Priced>(items: [T]) -> Bool {
+  any it in items { it.cost().has_single }
 }
 
-// The menu has an item that takes as many channels as the rival does, and sacrifices no more.
+pub spec fn is_as_good(cost: Cost, channels: Int, sacrifice: Int, has_single: Bool) -> Bool {
+  cost.channels == channels and cost.sacrifice <= sacrifice and (cost.has_single or not has_single)
+}
+
+// The menu has an item that takes as many channels as the rival does, sacrifices no more, and has a
+// single input if the rival has.
 pub spec fn can_match<T: Priced>(menu: [T], rival: T) -> Bool {
   any item in menu {
-    is_as_good(item.cost(), rival.cost().channels, rival.cost().sacrifice)
+    is_as_good(item.cost(), rival.cost().channels, rival.cost().sacrifice, rival.cost().has_single)
   }
 }
 
@@ -28,7 +34,7 @@ pub spec fn can_match_each<T: Priced>(menus: [List<T>], rivals: [T]) -> Bool {
 
 pub spec fn can_match_total<T: Priced>(bundles: [Bundle<T>], rivals: [T]) -> Bool {
   any it in bundles {
-    is_as_good(it.cost, total_channels(rivals), total_sacrifice(rivals))
+    is_as_good(it.cost, total_channels(rivals), total_sacrifice(rivals), any_single(rivals))
   }
 }
 
@@ -37,9 +43,11 @@ pub spec fn is_bundle_of<T: Priced + Equal>(menus: [List<T>], bundle: Bundle<T>)
     and (every i in 0..menus.size { menus[i].has(bundle.items[i]) })
     and bundle.cost.channels == total_channels(bundle.items)
     and bundle.cost.sacrifice == total_sacrifice(bundle.items)
+    and bundle.cost.has_single == any_single(bundle.items)
 }
 
 // Returns the bundle with the least sacrifice for each number of channels that a bundle can take.
+// Where that has nothing but pairs, the best with a single input comes later in the list.
 pub fn best_bundles<T: Priced + Equal + Copy + Owned>(menus: [List<T>]) -> List<Bundle<T>> {
   claim every bundle in result { is_bundle_of(menus, bundle) }
   claim if every menu in menus { menu.size > 0 } { result.size > 0 }
@@ -72,11 +80,13 @@ pub fn best_bundles<T: Priced + Equal + Copy + Owned>(menus: [List<T>]) -> List<
 }
 
 spec fn is_sum(cost: Cost, a: Cost, b: Cost) -> Bool {
-  cost.channels == a.channels + b.channels and cost.sacrifice == a.sacrifice + b.sacrifice
+  cost.channels == a.channels + b.channels
+    and cost.sacrifice == a.sacrifice + b.sacrifice
+    and cost.has_single == (a.has_single or b.has_single)
 }
 
 spec fn matches_sum(cost: Cost, a: Cost, b: Cost) -> Bool {
-  is_as_good(cost, a.channels + b.channels, a.sacrifice + b.sacrifice)
+  is_as_good(cost, a.channels + b.channels, a.sacrifice + b.sacrifice, a.has_single or b.has_single)
 }
 
 // Adds each item of the menu to each bundle, and keeps the best for each number of channels.
@@ -111,8 +121,24 @@ spec fn is_pair_of(lefts: [Cost], rights: [Cost], pair: Pair) -> Bool {
     and is_sum(pair.cost, lefts[pair.left], rights[pair.right])
 }
 
-spec fn holds_match(best: Map<Int, Pair>, a: Cost, b: Cost) -> Bool {
-  best.get(a.channels + b.channels) is some(pair) and matches_sum(pair.cost, a, b)
+spec fn are_by_width(
+  lefts: [Cost],
+  rights: [Cost],
+  best: Map<Int, Pair>,
+  needs_single: Bool,
+) -> Bool {
+  every width, it in best {
+    it.cost.channels == width
+      and is_pair_of(lefts, rights, it)
+      and (it.cost.has_single or not needs_single)
+  }
+}
+
+spec fn holds_match(best: Map<Int, Pair>, a: Cost, b: Cost, needs_single: Bool) -> Bool {
+  if a.has_single or b.has_single or not needs_single {
+    best.get(a.channels + b.channels) is some(pair)
+      and pair.cost.sacrifice <= a.sacrifice + b.sacrifice
+  }
 }
 
 // The search is on bare costs, so that only the winners' items are ever copied.
@@ -124,20 +150,39 @@ fn best_pairs(lefts: [Cost], rights: [Cost]) -> List<Pair> {
     }
   }
 
+  best = best_by_width(lefts, rights, needs_single: false)
+  if best.all((_, it) => it.cost.has_single) { return best.values() }
+
+  // These go last, so that they win no tie.
+  runners_up = best_by_width(lefts, rights, needs_single: true)
+    .values()
+    .filter(it => not (best.get(it.cost.channels) is some(held) and held.cost.has_single))
+  best.values() + runners_up
+}
+
+fn best_by_width(lefts: [Cost], rights: [Cost], needs_single: Bool) -> Map<Int, Pair> {
+  claim are_by_width(lefts, rights, result, needs_single)
+  claim every a in lefts {
+    every b in rights { holds_match(result, a, b, needs_single) }
+  }
+
   var best = Map<Int, Pair>()
   for left, a in lefts {
     for right, b in rights {
-      invariant every width, it in best {
-        it.cost.channels == width and is_pair_of(lefts, rights, it)
-      }
-
+      invariant are_by_width(lefts, rights, best, needs_single)
       invariant every x in lefts[..left] {
-        every y in rights { holds_match(best, x, y) }
+        every y in rights { holds_match(best, x, y, needs_single) }
       }
 
-      invariant every y in rights[..right] { holds_match(best, a, y) }
+      invariant every y in rights[..right] { holds_match(best, a, y, needs_single) }
 
-      cost = Cost { channels: a.channels + b.channels, sacrifice: a.sacrifice + b.sacrifice }
+      cost = Cost {
+        channels: a.channels + b.channels,
+        sacrifice: a.sacrifice + b.sacrifice,
+        has_single: a.has_single or b.has_single,
+      }
+
+      if needs_single and not cost.has_single { continue }
       if best.get(cost.channels) is some(held) and held.cost.sacrifice <= cost.sacrifice {
         continue
       }
@@ -146,5 +191,5 @@ fn best_pairs(lefts: [Cost], rights: [Cost]) -> List<Pair> {
     }
   }
 
-  best.values()
+  best
 }
