@@ -9,10 +9,12 @@ pub data Request { is_pair: Bool, pin: Int? = none, home: Int? = none }
 pub spec fn is_on_desk(is_pair: Bool, channel: Int, desk: Desk) -> Bool {
   1 <= channel
     and channel + Int(is_pair) <= desk.size
+    and desk.dead != channel
+    and desk.dead != channel + Int(is_pair)
     and if is_pair and desk.pairs_start_odd { channel % 2 == 1 }
 }
 
-// Every input is on the desk, and no two share a channel.
+// Every input is on channels of the desk that work, and no two share a channel.
 pub spec fn is_legal(requests: [Request], channels: [Int], desk: Desk) -> Bool {
   channels.size == requests.size
     and (every i, request in requests { is_on_desk(request.is_pair, channels[i], desk) })
@@ -43,7 +45,7 @@ pub spec fn is_best(requests: [Request], channels: [Int], desk: Desk) -> Bool {
   }
 }
 
-// Returns each input's channel. Together they must take no more channels than the desk has.
+// Returns each input's channel. Together they must fit the desk.
 pub fn number(requests: [Request], desk: Desk) -> List<Int> {
   claim is_legal(requests, result, desk)
   claim is_best(requests, result, desk)
@@ -106,7 +108,7 @@ type Draft { desk: Desk, requests: List<Request>, channels: List<Int?>, holders:
   }
 
 fn Draft.is_free(self, channel: Int) -> Bool {
-  1 <= channel <= @desk.size and @holders[channel - 1] is none
+  1 <= channel <= @desk.size and @desk.dead != channel and @holders[channel - 1] is none
 }
 
 fn Draft.has_room(self, channel: Int, is_pair: Bool) -> Bool {

@@ -1,4 +1,6 @@
 import random
+import ./knapsack { Cost }
+import ./patch { DeskSize }
 
 fn single(pin: Int? = none, home: Int? = none) -> Request { Request { is_pair: false, pin, home } }
 fn pair(pin: Int? = none, home: Int? = none) -> Request { Request { is_pair: true, pin, home } }
@@ -27,13 +29,18 @@ test "a wish that the desk can't meet has no effect" {
   expect number([pair(pin: pin, home: 3), single(home: 5)], Desk { size: 4 }) == [3, 1]
 }
 
+test "a dead channel meets no pin and is no home, for either side of a pair" {
+  requests = [single(pin: 3, home: 3), pair(pin: 2, home: 3), single(home: 1)]
+  expect number(requests, Desk { size: 5, pairs_start_odd: false, dead: 3 }) == [2, 4, 1]
+}
+
 // The model lists every legal numbering, and takes the best by the three steps in turn.
 fn legal_numberings(requests: [Request], desk: Desk, taken: [Int]) -> List<List<Int>> {
   request = requests.first() else return [[]]
   var found = List<List<Int>>()
   for channel in 1..=desk.size {
     wanted: List<Int> = if request.is_pair { [channel, channel + 1] } else { [channel] }
-    if wanted.any(it => it > desk.size or taken.has(it)) { continue }
+    if wanted.any(it => it > desk.size or it == desk.dead or taken.has(it)) { continue }
     if request.is_pair and desk.pairs_start_odd and channel % 2 == 0 { continue }
     for rest in legal_numberings(requests[1..], desk, taken + wanted) {
       found.push([channel] + rest)
@@ -92,13 +99,71 @@ test "the numbering is the best of all that are legal, ties included" (seed: u32
   }
 }
 
+fn cost_of(requests: [Request]) -> Cost {
+  Cost {
+    channels: requests.sum(it => 1 + Int(it.is_pair)),
+    sacrifice: 0,
+    has_single: requests.any(it => not it.is_pair),
+  }
+}
+
+test "with a dead channel too, the numbering is the best of all that are legal" (seed: u32) {
+  set_time_limit(2m)
+  var rng = random.new(seed)
+  for size in 2..=8 {
+    requests = random_requests(edit rng, size - 1)
+    for pairs_start_odd in [true, false] {
+      desk = Desk { size, pairs_start_odd, dead: DeskSize.of(1 + rng.below(size + 1)) }
+      best = legal_numberings(requests, desk, []).min_by(it => rank(requests, it))
+      expect desk.fits(cost_of(requests)) == (best is not none)
+      if best is some(channels) { expect number(requests, desk) == channels }
+    }
+  }
+}
+
+// Lays down pairs from the low end, wherever they'll go.
+fn places_for_pairs(desk: Desk) -> Int {
+  var places = 0, is_half_laid = false
+  for channel in 1..=desk.size {
+    works = channel != desk.dead
+    places += Int(works and is_half_laid)
+    is_half_laid = works and not is_half_laid and (channel % 2 == 1 or not desk.pairs_start_odd)
+  }
+
+  places
+}
+
+test "on every desk, inputs fit just when there are enough working channels and places for pairs" {
+  set_time_limit(2m)
+  pairs_start_odd = each(true, false)
+  for size in 1..=largest_desk {
+    for dead in 1..=largest_desk {
+      desk = Desk { size, pairs_start_odd, dead }
+      (working, places) = (size - Int(dead <= size), places_for_pairs(desk))
+      for pairs in 0..=places + 1 {
+        for singles in [0, 1, max(0, working - 2 * pairs), max(0, working - 2 * pairs + 1)] {
+          cost = Cost { channels: 2 * pairs + singles, sacrifice: 0, has_single: singles > 0 }
+          expect desk.fits(cost) == (pairs <= places and cost.channels <= working)
+        }
+      }
+    }
+  }
+}
+
 test "every input finds a place on a crowded desk of any size, and can stay there" (
   seed: u32,
   desk: Desk,
 ) {
   var rng = random.new(seed)
-  var requests = random_requests(edit rng, desk.size)
+  var requests = random_requests(edit rng, desk.working_channels())
+
+  // The fold would have had to give up one of these pairs.
+  if not desk.fits(cost_of(requests)) { requests[0].is_pair = false }
   channels = number(requests, desk)
-  for input, channel in channels { requests[input].home = channel }
+  for input, channel in channels {
+    expect desk.dead != channel and desk.dead != channel + Int(requests[input].is_pair)
+    requests[input].home = channel
+  }
+
   expect number(requests, desk) == channels
 }

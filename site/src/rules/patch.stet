@@ -1,13 +1,41 @@
 // Gives each line its channels on the desk.
 import ./fold { Line }
-import ./knapsack { total_channels }
+import ./knapsack { Cost, total_channels }
 
 pub const largest_desk = 128
 
 pub type DeskSize = Int where 1 <= it <= largest_desk, "Give a number from 1 to 128."
 
-// Many desks can only link channels 1 and 2, 3 and 4, and so on.
-pub data Desk { size: DeskSize, pairs_start_odd: Bool = true }
+// Many desks can only link channels 1 and 2, 3 and 4, and so on. The number of a `dead` channel is
+// kept while the desk is too small to have it.
+pub data Desk { size: DeskSize, pairs_start_odd: Bool = true, dead: DeskSize? = none }
+
+// Returns the dead channel, if the desk has it.
+pub fn Desk.dead_channel(self) -> Int? {
+  channel = try @dead
+  if channel <= @size { channel } else { none }
+}
+
+pub fn Desk.working_channels(self) -> Int { @size - Int(@dead_channel() is not none) }
+
+// How far along the desk some inputs have to reach. If they're all pairs, the dead channel may
+// strand the one beside it too.
+pub fn Desk.size_for(self, cost: Cost) -> Int {
+  dead = @dead_channel() else return cost.channels
+  if cost.channels < dead { return cost.channels }
+  strands_one = not cost.has_single and (@pairs_start_odd or dead % 2 == 0)
+  cost.channels + 1 + Int(strands_one)
+}
+
+pub fn Desk.fits(self, cost: Cost) -> Bool {
+  claim if result { cost.channels <= @working_channels() }
+  claim if cost.channels < @working_channels() { result }
+  claim if cost.has_single or @dead_channel() is none {
+    result == (cost.channels <= @working_channels())
+  }
+
+  @size_for(cost) <= @size
+}
 
 pub type Channel = empty | single(Line) | left(Line) | right(Line)
 
@@ -63,7 +91,7 @@ pub spec fn wastes_none(channels: [Channel], desk: Desk) -> Bool {
 
 // Returns the channels from number 1 on, with the lines in their own order as far as that can be. A
 // pair that would start on an even channel skips one if the desk has any to spare. Otherwise it
-// goes ahead of the line before it.
+// goes ahead of the line before it. These are the usual channels, as if every one worked.
 pub fn patch(lines: [Line], desk: Desk) -> List<Channel> {
   proved require total_channels(lines) <= desk.size
   claim result.size <= desk.size

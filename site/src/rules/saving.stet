@@ -3,7 +3,7 @@ import json
 import ./outline {
   Branch, Id, fits_in, is_within, max_levels, or_unnamed, times_used, uses_are_counted,
 }
-import ./sheet { Feed, Instrument }
+import ./sheet { Feed, Instrument, avoids_dead }
 import ./tour { Show, Song, Tour, max_next_id }
 
 pub fn read_tour(text: Str) -> Tour? {
@@ -58,7 +58,9 @@ pub spec fn is_sound_show(songs: [Song], show: Show) -> Bool {
       any song in songs { song.id == id }
     })
     and (every channel: Int { show.pins.count(it => it.channel == channel) <= 1 })
-    and if show.played is some(sheet) { sheet.feeds.size <= show.desk.size }
+    and if show.played is some(sheet) {
+      sheet.feeds.size <= show.desk.size and avoids_dead(sheet, show.desk)
+    }
 }
 
 pub spec fn is_by_date(shows: [Show]) -> Bool {
@@ -102,6 +104,7 @@ fn is_well_formed_show(tour: Tour, show: Show) -> Bool {
     and tour.set_of(show).size == show.set_list.size
     and are_distinct(show.pins.map(it => Int(it.channel)))
     and (show.played?.feeds.size else 0) <= show.desk.size
+    and (show.played.map(sheet => avoids_dead(sheet, show.desk)) else true)
 }
 
 fn are_distinct(ids: [Id]) -> Bool {

@@ -44,6 +44,15 @@ test "a pin reads back if it's from 1 to 128, whatever the desk" {
     == if channel is 1 | 128 { some(channel) } else { none }
 }
 
+test "a dead channel reads back if it's from 1 to 128, whatever the desk" {
+  var tour = sample_tour()
+  tour.shows[1].desk.dead = 5
+  dead = each("-1", "0", "1", "2.5", "128", "129")
+  text = write_tour(tour).replace(`"dead":5`, "\"dead\":{dead}")
+  expect read_tour(text).map(it => "{it.shows[1].desk.dead else 0}")
+    == if dead is "1" | "128" { some("{dead}") } else { none }
+}
+
 type Damage =
   | shared_id
   | reused_id
@@ -54,6 +63,7 @@ type Damage =
   | lost_instrument
   | unsorted
   | overfull
+  | played_on_a_dead_channel
   | two_pins_on_one_channel
 
 fn spoil(edit tour: Tour, damage: Damage) {
@@ -70,6 +80,7 @@ fn spoil(edit tour: Tour, damage: Damage) {
     :lost_instrument => tour.songs[0].instruments.push(99)
     :unsorted => tour.shows.reverse()
     :overfull => tour.shows[0].desk.size = 31
+    :played_on_a_dead_channel => tour.shows[0].desk.dead = 32
     :two_pins_on_one_channel => {
       for channel in [1, 2] { _ = pin_from(edit tour, tour.shows[1].id, channel, channel) }
       tour.shows[1].pins[1].channel = 1

@@ -110,6 +110,12 @@ pub spec fn keeps_pairs(sheet: Sheet, desk: Desk) -> Bool {
   }
 }
 
+// No input is on the dead channel, and nor is either side of a pair.
+pub fn avoids_dead(sheet: Sheet, desk: Desk) -> Bool {
+  dead = desk.dead else return true
+  dead > sheet.feeds.size or sheet.feeds[dead - 1] is none
+}
+
 // The inputs as they come along the desk, with each pair once.
 pub spec fn plugged_into(feeds: [Feed?]) -> [Feed] {
   feeds.flat_map(entry => if entry is some(feed) and feed.form != :right { [feed] } else { [] })
