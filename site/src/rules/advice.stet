@@ -1,64 +1,67 @@
 // How a show fares, without patching it, and what a different desk or a shorter set would do.
 import ./fold { Fold, is_fold_of, is_least_sacrifice, is_shortfall }
 import ./outline { Branch, Id }
-import ./search { best_fold, folds }
+import ./patch { Desk, DeskSize, largest_desk }
+import ./search { best_fold, folds, full_fold }
 import ./tour { Show, Song, Tour }
 
 // What the tour list says of a show that's still to be played.
 pub type Outlook = fits(sacrifice: Int) | short(by: Int)
 
-pub fn outlook(band: Branch, needed: [Id], size: Int) -> Outlook {
+pub fn outlook(band: Branch, needed: [Id], desk: Desk) -> Outlook {
   claim match result {
-    :fits(sacrifice) => is_least_sacrifice(band, needed, size, sacrifice)
-    :short(by) => is_shortfall(band, needed, size, by)
+    :fits(sacrifice) => is_least_sacrifice(band, needed, desk, sacrifice)
+    :short(by) => is_shortfall(band, needed, desk, by)
   }
 
-  total = best_fold(band, needed, size).total
-  if total.channels <= size { :fits(total.sacrifice) } else { :short(total.channels - size) }
+  total = best_fold(band, needed, desk).total
+  if desk.fits(total) { :fits(total.sacrifice) } else { :short(desk.size_for(total) - desk.size) }
 }
 
 // The least sacrifice on a desk of this size, which is none if the show doesn't fit it.
-pub data Point { key size: Int, sacrifice: Int? }
+pub data Point { key size: DeskSize, sacrifice: Int? }
 
-spec fn is_true_of(band: Branch, needed: [Id], point: Point) -> Bool {
+spec fn is_true_of(band: Branch, needed: [Id], desk: Desk, point: Point) -> Bool {
   if point.sacrifice is some(sacrifice) {
-    is_least_sacrifice(band, needed, point.size, sacrifice)
+    is_least_sacrifice(band, needed, desk.resized(point.size), sacrifice)
   } else {
     every fold: Fold {
-      if is_fold_of(band, needed, fold) { fold.total.channels > point.size }
+      if is_fold_of(band, needed, fold) { not desk.resized(point.size).fits(fold.total) }
     }
   }
 }
 
-spec fn is_curve_of(band: Branch, needed: [Id], points: [Point]) -> Bool {
-  every index, point in points { point.size == index + 1 and is_true_of(band, needed, point) }
+spec fn is_curve_of(band: Branch, needed: [Id], desk: Desk, points: [Point]) -> Bool {
+  every index, point in points {
+    point.size == index + 1 and is_true_of(band, needed, desk, point)
+  }
 }
 
-// Returns a point for each desk from 1 channel to `largest`.
-pub fn curve(band: Branch, needed: [Id], largest: Size) -> List<Point> {
-  claim result.size == largest and is_curve_of(band, needed, result)
+// Returns a point for each size that the desk could be given, from 1 channel to `largest`.
+pub fn curve(band: Branch, needed: [Id], desk: Desk, largest: DeskSize) -> List<Point> {
+  claim result.size == largest and is_curve_of(band, needed, desk, result)
 
   totals = folds(band, needed).map(fold => fold.total)
   List.filled_by(largest, index => {
-    size = index + 1
+    resized = desk.resized(index + 1)
     Point {
-      size,
-      sacrifice: totals.filter(it => it.channels <= size).map(it => it.sacrifice).min(),
+      size: resized.size,
+      sacrifice: totals.filter(it => resized.fits(it)).map(it => it.sacrifice).min(),
     }
   })
 }
 
 // The tour list and the chart don't look at a show's plan, but they give the same figures.
-pub proof fn figures_agree(tour: Tour, show: Show, largest: Size) {
+pub proof fn figures_agree(tour: Tour, show: Show, largest: DeskSize) {
   spec planned = tour.plan_for(show)
   spec needed = tour.needed(show.set_list)
-  claim outlook(tour.band, needed, show.desk.size) == match planned.outcome {
+  claim outlook(tour.band, needed, show.desk) == match planned.outcome {
     :fits(_) => Outlook.fits(planned.fold.total.sacrifice)
     :short(by) => Outlook.short(by)
   }
 
   claim if show.desk.size <= largest {
-    curve(tour.band, needed, largest)[show.desk.size - 1].sacrifice
+    curve(tour.band, needed, show.desk, largest)[show.desk.size - 1].sacrifice
       == if planned.outcome is :fits(_) { some(planned.fold.total.sacrifice) } else { none }
   }
 }
@@ -74,21 +77,31 @@ pub fn next_gain(points: [Point], size: Int) -> Gain? {
 
 // The hint beside the chart: those channels would save just that much, and fewer would save
 // nothing.
-pub proof fn gain_is_real(band: Branch, needed: [Id], points: [Point], size: Int, now: Int) {
-  require is_curve_of(band, needed, points)
-  require 1 <= size <= points.size and is_least_sacrifice(band, needed, size, now)
+pub proof fn gain_is_real(band: Branch, needed: [Id], desk: Desk, points: [Point], now: Int) {
+  require is_curve_of(band, needed, desk, points)
+  require desk.size <= points.size and is_least_sacrifice(band, needed, desk, now)
 
+  spec size = desk.size
   spec found = next_gain(points, size)
   claim if found is some(gain) {
     gain.more_channels > 0
       and gain.saving > 0
-      and is_least_sacrifice(band, needed, size + gain.more_channels, now - gain.saving)
+      and is_least_sacrifice(
+        band,
+        needed,
+        desk.resized(size + gain.more_channels),
+        now - gain.saving,
+      )
   }
 
   spec in_vain = if found is some(gain) { size + gain.more_channels - 1 } else { points.size }
   claim every fold: Fold {
-    if is_fold_of(band, needed, fold) and fold.total.channels <= in_vain {
-      fold.total.sacrifice >= now
+    every smaller: DeskSize {
+      if is_fold_of(band, needed, fold)
+          and smaller <= in_vain
+          and desk.resized(smaller).fits(fold.total) {
+        fold.total.sacrifice >= now
+      }
     }
   }
 
@@ -96,10 +109,9 @@ pub proof fn gain_is_real(band: Branch, needed: [Id], points: [Point], size: Int
   prove not (points[in_vain - 1].sacrifice is some(less) and less < now)
 }
 
-// Returns how many channels it takes to give up nothing.
-pub fn full_size(band: Branch, needed: [Id]) -> Int {
-  folds(band, needed).min_by(it => it.total.sacrifice)?.total.channels
-    else panic("there's always a fold")
+// Returns the size that the desk would need to give up nothing.
+pub fn full_size(band: Branch, needed: [Id], desk: Desk) -> Int {
+  desk.resized(largest_desk).size_for(full_fold(band, needed).total)
 }
 
 // A song that could be dropped, and how many channels would still be missing without it.
@@ -141,10 +153,10 @@ fn shortfall(tour: Tour, show: Show) -> Int {
   spec needed = tour.needed(show.set_list)
   claim if result == 0 {
     any fold: Fold {
-      is_fold_of(tour.band, needed, fold) and fold.total.channels <= show.desk.size
+      is_fold_of(tour.band, needed, fold) and show.desk.fits(fold.total)
     }
   } else {
-    is_shortfall(tour.band, needed, show.desk.size, result)
+    is_shortfall(tour.band, needed, show.desk, result)
   }
 
   if tour.plan_for(show).outcome is :short(by) { by } else { 0 }

@@ -1,27 +1,37 @@
 import ../sample/sample { sample_tour }
 import ./helpers { random_night, trio }
-import ./patch { Desk }
 import ./search { best_fold }
+
+const plain = Desk { size: 4 }
 
 test "the curve has no sacrifice for a desk that's too small" {
   sacrifices: List<Int?> = [none, none, none, none, 16, 10, 6, 0, 0]
-  expect curve(trio(), [1, 2, 4, 5], 9).map(point => point.sacrifice) == sacrifices
-  expect full_size(trio(), [1, 2, 4, 5]) == 8
+  expect curve(trio(), [1, 2, 4, 5], plain, 9).map(point => point.sacrifice) == sacrifices
+  expect full_size(trio(), [1, 2, 4, 5], plain) == 8
 }
 
 test "the curve agrees with planning for each desk in turn" (seed: u32) {
   (band, needed) = random_night(seed)
-  for point in curve(band, needed, 10) {
-    total = best_fold(band, needed, point.size).total
+  for point in curve(band, needed, plain, 10) {
+    total = best_fold(band, needed, Desk { size: point.size }).total
     expect point.sacrifice == if total.channels <= point.size { total.sacrifice } else { none }
   }
 }
 
+test "the curve and the hint allow for a dead channel on just the desks that have it" {
+  desk = Desk { size: 6, dead: 7 }
+  points = curve(trio(), [1, 2, 4, 5], desk, 9)
+  sacrifices: List<Int?> = [none, none, none, none, 16, 10, 10, 6, 0]
+  expect points.map(point => point.sacrifice) == sacrifices
+  expect next_gain(points, 6) == Gain { more_channels: 2, saving: 4 }
+  expect full_size(trio(), [1, 2, 4, 5], desk) == 9
+}
+
 test "the next gain may be more than one channel away" {
-  points = curve(trio(), [1], 4)
+  points = curve(trio(), [1], plain, 4)
   expect next_gain(points, 1) == Gain { more_channels: 2, saving: 10 }
   expect next_gain(points, 3) is none
-  expect next_gain(curve(trio(), [1, 2], 5), 1) is none
+  expect next_gain(curve(trio(), [1, 2], plain, 5), 1) is none
 }
 
 test "only the songs that have a channel to themselves are worth cutting" {

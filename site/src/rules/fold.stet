@@ -2,6 +2,7 @@
 // each one costs, and ./search is proved against them.
 import ./knapsack { Cost, Priced, any_single, total_channels, total_sacrifice }
 import ./outline { Branch, Id, Input, branches_of, is_within }
+import ./patch { Desk }
 
 // An input that's plugged in tonight. A stereo pair is a single line, so it's summed as a whole.
 pub data Line { owner: Id, input: Input, is_summed: Bool = false }
@@ -89,15 +90,15 @@ pub spec fn carries(band: Branch, line: Line, instrument: Id) -> Bool {
     and any owner in branches_of(band) { owner.id == line.owner and is_within(owner, instrument) }
 }
 
-// Some fold fits this many channels with this sacrifice, and none fits with less.
-pub spec fn is_least_sacrifice(band: Branch, needed: [Id], size: Int, sacrifice: Int) -> Bool {
+// Some fold fits the desk with this sacrifice, and none fits with less.
+pub spec fn is_least_sacrifice(band: Branch, needed: [Id], desk: Desk, sacrifice: Int) -> Bool {
   (any fold: Fold {
     is_fold_of(band, needed, fold)
-      and fold.total.channels <= size
+      and desk.fits(fold.total)
       and fold.total.sacrifice == sacrifice
   })
     and every rival: Fold {
-      if is_fold_of(band, needed, rival) and rival.total.channels <= size {
+      if is_fold_of(band, needed, rival) and desk.fits(rival.total) {
         sacrifice <= rival.total.sacrifice
       }
     }
@@ -111,14 +112,14 @@ pub spec fn takes_fewest_channels(band: Branch, needed: [Id], total: Cost) -> Bo
   }
 }
 
-// No fold fits this many channels. That many more would do, and no fewer.
-pub spec fn is_shortfall(band: Branch, needed: [Id], size: Int, by: Int) -> Bool {
+// No fold fits the desk. That many more working channels would do, and no fewer.
+pub spec fn is_shortfall(band: Branch, needed: [Id], desk: Desk, by: Int) -> Bool {
   by > 0
     and (any fold: Fold {
-      is_fold_of(band, needed, fold) and fold.total.channels == size + by
+      is_fold_of(band, needed, fold) and desk.size_for(fold.total) == desk.size + by
     })
     and every rival: Fold {
-      if is_fold_of(band, needed, rival) { rival.total.channels >= size + by }
+      if is_fold_of(band, needed, rival) { desk.size_for(rival.total) >= desk.size + by }
     }
 }
 

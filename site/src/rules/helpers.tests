@@ -67,6 +67,18 @@ pub fn pin_from(edit tour: Tour, show: Id, from: Int, to: Int) -> Obstacle? {
   pin_input(edit tour, show, Pick(inputs, at), to)
 }
 
+// Lays down pairs from the low end, wherever they'll go.
+pub fn places_for_pairs(desk: Desk) -> Int {
+  var places = 0, is_half_laid = false
+  for channel in 1..=desk.size {
+    works = channel != desk.dead
+    places += Int(works and is_half_laid)
+    is_half_laid = works and not is_half_laid and (channel % 2 == 1 or not desk.pairs_start_odd)
+  }
+
+  places
+}
+
 // A random outline, and a random set of the ids in it. Each child's id adds a digit to its
 // parent's.
 pub fn random_night(seed: u32) -> (Branch, List<Id>) {

@@ -1,4 +1,5 @@
 import random
+import ./helpers { places_for_pairs }
 import ./knapsack { Cost }
 import ./patch { DeskSize }
 
@@ -119,18 +120,6 @@ test "with a dead channel too, the numbering is the best of all that are legal" 
       if best is some(channels) { expect number(requests, desk) == channels }
     }
   }
-}
-
-// Lays down pairs from the low end, wherever they'll go.
-fn places_for_pairs(desk: Desk) -> Int {
-  var places = 0, is_half_laid = false
-  for channel in 1..=desk.size {
-    works = channel != desk.dead
-    places += Int(works and is_half_laid)
-    is_half_laid = works and not is_half_laid and (channel % 2 == 1 or not desk.pairs_start_odd)
-  }
-
-  places
 }
 
 test "on every desk, inputs fit just when there are enough working channels and places for pairs" {

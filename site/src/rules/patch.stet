@@ -16,6 +16,8 @@ pub fn Desk.dead_channel(self) -> Int? {
   if channel <= @size { channel } else { none }
 }
 
+pub fn Desk.resized(self, size: DeskSize) -> Desk { Desk { ..self, size } }
+
 pub fn Desk.working_channels(self) -> Int { @size - Int(@dead_channel() is not none) }
 
 // How far along the desk some inputs have to reach. If they're all pairs, the dead channel may

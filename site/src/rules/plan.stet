@@ -5,6 +5,7 @@ import ./outline { Branch, Id, branches_of, is_within }
 import ./patch { Channel, Desk, is_in_order, is_sound, patch, times_patched, wastes_none }
 import ./search { best_fold }
 
+// The channels are the usual ones, on which the inputs would be if every channel worked.
 pub type Outcome = fits(List<Channel>) | short(by: Int)
 
 // If the show is short of channels, `fold` is the smallest that there is.
@@ -56,11 +57,12 @@ pub fn plan(band: Branch, needed: [Id], desk: Desk) -> Plan {
   // The channels that the search counted are the ones that are taken.
   claim if result.outcome is :fits(channels) {
     channels.size - channels.count_of(:empty) == result.fold.total.channels
+      and desk.fits(result.fold.total)
   }
 
   // If any fold fits then the show does, and with no more sacrifice.
   claim every rival: Fold {
-    if is_fold_of(band, needed, rival) and rival.total.channels <= desk.size {
+    if is_fold_of(band, needed, rival) and desk.fits(rival.total) {
       result.outcome is :fits(_) and result.fold.total.sacrifice <= rival.total.sacrifice
     }
   }
@@ -68,16 +70,16 @@ pub fn plan(band: Branch, needed: [Id], desk: Desk) -> Plan {
   // Of two folds with the same sacrifice, it takes the one with fewer channels.
   claim takes_fewest_channels(band, needed, result.fold.total)
 
-  // A shortfall is exact: that many more channels would do, and no fewer.
+  // A shortfall is exact: that many more working channels would do, and no fewer.
   claim if result.outcome is :short(by) {
-    by > 0 and result.fold.total.channels == desk.size + by and every rival: Fold {
-      if is_fold_of(band, needed, rival) { rival.total.channels >= desk.size + by }
+    by > 0 and desk.size_for(result.fold.total) == desk.size + by and every rival: Fold {
+      if is_fold_of(band, needed, rival) { desk.size_for(rival.total) >= desk.size + by }
     }
   }
 
-  fold = best_fold(band, needed, desk.size)
+  fold = best_fold(band, needed, desk)
   proof lines_are_of_use(band, needed, fold)
-  missing = fold.total.channels - desk.size
+  missing = desk.size_for(fold.total) - desk.size
   if missing > 0 { return Plan { fold, outcome: :short(missing) } }
 
   proof lines_add_up(band, needed, fold)

@@ -6,7 +6,7 @@ import ./numbering { Request, is_best, is_legal, number }
 import ./pairing { inputs_of, old_channels }
 import ./patch { Desk }
 import ./pins { Pin, pinned_channels }
-import ./sheet { Feed, Sheet, has_same_inputs, keeps_pairs, plugged_into }
+import ./sheet { Feed, Sheet, avoids_dead, has_same_inputs, keeps_pairs, plugged_into }
 
 // Each input is on the channel that `order` gives it, and no legal numbering is better.
 pub spec fn is_best_sheet(
@@ -43,6 +43,7 @@ pub fn renumber(usual: Sheet, desk: Desk, pins: [Pin], kept: read Sheet?) -> She
   claim result.feeds.size <= desk.size
     and keeps_pairs(result, desk)
     and ends_at_an_input(result.feeds)
+  claim avoids_dead(result, desk)
   claim is_best_sheet(usual, result, desk, pins, kept)
   claim if keeps_pairs(usual, desk) { result.channels_used() == usual.channels_used() }
 

@@ -2,11 +2,11 @@ import ../sample/band { trumpet }
 import ../sample/sample { sample_tour }
 import ./fold { Line }
 import ./helpers {
-  pin_from, changes_at, group, instrument, labels_at, mono, sheet_at, stereo, two_shows,
+  pin_from, changes_at, fallback, group, instrument, labels_at, mono, sheet_at, stereo, two_shows,
 }
-import ./outline { Branch, Id, Inputs }
+import ./outline { Branch, Id, Input, Inputs }
 import ./outline_edits { change_inputs, rename }
-import ./patch { DeskSize }
+import ./patch { Channel, DeskSize, patch }
 import ./tour { Show, Tour }
 import ./tour_edits { add_show, change_desk, keep_channels, mark_played, rebook_show, remove_show }
 import ./wording { changes_text }
@@ -193,4 +193,98 @@ test "a long run of shows that keep channels is planned, whether they fit or not
   })
 
   expect labels_at(tour, 2199) == "A, B"
+}
+
+// Both shows have the one instrument, and the first has this desk.
+fn rig_on(rig: Branch, desk: Desk) -> Text {
+  var tour = two_shows(0, 1, 1)
+  tour.band = group(0, "Solo", [rig])
+  for edit song in tour.songs { song.instruments = [rig.id] }
+  tour.shows[0].desk = desk
+  if tour.verdict_on(tour.shows[0]) is :short(by) { return "{by} short" }
+  labels_at(tour, tour.shows[0].id)
+}
+
+test "pairs that a dead channel leaves no place for are folded, at the least sacrifice" {
+  pairs: Inputs = [stereo("A", 5), stereo("B", 6)]
+  keys = instrument(1, "Keys", pairs)
+  expect rig_on(keys, Desk { size: 5, dead: 5 }) == "A L, A R, B L, B R"
+  expect rig_on(keys, Desk { size: 5, dead: 3 }) == "B L, B R, -, A (mono)"
+  expect rig_on(keys, Desk { size: 5, dead: 3, pairs_start_odd: false }) == "A L, A R, -, B L, B R"
+  expect rig_on(keys, Desk { size: 5, dead: 2, pairs_start_odd: false }) == "A (mono), -, B L, B R"
+
+  // This takes no fewer channels, so only a dead one makes it worth its sacrifice.
+  split = fallback("Split", 1, [stereo("A", 5), mono("C"), mono("D")])
+  expect rig_on(instrument(1, "Keys", pairs, fallbacks: [split]), Desk { size: 5, dead: 3 })
+    == "A L, A R, -, D, C"
+}
+
+test "a pair that can't be summed is short until two channels side by side work" {
+  organ = instrument(1, "Organ", [Input { name: "A", signal: :stereo_only }])
+  expect [1, 2, 3, 4].map(size => rig_on(organ, Desk { size, dead: 1 }))
+    == ["3 short", "2 short", "1 short", "-, -, A L, A R"]
+}
+
+fn home_among(channels: [Channel], line: Line) -> Int? {
+  channels.find_where(it => it == :single(line) or it == :left(line)).map(at => at + 1)
+}
+
+test "with a dead channel, homes are as if it worked, and nothing is put on it" (
+  seed: u32,
+  keeps_channels: Bool,
+  pairs_start_odd: Bool,
+  input: u8,
+  pin: u8,
+  dead: u8,
+) {
+  for size in [3, 5, 7, 9, 12] {
+    var tour = two_shows(seed, 9, size)
+    tell_apart(edit tour.band)
+    (tour.shows[1].desk.pairs_start_odd, tour.shows[1].keeps_channels) =
+      (pairs_start_odd, keeps_channels)
+    id = tour.shows[1].id
+
+    // The pin is made first, so it may be on the channel that dies.
+    var pinned: Feed? = none
+    if tour.verdict_on(tour.shows[1]) is :fits(sheet) and inputs_of(sheet) is [_, ..] {
+      spot = inputs_of(sheet)[input % inputs_of(sheet).size]
+      if pin_from(edit tour, id, spot.channel, 1 + pin % size) is none { pinned = spot.feed }
+    }
+
+    tour.shows[1].desk.dead = 1 + dead % size
+    :fits(sheet) = tour.verdict_on(tour.shows[1]) else continue
+    expect (sheet.feeds.get(dead % size) else none) is none
+
+    lines = tour.plan_for(tour.shows[1]).fold.lines()
+    usual = patch(lines, Desk { size, pairs_start_odd })
+    last = tour.verdict_on(tour.shows[0])
+    requests = lines.map(it => Request {
+      is_pair: it.is_pair(),
+      pin: if pinned?.name == it.input.name and pinned?.mic == it.input.mic {
+        1 + pin % size
+      } else {
+        none
+      },
+      home: if keeps_channels and last is :fits(kept) {
+        channel_of(it, kept)
+      } else {
+        home_among(usual, it)
+      },
+    })
+
+    expect lines.filter_map(it => channel_of(it, sheet)) == number(requests, tour.shows[1].desk)
+  }
+}
+
+test "a dead channel that the desk hasn't got changes no list and no shortfall" (
+  seed: u32,
+  keeps_channels: Bool,
+) {
+  for size in 1..=9 {
+    var tour = two_shows(seed, 9, size)
+    tour.shows[1].keeps_channels = keeps_channels
+    verdict = tour.verdict_on(tour.shows[1])
+    tour.shows[1].desk.dead = size + 1
+    expect tour.verdict_on(tour.shows[1]) == verdict
+  }
 }

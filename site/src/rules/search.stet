@@ -2,20 +2,22 @@
 import ./fold { Fold, Line, adds_up, is_fold_of, is_of_use, is_patch_of, misses_nothing }
 import ./knapsack { Bundle, Cost, best_bundles, can_match, can_match_total, can_match_each }
 import ./outline { Branch, Id, Input }
+import ./patch { Desk }
 
 // Returns the fold with the least sacrifice that fits the desk, and of those the one with the
 // fewest channels. If none fits, it returns one that comes as close as any can.
-pub fn best_fold(band: Branch, needed: [Id], desk: Int) -> Fold {
+pub fn best_fold(band: Branch, needed: [Id], desk: Desk) -> Fold {
   claim is_fold_of(band, needed, result)
   claim every rival: Fold {
     if is_fold_of(band, needed, rival) {
       (ours, theirs) = (result.total, rival.total)
-      if theirs.channels <= desk {
-        ours.channels <= desk
+      if desk.fits(theirs) {
+        desk.fits(ours)
           and ours.sacrifice <= theirs.sacrifice
           and (ours.sacrifice < theirs.sacrifice or ours.channels <= theirs.channels)
       } else {
-        ours.channels <= theirs.channels
+        desk.size_for(ours) <= desk.size_for(theirs)
+          and (ours.sacrifice != theirs.sacrifice or ours.channels <= theirs.channels)
       }
     }
   }
@@ -24,8 +26,13 @@ pub fn best_fold(band: Branch, needed: [Id], desk: Int) -> Fold {
 }
 
 // All the folds that fit tie on the first part, and so go by their sacrifice.
-fn rank(cost: Cost, desk: Int) -> (Int, Int, Int) {
-  (max(cost.channels, desk), cost.sacrifice, cost.channels)
+fn rank(cost: Cost, desk: Desk) -> (Int, Int, Int) {
+  (max(desk.size_for(cost), desk.size), cost.sacrifice, cost.channels)
+}
+
+// Returns the fold that gives up nothing.
+pub fn full_fold(band: Branch, needed: [Id]) -> Fold {
+  folds(band, needed).min_by(it => it.total.sacrifice) else panic("there's always a fold")
 }
 
 // Returns enough folds of the branch to match any other.

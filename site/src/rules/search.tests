@@ -1,7 +1,8 @@
-import ./helpers { fallback, group, instrument, mono, random_night, stereo, trio }
+import ./helpers { fallback, group, instrument, mono, places_for_pairs, random_night, stereo, trio }
+import ./patch { DeskSize }
 
-fn cost_on(band: Branch, needed: [Id], desk: Int) -> (Int, Int) {
-  total = best_fold(band, needed, desk).total
+fn cost_on(band: Branch, needed: [Id], size: DeskSize) -> (Int, Int) {
+  total = best_fold(band, needed, Desk { size }).total
   (total.channels, total.sacrifice)
 }
 
@@ -39,8 +40,9 @@ test "a pair inside a fallback can be summed too, and both sacrifices count" {
   expect cost_on(group(0, "Band", [kit]), [1], 1) == (1, 7)
 }
 
-// The model lists the cost of every way to fold a branch, and shares no code with the search.
-fn all_costs(branch: Branch, needed: [Id]) -> List<(Int, Int)> {
+// The model lists the channels, the sacrifice and the pairs of every way to fold a branch, and
+// shares no code with the search.
+fn all_costs(branch: Branch, needed: [Id]) -> List<(Int, Int, Int)> {
   wanted = leaves(branch).filter(id => needed.has(id))
   var costs = match branch.content {
     :instrument(inputs) => setup_costs(if wanted.is_empty() { [] } else { inputs }, 0)
@@ -64,22 +66,22 @@ fn leaves(branch: Branch) -> List<Id> {
   children.flat_map(child => leaves(child))
 }
 
-fn setup_costs(inputs: [Input], sacrifice: Int) -> List<(Int, Int)> {
+fn setup_costs(inputs: [Input], sacrifice: Int) -> List<(Int, Int, Int)> {
   all_sums(inputs.map(input => input_costs(input)), sacrifice)
 }
 
-fn input_costs(input: Input) -> List<(Int, Int)> {
+fn input_costs(input: Input) -> List<(Int, Int, Int)> {
   match input.signal {
-    :mono => [(1, 0)]
-    :stereo(in_mono) => [(2, 0), (1, in_mono)]
-    :stereo_only => [(2, 0)]
+    :mono => [(1, 0, 0)]
+    :stereo(in_mono) => [(2, 0, 1), (1, in_mono, 0)]
+    :stereo_only => [(2, 0, 1)]
   }
 }
 
-fn all_sums(menus: [List<(Int, Int)>], sacrifice: Int) -> List<(Int, Int)> {
-  var sums: List<(Int, Int)> = [(0, sacrifice)]
+fn all_sums(menus: [List<(Int, Int, Int)>], sacrifice: Int) -> List<(Int, Int, Int)> {
+  var sums: List<(Int, Int, Int)> = [(0, sacrifice, 0)]
   for menu in menus {
-    pairs = sums.flat_map(a => menu.map(b => (a.0 + b.0, a.1 + b.1)))
+    pairs = sums.flat_map(a => menu.map(b => (a.0 + b.0, a.1 + b.1, a.2 + b.2)))
     sums = Set.of(pairs).keys()
   }
 
@@ -88,9 +90,36 @@ fn all_sums(menus: [List<(Int, Int)>], sacrifice: Int) -> List<(Int, Int)> {
 
 test "the search agrees with trying every combination" (seed: u32) {
   (band, needed) = random_night(seed)
-  costs = all_costs(band, needed)
+  costs = all_costs(band, needed).map(it => (it.0, it.1))
   for desk in 1..=12 {
     best = costs.filter(it => it.0 <= desk).min_by(it => (it.1, it.0)) else costs.min()
     expect cost_on(band, needed, desk) == best
   }
+}
+
+test "with a dead channel too, the search agrees with trying every combination" (seed: u32) {
+  set_time_limit(2m)
+  (band, needed) = random_night(seed)
+  costs = all_costs(band, needed)
+  for size in 1..=9 {
+    for dead in 1..=size {
+      for pairs_start_odd in [true, false] {
+        desk = Desk { size, pairs_start_odd, dead }
+        total = best_fold(band, needed, desk).total
+        if least_on(costs, desk) is some(least) {
+          expect desk.fits(total) and (total.sacrifice, total.channels) == least
+        } else {
+          enough = desk.size_for(total)
+          expect enough > size and least_on(costs, desk.resized(enough)) is not none
+          expect least_on(costs, desk.resized(enough - 1)) is none
+        }
+      }
+    }
+  }
+}
+
+// The least sacrifice, and then the fewest channels, on a desk that has its dead channel.
+fn least_on(costs: [(Int, Int, Int)], desk: Desk) -> (Int, Int)? {
+  places = places_for_pairs(desk)
+  costs.filter(it => it.0 < desk.size and it.2 <= places).map(it => (it.1, it.0)).min()
 }

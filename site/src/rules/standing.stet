@@ -2,7 +2,7 @@
 import ./fold { Fold }
 import ./knapsack { Cost }
 import ./outline { Branch, Id }
-import ./search { best_fold }
+import ./search { full_fold }
 
 pub type State =
   | resting  // No song in the set uses it.
@@ -15,7 +15,7 @@ pub data Standing { state: State, cost: Cost, full_channels: Int, summed_pairs: 
 
 pub fn standings(band: Branch, needed: [Id], fold: Fold) -> Map<Id, Standing> {
   var found = Map<Id, Standing>()
-  add_standings(edit found, band, best_fold(band, needed, Int.max_value()), fold)
+  add_standings(edit found, band, full_fold(band, needed), fold)
   found
 }
 

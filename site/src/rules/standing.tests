@@ -1,8 +1,10 @@
 import ./helpers { random_night, trio }
+import ./patch { Desk }
+import ./search { best_fold }
 
 test "a branch is unfolded, folded, absorbed by a fallback above it, or resting" {
   needed: List<Id> = [1, 2, 4]
-  found = standings(trio(), needed, best_fold(trio(), needed, 5))
+  found = standings(trio(), needed, best_fold(trio(), needed, Desk { size: 5 }))
   expect found[1].state == :unfolded and found[3].state == :folded(0)
   expect found[4].state == :absorbed(3) and found[5].state == :resting
   expect found[2].summed_pairs == 1 and found[0].summed_pairs == 0
@@ -14,7 +16,11 @@ test "every branch has a standing, and an unfolded group's is its children's sum
   desk: u8,
 ) {
   (band, needed) = random_night(seed)
-  found = standings(band, needed, best_fold(band, needed, desk % 12))
+  found = standings(band, needed, best_fold(band, needed, Desk {
+    size: 1 + desk % 12,
+    dead: each(none, some(1)),
+  }))
+
   for branch in band.branches() {
     standing = found[branch.id]
     if branch.is_group() and standing.state == :unfolded {

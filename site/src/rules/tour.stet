@@ -10,7 +10,7 @@ import ./pins { Pin }
 import ./plan { Plan, is_heard, plan }
 import ./renumbering { ends_at_an_input, is_best_sheet, renumber }
 import ./saving { holds_together }
-import ./sheet { Feed, Sheet, has_same_inputs, is_sheet_of, keeps_pairs, lists }
+import ./sheet { Feed, Sheet, avoids_dead, has_same_inputs, is_sheet_of, keeps_pairs, lists }
 
 pub data Song { key id: Id, title: Text, instruments: List<Id> }
 
@@ -99,8 +99,9 @@ pub fn Tour.plan_for(self, show: Show) -> Plan {
       and is_in_order(channels, lines_of(result.fold), show.desk)
       and wastes_none(channels, show.desk)
       and channels.size - channels.count_of(:empty) == result.fold.total.channels
-      and is_least_sacrifice(@band, needed, show.desk.size, result.fold.total.sacrifice)
-    :short(by) => is_shortfall(@band, needed, show.desk.size, by)
+      and show.desk.fits(result.fold.total)
+      and is_least_sacrifice(@band, needed, show.desk, result.fold.total.sacrifice)
+    :short(by) => is_shortfall(@band, needed, show.desk, by)
   }
 
   // Nobody walks on to play a song and finds that their instrument isn't plugged in.
@@ -140,10 +141,13 @@ spec fn is_right_for(tour: Tour, show: Show, sheet: Sheet) -> Bool {
     })
 }
 
-// With the switch off and no pins, every input is on its usual channel. Otherwise the same inputs
-// have the best numbering that there is.
+// With the switch off, no pins and no dead channel, every input is on its usual channel. Otherwise
+// the same inputs have the best numbering that there is.
 spec fn is_numbered_for(show: Show, usual: Sheet, sheet: Sheet, previous: read Sheet?) -> Bool {
-  if not show.keeps_channels and show.pins.is_empty() { return sheet == usual }
+  if not show.keeps_channels and show.pins.is_empty() and show.desk.dead_channel() is none {
+    return sheet == usual
+  }
+
   has_same_inputs(sheet, usual)
     and ends_at_an_input(sheet.feeds)
     and is_best_sheet(
@@ -170,14 +174,20 @@ pub fn Tour.verdict_after(self, show: Show, previous: read Sheet?) -> Verdict {
   claim if show.played is none and holds_together(self) {
     match result {
       :fits(sheet) => is_right_for(self, show, sheet)
-        and is_least_sacrifice(@band, needed, show.desk.size, sheet.sacrifice())
+        and is_least_sacrifice(@band, needed, show.desk, sheet.sacrifice())
         and sheet.channels_used() == @plan_for(show).fold.total.channels
         and @plan_for(show).outcome is :fits(channels)
         and @usual_verdict_on(show) is :fits(usual)
         and is_sheet_of(@band, needed, channels, usual)
         and is_numbered_for(show, usual, sheet, previous)
-      :short(by) => is_shortfall(@band, needed, show.desk.size, by)
+        and sheet.channels_used() <= show.desk.working_channels()
+      :short(by) => is_shortfall(@band, needed, show.desk, by)
     }
+  }
+
+  // Nothing is on a dead channel, whatever the switch and the pins, and on a played list too.
+  claim if holds_together(self) and (show.played is none or @shows.has(show)) {
+    if result is :fits(sheet) { avoids_dead(sheet, show.desk) }
   }
 
   if show.played is some(sheet) { return :fits(sheet) }
@@ -210,7 +220,9 @@ pub proof fn only_numbers_change(tour: Tour, show: Show, previous: Sheet?) {
   }
 }
 
-fn Show.is_renumbered(self) -> Bool { @keeps_channels or not @pins.is_empty() }
+fn Show.is_renumbered(self) -> Bool {
+  @keeps_channels or not @pins.is_empty() or @desk.dead_channel() is not none
+}
 
 fn Show.numbered(self, usual: Sheet, previous: read Sheet?) -> Sheet {
   if not @is_renumbered() { return usual }
@@ -218,7 +230,7 @@ fn Show.numbered(self, usual: Sheet, previous: read Sheet?) -> Sheet {
 }
 
 // What the outline and the songs give as they are now, even for a show that's been played. Each
-// input is on its usual channel.
+// input is on its usual channel, even if that's dead.
 fn Tour.usual_verdict_on(self, show: Show) -> Verdict {
   claim if holds_together(self) and result is :fits(sheet) { is_right_for(self, show, sheet) }
 

@@ -10,8 +10,9 @@ pub view SizeControls() {
   live desk = state.show.desk
 
   // The scale doesn't depend on the desk's own size, or it would shift under the slider's thumb.
-  live widest = full_size(state.band, state.needed).round_up(8).clamp(usual_desk, largest_desk)
-  live points = curve(state.band, state.needed, @widest)
+  live largest = @desk.resized(largest_desk)
+  live widest = full_size(state.band, state.needed, @largest).round_up(8).clamp(usual_desk, largest_desk)
+  live points = curve(state.band, state.needed, @largest, @widest)
 
   <div class="controls">
     <label class="size">

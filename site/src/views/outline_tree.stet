@@ -27,7 +27,7 @@ pub view OutlineTree() {
   )
 
   task follow_the_desk {
-    restart on state.show.id, state.show.desk.size
+    restart on state.show.id, state.show.desk.size, state.show.desk.dead_channel()
 
     @by_hand.clear()
   }

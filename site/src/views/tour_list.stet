@@ -29,8 +29,8 @@ pub view TourList() {
 view ShowButton(show: Show) {
   // These are kept apart so that a change to one show doesn't fold all the others again.
   live needed = state.tour.needed(show.set_list)
-  live size = show.desk.size
-  live fare = outlook(state.band, @needed, @size)
+  live desk = show.desk
+  live fare = outlook(state.band, @needed, @desk)
 
   <button
     class="plain show"
