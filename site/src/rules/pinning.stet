@@ -7,13 +7,14 @@ import ./pins { Pick, Pin, pinned_channels }
 import ./renumbering { renumber }
 import ./sheet { Feed, Sheet }
 
-// Why a pin isn't met, or is refused.
+// Why a pin isn't met, or why it or a dead channel is refused.
 pub type Obstacle =
   | locked  // Another tab has marked the show as played, or deleted it.
   | no_list
   | off_list
   | has_other_pin
   | off_desk(size: Int)
+  | dead(channel: Int)
   | number_taken(by: Feed)
   | last_channel
   | even_channel
@@ -50,6 +51,7 @@ pub fn statuses(band: Branch, pins: [Pin], desk: Desk, sheet: read Sheet?) -> Li
     }
 
     obstacle: Obstacle = match (sheet, pin.input.find_in(inputs)) {
+      _ if desk.dead_channel() == channel => :dead(channel)
       (none, _) => :no_list
       (_, none) => :off_list
       else => :has_other_pin
@@ -63,8 +65,10 @@ pub fn statuses(band: Branch, pins: [Pin], desk: Desk, sheet: read Sheet?) -> Li
 fn obstacle_to(input: Spot, channel: Int, met: [Spot], desk: Desk) -> Obstacle {
   is_pair = input.feed.form is :left
   if channel > desk.size { return :off_desk(desk.size) }
+  if desk.dead_channel() == channel { return :dead(channel) }
   if is_pair and desk.pairs_start_odd and channel % 2 == 0 { return :even_channel }
   if is_pair and channel == desk.size { return :last_channel }
+  if is_pair and desk.dead_channel() == channel + 1 { return :dead(channel + 1) }
   in_the_way: read Spot? = met.first_where(
     it => it.channel <= channel + Int(is_pair)
       and channel <= it.channel + Int(it.feed.form is :left)
@@ -96,6 +100,7 @@ pub fn with_pin(
   picked: Pick,
   number: Int,
 ) -> List<Pin> fails Obstacle {
+  claim if succeeds { desk.dead != number }
   claim if succeeds {
     every channel: Int {
       result.count(it => it.channel == channel) <= max(1, pins.count(it => it.channel == channel))
@@ -103,6 +108,7 @@ pub fn with_pin(
   }
 
   if not 1 <= number <= desk.size { fail Obstacle.off_desk(desk.size) }
+  if desk.dead_channel() == number { fail Obstacle.dead(number) }
   inputs = inputs_of(sheet)
   at = picked.find_in(inputs) else fail Obstacle.off_list
   before = statuses(band, pins, desk, sheet)

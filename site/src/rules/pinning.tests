@@ -138,6 +138,33 @@ test "a played show's pins are locked, and stay met whatever happens to the outl
   expect statuses_at(tour, granary).map(it => (it.channel, it.obstacle)) == [(1, none)]
 }
 
+test "a pin on a dead channel says so, whatever else is in its way" {
+  var tour = solo([[mono("A")], [mono("B"), stereo("C", 1)]], Desk { size: 6 })
+  expect pin_from(edit tour, first, 1, 6) is none
+  tour.shows[0].desk.dead = 6
+  expect labels_at(tour, first) == "A, B, C L, C R"
+  for (from, to) in [(1, 6), (2, 6), (3, 6), (3, 5)] {
+    expect refusal(edit tour, first, from, to) == "Channel 6 is dead."
+  }
+
+  match each("on the list", "off the list", "short") {
+    "off the list" => tour.songs[0].instruments = [3]
+    "short" => tour.band.change_at(3, it => it.content = :instrument(List.filled(9, mono("B"))))
+    else => {}
+  }
+
+  expect unmet_at(tour, first) == ["A (Ada) on 6: Channel 6 is dead."]
+}
+
+test "a pair's pin isn't met while its right side is dead, unless the desk ends before that" {
+  var tour = solo([[mono("A"), stereo("B", 1)]], Desk { size: 6 })
+  expect pin_from(edit tour, first, 3, 5) is none
+  tour.shows[0].desk.dead = 6
+  expect unmet_at(tour, first) == ["B (Ada) on 5: Channel 6 is dead."]
+  tour.shows[0].desk.size = 5
+  expect statuses_at(tour, first).map(it => it.obstacle) == [:last_channel]
+}
+
 // The inputs that are on their pins, as the channels that they take.
 fn pinned_ranges(tour: Tour, id: Id) -> List<(Int, Int)> {
   statuses_at(tour, id)
@@ -150,7 +177,8 @@ fn can_fit(taken: [(Int, Int)], pairs: Int, from: Int, desk: Desk) -> Bool {
   if pairs == 0 { return true }
   for left in from..desk.size {
     is_free = taken.all(((low, high)) => high < left or left + 1 < low)
-    is_legal = left % 2 == 1 or not desk.pairs_start_odd
+    is_legal =
+      (left % 2 == 1 or not desk.pairs_start_odd) and desk.dead != left and desk.dead != left + 1
     if is_free and is_legal and can_fit(taken, pairs - 1, left + 2, desk) { return true }
   }
 
@@ -161,9 +189,15 @@ test "on a random band, a pin is accepted just when it can be met beside the oth
   seed: u32,
   pairs_start_odd: Bool,
   keeps_channels: Bool,
+  dead: u8,
 ) {
   var rng = random.new(seed)
-  desk = Desk { size: 4 + rng.below(9), pairs_start_odd }
+  desk = Desk {
+    size: 4 + rng.below(9),
+    pairs_start_odd,
+    dead: each(none, DeskSize.of(1 + dead % 12)),
+  }
+
   var tour = two_shows(seed, 12, 12)
   (tour.shows[1].desk, tour.shows[1].keeps_channels) = (desk, keeps_channels)
   if tour.verdict_on(tour.shows[1]) is :short(_) { return }
@@ -177,6 +211,8 @@ test "on a random band, a pin is accepted just when it can be met beside the oth
     taken = others + [(channel, last)]
     pairs = inputs.count(it => it.feed.form is :left) - taken.count(it => it.0 != it.1)
     is_possible = last <= desk.size
+      and desk.dead != channel
+      and desk.dead != last
       and (last == channel or channel % 2 == 1 or not pairs_start_odd)
       and others.all(((low, high)) => high < channel or last < low)
       and can_fit(taken, pairs, 1, desk)

@@ -107,6 +107,23 @@ pub fn change_desk(edit tour: Tour, show: Id, make_change: fn(edit Desk)) {
   tour.change_show(show, it => make_change(edit it.desk))
 }
 
+// Says which channel is dead, if any is. If that's refused, it returns why.
+pub fn set_dead_channel(edit tour: Tour, id: Id, channel: Int?) -> Obstacle? {
+  claim if holds_together(old tour) { holds_together(tour) }
+  claim keeps_records(old tour, tour, none)
+  claim tour.band == (old tour).band
+  claim if result is not none { tour == old tour }
+  claim if result is none {
+    any show in tour.shows { show.id == id and show.desk.dead_channel() == channel }
+  }
+
+  at = tour.shows.find_where(it => it.id == id and it.played is none) else return :locked
+  edit desk = tour.shows[at].desk
+  if channel is some(number) and not 1 <= number <= desk.size { return :off_desk(desk.size) }
+  desk.dead = channel
+  none
+}
+
 pub fn keep_channels(edit tour: Tour, show: Id, is_on: Bool) {
   claim if holds_together(old tour) { holds_together(tour) }
   claim keeps_records(old tour, tour, none)

@@ -66,6 +66,21 @@ test "a played show can't be changed until it's reopened" {
   expect tour.shows[1].desk.size == 4 and tour.shows[1].played is none
 }
 
+test "a dead channel has to be one of the desk's, and is locked once the show is played" {
+  var tour = sample_tour()
+  for channel in [Int.min_value(), 0, 17, Int.max_value()] {
+    expect set_dead_channel(edit tour, granary, channel) == :off_desk(16)
+  }
+
+  expect tour == sample_tour()
+  channel = each(1, 16)
+  expect set_dead_channel(edit tour, granary, channel) is none
+  mark_played(edit tour, granary)
+  expect set_dead_channel(edit tour, granary, none) == :locked
+  expect tour.shows.filter_map(show => show.desk.dead_channel()) == [channel]
+  expect not tour.has_changed_since(tour.shows[1])
+}
+
 type Edit =
   | add_show(time.Date)
   | rebook(time.Date)
@@ -74,6 +89,7 @@ type Edit =
   | play
   | reopen
   | resize(Desk)
+  | dead(u8?)
   | keep_channels(Bool)
   | pin(u8)
   | unpin(u8)
@@ -98,6 +114,7 @@ test "no edits spoil a tour" (steps: List<(Edit, u8, u8)>) {
       :play => mark_played(edit tour, show)
       :reopen => reopen_show(edit tour, show)
       :resize(desk) => change_desk(edit tour, show, it => it = desk)
+      :dead(channel) => _ = set_dead_channel(edit tour, show, channel.map(it => Int(it % 20)))
       :keep_channels(is_on) => keep_channels(edit tour, show, is_on)
       :pin(channel) => {
         _ = pin_input(edit tour, show, Pick(inputs, b % inputs.size), channel % 20)

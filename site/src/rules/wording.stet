@@ -119,7 +119,7 @@ pub fn changes_text(changes: [Change]) -> Text {
   text
 }
 
-// Why a pin isn't met, or is refused.
+// Why a pin isn't met, or why it or a dead channel is refused.
 pub fn reason(obstacle: Obstacle) -> Text {
   match obstacle {
     :locked => "This show has just been marked as played, or deleted."
@@ -127,6 +127,7 @@ pub fn reason(obstacle: Obstacle) -> Text {
     :off_list => "It isn’t on the input list."
     :has_other_pin => "It has another pin."
     :off_desk(size) => "The desk’s channels are numbered from 1 to {size}."
+    :dead(channel) => "Channel {channel} is dead."
     :number_taken(feed) => "{feed.name} {details(feed)} already has a pin with that number."
     :last_channel => "It’s a stereo pair, and can’t start on the desk’s last channel."
     :even_channel => "It’s a stereo pair, and pairs start on odd channels."
