@@ -8,6 +8,11 @@ pub fn set_channels(tab: BrowserTab, size: Str) {
   tab.press("enter")
 }
 
+pub fn set_dead(tab: BrowserTab, channel: Str) {
+  tab.type("Dead channel", channel)
+  tab.press("enter")
+}
+
 pub const keep_switch = "Keep the last show’s channels"
 
 pub fn readout(tab: BrowserTab) -> List<Text> { tab.texts(css(".readout dd")) }

@@ -3,6 +3,7 @@ import ../rules/advice { Point, curve, full_size, next_gain }
 import ../rules/patch { DeskSize, largest_desk }
 import ../rules/tour_edits { keep_channels }
 import ../state
+import ./dead_channel { DeadChannel }
 
 const usual_desk = 32
 
@@ -26,6 +27,7 @@ pub view SizeControls() {
         on.change={resize(value)}
       />
     </label>
+    <DeadChannel/>
     <div class="scale" style.--steps={@widest}>
       <small aria-hidden="true">"Sacrifice on each size of desk"</small>
       <Bars points={@points} size={@desk.size}/>

@@ -2,9 +2,11 @@
 import icons { Icon }
 import locale
 import ../rules/outline { or_unnamed }
+import ../rules/patch { Desk }
 import ../rules/tour { Show, Verdict }
 import ../rules/tour_edits
 import ../state
+import ./dead_channel { DeadChannel }
 import ./desk_size { KeepSwitch, SizeControls }
 import ./shortfall { Shortfall }
 import ./show_dialog { ShowDialog, may_lose_list }
@@ -43,9 +45,9 @@ pub view MixingDesk() {
           </button>
         }
       </div>
-      <Readout verdict={state.verdict} size={@show.desk.size}/>
+      <Readout verdict={state.verdict} desk={@show.desk}/>
     </header>
-    <Strips verdict={state.verdict} size={@show.desk.size}/>
+    <Strips verdict={state.verdict} desk={@show.desk}/>
     if @show.played is none { <SizeControls key={@show.id}/> } else { <Played/> }
   </section>
   if state.verdict is :short(by) { <Shortfall by={by}/> }
@@ -64,6 +66,7 @@ view Played() {
         " The outline or the songs have changed since, and the outline shows how it would fold now."
       }
     </p>
+    <DeadChannel/>
     <KeepSwitch/>
     <button id="reopen" class="small" on.click={reopen(state.show)}>"Reopen"</button>
   </div>
@@ -86,17 +89,17 @@ action reopen(show: Show) {
   }
 }
 
-view Readout(verdict: Verdict, size: Int) {
+view Readout(verdict: Verdict, desk: Desk) {
   <dl class="readout" aria-live="polite" aria-atomic="true">
     match verdict {
       :fits(sheet) => {
-        <div><dt>"In use"</dt><dd>{sheet.channels_used()}<small>" of {size}"</small></dd></div>
+        <div><dt>"In use"</dt><dd>{sheet.channels_used()}<small>" of {desk.working_channels()}"</small></dd></div>
         <div>
           <dt>"Sacrifice"</dt><dd class.hurts={sheet.sacrifice() > 0}>{sheet.sacrifice()}</dd>
         </div>
       }
       :short(by) => {
-        <div><dt>"Needs at least"</dt><dd class="short">{size + by}</dd></div>
+        <div><dt>"Needs at least"</dt><dd class="short">{desk.size + by}</dd></div>
         <div><dt>"Short by"</dt><dd class="short">{by}</dd></div>
       }
     }

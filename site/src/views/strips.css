@@ -82,6 +82,11 @@
 .missing :is(.knob, .track) { visibility: hidden }
 .missing :is(.number, .tape) { color: #ff8577 }
 
+.dead { background: #0009 }
+.dead :is(.knob, .track) { opacity: 0.25 }
+.dead .number { text-decoration: line-through }
+.dead :is(.number, .tape) { color: #ff8577 }
+
 /* A narrow desk goes on in banks of an even size, so that a pair which starts odd stays on one.
    The banks go below the slider, which would otherwise move each time that it added one. */
 @media (max-width: 75rem) {

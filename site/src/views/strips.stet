@@ -1,13 +1,14 @@
 // The desk's channel strips, each with its name on a piece of tape in its player's color.
+import ../rules/patch { Desk }
 import ../rules/sheet { Feed }
 import ../rules/tour { Verdict }
 import ./player { hue_of }
 
 const strips_in_a_row = 32
 
-pub view Strips(verdict: Verdict, size: Int) {
+pub view Strips(verdict: Verdict, desk: Desk) {
   live feeds: List<Feed?> = if verdict is :fits(sheet) { sheet.feeds } else { [] }
-  live count = if verdict is :short(by) { size + by } else { size }
+  live count = if verdict is :short(by) { desk.size + by } else { desk.size }
 
   <ol
     class="strips"
@@ -15,15 +16,16 @@ pub view Strips(verdict: Verdict, size: Int) {
     style.--columns={min(@count, strips_in_a_row)}
   >
     for index in 0..@count {
-      <Strip number={index + 1} feed={@feeds.get(index) else none} is_missing={index >= size}/>
+      <Strip number={index + 1} feed={@feeds.get(index) else none} is_missing={index >= desk.size} is_dead={desk.dead_channel() == index + 1}/>
     }
   </ol>
 }
 
-view Strip(number: Int, feed: Feed?, is_missing: Bool) {
+view Strip(number: Int, feed: Feed?, is_missing: Bool, is_dead: Bool) {
   <li
     class="strip"
     class.missing={is_missing}
+    class.dead={is_dead}
     data-form={feed?.form}
     data-hue={feed.map(it => hue_of(it.player))}
   >
@@ -35,6 +37,8 @@ view Strip(number: Int, feed: Feed?, is_missing: Bool) {
         <span key={it.label()} title="{it.player.name}: {it.label()}">{it.label()}</span>
       } else if is_missing {
         <span>"missing"</span>
+      } else if is_dead {
+        <span>"dead"</span>
       }
     </span>
   </li>

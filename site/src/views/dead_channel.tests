@@ -1,0 +1,118 @@
+import test_tabs { BrowserTab, css, open_tab, wait }
+import ../helpers { go_to_show, keep_switch, readout, set_channels, set_dead, tapes }
+
+with test_tabs
+
+fn on_channel(tab: BrowserTab, channel: Int) -> Text { tab.texts(css(".strip .tape"))[channel - 1] }
+
+const granary_without_5 = "Kick, Snare, Overhead, Pad (mono), dead, Bass synth, Lead amp, Ines vocal, Keys mix (mono), Glock, Trumpet, Theo vocal, Acoustic DI, Rhythm amp, June vocal, Bass DI"
+
+test "a show folds round its dead channel, until the field is cleared" {
+  set_time_limit(2m)
+  tab = open_tab("/")
+  expect tab.value("Dead channel") == ""
+  set_dead(tab, "5")
+  for _ in 0..2 {
+    expect readout(tab) == ["15 of 15", "56"] and tapes(tab) == granary_without_5
+    expect tab.texts(css(".show .detail"))[1..3]
+      == ["Mar 12 · sacrifice 56", "Mar 13 · sacrifice 82"]
+    expect tab.attribute(css(".bar.chosen"), "data-tip") == "16 channels: sacrifice 56"
+    expect tab.texts(css(".hint")) == ["1 more channel would save 6."]
+    expect tab.texts(css(".strip.dead .number")) == ["5"] and tab.value("Dead channel") == "5"
+    tab.reload()
+  }
+
+  set_dead(tab, each("", " "))
+  expect readout(tab) == ["16 of 16", "50"] and on_channel(tab, 5) == "Bass DI"
+  tab.click("Undo")
+  expect tapes(tab) == granary_without_5 and tab.value("Dead channel") == "5"
+}
+
+test "what isn't a channel of the desk is refused with the reason, and adds no step to undo" {
+  set_time_limit(2m)
+  tab = open_tab("/")
+  set_dead(tab, "12")
+  for typed in ["0", "17", "2.5", "-1", "five", "3, 4", "99999999999999999999"] {
+    set_dead(tab, typed)
+    expect tab.count(css(".toast")) == 1
+    expect tab.has_text(
+      css(".toast"),
+      "wasn’t changed. The desk’s channels are numbered from 1 to 16.",
+    )
+    expect tab.value("Dead channel") == "12" and on_channel(tab, 12) == "dead"
+    wait(10s)
+  }
+
+  tab.click("Undo")
+  expect tab.value("Dead channel") == "" and tab.is_disabled("Undo")
+  set_dead(tab, "17")
+  expect tab.value("Dead channel") == "" and tab.is_disabled("Undo")
+}
+
+test "a dead channel is kept while the desk is too small to have it" {
+  set_time_limit(2m)
+  tab = open_tab("/")
+  set_dead(tab, "12")
+  expect on_channel(tab, 16) == "Theo vocal"
+  set_channels(tab, "10")
+  expect readout(tab) == ["10 of 10", "104"] and tab.count(css(".strip.dead")) == 0
+  expect tab.value("Dead channel") == "12"
+  expect tab.count(css(".bar[data-tip='16 channels: sacrifice 56']")) == 1
+  set_channels(tab, "16")
+  expect on_channel(tab, 12) == "dead" and on_channel(tab, 16) == "Theo vocal"
+}
+
+test "an input moves off a home that's dead, and a new show has no dead channel" {
+  set_time_limit(2m)
+  tab = open_tab("/")
+  go_to_show(tab, "The Ferry Inn")
+  set_channels(tab, "17")
+  set_dead(tab, "5")
+  tab.click(keep_switch)
+  tab.click("Input list")
+  expect readout(tab)[1] == "36"
+  expect tab.texts(css("[data-kind=move] li")) == ["Bass DI (DI, Dev) 5 → 4"]
+  expect tab.texts(css("[data-kind=plug_in] li"))
+    == ["Vocal FX (DI, June) on 6", "Harmonica (520DX, June) on 17"]
+
+  tab.click("Add a show")
+  tab.type("Venue", "The Lifeboat")
+  tab.type("Date", "2027-03-14")
+  tab.type("Channels on its desk", "17")
+  tab.click("Save")
+  expect tab.value("Dead channel") == "" and readout(tab)[0] == "17 of 17"
+}
+
+test "the chart reaches the desk that a dead channel makes the whole band need" {
+  set_time_limit(2m)
+  tab = open_tab("/")
+  tab.click("Set list")
+  tab.click("Play Porch Song")
+  set_channels(tab, "32")
+  set_dead(tab, "32")
+  expect readout(tab) == ["31 of 31", "2"]
+  expect tab.texts(css(".hint")) == ["1 more channel would save 2."]
+}
+
+test "a desk whose only channel is dead has room for an empty set" {
+  tab = open_tab("/")
+  tab.click("New tour")
+  tab.click("Start with your own band")
+  tab.click("Replace")
+  set_channels(tab, "1")
+  set_dead(tab, "1")
+  expect readout(tab) == ["0 of 0", "0"] and tapes(tab) == "dead"
+}
+
+test "two tabs share the dead channel, and one can't change it once the other has played the show" {
+  set_time_limit(2m)
+  (first, second) = (open_tab("/"), open_tab("/"))
+  set_dead(first, "5")
+  wait(1s)
+  expect tapes(second) == granary_without_5
+  first.type("Dead channel", "6")
+  second.click("Mark as played")
+  first.press("enter")
+  wait(1s)
+  expect tapes(first) == granary_without_5 and tapes(second) == granary_without_5
+}
