@@ -73,7 +73,7 @@ fn digest_of_lists(tours: u32) -> Text {
     for show in tour.shows {
       digest.add(summary(tour, show))
       :fits(sheet) = tour.verdict_on(show) else continue
-      digest.add(list_text(sheet))
+      digest.add(list_text(sheet, show.desk))
       for it in sheet.compromises { digest.add("{it.subject} {it.sacrifice}") }
     }
   }

@@ -1,5 +1,6 @@
 // The words for a sheet's changes, which the page, the printout and the copied text all share.
 import ./changes { Change, Spot, spot_of }
+import ./patch { Desk }
 import ./pinning { Obstacle }
 import ./sheet { Feed, Form, Sheet }
 
@@ -72,18 +73,25 @@ table form_name(form: Form, other: Form) -> Str {
 }
 
 // A line of the input list, with its channel, or its range of them as in "33–39".
-pub data Entry { first: Int, channels: Text, feed: Feed? }
+pub data Entry { first: Int, channels: Text, feed: Feed?, is_dead: Bool }
 
-// Each channel has a line, except that empty ones in a row share theirs.
-pub fn entries(sheet: Sheet) -> List<Entry> {
+// What a line says if it has no input.
+pub fn Entry.vacancy(self) -> Str {
+  if @is_dead { "Dead" } else { "Empty" }
+}
+
+// Each channel has a line, except that empty ones in a row share theirs. A dead one never does.
+pub fn entries(sheet: Sheet, desk: Desk) -> List<Entry> {
   var found = List<Entry>()
   for index, feed in sheet.feeds {
     channel = index + 1
-    if feed is none and index > 0 and sheet.feeds[index - 1] is none {
+    is_dead = desk.dead_channel() == channel
+    follows_gap = found.last() is some(last) and last.feed is none and not last.is_dead
+    if feed is none and follows_gap and not is_dead {
       edit gap = found[found.size - 1]
       gap.channels = "{gap.first}–{channel}"
     } else {
-      found.push(Entry { first: channel, channels: "{channel}", feed })
+      found.push(Entry { first: channel, channels: "{channel}", feed, is_dead })
     }
   }
 
@@ -91,14 +99,14 @@ pub fn entries(sheet: Sheet) -> List<Entry> {
 }
 
 // The input list as plain text, for a message to the venue.
-pub fn list_text(sheet: Sheet) -> Text {
+pub fn list_text(sheet: Sheet, desk: Desk) -> Text {
   var text = ""
-  for entry in entries(sheet) {
+  for entry in entries(sheet, desk) {
     if entry.feed is some(feed) {
       shared = if feed.carries.is_empty() { "" } else { " for {feed.carries.join(", ")}" }
       text += "{entry.channels}. {feed.label()} {details(feed)}{shared}\n"
     } else {
-      text += "{entry.channels}. Empty\n"
+      text += "{entry.channels}. {entry.vacancy()}\n"
     }
   }
 

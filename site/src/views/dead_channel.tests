@@ -116,3 +116,56 @@ test "two tabs share the dead channel, and one can't change it once the other ha
   wait(1s)
   expect tapes(first) == granary_without_5 and tapes(second) == granary_without_5
 }
+
+fn listed(tab: BrowserTab) -> Text {
+  cells = tab.texts(
+    css(".input-list td:first-child .channel, .input-list td:nth-child(2) :is(b, .muted)")
+  )
+  cells.chunks(2).map(row => row.join(" ")).join(", ")
+}
+
+const list_without_5 = "1 Kick, 2 Snare, 3 Overhead, 4 Pad (mono), 5 Dead, 6 Bass synth, 7 Lead amp, 8 Ines vocal, 9 Keys mix (mono), 10 Glock, 11 Trumpet, 12 Theo vocal, 13 Acoustic DI, 14 Rhythm amp, 15 June vocal, 16 Bass DI"
+
+test "a dead channel has its own line, on the screen, on paper and in the copied text" {
+  set_time_limit(2m)
+  tab = open_tab("/")
+  set_dead(tab, "5")
+  tab.reload()
+  tab.click("Input list")
+  tab.click("Copy as text")
+  expect (tab.copied() else "").contains("\n4. Pad (mono) (DI, Marta)\n5. Dead\n6. Bass synth ")
+  expect tab.count(css(".pin")) == 15
+  for is_printing in [false, true] {
+    tab.set_printing(is_printing)
+    expect listed(tab) == list_without_5 and tab.is_visible("March 12, 2027 · 15 of 15 channels")
+  }
+}
+
+test "a played show's dead channel is locked and downloaded, and the next show may use it" {
+  set_time_limit(2m)
+  tab = open_tab("/")
+  tab.click("Input list")
+  set_dead(tab, "5")
+  tab.click("Mark as played")
+  expect tab.is_disabled("Dead channel") and tab.value("Dead channel") == "5"
+  expect listed(tab) == list_without_5
+  go_to_show(tab, "The Ferry Inn")
+  set_channels(tab, "16")
+  tab.click(keep_switch)
+  expect on_channel(tab, 16) == "Bass DI" and on_channel(tab, 5) == "Vocal FX (mono)"
+  expect tab.texts(css("[data-kind=move] li")) == ["Glock (SM81, Theo) 10 → 4"]
+
+  tab.click("Download this tour")
+  other = open_tab("/", browser: "another")
+  other.add_file("tour.json", "application/json", tab.downloads()[0].text().bytes)
+  other.type(css("input[type=file]"), "tour.json")
+  other.click("Replace")
+  other.click("Input list")
+  expect listed(other) == listed(tab)
+  go_to_show(other, "The Old Granary")
+  expect listed(other) == list_without_5
+  other.click("Reopen")
+  other.click(css("dialog button", text: "Reopen"))
+  set_dead(other, "")
+  expect readout(other) == ["16 of 16", "50"]
+}

@@ -3,7 +3,7 @@ import fields
 import icons { Icon }
 import extra/data_table
 import ../rules/changes { Change }
-import ../rules/patch { largest_desk }
+import ../rules/patch { Desk, largest_desk }
 import ../rules/sheet { Sheet }
 import ../rules/wording { entries, note_on }
 import ../rules/pairing { inputs_of }
@@ -25,9 +25,9 @@ pub data Row {
 
 pub Row is fields.Fields
 
-fn rows_of(sheet: Sheet, changes: [Change]) -> List<Row> {
-  entries(sheet).map(entry => {
-    feed = entry.feed else return Row { channel: entry.channels }
+fn rows_of(sheet: Sheet, desk: Desk, changes: [Change]) -> List<Row> {
+  entries(sheet, desk).map(entry => {
+    feed = entry.feed else return Row { channel: entry.channels, input: entry.vacancy() }
     Row {
       channel: entry.channels,
       input: feed.label(),
@@ -41,7 +41,7 @@ fn rows_of(sheet: Sheet, changes: [Change]) -> List<Row> {
   })
 }
 
-pub view InputTable(sheet: Sheet, changes: List<Change>) {
+pub view InputTable(sheet: Sheet, desk: Desk, changes: List<Change>) {
   var pinning: Pinning? = none
 
   fn start_pinning(channel: Int) {
@@ -59,7 +59,7 @@ pub view InputTable(sheet: Sheet, changes: List<Change>) {
     data_table.column("player", "Player", sortable: false),
     data_table.column("note", "Change", sortable: false),
   ]
-  live table = data_table.table(rows_of(sheet, changes), row => "{row.channel}", @columns, @query)
+  live table = data_table.table(rows_of(sheet, desk, changes), row => "{row.channel}", @columns, @query)
 
   <data_table.Table
     table={@table}
@@ -76,7 +76,7 @@ pub view InputTable(sheet: Sheet, changes: List<Change>) {
             <PinButton name={row.input} channel={channel} on.press={start_pinning(channel)}/>
           }
         </span>
-        "input" if row.hue is none => <span class="muted">"Empty"</span>
+        "input" if row.hue is none => <span class="muted">{row.input}</span>
         "input" => {
           <b>{row.input}</b>
           if not row.carries.is_empty() { <small>" ({row.carries})"</small> }

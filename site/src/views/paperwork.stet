@@ -35,12 +35,13 @@ view Papers(sheet: Sheet) {
     []
   }
 
+  live working = state.show.desk.working_channels()
   live since = state.previous.map(((show, _)) => "Changes from {or_unnamed(show.venue)}")
 
   action copy_text() {
     skip if running
 
-    var text = "{@title}, {@date}\n\n{list_text(sheet)}"
+    var text = "{@title}, {@date}\n\n{list_text(sheet, state.show.desk)}"
     if @since is some(heading) { text += "\n{heading}\n{changes_text(@changed)}" }
     if await Clipboard.write(text) {
       toasts.show("Copied, and ready to send to the venue.", kind: :success)
@@ -52,9 +53,7 @@ view Papers(sheet: Sheet) {
   <header>
     <hgroup>
       <h2>{@title}</h2>
-      <p>
-        "{@date} · {sheet.channels_used()} of {state.show.desk.size.with_noun("channel", "channels")}"
-      </p>
+      <p>"{@date} · {sheet.channels_used()} of {@working.with_noun("channel", "channels")}"</p>
     </hgroup>
     <div class="row screen-only">
       <button on.click={copy_text()}><Icon name={icons.clipboard}/>"Copy as text"</button>
@@ -63,7 +62,7 @@ view Papers(sheet: Sheet) {
   </header>
   <div class="sheets">
     <div class="column">
-      <InputTable sheet={sheet} changes={@changed}/>
+      <InputTable sheet={sheet} desk={state.show.desk} changes={@changed}/>
       <Compromises sheet={sheet}/>
     </div>
     <section class="changes">

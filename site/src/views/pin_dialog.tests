@@ -1,5 +1,5 @@
 import test_tabs { BrowserTab, css, open_tab, wait }
-import ../helpers { choose_branch, go_to_show, keep_switch, readout, set_channels, tapes }
+import ../helpers { choose_branch, go_to_show, keep_switch, readout, set_channels, set_dead, tapes }
 
 with test_tabs
 
@@ -152,6 +152,44 @@ test "a pin at the end of a big desk leaves a run of empty channels" {
       "Move:",
       "- June vocal (Beta 58, June) 31 → 40",
     ]
+}
+
+test "a pin on a channel that dies is kept and listed, and a new one there is refused" {
+  set_time_limit(2m)
+  tab = open_list()
+  set_channels(tab, "17")
+  pin(tab, "June vocal", 15, 1)
+  set_dead(tab, "1")
+  expect readout(tab)[1] == "50" and on_channels(tab, [16, 17]) == ["June vocal", "Kick"]
+  expect unmet(tab) == ["June vocal (Beta 58, June) pinned to 1. Channel 1 is dead."]
+  tab.click("Undo")
+  expect readout(tab)[1] == "44" and on_channels(tab, [1]) == ["June vocal"]
+  set_dead(tab, "5")
+  pin(tab, "Snare", 2, 5)
+  expect tab.texts(css("dialog [role=alert]")) == ["It can’t be pinned there. Channel 5 is dead."]
+}
+
+test "a dead channel splits a run of empty ones, and isn't listed past the last input" {
+  set_time_limit(2m)
+  tab = open_list()
+  set_channels(tab, "40")
+  pin(tab, "June vocal", 29, 40)
+  set_dead(tab, "35")
+  expect readout(tab)[0] == "31 of 39"
+  expect copied(tab).contains("""
+
+    33. Harmonica (520DX, June)
+    34. Empty
+    35. Dead
+    36–39. Empty
+    40. June vocal (Beta 58, June)
+
+    Changes from
+    """)
+  tab.click("June vocal is pinned to 40")
+  tab.click("Unpin")
+  expect copied(tab).contains("\n33. Harmonica (520DX, June)\n\nChanges from")
+  expect on_channels(tab, [35]) == ["dead"] and not tab.has_text(css(".input-list"), "Dead")
 }
 
 test "a played show keeps its pins, and later shows keep its channels without them" {
