@@ -12,7 +12,8 @@ pub view SizeControls() {
 
   // The scale doesn't depend on the desk's own size, or it would shift under the slider's thumb.
   live largest = @desk.resized(largest_desk)
-  live widest = full_size(state.band, state.needed, @largest).round_up(8).clamp(usual_desk, largest_desk)
+  live widest =
+    full_size(state.band, state.needed, @largest).round_up(8).clamp(usual_desk, largest_desk)
   live points = curve(state.band, state.needed, @largest, @widest)
 
   <div class="controls">

@@ -59,7 +59,8 @@ pub view InputTable(sheet: Sheet, desk: Desk, changes: List<Change>) {
     data_table.column("player", "Player", sortable: false),
     data_table.column("note", "Change", sortable: false),
   ]
-  live table = data_table.table(rows_of(sheet, desk, changes), row => "{row.channel}", @columns, @query)
+  live table =
+    data_table.table(rows_of(sheet, desk, changes), row => "{row.channel}", @columns, @query)
 
   <data_table.Table
     table={@table}

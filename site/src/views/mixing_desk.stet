@@ -93,7 +93,10 @@ view Readout(verdict: Verdict, desk: Desk) {
   <dl class="readout" aria-live="polite" aria-atomic="true">
     match verdict {
       :fits(sheet) => {
-        <div><dt>"In use"</dt><dd>{sheet.channels_used()}<small>" of {desk.working_channels()}"</small></dd></div>
+        <div>
+          <dt>"In use"</dt>
+          <dd>{sheet.channels_used()}<small>" of {desk.working_channels()}"</small></dd>
+        </div>
         <div>
           <dt>"Sacrifice"</dt><dd class.hurts={sheet.sacrifice() > 0}>{sheet.sacrifice()}</dd>
         </div>

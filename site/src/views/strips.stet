@@ -16,7 +16,12 @@ pub view Strips(verdict: Verdict, desk: Desk) {
     style.--columns={min(@count, strips_in_a_row)}
   >
     for index in 0..@count {
-      <Strip number={index + 1} feed={@feeds.get(index) else none} is_missing={index >= desk.size} is_dead={desk.dead_channel() == index + 1}/>
+      <Strip
+        number={index + 1}
+        feed={@feeds.get(index) else none}
+        is_missing={index >= desk.size}
+        is_dead={desk.dead_channel() == index + 1}
+      />
     }
   </ol>
 }

@@ -20,7 +20,8 @@ pub view UnmetPins() {
           obstacle = pin.obstacle else continue
           <li>
             <span>
-              <b>{pin.feed.name}</b>" {details(pin.feed)} pinned to {pin.channel}. {reason(obstacle)}"
+              <b>{pin.feed.name}</b>
+              " {details(pin.feed)} pinned to {pin.channel}. {reason(obstacle)}"
             </span>
             <button
               id="unpin-{pin.channel}"
