@@ -118,11 +118,14 @@ pub fn full_size(band: Branch, needed: [Id], desk: Desk) -> Int {
 // for a dead channel that only a bigger desk has.
 pub fn smallest_size(band: Branch, needed: [Id], desk: Desk) -> Int {
   claim every size: DeskSize {
-    (size >= result) == any fold: Fold { is_fold_of(band, needed, fold) and desk.resized(size).fits(fold.total) }
+    (size >= result) == any fold: Fold {
+      is_fold_of(band, needed, fold) and desk.resized(size).fits(fold.total)
+    }
   }
 
   largest = desk.resized(largest_desk)
-  folds(band, needed).map(it => largest.size_for(it.total)).min() else panic("there's always a fold")
+  folds(band, needed).map(it => largest.size_for(it.total)).min()
+    else panic("there's always a fold")
 }
 
 // A song that could be dropped, and how many channels would still be missing without it.

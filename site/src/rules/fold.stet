@@ -2,7 +2,7 @@
 // each one costs, and ./search is proved against them.
 import ./knapsack { Cost, Priced, any_single, total_channels, total_sacrifice }
 import ./outline { Branch, Id, Input, branches_of, is_within }
-import ./patch { Desk }
+import ./patch { Desk, reach }
 
 // An input that's plugged in tonight. A stereo pair is a single line, so it's summed as a whole.
 pub data Line { owner: Id, input: Input, is_summed: Bool = false }
@@ -93,9 +93,7 @@ pub spec fn carries(band: Branch, line: Line, instrument: Id) -> Bool {
 // Some fold fits the desk with this sacrifice, and none fits with less.
 pub spec fn is_least_sacrifice(band: Branch, needed: [Id], desk: Desk, sacrifice: Int) -> Bool {
   (any fold: Fold {
-    is_fold_of(band, needed, fold)
-      and desk.fits(fold.total)
-      and fold.total.sacrifice == sacrifice
+    is_fold_of(band, needed, fold) and desk.fits(fold.total) and fold.total.sacrifice == sacrifice
   })
     and every rival: Fold {
       if is_fold_of(band, needed, rival) and desk.fits(rival.total) {
@@ -116,10 +114,10 @@ pub spec fn takes_fewest_channels(band: Branch, needed: [Id], total: Cost) -> Bo
 pub spec fn is_shortfall(band: Branch, needed: [Id], desk: Desk, by: Int) -> Bool {
   by > 0
     and (any fold: Fold {
-      is_fold_of(band, needed, fold) and desk.size_for(fold.total) == desk.size + by
+      is_fold_of(band, needed, fold) and reach(desk, fold.total) == desk.size + by
     })
     and every rival: Fold {
-      if is_fold_of(band, needed, rival) { desk.size_for(rival.total) >= desk.size + by }
+      if is_fold_of(band, needed, rival) { reach(desk, rival.total) >= desk.size + by }
     }
 }
 

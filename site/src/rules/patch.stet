@@ -20,13 +20,29 @@ pub fn Desk.resized(self, size: DeskSize) -> Desk { Desk { ..self, size } }
 
 pub fn Desk.working_channels(self) -> Int { @size - Int(@dead_channel() is not none) }
 
-// How far along the desk some inputs have to reach. If they're all pairs, the dead channel may
+// How many channels some inputs have to pass over. If they're all pairs, the dead channel may
 // strand the one beside it too.
-pub fn Desk.size_for(self, cost: Cost) -> Int {
-  dead = @dead_channel() else return cost.channels
-  if cost.channels < dead { return cost.channels }
+fn Desk.channels_lost(self, cost: Cost) -> Int {
+  dead = @dead_channel() else return 0
+  if cost.channels < dead { return 0 }
   strands_one = not cost.has_single and (@pairs_start_odd or dead % 2 == 0)
-  cost.channels + 1 + Int(strands_one)
+  1 + Int(strands_one)
+}
+
+// How far along the desk the inputs have to reach.
+pub spec fn reach(desk: Desk, cost: Cost) -> Int { cost.channels + desk.channels_lost(cost) }
+
+pub fn Desk.size_for(self, cost: Cost) -> Int {
+  claim result == reach(self, cost)
+
+  // The desk would do at that size and at none below it, unless growing brings a dead channel back.
+  claim every size: DeskSize {
+    if size >= @size and (@dead is none or @dead_channel() is not none) {
+      @resized(size).fits(cost) == (size >= result)
+    }
+  }
+
+  cost.channels + @channels_lost(cost)
 }
 
 pub fn Desk.fits(self, cost: Cost) -> Bool {
@@ -36,7 +52,7 @@ pub fn Desk.fits(self, cost: Cost) -> Bool {
     result == (cost.channels <= @working_channels())
   }
 
-  @size_for(cost) <= @size
+  cost.channels <= @size - @channels_lost(cost)
 }
 
 pub type Channel = empty | single(Line) | left(Line) | right(Line)

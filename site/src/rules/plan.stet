@@ -2,7 +2,7 @@
 import ./fold { Fold, Line, carries, is_fold_of, lines_of, takes_fewest_channels }
 import ./knapsack { total_channels }
 import ./outline { Branch, Id, branches_of, is_within }
-import ./patch { Channel, Desk, is_in_order, is_sound, patch, times_patched, wastes_none }
+import ./patch { Channel, Desk, is_in_order, is_sound, patch, reach, times_patched, wastes_none }
 import ./search { best_fold }
 
 // The channels are the usual ones, on which the inputs would be if every channel worked.
@@ -72,8 +72,8 @@ pub fn plan(band: Branch, needed: [Id], desk: Desk) -> Plan {
 
   // A shortfall is exact: that many more working channels would do, and no fewer.
   claim if result.outcome is :short(by) {
-    by > 0 and desk.size_for(result.fold.total) == desk.size + by and every rival: Fold {
-      if is_fold_of(band, needed, rival) { desk.size_for(rival.total) >= desk.size + by }
+    by > 0 and reach(desk, result.fold.total) == desk.size + by and every rival: Fold {
+      if is_fold_of(band, needed, rival) { reach(desk, rival.total) >= desk.size + by }
     }
   }
 

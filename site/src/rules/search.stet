@@ -2,7 +2,7 @@
 import ./fold { Fold, Line, adds_up, is_fold_of, is_of_use, is_patch_of, misses_nothing }
 import ./knapsack { Bundle, Cost, best_bundles, can_match, can_match_total, can_match_each }
 import ./outline { Branch, Id, Input }
-import ./patch { Desk }
+import ./patch { Desk, reach }
 
 // Returns the fold with the least sacrifice that fits the desk, and of those the one with the
 // fewest channels. If none fits, it returns one that comes as close as any can.
@@ -16,7 +16,7 @@ pub fn best_fold(band: Branch, needed: [Id], desk: Desk) -> Fold {
           and ours.sacrifice <= theirs.sacrifice
           and (ours.sacrifice < theirs.sacrifice or ours.channels <= theirs.channels)
       } else {
-        desk.size_for(ours) <= desk.size_for(theirs)
+        reach(desk, ours) <= reach(desk, theirs)
           and (ours.sacrifice != theirs.sacrifice or ours.channels <= theirs.channels)
       }
     }
