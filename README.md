@@ -92,9 +92,10 @@ with the reason. No input goes on it, and the other channels keep their numbers.
   channel is dead, whatever else is in the way. A pair can't have its right side there either.
 - The desk shows it as dead. The list gives it a line of its own, unless it's past the last input.
 - *Needs at least* and the tour list give a desk's whole size, counting the dead channel.
-- If the desk becomes too small to have it, the number is kept, and has no effect on the show's list,
-  sacrifice or shortfall. A bigger desk has it again, so the chart and its hint allow for it. If making
-  up a shortfall would bring it back, the page also says what size of desk that would take.
+- If the desk becomes too small to have it, the number is kept, and has no effect on the show's list
+  or sacrifice. A bigger desk has it again, so the chart and its hint allow for it. **So does a
+  shortfall,** which has to be exact: a set that needs 7 channels is 2 short on a desk of 6 whose dead
+  channel is 7.
 - Mark as played locks it until Reopen.
 - A file is refused if a dead channel is outside 1 to 128, or a played list has an input on its own.
 

@@ -1,7 +1,7 @@
 // How a show fares, without patching it, and what a different desk or a shorter set would do.
 import ./fold { Fold, is_fold_of, is_least_sacrifice, is_shortfall }
 import ./outline { Branch, Id }
-import ./patch { Desk, DeskSize, largest_desk }
+import ./patch { Desk, DeskSize }
 import ./search { best_fold, folds, full_fold }
 import ./tour { Show, Song, Tour }
 
@@ -111,21 +111,7 @@ pub proof fn gain_is_real(band: Branch, needed: [Id], desk: Desk, points: [Point
 
 // Returns the size that the desk would need to give up nothing.
 pub fn full_size(band: Branch, needed: [Id], desk: Desk) -> Int {
-  desk.resized(largest_desk).size_for(full_fold(band, needed).total)
-}
-
-// Returns the smallest size at which the show would fit the desk. Unlike the shortfall, it allows
-// for a dead channel that only a bigger desk has.
-pub fn smallest_size(band: Branch, needed: [Id], desk: Desk) -> Int {
-  claim every size: DeskSize {
-    (size >= result) == any fold: Fold {
-      is_fold_of(band, needed, fold) and desk.resized(size).fits(fold.total)
-    }
-  }
-
-  largest = desk.resized(largest_desk)
-  folds(band, needed).map(it => largest.size_for(it.total)).min()
-    else panic("there's always a fold")
+  desk.size_for(full_fold(band, needed).total)
 }
 
 // A song that could be dropped, and how many channels would still be missing without it.

@@ -110,7 +110,7 @@ pub spec fn takes_fewest_channels(band: Branch, needed: [Id], total: Cost) -> Bo
   }
 }
 
-// No fold fits the desk. That many more working channels would do, and no fewer.
+// No fold fits the desk. That many more channels would do, and no fewer.
 pub spec fn is_shortfall(band: Branch, needed: [Id], desk: Desk, by: Int) -> Bool {
   by > 0
     and (any fold: Fold {

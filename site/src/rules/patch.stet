@@ -21,9 +21,9 @@ pub fn Desk.resized(self, size: DeskSize) -> Desk { Desk { ..self, size } }
 pub fn Desk.working_channels(self) -> Int { @size - Int(@dead_channel() is not none) }
 
 // How many channels some inputs have to pass over. If they're all pairs, the dead channel may
-// strand the one beside it too.
+// strand the one beside it too. One that's off the desk counts only for inputs that don't fit.
 fn Desk.channels_lost(self, cost: Cost) -> Int {
-  dead = @dead_channel() else return 0
+  dead = @dead else return 0
   if cost.channels < dead { return 0 }
   strands_one = not cost.has_single and (@pairs_start_odd or dead % 2 == 0)
   1 + Int(strands_one)
@@ -35,12 +35,8 @@ pub spec fn reach(desk: Desk, cost: Cost) -> Int { cost.channels + desk.channels
 pub fn Desk.size_for(self, cost: Cost) -> Int {
   claim result == reach(self, cost)
 
-  // The desk would do at that size and at none below it, unless growing brings a dead channel back.
-  claim every size: DeskSize {
-    if size >= @size and (@dead is none or @dead_channel() is not none) {
-      @resized(size).fits(cost) == (size >= result)
-    }
-  }
+  // The desk would do at that size, and at none below it.
+  claim every size: DeskSize { @resized(size).fits(cost) == (size >= result) }
 
   cost.channels + @channels_lost(cost)
 }

@@ -70,7 +70,7 @@ pub fn plan(band: Branch, needed: [Id], desk: Desk) -> Plan {
   // Of two folds with the same sacrifice, it takes the one with fewer channels.
   claim takes_fewest_channels(band, needed, result.fold.total)
 
-  // A shortfall is exact: that many more working channels would do, and no fewer.
+  // A shortfall is exact: that many more channels would do, and no fewer.
   claim if result.outcome is :short(by) {
     by > 0 and reach(desk, result.fold.total) == desk.size + by and every rival: Fold {
       if is_fold_of(band, needed, rival) { reach(desk, rival.total) >= desk.size + by }

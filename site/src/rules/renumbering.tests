@@ -276,7 +276,7 @@ test "with a dead channel, homes are as if it worked, and nothing is put on it" 
   }
 }
 
-test "a dead channel that the desk hasn't got changes no list and no shortfall" (
+test "a dead channel that the desk hasn't got changes no list, and leaves a shortfall exact" (
   seed: u32,
   keeps_channels: Bool,
 ) {
@@ -284,7 +284,16 @@ test "a dead channel that the desk hasn't got changes no list and no shortfall" 
     var tour = two_shows(seed, 9, size)
     tour.shows[1].keeps_channels = keeps_channels
     verdict = tour.verdict_on(tour.shows[1])
-    tour.shows[1].desk.dead = size + 1
-    expect tour.verdict_on(tour.shows[1]) == verdict
+    for dead in size + 1..=size + 4 {
+      show = Show { ..tour.shows[1], desk: Desk { size, dead } }
+      if not (verdict is :short(by) and size + by >= dead) {
+        expect tour.verdict_on(show) == verdict
+        continue
+      }
+
+      :short(more) = tour.verdict_on(show) else panic("it was short already")
+      expect tour.verdict_on(Show { ..show, desk: show.desk.resized(size + more) }) is :fits(_)
+      expect tour.verdict_on(Show { ..show, desk: show.desk.resized(size + more - 1) }) == :short(1)
+    }
   }
 }

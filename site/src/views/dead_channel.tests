@@ -92,24 +92,25 @@ test "a dead channel adds to a shortfall" {
   expect tab.texts(css(".show .detail"))[4] == "Mar 20 · 2 short"
   expect tab.has_text(
     css(".shortfall"),
-    "2 channels short. Folded as far as it goes, this set needs 8 channels, counting the dead one, and the desk has 6. Add",
+    "2 channels short. Folded as far as it goes, this set needs 8 channels, counting dead channel 3, and the desk has 6. Add",
   )
   expect tab.is_visible("Cut Paper Boats, and it fits")
   set_channels(tab, "8")
   expect readout(tab) == ["7 of 7", "78"] and on_channel(tab, 8) == "Lead amp"
 }
 
-test "a shortfall leaves out a dead channel that's off the desk, but warns if it would come back" {
+test "a dead channel that's off the desk adds to a shortfall only if making that up would reach it" {
   set_time_limit(2m)
-  (dead, warning) =
-    each(("7", "Channel 7 is still marked as dead, so that would take a desk of 8. "), ("8", ""))
+  (dead, enough, counting) = each(("7", 8, "counting dead channel 7, "), ("8", 7, ""))
   tab = open_tab("/")
   go_to_show(tab, "Spindle Records")
   set_channels(tab, "8")
   set_dead(tab, dead)
   set_channels(tab, "6")
-  expect readout(tab) == ["7", "1"]
-  expect tab.has_text(css(".shortfall"), "needs 7 channels, and the desk has 6. {warning}Add a")
+  expect readout(tab) == ["{enough}", "{enough - 6}"]
+  expect tab.has_text(css(".shortfall"), "needs {enough} channels, {counting}and the desk has 6.")
+  set_channels(tab, "{enough}")
+  expect readout(tab) == ["7 of 7", "78"]
 }
 
 test "the chart reaches the desk that a dead channel makes the whole band need" {

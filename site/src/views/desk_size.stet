@@ -11,6 +11,7 @@ pub view SizeControls() {
   live desk = state.show.desk
 
   // The scale doesn't depend on the desk's own size, or it would shift under the slider's thumb.
+  // Nor do the points, which then aren't worked out again as it's dragged.
   live largest = @desk.resized(largest_desk)
   live widest =
     full_size(state.band, state.needed, @largest).round_up(8).clamp(usual_desk, largest_desk)

@@ -1,13 +1,12 @@
 // Says that a show doesn't fit, and what could be done about it.
 import icons { Icon }
-import ../rules/advice { Cut, helpful_cuts, smallest_size }
+import ../rules/advice { Cut, helpful_cuts }
 import ../rules/outline { or_unnamed }
 import ../state
 import ./set_list { cut_song }
 
 pub view Shortfall(by: Int) {
   live desk = state.show.desk
-  live enough = smallest_size(state.band, state.needed, @desk)
   live cuts = helpful_cuts(state.tour, state.show)
 
   <div class="alert danger shortfall">
@@ -16,11 +15,8 @@ pub view Shortfall(by: Int) {
       <p>
         <strong>"{by.with_noun("channel", "channels")} short."</strong>
         " Folded as far as it goes, this set needs {@desk.size + by} channels, "
-        if @desk.dead_channel() is not none { "counting the dead one, " }
+        if @desk.dead is some(dead) and dead <= @desk.size + by { "counting dead channel {dead}, " }
         "and the desk has {@desk.size}. "
-        if @desk.dead is some(dead) and @enough > @desk.size + by {
-          "Channel {dead} is still marked as dead, so that would take a desk of {@enough}. "
-        }
         if @cuts.is_empty() {
           "Cutting any one song won’t help, so it needs a simpler fallback or a bigger desk."
         } else {
