@@ -417,6 +417,25 @@ test "the largest desk is printed and charted to its last channel" {
   expect rows(tab) == List.filled_by(128, at => "{at + 1} | Mic {at + 1} |  | Strings | ")
 }
 
+test "the largest desk can lose any channel, even if the band has nothing but pairs" {
+  set_time_limit(2m)
+  var tour = outlines.two_shows(0, 128, 127)
+  pairs = List.filled_by(64, at => outlines.stereo("Pair {at + 1}", 1))
+  tour.band = outlines.group(0, "Orchestra", [outlines.instrument(1, "Synths", pairs)])
+  for edit song in tour.songs { song.instruments = [1] }
+  dead = each(1, 64, 127, 128)
+  for edit show in tour.shows { show.desk.dead = dead }
+
+  tab = open_blank_tab()
+  tab.store(:local, "tour", write_tour(tour))
+  tab.visit("/")
+  expect readout(tab) == ["127 of 127", "1"]
+  expect tab.texts(css(".show .detail"))[1] == "Mar 1 · sacrifice {if dead == 128 { 1 } else { 2 }}"
+  tab.set_printing(true)
+  expect rows(tab).filter(row => not row.contains("Pair"))
+    == if dead == 128 { [] } else { ["{dead} | Dead |  |  | "] }
+}
+
 // A sheet of A4 has about this many pixels between its margins.
 const paper_width = 720
 
