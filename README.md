@@ -97,7 +97,7 @@ with the reason. No input goes on it, and the other channels keep their numbers.
   shortfall,** which has to be exact: a set that needs 7 channels is 2 short on a desk of 6 whose dead
   channel is 7.
 - Mark as played locks it until Reopen.
-- A file is refused if a dead channel is outside 1 to 128, or a played list has an input on its own.
+- A file is refused if a dead channel is outside 1 to 128, or a played list has an input on one.
 
 ## The rules that it keeps
 
@@ -113,16 +113,19 @@ given (`plan_for` and `verdict_after` in tour.stet).
 - **Every instrument in the set is covered.** Some channel has one of the instrument's own inputs, or
   a shared one from a group that it's in, which is marked as picking it up.
 - **The desk's channels are never exceeded,** counting any that are left empty.
+- **No input is on a dead channel,** whatever the switch and the pins. That holds of a played list too.
 - **A stereo pair is on two adjacent channels, left and then right, or is summed to one as a whole.**
   If the desk asks for it, every pair starts on an odd channel.
 - **The sacrifice is the lowest that fits.** No other choice of fallbacks and mono pairs that covers
   the set and fits the desk has a lower total, and if any choice fits, the show does. The list's
-  sacrifices add up to that total, and a tie goes to the fewer channels.
+  sacrifices add up to that total, and a tie goes to the fewer channels. With a dead channel, a choice
+  fits just when it takes no more than the channels that work, unless it's all pairs and needs every
+  one of them. Whether those pairs then have places comes from a formula that's only tested.
 - **Otherwise the shortfall is exact.** That many more channels would do, and no fewer.
 - **Every input is on the desk once, alone on its channel.**
-- **With the switch off and no pins, channels follow the outline's order.** The one exception is on a
-  full desk whose pairs start on odd channels, where a pair may go ahead of one single input. A channel
-  is then left empty only on a desk that asks for odd channels, just before a pair.
+- **With the switch off, no pins and no dead channel, channels follow the outline's order.** The one
+  exception is on a full desk whose pairs start on odd channels, where a pair may go ahead of one single
+  input. A channel is then left empty only on a desk that asks for odd channels, just before a pair.
 - **Otherwise no legal numbering meets more pins, or meets the same pins and leaves more inputs at
   home** (numbering.stet), and the list ends at an input. That takes each input's pin and home as
   given. Working those out is only tested, as are the ties, step 3, and that a numbering is always
@@ -160,14 +163,15 @@ given below.
 
 A tour is *well formed* if no two things share an id, the next id is free and within its limit, the
 band is a group of at most six levels, its songs and sets name only things that are there, no set has
-a song twice, no show has two pins on one number, a played list fits its desk, and the shows are in
-order of date (`holds_together` in saving.stet).
+a song twice, no show has two pins on one number, a played list fits its desk and has nothing on
+its dead channel, and the shows are in order of date (`holds_together` in saving.stet).
 
 - **Only a well-formed tour is read, a new band is one, and every edit that the page makes keeps it
   so.** Except as below, that the edit also does what was asked is only tested.
-- **No edit changes a played show's input list, desk, switch or pins,** except reopening or deleting
-  that show. Its set list isn't covered, and loses a song that's deleted.
-- A pin that's refused changes nothing.
+- **No edit changes a played show's input list, desk, dead channel, switch or pins,** except reopening
+  or deleting that show. Its set list isn't covered, and loses a song that's deleted.
+- A pin or a dead channel that's refused changes nothing. A dead channel that's accepted is one of the
+  desk's, and no new pin has its number.
 - **Deleting a branch removes just that branch and what's in it.** Every other keeps its place, name,
   inputs and fallbacks, even a group that's left empty. No song loses an instrument that's still in
   the outline.
@@ -198,6 +202,10 @@ still is.
 - The numbering's ties and its third step, against a model that tries every legal numbering on desks
   of up to 8 channels. Which input a pin or a home belongs to, and that an unchanged patch stays
   unchanged. Which pins are refused or listed as not met, and why.
+- The formula for pairs on a desk with a dead channel (`Desk.fits`), against laying them down on every
+  desk. That a dead channel which the desk hasn't got changes no list.
+- That a tour with no dead channel has the lists that it had before there were any. Its figures are
+  proved, but not which of two equal folds it takes, so a test keeps a digest of 5,000 random tours.
 - The names in the list of sacrifices, the order of an input's instruments, which pairs get the spare
   channels when there are too few, the chart's scale, and the figures beside the outline's rows.
 - That a well-formed tour reads back as it was saved, that the sample is one, and Undo, two open tabs,
@@ -215,7 +223,8 @@ The printout's page breaks have no test.
 - An input that picks up nothing in the set gets no channel, and that isn't a sacrifice.
 - Of two plans with the same sacrifice, the one with fewer channels wins.
 - The usual channels follow the outline's order. To start on an odd channel, a pair skips one if the
-  desk has any to spare, and otherwise goes ahead of the input before it. It never costs a sacrifice.
+  desk has any to spare, and otherwise goes ahead of the input before it. It never costs a sacrifice,
+  unless a dead channel leaves a fold of nothing but pairs too few places.
 - A show that's short has no input list, so the next is compared with the latest one that has.
 - From one show to the next, an input is the same one if its player, name and mic are. Where
   several are alike, those that keep their channel are paired first, and then those that keep their
@@ -240,7 +249,8 @@ The printout's page breaks have no test.
 
 Every edit to the outline plans the whole tour again, and numbers the earlier shows whose channels
 tonight's come from. With 128 inputs and 60 shows, a key took about 50 ms. With every switch on it took
-110 ms at the last show, and 170 ms with every input pinned too, which makes typing lag.
+110 ms at the last show, and 170 ms with every input pinned too, which makes typing lag. Dead channels
+add little to that.
 
 ## Old played lists
 
