@@ -138,6 +138,9 @@ pub fn pin_input(edit tour: Tour, id: Id, input: Pick, channel: Int) -> Obstacle
   claim keeps_records(old tour, tour, none)
   claim tour.band == (old tour).band
   claim if result is not none { tour == old tour }
+  claim if result is none {
+    any show in tour.shows { show.id == id and show.desk.dead != channel }
+  }
 
   at = tour.shows.find_where(it => it.id == id and it.played is none) else return :locked
   show = tour.shows[at]
