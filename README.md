@@ -101,14 +101,22 @@ with the reason. No input goes on it, and the other channels keep their numbers.
 
 ## The rules that it keeps
 
-The claims are in site/src/rules, where fold.stet defines what a fold is and what it costs. The proofs
-are about calls that return, and don't say that the code never panics.
+A *fold* is one choice of fallbacks and mono pairs that covers the set. The claims are in
+site/src/rules, where fold.stet defines a fold and what it costs.
+
+The proofs share three gaps:
+
+- They don't say that the code never panics. In particular, it's only tested that a fold that fits
+  can always be numbered.
+- With a dead channel, whether a fold of nothing but stereo pairs fits comes from a formula that's
+  only tested. The sacrifice, the shortfall, the chart and the advice all rely on it. For any other
+  fold, it's proved that it fits just when there are enough channels that work.
+- They stop at what the views are given. What's drawn, printed and copied is only tested.
 
 ### Proved of the input list
 
 These hold for every show that's still to be played, on its own desk and for its own set list, in any
-well-formed tour. They're proved of the plan, and carried through to the list that the views are
-given (`plan_for` and `verdict_after` in tour.stet).
+tour that the page will open (`plan_for` and `verdict_after` in tour.stet).
 
 - **Every instrument in the set is covered.** Some channel has one of the instrument's own inputs, or
   a shared one from a group that it's in, which is marked as picking it up.
@@ -116,20 +124,18 @@ given (`plan_for` and `verdict_after` in tour.stet).
 - **No input is on a dead channel,** whatever the switch and the pins. That holds of a played list too.
 - **A stereo pair is on two adjacent channels, left and then right, or is summed to one as a whole.**
   If the desk asks for it, every pair starts on an odd channel.
-- **The sacrifice is the lowest that fits.** No other choice of fallbacks and mono pairs that covers
-  the set and fits the desk has a lower total, and if any choice fits, the show does. The list's
-  sacrifices add up to that total, and a tie goes to the fewer channels. With a dead channel, a choice
-  fits just when it takes no more than the channels that work, unless it's all pairs and needs every
-  one of them. Whether those pairs then have places comes from a formula that's only tested.
-- **Otherwise the shortfall is exact.** That many more channels would do, and no fewer.
+- **The sacrifice is the lowest that fits.** If any fold fits the desk, the show has a list, and no
+  fold that fits has a lower total. The list's sacrifices add up to that total, and a tie goes to the
+  fewer channels.
+- **If no fold fits, the shortfall is exact.** That many more channels would do, and no fewer.
 - **Every input is on the desk once, alone on its channel.**
-- **With the switch off, no pins and no dead channel, channels follow the outline's order.** The one
-  exception is on a full desk whose pairs start on odd channels, where a pair may go ahead of one single
-  input. A channel is then left empty only on a desk that asks for odd channels, just before a pair.
-- **Otherwise no legal numbering meets more pins, or meets the same pins and leaves more inputs at
-  home** (numbering.stet), and the list ends at an input. That takes each input's pin and home as
-  given. Working those out is only tested, as are the ties, step 3, and that a numbering is always
-  found.
+- **With the switch off, no pins and no dead channel, channels follow the outline's order.** Where pairs
+  must start on odd channels, a pair may skip one channel, or on a full desk go ahead of one single
+  input. No other channel is skipped.
+- **With the switch, a pin or a dead channel, as many pins as possible are met.** With those pins met,
+  as many inputs as possible get their homes, and the list ends at an input (numbering.stet). **Which
+  input a pin or a home belongs to is only tested,** and REVIEWS.md has a case where a pin gets the
+  wrong one. The ties and step 3 are only tested too.
 - **The switch and the pins never change which inputs a show has, its sacrifice or its shortfall.**
 - **Each row has its input's name, mic and player, and just the instruments of the set that it picks
   up,** of which there's at least one.
@@ -137,13 +143,14 @@ given (`plan_for` and `verdict_after` in tour.stet).
 ### Proved of the changes
 
 A show is compared with the latest one before it that has a list. The rest holds of any two lists
-(changes.stet). A pair is judged by its left channel, and an old played list has the limit that's
-given below.
+(changes.stet). A pair is judged by its left channel. An input is known by its player, name and mic,
+so one whose mic is retyped counts as a different input. "Where the brief was silent" says which
+renames are followed, and "Old played lists" how such a list can hide a change.
 
 - **None is left out, and none is needless.** Each input that doesn't keep its channel and form is
   taken off its old channel once, and put on its new one once. No other channel is touched, and no
-  input is both unplugged and plugged in. Among inputs of one name that leave their channels, none is
-  taken from its instruments only for another to be brought to them.
+  input is both unplugged and plugged in. Where several inputs of one name leave their channels, the
+  crew isn't told to take one off its instruments and then put another on them.
 - **Each names the input that's really on that channel,** and a move is of one and the same input.
 - **An input of both shows is listed under Instruments just when its instruments differ.**
 - So **there are no changes only if every channel has the same input, in the same form, for the same
@@ -154,10 +161,11 @@ given below.
 
 ### Proved of the other figures
 
-- **The tour list and the chart give the plan's own figures** (advice.stet). The list has its
-  sacrifice or shortfall, and the chart its sacrifice on each desk that it fits.
+- **The tour list and the chart agree with the input list** (advice.stet). The tour list has each
+  unplayed show's sacrifice or shortfall, and the chart the lowest sacrifice on each size of desk.
 - The channels that the hint names would save just that much, and fewer would save nothing.
-- A song is offered for cutting just when that would lessen the shortfall, and what's left is exact.
+- A song is offered for cutting just when that would lessen the shortfall, and the shortfall that
+  would be left is exact.
 
 ### Proved of the tour
 
@@ -166,12 +174,16 @@ band is a group of at most six levels, its songs and sets name only things that 
 a song twice, no show has two pins on one number, a played list fits its desk and has nothing on
 its dead channel, and the shows are in order of date (`holds_together` in saving.stet).
 
+**Undo and Redo aren't edits here, and are only tested.** They bring back a whole tour without asking,
+so Undo can take back Mark as played.
+
 - **Only a well-formed tour is read, a new band is one, and every edit that the page makes keeps it
   so.** Except as below, that the edit also does what was asked is only tested.
 - **No edit changes a played show's input list, desk, dead channel, switch or pins,** except reopening
-  or deleting that show. Its set list isn't covered, and loses a song that's deleted.
-- A pin or a dead channel that's refused changes nothing. A dead channel that's accepted is one of the
-  desk's, and no new pin has its number.
+  or deleting that show. That doesn't cover its set list, which loses a song that's deleted, or its
+  changes, which are worked out afresh from the show before.
+- A dead channel that isn't on the desk is refused, and so is a new pin on the dead channel. A refusal
+  changes nothing. That valid pins and dead channels are accepted is only tested.
 - **Deleting a branch removes just that branch and what's in it.** Every other keeps its place, name,
   inputs and fallbacks, even a group that's left empty. No song loses an instrument that's still in
   the outline.
