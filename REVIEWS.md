@@ -53,3 +53,67 @@ README.md gives or implies each of these, so none is counted as a bug.
 - Opening a file twice, a file cut short, Undo after Open, an unreadable saved tour, full storage, and
   a second tab that marks the show as played during an entry.
 - Printing to PDF, in dark mode and with 128 channels over four pages.
+
+## 2027-01-09, a second look, at bf0cfd2
+
+Two small bugs, both in how inputs of one name are paired between shows. Neither gives a wrong fold or
+a patch that wouldn't work. The code hasn't changed since the review above, so its bug is still open.
+Each case was seen in Chromium, in the released build.
+
+Both bugs use this tour:
+
+1. Start with your own band, and add the player Theo, with the instruments Piano and then Synth. Name
+   each one's input "Keys", and make it stereo, with a sacrifice in mono of 1 for Piano and 5 for Synth.
+2. Give Theo a fallback, and name its one mono input "Keys" too.
+3. Give First show 3 channels. The synth is on 1–2, and the piano is summed on 3. Turn its switch on
+   for bug 1, or leave it off for bug 2, which gives the same list. Mark it as played.
+4. Add the player June, with the instruments Voice and Bass. Add a show with 3 channels, and have its
+   switch on. It takes Theo's fallback.
+
+### Bug 1: the changes unplug an input that keeps its channel, and move a like one there
+
+With First show's switch on, the second show is 1 Voice, 2 Bass, 3 Keys.
+
+**The right answer:** unplug Keys from 1–2, and "Keys (Theo) 3 → 3, now plain mono". README.md says
+that of several alike inputs, "those that keep their channel are paired first". Keys is on 3 tonight
+just because that's its home.
+
+**What it did:** it said to unplug "Keys (Theo) from 3", and then "Keys (Theo) 1–2 → 3, now plain mono".
+
+### Bug 2: alike inputs get their homes by channel, and not in the outline's order
+
+**The right answer:** with First show's switch off, the second show is still 1 Voice, 2 Bass, 3 Keys.
+Both of the earlier Keys differ from tonight's in form and instruments, so README.md has them "paired
+in the outline's order". Piano is first, and was on 3.
+
+**What it did:** 1 Keys, 2 Voice, 3 Bass. So one and the same earlier list numbers the next show in two
+ways, according to a switch that made no difference to that list.
+
+### For the owner to decide
+
+Each starts from the sample. Nothing rules these out, so none is counted as a bug.
+
+- **The warning that saving has failed comes only once.** With the browser's storage full, I changed
+  the desk and dismissed "Your changes couldn't be saved on this device". A minute later I made 5 dead
+  and marked The Old Granary as played. Nothing more was said, and a reload lost both.
+- **Save drops an instrument that's typed but not picked.** Edit Slow Thaw, type "Trumpet" under
+  Instruments, and click Save. The dialog closes without a word, and the song has no trumpet.
+- **The slider can't reach a big desk's size.** Give The Old Granary 48 channels. The slider stops at
+  32, so one press of its left arrow books a desk of 31.
+- **Shows on one date can't be reordered.** A matinee added on March 12 goes after The Old Granary, so
+  its changes are from that evening's show.
+- **Redo can change a show out of sight.** Resize The Old Granary, and go to The Ferry Inn. Undo goes
+  back to the Granary, but Redo resizes it while showing The Ferry Inn.
+
+### What was tried
+
+- 1,140 random shows on desks of up to 128 channels, in bands where many inputs share a name. They had
+  2,585 pins made in the dialog, and then their desks and sets were changed. The sacrifice, shortfall,
+  channels and count of unmet pins agreed with a separate model, and Mark as played changed nothing on
+  any list. The model took the outline's order from the played lists, so it couldn't see bug 2.
+- About 3,000 random clicks and entries over the outline, songs, shows and desk. Nothing panicked, the
+  page matched a fresh load, and undoing and redoing everything gave back the same tours.
+- Odd and unfinished scores, dragging a branch onto itself or into itself, moving one by keys, IME
+  typing, control characters in names, three time zones, and a show on the last day of 9999.
+- Files of up to 20 MB with a byte order mark, blocked storage, Back after another tab had saved,
+  printing with a warning up, a phone's width, and a band of 32 players with 100 songs.
