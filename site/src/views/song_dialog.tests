@@ -1,0 +1,36 @@
+import test_tabs { BrowserTab, css, open_tab, role }
+import ../helpers { readout }
+
+with test_tabs
+
+const pick_or_clear = "Pick the instrument from the list, or clear the text, before you save."
+
+fn refusals(tab: BrowserTab) -> List<Text> { tab.texts(css("dialog [role=alert]")) }
+
+test "an instrument that's typed has to be picked before the song is saved" {
+  tab = open_tab("/")
+  for label in ["Set list", "Cut Brass Weather", "Edit Slow Thaw"] { tab.click(label) }
+  tab.type("Instruments", "Trumpet")
+  tab.click("Save")
+  expect refusals(tab) == [pick_or_clear] and readout(tab)[1] == "44"
+
+  tab.click("Instruments")
+  tab.click(role(:option, "Trumpet"))
+  expect refusals(tab).is_empty()
+  tab.click("Save")
+  expect readout(tab)[1] == "50" and tab.texts(css(".strip .tape"))[11] == "Trumpet"
+}
+
+test "a new song isn't added until text that names no instrument is cleared" {
+  tab = open_tab("/")
+  for label in ["Set list", "Add a song"] { tab.click(label) }
+  tab.type("Title", "Encore")
+  tab.type("Instruments", "zzz")
+  tab.click("Save")
+  expect refusals(tab) == [pick_or_clear] and tab.value("Title") == "Encore"
+  expect not tab.texts(css(".song b")).has("Encore") and tab.is_disabled("Undo")
+
+  tab.type("Instruments", "")
+  tab.click("Save")
+  expect tab.count(css("dialog")) == 0 and tab.texts(css(".tonight .song b")).last() == "Encore"
+}
