@@ -34,3 +34,34 @@ test "a new song isn't added until text that names no instrument is cleared" {
   tab.click("Save")
   expect tab.count(css("dialog")) == 0 and tab.texts(css(".tonight .song b")).last() == "Encore"
 }
+
+// What's in the dialog's fields, and then its chosen instruments.
+fn filled_in(tab: BrowserTab) -> List<Text> {
+  [tab.value("Title"), tab.value("Instruments")]
+    + ["Piano", "Banjo", "Bass"].filter(it => tab.is_visible("Remove: {it}")).map(it => "{it}")
+}
+
+test "however a song is sent, it's saved just when nothing that was typed would be lost" {
+  set_time_limit(3m)
+  (button, is_by_key) = (each("Add a song", "Edit Slow Thaw"), each(true, false))
+  tab = open_tab("/")
+  for label in ["Set list", button] { tab.click(label) }
+  tab.type("Title", "Encore")
+  tab.type("Instruments", "banj")
+  tab.click(role(:option, "Banjo"))
+  tab.click("Remove: Piano")
+
+  // These name one instrument, several, one that's chosen already, or none.
+  for text in [" trumpet ", "harm", "Banjo", "0", "🎺", if is_by_key { "" } else { "   " }] {
+    tab.type("Instruments", text)
+    entered = filled_in(tab)
+    tab.focus("Title")
+    if is_by_key { tab.press("enter") } else { tab.click("Save") }
+    if text.is_blank() {
+      expect tab.count(css("dialog")) == 0 and tab.texts(css(".song b")).has("Encore")
+    } else {
+      expect tab.stored(:local, "tour") is none and refusals(tab) == [pick_or_clear]
+      expect filled_in(tab) == entered and tab.is_focused("Instruments")
+    }
+  }
+}
