@@ -22,7 +22,8 @@ that show, and watch the outline fold.
   its inputs and a *sacrifice* from 1 to 100. A group's fallback says which instruments each of its
   inputs picks up. A stereo input says what it would cost in mono, or that it's stereo only.
 - **Set list.** Each song names its instruments. Only those in tonight's songs get channels. After
-  Cut or Play, the focus is on that song's button in its new list.
+  Cut or Play, the focus is on that song's button in its new list. A song isn't saved while its
+  Instruments field holds anything but spaces: the dialog stays, and says to pick it or clear it.
 - **Input list.** Print it, or copy it as text for the venue. Its changes say what to unplug, plug in,
   make mono or stereo, and move. Last, under *Instruments*, come the inputs that are in both shows
   but pick up different instruments, each with all of tonight's. Each line has the input's mic, if it

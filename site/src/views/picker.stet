@@ -5,7 +5,15 @@ import ../rules/outline { Branch, Id, or_unnamed }
 import ../state
 
 // Only the `choices` are shown, so any other id in `chosen` is dropped at the next change.
-pub view Picker(label: Str, choices: List<(Id, Text)>, chosen: List<Id>, on.change: List<Id>) {
+// `on.search` is given what's typed in the field and not yet picked.
+pub view Picker(
+  label: Str,
+  choices: List<(Id, Text)>,
+  chosen: List<Id>,
+  on.change: List<Id>,
+  on.search: Text,
+  ...MultiSelect,
+) {
   var typed = ""
 
   <MultiSelect
@@ -14,8 +22,12 @@ pub view Picker(label: Str, choices: List<(Id, Text)>, chosen: List<Id>, on.chan
     chosen={options_for(choices.filter(((id, _)) => chosen.has(id)))}
     options={options_for(choices).filter(option => text_search.contains(option.label, @typed))}
     no_options="There’s nothing to add."
-    on.search={@typed = value}
+    on.search={
+      @typed = value
+      on.search(value)
+    }
     on.change={on.change(value.filter_map(option => option.value.to_int()))}
+    ...
   />
 }
 

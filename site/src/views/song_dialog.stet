@@ -13,8 +13,16 @@ pub view SongDialog(song: Song?, on.close) {
 
   // A new song starts with what's on stage already, so it costs nothing until it's changed.
   var instruments: List<Id> = song?.instruments else state.needed
+  var unpicked = ""
+  var is_refused = false
 
   fn save() {
+    if not @unpicked.is_blank() {
+      @is_refused = true
+      Window.focus("song-instruments")
+      return
+    }
+
     (name, chosen, show) = (copy @title.trim(), copy @instruments, state.show.id)
     if song is some(seen) {
       state.change(tour => rewrite_song(edit tour, seen, name, chosen))
@@ -39,11 +47,20 @@ pub view SongDialog(song: Song?, on.close) {
       <label>"Title" <input autofocus autocomplete="off" value={edit @title}/></label>
       <div class="field">
         <span>"Instruments"</span>
+        // It's above the field, since the field's list would cover it below.
+        if @is_refused {
+          <div class="danger" role="alert">
+            "Pick the instrument from the list, or clear the text, before you save."
+          </div>
+        }
         <Picker
+          id="song-instruments"
           label="Instruments"
+          aria-invalid={@is_refused}
           choices={instruments_of(state.band)}
           chosen={@instruments}
           on.change={@instruments = value}
+          on.search={(@unpicked, @is_refused) = (value, false)}
         />
       </div>
       <footer>
