@@ -1,5 +1,5 @@
 import test_tabs { BrowserTab, css, open_blank_tab, open_tab, role, wait }
-import ./helpers { go_to_show, readout, set_channels }
+import ./helpers { go_to_show, readout, set_channels, set_dead }
 import ./sample/band as sample_band { banjo, piano }
 
 with test_tabs
@@ -208,6 +208,42 @@ test "changes that can't be saved build on each other, and can be undone" {
   expect tab.texts(css(".show .size b")) == ["32", "29", "12", "24", "6"]
   tab.click("Undo")
   expect tab.texts(css(".show .size b")) == ["32", "29", "10", "24", "6"]
+}
+
+fn says_unsaved(tab: BrowserTab) -> Bool { tab.screen().contains("be saved") }
+
+fn dismiss_all(tab: BrowserTab) {
+  tab.press("escape")
+  if tab.is_visible("Dismiss") { tab.click("Dismiss") }
+}
+
+fn downloaded_tour(tab: BrowserTab, button: Str) -> Tour {
+  wait(2s)
+  tab.click(button)
+  read_tour(tab.downloads().last()?.text() else "") else panic("a download can be read")
+}
+
+test "the warning that the tour isn't saved stays until a save works" {
+  tab = open_tab("/")
+  tab.set_storage_full(true)
+  set_channels(tab, "20")
+  expect says_unsaved(tab)
+  dismiss_all(tab)
+  wait(1m)
+  set_dead(tab, "5")
+  expect says_unsaved(tab) and tab.has_text(role(:alert), "Download the tour")
+  tab.set_printing(true)
+  expect not says_unsaved(tab)
+  tab.set_printing(false)
+  expect downloaded_tour(tab, "Download a copy").shows[1].desk == Desk { size: 20, dead: 5 }
+
+  tab.set_storage_full(false)
+  tab.click("Mark as played")
+  expect not says_unsaved(tab)
+  tab.reload()
+  go_to_show(tab, "The Old Granary")
+  expect tab.is_visible("Reopen") and readout(tab) == ["19 of 19", "33"]
+  expect saved_tour(tab).shows[1].desk == Desk { size: 20, dead: 5 }
 }
 
 fn saved_tour(tab: BrowserTab) -> Tour {
