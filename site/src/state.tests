@@ -1,3 +1,4 @@
+import random
 import test_tabs { BrowserTab, css, open_blank_tab, open_tab, role, wait }
 import ./helpers { go_to_show, readout, set_channels, set_dead }
 import ./sample/band as sample_band { banjo, piano }
@@ -244,6 +245,42 @@ test "the warning that the tour isn't saved stays until a save works" {
   go_to_show(tab, "The Old Granary")
   expect tab.is_visible("Reopen") and readout(tab) == ["19 of 19", "33"]
   expect saved_tour(tab).shows[1].desk == Desk { size: 20, dead: 5 }
+}
+
+type Doing = resize | odd_pairs | play | undo | redo | new_band | fill | free | other_tab | reload
+
+fn do_one(tab: BrowserTab, doing: Doing, size: Int) {
+  match doing {
+    :resize => if tab.is_enabled("Channels") { set_channels(tab, "{size}") }
+    :odd_pairs => if tab.is_visible("Mark as played") { tab.click("Pairs start on odd channels") }
+    :play => if tab.is_visible("Mark as played") { tab.click("Mark as played") }
+    :undo => if tab.is_enabled("Undo") { tab.click("Undo") }
+    :redo => if tab.is_enabled("Redo") { tab.click("Redo") }
+    :new_band => for label in ["New tour", "Start with your own band", "Replace"] {
+      tab.click(label)
+    }
+    :fill | :free => tab.set_storage_full(doing is :fill)
+    :other_tab => {
+      var theirs = saved_tour(tab)
+      theirs.band.name += "!"
+      tab.store(:local, "tour", write_tour(theirs))
+    }
+    :reload => tab.reload()
+  }
+}
+
+test "whatever is done, the page warns just while its tour isn't the one that's saved" {
+  set_time_limit(3m)
+  var rng = random.new(each(0..5)), doings: List<Doing> = Doing.all + [Doing.resize, :undo]
+  rng.shuffle(edit doings)
+  tab = open_tab("/")
+  set_channels(tab, "17")
+  for at, doing in [Doing.fill, :resize] + doings {
+    do_one(tab, doing, 18 + at)
+    dismiss_all(tab)
+    is_saved = downloaded_tour(tab, "Download this tour") == saved_tour(tab)
+    expect says_unsaved(tab) == not is_saved
+  }
 }
 
 fn saved_tour(tab: BrowserTab) -> Tour {
