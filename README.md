@@ -38,6 +38,11 @@ The tour is saved in the browser, and can be downloaded and opened again. **New 
 of your own. The last 200 changes can be undone, until the page is reloaded or another tab
 saves. A browser that crashes can lose up to a minute of changes.
 
+If a save fails, as when the browser's storage is full, a warning stays at the foot of the window and
+says to download the tour. It can't be dismissed, isn't printed, and goes once a save works. Each
+later change tries again. If another tab saves meanwhile, this one keeps its own tour and its
+warning.
+
 If the saved tour can't be read, the page starts again from the sample, with a warning that stays
 through edits and reloads, and isn't printed. **Download it** gives the text exactly as it was saved.
 **Discard it** asks first, and is the only thing that ends the warning. If it happens again meanwhile,

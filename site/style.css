@@ -36,6 +36,9 @@
 .masthead p { margin: 0 }
 .masthead .tools { display: flex; gap: 0.25rem; margin-inline-start: auto }
 
+/* What takes the focus is scrolled clear of the warning at the foot of the window. */
+:root:has(.unsaved) { scroll-padding-bottom: 10rem }
+
 /* A caption above a widget, where a <label> would take the widget's chips for its name. */
 .field { display: grid; gap: 0.375rem }
 .field > span { font-weight: 500 }

@@ -10,6 +10,7 @@ import ./views/masthead { Masthead }
 import ./views/mixing_desk { MixingDesk }
 import ./views/tour_list { TourList }
 import ./views/unread_warnings { UnreadWarnings }
+import ./views/unsaved_warning { UnsavedWarning }
 import ./views/workbench { Workbench }
 
 // No tour or played list is thrown away unless the person has said yes.
@@ -28,17 +29,17 @@ const commands: List<Command<Shortcut>> = [
 view Page() {
   var listener = shortcuts.Listener()
 
-  <div
-    class="app"
-    on.keydown={if @listener.press(event, commands) is some(shortcut) { run(shortcut) }}
-  >
-    <Masthead/>
-    <TourList/>
-    <main>
-      <UnreadWarnings/>
-      <MixingDesk/>
-      <Workbench/>
-    </main>
+  <div on.keydown={if @listener.press(event, commands) is some(shortcut) { run(shortcut) }}>
+    <div class="app">
+      <Masthead/>
+      <TourList/>
+      <main>
+        <UnreadWarnings/>
+        <MixingDesk/>
+        <Workbench/>
+      </main>
+    </div>
+    <UnsavedWarning/>
     <dialog.ConfirmDialog/>
     <toasts.ToastList/>
     <tooltips.Tooltips/>

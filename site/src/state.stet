@@ -33,6 +33,7 @@ live store = storage.slot(
   first_tour,
   from_text: read_tour,
   to_text: write_tour,
+  shows_notice: false,
   on.outside_change: forget_history(),
 )
 
@@ -41,6 +42,7 @@ pub var unread_texts = unread.find_texts(@store.is_unreadable)
 live other_tabs = storage.watch(unread.tour_key, on.outside_change: read_again())
 
 pub live tour = @store.value
+pub live is_unsaved = @store.has_failed
 pub live can_undo = @history.can_undo()
 pub live can_redo = @history.can_redo()
 

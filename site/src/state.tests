@@ -247,11 +247,30 @@ test "the warning that the tour isn't saved stays until a save works" {
   expect saved_tour(tab).shows[1].desk == Desk { size: 20, dead: 5 }
 }
 
+test "that warning is in the window wherever the page is scrolled to, and moves nothing" {
+  tab = open_tab("/")
+  (width, height) = each((360, 740), (1280, 600))
+  tab.resize(width, height)
+  tab.click("Input list")
+  tab.set_storage_full(true)
+  tab.focus("Channels")
+  desk = tab.bounding_box(css(".desk"))
+  set_channels(tab, "20")
+  expect tab.bounding_box(css(".desk")).y == desk.y
+  for distance in [-9000.0, 500.0, 9000.0] {
+    tab.scroll_by(css(".unsaved"), 0.0, distance)
+    box = tab.bounding_box(role(:alert))
+    expect box.y >= 0.0 and box.y + box.height <= F64(height)
+  }
+
+  expect not tab.overflows_horizontally(css("html"))
+}
+
 type Doing = resize | odd_pairs | play | undo | redo | new_band | fill | free | other_tab | reload
 
 fn do_one(tab: BrowserTab, doing: Doing, size: Int) {
   match doing {
-    :resize => if tab.is_enabled("Channels") { set_channels(tab, "{size}") }
+    :resize => if tab.is_visible("Mark as played") { set_channels(tab, "{size}") }
     :odd_pairs => if tab.is_visible("Mark as played") { tab.click("Pairs start on odd channels") }
     :play => if tab.is_visible("Mark as played") { tab.click("Mark as played") }
     :undo => if tab.is_enabled("Undo") { tab.click("Undo") }

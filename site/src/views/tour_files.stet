@@ -38,7 +38,7 @@ pub view TourFiles() {
 
 fn today() -> time.Date { locale.local_date(Clock.now()) else time.date(Clock.now()) }
 
-fn download() {
+pub fn download() {
   Files.download(File([write_tour(state.tour)], "{or_unnamed(state.band.name)}.json"))
 }
 
