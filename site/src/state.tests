@@ -375,3 +375,18 @@ test "no step loses another tab's change, whenever that's saved and whether or n
     if at >= saved_before { expect saved_tour(tab).band.name == "High Tide" }
   }
 }
+
+test "a tab whose save has failed never saves over another tab's change, and goes on warning" {
+  set_time_limit(2m)
+  tab = open_tab("/")
+  tab.set_storage_full(true)
+  set_channels(tab, "20")
+  tab.set_storage_full(false)
+  var theirs = sample_tour()
+  theirs.band.name = "High Tide"
+  tab.store(:local, "tour", write_tour(theirs), is_heard: each(true, false))
+  for step in ["Pairs start on odd channels", "Undo", "Redo"] {
+    tab.click(step)
+    expect saved_tour(tab).band.name == "High Tide" and says_unsaved(tab)
+  }
+}
