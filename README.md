@@ -41,7 +41,8 @@ saves. A browser that crashes can lose up to a minute of changes.
 If a save fails, as when the browser's storage is full, a warning stays at the foot of the window and
 says to download the tour. It can't be dismissed, isn't printed, and goes once a save works. Each
 later change tries again. If another tab saves meanwhile, this one keeps its own tour and its
-warning.
+warning, and its changes aren't saved over the other's. To keep them, download the tour, reload the
+page and open the file.
 
 If the saved tour can't be read, the page starts again from the sample, with a warning that stays
 through edits and reloads, and isn't printed. **Download it** gives the text exactly as it was saved.

@@ -123,7 +123,7 @@ pub fn discard_unread(text: Str) {
   unread.erase(text)
 
   // The text may have been in the way of saving the tour that's on the page.
-  if @store.has_failed { @store.set(shown) }
+  if @store.has_failed { save(shown) }
   read_again()
 }
 
@@ -150,9 +150,16 @@ fn stay_at(version: Version) {
 }
 
 fn restore(version: Version) {
-  @store.set(version.tour)
+  save(version.tour)
   stay_at(version)
   @burst = none
+}
+
+// After a failed save we don't hear of another tab's, which `set` would erase. `change` fails
+// instead, but it does so even if what was saved has only been removed.
+fn save(whole: Tour) {
+  if Storage.get(:local, unread.tour_key) is none { return @store.set(whole) }
+  @store.change(it => it = copy whole)
 }
 
 fn forget_history() {

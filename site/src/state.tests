@@ -378,14 +378,15 @@ test "no step loses another tab's change, whenever that's saved and whether or n
 
 test "a tab whose save has failed never saves over another tab's change, and goes on warning" {
   set_time_limit(2m)
-  tab = open_tab("/")
+  tab = open_damaged("\{ damaged")
+  set_channels(tab, "19")
   tab.set_storage_full(true)
   set_channels(tab, "20")
   tab.set_storage_full(false)
   var theirs = sample_tour()
   theirs.band.name = "High Tide"
   tab.store(:local, "tour", write_tour(theirs), is_heard: each(true, false))
-  for step in ["Pairs start on odd channels", "Undo", "Redo"] {
+  for step in ["Pairs start on odd channels", "Undo", "Redo", "Discard it", "Discard"] {
     tab.click(step)
     expect saved_tour(tab).band.name == "High Tide" and says_unsaved(tab)
   }
