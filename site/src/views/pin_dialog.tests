@@ -131,6 +131,42 @@ test "a pin follows its input through a rename, and waits while it's off the lis
   expect on_channels(tab, [1]) == ["Cornet"] and unmet(tab).is_empty()
 }
 
+test "a pin doesn't pass to another input of its list that takes its name" {
+  set_time_limit(2m)
+  is_deleted = each(false, true)
+  tab = open_list()
+  set_channels(tab, "32")
+  pin(tab, "Piano L", 19, 1)
+  if is_deleted {
+    tab.click("Outline")
+    choose_branch(tab, "Piano")
+    tab.click("Delete Piano")
+  } else {
+    tab.click("Set list")
+    for song in ["Harbour Lights", "Slow Thaw", "Last Ferry Home"] { tab.click("Cut {song}") }
+    tab.click("Outline")
+  }
+
+  choose_branch(tab, "Synth")
+  tab.type("Instrument name", "Piano")
+  for _ in 0..2 {
+    expect on_channels(tab, [1, 2, 19, 20]) == ["Kick", "Snare", "Piano L", "Piano R"]
+    expect unmet(tab) == ["Piano (DI, Theo) pinned to 1. It isn’t on the input list."]
+    tab.reload()
+  }
+
+  if is_deleted { return }
+
+  tab.click("Set list")
+  tab.click("Play Slow Thaw")
+  expect on_channels(tab, [1, 2, 21, 22]) == ["Piano L", "Piano R", "Piano L", "Piano R"]
+  expect unmet(tab).is_empty()
+
+  // The real piano is the one that's still there without the synth's songs.
+  for song in ["Static Bloom", "Brass Weather"] { tab.click("Cut {song}") }
+  expect on_channels(tab, [1, 2]) == ["Piano L", "Piano R"] and unmet(tab).is_empty()
+}
+
 test "a pin at the end of a big desk leaves a run of empty channels" {
   set_time_limit(2m)
   tab = open_list()
