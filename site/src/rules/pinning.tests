@@ -6,6 +6,7 @@ import ./helpers {
 }
 import ./outline { Id, Inputs }
 import ./outline_edits { rename }
+import ./pairing { old_channels }
 import ./tour { Show, Tour }
 import ./tour_edits {
   add_show, add_to_set, change_desk, cut_from_set, keep_channels, mark_played, pin_input, unpin,
@@ -221,6 +222,43 @@ test "on a random band, a pin is accepted just when it can be met beside the oth
     if is_possible {
       expect sheet_at(tour, second).feeds[channel - 1] == input.feed
       expect pinned_ranges(tour, second) == taken.sorted() and unmet_at(tour, second).is_empty()
+    }
+  }
+}
+
+// Names every instrument and its input afresh, from so few names that they often clash or swap.
+fn rename_all(edit tour: Tour, edit rng: random.Rng) {
+  for id in tour.band.instruments().map(it => it.id) {
+    name = "Name {rng.below(4)}"
+    tour.band.change_at(id, it => rename(edit it, name))
+  }
+
+  tour.songs[0].instruments = tour.band.instruments().map(it => it.id)
+  for _ in 0..rng.below(4) { _ = tour.songs[0].instruments.remove(rng.below(3)) }
+}
+
+test "through any renames and cuts, a pin is for the input that a played list would lead to" (
+  seed: u32,
+) {
+  var rng = random.new(seed), rigs = List<Inputs>()
+  for at in 0..6 {
+    // Most are named after their instruments, and so are followed.
+    name = if rng.below(4) > 0 { "Rig {at}" } else { "Name {rng.below(4)}" }
+    rigs.push([if rng.below(2) == 0 { mono(name) } else { stereo(name, 1) }])
+  }
+
+  var tour = solo(rigs, Desk { size: 6 + rng.below(7) })
+  rename_all(edit tour, edit rng)
+  olds = inputs_of(sheet_at(tour, first))
+  pinned = olds[rng.below(olds.size)]
+  expect pin_from(edit tour, first, pinned.channel, pinned.channel) is none
+  for _ in 0..4 {
+    rename_all(edit tour, edit rng)
+    news = inputs_of(sheet_at(tour, first))
+    holder = statuses_at(tour, first)[0].input
+    expect holder == old_channels(olds, news).find(some(pinned.channel)).map(at => copy news[at])
+    if holder?.namesake is some(id) and olds.any(it => it.namesake == id) {
+      expect pinned.namesake == id
     }
   }
 }

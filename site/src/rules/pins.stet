@@ -1,5 +1,5 @@
 // A pin asks for an input to be on a certain channel. This says which input that is tonight.
-import ./changes { Spot, is_same_input }
+import ./changes { Spot, are_one_input, is_same_input }
 import ./pairing { old_channels, unlikeness }
 import ./patch { DeskSize }
 
@@ -21,6 +21,21 @@ pub fn Pick.spot(self) -> read Spot { @alike[@which] }
 // Returns the input's position among these, or none if it has gone.
 pub fn Pick.find_in(self, inputs: [Spot]) -> Size? {
   old_channels(@alike, inputs).find_where(it => it == @spot().channel)
+}
+
+// However instruments are renamed, an input that's followed from one which wasn't like the picked
+// one is never taken for that.
+pub proof fn never_passes_by_rename(olds: [Spot], picked: Size, news: [Spot]) {
+  require picked < olds.size
+  claim if Pick(olds, picked).find_in(news) returns some(at) {
+    every other in olds {
+      if other.namesake is not none
+          and other.namesake == news[at].namesake
+          and are_one_input(other, news[at]) {
+        are_one_input(other, olds[picked])
+      }
+    }
+  }
 }
 
 // Returns the channel that each input is pinned to. If two pins have come to mean one input, the
