@@ -76,9 +76,9 @@ In a tie at step 1 or 2, the lowest channel on which the choices differ gets its
   order,** first those that keep their instruments and their form (mono, stereo or summed), then just
   their instruments, then just their form, and then the rest.
 - A pin follows its input from the list as it was when the pin was made, as if that had been played.
-  So it doesn't pass to a like input that was on that list too, and it survives just the renames that
-  are given below. If two pins come to mean one input, the one that's more like it counts, or else the
-  lower, and the other is listed as not met.
+  So it never passes to another input that can be followed from that list, even one that has taken its
+  name, and it survives just the renames that are given below. If two pins come to mean one input, the
+  one that's more like it counts, or else the lower, and the other is listed as not met.
 - Mark as played keeps the numbers, and locks the switch and the pins until Reopen. A played show
   isn't said to have changed just because an earlier show's channels have.
 - A file with a pin outside 1 to 128, or two of a show's pins on one number, is refused.
@@ -140,9 +140,11 @@ tour that the page will open (`plan_for` and `verdict_after` in tour.stet).
   must start on odd channels, a pair may skip one channel, or on a full desk go ahead of one single
   input. No other channel is skipped.
 - **With the switch, a pin or a dead channel, as many pins as possible are met.** With those pins met,
-  as many inputs as possible get their homes, and the list ends at an input (numbering.stet). **Which
-  input a pin or a home belongs to is only tested,** and REVIEWS.md has a case where a pin gets the
-  wrong one. The ties and step 3 are only tested too.
+  as many inputs as possible get their homes, and the list ends at an input (numbering.stet). The ties
+  and step 3 are only tested.
+- **A pin never passes to an input that had another name on the pin's list, and is followed through
+  its instrument's rename** (pins.stet). Otherwise, **which input a pin or a home belongs to is only
+  tested,** as is that the page makes a pin from the list that it shows.
 - **The switch and the pins never change which inputs a show has, its sacrifice or its shortfall.**
 - **Each row has its input's name, mic and player, and just the instruments of the set that it picks
   up,** of which there's at least one.
@@ -152,7 +154,7 @@ tour that the page will open (`plan_for` and `verdict_after` in tour.stet).
 A show is compared with the latest one before it that has a list. The rest holds of any two lists
 (changes.stet). A pair is judged by its left channel. An input is known by its player, name and mic,
 so one whose mic is retyped counts as a different input. "Where the brief was silent" says which
-renames are followed, and "Old played lists" how such a list can hide a change.
+renames are followed, and "Old played lists and pins" how such a list can hide a change.
 
 - **None is left out, and none is needless.** Each input that doesn't keep its channel and form is
   taken off its old channel once, and put on its new one once. No other channel is touched, and no
@@ -271,7 +273,7 @@ tonight's come from. With 128 inputs and 60 shows, a key took about 50 ms. With 
 110 ms at the last show, and 170 ms with every input pinned too, which makes typing lag. Dead channels
 add little to that.
 
-## Old played lists
+## Old played lists and pins
 
 A list that was marked as played before the changes had an Instruments heading doesn't say exactly
 which instruments its inputs had. So **they're looked up by name when the tour is opened,** among that
@@ -283,6 +285,10 @@ matches only the same name on another old list. The next show may then list that
 Instruments though nothing changed. A change can be missed if the name has since passed to another
 instrument, or if two old lists use it for different ones. An input whose instrument wasn't found
 isn't followed through a rename.
+
+An old pin records only the inputs that were like its own, and not the rest of its list. So while its
+input is off the list, **it passes to another that has been renamed to match.** Unpinning the input
+and pinning it again mends that.
 
 ## The code
 
