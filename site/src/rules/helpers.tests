@@ -6,7 +6,7 @@ import ./outline { Branch, Fallback, Id, Input, Inputs, Score, Signal }
 import ./pairing { inputs_of }
 import ./pinning { Obstacle }
 import ./pins { Pick }
-import ./tour_edits { pin_input }
+import ./tour_edits { mark_played, pin_input }
 import ./patch { Desk, DeskSize }
 import ./sheet { Sheet }
 import ./tour { Show, Song, Tour }
@@ -110,6 +110,28 @@ pub fn two_shows(seed: u32, first: DeskSize, second: DeskSize) -> Tour {
     ],
     next_id: 1005,
   }
+}
+
+// Theo's two keyboards have inputs of one name. The first show is played with the synth on 1–2, and
+// the piano summed on 3. The second has June too, so the two share one mono input of that name.
+pub fn keys_tour(first_keeps_channels: Bool) -> Tour {
+  theo = group(
+    1,
+    "Theo",
+    [instrument(2, "Piano", [stereo("Keys", 1)]), instrument(3, "Synth", [stereo("Keys", 5)])],
+    fallbacks: [fallback("Shared", 5, [mono("Keys", hears: [2, 3])])],
+  )
+  june = group(4, "June", [
+    instrument(5, "Voice", [mono("Voice")]),
+    instrument(6, "Bass", [mono("Bass")]),
+  ])
+
+  var tour = two_shows(0, 3, 3)
+  tour.band = group(0, "Duo", [theo, june])
+  (tour.songs[0].instruments, tour.songs[1].instruments) = ([2, 3], [2, 3, 5, 6])
+  (tour.shows[0].keeps_channels, tour.shows[1].keeps_channels) = (first_keeps_channels, true)
+  mark_played(edit tour, tour.shows[0].id)
+  tour
 }
 
 fn random_branch(edit rng: random.Rng, id: Id) -> Branch {

@@ -508,3 +508,25 @@ test "on paper and on a phone, a change's channels stay on one line at its end" 
     expect channels.height < 25.0 and not channels.overlaps(tab.bounding_box(css("{row} small")))
   }
 }
+
+test "of two like inputs, the one that keeps its channel stays plugged in, in its new form" {
+  tab = open_blank_tab()
+  tab.store(:local, "tour", write_tour(outlines.keys_tour(true)))
+  tab.visit("/")
+  for _ in 0..2 {
+    tab.click("Input list")
+    expect tapes(tab) == "Voice, Bass, Keys"
+    expect tab.texts(css(".changes :is(h4, li)")) == [
+      "Unplug",
+      "Keys (Theo) from 1–2",
+      "Plug in",
+      "Voice (June) on 1",
+      "Bass (June) on 2",
+      "Mono and stereo",
+      "Keys (Theo) 3 → 3, now plain mono",
+      "Instruments",
+      "Keys (Theo) on 3, now for Piano, Synth",
+    ]
+    tab.reload()
+  }
+}
