@@ -101,6 +101,23 @@ spec fn is_untouched(before: Sheet, after: Sheet, channel: Int) -> Bool {
     and was.feed.form == now.feed.form
 }
 
+// Both sheets have the same input on this channel, in whatever form.
+spec fn is_kept_on(before: Sheet, after: Sheet, channel: Int) -> Bool {
+  spot_on(before, channel) is some(was)
+    and spot_on(after, channel) is some(now)
+    and are_one_input(was, now)
+}
+
+// The change takes no input off a channel that it keeps, and brings no other there.
+spec fn spares_those_kept(before: Sheet, after: Sheet, change: Change) -> Bool {
+  match change {
+    :removed(spot) | :added(spot) => not is_kept_on(before, after, spot.channel)
+    :moved(from, to) | :rewired(from, to) => from.channel == to.channel
+      or not (is_kept_on(before, after, from.channel) or is_kept_on(before, after, to.channel))
+    :reassigned(_) => true
+  }
+}
+
 // The change names inputs that are really on those channels, and is of the right kind.
 spec fn is_true_of(before: Sheet, after: Sheet, change: Change) -> Bool {
   match change {
@@ -222,6 +239,9 @@ pub fn changes(before: Sheet, after: Sheet) -> List<Change> {
       == Int(is_reassigned_in_place(before, after, channel))
         + times_brought_reassigned(result, channel)
   }
+
+  // An input that keeps its channel stays plugged in there, even if its form changes.
+  claim every change in result { spares_those_kept(before, after, change) }
 
   // Nobody is told to put an input away and then to set up the same one.
   claim never_swaps_like_for_like(result)

@@ -141,3 +141,17 @@ test "following the changes turns one patch into the other" (
 
   expect desk == plugged(after)
 }
+
+test "an input that keeps its channel is at most rewired there" (
+  first: List<Entry>,
+  second: List<Entry>,
+) {
+  (before, after) = (sheet_of(first), sheet_of(second))
+  for channel, was in plugged(before) {
+    now = plugged(after).get(channel) else continue
+    if was.name != now.name { continue }
+    there = changes(before, after).filter(it => spot_of(it).channel == channel)
+    expect there.map(it => it is :rewired(from, _) and from.channel == channel)
+      == if was.form == now.form { [] } else { [true] }
+  }
+}
