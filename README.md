@@ -160,6 +160,8 @@ renames are followed, and "Old played lists and pins" how such a list can hide a
   taken off its old channel once, and put on its new one once. No other channel is touched, and no
   input is both unplugged and plugged in. Where several inputs of one name leave their channels, the
   crew isn't told to take one off its instruments and then put another on them.
+- **An input that keeps its channel is never unplugged or moved,** even if its form changes and others
+  are like it.
 - **Each names the input that's really on that channel,** and a move is of one and the same input.
 - **An input of both shows is listed under Instruments just when its instruments differ.**
 - So **there are no changes only if every channel has the same input, in the same form, for the same
@@ -248,8 +250,8 @@ The printout's page breaks have no test.
   unless a dead channel leaves a fold of nothing but pairs too few places.
 - A show that's short has no input list, so the next is compared with the latest one that has.
 - From one show to the next, an input is the same one if its player, name and mic are. Where
-  several are alike, those that keep their channel are paired first, and then those that keep their
-  instruments.
+  several are alike, those that keep their channel are paired first, even if their form changes, and
+  then those that keep their instruments.
 - It's also the same one, with the same player and mic, if on both nights' lists it's the only input
   of one and the same instrument, picks up no other, and bears that instrument's name as it was that
   night. A played list keeps the name that it had. **Any other renamed input counts as a different

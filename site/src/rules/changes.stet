@@ -193,19 +193,21 @@ spec fn never_swaps_like_for_like(changes: [Change]) -> Bool {
   }
 }
 
-// The change takes this input away from the instruments that it had.
+// The change takes this input off its channel, and away from the instruments that it had.
 spec fn given_up_by(change: Change) -> Spot? {
   match change {
     :removed(from) => from
+    :rewired(from, to) if from.channel == to.channel => none
     :moved(from, to) | :rewired(from, to) if hear_differently(from.feed, to.feed) => from
     else => none
   }
 }
 
-// The change brings this input to instruments that it didn't have.
+// The change brings this input to a new channel, and to instruments that it didn't have.
 spec fn set_up_by(change: Change) -> Spot? {
   match change {
     :added(to) => to
+    :rewired(from, to) if from.channel == to.channel => none
     :moved(from, to) | :rewired(from, to) if hear_differently(from.feed, to.feed) => to
     else => none
   }
@@ -246,7 +248,8 @@ pub fn changes(before: Sheet, after: Sheet) -> List<Change> {
   // Nobody is told to put an input away and then to set up the same one.
   claim never_swaps_like_for_like(result)
 
-  // Nor to take an input from its instruments, and then to bring them another of the same name.
+  // Nor, among inputs that leave their channels, to take one from its instruments, and then to
+  // bring them another of the same name.
   claim every first in result {
     every second in result {
       if given_up_by(first) is some(was) and set_up_by(second) is some(now) {
@@ -257,38 +260,42 @@ pub fn changes(before: Sheet, after: Sheet) -> List<Change> {
 
   (olds, news) = (spots(before), spots(after))
 
-  // Several inputs may have one name. Those that stay put are paired first, then those that keep
-  // their instruments, and then the rest.
+  // Several inputs may have one name. Those that keep their channel are paired first, in whatever
+  // form, then those that keep their instruments, and then the rest.
   var unclaimed = olds.filter(old_spot => not news.any(spot => stays_put(old_spot, spot)))
   var found = List<Change>(), waiting = List<Spot>()
   spec leaving = unclaimed
   prove every spot in olds {
-    news.any(it => stays_put(spot, it)) == is_untouched(before, after, spot.channel)
+    news.any(it => stays_put(spot, it)) == is_kept_on(before, after, spot.channel)
   }
 
   prove every spot in news {
-    olds.any(it => stays_put(it, spot)) == is_untouched(after, before, spot.channel)
+    olds.any(it => stays_put(it, spot)) == is_kept_on(before, after, spot.channel)
   }
 
   prove every channel: Int {
-    times_among(unclaimed, channel) == Int(differs_on(before, after, channel))
+    times_among(unclaimed, channel)
+      == Int(input_on(before, channel) is not none and not is_kept_on(before, after, channel))
   }
 
   for done, to in news {
     invariant are_real(before, after, unclaimed, waiting, found)
-    invariant accounts_for_old(before, after, unclaimed, found)
+    invariant accounts_for_old(before, after, news[..done], unclaimed, found)
     invariant accounts_for_new(before, after, news[..done], waiting, found)
     invariant accounts_for_instruments(before, after, news[..done], found)
     invariant none_would_serve(unclaimed, waiting)
     invariant if found.is_empty() and waiting.is_empty() {
       unclaimed == leaving and every spot in news[..done] {
         any it in olds {
-          stays_put(it, spot) and has_same_instruments(it.feed, spot.feed)
+          stays_put(it, spot)
+            and it.feed.form == spot.feed.form
+            and has_same_instruments(it.feed, spot.feed)
         }
       }
     }
 
     if olds.first_where(it => stays_put(it, to)) is some(from) {
+      if from.feed.form != to.feed.form { found.push(:rewired(from, to)) }
       if not has_same_instruments(from.feed, to.feed) { found.push(:reassigned(to)) }
     } else if unclaimed.find_where(from => does_same_job(from, to)) is some(index) {
       found.push(repatch(unclaimed.remove(index), to))
@@ -424,5 +431,5 @@ fn does_same_job(a: Spot, b: Spot) -> Bool {
 }
 
 fn stays_put(from: Spot, to: Spot) -> Bool {
-  from.channel == to.channel and from.feed.form == to.feed.form and is_same_input(from, to)
+  from.channel == to.channel and is_same_input(from, to)
 }

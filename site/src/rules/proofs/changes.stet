@@ -10,19 +10,35 @@ spec fn are_real(
   waiting: [Spot],
   found: [Change],
 ) -> Bool {
-  (every spot in unclaimed { is_on(before, spot) })
-    and (every spot in waiting { is_on(after, spot) })
+  (every spot in unclaimed {
+    is_on(before, spot) and not is_kept_on(before, after, spot.channel)
+  })
+    and (every spot in waiting {
+      is_on(after, spot) and not is_kept_on(before, after, spot.channel)
+    })
     and every change in found {
       is_true_of(before, after, change)
+        and spares_those_kept(before, after, change)
         and given_up_by(change) is none
         and set_up_by(change) is none
     }
 }
 
-spec fn accounts_for_old(before: Sheet, after: Sheet, unclaimed: [Spot], found: [Change]) -> Bool {
+spec fn accounts_for_old(
+  before: Sheet,
+  after: Sheet,
+  done: [Spot],
+  unclaimed: [Spot],
+  found: [Change],
+) -> Bool {
   every channel: Int {
+    is_rewired = is_kept_on(before, after, channel) and not is_untouched(before, after, channel)
     times_among(unclaimed, channel) + times_emptied(found, channel)
-      == Int(differs_on(before, after, channel))
+      == if is_rewired {
+        times_among(done, channel)
+      } else {
+        Int(differs_on(before, after, channel))
+      }
   }
 }
 
