@@ -2,7 +2,8 @@ import ../sample/band { trumpet }
 import ../sample/sample { sample_tour }
 import ./fold { Line }
 import ./helpers {
-  pin_from, changes_at, fallback, group, instrument, labels_at, mono, sheet_at, stereo, two_shows,
+  keys_tour, pin_from, changes_at, fallback, group, instrument, labels_at, mono, sheet_at, stereo,
+  two_shows,
 }
 import ./outline { Branch, Id, Input, Inputs }
 import ./outline_edits { change_inputs, rename }
@@ -86,6 +87,12 @@ test "a played list keeps its numbers, and hasn't changed just because an earlie
   expect not tour.has_changed_since(tour.shows[2])
   tour.band.change_at(trumpet, it => rename(edit it, "Cornet"))
   expect tour.has_changed_since(tour.shows[2])
+}
+
+test "like inputs get their homes in the outline's order, though a pair went ahead of one" {
+  tour = keys_tour(each(true, false))
+  expect labels_at(tour, tour.shows[0].id) == "Keys L, Keys R, Keys (mono)"
+  expect labels_at(tour, tour.shows[1].id) == "Voice, Bass, Keys"
 }
 
 test "a new show takes the switch from the show that gives it its set list" {

@@ -511,7 +511,7 @@ test "on paper and on a phone, a change's channels stay on one line at its end" 
 
 test "of two like inputs, the one that keeps its channel stays plugged in, in its new form" {
   tab = open_blank_tab()
-  tab.store(:local, "tour", write_tour(outlines.keys_tour(true)))
+  tab.store(:local, "tour", write_tour(outlines.keys_tour(each(true, false))))
   tab.visit("/")
   for _ in 0..2 {
     tab.click("Input list")
