@@ -8,6 +8,7 @@ import ./helpers {
 import ./outline { Branch, Id, Input, Inputs }
 import ./outline_edits { change_inputs, rename }
 import ./patch { Channel, DeskSize, patch }
+import ./saving { read_tour, write_tour }
 import ./tour { Show, Tour }
 import ./tour_edits { add_show, change_desk, keep_channels, mark_played, rebook_show, remove_show }
 import ./wording { changes_text }
@@ -112,6 +113,24 @@ test "with no earlier list, the switch leaves every input on its usual channel" 
     :fits(usual) = tour.verdict_on(tour.shows[0]) else continue
     tour.shows[0].keeps_channels = true
     expect sheet_at(tour, tour.shows[0].id).feeds == usual.feeds
+  }
+}
+
+// The plan's lines are in the outline's order, and owe nothing to the sheet.
+test "every list gives its inputs in the outline's order, however it was numbered or kept" (
+  seed: u32,
+  keeps_channels: Bool,
+  is_played: Bool,
+) {
+  for size in 1..=12 {
+    var tour = two_shows(seed, 9, size)
+    tell_apart(edit tour.band)
+    tour.shows[1].keeps_channels = keeps_channels
+    if tour.verdict_on(tour.shows[1]) is :short(_) { continue }
+    if is_played { mark_played(edit tour, tour.shows[1].id) }
+    saved = read_tour(write_tour(tour)) else panic("it's well formed")
+    expect inputs_of(sheet_at(saved, tour.shows[1].id)).map(it => (it.feed.name, it.feed.mic))
+      == tour.plan_for(tour.shows[1]).fold.lines().map(it => (it.input.name, it.input.mic))
   }
 }
 
