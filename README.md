@@ -288,9 +288,13 @@ Instruments though nothing changed. A change can be missed if the name has since
 instrument, or if two old lists use it for different ones. An input whose instrument wasn't found
 isn't followed through a rename.
 
+An old list that was played with the switch off, no pins and no dead channel doesn't record the
+outline's order. So **its like inputs give their homes in the order of their channels,** which differs
+only where a pair went ahead of a like input on a full desk.
+
 An old pin records only the inputs that were like its own, and not the rest of its list. So while its
-input is off the list, **it passes to another that has been renamed to match.** Unpinning the input
-and pinning it again mends that.
+input is off the list, **it passes to another that has been renamed to match.** If it was made on a
+list with no order, it has its like inputs by channel too. Unpinning and pinning again mends both.
 
 ## The code
 

@@ -2,9 +2,11 @@ import time
 import ../sample/band { bass, lap_steel, trumpet }
 import ../sample/sample { sample_tour }
 import ./changes { changes }
-import ./helpers { group, instrument, mono, old_sample, pin_from, two_shows }
+import ./helpers { group, instrument, labels_at, mono, old_sample, pin_from, sheet_at, two_shows }
 import ./outline { Input }
 import ./outline_edits { add_group, add_instrument, remove_branch, rename }
+import ./pinning { statuses }
+import ./sheet { Sheet }
 import ./tour_edits { add_show, add_song, mark_played }
 import ./wording { changes_text }
 
@@ -161,13 +163,22 @@ fn changes_at_the_ferry(tour: Tour) -> Text {
   changes_text(changes(previous, sheet))
 }
 
+// Nothing can give an old list back the outline's order, if it didn't keep that.
+fn without_order(take tour: Tour) -> Tour {
+  for edit show in tour.shows {
+    show.played = show.played.map(it => Sheet { ..it, order: [] })
+  }
+
+  tour
+}
+
 test "old played lists get back their instruments, however far they were folded" {
-  expect read_tour(old_sample) == sample_tour()
+  expect read_tour(old_sample) == without_order(sample_tour())
   for size in 10..=32 {
     var tour = sample_tour()
     tour.shows[1].desk.size = size
     mark_played(edit tour, tour.shows[1].id)
-    expect tour.shows[1].played is not none and reopened_as_old(tour) == tour
+    expect tour.shows[1].played is not none and reopened_as_old(tour) == without_order(tour)
   }
 }
 
@@ -210,4 +221,19 @@ test "an old list's input is told from its namesakes by its mic and its player" 
   tour.band.change_at(trumpet, it => it.content =
     :instrument([Input { name: "Bass synth", mic: "DI" }]))
   expect reopened_as_old(tour).shows[1].played?.feeds[5] == tour.shows[1].played?.feeds[5]
+}
+
+// The tour of `keys_tour(false)` with Voice pinned to 2, as it was saved before every list had its
+// order and every pin its namesakes.
+const old_keys: Str = embed "golden/keys_without_order.json"
+
+test "an old pin is still met, and an old list with no order gives its homes by channel" {
+  tour = read_tour(old_keys) else panic("it opens")
+  expect labels_at(tour, tour.shows[0].id) == "Keys L, Keys R, Keys (mono)"
+  expect not tour.has_changed_since(tour.shows[0])
+  expect labels_at(tour, tour.shows[1].id) == "Keys, Voice, Bass"
+  show = tour.shows[1]
+  expect statuses(tour.band, show.pins, show.desk, sheet_at(tour, show.id)) is [pin]
+    and pin.feed.name == "Voice"
+    and pin.obstacle is none
 }

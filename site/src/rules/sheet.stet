@@ -6,7 +6,7 @@ import ./outline {
   Branch, Id, Player, Score, branches_of, has_distinct_ids, id_names_one, is_player_of, is_within,
   or_unnamed, parts_are_listed,
 }
-import ./patch { Channel, Desk, is_sound }
+import ./patch { Channel, Desk, channels_of, is_sound }
 
 pub type Form = mono | summed | left | right
 
@@ -28,8 +28,9 @@ pub data Feed {
 // Something that was given up, such as "Drum kit" for "Three mics".
 pub data Compromise { player: Player, subject: Text, remedy: Text, sacrifice: Score }
 
-// Channel 1 comes first in `feeds`, where none is a channel that's left empty. A sheet that's been
-// renumbered has its inputs' channels in the outline's `order`, which tells like inputs apart.
+// Channel 1 comes first in `feeds`, where none is a channel that's left empty. `order` has the
+// inputs' channels in the outline's order, which tells like inputs apart. An old played list may
+// lack it.
 pub data Sheet { feeds: List<Feed?>, compromises: List<Compromise>, order: List<Int> = [] }
 
 pub fn Feed.label(self) -> Text {
@@ -143,6 +144,7 @@ pub fn Sheet.new(band: Branch, needed: [Id], fold: Fold, channels: [Channel]) ->
   Sheet {
     feeds: channels.map(channel => feed_for(band, needed, channel)),
     compromises: compromises_in(band, band, fold).sorted_by(it => -it.sacrifice),
+    order: channels_of(fold.lines(), channels),
   }
 }
 

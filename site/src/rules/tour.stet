@@ -5,7 +5,7 @@ import json { Json }
 import time
 import ./fold { is_fold_of, is_least_sacrifice, is_shortfall, lines_of, takes_fewest_channels }
 import ./outline { Branch, Id, has_distinct_ids, is_within }
-import ./patch { Channel, Desk, channels_of, is_in_order, is_sound, wastes_none }
+import ./patch { Channel, Desk, is_in_order, is_sound, wastes_none }
 import ./pins { Pin }
 import ./plan { Plan, is_heard, plan }
 import ./renumbering { ends_at_an_input, is_best_sheet, renumber }
@@ -220,12 +220,8 @@ pub proof fn only_numbers_change(tour: Tour, show: Show, previous: Sheet?) {
   }
 }
 
-fn Show.is_renumbered(self) -> Bool {
-  @keeps_channels or not @pins.is_empty() or @desk.dead_channel() is not none
-}
-
 fn Show.numbered(self, usual: Sheet, previous: read Sheet?) -> Sheet {
-  if not @is_renumbered() { return usual }
+  if not @keeps_channels and @pins.is_empty() and @desk.dead_channel() is none { return usual }
   renumber(usual, @desk, @pins, if @keeps_channels { previous } else { none })
 }
 
@@ -238,7 +234,7 @@ fn Tour.usual_verdict_on(self, show: Show) -> Verdict {
   match planned.outcome {
     :fits(channels) => {
       needed = @needed(show.set_list)
-      var sheet = Sheet(@band, needed, planned.fold, channels)
+      sheet = Sheet(@band, needed, planned.fold, channels)
 
       // What the channels carry is on the sheet, since each row describes its channel.
       prove if holds_together(self) { is_right_for(self, show, sheet) } by {
@@ -254,7 +250,6 @@ fn Tour.usual_verdict_on(self, show: Show) -> Verdict {
         }
       }
 
-      if show.is_renumbered() { sheet.order = channels_of(planned.fold.lines(), channels) }
       :fits(sheet)
     }
     :short(by) => :short(by)
