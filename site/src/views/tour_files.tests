@@ -80,6 +80,25 @@ test "a file that isn't a tour changes nothing" {
   expect readout(tab) == ["16 of 16", "50"] and tab.count(role(:dialog)) == 0
 }
 
+test "a file with half a stereo pair on a played list is refused like any other" {
+  set_time_limit(2m)
+  tab = open_tab("/")
+  set_channels(tab, "29")
+  saved = tab.stored(:local, "tour")
+  var damaged = copy state.first_tour
+  some(sheet) = edit damaged.shows[0].played else panic("Albion Hall has been played")
+  match each("empty 8", "empty 7", "swap 8 and 10") {
+    "empty 8" => sheet.feeds[7] = none
+    "empty 7" => sheet.feeds[6] = none
+    else => sheet.feeds.swap(7, 9)
+  }
+
+  open_file(tab, write_tour(damaged))
+  expect tab.count(css("dialog")) == 0
+  expect tab.has_text(css(".toast"), "That file isn’t a Fold-down tour")
+  expect readout(tab) == ["29 of 29", "4"] and tab.stored(:local, "tour") == saved
+}
+
 fn sample_with_next_id(next_id: Int) -> Text { write_tour(Tour { ..state.first_tour, next_id }) }
 
 test "a file whose ids have run out is refused like any other" {
