@@ -102,6 +102,33 @@ test "an edit that would leave a tour unreadable fails" (damage: Damage) {
   expect change_checked(edit tour, it => spoil(edit it, damage)) fails Spoiled {}
 }
 
+// The list is built from whole pairs and stray sides. Two strays in a row may make a pair.
+type Piece = gap | single | pair(is_pad: Bool) | left(is_pad: Bool) | right(is_pad: Bool)
+
+test "a played list is read just when all its pairs are whole, on any channel" (
+  pieces: List<Piece>,
+) {
+  var tour = sample_tour(), feeds = List<Feed?>()
+  some(sheet) = edit tour.shows[0].played else panic("Albion Hall has been played")
+  for piece in pieces[..min(6, pieces.size)] {
+    channels: List<Int> = match piece {
+      :gap => []
+      :single => [1]
+      :pair(is_pad) => if is_pad { [9, 10] } else { [7, 8] }
+      :left(is_pad) => if is_pad { [9] } else { [7] }
+      :right(is_pad) => if is_pad { [10] } else { [8] }
+    }
+
+    feeds += if piece is :gap { [none] } else { channels.map(it => copy sheet.feeds[it - 1]) }
+  }
+
+  sheet.feeds = feeds
+  labels = feeds.map(it => it?.label() else "Empty").join(", ")
+  strays = labels.replace("Overheads L, Overheads R", "").replace("Pad L, Pad R", "")
+  expect (read_tour(write_tour(tour)) is none)
+    == (strays.contains("Overheads") or strays.contains("Pad"))
+}
+
 fn read_with(next_id: Int) -> Tour? {
   read_tour(write_tour(Tour { ..two_shows(0, 4, 4), next_id }))
 }

@@ -6,7 +6,7 @@ import ./outline {
   Branch, Id, Player, Score, branches_of, has_distinct_ids, id_names_one, is_player_of, is_within,
   or_unnamed, parts_are_listed,
 }
-import ./patch { Channel, Desk, channels_of, is_sound }
+import ./patch { Channel, Desk, channels_of, is_sound, largest_desk }
 
 pub type Form = mono | summed | left | right
 
@@ -109,6 +109,11 @@ pub spec fn keeps_pairs(sheet: Sheet, desk: Desk) -> Bool {
       }
     }
   }
+}
+
+// The same, wherever a pair starts.
+pub spec fn has_whole_pairs(sheet: Sheet) -> Bool {
+  keeps_pairs(sheet, Desk { size: largest_desk, pairs_start_odd: false })
 }
 
 // No input is on the dead channel, and nor is either side of a pair.

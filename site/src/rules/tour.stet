@@ -10,7 +10,9 @@ import ./pins { Pin }
 import ./plan { Plan, is_heard, plan }
 import ./renumbering { ends_at_an_input, is_best_sheet, renumber }
 import ./saving { holds_together }
-import ./sheet { Feed, Sheet, avoids_dead, has_same_inputs, is_sheet_of, keeps_pairs, lists }
+import ./sheet {
+  Feed, Sheet, avoids_dead, has_same_inputs, has_whole_pairs, is_sheet_of, keeps_pairs, lists,
+}
 
 pub data Song { key id: Id, title: Text, instruments: List<Id> }
 
@@ -185,9 +187,10 @@ pub fn Tour.verdict_after(self, show: Show, previous: read Sheet?) -> Verdict {
     }
   }
 
-  // Nothing is on a dead channel, whatever the switch and the pins, and on a played list too.
+  // Nothing is on a dead channel and no pair is split, whatever the switch and the pins, and on a
+  // played list too.
   claim if holds_together(self) and (show.played is none or @shows.has(show)) {
-    if result is :fits(sheet) { avoids_dead(sheet, show.desk) }
+    if result is :fits(sheet) { avoids_dead(sheet, show.desk) and has_whole_pairs(sheet) }
   }
 
   if show.played is some(sheet) { return :fits(sheet) }
