@@ -130,7 +130,8 @@ tour that the page will open (`plan_for` and `verdict_after` in tour.stet).
 - **The desk's channels are never exceeded,** counting any that are left empty.
 - **No input is on a dead channel,** whatever the switch and the pins. That holds of a played list too.
 - **A stereo pair is on two adjacent channels, left and then right, or is summed to one as a whole.**
-  If the desk asks for it, every pair starts on an odd channel.
+  That holds of a played list too. On any other, if the desk asks for it, every pair starts on an odd
+  channel.
 - **The sacrifice is the lowest that fits.** If any fold fits the desk, the show has a list, and no
   fold that fits has a lower total. The list's sacrifices add up to that total, and a tie goes to the
   fewer channels.
@@ -183,7 +184,8 @@ renames are followed, and "Old played lists and pins" how such a list can hide a
 A tour is *well formed* if no two things share an id, the next id is free and within its limit, the
 band is a group of at most six levels, its songs and sets name only things that are there, no set has
 a song twice, no show has two pins on one number, a played list fits its desk and has nothing on
-its dead channel, and the shows are in order of date (`holds_together` in saving.stet).
+its dead channel and no split pair, and the shows are in order of date (`holds_together` in
+saving.stet).
 
 **Undo and Redo aren't edits here, and are only tested.** They bring back a whole tour without asking,
 so Undo can take back Mark as played.
@@ -264,6 +266,8 @@ The printout's page breaks have no test.
   instrument with no fallbacks and just one input, of the same name when the typing starts, renames
   that input too.
 - A played show's list is a record. The rules held when it was made, and aren't applied to it again.
+  But a tour is refused as damaged unless each left side on such a list is followed at once by its own
+  right side, and each right side follows its left.
 - A new instrument starts out in every song.
 - A desk has up to 128 channels, and the outline up to six levels, counting the band.
 - A tour's `next_id` may be at most 9,000,000,000,000,000,000, and a file with a larger one is refused.

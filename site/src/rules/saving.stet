@@ -3,7 +3,7 @@ import json
 import ./outline {
   Branch, Id, fits_in, is_within, max_levels, or_unnamed, times_used, uses_are_counted,
 }
-import ./sheet { Feed, Instrument, avoids_dead }
+import ./sheet { Feed, Form, Instrument, Sheet, avoids_dead, has_whole_pairs }
 import ./tour { Show, Song, Tour, max_next_id }
 
 pub fn read_tour(text: Str) -> Tour? {
@@ -59,7 +59,9 @@ pub spec fn is_sound_show(songs: [Song], show: Show) -> Bool {
     })
     and (every channel: Int { show.pins.count(it => it.channel == channel) <= 1 })
     and if show.played is some(sheet) {
-      sheet.feeds.size <= show.desk.size and avoids_dead(sheet, show.desk)
+      sheet.feeds.size <= show.desk.size
+        and avoids_dead(sheet, show.desk)
+        and has_whole_pairs(sheet)
     }
 }
 
@@ -104,7 +106,25 @@ fn is_well_formed_show(tour: Tour, show: Show) -> Bool {
     and tour.set_of(show).size == show.set_list.size
     and are_distinct(show.pins.map(it => Int(it.channel)))
     and (show.played?.feeds.size else 0) <= show.desk.size
-    and (show.played.map(sheet => avoids_dead(sheet, show.desk)) else true)
+    and (show.played.map(sheet => avoids_dead(sheet, show.desk) and splits_no_pair(sheet))
+      else true)
+}
+
+fn splits_no_pair(sheet: Sheet) -> Bool {
+  claim result == has_whole_pairs(sheet)
+
+  for at, channel in sheet.feeds {
+    feed = channel else continue
+    (beside, form) = match feed.form {
+      :left => (at + 1, Form.right)
+      :right => (at - 1, Form.left)
+      else => continue
+    }
+
+    if sheet.feeds.get(beside) != some(Feed { ..copy feed, form }) { return false }
+  }
+
+  true
 }
 
 fn are_distinct(ids: [Id]) -> Bool {
@@ -117,11 +137,18 @@ fn are_distinct(ids: [Id]) -> Bool {
 // They're looked up as the tour is read, so that later edits to the outline can't alter them.
 fn fill_in_old_lists(edit tour: Tour) {
   for edit show in tour.shows {
-    some(sheet) = edit show.played else continue
-    for edit channel in sheet.feeds {
-      if edit channel is some(feed) and feed.instruments.is_empty() {
-        feed.instruments = instruments_by_name(tour.band, feed)
-      }
+    if edit show.played is some(sheet) { fill_in_old_list(tour.band, edit sheet) }
+  }
+}
+
+fn fill_in_old_list(band: Branch, edit sheet: Sheet) {
+  claim sheet.feeds.size == (old sheet).feeds.size
+  claim every at, channel in sheet.feeds { (channel is none) == ((old sheet).feeds[at] is none) }
+  claim if has_whole_pairs(old sheet) { has_whole_pairs(sheet) }
+
+  for edit channel in sheet.feeds {
+    if edit channel is some(feed) and feed.instruments.is_empty() {
+      feed.instruments = instruments_by_name(band, feed)
     }
   }
 }
