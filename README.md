@@ -144,8 +144,8 @@ tour that the page will open (`plan_for` and `verdict_after` in tour.stet).
   as many inputs as possible get their homes, and the list ends at an input (numbering.stet). The ties
   and step 3 are only tested.
 - **A pin never passes to an input that had another name on the pin's list, and is followed through
-  its instrument's rename** (pins.stet). Otherwise, **which input a pin or a home belongs to is only
-  tested,** as is that the page makes a pin from the list that it shows.
+  its instrument's rename** (pins.stet). That leaves out an old pin, as below. Otherwise, **which input
+  a pin or a home belongs to is only tested,** as is that a pin is made from the list that's shown.
 - **The switch and the pins never change which inputs a show has, its sacrifice or its shortfall.**
 - **Each row has its input's name, mic and player, and just the instruments of the set that it picks
   up,** of which there's at least one.
@@ -221,12 +221,15 @@ still is.
 
 - The views: that they pass the right show to the rules, and draw, print and copy what they're given.
   Page tests read back the sample, some random bands and the largest desk.
+- That the page warns just while its tour isn't saved, and that a song isn't saved with an instrument
+  typed but not picked.
 - The wording of the changes. On random pairs of shows, following their text turns one patch into the
   other, including which pairs are summed and which instruments each input picks up, and each line has
   the right name, mic and player.
 - The numbering's ties and its third step, against a model that tries every legal numbering on desks
-  of up to 8 channels. Which input a pin or a home belongs to, and that an unchanged patch stays
-  unchanged. Which pins are refused or listed as not met, and why.
+  of up to 8 channels. Which input a pin or a home belongs to, that a list records the outline's
+  order, and that an unchanged patch stays unchanged. Which pins are refused or listed as not met, and
+  why.
 - The formula for pairs on a desk with a dead channel (`Desk.fits`), against laying them down on every
   desk. That a dead channel which the desk hasn't got changes no list.
 - That a tour with no dead channel has the lists that it had before there were any. Its figures are
@@ -234,7 +237,7 @@ still is.
 - The names in the list of sacrifices, the order of an input's instruments, which pairs get the spare
   channels when there are too few, the chart's scale, and the figures beside the outline's rows.
 - That a well-formed tour reads back as it was saved, that the sample is one, and Undo, two open tabs,
-  old played lists and keeping a tour that can't be read.
+  old played lists and pins, and keeping a tour that can't be read.
 - That the definition of a fold says what's meant. A test compares the search with a separate model
   that tries every combination.
 
@@ -298,7 +301,8 @@ only where a pair went ahead of a like input on a full desk.
 
 An old pin records only the inputs that were like its own, and not the rest of its list. So while its
 input is off the list, **it passes to another that has been renamed to match.** If it was made on a
-list with no order, it has its like inputs by channel too. Unpinning and pinning again mends both.
+list with no order, it has its like inputs by channel too. Unpinning its input and pinning it again
+mends both.
 
 ## The code
 
