@@ -1,24 +1,47 @@
 // Steps and questions that the page tests share.
-import test_tabs { BrowserTab, css }
+import test_tabs { BrowserTab, css, open_blank_tab }
+import ./rules/saving { write_tour }
+import ./rules/tour { Tour }
+
+// Opens the page in a browser that has this text saved as its tour, whether or not it is one.
+pub fn open_on_text(text: Str) -> BrowserTab {
+  tab = open_blank_tab()
+  tab.store(:local, "tour", text)
+  tab.visit("/")
+  tab
+}
+
+pub fn open_on_tour(tour: Tour) -> BrowserTab { open_on_text(write_tour(tour)) }
 
 pub fn go_to_show(tab: BrowserTab, venue: Str) { tab.click(css(".show .venue", text: venue)) }
 
-pub fn set_channels(tab: BrowserTab, size: Str) {
-  tab.type("Channels", size)
+pub fn enter(tab: BrowserTab, field: Str, text: Str) {
+  tab.type(field, text)
   tab.press("enter")
 }
 
-pub fn set_dead(tab: BrowserTab, channel: Str) {
-  tab.type("Dead channel", channel)
-  tab.press("enter")
-}
+pub fn set_channels(tab: BrowserTab, size: Str) { enter(tab, "Channels", size) }
+pub fn set_dead(tab: BrowserTab, channel: Str) { enter(tab, "Dead channel", channel) }
 
 pub const keep_switch = "Keep the last show’s channels"
 
 pub fn readout(tab: BrowserTab) -> List<Text> { tab.texts(css(".readout dd")) }
 
+fn tape_labels(tab: BrowserTab) -> List<Text> { tab.texts(css(".strip .tape")) }
+
 // What's written on the desk's tape, from channel 1 on.
-pub fn tapes(tab: BrowserTab) -> Text { tab.texts(css(".strip .tape")).join(", ") }
+pub fn tapes(tab: BrowserTab) -> Text { tape_labels(tab).join(", ") }
+
+// What's written there for just these channels.
+pub fn on_channels(tab: BrowserTab, channels: [Int]) -> List<Text> {
+  labels = tape_labels(tab)
+  channels.map(channel => copy labels[channel - 1])
+}
+
+pub fn copied(tab: BrowserTab) -> Text {
+  tab.click("Copy as text")
+  tab.copied() else ""
+}
 
 // Each row of the outline that shows, as its name, its setup, its channels and its sacrifice.
 pub fn outline_rows(tab: BrowserTab) -> List<Text> {

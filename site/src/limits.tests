@@ -1,6 +1,6 @@
 // Where the page stops short, and what Undo and a played show leave out. README.md gives each.
 import test_tabs { css, open_tab }
-import ./helpers { choose_branch, go_to_show, readout, set_channels, set_dead, tapes }
+import ./helpers { choose_branch, go_to_show, on_channels, readout, set_channels, set_dead, tapes }
 
 with test_tabs
 
@@ -38,14 +38,12 @@ test "a retyped mic leaves its input's pin unmet, which the tour list doesn't sa
   tab.type("Mic or DI of input 1", "MD421")
   expect tab.texts(css(".show .detail"))[1] == "Mar 12 · sacrifice 0"
   go_to_show(tab, "The Old Granary")
-  var labels = tab.texts(css(".strip .tape"))
-  expect labels[0] == "Kick" and labels[23] == "Trumpet"
+  expect on_channels(tab, [1, 24]) == ["Kick", "Trumpet"]
   expect tab.texts(css(".unmet li span"))
     == ["Trumpet (MD 421, Theo) pinned to 1. It isn’t on the input list."]
 
   tab.type("Mic or DI of input 1", "MD 421")
-  labels = tab.texts(css(".strip .tape"))
-  expect labels[0] == "Trumpet" and labels[17] == "Kick" and tab.count(css(".unmet")) == 0
+  expect on_channels(tab, [1, 18]) == ["Trumpet", "Kick"] and tab.count(css(".unmet")) == 0
 }
 
 test "a played show keeps its list, but its changes follow the show before" {

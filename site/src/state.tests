@@ -1,6 +1,6 @@
 import random
-import test_tabs { BrowserTab, css, open_blank_tab, open_tab, role, wait }
-import ./helpers { go_to_show, readout, set_channels, set_dead }
+import test_tabs { BrowserTab, css, open_tab, role, wait }
+import ./helpers { go_to_show, open_on_text, readout, set_channels, set_dead }
 import ./sample/band as sample_band { banjo, piano }
 
 with test_tabs
@@ -54,19 +54,10 @@ test "two tabs keep each other's changes, and neither can undo the other's" {
 }
 
 test "a saved tour that can't be read is reported, and its text is kept" {
-  tab = open_blank_tab()
-  tab.store(:local, "tour", "\{ damaged")
-  tab.visit("/")
+  tab = open_on_text("\{ damaged")
   expect tab.has_text(role(:alert), "couldn’t be read")
   set_channels(tab, "20")
   expect tab.stored(:local, "tour.unread") == "\{ damaged"
-}
-
-fn open_damaged(text: Str) -> BrowserTab {
-  tab = open_blank_tab()
-  tab.store(:local, "tour", text)
-  tab.visit("/")
-  tab
 }
 
 fn warnings(tab: BrowserTab) -> Int { tab.count(role(:alert), showing: "couldn’t be read") }
@@ -77,7 +68,7 @@ fn discard(tab: BrowserTab) {
 }
 
 test "a tour that can't be read can be downloaded, until it's discarded" {
-  tab = open_damaged("\{ damaged")
+  tab = open_on_text("\{ damaged")
   set_channels(tab, "20")
   tab.reload()
   expect warnings(tab) == 1
@@ -130,7 +121,7 @@ test "every text that couldn't be read comes back exactly, whatever is done next
   set_time_limit(3m)
   first = each(0..Step.all.size)
   var damaged: List<Text> = [if first % 2 == 0 { "" } else { `{"band": 3}` }]
-  tab = open_damaged(damaged[0])
+  tab = open_on_text(damaged[0])
   for step in Step.all[first..] + Step.all[..first] {
     take_step(tab, step, edit damaged)
     expect download_unread(tab).sorted() == damaged.sorted()
@@ -149,7 +140,7 @@ test "every text that couldn't be read comes back exactly, whatever is done next
 }
 
 test "an unread tour that's discarded before any edit stays gone, in every tab" {
-  first = open_damaged("\{ damaged")
+  first = open_on_text("\{ damaged")
   second = open_tab("/")
   if each(true, false) { second.click("Mark as played") }
   expect warnings(first) == 1 and warnings(second) == 1
@@ -162,7 +153,7 @@ test "an unread tour that's discarded before any edit stays gone, in every tab" 
 }
 
 test "discarding an unread tour keeps one that another tab has saved during the question" {
-  tab = open_damaged("\{ damaged")
+  tab = open_on_text("\{ damaged")
   tab.click("Discard it")
   var theirs = sample_tour()
   theirs.band.name = "High Tide"
@@ -173,7 +164,7 @@ test "discarding an unread tour keeps one that another tab has saved during the 
 }
 
 test "an unread tour outlasts a full storage, and discarding it saves what couldn't be" {
-  tab = open_damaged("\{ damaged")
+  tab = open_on_text("\{ damaged")
   tab.set_storage_full(true)
   set_channels(tab, "20")
   expect download_unread(tab) == ["\{ damaged"]
@@ -184,7 +175,7 @@ test "an unread tour outlasts a full storage, and discarding it saves what could
 }
 
 test "the warning fits a phone, and isn't printed" {
-  tab = open_damaged("\{ damaged")
+  tab = open_on_text("\{ damaged")
   tab.resize(360, 740)
   expect tab.is_visible("Download it") and not tab.overflows_horizontally(css("html"))
   tab.set_printing(true)
@@ -378,7 +369,7 @@ test "no step loses another tab's change, whenever that's saved and whether or n
 
 test "a tab whose save has failed never saves over another tab's change, and goes on warning" {
   set_time_limit(2m)
-  tab = open_damaged("\{ damaged")
+  tab = open_on_text("\{ damaged")
   set_channels(tab, "19")
   tab.set_storage_full(true)
   set_channels(tab, "20")

@@ -1,9 +1,9 @@
 import test_tabs { BrowserTab, css, open_tab, wait }
-import ../helpers { go_to_show, keep_switch, readout, set_channels, set_dead, tapes }
+import ../helpers {
+  copied, go_to_show, keep_switch, on_channels, readout, set_channels, set_dead, tapes,
+}
 
 with test_tabs
-
-fn on_channel(tab: BrowserTab, channel: Int) -> Text { tab.texts(css(".strip .tape"))[channel - 1] }
 
 const granary_without_5 = "Kick, Snare, Overhead, Pad (mono), dead, Bass synth, Lead amp, Ines vocal, Keys mix (mono), Glock, Trumpet, Theo vocal, Acoustic DI, Rhythm amp, June vocal, Bass DI"
 
@@ -23,7 +23,7 @@ test "a show folds round its dead channel, until the field is cleared" {
   }
 
   set_dead(tab, each("", " "))
-  expect readout(tab) == ["16 of 16", "50"] and on_channel(tab, 5) == "Bass DI"
+  expect readout(tab) == ["16 of 16", "50"] and on_channels(tab, [5]) == ["Bass DI"]
   tab.click("Undo")
   expect tapes(tab) == granary_without_5 and tab.value("Dead channel") == "5"
 }
@@ -39,7 +39,7 @@ test "what isn't a channel of the desk is refused with the reason, and adds no s
       css(".toast"),
       "wasn’t changed. The desk’s channels are numbered from 1 to 16.",
     )
-    expect tab.value("Dead channel") == "12" and on_channel(tab, 12) == "dead"
+    expect tab.value("Dead channel") == "12" and on_channels(tab, [12]) == ["dead"]
     wait(10s)
   }
 
@@ -53,13 +53,13 @@ test "a dead channel is kept while the desk is too small to have it" {
   set_time_limit(2m)
   tab = open_tab("/")
   set_dead(tab, "12")
-  expect on_channel(tab, 16) == "Theo vocal"
+  expect on_channels(tab, [16]) == ["Theo vocal"]
   set_channels(tab, "10")
   expect readout(tab) == ["10 of 10", "104"] and tab.count(css(".strip.dead")) == 0
   expect tab.value("Dead channel") == "12"
   expect tab.count(css(".bar[data-tip='16 channels: sacrifice 56']")) == 1
   set_channels(tab, "16")
-  expect on_channel(tab, 12) == "dead" and on_channel(tab, 16) == "Theo vocal"
+  expect on_channels(tab, [12, 16]) == ["dead", "Theo vocal"]
 }
 
 test "an input moves off a home that's dead, and a new show has no dead channel" {
@@ -96,7 +96,7 @@ test "a dead channel adds to a shortfall" {
   )
   expect tab.is_visible("Cut Paper Boats, and it fits")
   set_channels(tab, "8")
-  expect readout(tab) == ["7 of 7", "78"] and on_channel(tab, 8) == "Lead amp"
+  expect readout(tab) == ["7 of 7", "78"] and on_channels(tab, [8]) == ["Lead amp"]
 }
 
 test "a dead channel that's off the desk adds to a shortfall only if making that up would reach it" {
@@ -162,8 +162,7 @@ test "a dead channel has its own line, on the screen, on paper and in the copied
   set_dead(tab, "5")
   tab.reload()
   tab.click("Input list")
-  tab.click("Copy as text")
-  expect (tab.copied() else "").contains("\n4. Pad (mono) (DI, Marta)\n5. Dead\n6. Bass synth ")
+  expect copied(tab).contains("\n4. Pad (mono) (DI, Marta)\n5. Dead\n6. Bass synth ")
   expect tab.count(css(".pin")) == 15
   for is_printing in [false, true] {
     tab.set_printing(is_printing)
@@ -182,7 +181,7 @@ test "a played show's dead channel is locked and downloaded, and the next show m
   go_to_show(tab, "The Ferry Inn")
   set_channels(tab, "16")
   tab.click(keep_switch)
-  expect on_channel(tab, 16) == "Bass DI" and on_channel(tab, 5) == "Vocal FX (mono)"
+  expect on_channels(tab, [5, 16]) == ["Vocal FX (mono)", "Bass DI"]
   expect tab.texts(css("[data-kind=move] li")) == ["Glock (SM81, Theo) 10 → 4"]
 
   tab.click("Download this tour")

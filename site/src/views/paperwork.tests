@@ -1,9 +1,10 @@
-import test_tabs { BrowserTab, css, open_blank_tab, open_tab, role }
-import ../helpers { choose_branch, go_to_show, keep_switch, readout, set_channels, tapes }
+import test_tabs { BrowserTab, css, open_tab, role }
+import ../helpers {
+  choose_branch, copied, go_to_show, keep_switch, open_on_tour, readout, set_channels, tapes,
+}
 import ../rules/helpers as outlines
 import ../rules/outline { Branch, Input, Inputs }
 import ../rules/patch { Channel }
-import ../rules/saving { write_tour }
 import ../rules/tour { Tour }
 import ../rules/tour_edits { mark_played }
 import ../sample/band { trumpet }
@@ -24,8 +25,7 @@ fn rows(tab: BrowserTab) -> List<Text> {
 
 // The last part of the copied text, from its heading on.
 fn copied_changes(tab: BrowserTab) -> List<Text> {
-  tab.click("Copy as text")
-  parts = (tab.copied() else "").split_text("\n\n").map(part => "{part}")
+  parts = copied(tab).split_text("\n\n").map(part => "{part}")
   parts[parts.size - 1].lines().map(line => "{line}")
 }
 
@@ -104,9 +104,7 @@ test "empty channels in a row share a line, on the screen, on paper and in the c
   // Of Albion Hall's inputs, these three songs have no use for the ones that were here.
   gaps: List<Text> = ["9–10", "13", "17–18", "21–22", "24–25", "28"]
   expect rows(tab).filter(row => row.contains("Empty")) == gaps.map(it => "{it} | Empty |  |  | ")
-  tab.click("Copy as text")
-  expect (tab.copied() else "").lines().filter_map(it => it.strip_suffix(". Empty").map(n => "{n}"))
-    == gaps
+  expect copied(tab).lines().filter_map(it => it.strip_suffix(". Empty").map(n => "{n}")) == gaps
   tab.set_printing(true)
   expect rows(tab).size == 32 - 4 and rows(tab)[27].starts_with("32 | Harmonica |")
 }
@@ -122,8 +120,7 @@ test "the first show has nothing to compare with, and one that's short has no li
 
 test "the list and its changes are copied as text" {
   tab = open_paperwork("The Ferry Inn")
-  tab.click("Copy as text")
-  lines = (tab.copied() else "").lines()
+  lines = copied(tab).lines()
   expect lines[..3]
     == ["Low Tide Radio at The Ferry Inn, March 13, 2027", "", "1. Kick (Beta 52, Marta)"]
   expect lines[11..16] == [
@@ -214,11 +211,11 @@ test "a show's channels follow an earlier show's, past one that's short" {
 test "the screen, the printout and the copied text have the same changes" {
   set_time_limit(2m)
   tab = open_paperwork(each("The Old Granary", "The Ferry Inn", "Saltmarsh Festival"))
-  copied = copied_changes(tab).filter_map(line => line.strip_prefix("- ").map(it => "{it}"))
-  expect copied.size > 10 and tab.texts(css(".changes li")) == copied
+  lines = copied_changes(tab).filter_map(line => line.strip_prefix("- ").map(it => "{it}"))
+  expect lines.size > 10 and tab.texts(css(".changes li")) == lines
   tab.click("Outline")
   tab.set_printing(true)
-  expect tab.texts(css(".changes li")) == copied
+  expect tab.texts(css(".changes li")) == lines
 }
 
 test "a shared input names only the instruments that are played tonight" {
@@ -260,9 +257,8 @@ test "instruments that join an input are a change, though no channel moves" {
   expect tab.texts(css(".input-list tbody td:last-child"))
     == ["", "", "", "", changed, "", "", changed, changed, ""]
 
-  tab.click("Copy as text")
   items = lines.map(line => "- {line}\n").join("")
-  expect (tab.copied() else "").ends_with("\nChanges from The Old Granary\nInstruments:\n{items}")
+  expect copied(tab).ends_with("\nChanges from The Old Granary\nInstruments:\n{items}")
 }
 
 test "the printout ignores a new name, and has a new instrument on both sides of a pair" {
@@ -378,9 +374,7 @@ test "the desk, the printout and the copied text all show a random band's plan" 
   numbers = List.filled_by(labels.size, at => "{at + 1}")
   listed = labels.map(label => "{if label.is_empty() { "Empty" } else { label }}")
 
-  tab = open_blank_tab()
-  tab.store(:local, "tour", write_tour(tour))
-  tab.visit("/")
+  tab = open_on_tour(tour)
   expect tapes(tab) == (labels + List.filled(size - labels.size, "")).join(", ")
   expect readout(tab) == ["{total.channels} of {size}", "{total.sacrifice}"]
   expect tab.texts(css(".show .detail"))[0] == "Mar 1 · sacrifice {total.sacrifice}"
@@ -396,9 +390,8 @@ test "the desk, the printout and the copied text all show a random band's plan" 
   tab.set_printing(false)
 
   tab.click("Input list")
-  tab.click("Copy as text")
-  copied = (tab.copied() else "").lines()[2..].map(line => "{line.cut_text(" (Branch").0}")
-  expect copied == List.filled_by(labels.size, at => "{numbers[at]}. {listed[at]}")
+  lines = copied(tab).lines()[2..].map(line => "{line.cut_text(" (Branch").0}")
+  expect lines == List.filled_by(labels.size, at => "{numbers[at]}. {listed[at]}")
 }
 
 test "the largest desk is printed and charted to its last channel" {
@@ -408,9 +401,7 @@ test "the largest desk is printed and charted to its last channel" {
   tour.band = outlines.group(0, "Orchestra", [outlines.instrument(1, "Strings", mics)])
   for edit song in tour.songs { song.instruments = [1] }
 
-  tab = open_blank_tab()
-  tab.store(:local, "tour", write_tour(tour))
-  tab.visit("/")
+  tab = open_on_tour(tour)
   expect tab.texts(css(".show .detail")) == ["Mar 1 · sacrifice 0", "Mar 1 · 1 short"]
   expect tab.count(css(".bar")) == 128 and tab.count(css(".bar.too-small")) == 127
   tab.set_printing(true)
@@ -426,9 +417,7 @@ test "the largest desk can lose any channel, even if the band has nothing but pa
   dead = each(1, 64, 127, 128)
   for edit show in tour.shows { show.desk.dead = dead }
 
-  tab = open_blank_tab()
-  tab.store(:local, "tour", write_tour(tour))
-  tab.visit("/")
+  tab = open_on_tour(tour)
   expect readout(tab) == ["127 of 127", "1"]
   expect tab.texts(css(".show .detail"))[1] == "Mar 1 · sacrifice {if dead == 128 { 1 } else { 2 }}"
   tab.set_printing(true)
@@ -440,9 +429,7 @@ test "the largest desk can lose any channel, even if the band has nothing but pa
 const paper_width = 720
 
 fn print_preview(tour: Tour) -> BrowserTab {
-  tab = open_blank_tab()
-  tab.store(:local, "tour", write_tour(tour))
-  tab.visit("/")
+  tab = open_on_tour(tour)
   tab.resize(paper_width, 1000)
   tab.set_printing(true)
   tab
@@ -510,9 +497,7 @@ test "on paper and on a phone, a change's channels stay on one line at its end" 
 }
 
 test "of two like inputs, the one that keeps its channel stays plugged in, in its new form" {
-  tab = open_blank_tab()
-  tab.store(:local, "tour", write_tour(outlines.keys_tour(each(true, false))))
-  tab.visit("/")
+  tab = open_on_tour(outlines.keys_tour(each(true, false)))
   for _ in 0..2 {
     tab.click("Input list")
     expect tapes(tab) == "Voice, Bass, Keys"

@@ -1,5 +1,8 @@
 import test_tabs { BrowserTab, css, open_tab, wait }
-import ../helpers { choose_branch, go_to_show, keep_switch, readout, set_channels, set_dead, tapes }
+import ../helpers {
+  choose_branch, copied, go_to_show, keep_switch, on_channels, readout, set_channels, set_dead,
+  tapes,
+}
 
 with test_tabs
 
@@ -19,17 +22,7 @@ fn pin(tab: BrowserTab, name: Str, from: Int, to: Int) {
   send_pin(tab, "{to}")
 }
 
-fn on_channels(tab: BrowserTab, channels: [Int]) -> List<Text> {
-  labels = tab.texts(css(".strip .tape"))
-  channels.map(channel => copy labels[channel - 1])
-}
-
 fn unmet(tab: BrowserTab) -> List<Text> { tab.texts(css(".unmet li span")) }
-
-fn copied(tab: BrowserTab) -> Text {
-  tab.click("Copy as text")
-  tab.copied() else ""
-}
 
 test "a pin moves only what it has to, and one that's refused adds no step to undo" {
   set_time_limit(2m)

@@ -1,15 +1,10 @@
 import test_tabs { BrowserTab, css, open_tab }
-import ../helpers { choose_branch, go_to_show, outline_rows, readout, set_channels, tapes }
+import ../helpers { choose_branch, enter, go_to_show, outline_rows, readout, set_channels, tapes }
 
 with test_tabs
 
 fn open_setup(tab: BrowserTab, name: Str) { tab.click(css(".setups .title b", text: name)) }
 fn tonight(tab: BrowserTab) -> List<Text> { tab.texts(css(".tonight .title b")) }
-
-fn enter(tab: BrowserTab, field: Str, text: Str) {
-  tab.type(field, text)
-  tab.press("enter")
-}
 
 test "each setup has its price, and tonight's is marked" {
   tab = open_tab("/")

@@ -1,5 +1,5 @@
 import test_tabs { BrowserTab, css, open_tab, role }
-import ../helpers { readout }
+import ../helpers { on_channels, readout }
 
 with test_tabs
 
@@ -18,7 +18,7 @@ test "an instrument that's typed has to be picked before the song is saved" {
   tab.click(role(:option, "Trumpet"))
   expect refusals(tab).is_empty()
   tab.click("Save")
-  expect readout(tab)[1] == "50" and tab.texts(css(".strip .tape"))[11] == "Trumpet"
+  expect readout(tab)[1] == "50" and on_channels(tab, [12]) == ["Trumpet"]
 }
 
 test "a new song isn't added until text that names no instrument is cleared" {
