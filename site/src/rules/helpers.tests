@@ -11,6 +11,16 @@ import ./patch { Desk, DeskSize }
 import ./sheet { Sheet }
 import ./tour { Show, Song, Tour }
 
+// The ids of the sample's shows and songs.
+pub const granary = 72
+pub const ferry = 73
+pub const saltmarsh = 74
+pub const harbour_lights = 61
+pub const static_bloom = 62
+pub const porch_song = 63
+pub const paper_boats = 64
+pub const brass_weather = 66
+
 // The sample as it was downloaded before sheets kept their instruments.
 pub const old_sample: Str = embed "golden/sample_without_instruments.json"
 
@@ -87,29 +97,40 @@ pub fn random_night(seed: u32) -> (Branch, List<Id>) {
   (band, some_ids(edit rng, band))
 }
 
-// A random outline, and the sets of two nights.
-fn random_nights(seed: u32) -> (Branch, List<Id>, List<Id>) {
-  var rng = random.new(seed)
-  band = random_branch(edit rng, 1)
-  (band, some_ids(edit rng, band), some_ids(edit rng, band))
-}
+// The shows of `tour_of`, and so of the tours that are made from it.
+pub const first_show = 1003
+pub const second_show = 1004
 
-// A random band's tour, on desks of these sizes.
-pub fn two_shows(seed: u32, first: DeskSize, second: DeskSize) -> Tour {
-  (band, early, late) = random_nights(seed)
+// Two shows on desks of these sizes. Each has a song of its own, for all the band's instruments.
+pub fn tour_of(band: Branch, first: DeskSize, second: DeskSize) -> Tour {
+  instruments = band.instruments().map(it => it.id)
   date = time.Date.of(2027, 3, 1) else panic("it's a day")
   Tour {
     band,
     songs: [
-      Song { id: 1001, title: "Early", instruments: early },
-      Song { id: 1002, title: "Late", instruments: late },
+      Song { id: 1001, title: "Early", instruments },
+      Song { id: 1002, title: "Late", instruments },
     ],
     shows: [
-      Show { id: 1003, venue: "First", date, desk: Desk { size: first }, set_list: [1001] },
-      Show { id: 1004, venue: "Second", date, desk: Desk { size: second }, set_list: [1002] },
+      Show { id: first_show, venue: "First", date, desk: Desk { size: first }, set_list: [1001] },
+      Show {
+        id: second_show,
+        venue: "Second",
+        date,
+        desk: Desk { size: second },
+        set_list: [1002],
+      },
     ],
     next_id: 1005,
   }
+}
+
+// A random band's tour, with some of its instruments in each show.
+pub fn two_shows(seed: u32, first: DeskSize, second: DeskSize) -> Tour {
+  var rng = random.new(seed)
+  var tour = tour_of(random_branch(edit rng, 1), first, second)
+  for edit song in tour.songs { song.instruments = some_ids(edit rng, tour.band) }
+  tour
 }
 
 // Theo's two keyboards have inputs of one name. The first show is played with the synth on 1–2, and
@@ -126,11 +147,10 @@ pub fn keys_tour(first_keeps_channels: Bool) -> Tour {
     instrument(6, "Bass", [mono("Bass")]),
   ])
 
-  var tour = two_shows(0, 3, 3)
-  tour.band = group(0, "Duo", [theo, june])
-  (tour.songs[0].instruments, tour.songs[1].instruments) = ([2, 3], [2, 3, 5, 6])
+  var tour = tour_of(group(0, "Duo", [theo, june]), 3, 3)
+  tour.songs[0].instruments = [2, 3]
   (tour.shows[0].keeps_channels, tour.shows[1].keeps_channels) = (first_keeps_channels, true)
-  mark_played(edit tour, tour.shows[0].id)
+  mark_played(edit tour, first_show)
   tour
 }
 

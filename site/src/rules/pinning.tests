@@ -2,7 +2,8 @@ import random
 import ../sample/band { trumpet }
 import ../sample/sample { sample_tour }
 import ./helpers {
-  changes_at, group, instrument, labels_at, mono, pin_from, sheet_at, stereo, two_shows,
+  brass_weather, changes_at, first_show, granary, group, instrument, labels_at, mono, pin_from,
+  second_show, sheet_at, stereo, tour_of, two_shows,
 }
 import ./outline { Id, Inputs }
 import ./outline_edits { rename }
@@ -12,9 +13,6 @@ import ./tour_edits {
   add_show, add_to_set, change_desk, cut_from_set, keep_channels, mark_played, pin_input, unpin,
 }
 import ./wording { details, reason }
-
-const granary = 72
-const brass_weather = 66
 
 fn statuses_at(tour: Tour, id: Id) -> List<PinStatus> {
   show = tour.shows.first_where(it => it.id == id) else panic("it's booked")
@@ -34,55 +32,58 @@ fn refusal(edit tour: Tour, show: Id, from: Int, to: Int) -> Text {
 
 // A band of one player, who plays all these instruments at both shows.
 fn solo(rigs: List<Inputs>, desk: Desk) -> Tour {
-  var tour = two_shows(0, 1, 1)
   instruments = List.filled_by(rigs.size, at => instrument(at + 2, "Rig {at}", rigs[at]))
-  tour.band = group(0, "Solo", [group(1, "Ada", instruments)])
-  for edit song in tour.songs { song.instruments = instruments.map(it => it.id) }
+  var tour = tour_of(group(0, "Solo", [group(1, "Ada", instruments)]), desk.size, desk.size)
   for edit show in tour.shows { show.desk = desk }
   tour
 }
 
-const first = 1003
-const second = 1004
-
 test "a new pin is refused with its reason, and changes nothing" {
   var tour = solo([[mono("A"), mono("B"), stereo("C", 1)]], Desk { size: 4 })
-  expect pin_from(edit tour, first, 1, 2) is none
+  expect pin_from(edit tour, first_show, 1, 2) is none
   before = copy tour
-  expect labels_at(tour, first) == "B, A, C L, C R"
+  expect labels_at(tour, first_show) == "B, A, C L, C R"
   for channel in [Int.min_value(), 0, 5, Int.max_value()] {
-    expect refusal(edit tour, first, 1, channel) == "The desk’s channels are numbered from 1 to 4."
+    expect refusal(edit tour, first_show, 1, channel)
+      == "The desk’s channels are numbered from 1 to 4."
   }
 
-  expect refusal(edit tour, first, 1, 2) == "A (Ada) already has a pin with that number."
-  expect refusal(edit tour, first, 1, 3) == "It would leave no place for a stereo pair."
-  expect refusal(edit tour, first, 3, 4) == "It’s a stereo pair, and pairs start on odd channels."
+  expect refusal(edit tour, first_show, 1, 2) == "A (Ada) already has a pin with that number."
+  expect refusal(edit tour, first_show, 1, 3) == "It would leave no place for a stereo pair."
+  expect refusal(edit tour, first_show, 3, 4)
+    == "It’s a stereo pair, and pairs start on odd channels."
 
   // The pair would win the tie, but it mayn't push a pin that's met off its channel.
-  expect refusal(edit tour, first, 3, 1) == "A (Ada) is pinned to 2."
+  expect refusal(edit tour, first_show, 3, 1) == "A (Ada) is pinned to 2."
   expect tour == before
 
-  change_desk(edit tour, first, desk => desk.pairs_start_odd = false)
-  expect refusal(edit tour, first, 3, 4)
+  change_desk(edit tour, first_show, desk => desk.pairs_start_odd = false)
+  expect refusal(edit tour, first_show, 3, 4)
     == "It’s a stereo pair, and can’t start on the desk’s last channel."
 }
 
 test "an input's own pin isn't in the way of its new one" {
   var tour = solo([[mono("A"), mono("B"), stereo("C", 1)]], Desk { size: 4 })
-  for (from, to) in [(1, 2), (2, 2), (2, 4)] { expect pin_from(edit tour, first, from, to) is none }
-  expect labels_at(tour, first) == "C L, C R, B, A" and tour.shows[0].pins.size == 1
-  unpin(edit tour, first, 4)
-  expect labels_at(tour, first) == "A, B, C L, C R"
+  for (from, to) in [(1, 2), (2, 2), (2, 4)] {
+    expect pin_from(edit tour, first_show, from, to) is none
+  }
+
+  expect labels_at(tour, first_show) == "C L, C R, B, A" and tour.shows[0].pins.size == 1
+  unpin(edit tour, first_show, 4)
+  expect labels_at(tour, first_show) == "A, B, C L, C R"
 }
 
 test "a pin follows its input between mono and stereo, and the lower of two that clash is met" {
   var tour = solo([[stereo("A", 1), mono("B")]], Desk { size: 2 })
-  for channel in [1, 2] { expect pin_from(edit tour, first, channel, channel) is none }
-  change_desk(edit tour, first, desk => desk.size = 3)
-  expect labels_at(tour, first) == "A L, A R, B"
-  expect unmet_at(tour, first) == ["B (Ada) on 2: A (Ada) is pinned to 1–2."]
-  change_desk(edit tour, first, desk => desk.size = 1)
-  expect statuses_at(tour, first).map(it => it.obstacle) == [:no_list, :no_list]
+  for channel in [1, 2] {
+    expect pin_from(edit tour, first_show, channel, channel) is none
+  }
+
+  change_desk(edit tour, first_show, desk => desk.size = 3)
+  expect labels_at(tour, first_show) == "A L, A R, B"
+  expect unmet_at(tour, first_show) == ["B (Ada) on 2: A (Ada) is pinned to 1–2."]
+  change_desk(edit tour, first_show, desk => desk.size = 1)
+  expect statuses_at(tour, first_show).map(it => it.obstacle) == [:no_list, :no_list]
 }
 
 test "a pin that isn't met still has its number, and is listed under its input's new names" {
@@ -100,32 +101,32 @@ test "a pin that isn't met still has its number, and is listed under its input's
 
 test "a pin doesn't pass to a like input that was on the list beside its own" {
   var tour = solo([[mono("DI")], [mono("DI")]], Desk { size: 4 })
-  expect pin_from(edit tour, first, 1, 4) is none
-  expect labels_at(tour, first) == "-, DI, -, DI"
+  expect pin_from(edit tour, first_show, 1, 4) is none
+  expect labels_at(tour, first_show) == "-, DI, -, DI"
   tour.songs[0].instruments = [3]
-  expect labels_at(tour, first) == "DI"
-  expect unmet_at(tour, first) == ["DI (Ada) on 4: It isn’t on the input list."]
+  expect labels_at(tour, first_show) == "DI"
+  expect unmet_at(tour, first_show) == ["DI (Ada) on 4: It isn’t on the input list."]
 }
 
 test "of two pins that come to mean one input, the one that was made for it counts" {
   var tour = solo([[mono("DI")], [mono("DI")]], Desk { size: 4 })
   tour.songs[0].instruments = [2]
-  expect pin_from(edit tour, first, 1, 3) is none
+  expect pin_from(edit tour, first_show, 1, 3) is none
   tour.songs[0].instruments = [2, 3]
-  expect pin_from(edit tour, first, 2, 4) is none
+  expect pin_from(edit tour, first_show, 2, 4) is none
   tour.songs[0].instruments = [3]
-  expect labels_at(tour, first) == "-, -, -, DI"
-  expect unmet_at(tour, first) == ["DI (Ada) on 3: It has another pin."]
+  expect labels_at(tour, first_show) == "-, -, -, DI"
+  expect unmet_at(tour, first_show) == ["DI (Ada) on 3: It has another pin."]
 }
 
 test "two inputs that are just the same keep their own channels, with or without the same pin" {
   var tour = solo([[mono("Kick"), mono("Tom"), mono("Tom")]], Desk { size: 6 })
-  expect pin_from(edit tour, first, 2, 6) is none
-  expect labels_at(tour, first) == "Kick, -, Tom, -, -, Tom"
-  if each(true, false) { mark_played(edit tour, first) }
-  if each(true, false) { expect pin_from(edit tour, second, 2, 6) is none }
-  keep_channels(edit tour, second, true)
-  expect changes_at(tour, second).is_empty()
+  expect pin_from(edit tour, first_show, 2, 6) is none
+  expect labels_at(tour, first_show) == "Kick, -, Tom, -, -, Tom"
+  if each(true, false) { mark_played(edit tour, first_show) }
+  if each(true, false) { expect pin_from(edit tour, second_show, 2, 6) is none }
+  keep_channels(edit tour, second_show, true)
+  expect changes_at(tour, second_show).is_empty()
 }
 
 test "a played show's pins are locked, and stay met whatever happens to the outline" {
@@ -141,11 +142,11 @@ test "a played show's pins are locked, and stay met whatever happens to the outl
 
 test "a pin on a dead channel says so, whatever else is in its way" {
   var tour = solo([[mono("A")], [mono("B"), stereo("C", 1)]], Desk { size: 6 })
-  expect pin_from(edit tour, first, 1, 6) is none
+  expect pin_from(edit tour, first_show, 1, 6) is none
   tour.shows[0].desk.dead = 6
-  expect labels_at(tour, first) == "A, B, C L, C R"
+  expect labels_at(tour, first_show) == "A, B, C L, C R"
   for (from, to) in [(1, 6), (2, 6), (3, 6), (3, 5)] {
-    expect refusal(edit tour, first, from, to) == "Channel 6 is dead."
+    expect refusal(edit tour, first_show, from, to) == "Channel 6 is dead."
   }
 
   match each("on the list", "off the list", "short") {
@@ -154,16 +155,16 @@ test "a pin on a dead channel says so, whatever else is in its way" {
     else => {}
   }
 
-  expect unmet_at(tour, first) == ["A (Ada) on 6: Channel 6 is dead."]
+  expect unmet_at(tour, first_show) == ["A (Ada) on 6: Channel 6 is dead."]
 }
 
 test "a pair's pin isn't met while its right side is dead, unless the desk ends before that" {
   var tour = solo([[mono("A"), stereo("B", 1)]], Desk { size: 6 })
-  expect pin_from(edit tour, first, 3, 5) is none
+  expect pin_from(edit tour, first_show, 3, 5) is none
   tour.shows[0].desk.dead = 6
-  expect unmet_at(tour, first) == ["B (Ada) on 5: Channel 6 is dead."]
+  expect unmet_at(tour, first_show) == ["B (Ada) on 5: Channel 6 is dead."]
   tour.shows[0].desk.size = 5
-  expect statuses_at(tour, first).map(it => it.obstacle) == [:last_channel]
+  expect statuses_at(tour, first_show).map(it => it.obstacle) == [:last_channel]
 }
 
 // The inputs that are on their pins, as the channels that they take.
@@ -204,11 +205,11 @@ test "on a random band, a pin is accepted just when it can be met beside the oth
   if tour.verdict_on(tour.shows[1]) is :short(_) { return }
 
   for _ in 0..8 {
-    inputs = inputs_of(sheet_at(tour, second))
+    inputs = inputs_of(sheet_at(tour, second_show))
     input = inputs.get(rng.below(max(1, inputs.size))) else return
     channel = 1 + rng.below(desk.size)
     last = channel + Int(input.feed.form is :left)
-    others = pinned_ranges(tour, second).filter(it => it.0 != input.channel)
+    others = pinned_ranges(tour, second_show).filter(it => it.0 != input.channel)
     taken = others + [(channel, last)]
     pairs = inputs.count(it => it.feed.form is :left) - taken.count(it => it.0 != it.1)
     is_possible = last <= desk.size
@@ -218,10 +219,11 @@ test "on a random band, a pin is accepted just when it can be met beside the oth
       and others.all(((low, high)) => high < channel or last < low)
       and can_fit(taken, pairs, 1, desk)
 
-    expect (pin_from(edit tour, second, input.channel, channel) is none) == is_possible
+    expect (pin_from(edit tour, second_show, input.channel, channel) is none) == is_possible
     if is_possible {
-      expect sheet_at(tour, second).feeds[channel - 1] == input.feed
-      expect pinned_ranges(tour, second) == taken.sorted() and unmet_at(tour, second).is_empty()
+      expect sheet_at(tour, second_show).feeds[channel - 1] == input.feed
+      expect pinned_ranges(tour, second_show) == taken.sorted()
+        and unmet_at(tour, second_show).is_empty()
     }
   }
 }
@@ -249,13 +251,13 @@ test "through any renames and cuts, a pin is for the input that a played list wo
 
   var tour = solo(rigs, Desk { size: 6 + rng.below(7) })
   rename_all(edit tour, edit rng)
-  olds = inputs_of(sheet_at(tour, first))
+  olds = inputs_of(sheet_at(tour, first_show))
   pinned = olds[rng.below(olds.size)]
-  expect pin_from(edit tour, first, pinned.channel, pinned.channel) is none
+  expect pin_from(edit tour, first_show, pinned.channel, pinned.channel) is none
   for _ in 0..4 {
     rename_all(edit tour, edit rng)
-    news = inputs_of(sheet_at(tour, first))
-    holder = statuses_at(tour, first)[0].input
+    news = inputs_of(sheet_at(tour, first_show))
+    holder = statuses_at(tour, first_show)[0].input
     expect holder == old_channels(olds, news).find(some(pinned.channel)).map(at => copy news[at])
     if holder?.namesake is some(id) and olds.any(it => it.namesake == id) {
       expect pinned.namesake == id

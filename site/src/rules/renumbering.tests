@@ -2,8 +2,8 @@ import ../sample/band { trumpet }
 import ../sample/sample { sample_tour }
 import ./fold { Line }
 import ./helpers {
-  keys_tour, pin_from, changes_at, fallback, group, instrument, labels_at, mono, sheet_at, stereo,
-  two_shows,
+  changes_at, fallback, ferry, granary, group, instrument, keys_tour, labels_at, mono, pin_from,
+  saltmarsh, sheet_at, stereo, tour_of, two_shows,
 }
 import ./outline { Branch, Id, Input, Inputs }
 import ./outline_edits { change_inputs, rename }
@@ -12,10 +12,6 @@ import ./saving { read_tour, write_tour }
 import ./tour { Show, Tour }
 import ./tour_edits { add_show, change_desk, keep_channels, mark_played, rebook_show, remove_show }
 import ./wording { changes_text }
-
-const granary = 72
-const ferry = 73
-const saltmarsh = 74
 
 fn keep_on(edit tour: Tour, show: Id, size: DeskSize) {
   change_desk(edit tour, show, desk => desk.size = size)
@@ -208,9 +204,7 @@ test "an unchanged patch stays unchanged, even once the players have been reorde
 
 test "a long run of shows that keep channels is planned, whether they fit or not" {
   set_time_limit(2m)
-  var tour = two_shows(0, 1, 1)
-  tour.band = group(0, "Duo", [instrument(1, "Rig", [mono("A"), mono("B")])])
-  for edit song in tour.songs { song.instruments = [1] }
+  var tour = tour_of(group(0, "Duo", [instrument(1, "Rig", [mono("A"), mono("B")])]), 1, 1)
   tour.shows = List.filled_by(200, at => Show {
     ..tour.shows[0],
     id: 2000 + at,
@@ -223,9 +217,7 @@ test "a long run of shows that keep channels is planned, whether they fit or not
 
 // Both shows have the one instrument, and the first has this desk.
 fn rig_on(rig: Branch, desk: Desk) -> Text {
-  var tour = two_shows(0, 1, 1)
-  tour.band = group(0, "Solo", [rig])
-  for edit song in tour.songs { song.instruments = [rig.id] }
+  var tour = tour_of(group(0, "Solo", [rig]), desk.size, desk.size)
   tour.shows[0].desk = desk
   if tour.verdict_on(tour.shows[0]) is :short(by) { return "{by} short" }
   labels_at(tour, tour.shows[0].id)

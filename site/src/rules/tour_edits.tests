@@ -1,12 +1,9 @@
 import extra/sortable/moves { Place }
 import ../sample/band { banjo }
 import ../sample/sample { sample_tour }
-import ./helpers { sheet_at }
+import ./helpers { granary, porch_song, sheet_at }
 import ./pairing { inputs_of }
 import ./saving { is_well_formed, read_tour, write_tour }
-
-const granary = 72
-const porch_song = 63
 
 test "a new song joins only the set that it was written for" {
   var tour = sample_tour()

@@ -2,7 +2,10 @@ import random
 import ../sample/band { bass_synth, lap_steel, synth }
 import ../sample/sample { sample_tour }
 import ./changes { changes }
-import ./helpers { changes_at, stereo, two_shows }
+import ./helpers {
+  brass_weather, changes_at, ferry, granary, harbour_lights, paper_boats, saltmarsh, static_bloom,
+  stereo, two_shows,
+}
 import ./outline { Branch, Id, Input }
 import ./outline_edits { add_instrument, change_inputs, remove_branch, rename }
 import ./patch { DeskSize }
@@ -230,13 +233,6 @@ test "new names for the instruments leave the crew with the same steps" (seed: u
 }
 
 // The rest are changes on the sample tour, worked out by hand.
-const granary = 72
-const ferry = 73
-const saltmarsh = 74
-const harbour_lights = 61
-const static_bloom = 62
-const paper_boats = 64
-const brass_weather = 66
 const keyboards = 7
 
 fn instrument_lines(tour: Tour, id: Id) -> List<Text> {

@@ -394,14 +394,16 @@ test "the desk, the printout and the copied text all show a random band's plan" 
   expect lines == List.filled_by(labels.size, at => "{numbers[at]}. {listed[at]}")
 }
 
+// One player has all these inputs. The first show has the largest desk, and the second one less.
+fn orchestra(player: Str, inputs: Inputs) -> Tour {
+  band = outlines.group(0, "Orchestra", [outlines.instrument(1, player, inputs)])
+  outlines.tour_of(band, 128, 127)
+}
+
 test "the largest desk is printed and charted to its last channel" {
   set_time_limit(2m)
-  var tour = outlines.two_shows(0, 128, 127)
   mics = List.filled_by(128, at => outlines.mono("Mic {at + 1}"))
-  tour.band = outlines.group(0, "Orchestra", [outlines.instrument(1, "Strings", mics)])
-  for edit song in tour.songs { song.instruments = [1] }
-
-  tab = open_on_tour(tour)
+  tab = open_on_tour(orchestra("Strings", mics))
   expect tab.texts(css(".show .detail")) == ["Mar 1 · sacrifice 0", "Mar 1 · 1 short"]
   expect tab.count(css(".bar")) == 128 and tab.count(css(".bar.too-small")) == 127
   tab.set_printing(true)
@@ -410,10 +412,8 @@ test "the largest desk is printed and charted to its last channel" {
 
 test "the largest desk can lose any channel, even if the band has nothing but pairs" {
   set_time_limit(2m)
-  var tour = outlines.two_shows(0, 128, 127)
   pairs = List.filled_by(64, at => outlines.stereo("Pair {at + 1}", 1))
-  tour.band = outlines.group(0, "Orchestra", [outlines.instrument(1, "Synths", pairs)])
-  for edit song in tour.songs { song.instruments = [1] }
+  var tour = orchestra("Synths", pairs)
   dead = each(1, 64, 127, 128)
   for edit show in tour.shows { show.desk.dead = dead }
 
