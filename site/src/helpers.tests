@@ -1,5 +1,5 @@
 // Steps and questions that the page tests share.
-import test_tabs { BrowserTab, css, open_blank_tab }
+import test_tabs { BrowserTab, css, open_blank_tab, open_tab }
 import ./rules/saving { write_tour }
 import ./rules/tour { Tour }
 
@@ -14,6 +14,13 @@ pub fn open_on_text(text: Str) -> BrowserTab {
 pub fn open_on_tour(tour: Tour) -> BrowserTab { open_on_text(write_tour(tour)) }
 
 pub fn go_to_show(tab: BrowserTab, venue: Str) { tab.click(css(".show .venue", text: venue)) }
+
+pub fn open_paperwork(venue: Str) -> BrowserTab {
+  tab = open_tab("/")
+  go_to_show(tab, venue)
+  tab.click("Input list")
+  tab
+}
 
 pub fn enter(tab: BrowserTab, field: Str, text: Str) {
   tab.type(field, text)
@@ -38,9 +45,20 @@ pub fn on_channels(tab: BrowserTab, channels: [Int]) -> List<Text> {
   channels.map(channel => copy labels[channel - 1])
 }
 
+// Each row of the input list, as its cells.
+pub fn list_rows(tab: BrowserTab) -> List<Text> {
+  tab.texts(css(".input-list tbody td")).chunks(5).map(cells => cells.join(" | "))
+}
+
 pub fn copied(tab: BrowserTab) -> Text {
   tab.click("Copy as text")
   tab.copied() else ""
+}
+
+// The last part of the copied text, from its heading on.
+pub fn copied_changes(tab: BrowserTab) -> List<Text> {
+  parts = copied(tab).split_text("\n\n").map(part => "{part}")
+  parts[parts.size - 1].lines().map(line => "{line}")
 }
 
 // Each row of the outline that shows, as its name, its setup, its channels and its sacrifice.
