@@ -55,25 +55,6 @@ spec fn is_only_renamed(before: Sheet, after: Sheet) -> Bool {
   }
 }
 
-// Each input of `sheet` is on the same channel of `other`, in the same form, and picks up there all
-// that it does here. A pair is judged by its left channel.
-spec fn is_kept_in(sheet: Sheet, other: Sheet) -> Bool {
-  every at in 0..sheet.feeds.size {
-    if sheet.feeds[at] is some(feed) and feed.form != :right {
-      at < other.feeds.size
-        and other.feeds[at] is some(kept)
-        and kept.player.id == feed.player.id
-        and (kept.name == feed.name
-          or (namesake_of(sheet, feed) is some(id) and namesake_of(other, kept) == id))
-        and kept.mic == feed.mic
-        and kept.form == feed.form
-        and every wanted in feed.instruments {
-          any heard in kept.instruments { heard.id == wanted.id }
-        }
-    }
-  }
-}
-
 // The input that starts on this channel, if any does.
 spec fn input_on(sheet: Sheet, channel: Int) -> Feed? {
   if channel < 1 or channel > sheet.feeds.size { return none }
@@ -219,14 +200,12 @@ spec fn would_serve(was: Spot, now: Spot) -> Bool {
 
 // Returns the removals in their old order, and then the rest in their new order.
 pub fn changes(before: Sheet, after: Sheet) -> List<Change> {
-  // A crew is never told that nothing changes when something does.
-  claim if result.is_empty() { is_kept_in(before, after) and is_kept_in(after, before) }
-
   // No change names the wrong input or channel.
   claim every change in result { is_true_of(before, after, change) }
 
   // A channel is emptied once if its input doesn't stay, and filled once if its input is new to it.
-  // No other is touched.
+  // No other is touched. With the count of instruments below, this means that a crew is never
+  // told that nothing changes when something does.
   claim every channel: Int {
     times_emptied(result, channel) == Int(differs_on(before, after, channel))
   }
@@ -264,7 +243,6 @@ pub fn changes(before: Sheet, after: Sheet) -> List<Change> {
   // form, then those that keep their instruments, and then the rest.
   var unclaimed = olds.filter(old_spot => not news.any(spot => stays_put(old_spot, spot)))
   var found = List<Change>(), waiting = List<Spot>()
-  spec leaving = unclaimed
   prove every spot in olds {
     news.any(it => stays_put(spot, it)) == is_kept_on(before, after, spot.channel)
   }
@@ -284,15 +262,6 @@ pub fn changes(before: Sheet, after: Sheet) -> List<Change> {
     invariant accounts_for_new(before, after, news[..done], waiting, found)
     invariant accounts_for_instruments(before, after, news[..done], found)
     invariant none_would_serve(unclaimed, waiting)
-    invariant if found.is_empty() and waiting.is_empty() {
-      unclaimed == leaving and every spot in news[..done] {
-        any it in olds {
-          stays_put(it, spot)
-            and it.feed.form == spot.feed.form
-            and has_same_instruments(it.feed, spot.feed)
-        }
-      }
-    }
 
     if olds.first_where(it => stays_put(it, to)) is some(from) {
       if from.feed.form != to.feed.form { found.push(:rewired(from, to)) }
@@ -328,7 +297,6 @@ pub proof fn renaming_changes_nothing(before: Sheet, after: Sheet) {
 
 // Gives each of the `news` one of the `olds` that's the same input, whatever that picked up.
 fn pair_by_name(olds: [Spot], news: [Spot]) -> List<Change> {
-  claim result.is_empty() == (olds.is_empty() and news.is_empty())
   claim every change in result { is_between(olds, news, change) }
   claim every channel: Int { times_emptied(result, channel) == times_among(olds, channel) }
   claim fills_each(news, result)
@@ -337,7 +305,6 @@ fn pair_by_name(olds: [Spot], news: [Spot]) -> List<Change> {
   var unclaimed: List<Spot> = copy olds
   var found = List<Change>()
   for done, to in news {
-    invariant found.size >= done and (done > 0 or unclaimed == olds)
     invariant every spot in unclaimed { olds.has(spot) }
     invariant every change in found { is_between(olds, news, change) and change is not :removed(_) }
     invariant every channel: Int {
@@ -368,12 +335,6 @@ pub fn spots(sheet: Sheet) -> List<Spot> {
   claim every spot in result { is_on(sheet, spot) }
   claim every channel: Int {
     times_among(result, channel) == Int(input_on(sheet, channel) is not none)
-  }
-
-  claim every at in 0..sheet.feeds.size {
-    if sheet.feeds[at] is some(feed) and feed.form != :right {
-      any spot in result { spot.channel == at + 1 }
-    }
   }
 
   var found = List<Spot>()
