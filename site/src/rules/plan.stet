@@ -1,5 +1,8 @@
 // Puts the rules together: from an outline, a set list's instruments and a desk to a patched show.
-import ./fold { Fold, Line, carries, is_fold_of, lines_of, takes_fewest_channels }
+import ./fold {
+  Fold, Line, carries, is_fold_of, is_least_sacrifice, is_shortfall, lines_of,
+  takes_fewest_channels,
+}
 import ./knapsack { total_channels }
 import ./outline { Branch, Id, branches_of, is_within }
 import ./patch { Channel, Desk, is_in_order, is_sound, patch, reach, times_patched, wastes_none }
@@ -60,22 +63,16 @@ pub fn plan(band: Branch, needed: [Id], desk: Desk) -> Plan {
       and desk.fits(result.fold.total)
   }
 
-  // If any fold fits then the show does, and with no more sacrifice.
-  claim every rival: Fold {
-    if is_fold_of(band, needed, rival) and desk.fits(rival.total) {
-      result.outcome is :fits(_) and result.fold.total.sacrifice <= rival.total.sacrifice
-    }
+  // If any fold fits then the show does, with the least sacrifice. Otherwise the shortfall is
+  // exact, and is that of this fold.
+  claim match result.outcome {
+    :fits(_) => is_least_sacrifice(band, needed, desk, result.fold.total.sacrifice)
+    :short(by) =>
+      is_shortfall(band, needed, desk, by) and reach(desk, result.fold.total) == desk.size + by
   }
 
   // Of two folds with the same sacrifice, it takes the one with fewer channels.
   claim takes_fewest_channels(band, needed, result.fold.total)
-
-  // A shortfall is exact: that many more channels would do, and no fewer.
-  claim if result.outcome is :short(by) {
-    by > 0 and reach(desk, result.fold.total) == desk.size + by and every rival: Fold {
-      if is_fold_of(band, needed, rival) { reach(desk, rival.total) >= desk.size + by }
-    }
-  }
 
   fold = best_fold(band, needed, desk)
   proof lines_are_of_use(band, needed, fold)
