@@ -1,12 +1,11 @@
 // What has to be repatched between one show's sheet and the next.
 part proofs/changes
 
-import ./outline { Id }
-import ./sheet { Feed, Instrument, Sheet, lists, plugged_into }
-
-// An input and its channel, which for a pair is the first of its two. An input that's named after
-// an instrument has that as its `namesake`, by which it's still known if the two are renamed.
-pub data Spot { channel: Int, feed: Feed, namesake: Id? }
+import ./same_input {
+  Spot, are_one_input, has_same_instruments, hear_differently, input_on, is_on, is_same_input,
+  namesake_of, spot_on, spots_by_channel, times_among,
+}
+import ./sheet { Sheet }
 
 pub type Change =
   | removed(Spot)
@@ -24,21 +23,6 @@ pub fn spot_of(change: Change) -> Spot {
   }
 }
 
-pub fn Spot.channels(self) -> Text {
-  if @feed.form is :left { "{@channel}–{@channel + 1}" } else { "{@channel}" }
-}
-
-// The instrument that this input is named after: it picks up no other, and is the only input that
-// the instrument has on this sheet.
-spec fn namesake_of(sheet: Sheet, feed: Feed) -> Id? {
-  opaque
-
-  [only] = feed.instruments else return none
-  id = only.id else return none
-  inputs = sheet.feeds.count(it => it is some(other) and other.form != :right and lists(other, id))
-  if only.name == feed.name and inputs == 1 { id } else { none }
-}
-
 // Each channel has the same player, mic, form and instruments on both nights. An input has another
 // name only where it has followed its instrument's.
 spec fn is_only_renamed(before: Sheet, after: Sheet) -> Bool {
@@ -53,25 +37,6 @@ spec fn is_only_renamed(before: Sheet, after: Sheet) -> Bool {
       else => false
     }
   }
-}
-
-// The input that starts on this channel, if any does.
-spec fn input_on(sheet: Sheet, channel: Int) -> Feed? {
-  if channel < 1 or channel > sheet.feeds.size { return none }
-  feed = sheet.feeds[channel - 1] else return none
-  if feed.form == :right { none } else { feed }
-}
-
-spec fn spot_on(sheet: Sheet, channel: Int) -> Spot? {
-  feed = input_on(sheet, channel) else return none
-  Spot { channel, feed, namesake: namesake_of(sheet, feed) }
-}
-
-pub spec fn is_on(sheet: Sheet, spot: Spot) -> Bool { spot_on(sheet, spot.channel) == spot }
-
-pub spec fn are_one_input(a: Spot, b: Spot) -> Bool {
-  (a.feed.player.id, a.feed.mic) == (b.feed.player.id, b.feed.mic)
-    and (a.feed.name == b.feed.name or (a.namesake is some(id) and b.namesake == id))
 }
 
 // Both sheets have the same input on this channel, in the same form.
@@ -128,21 +93,6 @@ spec fn times_filled(changes: [Change], channel: Int) -> Int {
 // `sheet` has an input on this channel that `other` doesn't have there.
 spec fn differs_on(sheet: Sheet, other: Sheet, channel: Int) -> Bool {
   input_on(sheet, channel) is not none and not is_untouched(sheet, other, channel)
-}
-
-spec fn times_among(spots: [Spot], channel: Int) -> Int { spots.count(it => it.channel == channel) }
-
-// One has an instrument that the other lacks. Those with no id go by name, and may be namesakes.
-spec fn hear_differently(a: Feed, b: Feed) -> Bool {
-  a.instruments.size != b.instruments.size or has_more(a, b) or has_more(b, a)
-}
-
-spec fn has_more(feed: Feed, other: Feed) -> Bool {
-  any extra in feed.instruments {
-    every it in other.instruments {
-      it.id != extra.id or (it.id is none and it.name != extra.name)
-    }
-  }
 }
 
 // The input stays on this channel, with other instruments.
@@ -237,7 +187,7 @@ pub fn changes(before: Sheet, after: Sheet) -> List<Change> {
     }
   }
 
-  (olds, news) = (spots(before), spots(after))
+  (olds, news) = (spots_by_channel(before), spots_by_channel(after))
 
   // Several inputs may have one name. Those that keep their channel are paired first, in whatever
   // form, then those that keep their instruments, and then the rest.
@@ -328,63 +278,6 @@ fn pair_by_name(olds: [Spot], news: [Spot]) -> List<Change> {
 
 fn repatch(from: Spot, to: Spot) -> Change {
   if from.feed.form == to.feed.form { :moved(from, to) } else { :rewired(from, to) }
-}
-
-pub fn spots(sheet: Sheet) -> List<Spot> {
-  claim result.map(spot => spot.feed) == plugged_into(sheet.feeds)
-  claim every spot in result { is_on(sheet, spot) }
-  claim every channel: Int {
-    times_among(result, channel) == Int(input_on(sheet, channel) is not none)
-  }
-
-  var found = List<Spot>()
-  for index, channel in sheet.feeds {
-    invariant found.map(spot => spot.feed) == plugged_into(sheet.feeds[..index])
-    invariant every it: Int {
-      times_among(found, it) == Int(it <= index and input_on(sheet, it) is not none)
-    }
-
-    if channel is some(feed) and feed.form != :right {
-      found.push(Spot { channel: index + 1, feed, namesake: find_namesake(sheet, feed) })
-    }
-  }
-
-  found
-}
-
-// It goes by the sheet and not the outline, which may have changed since that night.
-fn find_namesake(sheet: Sheet, feed: Feed) -> Id? {
-  claim result == namesake_of(sheet, feed)
-
-  [instrument] = feed.instruments else return none
-  if instrument.id is none or instrument.name != feed.name { return none }
-  inputs = sheet.feeds.count(
-    channel => channel is some(other)
-      and other.form != :right
-      and other.instruments.any(it => it.id == instrument.id)
-  )
-  if inputs == 1 { instrument.id } else { none }
-}
-
-// The kick's mic in one setup is the kick's mic in another, since nobody has to touch it.
-pub fn is_same_input(a: Spot, b: Spot) -> Bool {
-  a.feed.player.id == b.feed.player.id
-    and a.feed.mic == b.feed.mic
-    and (a.feed.name == b.feed.name or (a.namesake is not none and a.namesake == b.namesake))
-}
-
-// Instruments go by their ids, so that renaming one changes nothing. Only those with none go by
-// name.
-fn is_same_instrument(a: Instrument, b: Instrument) -> Bool {
-  a.id == b.id and (a.id is not none or a.name == b.name)
-}
-
-pub fn has_same_instruments(a: Feed, b: Feed) -> Bool {
-  claim result == not hear_differently(a, b)
-
-  a.instruments.size == b.instruments.size
-    and a.instruments.all(it => b.instruments.any(other => is_same_instrument(it, other)))
-    and b.instruments.all(it => a.instruments.any(other => is_same_instrument(it, other)))
 }
 
 fn does_same_job(a: Spot, b: Spot) -> Bool {

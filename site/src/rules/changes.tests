@@ -1,5 +1,5 @@
 import ./outline { Player }
-import ./sheet { Form }
+import ./sheet { Feed, Form, Instrument }
 
 fn feed(name: Str, form: Form = :mono, mic: Str = "", player: Int = 1) -> Feed? {
   Feed { player: Player { id: player, number: player, name: "Player" }, name, mic, form }

@@ -3,9 +3,8 @@ import random
 import time
 import ./changes { Change, changes }
 import ./outline { Branch, Fallback, Id, Input, Inputs, Score, Signal }
-import ./pairing { inputs_of }
 import ./pinning { Obstacle }
-import ./pins { Pick }
+import ./same_input { Pick, spots_in_outline_order }
 import ./tour_edits { mark_played, pin_input }
 import ./patch { Desk, DeskSize }
 import ./sheet { Sheet }
@@ -72,7 +71,7 @@ pub fn changes_at(tour: Tour, id: Id) -> List<Change> {
 
 // Pins the input that's now on channel `from`.
 pub fn pin_from(edit tour: Tour, show: Id, from: Int, to: Int) -> Obstacle? {
-  inputs = inputs_of(sheet_at(tour, show))
+  inputs = spots_in_outline_order(sheet_at(tour, show))
   at = inputs.find_where(it => it.channel == from) else panic("an input starts there")
   pin_input(edit tour, show, Pick(inputs, at), to)
 }

@@ -1,10 +1,9 @@
 // Whether each of a show's pins is met and why not, and whether a new one can be.
-import ./changes { Spot }
 import ./outline { Branch, or_unnamed }
-import ./pairing { inputs_of }
-import ./patch { Desk, DeskSize }
-import ./pins { Pick, Pin, pinned_channels }
+import ./patch { Desk }
+import ./pins { Pin, pinned_channels }
 import ./renumbering { renumber }
+import ./same_input { Pick, Spot, spots_in_outline_order }
 import ./sheet { Feed, Sheet }
 
 // Why a pin isn't met, or why it or a dead channel is refused.
@@ -30,7 +29,7 @@ pub fn statuses(band: Branch, pins: [Pin], desk: Desk, sheet: read Sheet?) -> Li
 
   if pins.is_empty() { return [] }
 
-  inputs = if sheet is some(it) { inputs_of(it) } else { [] }
+  inputs = if sheet is some(it) { spots_in_outline_order(it) } else { [] }
   pinned = pinned_channels(pins, inputs)
   var met = List<Spot>()
   for at, input in inputs {
@@ -109,7 +108,7 @@ pub fn with_pin(
 
   if not 1 <= number <= desk.size { fail Obstacle.off_desk(desk.size) }
   if desk.dead_channel() == number { fail Obstacle.dead(number) }
-  inputs = inputs_of(sheet)
+  inputs = spots_in_outline_order(sheet)
   at = picked.find_in(inputs) else fail Obstacle.off_list
   before = statuses(band, pins, desk, sheet)
   own: read PinStatus? = before.first_where(it => it.input == inputs[at])

@@ -7,11 +7,10 @@ import ./helpers {
 }
 import ./outline { Id, Inputs }
 import ./outline_edits { rename }
-import ./pairing { old_channels }
-import ./tour { Show, Tour }
-import ./tour_edits {
-  add_show, add_to_set, change_desk, cut_from_set, keep_channels, mark_played, pin_input, unpin,
-}
+import ./patch { DeskSize }
+import ./same_input { old_channels, spots_in_outline_order }
+import ./tour { Tour }
+import ./tour_edits { add_to_set, change_desk, cut_from_set, keep_channels, mark_played, unpin }
 import ./wording { details, reason }
 
 fn statuses_at(tour: Tour, id: Id) -> List<PinStatus> {
@@ -205,7 +204,7 @@ test "on a random band, a pin is accepted just when it can be met beside the oth
   if tour.verdict_on(tour.shows[1]) is :short(_) { return }
 
   for _ in 0..8 {
-    inputs = inputs_of(sheet_at(tour, second_show))
+    inputs = spots_in_outline_order(sheet_at(tour, second_show))
     input = inputs.get(rng.below(max(1, inputs.size))) else return
     channel = 1 + rng.below(desk.size)
     last = channel + Int(input.feed.form is :left)
@@ -251,12 +250,12 @@ test "through any renames and cuts, a pin is for the input that a played list wo
 
   var tour = solo(rigs, Desk { size: 6 + rng.below(7) })
   rename_all(edit tour, edit rng)
-  olds = inputs_of(sheet_at(tour, first_show))
+  olds = spots_in_outline_order(sheet_at(tour, first_show))
   pinned = olds[rng.below(olds.size)]
   expect pin_from(edit tour, first_show, pinned.channel, pinned.channel) is none
   for _ in 0..4 {
     rename_all(edit tour, edit rng)
-    news = inputs_of(sheet_at(tour, first_show))
+    news = spots_in_outline_order(sheet_at(tour, first_show))
     holder = statuses_at(tour, first_show)[0].input
     expect holder == old_channels(olds, news).find(some(pinned.channel)).map(at => copy news[at])
     if holder?.namesake is some(id) and olds.any(it => it.namesake == id) {

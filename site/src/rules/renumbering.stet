@@ -1,11 +1,10 @@
 // Moves a sheet's inputs from their usual channels to those that the show asks for.
 part proofs/renumbering
 
-import ./changes { Spot }
 import ./numbering { Request, is_best, is_legal, number }
-import ./pairing { inputs_of, old_channels }
 import ./patch { Desk }
 import ./pins { Pin, pinned_channels }
+import ./same_input { Spot, old_channels, spots_in_outline_order }
 import ./sheet { Feed, Sheet, avoids_dead, has_same_inputs, keeps_pairs, plugged_into }
 
 // Each input is on the channel that `order` gives it, and no legal numbering is better.
@@ -16,7 +15,7 @@ pub spec fn is_best_sheet(
   pins: [Pin],
   kept: read Sheet?,
 ) -> Bool {
-  inputs = inputs_of(usual)
+  inputs = spots_in_outline_order(usual)
   requests = requests_for(inputs, pins, kept)
   is_legal(requests, sheet.order, desk)
     and is_best(requests, sheet.order, desk)
@@ -47,7 +46,7 @@ pub fn renumber(usual: Sheet, desk: Desk, pins: [Pin], kept: read Sheet?) -> She
   claim is_best_sheet(usual, result, desk, pins, kept)
   claim if keeps_pairs(usual, desk) { result.channels_used() == usual.channels_used() }
 
-  inputs = inputs_of(usual)
+  inputs = spots_in_outline_order(usual)
   requests = requests_for(inputs, pins, kept)
   channels = number(requests, desk)
   feeds = lay_out(inputs, requests, channels, desk)
@@ -67,7 +66,7 @@ fn requests_for(inputs: [Spot], pins: [Pin], kept: read Sheet?) -> List<Request>
 
   pinned = pinned_channels(pins, inputs)
   homes = if kept is some(sheet) {
-    old_channels(inputs_of(sheet), inputs)
+    old_channels(spots_in_outline_order(sheet), inputs)
   } else {
     inputs.map(input => some(input.channel))
   }

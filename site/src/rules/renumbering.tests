@@ -125,7 +125,8 @@ test "every list gives its inputs in the outline's order, however it was numbere
     if tour.verdict_on(tour.shows[1]) is :short(_) { continue }
     if is_played { mark_played(edit tour, tour.shows[1].id) }
     saved = read_tour(write_tour(tour)) else panic("it's well formed")
-    expect inputs_of(sheet_at(saved, tour.shows[1].id)).map(it => (it.feed.name, it.feed.mic))
+    expect spots_in_outline_order(sheet_at(saved, tour.shows[1].id))
+        .map(it => (it.feed.name, it.feed.mic))
       == tour.plan_for(tour.shows[1]).fold.lines().map(it => (it.input.name, it.input.mic))
   }
 }
@@ -264,8 +265,9 @@ test "with a dead channel, homes are as if it worked, and nothing is put on it" 
 
     // The pin is made first, so it may be on the channel that dies.
     var pinned: Feed? = none
-    if tour.verdict_on(tour.shows[1]) is :fits(sheet) and inputs_of(sheet) is [_, ..] {
-      spot = inputs_of(sheet)[input % inputs_of(sheet).size]
+    if tour.verdict_on(tour.shows[1]) is :fits(sheet) and sheet.channels_used() > 0 {
+      inputs = spots_in_outline_order(sheet)
+      spot = inputs[input % inputs.size]
       if pin_from(edit tour, id, spot.channel, 1 + pin % size) is none { pinned = spot.feed }
     }
 

@@ -240,7 +240,7 @@ test "two old lists agree on instruments that have left the outline" {
   expect changes_at_the_ferry(reopened_as_old(tour)) == "Nothing changes.\n"
 }
 
-test "an old list's input is told from its namesakes by its mic and its player" {
+test "an old list's input is told from others of its name by its mic and its player" {
   var tour = same_show_twice()
   tour.band.change_at(bass, it => it.fallbacks[0].inputs = [
     Input { name: "Bass synth", mic: "D112" },
@@ -251,7 +251,7 @@ test "an old list's input is told from its namesakes by its mic and its player" 
 }
 
 // The tour of `keys_tour(false)` with Voice pinned to 2, as it was saved before every list had its
-// order and every pin its namesakes.
+// order, and every pin its instruments to rule out.
 const old_keys: Str = embed "golden/keys_without_order.json"
 
 test "an old pin is still met, and an old list with no order gives its homes by channel" {

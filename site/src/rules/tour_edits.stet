@@ -5,7 +5,7 @@ import extra/sortable/moves { Move }
 import ./outline { Id, is_within }
 import ./patch { Desk }
 import ./pinning { Obstacle, with_pin }
-import ./pins { Pick }
+import ./same_input { Pick }
 import ./saving { holds_together }
 import ./tour { Show, Song, Tour }
 

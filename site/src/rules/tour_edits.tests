@@ -2,7 +2,7 @@ import extra/sortable/moves { Place }
 import ../sample/band { banjo }
 import ../sample/sample { sample_tour }
 import ./helpers { granary, porch_song, sheet_at }
-import ./pairing { inputs_of }
+import ./same_input { spots_in_outline_order }
 import ./saving { is_well_formed, read_tour, write_tour }
 
 test "a new song joins only the set that it was written for" {
@@ -100,7 +100,7 @@ type Edit =
 test "no edits spoil a tour" (steps: List<(Edit, u8, u8)>) {
   var tour = sample_tour()
   booked = copy tour.shows
-  inputs = inputs_of(sheet_at(tour, granary))
+  inputs = spots_in_outline_order(sheet_at(tour, granary))
   for (step, a, b) in steps {
     (show, song) = (71 + Int(a) % 5, 61 + Int(b) % 8)
     match step {

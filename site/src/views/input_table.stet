@@ -4,10 +4,9 @@ import icons { Icon }
 import extra/data_table
 import ../rules/changes { Change }
 import ../rules/patch { Desk, largest_desk }
+import ../rules/same_input { Pick, spots_in_outline_order }
 import ../rules/sheet { Sheet }
 import ../rules/wording { entries, note_on }
-import ../rules/pairing { inputs_of }
-import ../rules/pins { Pick }
 import ../state
 import ./pin_dialog { PinDialog, Pinning }
 import ./player { hue_of }
@@ -45,7 +44,7 @@ pub view InputTable(sheet: Sheet, desk: Desk, changes: List<Change>) {
   var pinning: Pinning? = none
 
   fn start_pinning(channel: Int) {
-    inputs = inputs_of(sheet)
+    inputs = spots_in_outline_order(sheet)
     at = inputs.find_where(it => it.channel == channel) else panic("an input starts there")
     @pinning = Pinning { show: state.show.id, input: Pick(inputs, at), pin: pin_of(channel) }
   }

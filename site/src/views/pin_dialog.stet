@@ -1,10 +1,9 @@
 // Pins an input to a channel, changes its pin or unpins it.
 import widgets/dialog { AlertDialog }
 import ../rules/outline { Id }
-import ../rules/pins { Pick }
+import ../rules/same_input { Pick, spots_in_outline_order }
 import ../rules/tour_edits { pin_input, unpin }
 import ../rules/wording { details, reason }
-import ../rules/pairing { inputs_of }
 import ../state
 
 // An input and the channel of any pin that it has, as they were when the dialog opened.
@@ -36,7 +35,7 @@ pub view PinDialog(seen: Pinning, on.close) {
   // The input may be on another row now, so the focus is sent after it.
   fn close() {
     if state.verdict is :fits(sheet) {
-      inputs = inputs_of(sheet)
+      inputs = spots_in_outline_order(sheet)
       if seen.input.find_in(inputs) is some(at) { Window.focus("pin-{inputs[at].channel}") }
     }
 
