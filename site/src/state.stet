@@ -7,10 +7,11 @@ import ./rules/outline { Branch, Id }
 import ./rules/outline_edits
 import ./rules/patch { Desk }
 import ./rules/pinning { statuses }
-import ./rules/saving { change_checked, read_tour, write_tour }
+import ./rules/saving { read_tour, write_tour }
 import ./rules/standing
 import ./rules/tour { Tour, max_next_id }
 import ./rules/tour_edits
+import ./rules/well_formed { change_checked }
 import ./sample/sample { sample_tour }
 import ./unread
 

@@ -4,8 +4,8 @@ import ./outline {
   Branch, Content, Fallback, Id, Input, Inputs, Score, differs_only_at, fits_in, is_within,
   max_levels, times_used,
 }
-import ./saving { holds_together }
 import ./tour { Tour }
+import ./well_formed { holds_together }
 
 // `rest` is `whole` with `part` taken out from somewhere under it, and is otherwise just the same.
 spec fn is_cut_from(whole: Branch, part: Branch, rest: Branch) -> Bool {

@@ -1,8 +1,8 @@
 import ../sample/band { banjo, harmony, kit, lap_steel }
 import ../sample/sample { sample_tour }
 import ./helpers { group, instrument, mono, two_shows }
-import ./saving { is_well_formed }
 import ./tour { Song }
+import ./well_formed { is_well_formed }
 
 const ines = 3
 const strings = 6

@@ -1,10 +1,9 @@
-// Reads a tour from the browser's storage or from a file, either of which may hold anything.
+// Writes a tour as text, and reads one back. The text is from the browser's storage or from a file,
+// either of which may hold anything.
 import json
-import ./outline {
-  Branch, Id, fits_in, is_within, max_levels, or_unnamed, times_used, uses_are_counted,
-}
-import ./sheet { Feed, Form, Instrument, Sheet, avoids_dead, has_whole_pairs }
-import ./tour { Show, Song, Tour, max_next_id }
+import ./old_lists { fill_in_old_lists }
+import ./tour { Tour }
+import ./well_formed { holds_together, is_well_formed }
 
 pub fn read_tour(text: Str) -> Tour? {
   claim if result is some(tour) { holds_together(tour) }
@@ -17,160 +16,4 @@ pub fn read_tour(text: Str) -> Tour? {
 
 pub fn write_tour(tour: Tour) -> Text {
   json.encode_deep(tour) catch _ { panic("an outline has only a few levels") }
-}
-
-pub data Spoiled {}
-
-// Today's edits are each proved to keep a tour well formed. This stops a later one that doesn't
-// from being saved, since the whole tour would be unreadable at the next visit.
-pub fn change_checked<R>(edit tour: Tour, make_change: fn(edit Tour) -> R) -> R {
-  claim succeeds == holds_together(tour)
-
-  outcome = make_change(edit tour)
-  if not is_well_formed(tour) { fail Spoiled {} }
-  outcome
-}
-
-// What the page relies on, beyond what the types say.
-pub spec fn holds_together(tour: Tour) -> Bool {
-  tour.band.is_group()
-    and fits_in(tour.band, max_levels)
-    and tour.next_id <= max_next_id
-    and (every id: Id {
-      uses_of(tour, id) <= if id < tour.next_id { 1 } else { 0 }
-    })
-    and (every song in tour.songs {
-      every id in song.instruments { is_within(tour.band, id) }
-    })
-    and (every show in tour.shows { is_sound_show(tour.songs, show) })
-    and is_by_date(tour.shows)
-}
-
-pub spec fn uses_of(tour: Tour, id: Id) -> Int {
-  times_used(tour.band, id)
-    + tour.songs.count(it => it.id == id)
-    + tour.shows.count(it => it.id == id)
-}
-
-pub spec fn is_sound_show(songs: [Song], show: Show) -> Bool {
-  (every id: Id { show.set_list.count_of(id) <= 1 })
-    and (every id in show.set_list {
-      any song in songs { song.id == id }
-    })
-    and (every channel: Int { show.pins.count(it => it.channel == channel) <= 1 })
-    and if show.played is some(sheet) {
-      sheet.feeds.size <= show.desk.size
-        and avoids_dead(sheet, show.desk)
-        and has_whole_pairs(sheet)
-    }
-}
-
-pub spec fn is_by_date(shows: [Show]) -> Bool {
-  every later in 0..shows.size {
-    every earlier in 0..later { shows[earlier].date <= shows[later].date }
-  }
-}
-
-// A tour that fails this isn't read.
-pub fn is_well_formed(tour: Tour) -> Bool {
-  claim result == holds_together(tour)
-
-  ids = tour.band.branches().map(it => it.id)
-    + tour.songs.map(it => it.id)
-    + tour.shows.map(it => it.id)
-  prove every id: Id { ids.count_of(id) == uses_of(tour, id) } by {
-    uses_are_counted(tour.band, id)
-  }
-
-  tour.band.is_group()
-    and tour.band.levels() <= max_levels
-    and tour.next_id <= max_next_id
-    and are_distinct(ids)
-    and ids.all(id => id < tour.next_id)
-    and tour.songs.all(song => song.instruments.all(id => tour.band.has_instrument(id)))
-    and tour.shows.all(show => is_well_formed_show(tour, show))
-    and is_in_date_order(tour.shows)
-}
-
-fn is_in_date_order(shows: [Show]) -> Bool {
-  claim result == is_by_date(shows)
-
-  dates = shows.map(show => show.date)
-  dates == dates.sorted()
-}
-
-fn is_well_formed_show(tour: Tour, show: Show) -> Bool {
-  claim result == is_sound_show(tour.songs, show)
-
-  are_distinct(show.set_list)
-    and tour.set_of(show).size == show.set_list.size
-    and are_distinct(show.pins.map(it => Int(it.channel)))
-    and (show.played?.feeds.size else 0) <= show.desk.size
-    and (show.played.map(sheet => avoids_dead(sheet, show.desk) and splits_no_pair(sheet))
-      else true)
-}
-
-fn splits_no_pair(sheet: Sheet) -> Bool {
-  claim result == has_whole_pairs(sheet)
-
-  for at, channel in sheet.feeds {
-    feed = channel else continue
-    (beside, form) = match feed.form {
-      :left => (at + 1, Form.right)
-      :right => (at - 1, Form.left)
-      else => continue
-    }
-
-    if sheet.feeds.get(beside) != some(Feed { ..copy feed, form }) { return false }
-  }
-
-  true
-}
-
-fn are_distinct(ids: [Id]) -> Bool {
-  claim result == every id: Id { ids.count_of(id) <= 1 }
-
-  Set.of(ids).size == ids.size
-}
-
-// Every input picks something up, so one with no instruments was saved before sheets kept them.
-// They're looked up as the tour is read, so that later edits to the outline can't alter them.
-fn fill_in_old_lists(edit tour: Tour) {
-  for edit show in tour.shows {
-    if edit show.played is some(sheet) { fill_in_old_list(tour.band, edit sheet) }
-  }
-}
-
-fn fill_in_old_list(band: Branch, edit sheet: Sheet) {
-  claim sheet.feeds.size == (old sheet).feeds.size
-  claim every at, channel in sheet.feeds { (channel is none) == ((old sheet).feeds[at] is none) }
-  claim if has_whole_pairs(old sheet) { has_whole_pairs(sheet) }
-
-  for edit channel in sheet.feeds {
-    if edit channel is some(feed) and feed.instruments.is_empty() {
-      feed.instruments = instruments_by_name(band, feed)
-    }
-  }
-}
-
-// An old list names a shared input's instruments, but for an instrument's own it has only the
-// input.
-fn instruments_by_name(band: Branch, feed: Feed) -> List<Instrument> {
-  rig = band.find(feed.player.id)?.instruments() else []
-  if feed.carries.is_empty() {
-    return [sole(rig.filter(it => has_input(it, feed)), feed.name)]
-  }
-
-  feed.carries.map(name => sole(rig.filter(it => or_unnamed(it.name) == name), name))
-}
-
-fn has_input(instrument: Branch, feed: Feed) -> Bool {
-  inputs = (instrument.inputs_of(none) else []) + instrument.fallbacks.flat_map(it => it.inputs)
-  inputs.any(it => or_unnamed(it.name) == feed.name and it.mic.trim() == feed.mic)
-}
-
-// A wrong guess could hide a change, so with several matches, or none, only the name is kept.
-fn sole(matches: [read Branch], name: Str) -> Instrument {
-  [found] = matches else return Instrument { id: none, name }
-  Instrument { id: found.id, name: or_unnamed(found.name) }
 }

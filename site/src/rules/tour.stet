@@ -9,10 +9,10 @@ import ./patch { Channel, Desk, is_in_order, is_sound, wastes_none }
 import ./pins { Pin }
 import ./plan { Plan, is_heard, plan }
 import ./renumbering { ends_at_an_input, is_best_sheet, renumber }
-import ./saving { holds_together }
 import ./sheet {
   Feed, Sheet, avoids_dead, has_same_inputs, has_whole_pairs, is_sheet_of, keeps_pairs, lists,
 }
+import ./well_formed { holds_together }
 
 pub data Song { key id: Id, title: Text, instruments: List<Id> }
 

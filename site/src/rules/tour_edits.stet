@@ -6,8 +6,8 @@ import ./outline { Id, is_within }
 import ./patch { Desk }
 import ./pinning { Obstacle, with_pin }
 import ./same_input { Pick }
-import ./saving { holds_together }
 import ./tour { Show, Song, Tour }
+import ./well_formed { holds_together }
 
 // Every show that had been played, apart from `excepted`, still has the same list, desk, switch and
 // pins.

@@ -3,7 +3,8 @@ import ../sample/band { banjo }
 import ../sample/sample { sample_tour }
 import ./helpers { granary, porch_song, sheet_at }
 import ./same_input { spots_in_outline_order }
-import ./saving { is_well_formed, read_tour, write_tour }
+import ./saving { read_tour, write_tour }
+import ./well_formed { is_well_formed }
 
 test "a new song joins only the set that it was written for" {
   var tour = sample_tour()
