@@ -3,14 +3,17 @@
 import storage
 import extra/undo { History }
 import widgets/toasts
+import ./rules/looking_back { latest_sheet }
 import ./rules/outline { Branch, Id }
 import ./rules/outline_edits
 import ./rules/patch { Desk }
 import ./rules/pinning { statuses }
 import ./rules/saving { read_tour, write_tour }
+import ./rules/show_plan { plan_for }
 import ./rules/standing
 import ./rules/tour { Tour, max_next_id }
 import ./rules/tour_edits
+import ./rules/verdict { verdict_after }
 import ./rules/well_formed { change_checked }
 import ./sample/sample { sample_tour }
 import ./unread
@@ -53,11 +56,11 @@ pub live needed = @tour.needed(@show.set_list)
 
 // The earlier shows are kept apart, so that a change to this one doesn't plan them all again.
 live tour_so_far = @tour.before(@show.id)
-pub live previous = @tour_so_far.map(it => it.latest_sheet(it.shows)) else none
+pub live previous = @tour_so_far.map(it => latest_sheet(it, it.shows)) else none
 
-pub live verdict = @tour.verdict_after(@show, @previous?.1)
+pub live verdict = verdict_after(@tour, @show, @previous?.1)
 pub live pins = statuses(@band, @show.pins, @show.desk, @verdict.sheet())
-pub live standings = standing.standings(@band, @needed, @tour.plan_for(@show).fold)
+pub live standings = standing.standings(@band, @needed, plan_for(@tour, @show).fold)
 
 // The branch that's being edited. Until one is chosen, it's the first instrument.
 pub live branch: Branch =

@@ -3,6 +3,7 @@ import ./fold { Fold, is_fold_of, is_least_sacrifice, is_shortfall }
 import ./outline { Branch, Id }
 import ./patch { Desk, DeskSize }
 import ./search { best_fold, folds, full_fold }
+import ./show_plan { plan_for }
 import ./tour { Show, Song, Tour }
 
 // What the tour list says of a show that's still to be played.
@@ -53,7 +54,7 @@ pub fn curve(band: Branch, needed: [Id], desk: Desk, largest: DeskSize) -> List<
 
 // The tour list and the chart don't look at a show's plan, but they give the same figures.
 pub proof fn figures_agree(tour: Tour, show: Show, largest: DeskSize) {
-  spec planned = tour.plan_for(show)
+  spec planned = plan_for(tour, show)
   spec needed = tour.needed(show.set_list)
   claim outlook(tour.band, needed, show.desk) == match planned.outcome {
     :fits(_) => Outlook.fits(planned.fold.total.sacrifice)
@@ -159,5 +160,5 @@ fn shortfall(tour: Tour, show: Show) -> Int {
     is_shortfall(tour.band, needed, show.desk, result)
   }
 
-  if tour.plan_for(show).outcome is :short(by) { by } else { 0 }
+  if plan_for(tour, show).outcome is :short(by) { by } else { 0 }
 }

@@ -2,6 +2,7 @@
 import random
 import time
 import ./changes { Change, changes }
+import ./looking_back { previous_sheet, verdict_on }
 import ./outline { Branch, Fallback, Id, Input, Inputs, Score, Signal }
 import ./pinning { Obstacle }
 import ./same_input { Pick, spots_in_outline_order }
@@ -55,7 +56,7 @@ pub fn trio() -> Branch {
 
 pub fn sheet_at(tour: Tour, id: Id) -> Sheet {
   show = tour.shows.first_where(it => it.id == id) else panic("it's booked")
-  :fits(sheet) = tour.verdict_on(show) else panic("it fits")
+  :fits(sheet) = verdict_on(tour, show) else panic("it fits")
   sheet
 }
 
@@ -65,7 +66,7 @@ pub fn labels_at(tour: Tour, id: Id) -> Text {
 }
 
 pub fn changes_at(tour: Tour, id: Id) -> List<Change> {
-  (_, previous) = tour.previous_sheet(id) else panic("an earlier show fits")
+  (_, previous) = previous_sheet(tour, id) else panic("an earlier show fits")
   changes(previous, sheet_at(tour, id))
 }
 

@@ -2,12 +2,14 @@ import ../sample/band { bass, lap_steel, trumpet }
 import ../sample/sample { sample_tour }
 import ./changes { changes }
 import ./helpers { labels_at, old_sample, sheet_at }
+import ./looking_back { previous_sheet, verdict_on }
 import ./outline { Input }
 import ./outline_edits { remove_branch, rename }
 import ./pinning { statuses }
 import ./saving { read_tour, write_tour }
 import ./sheet { Sheet }
 import ./tour_edits { mark_played }
+import ./verdict { has_changed_since }
 import ./wording { changes_text }
 
 // Saves the tour with the played lists as they used to be kept, and opens it.
@@ -26,8 +28,8 @@ fn same_show_twice() -> Tour {
 }
 
 fn changes_at_the_ferry(tour: Tour) -> Text {
-  (_, previous) = tour.previous_sheet(tour.shows[2].id) else panic("an earlier show fits")
-  :fits(sheet) = tour.verdict_on(tour.shows[2]) else panic("it fits")
+  (_, previous) = previous_sheet(tour, tour.shows[2].id) else panic("an earlier show fits")
+  :fits(sheet) = verdict_on(tour, tour.shows[2]) else panic("it fits")
   changes_text(changes(previous, sheet))
 }
 
@@ -98,7 +100,7 @@ const old_keys: Str = embed "golden/keys_without_order.json"
 test "an old pin is still met, and an old list with no order gives its homes by channel" {
   tour = read_tour(old_keys) else panic("it opens")
   expect labels_at(tour, tour.shows[0].id) == "Keys L, Keys R, Keys (mono)"
-  expect not tour.has_changed_since(tour.shows[0])
+  expect not has_changed_since(tour, tour.shows[0])
   expect labels_at(tour, tour.shows[1].id) == "Keys, Voice, Bass"
   show = tour.shows[1]
   expect statuses(tour.band, show.pins, show.desk, sheet_at(tour, show.id)) is [pin]

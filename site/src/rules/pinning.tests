@@ -5,17 +5,19 @@ import ./helpers {
   brass_weather, changes_at, first_show, granary, group, instrument, labels_at, mono, pin_from,
   second_show, sheet_at, stereo, tour_of, two_shows,
 }
+import ./looking_back { verdict_on }
 import ./outline { Id, Inputs }
 import ./outline_edits { rename }
 import ./patch { DeskSize }
 import ./same_input { old_channels, spots_in_outline_order }
 import ./tour { Tour }
 import ./tour_edits { add_to_set, change_desk, cut_from_set, keep_channels, mark_played, unpin }
+import ./verdict { has_changed_since }
 import ./wording { details, reason }
 
 fn statuses_at(tour: Tour, id: Id) -> List<PinStatus> {
   show = tour.shows.first_where(it => it.id == id) else panic("it's booked")
-  verdict = tour.verdict_on(show)
+  verdict = verdict_on(tour, show)
   statuses(tour.band, show.pins, show.desk, verdict.sheet())
 }
 
@@ -132,7 +134,7 @@ test "a played show's pins are locked, and stay met whatever happens to the outl
   var tour = sample_tour()
   expect pin_from(edit tour, granary, 12, 1) is none
   mark_played(edit tour, granary)
-  expect not tour.has_changed_since(tour.shows[1])
+  expect not has_changed_since(tour, tour.shows[1])
   tour.band.content = :group([])
   unpin(edit tour, granary, 1)
   expect pin_from(edit tour, granary, 1, 2) == :locked
@@ -201,7 +203,7 @@ test "on a random band, a pin is accepted just when it can be met beside the oth
 
   var tour = two_shows(seed, 12, 12)
   (tour.shows[1].desk, tour.shows[1].keeps_channels) = (desk, keeps_channels)
-  if tour.verdict_on(tour.shows[1]) is :short(_) { return }
+  if verdict_on(tour, tour.shows[1]) is :short(_) { return }
 
   for _ in 0..8 {
     inputs = spots_in_outline_order(sheet_at(tour, second_show))

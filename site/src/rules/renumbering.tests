@@ -5,12 +5,15 @@ import ./helpers {
   changes_at, fallback, ferry, granary, group, instrument, keys_tour, labels_at, mono, pin_from,
   saltmarsh, sheet_at, stereo, tour_of, two_shows,
 }
+import ./looking_back { verdict_on }
 import ./outline { Branch, Id, Input, Inputs }
 import ./outline_edits { change_inputs, rename }
 import ./patch { Channel, DeskSize, patch }
 import ./saving { read_tour, write_tour }
+import ./show_plan { plan_for }
 import ./tour { Show, Tour }
 import ./tour_edits { add_show, change_desk, keep_channels, mark_played, rebook_show, remove_show }
+import ./verdict { has_changed_since }
 import ./wording { changes_text }
 
 fn keep_on(edit tour: Tour, show: Id, size: DeskSize) {
@@ -45,7 +48,7 @@ test "channels are kept from the latest show that has a list" {
   keep_channels(edit tour, granary, true)
   expect labels_at(tour, granary) == kept_granary
   keep_on(edit tour, ferry, 6)
-  expect tour.verdict_on(tour.shows[2]) == :short(2)
+  expect verdict_on(tour, tour.shows[2]) == :short(2)
   keep_on(edit tour, saltmarsh, 16)
   expect labels_at(tour, saltmarsh) == kept_granary.replace("Glock", "Banjo")
   expect steps_under("Move", tour, saltmarsh).is_empty()
@@ -81,9 +84,9 @@ test "a played list keeps its numbers, and hasn't changed just because an earlie
   keep_channels(edit tour, granary, true)
   keep_channels(edit tour, ferry, false)
   expect labels_at(tour, ferry) == labels and tour.shows[2].keeps_channels
-  expect not tour.has_changed_since(tour.shows[2])
+  expect not has_changed_since(tour, tour.shows[2])
   tour.band.change_at(trumpet, it => rename(edit it, "Cornet"))
-  expect tour.has_changed_since(tour.shows[2])
+  expect has_changed_since(tour, tour.shows[2])
 }
 
 test "like inputs get their homes in the outline's order, though a pair went ahead of one" {
@@ -106,7 +109,7 @@ test "with no earlier list, the switch leaves every input on its usual channel" 
   for size in [3, 5, 8, 40] {
     var tour = two_shows(seed, size, size)
     tour.shows[0].desk.pairs_start_odd = pairs_start_odd
-    :fits(usual) = tour.verdict_on(tour.shows[0]) else continue
+    :fits(usual) = verdict_on(tour, tour.shows[0]) else continue
     tour.shows[0].keeps_channels = true
     expect sheet_at(tour, tour.shows[0].id).feeds == usual.feeds
   }
@@ -122,12 +125,12 @@ test "every list gives its inputs in the outline's order, however it was numbere
     var tour = two_shows(seed, 9, size)
     tell_apart(edit tour.band)
     tour.shows[1].keeps_channels = keeps_channels
-    if tour.verdict_on(tour.shows[1]) is :short(_) { continue }
+    if verdict_on(tour, tour.shows[1]) is :short(_) { continue }
     if is_played { mark_played(edit tour, tour.shows[1].id) }
     saved = read_tour(write_tour(tour)) else panic("it's well formed")
     expect spots_in_outline_order(sheet_at(saved, tour.shows[1].id))
         .map(it => (it.feed.name, it.feed.mic))
-      == tour.plan_for(tour.shows[1]).fold.lines().map(it => (it.input.name, it.input.mic))
+      == plan_for(tour, tour.shows[1]).fold.lines().map(it => (it.input.name, it.input.mic))
   }
 }
 
@@ -159,13 +162,13 @@ test "a random show is numbered in the outline's order, by its pins and its home
     var tour = two_shows(seed, first, second)
     tell_apart(edit tour.band)
     tour.shows[1].desk.pairs_start_odd = pairs_start_odd
-    :fits(usual) = tour.verdict_on(tour.shows[1]) else continue
+    :fits(usual) = verdict_on(tour, tour.shows[1]) else continue
     id = tour.shows[1].id
-    lines = tour.plan_for(tour.shows[1]).fold.lines()
+    lines = plan_for(tour, tour.shows[1]).fold.lines()
     if lines.is_empty() { continue }
 
     keep_channels(edit tour, id, keeps_channels)
-    homes = if keeps_channels and tour.verdict_on(tour.shows[0]) is :fits(last) {
+    homes = if keeps_channels and verdict_on(tour, tour.shows[0]) is :fits(last) {
       last
     } else {
       usual
@@ -220,7 +223,7 @@ test "a long run of shows that keep channels is planned, whether they fit or not
 fn rig_on(rig: Branch, desk: Desk) -> Text {
   var tour = tour_of(group(0, "Solo", [rig]), desk.size, desk.size)
   tour.shows[0].desk = desk
-  if tour.verdict_on(tour.shows[0]) is :short(by) { return "{by} short" }
+  if verdict_on(tour, tour.shows[0]) is :short(by) { return "{by} short" }
   labels_at(tour, tour.shows[0].id)
 }
 
@@ -265,19 +268,19 @@ test "with a dead channel, homes are as if it worked, and nothing is put on it" 
 
     // The pin is made first, so it may be on the channel that dies.
     var pinned: Feed? = none
-    if tour.verdict_on(tour.shows[1]) is :fits(sheet) and sheet.channels_used() > 0 {
+    if verdict_on(tour, tour.shows[1]) is :fits(sheet) and sheet.channels_used() > 0 {
       inputs = spots_in_outline_order(sheet)
       spot = inputs[input % inputs.size]
       if pin_from(edit tour, id, spot.channel, 1 + pin % size) is none { pinned = spot.feed }
     }
 
     tour.shows[1].desk.dead = 1 + dead % size
-    :fits(sheet) = tour.verdict_on(tour.shows[1]) else continue
+    :fits(sheet) = verdict_on(tour, tour.shows[1]) else continue
     expect (sheet.feeds.get(dead % size) else none) is none
 
-    lines = tour.plan_for(tour.shows[1]).fold.lines()
+    lines = plan_for(tour, tour.shows[1]).fold.lines()
     usual = patch(lines, Desk { size, pairs_start_odd })
-    last = tour.verdict_on(tour.shows[0])
+    last = verdict_on(tour, tour.shows[0])
     requests = lines.map(it => Request {
       is_pair: it.is_pair(),
       pin: if pinned?.name == it.input.name and pinned?.mic == it.input.mic {
@@ -303,17 +306,18 @@ test "a dead channel that the desk hasn't got changes no list, and leaves a shor
   for size in 1..=9 {
     var tour = two_shows(seed, 9, size)
     tour.shows[1].keeps_channels = keeps_channels
-    verdict = tour.verdict_on(tour.shows[1])
+    verdict = verdict_on(tour, tour.shows[1])
     for dead in size + 1..=size + 4 {
       show = Show { ..tour.shows[1], desk: Desk { size, dead } }
       if not (verdict is :short(by) and size + by >= dead) {
-        expect tour.verdict_on(show) == verdict
+        expect verdict_on(tour, show) == verdict
         continue
       }
 
-      :short(more) = tour.verdict_on(show) else panic("it was short already")
-      expect tour.verdict_on(Show { ..show, desk: show.desk.resized(size + more) }) is :fits(_)
-      expect tour.verdict_on(Show { ..show, desk: show.desk.resized(size + more - 1) }) == :short(1)
+      :short(more) = verdict_on(tour, show) else panic("it was short already")
+      expect verdict_on(tour, Show { ..show, desk: show.desk.resized(size + more) }) is :fits(_)
+      expect verdict_on(tour, Show { ..show, desk: show.desk.resized(size + more - 1) })
+        == :short(1)
     }
   }
 }

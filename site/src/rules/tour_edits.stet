@@ -2,11 +2,13 @@
 // in another tab, does nothing.
 import time
 import extra/sortable/moves { Move }
+import ./looking_back { verdict_on }
 import ./outline { Id, is_within }
 import ./patch { Desk }
 import ./pinning { Obstacle, with_pin }
 import ./same_input { Pick }
 import ./tour { Show, Song, Tour }
+import ./verdict { verdict_after }
 import ./well_formed { holds_together }
 
 // Every show that had been played, apart from `excepted`, still has the same list, desk, switch and
@@ -146,7 +148,7 @@ pub fn pin_input(edit tour: Tour, id: Id, input: Pick, channel: Int) -> Obstacle
   show = tour.shows[at]
 
   // Homes have no say in which pins are met, so the earlier shows needn't be planned.
-  :fits(sheet) = tour.verdict_after(show, none) else return :no_list
+  :fits(sheet) = verdict_after(tour, show, none) else return :no_list
   pins = with_pin(tour.band, show.pins, show.desk, sheet, input, channel) catch obstacle {
     return obstacle
   }
@@ -221,12 +223,12 @@ pub fn mark_played(edit tour: Tour, id: Id) {
     tour.shows[at] == show
       or (show.id == id
         and show.played is none
-        and (old tour).verdict_on(show) is :fits(sheet)
+        and verdict_on(old tour, show) is :fits(sheet)
         and tour.shows[at] == Show { ..show, played: sheet })
   }
 
   at = tour.shows.find_where(it => it.id == id) else return
-  :fits(sheet) = tour.verdict_on(tour.shows[at]) else return
+  :fits(sheet) = verdict_on(tour, tour.shows[at]) else return
   tour.shows[at].played = sheet
 }
 

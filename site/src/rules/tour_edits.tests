@@ -4,6 +4,7 @@ import ../sample/sample { sample_tour }
 import ./helpers { granary, porch_song, sheet_at }
 import ./same_input { spots_in_outline_order }
 import ./saving { read_tour, write_tour }
+import ./verdict { has_changed_since }
 import ./well_formed { is_well_formed }
 
 test "a new song joins only the set that it was written for" {
@@ -76,7 +77,7 @@ test "a dead channel has to be one of the desk's, and is locked once the show is
   mark_played(edit tour, granary)
   expect set_dead_channel(edit tour, granary, none) == :locked
   expect tour.shows.filter_map(show => show.desk.dead_channel()) == [channel]
-  expect not tour.has_changed_since(tour.shows[1])
+  expect not has_changed_since(tour, tour.shows[1])
 }
 
 type Edit =

@@ -6,9 +6,11 @@ import ./helpers {
   brass_weather, changes_at, ferry, granary, harbour_lights, paper_boats, saltmarsh, static_bloom,
   stereo, two_shows,
 }
+import ./looking_back { previous_sheet, verdict_on }
 import ./outline { Branch, Id, Input }
 import ./outline_edits { add_instrument, change_inputs, remove_branch, rename }
 import ./patch { DeskSize }
+import ./show_plan { plan_for }
 import ./tour { Show, Tour }
 import ./tour_edits { add_to_set, mark_played }
 
@@ -19,7 +21,7 @@ data Plug { player: Id, name: Text, is_pair: Bool, is_summed: Bool, instruments:
 // What's plugged in, by its first channel, under the names that the inputs had before any rename.
 // It's none if the show is short.
 fn patch_of(tour: Tour, show: Show) -> Map<Int, Plug>? {
-  :fits(channels) = tour.plan_for(show).outcome else return none
+  :fits(channels) = plan_for(tour, show).outcome else return none
   var patch = Map<Int, Plug>()
   for index, channel in channels {
     if channel is :single(line) | :left(line) {
@@ -121,8 +123,8 @@ test "a crew that follows the changes has every instrument on tonight's input" (
     apply(edit tour.band, change)
     tonight = patch_of(tour, tour.shows[1]) else continue
 
-    (_, previous) = tour.previous_sheet(tour.shows[1].id) else panic("the first show fits")
-    :fits(sheet) = tour.verdict_on(tour.shows[1]) else panic("the second show fits")
+    (_, previous) = previous_sheet(tour, tour.shows[1].id) else panic("the first show fits")
+    :fits(sheet) = verdict_on(tour, tour.shows[1]) else panic("the second show fits")
     text = changes_text(changes(previous, sheet))
     if text == "Nothing changes.\n" { expect before == tonight }
     expect follow(text, before, tonight, tour.band) == tonight
@@ -144,7 +146,7 @@ fn fit_mics(edit branch: Branch, make: Str) {
 
 // What each input should be called, by its first channel. This too is taken from the plan.
 fn names_at(tour: Tour, show: Show) -> Map<Int, Text>? {
-  :fits(channels) = tour.plan_for(show).outcome else return none
+  :fits(channels) = plan_for(tour, show).outcome else return none
   var names = Map<Int, Text>()
   for index, channel in channels {
     if channel is :single(line) | :left(line) {
@@ -221,7 +223,7 @@ test "new names for the instruments leave the crew with the same steps" (seed: u
     var tour = two_shows(seed, first, second)
     name_inputs_after_instruments(edit tour.band)
     mark_played(edit tour, tour.shows[0].id)
-    if tour.shows.any(show => tour.verdict_on(show) is :short(_)) { continue }
+    if tour.shows.any(show => verdict_on(tour, show) is :short(_)) { continue }
 
     steps = steps_at(tour, tour.shows[1].id)
     for id in tour.band.instruments().map(it => it.id) {

@@ -3,8 +3,9 @@ import icons { Icon }
 import locale
 import ../rules/outline { or_unnamed }
 import ../rules/patch { Desk }
-import ../rules/tour { Show, Verdict }
+import ../rules/tour { Show }
 import ../rules/tour_edits
+import ../rules/verdict { Verdict, has_changed_since }
 import ../state
 import ./dead_channel { DeadChannel }
 import ./desk_size { KeepSwitch, SizeControls }
@@ -62,7 +63,7 @@ view Played() {
     <Icon name={icons.lock}/>
     <p>
       "This show has been played, so its input list is kept as it was."
-      if state.tour.has_changed_since(state.show) {
+      if has_changed_since(state.tour, state.show) {
         " The outline or the songs have changed since, and the outline shows how it would fold now."
       }
     </p>

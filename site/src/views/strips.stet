@@ -1,7 +1,7 @@
 // The desk's channel strips, each with its name on a piece of tape in its player's color.
 import ../rules/patch { Desk }
 import ../rules/sheet { Feed }
-import ../rules/tour { Verdict }
+import ../rules/verdict { Verdict }
 import ./player { hue_of }
 
 const strips_in_a_row = 32
