@@ -4,7 +4,7 @@ part proofs/looking_back
 import ./outline { Id }
 import ./sheet { Sheet }
 import ./tour { Show, Tour }
-import ./verdict { Verdict, numbered, usual_verdict_on, verdict_after }
+import ./verdict { Verdict, draft_of, usual_verdict_on, verdict_after }
 import ./well_formed { holds_together }
 
 pub fn verdict_on(tour: Tour, show: Show) -> Verdict {
@@ -14,8 +14,7 @@ pub fn verdict_on(tour: Tour, show: Show) -> Verdict {
     if show.keeps_channels { previous_sheet(tour, show.id)?.1 } else { none },
   )
 
-  previous = if show.keeps_channels { previous_sheet(tour, show.id) } else { none }
-  verdict_after(tour, show, previous?.1)
+  verdict_among(tour, show, tour.shows_before(show.id))
 }
 
 // Returns the latest show before this one that has a sheet. One that's short of channels has none.
@@ -31,8 +30,7 @@ pub fn previous_sheet(tour: Tour, id: Id) -> (Show, Sheet)? {
     }
   }
 
-  position = try tour.shows.find_where(show => show.id == id)
-  latest_sheet(tour, tour.shows[..position])
+  latest_sheet(tour, tour.shows_before(id))
 }
 
 spec fn is_short(tour: Tour, show: Show) -> Bool {
@@ -50,24 +48,24 @@ pub fn latest_sheet(tour: Tour, shows: [Show]) -> (Show, Sheet)? {
     any at in 0..shows.size {
       shows[at] == show
         and (every skipped in shows[at + 1..] { is_short(tour, skipped) })
-        and sheet_after(tour, show, shows[..at]) == sheet
+        and verdict_among(tour, show, shows[..at]) == :fits(sheet)
     }
   }
 
   for at, show in reverse shows {
-    if sheet_after(tour, show, shows[..at]) is some(sheet) { return (show, sheet) }
+    if verdict_among(tour, show, shows[..at]) is :fits(sheet) { return (show, sheet) }
   }
 
   none
 }
 
-// A show that's short doesn't look back, or a run of them would each plan all the others.
-fn sheet_after(tour: Tour, show: Show, earlier: [Show]) -> Sheet? {
+// The `earlier` shows are planned only if the draft is waiting for one's list. Otherwise a run of
+// short shows would each plan all the others.
+fn verdict_among(tour: Tour, show: Show, earlier: [Show]) -> Verdict {
   decreases 2 * earlier.size + 1
-  claim (result is none) == is_short(tour, show)
+  claim (result is :short(_)) == is_short(tour, show)
 
-  if show.played is some(sheet) { return sheet }
-  :fits(usual) = usual_verdict_on(tour, show) else return none
-  previous = if show.keeps_channels { latest_sheet(tour, earlier) } else { none }
-  numbered(show, usual, previous?.1)
+  draft = draft_of(tour, show)
+  previous = if draft is :waiting(_) { latest_sheet(tour, earlier) } else { none }
+  draft.verdict(show, previous?.1)
 }

@@ -91,6 +91,12 @@ pub fn Tour.change_show(edit self, id: Id, make_change: fn(edit Show)) {
   }
 }
 
+// There are none before a show that has gone.
+pub fn Tour.shows_before(self, id: Id) -> [Show] {
+  position = @shows.find_where(show => show.id == id) else return []
+  @shows[..position]
+}
+
 // Returns the tour as far as the show before this one, or none if this is the first.
 pub fn Tour.before(self, id: Id) -> Tour? {
   claim if @shows.find_where(show => show.id == id) is some(position) {

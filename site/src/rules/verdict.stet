@@ -79,26 +79,44 @@ pub fn verdict_after(tour: Tour, show: Show, previous: read Sheet?) -> Verdict {
     if result is :fits(sheet) { avoids_dead(sheet, show.desk) and has_whole_pairs(sheet) }
   }
 
-  if show.played is some(sheet) { return :fits(sheet) }
-  match usual_verdict_on(tour, show) {
-    :fits(usual) => {
-      sheet = numbered(show, usual, previous)
-      prove if holds_together(tour) { is_right_for(tour, show, sheet) } by {
-        stays_right(tour, show, usual, sheet)
-      }
-
-      :fits(sheet)
+  verdict = draft_of(tour, show).verdict(show, previous)
+  prove if holds_together(tour) and show.played is none {
+    if verdict is :fits(sheet) { is_right_for(tour, show, sheet) }
+  } by {
+    if usual_verdict_on(tour, show) is :fits(usual) and verdict is :fits(sheet) {
+      stays_right(tour, show, usual, sheet)
     }
-    :short(by) => :short(by)
   }
+
+  verdict
 }
 
-pub fn numbered(show: Show, usual: Sheet, previous: read Sheet?) -> Sheet {
-  if not show.keeps_channels and show.pins.is_empty() and show.desk.dead_channel() is none {
-    return usual
+// As much of a verdict as a show has by itself. If the list before it counts, that's only its usual
+// sheet, which is `waiting` for its numbers.
+pub type Draft = settled(Verdict) | waiting(usual: Sheet)
+
+pub fn draft_of(tour: Tour, show: Show) -> Draft {
+  if show.played is some(sheet) { :settled(:fits(sheet)) } else { fresh_draft_of(tour, show) }
+}
+
+// The same, as if the show were still to be played. Only this decides whether the list before
+// counts.
+fn fresh_draft_of(tour: Tour, show: Show) -> Draft {
+  usual = match take usual_verdict_on(tour, show) {
+    :fits(sheet) => sheet
+    :short(by) => return :settled(:short(by))
   }
 
-  renumber(usual, show.desk, show.pins, if show.keeps_channels { previous } else { none })
+  if show.keeps_channels { return :waiting(usual) }
+  if show.pins.is_empty() and show.desk.dead_channel() is none { return :settled(:fits(usual)) }
+  :settled(:fits(renumber(usual, show.desk, show.pins, none)))
+}
+
+pub fn Draft.verdict(take self, show: Show, previous: read Sheet?) -> Verdict {
+  match take self {
+    :settled(verdict) => verdict
+    :waiting(usual) => :fits(renumber(usual, show.desk, show.pins, previous))
+  }
 }
 
 // What the outline and the songs give as they are now, even for a show that's been played. Each
@@ -136,6 +154,6 @@ pub fn usual_verdict_on(tour: Tour, show: Show) -> Verdict {
 // channels, it keeps its own, since a change to an earlier show is no change to this one.
 pub fn has_changed_since(tour: Tour, show: Show) -> Bool {
   played = show.played else return false
-  :fits(usual) = usual_verdict_on(tour, show) else return true
-  numbered(show, usual, played).as_printed() != played.as_printed()
+  :fits(sheet) = fresh_draft_of(tour, show).verdict(show, played) else return true
+  sheet.as_printed() != played.as_printed()
 }
