@@ -11,7 +11,7 @@ import ./rules/pinning { statuses }
 import ./rules/saving { read_tour, write_tour }
 import ./rules/show_plan { plan_for }
 import ./rules/standing
-import ./rules/tour { Tour, max_next_id }
+import ./rules/tour { Show, Tour, max_next_id, needed_by }
 import ./rules/tour_edits
 import ./rules/verdict { verdict_after }
 import ./rules/well_formed { change_checked }
@@ -51,16 +51,17 @@ pub live can_undo = @history.can_undo()
 pub live can_redo = @history.can_redo()
 
 pub live band = @tour.band
+live songs = @tour.songs
 pub live show = @tour.shows.first_where(it => it.id == @chosen_show) else @tour.next_show()
-pub live needed = @tour.needed(@show.set_list)
+pub live needed = needed_by(@songs, @show.set_list)
 
 // The earlier shows are kept apart, so that a change to this one doesn't plan them all again.
-live tour_so_far = @tour.before(@show.id)
-pub live previous = @tour_so_far.map(it => latest_sheet(it, it.shows)) else none
+live earlier_shows: List<Show> = @tour.shows_before(@show.id)
+pub live previous = latest_sheet(@band, @songs, @earlier_shows)
 
 pub live verdict = verdict_after(@tour, @show, @previous?.1)
 pub live pins = statuses(@band, @show.pins, @show.desk, @verdict.sheet())
-pub live standings = standing.standings(@band, @needed, plan_for(@tour, @show).fold)
+pub live standings = standing.standings(@band, @needed, plan_for(@band, @songs, @show).fold)
 
 // The branch that's being edited. Until one is chosen, it's the first instrument.
 pub live branch: Branch =

@@ -4,7 +4,7 @@ import ./outline { Branch, Id }
 import ./patch { Desk, DeskSize }
 import ./search { best_fold, folds, full_fold }
 import ./show_plan { plan_for }
-import ./tour { Show, Song, Tour }
+import ./tour { Show, Song, Tour, needed_by }
 
 // What the tour list says of a show that's still to be played.
 pub type Outlook = fits(sacrifice: Int) | short(by: Int)
@@ -54,8 +54,8 @@ pub fn curve(band: Branch, needed: [Id], desk: Desk, largest: DeskSize) -> List<
 
 // The tour list and the chart don't look at a show's plan, but they give the same figures.
 pub proof fn figures_agree(tour: Tour, show: Show, largest: DeskSize) {
-  spec planned = plan_for(tour, show)
-  spec needed = tour.needed(show.set_list)
+  spec planned = plan_for(tour.band, tour.songs, show)
+  spec needed = needed_by(tour.songs, show.set_list)
   claim outlook(tour.band, needed, show.desk) == match planned.outcome {
     :fits(_) => Outlook.fits(planned.fold.total.sacrifice)
     :short(by) => Outlook.short(by)
@@ -151,7 +151,7 @@ fn without(show: Show, song: Song) -> Show {
 
 // It's 0 if the show fits.
 fn shortfall(tour: Tour, show: Show) -> Int {
-  spec needed = tour.needed(show.set_list)
+  spec needed = needed_by(tour.songs, show.set_list)
   claim if result == 0 {
     any fold: Fold {
       is_fold_of(tour.band, needed, fold) and show.desk.fits(fold.total)
@@ -160,5 +160,5 @@ fn shortfall(tour: Tour, show: Show) -> Int {
     is_shortfall(tour.band, needed, show.desk, result)
   }
 
-  if plan_for(tour, show).outcome is :short(by) { by } else { 0 }
+  if plan_for(tour.band, tour.songs, show).outcome is :short(by) { by } else { 0 }
 }

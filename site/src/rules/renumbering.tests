@@ -130,7 +130,9 @@ test "every list gives its inputs in the outline's order, however it was numbere
     saved = read_tour(write_tour(tour)) else panic("it's well formed")
     expect spots_in_outline_order(sheet_at(saved, tour.shows[1].id))
         .map(it => (it.feed.name, it.feed.mic))
-      == plan_for(tour, tour.shows[1]).fold.lines().map(it => (it.input.name, it.input.mic))
+      == plan_for(tour.band, tour.songs, tour.shows[1]).fold
+        .lines()
+        .map(it => (it.input.name, it.input.mic))
   }
 }
 
@@ -164,7 +166,7 @@ test "a random show is numbered in the outline's order, by its pins and its home
     tour.shows[1].desk.pairs_start_odd = pairs_start_odd
     :fits(usual) = verdict_on(tour, tour.shows[1]) else continue
     id = tour.shows[1].id
-    lines = plan_for(tour, tour.shows[1]).fold.lines()
+    lines = plan_for(tour.band, tour.songs, tour.shows[1]).fold.lines()
     if lines.is_empty() { continue }
 
     keep_channels(edit tour, id, keeps_channels)
@@ -278,7 +280,7 @@ test "with a dead channel, homes are as if it worked, and nothing is put on it" 
     :fits(sheet) = verdict_on(tour, tour.shows[1]) else continue
     expect (sheet.feeds.get(dead % size) else none) is none
 
-    lines = plan_for(tour, tour.shows[1]).fold.lines()
+    lines = plan_for(tour.band, tour.songs, tour.shows[1]).fold.lines()
     usual = patch(lines, Desk { size, pairs_start_odd })
     last = verdict_on(tour, tour.shows[0])
     requests = lines.map(it => Request {

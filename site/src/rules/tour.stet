@@ -65,15 +65,6 @@ pub fn Tour.set_of(self, show: Show) -> List<Song> {
   show.set_list.filter_map(id => @songs.first_where(song => song.id == id))
 }
 
-// Returns the instruments that any song of the set list uses.
-pub fn Tour.needed(self, set_list: [Id]) -> List<Id> {
-  claim every id: Id {
-    result.has(id) == any song in @songs { set_list.has(song.id) and song.instruments.has(id) }
-  }
-
-  Set.of(@songs.filter(song => set_list.has(song.id)).flat_map(song => song.instruments)).keys()
-}
-
 // Returns the first show that's still to be played, or the last if they all have been.
 pub fn Tour.next_show(self) -> Show {
   @shows.first_where(show => show.played is none) else @shows[@shows.size - 1]
@@ -93,21 +84,19 @@ pub fn Tour.change_show(edit self, id: Id, make_change: fn(edit Show)) {
 
 // There are none before a show that has gone.
 pub fn Tour.shows_before(self, id: Id) -> [Show] {
+  claim if @shows.find_where(show => show.id == id) is some(position) {
+    result == @shows[..position]
+  }
+
   position = @shows.find_where(show => show.id == id) else return []
   @shows[..position]
 }
 
-// Returns the tour as far as the show before this one, or none if this is the first.
-pub fn Tour.before(self, id: Id) -> Tour? {
-  claim if @shows.find_where(show => show.id == id) is some(position) {
-    if result is some(tour) {
-      tour == Tour { ..self, shows: tour.shows } and tour.shows == @shows[..position]
-    } else {
-      position == 0
-    }
+// Returns the instruments that any song of the set list uses.
+pub fn needed_by(songs: [Song], set_list: [Id]) -> List<Id> {
+  claim every id: Id {
+    result.has(id) == any song in songs { set_list.has(song.id) and song.instruments.has(id) }
   }
 
-  position = try @shows.find_where(show => show.id == id)
-  if position == 0 { return none }
-  Tour { band: @band, songs: @songs, shows: @shows[..position], next_id: @next_id }
+  Set.of(songs.filter(song => set_list.has(song.id)).flat_map(song => song.instruments)).keys()
 }

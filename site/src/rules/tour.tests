@@ -3,7 +3,7 @@ import ../sample/sample { sample_tour }
 
 test "only the songs in the set list decide what's needed" {
   tour = sample_tour()
-  needed = tour.needed(tour.shows[2].set_list)
+  needed = needed_by(tour.songs, tour.shows[2].set_list)
   expect needed.has(kit) and not needed.has(banjo) and not needed.has(pad)
   expect needed.count(id => id == kit) == 1
 }

@@ -40,7 +40,7 @@ test "a played show has changed if it would no longer fit" {
   var tour = sample_tour()
   tour.band.change_at(banjo, it => it.content = :instrument(List.filled(40, Input { name: "Mic" })))
   tour.band.change_at(banjo, it => it.fallbacks.clear())
-  expect plan_for(tour, tour.shows[0]).outcome is :short(_)
+  expect plan_for(tour.band, tour.songs, tour.shows[0]).outcome is :short(_)
   expect has_changed_since(tour, tour.shows[0])
 }
 

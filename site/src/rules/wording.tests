@@ -11,7 +11,7 @@ import ./outline { Branch, Id, Input }
 import ./outline_edits { add_instrument, change_inputs, remove_branch, rename }
 import ./patch { DeskSize }
 import ./show_plan { plan_for }
-import ./tour { Show, Tour }
+import ./tour { Show, Tour, needed_by }
 import ./tour_edits { add_to_set, mark_played }
 
 // A crew follows the written changes between two random shows. What they should end up with is
@@ -21,11 +21,12 @@ data Plug { player: Id, name: Text, is_pair: Bool, is_summed: Bool, instruments:
 // What's plugged in, by its first channel, under the names that the inputs had before any rename.
 // It's none if the show is short.
 fn patch_of(tour: Tour, show: Show) -> Map<Int, Plug>? {
-  :fits(channels) = plan_for(tour, show).outcome else return none
+  :fits(channels) = plan_for(tour.band, tour.songs, show).outcome else return none
   var patch = Map<Int, Plug>()
   for index, channel in channels {
     if channel is :single(line) | :left(line) {
-      heard = tour.needed(show.set_list).filter(id => id == line.owner or line.input.hears.has(id))
+      heard = needed_by(tour.songs, show.set_list)
+        .filter(id => id == line.owner or line.input.hears.has(id))
       patch[index + 1] = Plug {
         player: tour.band.player_of(line.owner).id,
         name: line.input.name.strip_prefix("New ") else line.input.name,
@@ -146,7 +147,7 @@ fn fit_mics(edit branch: Branch, make: Str) {
 
 // What each input should be called, by its first channel. This too is taken from the plan.
 fn names_at(tour: Tour, show: Show) -> Map<Int, Text>? {
-  :fits(channels) = plan_for(tour, show).outcome else return none
+  :fits(channels) = plan_for(tour.band, tour.songs, show).outcome else return none
   var names = Map<Int, Text>()
   for index, channel in channels {
     if channel is :single(line) | :left(line) {

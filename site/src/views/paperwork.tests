@@ -128,7 +128,7 @@ fn label_on(channel: Channel) -> Text {
 fn busy_tour(seed: u32, has_gap: Bool) -> Tour {
   for offset in 0..5000 {
     tour = outlines.two_shows(seed +% u32(offset), if has_gap { 24 } else { 5 }, 24)
-    planned = plan_for(tour, tour.shows[0])
+    planned = plan_for(tour.band, tour.songs, tour.shows[0])
     :fits(channels) = planned.outcome else continue
     is_busy = if has_gap {
       channels.has(:empty)
@@ -145,7 +145,7 @@ fn busy_tour(seed: u32, has_gap: Bool) -> Tour {
 test "the desk, the printout and the copied text all show a random band's plan" {
   set_time_limit(2m)
   tour = busy_tour(each(0, 5000, 10000), each(true, false))
-  (size, planned) = (tour.shows[0].desk.size, plan_for(tour, tour.shows[0]))
+  (size, planned) = (tour.shows[0].desk.size, plan_for(tour.band, tour.songs, tour.shows[0]))
   :fits(channels) = planned.outcome else panic("it fits")
   total = planned.fold.total
   labels = channels.map(channel => label_on(channel))

@@ -2,7 +2,7 @@
 import icons { Icon }
 import extra/sortable { Move, Sortable }
 import ../rules/outline { Id, or_unnamed }
-import ../rules/tour { Song }
+import ../rules/tour { Song, needed_by }
 import ../rules/tour_edits { add_to_set, cut_from_set, reorder_set }
 import ../state
 import ./picker { instruments_of }
@@ -86,7 +86,7 @@ view SongRow(song: Song) {
 // A song's instruments, and which of them no other song of the set needs.
 view Instruments(song: Song, is_in_set: Bool) {
   live played = instruments_of(state.band).filter(((id, _)) => song.instruments.has(id))
-  live needed_anyway = state.tour.needed(state.show.set_list.filter(id => id != song.id))
+  live needed_anyway = needed_by(state.tour.songs, state.show.set_list.filter(id => id != song.id))
   live extra = @played.filter(((id, _)) => not @needed_anyway.has(id))
 
   <span class="instruments">

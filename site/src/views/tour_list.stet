@@ -3,7 +3,7 @@ import icons { Icon }
 import locale
 import ../rules/advice { outlook }
 import ../rules/outline { or_unnamed }
-import ../rules/tour { Show }
+import ../rules/tour { Show, needed_by }
 import ../state
 import ./show_dialog { ShowDialog }
 
@@ -28,7 +28,7 @@ pub view TourList() {
 
 view ShowButton(show: Show) {
   // These are kept apart so that a change to one show doesn't fold all the others again.
-  live needed = state.tour.needed(show.set_list)
+  live needed = needed_by(state.tour.songs, show.set_list)
   live desk = show.desk
   live fare = outlook(state.band, @needed, @desk)
 

@@ -26,11 +26,24 @@ proof fn lists_what_is_heard(band: Branch, needed: [Id], channels: [Channel], sh
   }
 }
 
+proof fn lists_some_on_each(band: Branch, needed: [Id], channels: [Channel], sheet: Sheet) {
+  require is_sheet_of(band, needed, channels, sheet)
+  require every channel in channels {
+    if channel is :single(line) | :left(line) | :right(line) {
+      any id in needed { carries(band, line, id) }
+    }
+  }
+
+  claim every entry in sheet.feeds {
+    if entry is some(feed) { feed.instruments.size > 0 }
+  }
+}
+
 // Renumbering a sheet leaves every instrument covered, since it has the same inputs.
-proof fn stays_right(tour: Tour, show: Show, usual: Sheet, sheet: Sheet) {
-  require is_right_for(tour, show, usual) and has_same_inputs(sheet, usual)
+proof fn stays_right(songs: [Song], show: Show, usual: Sheet, sheet: Sheet) {
+  require is_right_for(songs, show, usual) and has_same_inputs(sheet, usual)
   require sheet.feeds.size <= show.desk.size and keeps_pairs(sheet, show.desk)
-  claim is_right_for(tour, show, sheet)
+  claim is_right_for(songs, show, sheet)
 
   has_what_other_has(usual, sheet, show.desk)
   has_what_other_has(sheet, usual, show.desk)
