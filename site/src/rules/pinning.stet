@@ -2,7 +2,7 @@
 import ./outline { Branch, or_unnamed }
 import ./patch { Desk }
 import ./pins { Pin, pinned_channels }
-import ./renumbering { renumber }
+import ./renumbered_sheet { renumber }
 import ./same_input { Pick, Spot, spots_in_outline_order }
 import ./sheet { Feed, Sheet }
 

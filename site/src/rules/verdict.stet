@@ -5,7 +5,7 @@ import ./fold { carries, is_least_sacrifice, is_shortfall }
 import ./outline { Branch, Id, has_distinct_ids, is_within }
 import ./patch { Channel, Desk }
 import ./plan { is_heard }
-import ./renumbering { ends_at_an_input, is_best_sheet, renumber }
+import ./renumbered_sheet { ends_at_an_input, is_best_sheet, renumber }
 import ./sheet {
   Sheet, avoids_dead, has_same_inputs, has_whole_pairs, is_sheet_of, keeps_pairs, lists,
 }

@@ -1,6 +1,6 @@
 // Why `grant` grants the most. Its table holds `most_from`, it grants just that many, and any legal
 // numbering is one of the ways up the desk that `most_from` takes the best of.
-part of numbering
+part of best_channels
 
 spec fn builds_on(later: Draft, earlier: Draft) -> Bool {
   later.desk == earlier.desk

@@ -1,7 +1,8 @@
-// Moves a sheet's inputs from their usual channels to those that the show asks for.
-part proofs/renumbering
+// Moves a sheet's inputs from their usual channels to those that the show asks for. It finds each
+// input's pin and home, has ./best_channels choose, and lays the sheet out again.
+part proofs/renumbered_sheet
 
-import ./numbering { Request, is_best, is_legal, number }
+import ./best_channels { Request, is_best, is_legal, number }
 import ./patch { Desk }
 import ./pins { Pin, pinned_channels }
 import ./same_input { Spot, old_channels, spots_in_outline_order }

@@ -1,5 +1,5 @@
 // What holds partway through `lay_out`, and lemmas that count a sheet's inputs and channels.
-part of renumbering
+part of renumbered_sheet
 
 spec fn has_no_more(feeds: [Feed?], inputs: [Spot], channels: [Int], done: Int) -> Bool {
   every index, entry in feeds {

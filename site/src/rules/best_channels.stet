@@ -1,6 +1,7 @@
-// Gives inputs their channels: as many as can be get their pins, then their homes, and the rest
-// take what's left. Channels count from 1 here, and a pair's channel is its left one.
-part proofs/numbering
+// Searches for the inputs' best channels: as many as can be get their pins, then their homes, and
+// the rest take what's left. It knows nothing of sheets. Channels count from 1 here, and a pair's
+// channel is its left one.
+part proofs/best_channels
 
 import ./patch { Desk, largest_desk }
 
