@@ -7,7 +7,7 @@ import ./rules/looking_back { latest_sheet }
 import ./rules/outline { Branch, Id }
 import ./rules/outline_edits
 import ./rules/patch { Desk }
-import ./rules/pinning { statuses }
+import ./rules/pin_status { statuses }
 import ./rules/saving { read_tour, write_tour }
 import ./rules/show_plan { plan_for }
 import ./rules/standing

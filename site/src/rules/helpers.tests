@@ -3,8 +3,8 @@ import random
 import time
 import ./changes { Change, changes }
 import ./looking_back { previous_sheet, verdict_on }
+import ./obstacles { Obstacle }
 import ./outline { Branch, Fallback, Id, Input, Inputs, Score, Signal }
-import ./pinning { Obstacle }
 import ./same_input { Pick, spots_in_outline_order }
 import ./tour_edits { mark_played, pin_input }
 import ./patch { Desk, DeskSize }
@@ -74,7 +74,7 @@ pub fn changes_at(tour: Tour, id: Id) -> List<Change> {
 pub fn pin_from(edit tour: Tour, show: Id, from: Int, to: Int) -> Obstacle? {
   inputs = spots_in_outline_order(sheet_at(tour, show))
   at = inputs.find_where(it => it.channel == from) else panic("an input starts there")
-  pin_input(edit tour, show, Pick(inputs, at), to)
+  pin_input(edit tour, show, Pick(inputs, at), "{to}")
 }
 
 // Lays down pairs from the low end, wherever they'll go.

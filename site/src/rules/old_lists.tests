@@ -5,7 +5,7 @@ import ./helpers { labels_at, old_sample, sheet_at }
 import ./looking_back { previous_sheet, verdict_on }
 import ./outline { Input }
 import ./outline_edits { remove_branch, rename }
-import ./pinning { statuses }
+import ./pin_status { statuses }
 import ./saving { read_tour, write_tour }
 import ./sheet { Sheet }
 import ./tour_edits { mark_played }

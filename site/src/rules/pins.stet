@@ -1,4 +1,5 @@
 // A pin asks for an input to be on a certain channel. This says which input that is tonight.
+// ./pin_status says whether it's met, and ./new_pin makes one.
 import ./patch { DeskSize }
 import ./same_input { Pick, Spot, unlikeness }
 

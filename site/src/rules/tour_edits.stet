@@ -3,9 +3,10 @@
 import time
 import extra/sortable/moves { Move }
 import ./looking_back { verdict_on }
+import ./new_pin { with_pin }
+import ./obstacles { Obstacle, read_channel }
 import ./outline { Id, is_within }
 import ./patch { Desk }
-import ./pinning { Obstacle, with_pin }
 import ./same_input { Pick }
 import ./tour { Show, Song, Tour }
 import ./verdict { verdict_after }
@@ -109,20 +110,29 @@ pub fn change_desk(edit tour: Tour, show: Id, make_change: fn(edit Desk)) {
   tour.change_show(show, it => make_change(edit it.desk))
 }
 
-// Says which channel is dead, if any is. If that's refused, it returns why.
-pub fn set_dead_channel(edit tour: Tour, id: Id, channel: Int?) -> Obstacle? {
+// Says which channel is dead, or with a blank that none is. If that's refused, it returns why.
+pub fn set_dead_channel(edit tour: Tour, id: Id, typed: Str) -> Obstacle? {
   claim if holds_together(old tour) { holds_together(tour) }
   claim keeps_records(old tour, tour, none)
   claim tour.band == (old tour).band
   claim if result is not none { tour == old tour }
   claim if result is none {
-    any show in tour.shows { show.id == id and show.desk.dead_channel() == channel }
+    any show in tour.shows {
+      show.id == id and match show.desk.dead_channel() {
+        none => typed.is_blank()
+        some(channel) => typed.trim().to_int() == channel
+      }
+    }
   }
 
   at = tour.shows.find_where(it => it.id == id and it.played is none) else return :locked
   edit desk = tour.shows[at].desk
-  if channel is some(number) and not 1 <= number <= desk.size { return :off_desk(desk.size) }
-  desk.dead = channel
+  if typed.is_blank() {
+    desk.dead = none
+  } else {
+    desk.dead = read_channel(typed, desk) catch obstacle { return obstacle }
+  }
+
   none
 }
 
@@ -135,13 +145,13 @@ pub fn keep_channels(edit tour: Tour, show: Id, is_on: Bool) {
 }
 
 // Pins an input, or changes its pin. If that's refused, it returns why.
-pub fn pin_input(edit tour: Tour, id: Id, input: Pick, channel: Int) -> Obstacle? {
+pub fn pin_input(edit tour: Tour, id: Id, input: Pick, typed: Str) -> Obstacle? {
   claim if holds_together(old tour) { holds_together(tour) }
   claim keeps_records(old tour, tour, none)
   claim tour.band == (old tour).band
   claim if result is not none { tour == old tour }
   claim if result is none {
-    any show in tour.shows { show.id == id and show.desk.dead != channel }
+    any show in tour.shows { show.id == id and show.desk.dead != typed.trim().to_int() }
   }
 
   at = tour.shows.find_where(it => it.id == id and it.played is none) else return :locked
@@ -149,6 +159,7 @@ pub fn pin_input(edit tour: Tour, id: Id, input: Pick, channel: Int) -> Obstacle
 
   // Homes have no say in which pins are met, so the earlier shows needn't be planned.
   :fits(sheet) = verdict_after(tour, show, none) else return :no_list
+  channel = read_channel(typed, show.desk) catch obstacle { return obstacle }
   pins = with_pin(tour.band, show.pins, show.desk, sheet, input, channel) catch obstacle {
     return obstacle
   }

@@ -68,14 +68,14 @@ test "a played show can't be changed until it's reopened" {
 test "a dead channel has to be one of the desk's, and is locked once the show is played" {
   var tour = sample_tour()
   for channel in [Int.min_value(), 0, 17, Int.max_value()] {
-    expect set_dead_channel(edit tour, granary, channel) == :off_desk(16)
+    expect set_dead_channel(edit tour, granary, "{channel}") == :off_desk(16)
   }
 
   expect tour == sample_tour()
   channel = each(1, 16)
-  expect set_dead_channel(edit tour, granary, channel) is none
+  expect set_dead_channel(edit tour, granary, "{channel}") is none
   mark_played(edit tour, granary)
-  expect set_dead_channel(edit tour, granary, none) == :locked
+  expect set_dead_channel(edit tour, granary, "") == :locked
   expect tour.shows.filter_map(show => show.desk.dead_channel()) == [channel]
   expect not has_changed_since(tour, tour.shows[1])
 }
@@ -113,10 +113,11 @@ test "no edits spoil a tour" (steps: List<(Edit, u8, u8)>) {
       :play => mark_played(edit tour, show)
       :reopen => reopen_show(edit tour, show)
       :resize(desk) => change_desk(edit tour, show, it => it = desk)
-      :dead(channel) => _ = set_dead_channel(edit tour, show, channel.map(it => Int(it % 20)))
+      :dead(channel) =>
+        _ = set_dead_channel(edit tour, show, channel.map(it => "{it % 20}") else "")
       :keep_channels(is_on) => keep_channels(edit tour, show, is_on)
       :pin(channel) => {
-        _ = pin_input(edit tour, show, Pick(inputs, b % inputs.size), channel % 20)
+        _ = pin_input(edit tour, show, Pick(inputs, b % inputs.size), "{channel % 20}")
       }
       :unpin(channel) => unpin(edit tour, show, channel % 20)
       :add_song => _ = add_song(edit tour, show, "Song", [Int(b)])

@@ -1,7 +1,7 @@
 // The words for a sheet's changes, which the page, the printout and the copied text all share.
 import ./changes { Change, spot_of }
 import ./patch { Desk }
-import ./pinning { Obstacle }
+import ./obstacles { Obstacle }
 import ./same_input { Spot }
 import ./sheet { Feed, Form, Sheet }
 

@@ -20,10 +20,8 @@ pub view DeadChannel() {
 }
 
 fn save(typed: Str) {
-  // What isn't a whole number is refused like any other that isn't a channel.
-  channel = if typed.is_blank() { none } else { some(typed.trim().to_int() else 0) }
   show = state.show.id
-  if state.change(tour => set_dead_channel(edit tour, show, channel)) is some(obstacle) {
+  if state.change(tour => set_dead_channel(edit tour, show, typed)) is some(obstacle) {
     toasts.show("The dead channel wasn’t changed. {reason(obstacle)}", kind: :error)
   }
 }

@@ -16,10 +16,8 @@ pub view PinDialog(seen: Pinning, on.close) {
   live feed = seen.input.spot().feed
 
   fn save() {
-    // What isn't a whole number is refused like any other that isn't a channel.
-    channel = @number.trim().to_int() else 0
-    (show, input) = (seen.show, copy seen.input)
-    if state.change(tour => pin_input(edit tour, show, input, channel)) is some(obstacle) {
+    (show, input, typed) = (seen.show, copy seen.input, copy @number)
+    if state.change(tour => pin_input(edit tour, show, input, typed)) is some(obstacle) {
       @refusal = "It can’t be pinned there. {reason(obstacle)}"
     } else {
       close()
