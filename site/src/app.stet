@@ -4,8 +4,9 @@ import widgets/shortcuts { Command }
 import widgets/toasts
 import widgets/tooltips
 import ./rules/tour_edits
-import ./state
-import ./unread
+import ./state/state
+import ./state/store
+import ./state/unread
 import ./views/masthead { Masthead }
 import ./views/mixing_desk { MixingDesk }
 import ./views/tour_list { TourList }
@@ -18,6 +19,10 @@ claim before state.replace_tour(_) { dialog.confirm returned true }
 claim before unread.erase(_) { dialog.confirm returned true }
 claim before tour_edits.reopen_show(_, _) { dialog.confirm returned true }
 claim before tour_edits.remove_played_show(_, _) { dialog.confirm returned true }
+
+// Nothing is saved without first looking at what's there now, which another tab may have changed.
+claim before store.change(_) { store.read_again called and unread.keep_safe called }
+claim before store.save(_) { store.read_again called and unread.keep_safe called }
 
 type Shortcut = undo | redo
 

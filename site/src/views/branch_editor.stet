@@ -5,7 +5,7 @@ import ../rules/outline { Branch, Id, or_unnamed }
 import ../rules/outline_edits {
   add_group, add_instrument, has_room, remove_branch, rename, shares_its_name,
 }
-import ../state
+import ../state/state
 import ./picker { Picker }
 import ./player { hue_of }
 import ./setups { Setups }

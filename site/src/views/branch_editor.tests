@@ -1,6 +1,7 @@
 import test_tabs { BrowserTab, css, open_tab, role }
 import ../helpers { choose_branch, go_to_show, outline_rows, readout, set_channels, tapes }
 import ../rules/saving { read_tour }
+import ../state/store
 
 with test_tabs
 
@@ -45,7 +46,7 @@ test "deleting a group's last instrument leaves the group and its fallback" {
 
   expect tab.value("Group name") == "Keyboards" and tab.texts(css(".branch .name")).has("Keyboards")
   saved = read_tour(tab.stored(:local, "tour") else "") else panic("it's saved")
-  var expected = copy state.first_tour.band
+  var expected = copy store.first_tour.band
   if edit expected.content is :group(players) and edit players[3].content is :group(rig) {
     rig[0].content = :group([])
   }

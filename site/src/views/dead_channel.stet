@@ -2,7 +2,7 @@
 import widgets/toasts
 import ../rules/tour_edits { set_dead_channel }
 import ../rules/wording { reason }
-import ../state
+import ../state/state
 
 // It's a text field, since a number field gives what it can't read as blank, which means none.
 pub view DeadChannel() {

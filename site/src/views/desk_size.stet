@@ -2,7 +2,8 @@
 import ../rules/advice { Point, curve, full_size, next_gain }
 import ../rules/patch { DeskSize, largest_desk }
 import ../rules/tour_edits { keep_channels }
-import ../state
+import ../state/state
+import ../state/tonight
 import ./dead_channel { DeadChannel }
 
 const usual_desk = 32
@@ -14,8 +15,8 @@ pub view SizeControls() {
   // Nor do the points, which then aren't worked out again as it's dragged.
   live largest = @desk.resized(largest_desk)
   live widest =
-    full_size(state.band, state.needed, @largest).round_up(8).clamp(usual_desk, largest_desk)
-  live points = curve(state.band, state.needed, @largest, @widest)
+    full_size(state.band, tonight.needed, @largest).round_up(8).clamp(usual_desk, largest_desk)
+  live points = curve(state.band, tonight.needed, @largest, @widest)
 
   <div class="controls">
     <label class="size">

@@ -2,7 +2,7 @@
 import icons { Icon }
 import ../rules/outline { Branch, Input, Signal }
 import ../rules/outline_edits { change_inputs }
-import ../state
+import ../state/state
 import ./picker { Picker, instruments_of }
 
 const first_mono_score = 3

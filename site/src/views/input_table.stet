@@ -7,7 +7,8 @@ import ../rules/patch { Desk, largest_desk }
 import ../rules/same_input { Pick, spots_in_outline_order }
 import ../rules/sheet { Sheet }
 import ../rules/wording { entries, note_on }
-import ../state
+import ../state/state
+import ../state/tonight
 import ./pin_dialog { PinDialog, Pinning }
 import ./player { hue_of }
 
@@ -91,7 +92,7 @@ pub view InputTable(sheet: Sheet, desk: Desk, changes: List<Change>) {
 
 // Returns the channel that the input on this one is pinned to, whether or not that's met.
 fn pin_of(channel: Int) -> Int? {
-  state.pins.first_where(pin => pin.input?.channel == channel)?.channel
+  tonight.pins.first_where(pin => pin.input?.channel == channel)?.channel
 }
 
 view PinButton(name: Str, channel: Int, on.press) {

@@ -1,6 +1,7 @@
 // The page's name, and the buttons that act on the whole tour.
 import icons { Icon }
-import ../state
+import ../state/history
+import ../state/state
 import ./tour_files { TourFiles }
 
 pub view Masthead() {
@@ -14,7 +15,7 @@ pub view Masthead() {
         class="ghost icon"
         aria-label="Undo"
         data-tip="Undo"
-        disabled={not state.can_undo}
+        disabled={not history.can_undo}
         on.click={state.undo()}
       >
         <Icon name={icons.undo_2}/>
@@ -23,7 +24,7 @@ pub view Masthead() {
         class="ghost icon"
         aria-label="Redo"
         data-tip="Redo"
-        disabled={not state.can_redo}
+        disabled={not history.can_redo}
         on.click={state.redo()}
       >
         <Icon name={icons.redo_2}/>

@@ -6,7 +6,8 @@ import ../rules/patch { Desk }
 import ../rules/tour { Show }
 import ../rules/tour_edits
 import ../rules/verdict { Verdict, has_changed_since }
-import ../state
+import ../state/state
+import ../state/tonight
 import ./dead_channel { DeadChannel }
 import ./desk_size { KeepSwitch, SizeControls }
 import ./shortfall { Shortfall }
@@ -39,19 +40,19 @@ pub view MixingDesk() {
             id="mark-played"
             class="small"
             data-tip="Keeps this input list, for the next show to be compared with"
-            disabled={state.verdict is :short(_)}
+            disabled={tonight.verdict is :short(_)}
             on.click={mark_played()}
           >
             <Icon name={icons.check}/>"Mark as played"
           </button>
         }
       </div>
-      <Readout verdict={state.verdict} desk={@show.desk}/>
+      <Readout verdict={tonight.verdict} desk={@show.desk}/>
     </header>
-    <Strips verdict={state.verdict} desk={@show.desk}/>
+    <Strips verdict={tonight.verdict} desk={@show.desk}/>
     if @show.played is none { <SizeControls key={@show.id}/> } else { <Played/> }
   </section>
-  if state.verdict is :short(by) { <Shortfall by={by}/> }
+  if tonight.verdict is :short(by) { <Shortfall by={by}/> }
   <UnmetPins/>
   if @editing is some(seen) {
     <ShowDialog key={seen.id} show={seen} on.close={@editing = none}/>
@@ -86,7 +87,7 @@ action reopen(show: Show) {
     state.change(tour => tour_edits.reopen_show(edit tour, show.id))
 
     // A show that no longer fits can't be marked as played, so that button can't take the focus.
-    Window.focus(if state.verdict is :fits(_) { "mark-played" } else { "channels" })
+    Window.focus(if tonight.verdict is :fits(_) { "mark-played" } else { "channels" })
   }
 }
 

@@ -1,14 +1,15 @@
 // One branch of the outline: its name, how it's set up tonight, and what that costs.
 import ../rules/outline { Branch, Id, or_unnamed }
 import ../rules/standing { Standing }
-import ../state
+import ../state/state
+import ../state/tonight
 import ./player { hue_of }
 
 const most_pips = 10
 
 pub view OutlineRow(id: Id) {
   branch = state.band.find(id) else return
-  standing = state.standings.get(id) else return
+  standing = tonight.standings.get(id) else return
   player = state.band.player_of(id)
   (channels, sacrifice) = (standing.cost.channels, standing.cost.sacrifice)
 

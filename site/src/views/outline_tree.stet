@@ -6,7 +6,8 @@ import extra/viewers/trees
 import widgets/toasts
 import ../rules/outline { Branch, Id, or_unnamed }
 import ../rules/outline_edits { move_branch }
-import ../state
+import ../state/state
+import ../state/tonight
 import ./branch_editor { add_player }
 import ./outline_row { OutlineRow }
 
@@ -66,7 +67,7 @@ pub view OutlineTree() {
   </div>
 }
 
-fn is_unfolded(id: Id) -> Bool { state.standings[id].state is :unfolded }
+fn is_unfolded(id: Id) -> Bool { tonight.standings[id].state is :unfolded }
 
 fn item_for(branch: Branch) -> trees.Item {
   trees.Item {

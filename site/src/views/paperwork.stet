@@ -7,7 +7,8 @@ import ../rules/changes { Change, changes, spot_of }
 import ../rules/outline { or_unnamed }
 import ../rules/sheet { Sheet }
 import ../rules/wording { Kind, changes_text, details, instruction, kind_of, list_text }
-import ../state
+import ../state/state
+import ../state/tonight
 import ./input_table { InputTable }
 import ./player { Dot }
 
@@ -16,7 +17,7 @@ live date = locale.date(state.show.date, style: :long)
 
 pub view Paperwork() {
   <article class="paperwork">
-    match state.verdict {
+    match tonight.verdict {
       :fits(sheet) => <Papers sheet={sheet}/>
       :short(by) => {
         <h2>{@title}</h2>
@@ -29,14 +30,14 @@ pub view Paperwork() {
 }
 
 view Papers(sheet: Sheet) {
-  live changed: List<Change> = if state.previous is some((_, before)) {
+  live changed: List<Change> = if tonight.previous is some((_, before)) {
     changes(before, sheet)
   } else {
     []
   }
 
   live working = state.show.desk.working_channels()
-  live since = state.previous.map(((show, _)) => "Changes from {or_unnamed(show.venue)}")
+  live since = tonight.previous.map(((show, _)) => "Changes from {or_unnamed(show.venue)}")
 
   action copy_text() {
     skip if running

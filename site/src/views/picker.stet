@@ -2,7 +2,7 @@
 import text_search
 import widgets/combobox { MultiSelect, Option }
 import ../rules/outline { Branch, Id, or_unnamed }
-import ../state
+import ../state/state
 
 // Only the `choices` are shown, so any other id in `chosen` is dropped at the next change.
 // `on.search` is given what's typed in the field and not yet picked.

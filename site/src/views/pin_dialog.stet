@@ -4,7 +4,8 @@ import ../rules/outline { Id }
 import ../rules/same_input { Pick, spots_in_outline_order }
 import ../rules/tour_edits { pin_input, unpin }
 import ../rules/wording { details, reason }
-import ../state
+import ../state/state
+import ../state/tonight
 
 // An input and the channel of any pin that it has, as they were when the dialog opened.
 pub data Pinning { show: Id, input: Pick, pin: Int? }
@@ -32,7 +33,7 @@ pub view PinDialog(seen: Pinning, on.close) {
 
   // The input may be on another row now, so the focus is sent after it.
   fn close() {
-    if state.verdict is :fits(sheet) {
+    if tonight.verdict is :fits(sheet) {
       inputs = spots_in_outline_order(sheet)
       if seen.input.find_in(inputs) is some(at) { Window.focus("pin-{inputs[at].channel}") }
     }

@@ -4,7 +4,7 @@ import extra/sortable { Move, Sortable }
 import ../rules/outline { Id, or_unnamed }
 import ../rules/tour { Song, needed_by }
 import ../rules/tour_edits { add_to_set, cut_from_set, reorder_set }
-import ../state
+import ../state/state
 import ./picker { instruments_of }
 import ./player { hue_of }
 import ./song_dialog { SongDialog }

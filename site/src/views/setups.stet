@@ -3,7 +3,8 @@ import icons { Icon }
 import ../rules/outline { Branch, Fallback, Input, Score, or_unnamed }
 import ../rules/outline_edits { add_fallback }
 import ../rules/search { missed_by }
-import ../state
+import ../state/state
+import ../state/tonight
 import ./input_fields { InputFields }
 
 type Opened = nothing | own | fallback(Size)
@@ -11,7 +12,7 @@ type Opened = nothing | own | fallback(Size)
 pub view Setups(branch: Branch) {
   var opened: Opened = if branch.fallbacks.is_empty() { :own } else { :nothing }
 
-  live standing = state.standings.get(branch.id)?.state
+  live standing = tonight.standings.get(branch.id)?.state
 
   fn toggle(setup: Opened) {
     @opened = if @opened == setup { :nothing } else { setup }
@@ -144,7 +145,7 @@ fn caveat(branch: Branch, fallback: Fallback) -> Text? {
   if missed.is_empty() { return none }
 
   names = instruments.filter(it => missed.has(it.id)).map(it => or_unnamed(it.name)).join(", ")
-  if missed.any(id => state.needed.has(id)) {
+  if missed.any(id => tonight.needed.has(id)) {
     "Leaves out {names}, so it can’t be used with tonight’s set."
   } else {
     "Leaves out {names}, which tonight’s set doesn’t need."

@@ -2,7 +2,7 @@
 import icons { Icon }
 import ../rules/advice { Cut, helpful_cuts }
 import ../rules/outline { or_unnamed }
-import ../state
+import ../state/state
 import ./set_list { cut_song }
 
 pub view Shortfall(by: Int) {

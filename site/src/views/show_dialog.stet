@@ -7,7 +7,7 @@ import ../rules/outline { Id, or_unnamed }
 import ../rules/patch { Desk, DeskSize, largest_desk }
 import ../rules/tour { Show }
 import ../rules/tour_edits { add_show, rebook_show, remove_played_show, remove_show }
-import ../state
+import ../state/state
 
 // `show` is as it was when the dialog opened, whatever another tab has done since.
 pub view ShowDialog(show: Show?, on.close) {
@@ -31,8 +31,8 @@ pub view ShowDialog(show: Show?, on.close) {
     skip if running
 
     // Another tab may have marked it as played since the dialog opened.
-    latest = state.latest_tour()
-    if latest.shows.first_where(it => it.id == id and it.played is not none) is some(played) {
+    state.read_again()
+    if state.tour.shows.first_where(it => it.id == id and it.played is not none) is some(played) {
       if not await may_lose_list("Delete", played) { return }
       state.change(tour => remove_played_show(edit tour, id))
     } else {

@@ -4,7 +4,8 @@ import widgets/toasts
 import ../rules/outline { Id, or_unnamed }
 import ../rules/tour { Song }
 import ../rules/tour_edits { add_song, remove_song, rewrite_song }
-import ../state
+import ../state/state
+import ../state/tonight
 import ./picker { Picker, instruments_of }
 
 // `song` is as it was when the dialog opened, whatever another tab has done since.
@@ -12,7 +13,7 @@ pub view SongDialog(song: Song?, on.close) {
   var title: Text = song?.title else ""
 
   // A new song starts with what's on stage already, so it costs nothing until it's changed.
-  var instruments: List<Id> = song?.instruments else state.needed
+  var instruments: List<Id> = song?.instruments else tonight.needed
   var unpicked = ""
   var is_refused = false
 

@@ -10,7 +10,8 @@ import widgets/toasts
 import ../rules/outline { or_unnamed }
 import ../rules/saving { read_tour, write_tour }
 import ../rules/tour { Tour }
-import ../state
+import ../state/state
+import ../state/store
 
 pub view TourFiles() {
   <FileButton
@@ -32,7 +33,7 @@ pub view TourFiles() {
     <MenuItem on.click={offer(Tour.blank(today()), "a new band")}>
       "Start with your own band"
     </MenuItem>
-    <MenuItem on.click={offer(state.first_tour, "the sample")}>"Load the sample"</MenuItem>
+    <MenuItem on.click={offer(store.first_tour, "the sample")}>"Load the sample"</MenuItem>
   </Menu>
 }
 

@@ -85,7 +85,7 @@ test "a file with half a stereo pair on a played list is refused like any other"
   tab = open_tab("/")
   set_channels(tab, "29")
   saved = tab.stored(:local, "tour")
-  var damaged = copy state.first_tour
+  var damaged = copy store.first_tour
   some(sheet) = edit damaged.shows[0].played else panic("Albion Hall has been played")
   match each("empty 8", "empty 7", "swap 8 and 10") {
     "empty 8" => sheet.feeds[7] = none
@@ -99,7 +99,7 @@ test "a file with half a stereo pair on a played list is refused like any other"
   expect readout(tab) == ["29 of 29", "4"] and tab.stored(:local, "tour") == saved
 }
 
-fn sample_with_next_id(next_id: Int) -> Text { write_tour(Tour { ..state.first_tour, next_id }) }
+fn sample_with_next_id(next_id: Int) -> Text { write_tour(Tour { ..store.first_tour, next_id }) }
 
 test "a file whose ids have run out is refused like any other" {
   tab = open_tab("/")

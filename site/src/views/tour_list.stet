@@ -4,7 +4,7 @@ import locale
 import ../rules/advice { outlook }
 import ../rules/outline { or_unnamed }
 import ../rules/tour { Show, needed_by }
-import ../state
+import ../state/state
 import ./show_dialog { ShowDialog }
 
 pub view TourList() {

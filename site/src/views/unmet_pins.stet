@@ -2,10 +2,11 @@
 import icons { Icon }
 import ../rules/tour_edits
 import ../rules/wording { details, reason }
-import ../state
+import ../state/state
+import ../state/tonight
 
 pub view UnmetPins() {
-  live unmet = state.pins.filter(pin => pin.obstacle is not none)
+  live unmet = tonight.pins.filter(pin => pin.obstacle is not none)
 
   if @unmet.is_empty() { return }
 
@@ -43,6 +44,6 @@ pub view UnmetPins() {
 fn unpin(channel: Int) {
   show = state.show.id
   state.change(tour => tour_edits.unpin(edit tour, show, channel))
-  next = state.pins.first_where(pin => pin.obstacle is not none)?.channel
+  next = tonight.pins.first_where(pin => pin.obstacle is not none)?.channel
   Window.focus(if next is some(other) { "unpin-{other}" } else { "channels" })
 }

@@ -2,13 +2,13 @@
 import browser
 import icons { Icon }
 import widgets/dialog
-import ../state
+import ../state/unread
 
 pub view UnreadWarnings() {
-  if state.unread_texts.is_empty() { return }
+  if unread.texts.is_empty() { return }
 
   <div class="stack screen-only">
-    for text in state.unread_texts {
+    for text in unread.texts {
       <div class="alert warning unread" role="alert">
         <Icon name={icons.triangle_alert}/>
         <div class="stack" style.--gap="0.5rem">
@@ -35,6 +35,6 @@ action discard(text: Text) {
   detail =
     "Its text will be lost, and Undo won’t bring it back. The tour on the page stays as it is."
   if await dialog.confirm(question, detail: detail, accept: "Discard", is_destructive: true) {
-    state.discard_unread(text)
+    unread.discard(text)
   }
 }

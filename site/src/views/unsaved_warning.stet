@@ -1,10 +1,10 @@
 // Warns for as long as the tour on the page isn't saved.
 import icons { Icon }
-import ../state
+import ../state/store
 import ./tour_files { download }
 
 pub view UnsavedWarning() {
-  if not state.is_unsaved { return }
+  if not store.is_unsaved { return }
 
   <div class="unsaved screen-only">
     <div class="alert danger" role="alert">

@@ -1,6 +1,6 @@
 // The tabs under the desk.
 import widgets/tabs
-import ../state
+import ../state/state
 import ./branch_editor { BranchEditor }
 import ./outline_tree { OutlineTree }
 import ./paperwork { Paperwork }

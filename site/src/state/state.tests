@@ -1,7 +1,9 @@
 import random
 import test_tabs { BrowserTab, css, open_tab, role, wait }
-import ./helpers { go_to_show, open_on_text, readout, set_channels, set_dead }
-import ./sample/band as sample_band { banjo, piano }
+import ../helpers { go_to_show, open_on_text, readout, set_channels, set_dead }
+import ../rules/saving { read_tour, write_tour }
+import ../sample/band as sample_band { banjo, piano }
+import ../sample/sample { sample_tour }
 
 with test_tabs
 
