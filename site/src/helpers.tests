@@ -1,7 +1,8 @@
 // Steps and questions that the page tests share.
 import test_tabs { BrowserTab, css, open_blank_tab, open_tab }
-import ./rules/saving { write_tour }
+import ./rules/saving { read_tour, write_tour }
 import ./rules/tour { Tour }
+import ./sample/sample { sample_tour }
 
 // Opens the page in a browser that has this text saved as its tour, whether or not it is one.
 pub fn open_on_text(text: Str) -> BrowserTab {
@@ -12,6 +13,15 @@ pub fn open_on_text(text: Str) -> BrowserTab {
 }
 
 pub fn open_on_tour(tour: Tour) -> BrowserTab { open_on_text(write_tour(tour)) }
+
+pub fn saved_tour(tab: BrowserTab) -> Tour {
+  text = tab.stored(:local, "tour") else return sample_tour()
+  read_tour(text) else panic("what's saved can be read")
+}
+
+pub fn start_new_band(tab: BrowserTab) {
+  for label in ["New tour", "Start with your own band", "Replace"] { tab.click(label) }
+}
 
 pub fn go_to_show(tab: BrowserTab, venue: Str) { tab.click(css(".show .venue", text: venue)) }
 

@@ -1,6 +1,7 @@
 import test_tabs { BrowserTab, css, open_tab, wait }
 import ../helpers {
-  copied, go_to_show, keep_switch, on_channels, readout, set_channels, set_dead, tapes,
+  copied, go_to_show, keep_switch, on_channels, readout, set_channels, set_dead, start_new_band,
+  tapes,
 }
 
 with test_tabs
@@ -126,9 +127,7 @@ test "the chart reaches the desk that a dead channel makes the whole band need" 
 
 test "a desk whose only channel is dead has room for an empty set" {
   tab = open_tab("/")
-  tab.click("New tour")
-  tab.click("Start with your own band")
-  tab.click("Replace")
+  start_new_band(tab)
   set_channels(tab, "1")
   set_dead(tab, "1")
   expect readout(tab) == ["0 of 0", "0"] and tapes(tab) == "dead"
