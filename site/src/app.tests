@@ -1,5 +1,5 @@
 import test_tabs { css, open_tab }
-import ./helpers { go_to_show, readout, set_channels, tapes }
+import ./helpers { copied, go_to_show, readout, set_channels, tapes }
 
 with test_tabs
 
@@ -14,6 +14,52 @@ test "the page opens at the first show that's still to be played" {
     "Mar 19 · sacrifice 13",
     "Mar 20 · 1 short",
   ]
+}
+
+test "README.md's example runs as it's shown there" {
+  tab = open_tab("/")
+  go_to_show(tab, "The Ferry Inn")
+  expect readout(tab) == ["10 of 10", "82"]
+  set_channels(tab, "12")
+  expect readout(tab) == ["12 of 12", "61"]
+  tab.click("Input list")
+  expect tab.is_enabled("Print")
+  expect copied(tab) == """
+    Low Tide Radio at The Ferry Inn, March 13, 2027
+
+    1. Kick (Beta 52, Marta)
+    2. Snare (SM57, Marta)
+    3. Overhead (KM 184, Marta)
+    4. Bass DI (DI, Dev)
+    5. Lead amp (SM57, Ines) for Lead guitar, Lap steel
+    6. Ines vocal (SM58, Ines)
+    7. Keys mix (mono) (DI, Theo) for Piano, Synth
+    8. Glock (SM81, Theo) for Glockenspiel
+    9. Theo vocal (SM58, Theo) for Trumpet, Low harmony
+    10. Acoustic DI (DI, June)
+    11. Rhythm amp (e906, June)
+    12. June vocal (Beta 58, June) for Lead vocal, Harmonica
+
+    Changes from The Old Granary
+    Unplug:
+    - Pad (DI, Marta) from 4
+    - Bass synth (DI, Dev) from 6
+    - Trumpet (MD 421, Theo) from 12
+    Mono and stereo:
+    - Keys mix (DI, Theo) 9–10 → 7, now mono
+    Move:
+    - Bass DI (DI, Dev) 5 → 4
+    - Lead amp (SM57, Ines) 7 → 5
+    - Ines vocal (SM58, Ines) 8 → 6
+    - Glock (SM81, Theo) 11 → 8
+    - Theo vocal (SM58, Theo) 13 → 9
+    - Acoustic DI (DI, June) 14 → 10
+    - Rhythm amp (e906, June) 15 → 11
+    - June vocal (Beta 58, June) 16 → 12
+    Instruments:
+    - Theo vocal (SM58, Theo) on 9, now for Trumpet, Low harmony
+
+    """
 }
 
 test "ten channels carry the whole band" {

@@ -1,4 +1,4 @@
-// Where the page stops short, and what Undo and a played show leave out. README.md gives each.
+// Where the page stops short, and what Undo and a played show leave out. README.md gives these.
 import test_tabs { css, open_tab }
 import ./helpers { choose_branch, go_to_show, on_channels, readout, set_channels, set_dead, tapes }
 
