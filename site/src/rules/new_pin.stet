@@ -49,10 +49,6 @@ fn replace_pin(pins: [Pin], old_number: Int?, take pin: Pin) -> List<Pin> {
   claim doubles_no_number(pins, result)
 
   var changed = pins.filter(it => it.channel != old_number)
-  prove every it in changed { it.channel != pin.channel }
-  prove every channel: Int {
-    changed.count(it => it.channel == channel) <= pins.count(it => it.channel == channel)
-  }
 
   changed.push(pin)
   changed.sort_by(it => it.channel)

@@ -143,10 +143,7 @@ pub fn usual_verdict_on(band: Branch, songs: [Song], show: Show) -> Verdict {
 
       // What the channels carry is on the sheet, since each row describes its channel.
       prove if are_songs_of(band, songs) { is_right_for(songs, show, sheet) } by {
-        prove has_distinct_ids(band)
-        prove every id in needed { is_heard(band, channels, id) }
         lists_what_is_heard(band, needed, channels, sheet)
-        prove keeps_pairs(sheet, show.desk)
         lists_some_on_each(band, needed, channels, sheet)
       }
 

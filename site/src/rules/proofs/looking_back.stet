@@ -11,8 +11,4 @@ pub proof fn compares_with_what_is_shown(tour: Tour, id: Id) {
   prove every at, show in tour.shows { tour.shows.find_where(it => it.id == show.id) == at } by {
     prove tour.shows.count(it => it.id == show.id) <= 1
   }
-
-  prove every position in 0..=tour.shows.size {
-    every at in 0..position { tour.shows[..position][..at] == tour.shows[..at] }
-  }
 }
